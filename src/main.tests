@@ -1,0 +1,88 @@
+// These tests run the real server on a simulated network, disk and clock, from 1 March 2027.
+import json
+import tasks
+import server/access_test { Customer }
+import server/request_search
+import server/scenarios { Reply, TestClient, anonymous, as_user, kill, start, wait }
+import ./rental { Rental }
+import ./samples { day }
+
+fn with_server(scenario: fn()) { scenarios.run(main, scenario) }
+
+fn sign_up(name: Str) -> TestClient {
+  as_user(name).with_login(anonymous().post("/join", "name={name}&password={name}+password", :form))
+}
+
+fn log_in(name: Str) -> TestClient {
+  as_user(name)
+    .with_login(anonymous().post("/login", "name={name}&password={name}+password", :form))
+}
+
+const ten_years = samples.rental(day("2017-02-01"), day("2027-02-01"))
+
+fn post_rental(landlord: TestClient, reference: Str, rental: Rental) -> Reply {
+  landlord.put("/rentals/{reference}", json.encode(rental))
+}
+
+test "a rental is saved with its wait, and survives a crash" with scenarios {
+  with_server(() => {
+    ann = sign_up("ann")
+    saved = post_rental(ann, "a", ten_years)
+    expect saved.status() == 201 and saved.int_at("wait_days") == 3_652
+
+    kill()
+    start([])
+    expect post_rental(ann, "a", ten_years).status() == 200
+  })
+}
+
+test "a rental that can't be true is refused" with scenarios {
+  with_server(() => {
+    ann = sign_up("ann")
+    for (good, bad, status) in [
+      ("2017-02-01", "2027-02-02", 400),
+      ("2017-02-01", "2017-02-29", 400),
+      ("2017-02-01", "0217-02-01", 400),
+      ("2027-02-01", "2027-03-02", 409),
+      ("Farsta", " ", 400),
+      ("8000", "-1", 400),
+      ("2.0", "0.5", 400),
+    ] {
+      expect ann.put("/rentals/a", json.encode(ten_years).replace(good, bad)).status() == status
+    }
+  })
+}
+
+test "a rental that's sent twice at once is added once" with scenarios {
+  with_server(() => {
+    ann = sign_up("ann")
+    statuses =
+      simulate(only: [], () => tasks.map_index(2, _ => post_rental(ann, "a", ten_years).status()))
+    expect statuses.sorted() == [200, 201]
+  })
+}
+
+// The tests below find each route by themselves, starting from what this sends.
+fn set_up_customer(name: Str) -> Customer {
+  owner = sign_up(name)
+  expect post_rental(owner, "{name}-1", ten_years).status() == 201
+  Customer { people: [owner, log_in(name)] }
+}
+
+test "each route keeps customers apart" with scenarios {
+  set_time_limit(5m)
+  access_test.run(with_server, set_up_customer)
+}
+
+test "no sequence of requests breaks a rule" (seed: request_search.Seed) with scenarios {
+  request_search.run(with_server, seed, set_up_customer)
+}
+
+test "an old session needs the password to delete the account" with scenarios {
+  with_server(() => {
+    ann = sign_up("ann")
+    wait(24h)
+    expect ann.delete("/me").status() == 403
+    expect ann.call("DELETE", "/me", `{"password":"ann password"}`).status() == 204
+  })
+}

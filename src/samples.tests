@@ -1,0 +1,17 @@
+// Values for the other tests to start from.
+import time { Date }
+import ./rental { Day, Rental }
+
+pub fn day(text: Str) -> Day { Date.parse(text) else panic("it's a date") }
+
+// Returns a rental of two rooms and 50 m² in Farsta, for 8,000 kronor.
+pub fn rental(joined: Day, rented: Day) -> Rental {
+  Rental {
+    district: "Farsta",
+    rent: 8_000,
+    rooms: 2,
+    area: 50,
+    rented_on: rented,
+    winner_joined_on: joined,
+  }
+}

@@ -1,0 +1,56 @@
+// The stored data, and the rules that every change to it has to pass.
+import server/saved_state { Tx }
+import server/store
+import ./calendar
+import ./rental { Rental }
+
+// A landlord's own name for a rental. It keeps one that's posted twice from counting twice.
+pub type Reference = Text where is_reference(it), "must be 1 to 64 letters, digits, - or _"
+
+fn is_reference(text: Str) -> Bool {
+  1 <= text.size <= 64 and text.bytes.all(c => c.is_letter() or c.is_digit() or c is '-' | '_')
+}
+
+pub type State {
+  pub rentals: store.Table<(Text, Text), Rental> = store.Table(),  // by landlord and reference
+}
+
+pub State is store.Tables
+
+pub const database = saved_state.Database<State>.new()
+
+const max_rentals_per_landlord = 50_000
+
+// Deletes a batch of a removed member's rows, and returns true if more are left. The library calls
+// it as that member.
+pub fn State.remove_member(edit self, edit tx: Tx, _member_id: Str) -> Bool {
+  State { rentals: _ } = self  // A new table won't compile until it's listed here.
+  _ = @rentals.remove_range(:under(tx.user_id), limit: 1_000)
+  @rentals.count_under(tx.user_id) > 0
+}
+
+pub State is saved_state.Stored {
+  keeps_members = true
+
+  fn rules(before: State, after: State, edit tx: Tx) {
+    State { rentals } = after  // A new table won't compile until it's listed here.
+
+    own_rentals = rentals.all_changes(before.rentals, ((owner, _), _, _) => owner == tx.user_id)
+    kept_own_rentals = tx.keeps_rule("a landlord changes only their own rentals", own_rentals)
+    proved require kept_own_rentals
+
+    // A request may break the next two, and gets 409 with the message.
+    today = calendar.date_at(tx.now)
+    tx.guard_rule(
+      "a rental is complete when it's posted",
+      rentals.all_new_values(before.rentals, rental => rental.rented_on, day => day <= today),
+      message: "rented_on can't be in the future",
+    )
+
+    tx.guard_rule(
+      "a landlord stays within their quota",
+      rentals.count_under(tx.user_id) <= max_rentals_per_landlord,
+      message: "you have too many rentals",
+    )
+  }
+}
