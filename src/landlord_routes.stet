@@ -1,4 +1,5 @@
 // The routes by which landlords report their completed rentals.
+import error
 import format { Flat }
 import json { Json }
 import server/http { Request, Response, SignedIn }
@@ -9,6 +10,8 @@ import ./state { database, Reference }
 pub fn add_routes(edit router: http.Router<Text>) {
   // allow(mass-assignment): Every field of a Rental is the landlord's to report.
   router.write("PUT /rentals/:reference", save_rental)
+  router.write("DELETE /rentals/:reference", withdraw_rental)
+  router.read("GET /rentals", list_rentals)
 }
 
 data RentalReply is Json { reference: Text, rental: Flat<Rental>, wait_days: Int }
@@ -28,5 +31,28 @@ fn save_rental(
     is_new = not state.rentals.has((tx.user_id, reference))
     state.rentals.put((tx.user_id, reference), rental)
     http.json_of(if is_new { 201 } else { 200 }, reply_for(reference, rental))
+  })
+}
+
+fn withdraw_rental(caller: SignedIn<Text>, request: Request, reference: Reference) -> Response {
+  database.write(request, caller, (state, tx) => {
+    if not state.rentals.has((tx.user_id, reference)) { fail error.not_found() }
+    state.rentals.remove((tx.user_id, reference))
+    http.empty(204)
+  })
+}
+
+type PageSize = Int where 1 <= it <= 200
+data PageQuery is http.Query { cursor: Text = "", limit: PageSize = 50 }
+
+data RentalsReply { rentals: List<RentalReply>, next: Text? }
+RentalsReply is Json { writes_null = true }
+
+fn list_rentals(caller: SignedIn<Text>, request: Request, query: PageQuery) -> RentalsReply {
+  database.read(request, state => {
+    page = state.rentals.all()
+      .under(caller.id)
+      .page(query.cursor, query.limit, ((_, reference), rental) => reply_for(reference, rental))
+    RentalsReply { rentals: page.items, next: page.next }
   })
 }

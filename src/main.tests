@@ -62,11 +62,43 @@ test "a rental that's sent twice at once is added once" with scenarios {
   })
 }
 
+test "a landlord lists, corrects and withdraws their own rentals" with scenarios {
+  with_server(() => {
+    (ann, bo) = (sign_up("ann"), sign_up("bo"))
+    for reference in ["a", "b", "c"] { _ = post_rental(ann, reference, ten_years) }
+    expect post_rental(ann, "c", Rental { ..ten_years, rent: 9_000 }).status() == 200
+    expect bo.delete("/rentals/a").status() == 404
+    expect ann.delete("/rentals/b").status() == 204
+
+    first = ann.get("/rentals?limit=1")
+    expect first.text_at("rentals.0.reference") == "a"
+    rest = ann.get("/rentals?cursor={first.text_at("next")}")
+    expect rest.int_at("rentals.size") == 1 and rest.int_at("rentals.0.rent") == 9_000
+    expect bo.get("/rentals").int_at("rentals.size") == 0
+  })
+}
+
+// Each run has a different fault inside `simulate`, such as a power loss or a full disk.
+test "whatever fails, an acknowledged rental is kept and a retry doesn't add it twice"
+    with scenarios {
+  with_server(() => {
+    ann = sign_up("ann")
+    replies = simulate(() => tasks.map_index(3, i => post_rental(ann, "flat-{i}", ten_years)))
+    saved = ann.get("/rentals")
+    for i, reply in replies {
+      if reply.end is :status(201) { expect saved.contains("flat-{i}") }
+    }
+
+    for i in 0..3 { _ = post_rental(ann, "flat-{i}", ten_years) }
+    expect ann.get("/rentals").int_at("rentals.size") == 3
+  })
+}
+
 // The tests below find each route by themselves, starting from what this sends.
 fn set_up_customer(name: Str) -> Customer {
-  owner = sign_up(name)
+  (owner, spare) = (sign_up(name), log_in(name))
   expect post_rental(owner, "{name}-1", ten_years).status() == 201
-  Customer { people: [owner, log_in(name)] }
+  Customer { people: [owner], leavers: [(spare, spare.new_request("POST", "/logout", ""))] }
 }
 
 test "each route keeps customers apart" with scenarios {
