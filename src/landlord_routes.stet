@@ -28,6 +28,10 @@ fn save_rental(
   rental: Rental,
 ) -> Response {
   database.write(request, caller, (state, tx) => {
+    if not state.landlords.has(tx.user_id) {
+      fail error.forbidden("an admin has to approve you as a landlord", code: "not_a_landlord")
+    }
+
     is_new = not state.rentals.has((tx.user_id, reference))
     state.rentals.put((tx.user_id, reference), rental)
     http.json_of(if is_new { 201 } else { 200 }, reply_for(reference, rental))

@@ -10,11 +10,13 @@ import server/http
 import server/members
 import server/saved_state
 import ./accounts
+import ./admin_routes
 import ./landlord_routes
-import ./state { database }
+import ./state { admin_role, database }
 
 fn add_routes(edit router: http.Router<Text>) {
   accounts.add_routes(edit router)
+  admin_routes.add_routes(edit router)
   landlord_routes.add_routes(edit router)
   router.health("/healthz", () => true)
 }
@@ -29,11 +31,16 @@ fn main() {
   host = settings.host("HOST") else "127.0.0.1"
   port = settings.port("PORT") else 8080
 
-  http_config = http.Config { max_body: 65_536, logged_params: ["reference"] }
+  http_config = http.Config {
+    max_body: 65_536,
+    logged_params: ["name", "reference"],
+    staff_role: admin_role,
+  }
 
   // Check the settings first, since opening the data may upgrade it, and that can't be undone.
   http_config.validate(host)
   with saved_state.Store = database.open() {
+    members.add_admin_from_env("ADMIN_NAME", "ADMIN_PASSWORD", database, role: admin_role)
     cores.each(config.core_count(port), _ => {
       http.serve(
         host,

@@ -7,7 +7,9 @@ import server/scenarios { Reply, TestClient, anonymous, as_user, kill, start, wa
 import ./rental { Rental }
 import ./samples { day }
 
-fn with_server(scenario: fn()) { scenarios.run(main, scenario) }
+fn with_server(scenario: fn()) {
+  scenarios.run(main, settings: ["ADMIN_NAME=boss", "ADMIN_PASSWORD=boss password"], scenario)
+}
 
 fn sign_up(name: Str) -> TestClient {
   as_user(name).with_login(anonymous().post("/join", "name={name}&password={name}+password", :form))
@@ -18,15 +20,21 @@ fn log_in(name: Str) -> TestClient {
     .with_login(anonymous().post("/login", "name={name}&password={name}+password", :form))
 }
 
+fn landlord(name: Str) -> TestClient {
+  member = sign_up(name)
+  expect log_in("boss").put("/landlords/{name}", "").status() == 204
+  member
+}
+
 const ten_years = samples.rental(day("2017-02-01"), day("2027-02-01"))
 
-fn post_rental(landlord: TestClient, reference: Str, rental: Rental) -> Reply {
-  landlord.put("/rentals/{reference}", json.encode(rental))
+fn post_rental(client: TestClient, reference: Str, rental: Rental) -> Reply {
+  client.put("/rentals/{reference}", json.encode(rental))
 }
 
 test "a rental is saved with its wait, and survives a crash" with scenarios {
   with_server(() => {
-    ann = sign_up("ann")
+    ann = landlord("ann")
     saved = post_rental(ann, "a", ten_years)
     expect saved.status() == 201 and saved.int_at("wait_days") == 3_652
 
@@ -38,7 +46,7 @@ test "a rental is saved with its wait, and survives a crash" with scenarios {
 
 test "a rental that can't be true is refused" with scenarios {
   with_server(() => {
-    ann = sign_up("ann")
+    ann = landlord("ann")
     for (good, bad, status) in [
       ("2017-02-01", "2027-02-02", 400),
       ("2017-02-01", "2017-02-29", 400),
@@ -55,7 +63,7 @@ test "a rental that can't be true is refused" with scenarios {
 
 test "a rental that's sent twice at once is added once" with scenarios {
   with_server(() => {
-    ann = sign_up("ann")
+    ann = landlord("ann")
     statuses =
       simulate(only: [], () => tasks.map_index(2, _ => post_rental(ann, "a", ten_years).status()))
     expect statuses.sorted() == [200, 201]
@@ -64,7 +72,7 @@ test "a rental that's sent twice at once is added once" with scenarios {
 
 test "a landlord lists, corrects and withdraws their own rentals" with scenarios {
   with_server(() => {
-    (ann, bo) = (sign_up("ann"), sign_up("bo"))
+    (ann, bo) = (landlord("ann"), landlord("bo"))
     for reference in ["a", "b", "c"] { _ = post_rental(ann, reference, ten_years) }
     expect post_rental(ann, "c", Rental { ..ten_years, rent: 9_000 }).status() == 200
     expect bo.delete("/rentals/a").status() == 404
@@ -82,7 +90,7 @@ test "a landlord lists, corrects and withdraws their own rentals" with scenarios
 test "whatever fails, an acknowledged rental is kept and a retry doesn't add it twice"
     with scenarios {
   with_server(() => {
-    ann = sign_up("ann")
+    ann = landlord("ann")
     replies = simulate(() => tasks.map_index(3, i => post_rental(ann, "flat-{i}", ten_years)))
     saved = ann.get("/rentals")
     for i, reply in replies {
@@ -94,11 +102,33 @@ test "whatever fails, an acknowledged rental is kept and a retry doesn't add it 
   })
 }
 
+test "only a member whom an admin has approved may post a rental" with scenarios {
+  with_server(() => {
+    (boss, ann) = (log_in("boss"), sign_up("ann"))
+    expect post_rental(ann, "a", ten_years).status() == 403
+    expect ann.put("/landlords/ann", "").status() == 403
+    expect boss.put("/landlords/nobody", "").status() == 404
+
+    expect boss.put("/landlords/ann", "").status() == 204
+    expect post_rental(ann, "a", ten_years).status() == 201
+    expect boss.get("/landlords").json_at("landlords") == `[{"name":"ann","rentals":1}]`
+
+    expect boss.delete("/landlords/ann").status() == 204
+    expect post_rental(ann, "b", ten_years).status() == 403
+    expect ann.delete("/rentals/a").status() == 204
+  })
+}
+
 // The tests below find each route by themselves, starting from what this sends.
 fn set_up_customer(name: Str) -> Customer {
-  (owner, spare) = (sign_up(name), log_in(name))
+  (owner, spare) = (landlord(name), log_in(name))
   expect post_rental(owner, "{name}-1", ten_years).status() == 201
-  Customer { people: [owner], leavers: [(spare, spare.new_request("POST", "/logout", ""))] }
+  Customer {
+    people: [owner],
+    staff: [log_in("boss")],
+    staff_only: ["/landlords/*"],
+    leavers: [(spare, spare.new_request("POST", "/logout", ""))],
+  }
 }
 
 test "each route keeps customers apart" with scenarios {

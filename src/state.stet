@@ -11,7 +11,10 @@ fn is_reference(text: Str) -> Bool {
   1 <= text.size <= 64 and text.bytes.all(c => c.is_letter() or c.is_digit() or c is '-' | '_')
 }
 
+pub data Landlord { name: Text }
+
 pub type State {
+  pub landlords: store.Table<Text, Landlord> = store.Table(),  // the approved ones, by member id
   pub rentals: store.Table<(Text, Text), Rental> = store.Table(),  // by landlord and reference
 }
 
@@ -19,12 +22,14 @@ pub State is store.Tables
 
 pub const database = saved_state.Database<State>.new()
 
+pub const admin_role = 1
 const max_rentals_per_landlord = 50_000
 
 // Deletes a batch of a removed member's rows, and returns true if more are left. The library calls
 // it as that member.
 pub fn State.remove_member(edit self, edit tx: Tx, _member_id: Str) -> Bool {
-  State { rentals: _ } = self  // A new table won't compile until it's listed here.
+  State { landlords: _, rentals: _ } = self  // A new table won't compile until it's listed here.
+  @landlords.remove(tx.user_id)
   _ = @rentals.remove_range(:under(tx.user_id), limit: 1_000)
   @rentals.count_under(tx.user_id) > 0
 }
@@ -33,7 +38,20 @@ pub State is saved_state.Stored {
   keeps_members = true
 
   fn rules(before: State, after: State, edit tx: Tx) {
-    State { rentals } = after  // A new table won't compile until it's listed here.
+    State { landlords, rentals } = after  // A new table won't compile until it's listed here.
+
+    by_admin = landlords.all_changes(before.landlords, (id, _, landlord) => {
+      tx.role >= admin_role or (id == tx.user_id and landlord is none)
+    })
+
+    tx.guard_rule("only an admin approves a landlord, or suspends another", by_admin)
+
+    is_approved = rentals.all_changes(before.rentals, ((owner, _), _, rental) => {
+      rental is none or landlords.has(owner)
+    })
+
+    kept_is_approved = tx.keeps_rule("only an approved landlord saves a rental", is_approved)
+    proved require kept_is_approved
 
     own_rentals = rentals.all_changes(before.rentals, ((owner, _), _, _) => owner == tx.user_id)
     kept_own_rentals = tx.keeps_rule("a landlord changes only their own rentals", own_rentals)
