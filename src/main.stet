@@ -12,12 +12,14 @@ import server/saved_state
 import ./accounts
 import ./admin_routes
 import ./landlord_routes
+import ./queue_routes
 import ./state { admin_role, database }
 
 fn add_routes(edit router: http.Router<Text>) {
   accounts.add_routes(edit router)
   admin_routes.add_routes(edit router)
   landlord_routes.add_routes(edit router)
+  queue_routes.add_routes(edit router)
   router.health("/healthz", () => true)
 }
 

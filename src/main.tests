@@ -5,7 +5,7 @@ import server/access_test { Customer }
 import server/request_search
 import server/scenarios { Reply, TestClient, anonymous, as_user, kill, start, wait }
 import ./rental { Rental }
-import ./samples { day }
+import ./samples { day, days_ago }
 
 fn with_server(scenario: fn()) {
   scenarios.run(main, settings: ["ADMIN_NAME=boss", "ADMIN_PASSWORD=boss password"], scenario)
@@ -52,7 +52,7 @@ test "a rental that can't be true is refused" with scenarios {
       ("2017-02-01", "2017-02-29", 400),
       ("2017-02-01", "0217-02-01", 400),
       ("2027-02-01", "2027-03-02", 409),
-      ("Farsta", " ", 400),
+      ("farsta", " ", 400),
       ("8000", "-1", 400),
       ("2.0", "0.5", 400),
     ] {
@@ -119,6 +119,49 @@ test "only a member whom an admin has approved may post a rental" with scenarios
   })
 }
 
+test "anyone can see the waits for a combination of wishes" with scenarios {
+  with_server(() => {
+    (ann, guest) = (landlord("ann"), anonymous())
+    expect guest.get("/waits").json_at("waits") == "null"
+    for i, home in [
+      samples.rental(days_ago(1_000), days_ago(0)),
+      samples.rental(days_ago(3_094), days_ago(1_094)),
+      samples.rental(days_ago(9_095), days_ago(1_095)),
+      Rental { ..ten_years, district: "Södermalm", rooms: 1.5, rent: 9_000 },
+    ] {
+      expect post_rental(ann, "{i}", home).status() == 201
+    }
+
+    all = guest.get("/waits")
+    expect all.int_at("rentals") == 3 and all.json_at("waits.median") == `{"days":2000,"years":5.5}`
+    expect all.text_at("by_district.1.district") == "södermalm"
+    expect all.int_at("by_district.0.rentals") == 2
+      and all.int_at("by_rooms.0.median.days") == 3_652
+    expect guest.get("/waits?from=2000-01-01").int_at("waits.longest.days") == 8_000
+    expect guest.get("/waits?to=2027-02-28&max_rent=8000").int_at("rentals") == 2
+    expect guest.get("/waits?district=S%C3%96DERMALM&district=Kista").int_at("rentals") == 1
+    expect guest.get("/waits?min_rooms=1.5&max_rooms=1.5&min_area=50").int_at("rentals") == 1
+    for query in ["min_rooms=3&max_rooms=2", "from=2027-03-02", "max_rent=cheap"] {
+      expect guest.get("/waits?{query}").status() == 400
+    }
+  })
+}
+
+test "rentals stop counting when their landlord is suspended or leaves" with scenarios {
+  with_server(() => {
+    (ann, boss) = (landlord("ann"), log_in("boss"))
+    _ = post_rental(ann, "a", ten_years)
+    _ = boss.delete("/landlords/ann")
+    expect anonymous().get("/waits").int_at("rentals") == 0
+    _ = boss.put("/landlords/ann", "")
+    expect anonymous().get("/waits").int_at("rentals") == 1
+
+    expect ann.delete("/me").status() == 204
+    wait(1m)
+    expect anonymous().get("/waits").int_at("rentals") == 0
+  })
+}
+
 // The tests below find each route by themselves, starting from what this sends.
 fn set_up_customer(name: Str) -> Customer {
   (owner, spare) = (landlord(name), log_in(name))
@@ -133,7 +176,7 @@ fn set_up_customer(name: Str) -> Customer {
 
 test "each route keeps customers apart" with scenarios {
   set_time_limit(5m)
-  access_test.run(with_server, set_up_customer)
+  access_test.run(with_server, set_up_customer, [:shared_reply("GET /waits")])
 }
 
 test "no sequence of requests breaks a rule" (seed: request_search.Seed) with scenarios {

@@ -1,21 +1,13 @@
 // A completed rental, and the wait that it took.
 import json { Json }
 import time { Date }
-import unicode
+import ./district { District }
 
 pub type Kronor = Int where 0 <= it <= 10_000_000
 pub type SquareMeters = Int where 1 <= it <= 10_000
 
 pub type RoomCount = Decimal(1)  // Swedish homes are listed with half rooms, as in 1.5.
 pub type Rooms = RoomCount where 1 <= it <= 100
-
-pub type District = Text where is_district_name(it), "must be a name of up to 80 bytes"
-
-fn is_district_name(name: Str) -> Bool {
-  name.size <= 80
-    and not unicode.trim(name).is_empty()
-    and not name.chars.any(c => c.is_unsafe_to_print())
-}
 
 // The lower bound catches a mistyped year, which would pass for a wait of centuries.
 pub type Day = Date where it.year >= 1900, "must be in 1900 or later"

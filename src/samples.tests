@@ -4,10 +4,14 @@ import ./rental { Day, Rental }
 
 pub fn day(text: Str) -> Day { Date.parse(text) else panic("it's a date") }
 
+pub const today = day("2027-03-01")  // when a simulated server starts
+
+pub fn days_ago(days: Int) -> Day { today.plus_days(-days) else panic("it's a date") }
+
 // Returns a rental of two rooms and 50 m² in Farsta, for 8,000 kronor.
 pub fn rental(joined: Day, rented: Day) -> Rental {
   Rental {
-    district: "Farsta",
+    district: "farsta",
     rent: 8_000,
     rooms: 2,
     area: 50,

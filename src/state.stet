@@ -22,6 +22,19 @@ pub State is store.Tables
 
 pub const database = saved_state.Database<State>.new()
 
+// Returns the rentals that pass a test, of those that count, which are the approved landlords'.
+pub fn State.rentals_where(self, is_wanted: fn(Rental) -> Bool) -> List<Rental> {
+  var found = List<Rental>()
+  for landlord in @landlords.all().keys() {
+    for row in @rentals.all().under(landlord) {
+      rental = row.value()
+      if is_wanted(rental) { found.push(rental) }
+    }
+  }
+
+  found
+}
+
 pub const admin_role = 1
 const max_rentals_per_landlord = 50_000
 

@@ -1,7 +1,5 @@
 // These tests break each rule in `State.rules` on purpose, since the routes never do.
-import ./samples { day }
-
-const today = day("2027-03-01")
+import ./samples { day, today }
 
 // Returns whether the rules let `user_id` make this edit, in a State where Ann and Bo are landlords
 // and Ann has one rental.

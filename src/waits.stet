@@ -1,0 +1,44 @@
+// Summaries of how long the winners had waited.
+import json { Json }
+import ./rental { Rental }
+
+type Years = Decimal(1)
+
+// The days are exact. The years are rounded, and only for reading.
+pub data Wait is Json { days: Int, years: Years }
+
+pub fn Wait.new(days: Int) -> Wait {
+  years = Years.from_ratio(days * 400, days_in_400_years, :half_up)
+  Wait { days, years: years else panic("a wait is far shorter than a Decimal's range") }
+}
+
+const days_in_400_years = 146_097
+
+pub data Summary is Json {
+  shortest: Wait,
+  lower_quartile: Wait,
+  median: Wait,
+  upper_quartile: Wait,
+  longest: Wait,
+}
+
+// Returns none if there are no rentals.
+pub fn summarize(rentals: [Rental]) -> Summary? {
+  if rentals.is_empty() { return none }
+  days = rentals.map(rental => rental.wait_days()).sorted()
+  Summary {
+    shortest: Wait(days[0]),
+    lower_quartile: Wait(percentile(days, 25)),
+    median: Wait(percentile(days, 50)),
+    upper_quartile: Wait(percentile(days, 75)),
+    longest: Wait(percentile(days, 100)),
+  }
+}
+
+// Returns the smallest value that at least `percent` of the values are at or below. It's never an
+// average of two, so it stays a whole number of days.
+pub fn percentile(sorted: [Int], percent: Int) -> Int {
+  require not sorted.is_empty(), 1 <= percent <= 100
+
+  sorted[(sorted.size * percent).ceil_div(100) - 1]
+}
