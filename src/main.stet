@@ -8,16 +8,23 @@ import server/auth
 import server/config
 import server/http
 import server/members
+import server/private_rows
 import server/saved_state
+import ./access
 import ./accounts
 import ./admin_routes
+import ./applicant_routes
 import ./landlord_routes
 import ./queue_routes
 import ./state { admin_role, database }
 
+// An applicant's details are read only for that applicant, once they've signed in.
+claim never uses private_rows.read_as except [access.own_details]
+
 fn add_routes(edit router: http.Router<Text>) {
   accounts.add_routes(edit router)
   admin_routes.add_routes(edit router)
+  applicant_routes.add_routes(edit router)
   landlord_routes.add_routes(edit router)
   queue_routes.add_routes(edit router)
   router.health("/healthz", () => true)

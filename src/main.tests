@@ -4,6 +4,8 @@ import tasks
 import server/access_test { Customer }
 import server/request_search
 import server/scenarios { Reply, TestClient, anonymous, as_user, kill, start, wait }
+import server/two_worlds
+import ./applicant { Applicant }
 import ./rental { Rental }
 import ./samples { day, days_ago }
 
@@ -24,6 +26,10 @@ fn landlord(name: Str) -> TestClient {
   member = sign_up(name)
   expect log_in("boss").put("/landlords/{name}", "").status() == 204
   member
+}
+
+fn save_details(client: TestClient, details: Applicant) -> Reply {
+  client.put("/me/details", json.encode(details))
 }
 
 const ten_years = samples.rental(day("2017-02-01"), day("2027-02-01"))
@@ -162,10 +168,23 @@ test "rentals stop counting when their landlord is suspended or leaves" with sce
   })
 }
 
+test "an applicant saves their details, unless they can't be true" with scenarios {
+  with_server(() => {
+    ann = sign_up("ann")
+    expect ann.get("/me/details").status() == 404
+    expect save_details(ann, samples.applicant(days_ago(0))).status() == 204
+    expect save_details(ann, samples.applicant(days_ago(-1))).status() == 400
+    expect ann.put("/me/details", `{"joined_on":"2000-01-01","born_on":"2000-01-02"}`).status()
+      == 400
+    expect ann.get("/me/details").text_at("joined_on") == "2027-03-01"
+  })
+}
+
 // The tests below find each route by themselves, starting from what this sends.
 fn set_up_customer(name: Str) -> Customer {
   (owner, spare) = (landlord(name), log_in(name))
   expect post_rental(owner, "{name}-1", ten_years).status() == 201
+  expect save_details(owner, samples.applicant(day("2012-01-01"))).status() == 204
   Customer {
     people: [owner],
     staff: [log_in("boss")],
@@ -181,6 +200,17 @@ test "each route keeps customers apart" with scenarios {
 
 test "no sequence of requests breaks a rule" (seed: request_search.Seed) with scenarios {
   request_search.run(with_server, seed, set_up_customer)
+}
+
+test "nobody else can tell that Ann has saved her details" with scenarios {
+  two_worlds.run(with_server, worlds => {
+    (ann, bo) = (sign_up("ann"), set_up_customer("bo").people[0])
+    _ = worlds.secretly(
+      owner: ann,
+      outsiders: [bo, log_in("boss"), anonymous()],
+      () => save_details(ann, samples.applicant(day("2009-09-09"))),
+    )
+  })
 }
 
 test "an old session needs the password to delete the account" with scenarios {

@@ -1,5 +1,6 @@
 // Values for the other tests to start from.
 import time { Date }
+import ./applicant { Applicant }
 import ./rental { Day, Rental }
 
 pub fn day(text: Str) -> Day { Date.parse(text) else panic("it's a date") }
@@ -18,4 +19,8 @@ pub fn rental(joined: Day, rented: Day) -> Rental {
     rented_on: rented,
     winner_joined_on: joined,
   }
+}
+
+pub fn applicant(joined: Day) -> Applicant {
+  Applicant { joined_on: joined, born_on: day("1980-06-15") }
 }

@@ -1,6 +1,8 @@
 // The stored data, and the rules that every change to it has to pass.
+import server/private_rows { Private }
 import server/saved_state { Tx }
 import server/store
+import ./applicant { Applicant }
 import ./calendar
 import ./rental { Rental }
 
@@ -16,6 +18,7 @@ pub data Landlord { name: Text }
 pub type State {
   pub landlords: store.Table<Text, Landlord> = store.Table(),  // the approved ones, by member id
   pub rentals: store.Table<(Text, Text), Rental> = store.Table(),  // by landlord and reference
+  pub applicants: store.Table<Text, Private<Applicant>> = store.Table(),  // by member id
 }
 
 pub State is store.Tables
@@ -41,7 +44,9 @@ const max_rentals_per_landlord = 50_000
 // Deletes a batch of a removed member's rows, and returns true if more are left. The library calls
 // it as that member.
 pub fn State.remove_member(edit self, edit tx: Tx, _member_id: Str) -> Bool {
-  State { landlords: _, rentals: _ } = self  // A new table won't compile until it's listed here.
+  // A new table won't compile until it's listed here.
+  State { landlords: _, rentals: _, applicants: _ } = self
+  @applicants.remove(tx.user_id)
   @landlords.remove(tx.user_id)
   _ = @rentals.remove_range(:under(tx.user_id), limit: 1_000)
   @rentals.count_under(tx.user_id) > 0
@@ -51,7 +56,15 @@ pub State is saved_state.Stored {
   keeps_members = true
 
   fn rules(before: State, after: State, edit tx: Tx) {
-    State { landlords, rentals } = after  // A new table won't compile until it's listed here.
+    // A new table won't compile until it's listed here.
+    State { landlords, rentals, applicants } = after
+
+    own_details = applicants.all_changes(before.applicants, (id, _, details) => {
+      id == tx.user_id and (details is not some(stored) or stored.owner == id)
+    })
+
+    kept_own_details = tx.keeps_rule("an applicant changes only their own details", own_details)
+    proved require kept_own_details
 
     by_admin = landlords.all_changes(before.landlords, (id, _, landlord) => {
       tx.role >= admin_role or (id == tx.user_id and landlord is none)

@@ -19,6 +19,13 @@ fn add_rental(edit state: State, owner: Str, number: Int) {
   state.rentals.put((owner, "{number}"), samples.rental(day("2017-03-01"), today))
 }
 
+test "an applicant changes only their own details" {
+  details = samples.applicant(today)
+  expect is_allowed("ann", state => state.applicants.put("ann", Private("ann", details)))
+  expect not is_allowed("bo", state => state.applicants.put("ann", Private("ann", details)))
+  expect not is_allowed("bo", state => state.applicants.put("bo", Private("ann", details)))
+}
+
 test "only an admin approves a landlord, or suspends another" {
   expect is_allowed("admin", state => approve(edit state, "cy"), role: admin_role)
   expect not is_allowed("cy", state => approve(edit state, "cy"))
@@ -50,10 +57,15 @@ test "a landlord has at most 50,000 rentals" {
 
 test "a removed member's rows are deleted in batches, and nobody else's are" {
   var state = State {}, tx = saved_state.fake_tx("ann", Moment.epoch())
-  for name in ["ann", "bo"] { approve(edit state, name) }
+  for name in ["ann", "bo"] {
+    approve(edit state, name)
+    state.applicants.put(name, Private(name, samples.applicant(today)))
+  }
+
   for i in 0..1_001 { add_rental(edit state, "ann", i) }
   add_rental(edit state, "bo", 0)
   expect state.remove_member(edit tx, "ann")
   expect not state.remove_member(edit tx, "ann")
   expect state.rentals.all().keys() == [("bo", "0")] and state.landlords.all().keys() == ["bo"]
+  expect state.applicants.all().keys() == ["bo"]
 }
