@@ -1,8 +1,7 @@
-// A person in the queue.
+// A person in the queue, and the homes that they may apply for.
 import json { Json }
-import ./rental { Day, Kronor }
-
-pub type People = Int where 1 <= it <= 100
+import time { Date }
+import ./rental { Day, Kronor, People, Rental, Restrictions }
 
 pub data Applicant is Json {
   joined_on: Day,
@@ -11,3 +10,53 @@ pub data Applicant is Json {
   income: Kronor? = none,  // the household's, a month
   household: People? = none,
 } where born_on <= joined_on, "born_on can't be after joined_on"
+
+// Someone who was born on 29 February gets older on 1 March in other years.
+fn Applicant.age_on(self, day: Date) -> Int {
+  has_had_birthday = (day.month, day.day) >= (@born_on.month, @born_on.day)
+  day.year - @born_on.year - if has_had_birthday { 0 } else { 1 }
+}
+
+pub fn Applicant.qualifies_for(self, home: Rental, day: Date) -> Bool {
+  claim result == meets(self, home.restrictions, day)
+
+  limits = home.restrictions
+  is_within(@age_on(day), limits.min_age, limits.max_age)
+    and (@is_student or not limits.students_only)
+    and is_within(@income, limits.min_income, limits.max_income)
+    and is_within(@household, limits.min_household, limits.max_household)
+}
+
+// A fact that the applicant hasn't given meets no limit.
+fn is_within(fact: Int?, least: Int?, most: Int?) -> Bool {
+  value = fact else return least is none and most is none
+  (least else value) <= value <= (most else value)
+}
+
+// A caller who has given no details sees only the homes that have no restrictions.
+pub fn is_open_to(applicant: Applicant?, home: Rental, day: Date) -> Bool {
+  claim if applicant is some(person) { result == meets(person, home.restrictions, day) }
+  claim if applicant is none and result {
+    every person: Applicant { meets(person, home.restrictions, day) }
+  }
+
+  person = applicant else return home.restrictions == Restrictions {}
+  person.qualifies_for(home, day)
+}
+
+// What it means to qualify, for claims. It shares no code with `qualifies_for`.
+pub spec fn meets(person: Applicant, limits: Restrictions, day: Date) -> Bool {
+  (if limits.min_age is some(age) { has_turned(person, age, day) })
+    and (if limits.max_age is some(age) { not has_turned(person, age + 1, day) })
+    and (if limits.students_only { person.is_student })
+    and (if limits.min_income is some(least) { person.income is some(income) and income >= least })
+    and (if limits.max_income is some(most) { person.income is some(income) and income <= most })
+    and (if limits.min_household is some(least) { person.household is some(n) and n >= least })
+    and (if limits.max_household is some(most) { person.household is some(n) and n <= most })
+}
+
+spec fn has_turned(person: Applicant, age: Int, day: Date) -> Bool {
+  born = person.born_on
+  day.year * 10_000 + day.month * 100 + day.day
+    >= (born.year + age) * 10_000 + born.month * 100 + born.day
+}

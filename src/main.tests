@@ -6,7 +6,7 @@ import server/request_search
 import server/scenarios { Reply, TestClient, anonymous, as_user, kill, start, wait }
 import server/two_worlds
 import ./applicant { Applicant }
-import ./rental { Rental }
+import ./rental { Rental, Restrictions }
 import ./samples { day, days_ago }
 
 fn with_server(scenario: fn()) {
@@ -61,6 +61,8 @@ test "a rental that can't be true is refused" with scenarios {
       ("farsta", " ", 400),
       ("8000", "-1", 400),
       ("2.0", "0.5", 400),
+      (`"students_only":false`, `"student_only":true`, 400),
+      (`"students_only":false`, `"min_age":30,"max_age":25`, 400),
     ] {
       expect ann.put("/rentals/a", json.encode(ten_years).replace(good, bad)).status() == status
     }
@@ -177,6 +179,25 @@ test "an applicant saves their details, unless they can't be true" with scenario
     expect ann.put("/me/details", `{"joined_on":"2000-01-01","born_on":"2000-01-02"}`).status()
       == 400
     expect ann.get("/me/details").text_at("joined_on") == "2027-03-01"
+  })
+}
+
+test "a restricted home is in the waits only of someone who qualifies" with scenarios {
+  with_server(() => {
+    (ann, bo) = (landlord("ann"), sign_up("bo"))
+    _ = post_rental(ann, "a", ten_years)
+    _ = post_rental(ann, "b", Rental {
+      ..ten_years,
+      restrictions: Restrictions { students_only: true },
+    })
+
+    for client in [anonymous(), bo] { expect client.get("/waits").int_at("rentals") == 1 }
+
+    details = samples.applicant(days_ago(100))
+    _ = save_details(bo, details)
+    expect bo.get("/waits").int_at("rentals") == 1
+    _ = save_details(bo, Applicant { ..details, is_student: true })
+    expect bo.get("/waits").int_at("rentals") == 2
   })
 }
 

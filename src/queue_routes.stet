@@ -1,14 +1,17 @@
-// The routes that describe the queue, which anyone may call.
+// The routes that describe the queue, which anyone may call. Restricted homes count only for a
+// caller who has signed in, and qualifies for them today.
 import error
 import json { Json }
 import time { Date }
-import server/http { Anyone, Request }
+import server/http { IfSignedIn, Request }
 import server/rate
 import server/verbs { Verbs }
+import ./access
+import ./applicant { Applicant }
 import ./calendar
 import ./district { District }
 import ./rental { Day, Rental, Rooms }
-import ./state { database }
+import ./state { database, State }
 import ./waits { Summary, Wait }
 import ./wishes { Wishes }
 
@@ -17,6 +20,13 @@ pub fn add_routes(edit router: http.Router<Text>) { router.read("GET /waits", sh
 // Each of these requests reads every rental.
 type Searches {}
 Searches is http.Limit { rate = rate.Rate { name: "searches", n: 600, per: 1m } }
+
+type Searcher = IfSignedIn<Text, Searches>
+
+fn details_of(searcher: Searcher) -> Applicant? {
+  caller = try searcher.caller
+  access.own_details(database.state(), caller.owner())
+}
 
 data PeriodQuery is http.Query { from: Day? = none, to: Day? = none }
 
@@ -37,16 +47,22 @@ data WaitsReply {
 WaitsReply is Json { writes_null = true }
 
 fn show_waits(
-  _: Anyone<Searches>,
+  searcher: Searcher,
   request: Request,
   wishes: Wishes,
   period: PeriodQuery,
 ) -> WaitsReply {
-  to = period.to else calendar.date_at(Clock.now())
+  (details, today) = (details_of(searcher), calendar.date_at(Clock.now()))
+  to = period.to else today
   from = period.from else calendar.days_before(to, default_period_days - 1)
   error.check(from <= to, "from can't be after to")
   database.read(request, state => {
-    homes = state.rentals_where(home => from <= home.rented_on <= to and wishes.are_met_by(home))
+    homes = state.rentals_where(home => {
+      from <= home.rented_on <= to
+        and wishes.are_met_by(home)
+        and applicant.is_open_to(details, home, today)
+    })
+
     by_district = homes.group_by(home => home.district).map((district, group) => {
       DistrictWait { district, rentals: group.size, median: median_wait(group) }
     })
