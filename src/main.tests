@@ -201,6 +201,31 @@ test "a restricted home is in the waits only of someone who qualifies" with scen
   })
 }
 
+test "an applicant sees the homes that they could have won, latest first" with scenarios {
+  with_server(() => {
+    (ann, bo) = (landlord("ann"), sign_up("bo"))
+    for i in 1..=3 {
+      _ = post_rental(ann, "{i}", samples.rental(days_ago(1_000 * i), days_ago(9 - i)))
+    }
+
+    for_seniors = Rental { ..ten_years, restrictions: Restrictions { min_age: 55 } }
+    _ = post_rental(ann, "seniors", for_seniors)
+    expect bo.get("/me/homes").status() == 404
+
+    for (days_in_line, wins) in [(0, 0), (1_000, 0), (1_001, 1), (3_000, 2), (5_000, 3)] {
+      _ = save_details(bo, samples.applicant(days_ago(days_in_line)))
+      homes = bo.get("/me/homes")
+      expect homes.int_at("could_have_won") == wins and homes.int_at("homes.size") == wins
+      expect homes.int_at("out_of") == 3
+    }
+
+    expect bo.get("/me/homes?limit=1").int_at("homes.0.wait_days") == 2_994
+    expect bo.get("/me/homes?offset=2").int_at("homes.0.wait_days") == 992
+    expect bo.get("/me/homes?offset=9").int_at("homes.size") == 0
+    expect bo.get("/me/homes?max_rent=7999").int_at("could_have_won") == 0
+  })
+}
+
 // The tests below find each route by themselves, starting from what this sends.
 fn set_up_customer(name: Str) -> Customer {
   (owner, spare) = (landlord(name), log_in(name))
@@ -214,9 +239,15 @@ fn set_up_customer(name: Str) -> Customer {
   }
 }
 
+// These draw on every landlord's rentals, which are public.
+const shared_replies: List<access_test.Exception> = [
+  :shared_reply("GET /waits"),
+  :shared_reply("GET /me/homes"),
+]
+
 test "each route keeps customers apart" with scenarios {
   set_time_limit(5m)
-  access_test.run(with_server, set_up_customer, [:shared_reply("GET /waits")])
+  access_test.run(with_server, set_up_customer, shared_replies)
 }
 
 test "no sequence of requests breaks a rule" (seed: request_search.Seed) with scenarios {
