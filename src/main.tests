@@ -38,6 +38,10 @@ fn post_rental(client: TestClient, reference: Str, rental: Rental) -> Reply {
   client.put("/rentals/{reference}", json.encode(rental))
 }
 
+fn post_all(client: TestClient, rentals: [Rental]) {
+  for i, rental in rentals { expect post_rental(client, "{i}", rental).status() == 201 }
+}
+
 test "a rental is saved with its wait, and survives a crash" with scenarios {
   with_server(() => {
     ann = landlord("ann")
@@ -226,6 +230,20 @@ test "an applicant sees the homes that they could have won, latest first" with s
   })
 }
 
+test "anyone can see how quickly the winning date moves" with scenarios {
+  with_server(() => {
+    post_all(landlord("ann"), samples.half_pace())
+    reply = anonymous().get("/pace")
+    expect reply.text_at("trend") == "advancing" and reply.int_at("days_per_year.typical") == 182
+    expect reply.int_at("years.size") == 3 and reply.text_at("years.2.from") == "2026-03-02"
+    expect reply.int_at("years.2.rentals") == 37
+    expect reply.text_at("years.2.winning_date") == "{days_ago(4_090)}"
+
+    elsewhere = anonymous().get("/pace?district=Kista")
+    expect elsewhere.body == `{"trend":"too_few_rentals","days_per_year":null,"years":[]}`
+  })
+}
+
 // The tests below find each route by themselves, starting from what this sends.
 fn set_up_customer(name: Str) -> Customer {
   (owner, spare) = (landlord(name), log_in(name))
@@ -242,6 +260,7 @@ fn set_up_customer(name: Str) -> Customer {
 // These draw on every landlord's rentals, which are public.
 const shared_replies: List<access_test.Exception> = [
   :shared_reply("GET /waits"),
+  :shared_reply("GET /pace"),
   :shared_reply("GET /me/homes"),
 ]
 

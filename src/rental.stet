@@ -48,3 +48,5 @@ pub fn Rental.wait_days(self) -> Int {
 
   time.days_between(@winner_joined_on, @rented_on)
 }
+
+pub fn Rental.days_ago(self, today: Date) -> Int { time.days_between(@rented_on, today) }

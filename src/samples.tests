@@ -21,6 +21,15 @@ pub fn rental(joined: Day, rented: Day) -> Rental {
   }
 }
 
+// Returns a rental for every tenth day of the last three years. `joined_ago` is given how many days
+// ago it was, and says how many days ago its winner joined.
+pub fn history(joined_ago: fn(Int) -> Int) -> List<Rental> {
+  List.filled_by(110, i => rental(days_ago(joined_ago(10 * i)), days_ago(10 * i)))
+}
+
+// The winning date moves a day forward every other day, and is now 4,000 days back.
+pub fn half_pace() -> List<Rental> { history(ago => 4_000 + ago / 2) }
+
 pub fn applicant(joined: Day) -> Applicant {
   Applicant { joined_on: joined, born_on: day("1980-06-15") }
 }

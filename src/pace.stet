@@ -1,0 +1,96 @@
+// How quickly the winning joining date moves forward.
+//
+// The last year's median winner is compared with that of the two years before. Medians keep an odd
+// winner, such as one who sat out thirty years, from moving the result.
+import time { Date, DayNumber }
+import ./rental { Rental }
+
+pub const year = 365
+pub const evidence_days = 3 * year
+
+const min_rentals = 10      // in each of the two periods
+const min_days_apart = 180  // between their median rentals
+
+// The winners of some rentals. The true median joining day is probably between `low` and `high`.
+pub data Winners {
+  rented: DayNumber,  // the median rental's day
+  low: DayNumber,
+  median: DayNumber,
+  high: DayNumber,
+  upper_quartile: DayNumber,
+} where low <= median <= high and median <= upper_quartile
+
+pub fn Winners.of(rentals: [Rental]) -> Winners {
+  require not rentals.is_empty()
+
+  joined = rentals.map(home => home.winner_joined_on.day_number()).sorted()
+  rented = rentals.map(home => home.rented_on.day_number()).sorted()
+  last = rentals.size - 1
+
+  // The standard error of a median's rank is half the square root of the count.
+  margin = min((rentals.size.isqrt() + 1) / 2, last / 2)
+  Winners {
+    rented: rented[last / 2],
+    low: joined[last / 2 - margin],
+    median: joined[last / 2],
+    high: joined[last - last / 2 + margin],
+    upper_quartile: joined[last - rentals.size / 4],
+  }
+}
+
+pub type DayCount = Int where -4_000_000 <= it <= 4_000_000
+
+// How many days the winning date moved forward while `over_days` passed.
+pub data Pace { slowest: DayCount, typical: DayCount, fastest: DayCount, over_days: DayCount }
+  where slowest <= typical <= fastest
+
+fn Pace.between(earlier: Winners, later: Winners) -> Pace {
+  Pace {
+    slowest: later.low - earlier.high,
+    typical: later.median - earlier.median,
+    fastest: later.high - earlier.low,
+    over_days: later.rented - earlier.rented,
+  }
+}
+
+// A winning date that's moving forward even at its slowest, and where it stood in the last year.
+pub data Advance { pace: Pace, recent: Winners } where pace.slowest > 0 and pace.over_days > 0
+
+pub type Trend =
+  | too_few_rentals
+  | too_short_a_history
+  | too_scattered
+  | not_advancing
+  | advancing(Advance)
+
+pub fn trend(rentals: [Rental], today: Date) -> Trend {
+  recent = rented_days_ago(rentals, today, 0, year)
+  earlier = rented_days_ago(rentals, today, year, evidence_days)
+  if recent.size < min_rentals or earlier.size < min_rentals { return :too_few_rentals }
+
+  winners = Winners.of(recent)
+  pace = Pace.between(Winners.of(earlier), winners)
+  if pace.over_days < min_days_apart { return :too_short_a_history }
+  if pace.typical <= 0 or has_stalled_lately(rentals, today) { return :not_advancing }
+  if pace.slowest <= 0 { return :too_scattered }
+  :advancing(Advance { pace, recent: winners })
+}
+
+// Progress that was made two years ago mustn't hide a standstill since then. Half a year has few
+// rentals, so there the standstill has to be beyond doubt.
+fn has_stalled_lately(rentals: [Rental], today: Date) -> Bool {
+  (latest_pace(rentals, today, year) is some(yearly) and yearly.typical <= 0)
+    or (latest_pace(rentals, today, year / 2) is some(half_yearly) and half_yearly.fastest <= 0)
+}
+
+// Compares the last `days` with as many before them. Returns none if either had no rentals.
+fn latest_pace(rentals: [Rental], today: Date, days: DayCount) -> Pace? {
+  later = rented_days_ago(rentals, today, 0, days)
+  earlier = rented_days_ago(rentals, today, days, 2 * days)
+  if later.is_empty() or earlier.is_empty() { return none }
+  Pace.between(Winners.of(earlier), Winners.of(later))
+}
+
+fn rented_days_ago(rentals: [Rental], today: Date, least: Int, limit: Int) -> List<Rental> {
+  rentals.filter(home => least <= home.days_ago(today) < limit)
+}

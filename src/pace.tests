@@ -1,0 +1,60 @@
+import ./samples { days_ago, history, today }
+
+test "a steady advance is measured" {
+  :advancing(advance) = trend(samples.half_pace(), today) else panic("it's advancing")
+
+  // Winners are 5 days apart, and the medians are uncertain by 3 and 4 places, or 35 days in all.
+  expect advance.pace == Pace { slowest: 240, typical: 275, fastest: 310, over_days: 550 }
+}
+
+test "a winning date that stands still or moves back isn't advancing" {
+  expect trend(history(_ => 4_000), today) is :not_advancing
+  expect trend(history(ago => 4_000 - ago), today) is :not_advancing
+}
+
+test "earlier progress doesn't hide a standstill" {
+  standstill = each(365, 550, 730)
+  expect trend(history(ago => 4_000 + max(ago, standstill)), today) is :not_advancing
+}
+
+test "earlier progress doesn't hide a step back among scattered winners" {
+  rentals = history(ago => {
+    level = if ago < 365 { 4_000 } else if ago < 730 { 3_900 } else { 6_000 }
+    level + ago / 10 % 7 * 100
+  })
+
+  expect trend(rentals, today) is :not_advancing
+}
+
+test "each period needs ten rentals" {
+  (recent, earlier) = (each(0, 9, 10), each(0, 9, 10))
+  var rentals = List<Rental>()
+  for i in 0..recent {
+    rentals.push(samples.rental(days_ago(4_000 + i), days_ago(364 - 30 * (9 - i))))
+  }
+
+  for i in 0..earlier {
+    rentals.push(samples.rental(days_ago(5_000 - i), days_ago(1_094 - i)))
+  }
+
+  expect (trend(rentals, today) is :too_few_rentals) == (recent < 10 or earlier < 10)
+  expect (trend(rentals, today) is :advancing(_)) == (recent == 10 and earlier == 10)
+}
+
+test "old rentals are no evidence" {
+  expect trend(samples.half_pace(), days_ago(-365)) is :too_few_rentals
+}
+
+test "a burst of rentals is too short a history" {
+  burst = List.filled_by(100, i => samples.rental(days_ago(4_000 + i), days_ago(315 + i)))
+  expect trend(burst, today) is :too_short_a_history
+}
+
+test "an advance that's lost among scattered winners isn't trusted" {
+  expect trend(history(ago => 4_000 + ago / 10 + ago / 10 % 9 * 500), today) is :too_scattered
+}
+
+test "one odd winner doesn't change the pace by much" {
+  rentals = samples.half_pace() + [samples.rental(samples.day("1947-01-01"), today)]
+  expect trend(rentals, today) is :advancing(advance) and 265 <= advance.pace.typical <= 285
+}
