@@ -23,9 +23,17 @@ pub data Winners {
 pub fn Winners.of(rentals: [Rental]) -> Winners {
   require not rentals.is_empty()
 
+  claim is_median_winner(rentals, result.median)
+
   joined = rentals.map(home => home.winner_joined_on.day_number()).sorted()
   rented = rentals.map(home => home.rented_on.day_number()).sorted()
   last = rentals.size - 1
+  spec median = joined[last / 2]
+  proof rank_in_sorted(joined, last / 2)
+  prove joined.count(day => day <= median)
+    == rentals.count(home => home.winner_joined_on.day_number() <= median)
+  prove joined.count(day => day < median)
+    == rentals.count(home => home.winner_joined_on.day_number() < median)
 
   // The standard error of a median's rank is half the square root of the count.
   margin = min((rentals.size.isqrt() + 1) / 2, last / 2)
@@ -64,6 +72,10 @@ pub type Trend =
   | advancing(Advance)
 
 pub fn trend(rentals: [Rental], today: Date) -> Trend {
+  // There's an advance only if both periods have ten rentals, and the typical winner joined later
+  // than in the two years before.
+  claim if result is :advancing(advance) { shows_advance(rentals, today, advance) }
+
   recent = rented_days_ago(rentals, today, 0, year)
   earlier = rented_days_ago(rentals, today, year, evidence_days)
   if recent.size < min_rentals or earlier.size < min_rentals { return :too_few_rentals }
@@ -92,5 +104,35 @@ fn latest_pace(rentals: [Rental], today: Date, days: DayCount) -> Pace? {
 }
 
 fn rented_days_ago(rentals: [Rental], today: Date, least: Int, limit: Int) -> List<Rental> {
+  claim result == rented_in(rentals, today, least, limit)
+
   rentals.filter(home => least <= home.days_ago(today) < limit)
+}
+
+// What has to be true of the rentals before a date is predicted from them, for claims.
+pub spec fn shows_advance(rentals: [Rental], today: Date, advance: Advance) -> Bool {
+  recent = rented_in(rentals, today, 0, 365)
+  earlier = rented_in(rentals, today, 365, 1_095)
+  recent.size >= 10
+    and earlier.size >= 10
+    and advance.pace.over_days >= 180
+    and advance.pace.typical > 0
+    and is_median_winner(recent, advance.recent.median)
+    and is_median_winner(earlier, advance.recent.median - advance.pace.typical)
+}
+
+spec fn rented_in(rentals: [Rental], today: Date, least: Int, limit: Int) -> [Rental] {
+  rentals.filter(home => least <= today.day_number() - home.rented_on.day_number() < limit)
+}
+
+spec fn is_median_winner(rentals: [Rental], day: Int) -> Bool {
+  2 * rentals.count(home => home.winner_joined_on.day_number() <= day) >= rentals.size
+    and 2 * rentals.count(home => home.winner_joined_on.day_number() < day) < rentals.size
+}
+
+proof fn rank_in_sorted(days: [Int], at: Int) {
+  require days.is_sorted(), 0 <= at < days.size
+
+  claim days.count(day => day <= days[at]) > at
+  claim days.count(day => day < days[at]) <= at
 }

@@ -24,6 +24,14 @@ pub data Summary is Json {
 
 // Returns none if there are no rentals.
 pub fn summarize(rentals: [Rental]) -> Summary? {
+  claim (result is none) == rentals.is_empty()
+  claim if result is some(summary) {
+    is_wait_percentile(rentals, 25, summary.lower_quartile.days)
+      and is_wait_percentile(rentals, 50, summary.median.days)
+      and is_wait_percentile(rentals, 75, summary.upper_quartile.days)
+      and is_wait_percentile(rentals, 100, summary.longest.days)
+  }
+
   if rentals.is_empty() { return none }
   days = rentals.map(rental => rental.wait_days()).sorted()
   Summary {
@@ -39,6 +47,18 @@ pub fn summarize(rentals: [Rental]) -> Summary? {
 // average of two, so it stays a whole number of days.
 pub fn percentile(sorted: [Int], percent: Int) -> Int {
   require not sorted.is_empty(), 1 <= percent <= 100
+  proved require sorted.is_sorted()
+
+  claim is_percentile(sorted, percent, result)
 
   sorted[(sorted.size * percent).ceil_div(100) - 1]
+}
+
+spec fn is_percentile(values: [Int], percent: Int, figure: Int) -> Bool {
+  100 * values.count(value => value <= figure) >= percent * values.size
+    and 100 * values.count(value => value < figure) < percent * values.size
+}
+
+spec fn is_wait_percentile(rentals: [Rental], percent: Int, days: Int) -> Bool {
+  is_percentile(rentals.map(home => home.wait_days()), percent, days)
 }
