@@ -2,6 +2,7 @@
 import error
 import format { Flat }
 import json { Json }
+import time { Date }
 import server/auth
 import server/http { Request, Response, SignedIn }
 import server/private_rows { Private }
@@ -10,8 +11,12 @@ import ./access
 import ./applicant { Applicant }
 import ./calendar
 import ./chances
+import ./forecast { Standing }
+import ./pace
+import ./queue_routes { TrendReply }
 import ./rental { Rental }
 import ./state { database, State }
+import ./waits { Wait }
 import ./wishes { Wishes }
 
 pub fn add_routes(edit router: http.Router<Text>) {
@@ -19,6 +24,7 @@ pub fn add_routes(edit router: http.Router<Text>) {
   router.write("PUT /me/details", save_details)
   router.read("GET /me/details", show_details)
   router.read("GET /me/homes", list_homes)
+  router.read("GET /me/forecast", show_forecast)
 }
 
 fn save_details(caller: SignedIn<Text>, request: Request, details: Applicant) -> Response {
@@ -61,6 +67,43 @@ fn list_homes(
       could_have_won: won.size,
       out_of: homes.count(home => person.qualifies_for(home, home.rented_on)),
       homes: shown.map(home => HomeReply { rental: Flat(home), wait_days: home.wait_days() }),
+    }
+  })
+}
+
+data RemainingWait { at_least: Wait, at_most: Wait, earliest: Date, latest: Date }
+
+data ForecastReply {
+  waited: Wait,
+  standing: Standing,
+  days_behind: Int?,
+  trend: Flat<TrendReply>,
+  remaining: RemainingWait?,
+  rentals: Int,
+  rentals_outgrown: Int,
+}
+
+ForecastReply is Json { writes_null = true }
+
+fn show_forecast(caller: SignedIn<Text>, request: Request, wishes: Wishes) -> ForecastReply {
+  (member, today) = (caller.owner(), calendar.date_at(Clock.now()))
+  database.read(request, state => {
+    person = details_of(state, member)
+    homes = state.rentals_where(home => pace.is_evidence(home, today) and wishes.are_met_by(home))
+    outlook = forecast.forecast(person, homes, today)
+    ForecastReply {
+      waited: Wait.between(person.joined_on, today),
+      standing: outlook.standing(person, today),
+      days_behind: outlook.days_behind(person, today),
+      trend: Flat(queue_routes.describe(outlook.trend)),
+      remaining: outlook.dates.map(dates => RemainingWait {
+        at_least: Wait.between(today, dates.earliest),
+        at_most: Wait.between(today, dates.latest),
+        earliest: dates.earliest,
+        latest: dates.latest,
+      }),
+      rentals: outlook.evidence.size,
+      rentals_outgrown: outlook.outgrown,
     }
   })
 }

@@ -244,6 +244,28 @@ test "anyone can see how quickly the winning date moves" with scenarios {
   })
 }
 
+test "an applicant gets a range for their wait, until the evidence goes stale" with scenarios {
+  with_server(() => {
+    post_all(landlord("ann"), samples.half_pace())
+    bo = sign_up("bo")
+    _ = save_details(bo, samples.applicant(days_ago(3_000)))
+    reply = bo.get("/me/forecast")
+    expect reply.text_at("standing") == "catching_up" and reply.int_at("days_behind") == 1_090
+    expect reply.int_at("waited.days") == 3_000 and reply.int_at("rentals") == 110
+    expect reply.int_at("remaining.at_least.days") == 1_676
+    expect reply.int_at("remaining.at_most.days") == 2_321
+    expect reply.text_at("remaining.earliest") == "{days_ago(-1_676)}"
+    expect reply.text_at("remaining.latest") == "{days_ago(-2_321)}"
+    expect bo.get("/me/forecast?min_rooms=3").json_at("remaining") == "null"
+
+    kill()
+    wait(24h * 300)
+    start([])
+    stale = log_in("bo").get("/me/forecast")
+    expect stale.text_at("trend") == "too_few_rentals" and stale.json_at("remaining") == "null"
+  })
+}
+
 // The tests below find each route by themselves, starting from what this sends.
 fn set_up_customer(name: Str) -> Customer {
   (owner, spare) = (landlord(name), log_in(name))
@@ -262,6 +284,7 @@ const shared_replies: List<access_test.Exception> = [
   :shared_reply("GET /waits"),
   :shared_reply("GET /pace"),
   :shared_reply("GET /me/homes"),
+  :shared_reply("GET /me/forecast"),
 ]
 
 test "each route keeps customers apart" with scenarios {

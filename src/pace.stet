@@ -11,6 +11,8 @@ pub const evidence_days = 3 * year
 const min_rentals = 10      // in each of the two periods
 const min_days_apart = 180  // between their median rentals
 
+pub fn is_evidence(home: Rental, today: Date) -> Bool { 0 <= home.days_ago(today) < evidence_days }
+
 // The winners of some rentals. The true median joining day is probably between `low` and `high`.
 pub data Winners {
   rented: DayNumber,  // the median rental's day
@@ -86,6 +88,12 @@ pub fn trend(rentals: [Rental], today: Date) -> Trend {
   if pace.typical <= 0 or has_stalled_lately(rentals, today) { return :not_advancing }
   if pace.slowest <= 0 { return :too_scattered }
   :advancing(Advance { pace, recent: winners })
+}
+
+// Returns none if the last year had too few rentals to go by.
+pub fn recent_winners(rentals: [Rental], today: Date) -> Winners? {
+  recent = rented_days_ago(rentals, today, 0, year)
+  if recent.size < min_rentals { none } else { Winners.of(recent) }
 }
 
 // Progress that was made two years ago mustn't hide a standstill since then. Half a year has few

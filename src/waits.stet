@@ -1,8 +1,10 @@
 // Summaries of how long the winners had waited.
 import json { Json }
+import time { Date }
 import ./rental { Rental }
 
 type Years = Decimal(1)
+const days_in_400_years = 146_097
 
 // The days are exact. The years are rounded, and only for reading.
 pub data Wait is Json { days: Int, years: Years }
@@ -12,7 +14,7 @@ pub fn Wait.new(days: Int) -> Wait {
   Wait { days, years: years else panic("a wait is far shorter than a Decimal's range") }
 }
 
-const days_in_400_years = 146_097
+pub fn Wait.between(first: Date, last: Date) -> Wait { Wait(time.days_between(first, last)) }
 
 pub data Summary is Json {
   shortest: Wait,

@@ -1,0 +1,121 @@
+// Whether an applicant is catching up, and how long they have left to wait.
+import time { Date }
+import ./applicant { Applicant, meets }
+import ./pace { Advance, DayCount, Trend }
+import ./rental { Rental }
+
+pub data Dates { earliest: Date, latest: Date }
+
+pub data Forecast {
+  evidence: List<Rental>,
+  outgrown: Size,  // homes left out because the applicant would be too old by then
+  trend: Trend,
+  dates: Dates?,
+}
+
+pub fn forecast(person: Applicant, homes: [Rental], today: Date) -> Forecast {
+  // No date is predicted unless enough rentals show that the winning date is advancing.
+  claim if result.dates is not none {
+    result.trend is :advancing(advance) and pace.shows_advance(result.evidence, today, advance)
+  }
+
+  // It rests only on homes that they qualify for now, and still will on the last predicted date.
+  claim every home in result.evidence {
+    homes.has(home)
+      and meets(person, home.restrictions, today)
+      and (if result.dates is some(dates) { meets(person, home.restrictions, dates.latest) })
+  }
+
+  claim if result.dates is some(dates) { today <= dates.earliest <= dates.latest }
+
+  var evidence = homes.filter(home => person.qualifies_for(home, today))
+  open_today = evidence.size
+
+  // Leaving out youth homes may put the dates later, and so past another home's age limit.
+  loop {
+    invariant every home in evidence { homes.has(home) and meets(person, home.restrictions, today) }
+
+    trend = pace.trend(evidence, today)
+    dates = if trend is :advancing(advance) {
+      predict(advance, person.joined_on, today)
+    } else {
+      none
+    }
+
+    last_day = dates?.latest else today
+    if evidence.all(home => person.qualifies_for(home, last_day)) {
+      return Forecast { outgrown: open_today - evidence.size, evidence, trend, dates }
+    }
+
+    evidence.retain(home => person.qualifies_for(home, last_day))
+  }
+}
+
+const lifetime_days = 100 * 365
+
+// The range runs from when they'd win a quarter of the homes at the fastest pace, to when they'd
+// win half at the slowest. Returns none if it would end beyond a lifetime.
+fn predict(advance: Advance, joined: Date, today: Date) -> Dates? {
+  claim if result is some(dates) { today <= dates.earliest <= dates.latest }
+
+  (moved, winners) = (advance.pace, advance.recent)
+  since_median_rental = today.day_number() - winners.rented
+  soonest = days_to_pass(joined, winners.upper_quartile, moved.fastest, moved.over_days)
+  longest = days_to_pass(joined, winners.median, moved.slowest, moved.over_days)
+  if longest - since_median_rental > lifetime_days { return none }
+  Dates {
+    earliest: try today.plus_days(max(soonest - since_median_rental, 0)),
+    latest: try today.plus_days(max(longest - since_median_rental, 0)),
+  }
+}
+
+// Returns how long a winning date takes to get past `joined`, if it moves `moved` days every
+// `over_days`.
+fn days_to_pass(
+  joined: Date,
+  winning: time.DayNumber,
+  moved: DayCount,
+  over_days: DayCount,
+) -> Int {
+  require moved > 0, over_days > 0
+
+  // It's the first day on which the date has moved far enough.
+  claim result >= 0 and result * moved >= (joined.day_number() + 1 - winning) * over_days
+  claim result == 0 or (result - 1) * moved < (joined.day_number() + 1 - winning) * over_days
+
+  to_go = max(joined.day_number() + 1 - winning, 0)
+  (to_go * over_days).ceil_div(moved)
+}
+
+pub proof fn joining_earlier_is_never_slower(
+  advance: Advance,
+  earlier: Date,
+  later: Date,
+  today: Date,
+) {
+  require earlier <= later
+
+  claim if predict(advance, later, today) is some(slow) {
+    predict(advance, earlier, today) is some(fast)
+      and fast.earliest <= slow.earliest
+      and fast.latest <= slow.latest
+  }
+}
+
+pub type Standing = ahead | catching_up | not_catching_up | unknown
+
+// Returns how many days after the last year's median winner they joined, which is negative if they
+// joined before. Returns none if that year had too few rentals.
+pub fn Forecast.days_behind(self, person: Applicant, today: Date) -> Int? {
+  winners = try pace.recent_winners(@evidence, today)
+  person.joined_on.day_number() - winners.median
+}
+
+pub fn Forecast.standing(self, person: Applicant, today: Date) -> Standing {
+  if @days_behind(person, today) is some(days) and days < 0 { return :ahead }
+  match @trend {
+    :advancing(_) => :catching_up
+    :not_advancing => :not_catching_up
+    :too_few_rentals | :too_short_a_history | :too_scattered => :unknown
+  }
+}

@@ -1,0 +1,73 @@
+import ./rental { Restrictions }
+import ./samples { day, days_ago, half_pace, history, today }
+
+fn in_line_for(days: Int) -> Applicant { samples.applicant(days_ago(days)) }
+
+fn days_left(person: Applicant, homes: [Rental]) -> (Int, Int)? {
+  dates = try forecast(person, homes, today).dates
+  (time.days_between(today, dates.earliest), time.days_between(today, dates.latest))
+}
+
+fn standing(person: Applicant, homes: [Rental]) -> Standing {
+  forecast(person, homes, today).standing(person, today)
+}
+
+test "at half pace, a thousand days behind takes about two thousand days" {
+  // 1,046 days at 310 in 550, and 1,091 at 240 in 550, both counted from 180 days ago.
+  expect days_left(in_line_for(3_000), half_pace()) == (1_676, 2_321)
+  expect standing(in_line_for(3_000), half_pace()) is :catching_up
+}
+
+type Percent = Int where 10 <= it <= 150
+type DaysInLine = Int where 0 <= it <= 3_000
+
+test "if the pace holds, the winning date passes theirs within the range" (
+  speed: Percent,
+  days: DaysInLine,
+) {
+  homes = history(ago => 3_000 + ago * speed / 100)
+  (least, most) = days_left(in_line_for(days), homes) else panic("a steady pace gives dates")
+  expect least <= (3_001 - days) * 100 / speed <= most
+}
+
+test "someone who is already ahead has no wait left" {
+  expect days_left(in_line_for(5_000), half_pace()) == (0, 0)
+  expect standing(in_line_for(4_091), half_pace()) is :ahead
+  expect standing(in_line_for(4_090), half_pace()) is :catching_up
+}
+
+test "there's no date without enough rentals, or without an advance" {
+  (behind, ahead, stuck) = (in_line_for(3_000), in_line_for(5_000), history(_ => 4_000))
+  expect days_left(behind, []) is none and standing(behind, []) is :unknown
+  expect days_left(ahead, half_pace()[..9]) is none
+    and standing(ahead, half_pace()[..9]) is :unknown
+  expect days_left(behind, stuck) is none and standing(behind, stuck) is :not_catching_up
+  expect days_left(ahead, stuck) is none and standing(ahead, stuck) is :ahead
+}
+
+test "there's no date beyond a lifetime" {
+  crawl = history(ago => 4_000 + ago / 100)
+  expect forecast(in_line_for(0), crawl, today)
+    is Forecast { trend: :advancing(_), dates: none, .. }
+}
+
+fn for_youth(homes: [Rental]) -> List<Rental> {
+  homes.map(home => Rental { ..home, restrictions: Restrictions { max_age: 25 } })
+}
+
+const aged_20 = Applicant { ..in_line_for(700), born_on: day("2007-01-01") }
+const aged_24 = Applicant { ..aged_20, born_on: day("2003-01-01") }
+
+test "youth homes don't count for someone who'd be too old by then" {
+  youth = for_youth(history(ago => 2_000 + ago))
+  expect days_left(aged_20, youth) is not none and days_left(aged_24, youth) is none
+
+  mixed = for_youth(history(ago => 3_900 + ago / 2)) + half_pace()
+  expect forecast(aged_24, mixed, today).outgrown == 110
+  expect days_left(aged_24, mixed) is some(days) and days_left(aged_24, half_pace()) == days
+}
+
+test "an even mix of two very different queues gives no date" {
+  mixed = for_youth(history(ago => 2_000 + ago)) + half_pace()
+  expect forecast(aged_24, mixed, today) is Forecast { trend: :too_scattered, dates: none, .. }
+}
