@@ -11,6 +11,7 @@ import ./access
 import ./applicant { Applicant }
 import ./calendar
 import ./chances
+import ./compromise { Compromise }
 import ./forecast { Standing }
 import ./pace
 import ./queue_routes { TrendReply }
@@ -25,6 +26,7 @@ pub fn add_routes(edit router: http.Router<Text>) {
   router.read("GET /me/details", show_details)
   router.read("GET /me/homes", list_homes)
   router.read("GET /me/forecast", show_forecast)
+  router.read("GET /me/compromise", show_compromise)
 }
 
 fn save_details(caller: SignedIn<Text>, request: Request, details: Applicant) -> Response {
@@ -104,6 +106,27 @@ fn show_forecast(caller: SignedIn<Text>, request: Request, wishes: Wishes) -> Fo
       }),
       rentals: outlook.evidence.size,
       rentals_outgrown: outlook.outgrown,
+    }
+  })
+}
+
+data CompromiseReply { homes: Int, smallest: Compromise?, for_each_wish: List<Compromise> }
+CompromiseReply is Json { writes_null = true }
+
+fn show_compromise(caller: SignedIn<Text>, request: Request, wishes: Wishes) -> CompromiseReply {
+  (member, today) = (caller.owner(), calendar.date_at(Clock.now()))
+  database.read(request, state => {
+    person = details_of(state, member)
+
+    // It's advice for today, so it leaves out old rents, and homes that they've outgrown.
+    current = state.rentals_where(
+      home => pace.is_evidence(home, today) and person.qualifies_for(home, today)
+    )
+    choices = chances.winnable(person, current)
+    CompromiseReply {
+      homes: choices.count(home => wishes.are_met_by(home)),
+      smallest: compromise.smallest(wishes, choices),
+      for_each_wish: compromise.smallest_for_each_wish(wishes, choices),
     }
   })
 }

@@ -266,6 +266,30 @@ test "an applicant gets a range for their wait, until the evidence goes stale" w
   })
 }
 
+test "a compromise leads only to recent homes that the applicant could have won" with scenarios {
+  with_server(() => {
+    last_year = samples.rental(days_ago(3_000), days_ago(365))
+    post_all(landlord("ann"), [
+      last_year,
+      Rental { ..last_year, rent: 8_100, winner_joined_on: days_ago(6_000) },
+      Rental { ..last_year, rent: 8_200, rented_on: days_ago(1_095) },
+      Rental { ..last_year, rent: 8_300, restrictions: Restrictions { students_only: true } },
+      Rental { ..last_year, rent: 8_400, restrictions: Restrictions { max_age: 45 } },
+      Rental { ..last_year, rent: 8_500 },
+      Rental { ..last_year, district: "kista" },
+    ])
+
+    bo = sign_up("bo")  // who has turned 46 since last year
+    _ = save_details(bo, samples.applicant(days_ago(5_000)))
+    reply = bo.get("/me/compromise?max_rent=8000&district=Farsta")
+    expect reply.int_at("homes") == 1
+    expect reply.json_at("smallest") == `{"change":{"max_rent":8500},"price":500,"more_homes":1}`
+    expect reply.text_at("for_each_wish.1.change.district") == "kista"
+    expect bo.get("/me/compromise?max_rent=8500&district=Farsta").int_at("homes") == 2
+    expect bo.get("/me/compromise").json_at("smallest") == "null"
+  })
+}
+
 // The tests below find each route by themselves, starting from what this sends.
 fn set_up_customer(name: Str) -> Customer {
   (owner, spare) = (landlord(name), log_in(name))
@@ -284,6 +308,7 @@ const shared_replies: List<access_test.Exception> = [
   :shared_reply("GET /waits"),
   :shared_reply("GET /pace"),
   :shared_reply("GET /me/homes"),
+  :shared_reply("GET /me/compromise"),
   :shared_reply("GET /me/forecast"),
 ]
 

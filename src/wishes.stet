@@ -3,10 +3,8 @@ import server/http
 import ./district { District }
 import ./rental { Kronor, Rental, Rooms, SquareMeters }
 
-type Districts = List<District> where it.size <= 200, "can have at most 200 names"
-
 pub data Wishes {
-  districts: Districts = [],  // any one of them
+  districts: Set<District> = Set(),  // any one of them
   max_rent: Kronor? = none,
   min_rooms: Rooms? = none,
   max_rooms: Rooms? = none,

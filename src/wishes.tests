@@ -5,7 +5,7 @@ const home = samples.rental(day("2017-02-01"), day("2027-02-01"))
 test "a home on the edge of every wish meets them" {
   expect Wishes {}.are_met_by(home)
   expect Wishes {
-    districts: ["kista", "farsta"],
+    districts: Set.of([District("kista"), District("farsta")]),
     max_rent: 8_000,
     min_rooms: 2,
     max_rooms: 2,
@@ -14,7 +14,7 @@ test "a home on the edge of every wish meets them" {
 }
 
 test "a home has to meet every wish" {
-  expect not Wishes { districts: ["kista"] }.are_met_by(home)
+  expect not Wishes { districts: Set.of([District("kista")]) }.are_met_by(home)
   expect not Wishes { max_rent: 7_999 }.are_met_by(home)
   expect not Wishes { min_rooms: 2.5 }.are_met_by(home)
   expect not Wishes { max_rooms: 1.5 }.are_met_by(home)

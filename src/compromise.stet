@@ -1,0 +1,106 @@
+// The smallest change of wishes that would open more homes.
+import json { Json }
+import ./district { District }
+import ./rental { Kronor, Rental, Rooms, SquareMeters }
+import ./wishes { Wishes }
+
+// What it's taken to cost someone to give up on each wish, in kronor a month, as rent is.
+const price_of_a_district = 1_000
+const price_of_a_square_meter = 150
+const price_of_a_tenth_of_a_room = 150
+
+// A district to add, and new limits for the wishes that have to give way.
+pub data Change is Json {
+  district: District?,
+  max_rent: Kronor?,
+  min_rooms: Rooms?,
+  max_rooms: Rooms?,
+  min_area: SquareMeters?,
+}
+
+// Returns the least that has to change for a home to meet the wishes.
+fn Change.to_reach(home: Rental, wishes: Wishes) -> Change {
+  is_elsewhere = not wishes.districts.is_empty() and not wishes.districts.has(home.district)
+  Change {
+    district: if is_elsewhere { home.district } else { none },
+    max_rent: if wishes.max_rent is some(most) and home.rent > most { home.rent } else { none },
+    min_rooms: if wishes.min_rooms is some(least) and home.rooms < least {
+      home.rooms
+    } else {
+      none
+    },
+    max_rooms: if wishes.max_rooms is some(most) and home.rooms > most { home.rooms } else { none },
+    min_area: if wishes.min_area is some(least) and home.area < least { home.area } else { none },
+  }
+}
+
+fn Change.applied_to(self, wishes: Wishes) -> Wishes {
+  var districts = copy wishes.districts
+  if @district is some(district) { districts.add(district) }
+  Wishes {
+    districts,
+    max_rent: @max_rent else wishes.max_rent,
+    min_rooms: @min_rooms else wishes.min_rooms,
+    max_rooms: @max_rooms else wishes.max_rooms,
+    min_area: @min_area else wishes.min_area,
+  }
+}
+
+fn Change.price(self, wishes: Wishes) -> Int {
+  var price = if @district is none { 0 } else { price_of_a_district }
+  if (@max_rent, wishes.max_rent) is (some(new), some(was)) { price += new - was }
+  if (@min_area, wishes.min_area) is (some(new), some(was)) {
+    price += (was - new) * price_of_a_square_meter
+  }
+
+  if (@min_rooms, wishes.min_rooms) is (some(new), some(was)) {
+    price += (was.units - new.units) * price_of_a_tenth_of_a_room
+  }
+
+  if (@max_rooms, wishes.max_rooms) is (some(new), some(was)) {
+    price += (new.units - was.units) * price_of_a_tenth_of_a_room
+  }
+
+  price
+}
+
+pub data Compromise is Json { change: Change, price: Int, more_homes: Int }
+
+// Returns none if every home meets the wishes already. Of changes that have the same price, it
+// chooses the one that opens most homes.
+pub fn smallest(wishes: Wishes, homes: [Rental]) -> Compromise? {
+  missed = homes.filter(home => not wishes.are_met_by(home))
+  var needed_by = Map<Change, Int>()
+  for home in missed { needed_by.increment(Change.to_reach(home, wishes)) }
+
+  nearest = try missed.min_by(home => {
+    needed = Change.to_reach(home, wishes)
+    (needed.price(wishes), -needed_by[needed])
+  })
+
+  change = Change.to_reach(nearest, wishes)
+  wider = change.applied_to(wishes)
+  Compromise {
+    price: change.price(wishes),
+    more_homes: missed.count(home => wider.are_met_by(home)),
+    change,
+  }
+}
+
+type Wish = district | rent | rooms | area
+
+fn Change.wishes_touched(self) -> List<Wish> {
+  Wish.all.filter(wish => match wish {
+    :district => @district is not none
+    :rent => @max_rent is not none
+    :rooms => @min_rooms is not none or @max_rooms is not none
+    :area => @min_area is not none
+  })
+}
+
+// Not everyone would set the same prices, so this gives the smallest change to each wish alone,
+// where there's one that helps. The cheapest is first.
+pub fn smallest_for_each_wish(wishes: Wishes, homes: [Rental]) -> List<Compromise> {
+  by_wishes = homes.group_by(home => Change.to_reach(home, wishes).wishes_touched())
+  Wish.all.filter_map(wish => smallest(wishes, try by_wishes.get([wish]))).sorted_by(it => it.price)
+}
