@@ -69,6 +69,34 @@ pub data Compromise is Json { change: Change, price: Int, more_homes: Int }
 // Returns none if every home meets the wishes already. Of changes that have the same price, it
 // chooses the one that opens most homes.
 pub fn smallest(wishes: Wishes, homes: [Rental]) -> Compromise? {
+  claim (result is none) == homes.all(home => wishes.are_met_by(home))
+
+  // Taking it opens as many homes as it says, and closes none.
+  claim if result is some(offer) {
+    wider = offer.change.applied_to(wishes)
+    offer.more_homes >= 1
+      and offer.more_homes
+        == homes.count(home => wider.are_met_by(home) and not wishes.are_met_by(home))
+      and every home in homes {
+        if wishes.are_met_by(home) { wider.are_met_by(home) }
+      }
+  }
+
+  // No other wishes that open a home give up less.
+  claim if result is some(offer) {
+    offer.price == given_up(wishes, offer.change.applied_to(wishes))
+  }
+
+  claim if result is some(offer) {
+    every other: Wishes {
+      every home in homes {
+        if other.are_met_by(home) and not wishes.are_met_by(home) {
+          offer.price <= given_up(wishes, other)
+        }
+      }
+    }
+  }
+
   missed = homes.filter(home => not wishes.are_met_by(home))
   var needed_by = Map<Change, Int>()
   for home in missed { needed_by.increment(Change.to_reach(home, wishes)) }
@@ -85,6 +113,19 @@ pub fn smallest(wishes: Wishes, homes: [Rental]) -> Compromise? {
     more_homes: missed.count(home => wider.are_met_by(home)),
     change,
   }
+}
+
+// The price of going from one set of wishes to any other, for claims. Dropping a limit is the same
+// as moving it to the end of its range.
+spec fn given_up(was: Wishes, now: Wishes) -> Int {
+  goes_elsewhere = not was.districts.is_empty()
+    and (now.districts.is_empty()
+      or any district in now.districts { not was.districts.has(district) })
+  (if goes_elsewhere { 1_000 } else { 0 })
+    + max((now.max_rent else 10_000_000) - (was.max_rent else 10_000_000), 0)
+    + max((was.min_area else 1) - (now.min_area else 1), 0) * 150
+    + max((was.min_rooms?.units else 10) - (now.min_rooms?.units else 10), 0) * 150
+    + max((now.max_rooms?.units else 1_000) - (was.max_rooms?.units else 1_000), 0) * 150
 }
 
 type Wish = district | rent | rooms | area
