@@ -1,0 +1,132 @@
+#!/usr/bin/env python3
+# Fills one landlord's quota on the built server with a made-up queue whose pace is known, kills the
+# server, and compares its answers with plain ones that are worked out here.
+import http.client
+import json
+import os
+import random
+import socket
+import subprocess
+import time
+from concurrent.futures import ThreadPoolExecutor
+from datetime import date, timedelta
+
+PORT = int(os.environ["PORT"])
+QUOTA = 50_000
+PACE = 0.6  # days that the winning date moves in a day
+PASSWORD = "a long password"
+
+
+def start():
+    settings = {**os.environ, "ADMIN_NAME": "boss", "ADMIN_PASSWORD": PASSWORD}
+    server = subprocess.Popen([os.environ["PROGRAM"]], env=settings, stderr=open("server.log", "a"))
+    while server.poll() is None:
+        try:
+            socket.create_connection(("127.0.0.1", PORT)).close()
+            return server
+        except ConnectionRefusedError:
+            time.sleep(0.05)
+    raise AssertionError("the server didn't start")
+
+
+class Client:
+    def __init__(self, token=None):
+        self.connection = http.client.HTTPConnection("127.0.0.1", PORT, timeout=60)
+        self.headers = {"Content-Type": "application/json"}
+        if token:
+            self.headers["Authorization"] = f"Bearer {token}"
+
+    def call(self, method, path, body=None, status=200):
+        self.connection.request(method, path, body and json.dumps(body, default=str), self.headers)
+        response = self.connection.getresponse()
+        text = response.read()
+        assert response.status == status, (method, path, response.status, text)
+        return json.loads(text) if text else None
+
+    def get(self, path):
+        began = time.monotonic()
+        reply = self.call("GET", path)
+        print(f"{1000 * (time.monotonic() - began):5.0f} ms  {path[:70]}")
+        return reply
+
+
+def token_from(path, name):
+    return Client().call("POST", path, {"name": name, "password": PASSWORD})["token"]
+
+
+def days(count):
+    return timedelta(days=round(count))
+
+
+def made_up_rental(rng, today):
+    ago = rng.randrange(1_050)
+    rooms = rng.choice([1, 1.5, 2, 3, 4])
+    return {
+        "district": rng.choice(["Farsta", "Kista", "Södermalm", "Vällingby"]),
+        "rent": rng.randrange(400, 2_000) * 10,
+        "rooms": rooms,
+        "area": round(rooms * 22) + rng.randrange(15),
+        "restrictions": rng.choice([{}] * 8 + [{"students_only": True}, {"min_age": 65}]),
+        "rented_on": today - days(ago),
+        "winner_joined_on": today - days(4_000 + ago * PACE + rng.gauss(0, 700)),
+    }
+
+
+def post_rentals(token, numbered):
+    client = Client(token)
+    for number, rental in numbered:
+        client.call("PUT", f"/rentals/{number}", rental, 201)
+
+
+def check_answers(client, rentals, today, joined):
+    ordinary = [home for home in rentals if not home["restrictions"]]
+    waits = sorted((home["rented_on"] - home["winner_joined_on"]).days for home in ordinary)
+    summary = client.get("/waits")
+    assert summary["rentals"] == len(waits), summary
+    assert summary["waits"]["median"]["days"] == waits[(len(waits) - 1) // 2], summary
+
+    pace = client.get("/pace")["days_per_year"]
+    assert pace["slowest"] <= PACE * 365 <= pace["fastest"], pace
+
+    won = [home for home in ordinary if joined < home["winner_joined_on"]]
+    assert client.get("/me/homes?limit=200")["could_have_won"] == len(won)
+
+    remaining = client.get("/me/forecast")["remaining"]
+    truth = (joined - (today - days(4_000))).days / PACE
+    assert remaining["at_least"]["days"] <= truth <= remaining["at_most"]["days"], remaining
+
+    rents = sorted(home["rent"] for home in won if home["rent"] > 5_000)
+    offer = client.get("/me/compromise?max_rent=5000")["smallest"]
+    assert offer["change"] == {"max_rent": rents[0]}, offer
+    assert offer["more_homes"] == rents.count(rents[0]), offer
+
+    # A long list of districts is no harder than a short one.
+    elsewhere = "&".join(f"district={number}" for number in range(500))
+    assert client.get(f"/me/compromise?{elsewhere}")["smallest"]["price"] == 1_000
+
+
+server = start()
+try:
+    landlord, applicant = token_from("/join", "ann"), token_from("/join", "bo")
+    Client(token_from("/login", "boss")).call("PUT", "/landlords/ann", status=204)
+    today = date.fromisoformat(Client().call("GET", "/waits")["to"])
+    joined = today - days(3_000)
+    details = {"joined_on": joined, "born_on": today - days(40 * 365)}
+    Client(applicant).call("PUT", "/me/details", details, 204)
+
+    rng = random.Random(1)
+    rentals = [made_up_rental(rng, today) for _ in range(QUOTA)]
+    numbered = list(enumerate(rentals))
+    with ThreadPoolExecutor(32) as pool:
+        list(pool.map(lambda part: post_rentals(landlord, numbered[part::32]), range(32)))
+    Client(landlord).call("PUT", "/rentals/one-too-many", rentals[0], 409)
+
+    server.kill()
+    server.wait()
+    server = start()
+    check_answers(Client(applicant), rentals, today, joined)
+
+    server.terminate()
+    assert server.wait(30) == 0
+finally:
+    server.kill()
