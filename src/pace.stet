@@ -10,6 +10,7 @@ pub const evidence_days = 3 * year
 
 const min_rentals = 10      // in each of the two periods
 const min_days_apart = 180  // between their median rentals
+const min_rentals_for_a_stall = 3
 
 pub fn is_evidence(home: Rental, today: Date) -> Bool { 0 <= home.days_ago(today) < evidence_days }
 
@@ -96,18 +97,20 @@ pub fn recent_winners(rentals: [Rental], today: Date) -> Winners? {
   if recent.size < min_rentals { none } else { Winners.of(recent) }
 }
 
-// Progress that was made two years ago mustn't hide a standstill since then. Half a year has few
-// rentals, so there the standstill has to be beyond doubt.
+// Progress that was made two years ago mustn't hide a standstill since then. Part of a year has few
+// rentals, so there the standstill has to show even at the fastest pace.
 fn has_stalled_lately(rentals: [Rental], today: Date) -> Bool {
   (latest_pace(rentals, today, year) is some(yearly) and yearly.typical <= 0)
-    or (latest_pace(rentals, today, year / 2) is some(half_yearly) and half_yearly.fastest <= 0)
+    or [year / 2, year / 4].any(
+      days => latest_pace(rentals, today, days) is some(it) and it.fastest <= 0
+    )
 }
 
-// Compares the last `days` with as many before them. Returns none if either had no rentals.
+// Compares the last `days` with as many before them. Returns none if either had too few rentals.
 fn latest_pace(rentals: [Rental], today: Date, days: DayCount) -> Pace? {
   later = rented_days_ago(rentals, today, 0, days)
   earlier = rented_days_ago(rentals, today, days, 2 * days)
-  if later.is_empty() or earlier.is_empty() { return none }
+  if min(later.size, earlier.size) < min_rentals_for_a_stall { return none }
   Pace.between(Winners.of(earlier), Winners.of(later))
 }
 

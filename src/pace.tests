@@ -13,7 +13,7 @@ test "a winning date that stands still or moves back isn't advancing" {
 }
 
 test "earlier progress doesn't hide a standstill" {
-  standstill = each(365, 550, 730)
+  standstill = each(182, 270, 365, 550, 730)
   expect trend(history(ago => 4_000 + max(ago, standstill)), today) is :not_advancing
 }
 
@@ -24,6 +24,11 @@ test "earlier progress doesn't hide a step back among scattered winners" {
   })
 
   expect trend(rentals, today) is :not_advancing
+}
+
+test "one slow rental in a quiet quarter isn't a standstill" {
+  rentals = samples.half_pace()[10..] + [samples.rental(days_ago(9_000), today)]
+  expect trend(rentals, today) is :advancing(_)
 }
 
 test "each period needs ten rentals" {
