@@ -42,6 +42,8 @@ fn main() {
 
   http_config = http.Config {
     max_body: 65_536,
+    memory: 1 << 30,  // A forecast from half a million rentals needs more than the default.
+    calls_per_tenant: 64,
     logged_params: ["name", "reference"],
     staff_role: admin_role,
   }

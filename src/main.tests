@@ -290,6 +290,31 @@ test "a compromise leads only to recent homes that the applicant could have won"
   })
 }
 
+test "landlords, an admin and a guest who act at once leave the count right" with scenarios {
+  with_server(() => {
+    (ann, bo, boss) = (landlord("ann"), landlord("bo"), log_in("boss"))
+    replies = simulate(only: [], () => tasks.map_index(4, i => match i {
+      0 => post_rental(ann, "a", ten_years)
+      1 => post_rental(bo, "a", ten_years)
+      2 => boss.delete("/landlords/bo")
+      else => anonymous().get("/waits")
+    }))
+
+    expect replies[0].status() == 201 and replies[2].status() == 204
+    expect replies[1].status()
+      == if bo.get("/rentals").int_at("rentals.size") == 1 { 201 } else { 403 }
+    expect replies[3].status() == 200
+    expect anonymous().get("/waits").int_at("rentals") == 1
+  })
+}
+
+test "an address may search 600 times a minute" with scenarios {
+  with_server(() => {
+    for _ in 0..600 { expect anonymous().get("/waits").status() == 200 }
+    expect anonymous().get("/pace").status() == 429
+  })
+}
+
 // The tests below find each route by themselves, starting from what this sends.
 fn set_up_customer(name: Str) -> Customer {
   (owner, spare) = (landlord(name), log_in(name))
