@@ -11,7 +11,7 @@ pub data Wishes {
   min_area: SquareMeters? = none,
 }
   where min_rooms is not some(least) or least <= (max_rooms else least),
-    "min_rooms can't be more than max_rooms"
+    "can't have min_rooms above max_rooms"
 
 pub Wishes is http.Query { districts as "district" }
 
