@@ -17,5 +17,24 @@
 3. A restricted home never counts for me unless I qualify for it.
 4. I'm never given a date when the evidence is thin or the winning date isn't advancing.
 5. The compromise that I'm offered really opens a home, costs me none, and no smaller one would do.
-6. Only an approved landlord's rentals count, each counts once, and nobody else can change them.
+6. Only an approved landlord's rentals count, a resent one counts once, and nobody else can change them.
 7. Nobody else can see or change my joining date, age or income.
+
+## Other rules
+- A day begins at midnight in Stockholm. Periods are counted back from today, in years of 365 days.
+- Someone who was born on 29 February gets older on 1 March in other years.
+- An income or a household size that wasn't given meets no limit on it.
+- Districts are matched without regard to case or surrounding spaces, and are shown in lower case.
+  A query that names one twice gets 400.
+- /waits and /pace treat a caller whose session has ended as a guest, so restricted homes drop out.
+- A median or a quartile is always a real winner's figure. Of two middle ones, it's the lower.
+- An applicant is `ahead` if they joined before the last year's median winner, even if no date can
+  be given. That and `days_behind` take ten rentals in that year.
+- Of compromises that have the same price, the one that opens most homes is offered.
+- `out_of` in /me/homes counts the homes that met the wishes and that the applicant qualified for.
+- A suspended landlord's rentals are kept, and count again if they're approved again. Meanwhile they
+  can list and withdraw them.
+- A reference is 1 to 64 letters, digits, - or _. The same rental under two references counts twice.
+- Dates before 1900 are refused with 400, and a rental that's dated in the future with 409.
+- A landlord may have 50,000 rentals, an address may call /waits and /pace 600 times a minute, and
+  an account may have 64 requests open at once.
