@@ -34,6 +34,8 @@
 - `out_of` in /me/homes counts the homes that met the wishes and that the applicant qualified for.
 - A suspended landlord's rentals are kept, and count again if they're approved again. Meanwhile they
   can list and withdraw them.
+- A landlord who deletes their account has their rentals count for a moment after the reply, until a
+  background job has removed their approval.
 - A reference is 1 to 64 letters, digits, - or _. The same rental under two references counts twice.
 - Dates before 1900 are refused with 400, and a rental that's dated in the future with 409.
 - A landlord may have 50,000 rentals, an address may call /waits and /pace 600 times a minute, and

@@ -290,6 +290,198 @@ test "a compromise leads only to recent homes that the applicant could have won"
   })
 }
 
+// Returns the reply of each route that draws on the rentals.
+fn search_all(client: TestClient) -> List<Text> {
+  ["/waits", "/pace", "/me/homes", "/me/forecast", "/me/compromise"].map(
+    path => client.get("{path}?max_rent=8000").body
+  )
+}
+
+fn all_differ(replies: [Text], others: [Text]) -> Bool {
+  replies.all(reply => not others.has(reply))
+}
+
+// Returns rentals that change every reply of `search_all`, for someone 3,000 days in line.
+fn easy_rentals(restrictions: Restrictions = Restrictions {}) -> List<Rental> {
+  home = Rental { ..samples.rental(days_ago(1_000), days_ago(10)), restrictions }
+  [home, Rental { ..home, rent: 8_100 }]
+}
+
+fn replace_all(client: TestClient, rentals: [Rental]) {
+  for i, rental in rentals { expect post_rental(client, "{i}", rental).status() == 200 }
+}
+
+fn applicant_with(name: Str, details: Applicant) -> TestClient {
+  member = sign_up(name)
+  expect save_details(member, details).status() == 204
+  member
+}
+
+fn as_json(restrictions: Restrictions) -> Text {
+  json.parse(json.encode(Rental { ..ten_years, restrictions })).at("restrictions").json()
+}
+
+test "no route counts a restricted home, except for someone who qualifies" with scenarios {
+  with_server(() => {
+    details = Applicant { ..samples.applicant(days_ago(3_000)), income: 20_000, household: 3 }
+    (cy, bo, newcomer) = (landlord("cy"), applicant_with("bo", details), sign_up("di"))
+    post_all(landlord("ann"), samples.half_pace())
+    (without, for_guests) = (search_all(bo), search_all(anonymous()))
+    post_all(cy, easy_rentals())
+    unrestricted = search_all(bo)
+    expect all_differ(unrestricted, without)
+
+    for (restrictions, qualified) in [
+      (Restrictions { min_age: 47 }, Applicant { ..details, born_on: day("1979-06-15") }),
+      (Restrictions { max_age: 45 }, Applicant { ..details, born_on: day("2000-06-15") }),
+      (Restrictions { students_only: true }, Applicant { ..details, is_student: true }),
+      (Restrictions { min_income: 20_001 }, Applicant { ..details, income: 20_001 }),
+      (Restrictions { max_income: 19_999 }, Applicant { ..details, income: 19_999 }),
+      (Restrictions { min_household: 4 }, Applicant { ..details, household: 4 }),
+      (Restrictions { max_household: 2 }, Applicant { ..details, household: 2 }),
+    ] {
+      replace_all(cy, easy_rentals(restrictions))
+      expect save_details(bo, details).status() == 204
+      expect search_all(bo) == without
+
+      // Without details, only /waits and /pace answer.
+      for stranger in [anonymous(), newcomer] {
+        expect search_all(stranger)[..2] == for_guests[..2]
+      }
+
+      // The only difference from an ordinary home is that /me/homes shows its restrictions.
+      expect save_details(bo, qualified).status() == 204
+      (shown, nothing_shown) = (as_json(restrictions), as_json(Restrictions {}))
+      expect search_all(bo).map(reply => reply.replace(shown, nothing_shown)) == unrestricted
+    }
+  })
+}
+
+test "each route takes an applicant's age on the day that matters to it" with scenarios {
+  with_server(() => {
+    (cy, bo) = (landlord("cy"), applicant_with("bo", samples.applicant(days_ago(3_000))))
+    post_all(landlord("ann"), samples.half_pace())
+
+    // Bo was 45 when the home was rented, is 46 today, and will be 52 or 53 when his range ends.
+    last_year = samples.rental(days_ago(1_000), days_ago(300))
+    for (restrictions, back_then, now, until_the_end) in [
+      (Restrictions { max_age: 45 }, 1, 0, 0),
+      (Restrictions { min_age: 46 }, 0, 1, 1),
+      (Restrictions { max_age: 51 }, 1, 1, 0),
+      (Restrictions { max_age: 53 }, 1, 1, 1),
+      (Restrictions { min_age: 47 }, 0, 0, 0),
+    ] {
+      _ = post_rental(cy, "a", Rental { ..last_year, restrictions })
+      (homes, forecast) = (bo.get("/me/homes"), bo.get("/me/forecast"))
+      expect homes.int_at("could_have_won") == back_then
+      expect homes.int_at("out_of") == 110 + back_then
+      expect bo.get("/waits").int_at("rentals") == 110 + now
+      expect bo.get("/pace").int_at("years.2.rentals") == 37 + now
+      expect forecast.int_at("rentals") == 110 + until_the_end
+      expect forecast.int_at("rentals_outgrown") == now - until_the_end
+      expect bo.get("/me/compromise").int_at("homes") == back_then * now
+    }
+  })
+}
+
+test "restricted homes give no date to someone who doesn't qualify" with scenarios {
+  with_server(() => {
+    restrictions = Restrictions { students_only: true }
+    post_all(landlord("ann"), samples.half_pace().map(home => Rental { ..home, restrictions }))
+    details = samples.applicant(days_ago(3_000))
+    bo = applicant_with("bo", details)
+    cy = applicant_with("cy", Applicant { ..details, is_student: true })
+    expect bo.get("/pace").text_at("trend") == "too_few_rentals"
+    expect bo.get("/me/forecast").json_at("remaining") == "null"
+    expect cy.get("/pace").text_at("trend") == "advancing"
+    expect cy.get("/me/forecast").int_at("remaining.at_most.days") == 2_321
+  })
+}
+
+test "no route counts a rental that's withdrawn, or whose landlord is suspended or has left"
+    with scenarios {
+  with_server(() => {
+    (cy, boss) = (landlord("cy"), log_in("boss"))
+    bo = applicant_with("bo", samples.applicant(days_ago(3_000)))
+    post_all(landlord("ann"), samples.half_pace())
+    without = search_all(bo)
+    post_all(cy, easy_rentals())
+    counted = search_all(bo)
+    expect all_differ(counted, without)
+
+    replace_all(cy, easy_rentals())
+    expect search_all(bo) == counted
+
+    expect boss.delete("/landlords/cy").status() == 204
+    expect search_all(bo) == without
+    kill()
+    start([])
+    expect search_all(bo) == without
+    expect boss.put("/landlords/cy", "").status() == 204
+    expect search_all(bo) == counted
+
+    for reference in ["0", "1"] { expect cy.delete("/rentals/{reference}").status() == 204 }
+    expect search_all(bo) == without
+
+    post_all(cy, easy_rentals())
+    expect cy.delete("/me").status() == 204
+    wait(1s)  // A background job deletes a removed member's rows.
+    expect search_all(bo) == without
+
+    // Whoever takes the name next inherits neither the approval nor the rentals.
+    expect post_rental(sign_up("cy"), "0", ten_years).status() == 403
+    expect boss.put("/landlords/cy", "").status() == 204
+    expect search_all(bo) == without
+  })
+}
+
+test "each earlier joining date adds the homes that it should, and loses none" with scenarios {
+  with_server(() => {
+    // Each row has a home, and whether it's one for /me/homes and for /me/compromise. Bo turned 46
+    // less than a year ago.
+    home = samples.rental(days_ago(365), days_ago(365))
+    rows = [
+      (home, true, true),
+      (Rental { ..home, restrictions: Restrictions { max_age: 45 } }, true, false),
+      (Rental { ..home, restrictions: Restrictions { min_age: 46 } }, false, false),
+      (Rental { ..home, restrictions: Restrictions { min_income: 20_000 } }, true, true),
+      (Rental { ..home, restrictions: Restrictions { students_only: true } }, false, false),
+      (Rental { ..home, rent: 8_001 }, false, false),
+      (
+        Rental { ..home, rented_on: days_ago(1_094), winner_joined_on: days_ago(1_094) },
+        true,
+        true,
+      ),
+      (
+        Rental { ..home, rented_on: days_ago(1_095), winner_joined_on: days_ago(1_095) },
+        true,
+        false,
+      ),
+    ]
+
+    // There's one of each for a winner who joined this many days ago, and two of them tie.
+    winners = [2_000, 3_000, 2_000, 4_000]
+    post_all(
+      landlord("ann"),
+      winners.flat_map(ago => {
+        rows.map(row => Rental { ..row.0, winner_joined_on: days_ago(ago) })
+      }),
+    )
+
+    bo = sign_up("bo")
+    for days_in_line in [0, 2_000, 2_001, 3_000, 3_001, 4_000, 4_001, 17_000] {
+      details = Applicant { ..samples.applicant(days_ago(days_in_line)), income: 20_000 }
+      expect save_details(bo, details).status() == 204
+      beaten = winners.count(ago => ago < days_in_line)
+      homes = bo.get("/me/homes?max_rent=8000")
+      expect homes.int_at("could_have_won") == beaten * rows.count(row => row.1)
+      expect homes.int_at("homes.size") == homes.int_at("could_have_won")
+      expect bo.get("/me/compromise?max_rent=8000").int_at("homes")
+        == beaten * rows.count(row => row.2)
+    }
+  })
+}
+
 test "landlords, an admin and a guest who act at once leave the count right" with scenarios {
   with_server(() => {
     (ann, bo, boss) = (landlord("ann"), landlord("bo"), log_in("boss"))
