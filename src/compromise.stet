@@ -2,7 +2,7 @@
 import json { Json }
 import ./district { District }
 import ./rental { Kronor, Rental, Rooms, SquareMeters }
-import ./wishes { Wishes }
+import ./wishes { Wishes, suits }
 
 // What it's taken to cost someone to give up on each wish, in kronor a month, as rent is.
 const price_of_a_district = 1_000
@@ -35,6 +35,17 @@ fn Change.to_reach(home: Rental, wishes: Wishes) -> Change {
 }
 
 fn Change.applied_to(self, wishes: Wishes) -> Wishes {
+  // It's what someone gets who copies the offer into their query.
+  claim every district: District {
+    result.districts.has(district)
+      == (wishes.districts.has(district) or @district == some(district))
+  }
+
+  claim result.max_rent == (if @max_rent is none { wishes.max_rent } else { @max_rent })
+    and result.min_rooms == (if @min_rooms is none { wishes.min_rooms } else { @min_rooms })
+    and result.max_rooms == (if @max_rooms is none { wishes.max_rooms } else { @max_rooms })
+    and result.min_area == (if @min_area is none { wishes.min_area } else { @min_area })
+
   var districts = copy wishes.districts
   if @district is some(district) { districts.add(district) }
   Wishes {
@@ -70,6 +81,9 @@ pub data Compromise is Json { change: Change, price: Int, more_homes: Int }
 // chooses the one that opens most homes.
 pub fn smallest(wishes: Wishes, homes: [Rental]) -> Compromise? {
   claim (result is none) == homes.all(home => wishes.are_met_by(home))
+  claim if result is some(offer) {
+    any home in homes { offer.change == Change.to_reach(home, wishes) }
+  }
 
   // Taking it opens as many homes as it says, and closes none.
   claim if result is some(offer) {
@@ -108,6 +122,7 @@ pub fn smallest(wishes: Wishes, homes: [Rental]) -> Compromise? {
 
   change = Change.to_reach(nearest, wishes)
   wider = change.applied_to(wishes)
+  prove wider.are_met_by(nearest) and missed.has(nearest)
   Compromise {
     price: change.price(wishes),
     more_homes: missed.count(home => wider.are_met_by(home)),
@@ -130,18 +145,84 @@ spec fn given_up(was: Wishes, now: Wishes) -> Int {
 
 type Wish = district | rent | rooms | area
 
-fn Change.wishes_touched(self) -> List<Wish> {
-  Wish.all.filter(wish => match wish {
-    :district => @district is not none
-    :rent => @max_rent is not none
-    :rooms => @min_rooms is not none or @max_rooms is not none
-    :area => @min_area is not none
-  })
+fn Change.is_only_to(self, wish: Wish) -> Bool {
+  (@district is not none) == (wish is :district)
+    and (@max_rent is not none) == (wish is :rent)
+    and (@min_rooms is not none or @max_rooms is not none) == (wish is :rooms)
+    and (@min_area is not none) == (wish is :area)
 }
 
 // Not everyone would set the same prices, so this gives the smallest change to each wish alone,
 // where there's one that helps. The cheapest is first.
 pub fn smallest_for_each_wish(wishes: Wishes, homes: [Rental]) -> List<Compromise> {
-  by_wishes = homes.group_by(home => Change.to_reach(home, wishes).wishes_touched())
-  Wish.all.filter_map(wish => smallest(wishes, try by_wishes.get([wish]))).sorted_by(it => it.price)
+  claim is_permutation(result, Wish.all.filter_map(wish => smallest_to(wish, wishes, homes)))
+  claim every i in 1..result.size { result[i - 1].price <= result[i].price }
+
+  Wish.all.filter_map(wish => smallest_to(wish, wishes, homes)).sorted_by(it => it.price)
+}
+
+fn smallest_to(wish: Wish, wishes: Wishes, homes: [Rental]) -> Compromise? {
+  // There's an offer whenever dropping that wish would open a home.
+  claim (result is not none) == any home in homes { misses_only(wish, wishes, home) }
+
+  // Taking it leaves the other wishes alone, opens as many homes as it says, and closes none.
+  claim if result is some(offer) {
+    wider = offer.change.applied_to(wishes)
+    differ_only_in(wish, wishes, wider)
+      and offer.price == given_up(wishes, wider)
+      and offer.more_homes >= 1
+      and offer.more_homes
+        == homes.count(home => wider.are_met_by(home) and not wishes.are_met_by(home))
+      and every home in homes {
+        if wishes.are_met_by(home) { wider.are_met_by(home) }
+      }
+  }
+
+  // No other change to that wish that opens a home gives up less.
+  claim if result is some(offer) {
+    every other: Wishes {
+      every home in homes {
+        if differ_only_in(wish, wishes, other) and suits(other, home) and not suits(wishes, home) {
+          offer.price <= given_up(wishes, other)
+        }
+      }
+    }
+  }
+
+  near = homes.filter(home => Change.to_reach(home, wishes).is_only_to(wish))
+  prove every home in homes {
+    Change.to_reach(home, wishes).is_only_to(wish) == misses_only(wish, wishes, home)
+  }
+
+  offer = try smallest(wishes, near)
+  spec wider = offer.change.applied_to(wishes)
+  prove offer.change.is_only_to(wish)
+  prove differ_only_in(wish, wishes, wider)
+  prove every home in homes {
+    if wishes.are_met_by(home) { wider.are_met_by(home) }
+  }
+
+  prove every home in homes {
+    if wider.are_met_by(home) and not wishes.are_met_by(home) { misses_only(wish, wishes, home) }
+  }
+
+  offer
+}
+
+spec fn misses_only(wish: Wish, wishes: Wishes, home: Rental) -> Bool {
+  without_it = match wish {
+    :district => Wishes { ..wishes, districts: Set() }
+    :rent => Wishes { ..wishes, max_rent: none }
+    :rooms => Wishes { ..wishes, min_rooms: none, max_rooms: none }
+    :area => Wishes { ..wishes, min_area: none }
+  }
+
+  suits(without_it, home) and not suits(wishes, home)
+}
+
+spec fn differ_only_in(wish: Wish, was: Wishes, now: Wishes) -> Bool {
+  (wish is :district or now.districts == was.districts)
+    and (wish is :rent or now.max_rent == was.max_rent)
+    and (wish is :rooms or (now.min_rooms == was.min_rooms and now.max_rooms == was.max_rooms))
+    and (wish is :area or now.min_area == was.min_area)
 }

@@ -40,3 +40,84 @@ test "of two districts, the one with more homes is offered" {
   expect offer(each([kista, solna, solna], [solna, solna, kista]))
     == `{"change":{"district":"solna"},"price":1000,"more_homes":2}`
 }
+
+test "each wish gets its own nearest home, counted with those that it opens too" {
+  homes = [
+    Rental { ..home, rent: 9_500 },
+    Rental { ..home, rent: 9_100 },
+    Rental { ..home, rent: 9_100 },
+    Rental { ..home, rent: 8_001, area: 49 },  // It's the nearest of all, but takes two changes.
+    Rental { ..home, area: 30 },
+    Rental { ..home, area: 40 },
+    Rental { ..home, rooms: 3 },
+    Rental { ..home, rooms: 1.5 },
+    Rental { ..home, district: "kista" },
+    Rental { ..home, district: "kista", rent: 8_001 },
+    Rental { ..home, district: "solna" },
+    Rental { ..home, district: "solna" },
+    home,
+  ]
+
+  expect smallest_for_each_wish(exact, homes).map(it => json.encode(it)) == [
+    `{"change":{"min_rooms":1.5},"price":750,"more_homes":1}`,
+    `{"change":{"district":"solna"},"price":1000,"more_homes":2}`,
+    `{"change":{"max_rent":9100},"price":1100,"more_homes":2}`,
+    `{"change":{"min_area":40},"price":1500,"more_homes":1}`,
+  ]
+  expect smallest_for_each_wish(Wishes {}, homes).is_empty()
+  expect smallest_for_each_wish(exact, []).is_empty()
+}
+
+// A small world for the plain search below. Its steps are chosen so that prices often tie.
+const districts: List<District> = ["farsta", "kista", "solna"]
+const rents: List<Kronor> = [8_000, 8_750, 9_000]
+const room_counts: List<Rooms> = [2, 1.5, 2.5]
+const areas: List<SquareMeters> = [50, 45, 40]
+
+type Pick = Int where 0 <= it <= 2
+
+// Tries every set of wishes in the small world, and returns the lowest price of those that open a
+// home, and the most homes that can be opened at that price.
+fn search(homes: [Rental], may_change: [Wish]) -> (Int, Int)? {
+  var found = List<(Int, Int)>()
+  for district in districts {
+    for rent in rents {
+      for rooms in room_counts {
+        for area in areas {
+          prices: List<(Wish, Int)> = [
+            (:district, if district == home.district { 0 } else { 1_000 }),
+            (:rent, rent - 8_000),
+            (:rooms, if rooms == 2 { 0 } else { 750 }),
+            (:area, (50 - area) * 150),
+          ]
+          if prices.any(((wish, price)) => price > 0 and not may_change.has(wish)) { continue }
+          opened = homes.count(other => {
+            other != home
+              and [home.district, district].has(other.district)
+              and other.rent <= rent
+              and [home.rooms, rooms].has(other.rooms)
+              and other.area >= area
+          })
+
+          if opened > 0 { found.push((prices.sum(it => it.1), opened)) }
+        }
+      }
+    }
+  }
+
+  found.min_by(((price, opened)) => (price, -opened))
+}
+
+test "the offers are those that a search of all wishes finds" (picks: List<[Pick; 4]>) {
+  homes = picks.map(pick => Rental {
+    ..home,
+    district: districts[pick[0]],
+    rent: rents[pick[1]],
+    rooms: room_counts[pick[2]],
+    area: areas[pick[3]],
+  })
+
+  expect smallest(exact, homes).map(it => (it.price, it.more_homes)) == search(homes, Wish.all)
+  expect smallest_for_each_wish(exact, homes).map(it => (it.price, it.more_homes))
+    == Wish.all.filter_map(wish => search(homes, [wish])).sorted_by(it => it.0)
+}

@@ -16,9 +16,25 @@ pub data Wishes {
 pub Wishes is http.Query { districts as "district" }
 
 pub fn Wishes.are_met_by(self, home: Rental) -> Bool {
+  claim result == suits(self, home)
+
+  // Someone who wishes for nothing is shown everything.
+  claim if self == Wishes {} { result }
+
   home.rent <= (@max_rent else home.rent)
     and home.rooms >= (@min_rooms else home.rooms)
     and home.rooms <= (@max_rooms else home.rooms)
     and home.area >= (@min_area else home.area)
     and (@districts.is_empty() or @districts.has(home.district))
+}
+
+// What it means to meet the wishes, for claims. It shares no code with `are_met_by`.
+pub spec fn suits(wishes: Wishes, home: Rental) -> Bool {
+  (if wishes.districts.size > 0 {
+    any district in wishes.districts { district == home.district }
+  })
+    and (if wishes.max_rent is some(most) { home.rent <= most })
+    and (if wishes.min_rooms is some(least) { least.units <= home.rooms.units })
+    and (if wishes.max_rooms is some(most) { home.rooms.units <= most.units })
+    and (if wishes.min_area is some(least) { least <= home.area })
 }
