@@ -8,6 +8,10 @@
   from today until the last predicted date. For everything else, today. Only age changes with the
   day: income, studies and household are taken as the applicant last gave them.
 - **What is thin evidence?** The spec gives no numbers. README.md has the ones that were chosen.
+- **How sure must we be that the winning date is still advancing?** A date is withheld when recent
+  rentals show a standstill, and not whenever they fail to show an advance. So among few or widely
+  scattered winners, a standstill can go unnoticed. Asking for more would leave many small queues
+  without a date.
 - **Which compromise is smallest?** Rent, size and district have no common unit, so each is priced
   in kronor a month, at rates that are a guess.
 

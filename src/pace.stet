@@ -86,7 +86,7 @@ pub fn trend(rentals: [Rental], today: Date) -> Trend {
   winners = Winners.of(recent)
   pace = Pace.between(Winners.of(earlier), winners)
   if pace.over_days < min_days_apart { return :too_short_a_history }
-  if pace.typical <= 0 or has_stalled_lately(rentals, today) { return :not_advancing }
+  if pace.typical <= 0 or has_stalled_lately(rentals, today, pace) { return :not_advancing }
   if pace.slowest <= 0 { return :too_scattered }
   :advancing(Advance { pace, recent: winners })
 }
@@ -98,12 +98,20 @@ pub fn recent_winners(rentals: [Rental], today: Date) -> Winners? {
 }
 
 // Progress that was made two years ago mustn't hide a standstill since then. Part of a year has few
-// rentals, so there the standstill has to show even at the fastest pace.
-fn has_stalled_lately(rentals: [Rental], today: Date) -> Bool {
-  (latest_pace(rentals, today, year) is some(yearly) and yearly.typical <= 0)
-    or [year / 2, year / 4].any(
-      days => latest_pace(rentals, today, days) is some(it) and it.fastest <= 0
-    )
+// rentals, so there the standstill has to show even at the fastest pace, or stand out from the
+// `overall` one.
+fn has_stalled_lately(rentals: [Rental], today: Date, overall: Pace) -> Bool {
+  (latest_pace(rentals, today, year) is some(yearly)
+      and (yearly.typical <= 0 or yearly.has_petered_out(overall)))
+    or (latest_pace(rentals, today, year / 2) is some(half)
+      and (half.fastest <= 0 or half.has_petered_out(overall)))
+    or (latest_pace(rentals, today, year / 4) is some(quarter) and quarter.fastest <= 0)
+}
+
+// Among scattered winners, a median that stands still seems to move a little, as often forward as
+// back. So this looks for a move that's within its error, and is clearly slower than `overall`.
+fn Pace.has_petered_out(self, overall: Pace) -> Bool {
+  @slowest <= 0 and @fastest * overall.over_days < overall.slowest * @over_days
 }
 
 // Compares the last `days` with as many before them. Returns none if either had too few rentals.

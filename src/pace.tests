@@ -26,6 +26,26 @@ test "earlier progress doesn't hide a step back among scattered winners" {
   expect trend(rentals, today) is :not_advancing
 }
 
+// Returns five rentals for every day of the last three years, whose winners are spread over 400
+// days around `joined_ago`.
+fn busy_history(joined_ago: fn(Int) -> Int) -> List<Rental> {
+  List.filled_by(5 * 1_095, i => {
+    samples.rental(days_ago(joined_ago(i / 5) + i * 153 % 401 - 200), days_ago(i / 5))
+  })
+}
+
+test "scattered winners don't hide a standstill" {
+  // The median creeps a day forward every half-year, which is far less than its error.
+  standstill = each(365, 550, 730)
+  rentals = busy_history(ago => 4_000 + max(ago, standstill) + ago / 182)
+  expect trend(rentals, today) is :not_advancing
+}
+
+test "scattered winners don't hide an advance, even one that has slowed" {
+  expect trend(busy_history(ago => 4_000 + ago / 2), today) is :advancing(_)
+  expect trend(busy_history(ago => 4_000 + max(ago - 365, 0) + ago / 4), today) is :advancing(_)
+}
+
 test "one slow rental in a quiet quarter isn't a standstill" {
   rentals = samples.half_pace()[10..] + [samples.rental(days_ago(9_000), today)]
   expect trend(rentals, today) is :advancing(_)
