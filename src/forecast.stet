@@ -2,6 +2,7 @@
 import time { Date }
 import ./applicant { Applicant, meets }
 import ./pace { Advance, DayCount, Trend }
+import ./pace_spec
 import ./rental { Rental }
 
 pub data Dates { earliest: Date, latest: Date }
@@ -16,7 +17,7 @@ pub data Forecast {
 pub fn forecast(person: Applicant, homes: [Rental], today: Date) -> Forecast {
   // No date is predicted unless enough rentals show that the winning date is advancing.
   claim if result.dates is not none {
-    result.trend is :advancing(advance) and pace.shows_advance(result.evidence, today, advance)
+    result.trend is :advancing(advance) and pace_spec.shows_advance(result.evidence, today, advance)
   }
 
   // It rests only on homes that they qualify for now, and still will on the last predicted date.

@@ -2,7 +2,13 @@
 //
 // The last year's median winner is compared with that of the two years before. Medians keep an odd
 // winner, such as one who sat out thirty years, from moving the result.
+part pace_proofs
+
 import time { Date, DayNumber }
+import ./pace_spec {
+  describes, has_enough_rentals, is_advancing, is_median_winner, is_move, is_stuck, last_year,
+  move_between, overall_move, rented_in, shows_advance, shows_standstill,
+}
 import ./rental { Rental }
 
 pub const year = 365
@@ -27,6 +33,7 @@ pub fn Winners.of(rentals: [Rental]) -> Winners {
   require not rentals.is_empty()
 
   claim is_median_winner(rentals, result.median)
+  claim describes(result, rentals)
 
   joined = rentals.map(home => home.winner_joined_on.day_number()).sorted()
   rented = rentals.map(home => home.rented_on.day_number()).sorted()
@@ -75,9 +82,17 @@ pub type Trend =
   | advancing(Advance)
 
 pub fn trend(rentals: [Rental], today: Date) -> Trend {
-  // There's an advance only if both periods have ten rentals, and the typical winner joined later
-  // than in the two years before.
+  // There's an advance exactly when the rentals show one, and its figures are theirs.
+  claim (result is :advancing(_)) == is_advancing(rentals, today)
   claim if result is :advancing(advance) { shows_advance(rentals, today, advance) }
+
+  // Otherwise it gives the first reason that applies.
+  claim (result is :too_few_rentals) == not has_enough_rentals(rentals, today)
+  claim if has_enough_rentals(rentals, today) {
+    is_short = overall_move(rentals, today).over_days < 180
+    (result is :too_short_a_history) == is_short
+      and (result is :not_advancing) == (not is_short and is_stuck(rentals, today))
+  }
 
   recent = rented_days_ago(rentals, today, 0, year)
   earlier = rented_days_ago(rentals, today, year, evidence_days)
@@ -93,6 +108,9 @@ pub fn trend(rentals: [Rental], today: Date) -> Trend {
 
 // Returns none if the last year had too few rentals to go by.
 pub fn recent_winners(rentals: [Rental], today: Date) -> Winners? {
+  claim (result is none) == (last_year(rentals, today).size < 10)
+  claim if result is some(winners) { describes(winners, last_year(rentals, today)) }
+
   recent = rented_days_ago(rentals, today, 0, year)
   if recent.size < min_rentals { none } else { Winners.of(recent) }
 }
@@ -101,6 +119,13 @@ pub fn recent_winners(rentals: [Rental], today: Date) -> Winners? {
 // rentals, so there the standstill has to show even at the fastest pace, or stand out from the
 // `overall` one.
 fn has_stalled_lately(rentals: [Rental], today: Date, overall: Pace) -> Bool {
+  claim if is_move(overall, overall_move(rentals, today)) {
+    result
+      == (shows_standstill(rentals, today, 365)
+        or shows_standstill(rentals, today, 182)
+        or shows_standstill(rentals, today, 91))
+  }
+
   (latest_pace(rentals, today, year) is some(yearly)
       and (yearly.typical <= 0 or yearly.has_petered_out(overall)))
     or (latest_pace(rentals, today, year / 2) is some(half)
@@ -116,6 +141,11 @@ fn Pace.has_petered_out(self, overall: Pace) -> Bool {
 
 // Compares the last `days` with as many before them. Returns none if either had too few rentals.
 fn latest_pace(rentals: [Rental], today: Date, days: DayCount) -> Pace? {
+  spec before = rented_in(rentals, today, days, 2 * days)
+  spec lately = rented_in(rentals, today, 0, days)
+  claim (result is none) == (before.size < 3 or lately.size < 3)
+  claim if result is some(measured) { is_move(measured, move_between(before, lately)) }
+
   later = rented_days_ago(rentals, today, 0, days)
   earlier = rented_days_ago(rentals, today, days, 2 * days)
   if min(later.size, earlier.size) < min_rentals_for_a_stall { return none }
@@ -126,32 +156,4 @@ fn rented_days_ago(rentals: [Rental], today: Date, least: Int, limit: Int) -> Li
   claim result == rented_in(rentals, today, least, limit)
 
   rentals.filter(home => least <= home.days_ago(today) < limit)
-}
-
-// What has to be true of the rentals before a date is predicted from them, for claims.
-pub spec fn shows_advance(rentals: [Rental], today: Date, advance: Advance) -> Bool {
-  recent = rented_in(rentals, today, 0, 365)
-  earlier = rented_in(rentals, today, 365, 1_095)
-  recent.size >= 10
-    and earlier.size >= 10
-    and advance.pace.over_days >= 180
-    and advance.pace.typical > 0
-    and is_median_winner(recent, advance.recent.median)
-    and is_median_winner(earlier, advance.recent.median - advance.pace.typical)
-}
-
-spec fn rented_in(rentals: [Rental], today: Date, least: Int, limit: Int) -> [Rental] {
-  rentals.filter(home => least <= today.day_number() - home.rented_on.day_number() < limit)
-}
-
-spec fn is_median_winner(rentals: [Rental], day: Int) -> Bool {
-  2 * rentals.count(home => home.winner_joined_on.day_number() <= day) >= rentals.size
-    and 2 * rentals.count(home => home.winner_joined_on.day_number() < day) < rentals.size
-}
-
-proof fn rank_in_sorted(days: [Int], at: Int) {
-  require days.is_sorted(), 0 <= at < days.size
-
-  claim days.count(day => day <= days[at]) > at
-  claim days.count(day => day < days[at]) <= at
 }

@@ -1,0 +1,83 @@
+// What follows from the way that the pace is measured.
+part of pace
+
+// However the pace is measured, a period in which no winner joined later than any winner of the
+// period before is never called an advance.
+pub proof fn a_standstill_is_no_advance(rentals: [Rental], today: Date, days: Int) {
+  require days == 91 or days == 182 or days == 365
+
+  spec earlier = rented_in(rentals, today, days, 2 * days)
+  spec later = rented_in(rentals, today, 0, days)
+  claim if earlier.size >= 3 and later.size >= 3 and none_joined_later(later, earlier) {
+    trend(rentals, today) is not :advancing(_)
+  }
+
+  figures_are_winners(earlier)
+  figures_are_winners(later)
+}
+
+spec fn none_joined_later(homes: [Rental], others: [Rental]) -> Bool {
+  every home in homes {
+    every other in others { home.winner_joined_on <= other.winner_joined_on }
+  }
+}
+
+// Nor is an advance withheld from a queue in which each later rental went to someone who joined
+// later, once it has enough rentals over a long enough time.
+pub proof fn a_steady_queue_is_advancing(rentals: [Rental], today: Date) {
+  require is_steady(rentals)
+  require has_enough_rentals(rentals, today), overall_move(rentals, today).over_days >= 180
+
+  claim trend(rentals, today) is :advancing(_)
+
+  steady_periods_move(rentals, today, 365, 1_095)
+  steady_periods_move(rentals, today, 365, 730)
+  steady_periods_move(rentals, today, 182, 364)
+  steady_periods_move(rentals, today, 91, 182)
+}
+
+spec fn is_steady(rentals: [Rental]) -> Bool {
+  every home in rentals {
+    every other in rentals {
+      if home.rented_on < other.rented_on { home.winner_joined_on < other.winner_joined_on }
+    }
+  }
+}
+
+proof fn steady_periods_move(rentals: [Rental], today: Date, days: Int, limit: Int) {
+  require is_steady(rentals)
+
+  spec earlier = rented_in(rentals, today, days, limit)
+  spec later = rented_in(rentals, today, 0, days)
+  claim if earlier.size > 0 and later.size > 0 {
+    moved = move_between(earlier, later)
+    moved.slowest > 0 and moved.typical > 0 and moved.fastest > 0
+  }
+
+  figures_are_winners(earlier)
+  figures_are_winners(later)
+  prove every home in earlier {
+    every other in later {
+      home.winner_joined_on.day_number() < other.winner_joined_on.day_number()
+    }
+  }
+}
+
+proof fn figures_are_winners(rentals: [Rental]) {
+  claim if rentals.size > 0 {
+    is_winner(rentals, pace_spec.low(rentals))
+      and is_winner(rentals, pace_spec.median(rentals))
+      and is_winner(rentals, pace_spec.high(rentals))
+  }
+}
+
+spec fn is_winner(rentals: [Rental], day: Int) -> Bool {
+  any home in rentals { home.winner_joined_on.day_number() == day }
+}
+
+proof fn rank_in_sorted(days: [Int], at: Int) {
+  require days.is_sorted(), 0 <= at < days.size
+
+  claim days.count(day => day <= days[at]) > at
+  claim days.count(day => day < days[at]) <= at
+}

@@ -1,0 +1,114 @@
+// What some rentals show about the winning date, for claims. It shares no code with pace.stet, and
+// has its own copy of each number, so that a slip there can't change both.
+import time { Date }
+import ./pace { Advance, Winners }
+import ./rental { Rental }
+
+pub spec fn rented_in(rentals: [Rental], today: Date, least: Int, limit: Int) -> [Rental] {
+  rentals.filter(home => least <= today.day_number() - home.rented_on.day_number() < limit)
+}
+
+pub spec fn last_year(rentals: [Rental], today: Date) -> [Rental] {
+  rented_in(rentals, today, 0, 365)
+}
+
+pub spec fn two_years_before(rentals: [Rental], today: Date) -> [Rental] {
+  rented_in(rentals, today, 365, 1_095)
+}
+
+pub spec fn is_median_winner(rentals: [Rental], day: Int) -> Bool {
+  2 * rentals.count(home => home.winner_joined_on.day_number() <= day) >= rentals.size
+    and 2 * rentals.count(home => home.winner_joined_on.day_number() < day) < rentals.size
+}
+
+// The day on which a winner joined, where the one who joined first has rank 0.
+pub spec fn joined(rentals: [Rental], rank: Int) -> Int {
+  rentals.map(home => home.winner_joined_on.day_number()).sorted().get(rank) else 0
+}
+
+pub spec fn median_rental(rentals: [Rental]) -> Int {
+  rentals.map(home => home.rented_on.day_number()).sorted().get((rentals.size - 1) / 2) else 0
+}
+
+pub spec fn median(rentals: [Rental]) -> Int { joined(rentals, (rentals.size - 1) / 2) }
+
+// The winners who are a standard error below and above the middle.
+pub spec fn low(rentals: [Rental]) -> Int { joined(rentals, outside_error(rentals.size)) }
+
+pub spec fn high(rentals: [Rental]) -> Int {
+  joined(rentals, rentals.size - 1 - outside_error(rentals.size))
+}
+
+// How many of the winners are beyond the median's standard error, on each side.
+spec fn outside_error(count: Int) -> Int { max((count - 1) / 2 - (count.isqrt() + 1) / 2, 0) }
+
+pub spec fn describes(winners: Winners, rentals: [Rental]) -> Bool {
+  winners.rented == median_rental(rentals)
+    and winners.low == low(rentals)
+    and winners.median == median(rentals)
+    and winners.high == high(rentals)
+    and winners.upper_quartile == joined(rentals, rentals.size - 1 - rentals.size / 4)
+}
+
+pub spec data Move { slowest: Int, typical: Int, fastest: Int, over_days: Int }
+
+pub spec fn move_between(earlier: [Rental], later: [Rental]) -> Move {
+  Move {
+    slowest: low(later) - high(earlier),
+    typical: median(later) - median(earlier),
+    fastest: high(later) - low(earlier),
+    over_days: median_rental(later) - median_rental(earlier),
+  }
+}
+
+pub spec fn is_move(measured: pace.Pace, moved: Move) -> Bool {
+  measured.slowest == moved.slowest
+    and measured.typical == moved.typical
+    and measured.fastest == moved.fastest
+    and measured.over_days == moved.over_days
+}
+
+pub spec fn overall_move(rentals: [Rental], today: Date) -> Move {
+  move_between(two_years_before(rentals, today), last_year(rentals, today))
+}
+
+pub spec fn has_enough_rentals(rentals: [Rental], today: Date) -> Bool {
+  last_year(rentals, today).size >= 10 and two_years_before(rentals, today).size >= 10
+}
+
+// Whether the last `days` show a standstill against as many before them.
+pub spec fn shows_standstill(rentals: [Rental], today: Date, days: Int) -> Bool {
+  (earlier, later) = (rented_in(rentals, today, days, 2 * days), rented_in(rentals, today, 0, days))
+  (lately, overall) = (move_between(earlier, later), overall_move(rentals, today))
+  is_slower = lately.fastest * overall.over_days < overall.slowest * lately.over_days
+  earlier.size >= 3
+    and later.size >= 3
+    and (lately.fastest <= 0
+      or (days >= 182 and lately.slowest <= 0 and is_slower)
+      or (days >= 365 and lately.typical <= 0))
+}
+
+pub spec fn is_stuck(rentals: [Rental], today: Date) -> Bool {
+  overall_move(rentals, today).typical <= 0
+    or shows_standstill(rentals, today, 365)
+    or shows_standstill(rentals, today, 182)
+    or shows_standstill(rentals, today, 91)
+}
+
+// All that has to be true of the rentals before a date is predicted from them.
+pub spec fn is_advancing(rentals: [Rental], today: Date) -> Bool {
+  has_enough_rentals(rentals, today)
+    and overall_move(rentals, today).over_days >= 180
+    and not is_stuck(rentals, today)
+    and overall_move(rentals, today).slowest > 0
+}
+
+// The rentals are advancing, and every figure of `advance` is theirs.
+pub spec fn shows_advance(rentals: [Rental], today: Date, advance: Advance) -> Bool {
+  (earlier, recent) = (two_years_before(rentals, today), last_year(rentals, today))
+  is_advancing(rentals, today)
+    and is_move(advance.pace, overall_move(rentals, today))
+    and describes(advance.recent, recent)
+    and is_median_winner(recent, advance.recent.median)
+    and is_median_winner(earlier, advance.recent.median - advance.pace.typical)
+}
