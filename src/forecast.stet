@@ -1,8 +1,9 @@
 // Whether an applicant is catching up, and how long they have left to wait.
 import time { Date }
 import ./applicant { Applicant, meets }
+import ./forecast_spec { is_prediction, later_of, open_until, outgrown_in_turn, would_outgrow_one }
 import ./pace { Advance, DayCount, Trend }
-import ./pace_spec
+import ./pace_spec { is_advancing, last_year, shows_advance }
 import ./rental { Rental }
 
 pub data Dates { earliest: Date, latest: Date }
@@ -17,7 +18,14 @@ pub data Forecast {
 pub fn forecast(person: Applicant, homes: [Rental], today: Date) -> Forecast {
   // No date is predicted unless enough rentals show that the winning date is advancing.
   claim if result.dates is not none {
-    result.trend is :advancing(advance) and pace_spec.shows_advance(result.evidence, today, advance)
+    result.trend is :advancing(advance) and shows_advance(result.evidence, today, advance)
+  }
+
+  // If they do show it, there's a range, unless it would end more than a lifetime away.
+  claim result.trend == pace.trend(result.evidence, today)
+  claim (result.trend is :advancing(_)) == is_advancing(result.evidence, today)
+  claim if result.trend is :advancing(advance) {
+    is_prediction(result.dates, advance, person.joined_on, today)
   }
 
   // It rests only on homes that they qualify for now, and still will on the last predicted date.
@@ -27,14 +35,29 @@ pub fn forecast(person: Applicant, homes: [Rental], today: Date) -> Forecast {
       and (if result.dates is some(dates) { meets(person, home.restrictions, dates.latest) })
   }
 
+  // It leaves out no others, but for those that they'll outgrow by some day. It leaves out none at
+  // all if they'd still qualify for every one at the end of the range that all of them give.
+  spec open = open_until(person, homes, today, today)
+  claim any day: Date {
+    today <= day and result.evidence == open_until(person, homes, today, day)
+  }
+
+  claim result.outgrown == open.size - result.evidence.size
+  claim result.evidence == open or would_outgrow_one(person, open, today)
+
   claim if result.dates is some(dates) { today <= dates.earliest <= dates.latest }
+  claim terminates
 
   var evidence = homes.filter(home => person.qualifies_for(home, today))
   open_today = evidence.size
+  spec var until = today
 
   // Leaving out youth homes may put the dates later, and so past another home's age limit.
   loop {
     invariant every home in evidence { homes.has(home) and meets(person, home.restrictions, today) }
+    invariant today <= until and evidence == open_until(person, homes, today, until)
+    invariant evidence == open or would_outgrow_one(person, open, today)
+    decreases evidence.size
 
     trend = pace.trend(evidence, today)
     dates = if trend is :advancing(advance) {
@@ -49,6 +72,8 @@ pub fn forecast(person: Applicant, homes: [Rental], today: Date) -> Forecast {
     }
 
     evidence.retain(home => person.qualifies_for(home, last_day))
+    proof outgrown_in_turn(person, homes, today, until, last_day)
+    spec until = later_of(until, last_day)
   }
 }
 
@@ -58,6 +83,9 @@ const lifetime_days = 100 * 365
 // win half at the slowest. Returns none if it would end beyond a lifetime.
 fn predict(advance: Advance, joined: Date, today: Date) -> Dates? {
   claim if result is some(dates) { today <= dates.earliest <= dates.latest }
+  claim if advance.recent.rented <= today.day_number() {
+    is_prediction(result, advance, joined, today)
+  }
 
   (moved, winners) = (advance.pace, advance.recent)
   since_median_rental = today.day_number() - winners.rented
@@ -108,11 +136,23 @@ pub type Standing = ahead | catching_up | not_catching_up | unknown
 // Returns how many days after the last year's median winner they joined, which is negative if they
 // joined before. Returns none if that year had too few rentals.
 pub fn Forecast.days_behind(self, person: Applicant, today: Date) -> Int? {
+  spec recent = last_year(@evidence, today)
+  claim (result is none) == (recent.size < 10)
+  claim if result is some(days) {
+    days == person.joined_on.day_number() - pace_spec.median(recent)
+  }
+
   winners = try pace.recent_winners(@evidence, today)
   person.joined_on.day_number() - winners.median
 }
 
 pub fn Forecast.standing(self, person: Applicant, today: Date) -> Standing {
+  spec recent = last_year(@evidence, today)
+  spec is_ahead = recent.size >= 10 and person.joined_on.day_number() < pace_spec.median(recent)
+  claim (result is :ahead) == is_ahead
+  claim (result is :catching_up) == (not is_ahead and @trend is :advancing(_))
+  claim (result is :not_catching_up) == (not is_ahead and @trend is :not_advancing)
+
   if @days_behind(person, today) is some(days) and days < 0 { return :ahead }
   match @trend {
     :advancing(_) => :catching_up

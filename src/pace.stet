@@ -34,6 +34,7 @@ pub fn Winners.of(rentals: [Rental]) -> Winners {
 
   claim is_median_winner(rentals, result.median)
   claim describes(result, rentals)
+  claim any home in rentals { home.rented_on.day_number() == result.rented }
 
   joined = rentals.map(home => home.winner_joined_on.day_number()).sorted()
   rented = rentals.map(home => home.rented_on.day_number()).sorted()

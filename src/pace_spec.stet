@@ -109,6 +109,7 @@ pub spec fn shows_advance(rentals: [Rental], today: Date, advance: Advance) -> B
   is_advancing(rentals, today)
     and is_move(advance.pace, overall_move(rentals, today))
     and describes(advance.recent, recent)
+    and advance.recent.rented <= today.day_number()
     and is_median_winner(recent, advance.recent.median)
     and is_median_winner(earlier, advance.recent.median - advance.pace.typical)
 }
