@@ -35,6 +35,7 @@ fn is_within(fact: Int?, least: Int?, most: Int?) -> Bool {
 
 // A caller who has given no details sees only the homes that have no restrictions.
 pub fn is_open_to(applicant: Applicant?, home: Rental, day: Date) -> Bool {
+  claim result == may_apply(applicant, home.restrictions, day)
   claim if applicant is some(person) { result == meets(person, home.restrictions, day) }
   claim if applicant is none and result {
     every person: Applicant { meets(person, home.restrictions, day) }
@@ -42,6 +43,10 @@ pub fn is_open_to(applicant: Applicant?, home: Rental, day: Date) -> Bool {
 
   person = applicant else return home.restrictions == Restrictions {}
   person.qualifies_for(home, day)
+}
+
+pub spec fn may_apply(details: Applicant?, limits: Restrictions, day: Date) -> Bool {
+  if details is some(person) { meets(person, limits, day) } else { limits == Restrictions {} }
 }
 
 // What it means to qualify, for claims. It shares no code with `qualifies_for`.

@@ -16,6 +16,7 @@ import ./forecast { Standing }
 import ./pace
 import ./queue_routes { TrendReply }
 import ./rental { Rental }
+import ./search { Search }
 import ./state { database, State }
 import ./waits { Wait }
 import ./wishes { Wishes }
@@ -61,16 +62,27 @@ fn list_homes(
   member = caller.owner()
   database.read(request, state => {
     person = details_of(state, member)
-    homes = state.rentals_where(home => wishes.are_met_by(home))
+    homes = state.rentals_for(Search { wishes, details: person, age_day: :when_rented })
     var won = chances.winnable(person, homes)
     won.sort_by_int(home => -home.rented_on.day_number())
     shown = won[min(page.offset, won.size)..].first_items(page.limit)
     HomesReply {
       could_have_won: won.size,
-      out_of: homes.count(home => person.qualifies_for(home, home.rented_on)),
+      out_of: homes.size,
       homes: shown.map(home => HomeReply { rental: Flat(home), wait_days: home.wait_days() }),
     }
   })
+}
+
+// The last three years' homes that they qualify for today.
+fn current_homes(person: Applicant, wishes: Wishes, today: Date) -> Search {
+  Search {
+    wishes,
+    details: person,
+    age_day: :on(today),
+    from: pace.evidence_begins(today),
+    to: today,
+  }
 }
 
 data RemainingWait { at_least: Wait, at_most: Wait, earliest: Date, latest: Date }
@@ -91,7 +103,7 @@ fn show_forecast(caller: SignedIn<Text>, request: Request, wishes: Wishes) -> Fo
   (member, today) = (caller.owner(), calendar.date_at(Clock.now()))
   database.read(request, state => {
     person = details_of(state, member)
-    homes = state.rentals_where(home => pace.is_evidence(home, today) and wishes.are_met_by(home))
+    homes = state.rentals_for(current_homes(person, wishes, today))
     outlook = forecast.forecast(person, homes, today)
     ForecastReply {
       waited: Wait.between(person.joined_on, today),
@@ -119,9 +131,7 @@ fn show_compromise(caller: SignedIn<Text>, request: Request, wishes: Wishes) -> 
     person = details_of(state, member)
 
     // It's advice for today, so it leaves out old rents, and homes that they've outgrown.
-    current = state.rentals_where(
-      home => pace.is_evidence(home, today) and person.qualifies_for(home, today)
-    )
+    current = state.rentals_for(current_homes(person, Wishes {}, today))
     choices = chances.winnable(person, current)
     CompromiseReply {
       homes: choices.count(home => wishes.are_met_by(home)),

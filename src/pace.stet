@@ -5,6 +5,7 @@
 part pace_proofs
 
 import time { Date, DayNumber }
+import ./calendar
 import ./pace_spec {
   describes, has_enough_rentals, is_advancing, is_median_winner, is_move, is_stuck, last_year,
   move_between, overall_move, rented_in, shows_advance, shows_standstill,
@@ -12,13 +13,13 @@ import ./pace_spec {
 import ./rental { Rental }
 
 pub const year = 365
-pub const evidence_days = 3 * year
+const evidence_days = 3 * year
 
 const min_rentals = 10      // in each of the two periods
 const min_days_apart = 180  // between their median rentals
 const min_rentals_for_a_stall = 3
 
-pub fn is_evidence(home: Rental, today: Date) -> Bool { 0 <= home.days_ago(today) < evidence_days }
+pub fn evidence_begins(today: Date) -> Date { calendar.days_before(today, evidence_days - 1) }
 
 // The winners of some rentals. The true median joining day is probably between `low` and `high`.
 pub data Winners {

@@ -13,6 +13,7 @@ import ./calendar
 import ./district { District }
 import ./pace { Pace, Trend, Winners }
 import ./rental { Day, Rental, Rooms }
+import ./search { Search }
 import ./state { database, State }
 import ./waits { Summary, Wait }
 import ./wishes { Wishes }
@@ -57,15 +58,10 @@ fn show_waits(
 ) -> WaitsReply {
   (details, today) = (details_of(searcher), calendar.date_at(Clock.now()))
   to = period.to else today
-  from = period.from else calendar.days_before(to, pace.evidence_days - 1)
+  from = period.from else pace.evidence_begins(to)
   error.check(from <= to, "from can't be after to")
   database.read(request, state => {
-    homes = state.rentals_where(home => {
-      from <= home.rented_on <= to
-        and wishes.are_met_by(home)
-        and applicant.is_open_to(details, home, today)
-    })
-
+    homes = state.rentals_for(Search { wishes, details, age_day: :on(today), from, to })
     by_district = homes.group_by(home => home.district).map((district, group) => {
       DistrictWait { district, rentals: group.size, median: median_wait(group) }
     })
@@ -119,12 +115,7 @@ data PaceReply is Json { trend: Flat<TrendReply>, years: List<YearReply> }
 fn show_pace(searcher: Searcher, request: Request, wishes: Wishes) -> PaceReply {
   (details, today) = (details_of(searcher), calendar.date_at(Clock.now()))
   database.read(request, state => {
-    homes = state.rentals_where(home => {
-      home.rented_on <= today
-        and wishes.are_met_by(home)
-        and applicant.is_open_to(details, home, today)
-    })
-
+    homes = state.rentals_for(Search { wishes, details, age_day: :on(today), to: today })
     years = homes.group_by(home => home.days_ago(today) / pace.year).map((years_ago, group) => {
       to = calendar.days_before(today, years_ago * pace.year)
       YearReply {

@@ -1,10 +1,13 @@
 // The stored data, and the rules that every change to it has to pass.
+part state_proofs
+
 import server/private_rows { Private }
 import server/saved_state { Tx }
 import server/store
 import ./applicant { Applicant }
 import ./calendar
 import ./rental { Rental }
+import ./search { Search, is_sought }
 
 // A landlord's own name for a rental. It keeps one that's posted twice from counting twice.
 pub type Reference = Text where is_reference(it), "must be 1 to 64 letters, digits, - or _"
@@ -25,17 +28,47 @@ pub State is store.Tables
 
 pub const database = saved_state.Database<State>.new()
 
-// Returns the rentals that pass a test, of those that count, which are the approved landlords'.
-pub fn State.rentals_where(self, is_wanted: fn(Rental) -> Bool) -> List<Rental> {
+// Returns the rentals that a search finds, of those that count, which are the approved landlords'.
+pub fn State.rentals_for(self, search: Search) -> List<Rental> {
+  // Each of them is there once, and nothing else is.
+  claim is_permutation(result, @counted().filter(home => is_sought(search, home)))
+
   var found = List<Rental>()
-  for landlord in @landlords.all().keys() {
+  spec var rows: [RentalRow] = []
+  approved = @landlords.all().keys()
+  for done, landlord in approved {
+    invariant identical(found, rows.map(it => it.1))
+    invariant every it in rows { @rentals.entries().has(it) }
+    invariant every it: RentalRow {
+      rows.count_of(it) == Int(@has_match(search, it) and approved[..done].has(it.0.0))
+    }
+
     for row in @rentals.all().under(landlord) {
+      invariant identical(found, rows.map(it => it.1))
+      invariant every it in rows { @rentals.entries().has(it) }
+      invariant every it: RentalRow {
+        rows.count_of(it) == Int(
+          @has_match(search, it)
+            and (approved[..done].has(it.0.0)
+              or (it.0.0 == landlord and not _rest.rows_left().has(it.0)))
+        )
+      }
+
       rental = row.value()
-      if is_wanted(rental) { found.push(rental) }
+      if search.finds(rental) {
+        spec rows = rows + [(row.key(), rental)]
+        found.push(rental)
+      }
     }
   }
 
+  proof @same_rows_give_same_rentals(search, rows)
   found
+}
+
+// The rentals that count, for claims: one for each reference of each approved landlord.
+pub spec fn State.counted(self) -> [Rental] {
+  @rentals.entries().filter(it => @landlords.row(it.0.0) is not none).map(it => it.1)
 }
 
 pub const admin_role = 1
