@@ -14,7 +14,7 @@ import ./chances
 import ./compromise { Compromise }
 import ./forecast { Standing }
 import ./pace
-import ./queue_routes { TrendReply }
+import ./queue_replies { TrendReply }
 import ./rental { Rental }
 import ./search { Search }
 import ./state { database, State }
@@ -109,7 +109,7 @@ fn show_forecast(caller: SignedIn<Text>, request: Request, wishes: Wishes) -> Fo
       waited: Wait.between(person.joined_on, today),
       standing: outlook.standing(person, today),
       days_behind: outlook.days_behind(person, today),
-      trend: Flat(queue_routes.describe(outlook.trend)),
+      trend: Flat(queue_replies.describe(outlook.trend)),
       remaining: outlook.dates.map(dates => RemainingWait {
         at_least: Wait.between(today, dates.earliest),
         at_most: Wait.between(today, dates.latest),

@@ -10,6 +10,8 @@ const days_in_400_years = 146_097
 pub data Wait is Json { days: Int, years: Years }
 
 pub fn Wait.new(days: Int) -> Wait {
+  claim result.days == days
+
   years = Years.from_ratio(days * 400, days_in_400_years, :half_up)
   Wait { days, years: years else panic("a wait is far shorter than a Decimal's range") }
 }
@@ -28,7 +30,8 @@ pub data Summary is Json {
 pub fn summarize(rentals: [Rental]) -> Summary? {
   claim (result is none) == rentals.is_empty()
   claim if result is some(summary) {
-    is_wait_percentile(rentals, 25, summary.lower_quartile.days)
+    is_shortest_wait(rentals, summary.shortest.days)
+      and is_wait_percentile(rentals, 25, summary.lower_quartile.days)
       and is_wait_percentile(rentals, 50, summary.median.days)
       and is_wait_percentile(rentals, 75, summary.upper_quartile.days)
       and is_wait_percentile(rentals, 100, summary.longest.days)
@@ -36,6 +39,7 @@ pub fn summarize(rentals: [Rental]) -> Summary? {
 
   if rentals.is_empty() { return none }
   days = rentals.map(rental => rental.wait_days()).sorted()
+  proof order_is_ignored(days, rentals.map(home => home.wait_days()))
   Summary {
     shortest: Wait(days[0]),
     lower_quartile: Wait(percentile(days, 25)),
@@ -59,6 +63,21 @@ pub fn percentile(sorted: [Int], percent: Int) -> Int {
 spec fn is_percentile(values: [Int], percent: Int, figure: Int) -> Bool {
   100 * values.count(value => value <= figure) >= percent * values.size
     and 100 * values.count(value => value < figure) < percent * values.size
+}
+
+proof fn order_is_ignored(values: [Int], others: [Int]) {
+  require is_permutation(values, others)
+
+  claim every percent: Int {
+    every figure: Int {
+      is_percentile(values, percent, figure) == is_percentile(others, percent, figure)
+    }
+  }
+}
+
+spec fn is_shortest_wait(rentals: [Rental], days: Int) -> Bool {
+  (any home in rentals { home.wait_days() == days })
+    and every home in rentals { days <= home.wait_days() }
 }
 
 spec fn is_wait_percentile(rentals: [Rental], percent: Int, days: Int) -> Bool {

@@ -1,0 +1,146 @@
+// The replies that describe the queue. Restricted homes count only for a caller who has signed in,
+// and qualifies for them today.
+import format { Flat }
+import json { Json }
+import time { Date }
+import server/auth
+import ./access
+import ./applicant { Applicant, may_apply }
+import ./calendar
+import ./district { District }
+import ./pace { Pace, Trend, Winners }
+import ./pace_spec { is_advancing }
+import ./rental { Rental, Rooms }
+import ./search { Search }
+import ./state { State }
+import ./waits { Summary, Wait }
+import ./wishes { Wishes, suits }
+
+fn details_of(state: State, member: auth.Owner?) -> Applicant? {
+  claim if member is some(it) { result == access.own_details(state, it) } else { result is none }
+
+  access.own_details(state, try member)
+}
+
+// The rentals that a caller may be told about today, for claims.
+spec fn open_to(state: State, member: auth.Owner?, wishes: Wishes, today: Date) -> [Rental] {
+  details = details_of(state, member)
+  state.counted()
+    .filter(home => suits(wishes, home) and may_apply(details, home.restrictions, today))
+}
+
+pub data DistrictWait is Json { district: District, rentals: Int, median: Wait }
+pub data RoomsWait is Json { rooms: Rooms, rentals: Int, median: Wait }
+
+pub data WaitsReply {
+  from: Date,
+  to: Date,
+  rentals: Int,
+  waits: Summary?,
+  by_district: List<DistrictWait>,
+  by_rooms: List<RoomsWait>,
+}
+
+pub WaitsReply is Json { writes_null = true }
+
+pub fn waits_for(
+  state: State,
+  member: auth.Owner?,
+  wishes: Wishes,
+  from: Date,
+  to: Date,
+  today: Date,
+) -> WaitsReply {
+  spec expected = open_to(state, member, wishes, today).filter(home => from <= home.rented_on <= to)
+  claim any homes: List<Rental> {
+    is_permutation(homes, expected) and identical(result, describe_waits(homes, from, to))
+  }
+
+  details = details_of(state, member)
+  homes = state.rentals_for(Search { wishes, details, age_day: :on(today), from, to })
+  describe_waits(homes, from, to)
+}
+
+fn describe_waits(homes: [Rental], from: Date, to: Date) -> WaitsReply {
+  claim result.rentals == homes.size and result.waits == waits.summarize(homes)
+
+  by_district = homes.group_by(home => home.district).map((district, group) => {
+    DistrictWait { district, rentals: group.size, median: median_wait(group) }
+  })
+
+  by_rooms = homes.group_by(home => home.rooms).map((rooms, group) => {
+    RoomsWait { rooms, rentals: group.size, median: median_wait(group) }
+  })
+
+  WaitsReply {
+    from,
+    to,
+    rentals: homes.size,
+    waits: waits.summarize(homes),
+    by_district: by_district.sorted_by(row => (row.median.days, row.district)),
+    by_rooms: by_rooms.sorted_by(row => row.rooms),
+  }
+}
+
+fn median_wait(group: [Rental]) -> Wait {
+  (waits.summarize(group) else panic("a group has a rental")).median
+}
+
+// How many days the winning date moves forward in a year. At 365, waits stay as long as they are.
+pub data DaysPerYear { slowest: Int, typical: Int, fastest: Int }
+
+pub data TrendReply { trend: Text, days_per_year: DaysPerYear? }
+pub TrendReply is Json { writes_null = true }
+
+pub fn describe(trend: Trend) -> TrendReply {
+  claim (result.trend == "advancing") == (trend is :advancing(_))
+  claim (result.days_per_year is not none) == (trend is :advancing(_))
+
+  match trend {
+    :too_few_rentals => TrendReply { trend: "too_few_rentals", days_per_year: none }
+    :too_short_a_history => TrendReply { trend: "too_short_a_history", days_per_year: none }
+    :too_scattered => TrendReply { trend: "too_scattered", days_per_year: none }
+    :not_advancing => TrendReply { trend: "not_advancing", days_per_year: none }
+    :advancing(advance) => TrendReply { trend: "advancing", days_per_year: yearly(advance.pace) }
+  }
+}
+
+fn yearly(moved: Pace) -> DaysPerYear {
+  DaysPerYear {
+    slowest: moved.slowest * pace.year / moved.over_days,
+    typical: moved.typical * pace.year / moved.over_days,
+    fastest: moved.fastest * pace.year / moved.over_days,
+  }
+}
+
+pub data YearReply { from: Date, to: Date, rentals: Int, winning_date: Date, median_wait: Wait }
+pub data PaceReply is Json { trend: Flat<TrendReply>, years: List<YearReply> }
+
+pub fn pace_for(state: State, member: auth.Owner?, wishes: Wishes, today: Date) -> PaceReply {
+  spec expected = open_to(state, member, wishes, today).filter(home => home.rented_on <= today)
+  claim any homes: List<Rental> {
+    is_permutation(homes, expected) and identical(result, describe_pace(homes, today))
+  }
+
+  details = details_of(state, member)
+  homes = state.rentals_for(Search { wishes, details, age_day: :on(today), to: today })
+  describe_pace(homes, today)
+}
+
+fn describe_pace(homes: [Rental], today: Date) -> PaceReply {
+  claim (result.trend.value.trend == "advancing") == is_advancing(homes, today)
+  claim (result.trend.value.days_per_year is not none) == is_advancing(homes, today)
+
+  years = homes.group_by(home => home.days_ago(today) / pace.year).map((years_ago, group) => {
+    to = calendar.days_before(today, years_ago * pace.year)
+    YearReply {
+      from: calendar.days_before(to, pace.year - 1),
+      to,
+      rentals: group.size,
+      winning_date: Date.from_day_number(Winners.of(group).median),
+      median_wait: median_wait(group),
+    }
+  })
+
+  PaceReply { trend: Flat(describe(pace.trend(homes, today))), years: years.sorted_by(it => it.to) }
+}
