@@ -8,6 +8,7 @@ pub fn could_have_won(person: Applicant, home: Rental) -> Bool {
   claim result
     == (home.rented_on.day_number() - person.joined_on.day_number() > home.wait_days()
       and meets(person, home.restrictions, home.rented_on))
+  claim result == beats_winner(person, home)
 
   // Nobody is shown a home that was gone before they joined.
   claim if result { person.joined_on < home.rented_on }
@@ -15,7 +16,14 @@ pub fn could_have_won(person: Applicant, home: Rental) -> Bool {
   person.joined_on < home.winner_joined_on and person.qualifies_for(home, home.rented_on)
 }
 
+// The same, for claims about lists of any size.
+pub spec fn beats_winner(person: Applicant, home: Rental) -> Bool {
+  person.joined_on.day_number() < home.winner_joined_on.day_number()
+    and meets(person, home.restrictions, home.rented_on)
+}
+
 pub fn winnable(person: Applicant, homes: [Rental]) -> List<Rental> {
+  claim identical(result, homes.filter(home => beats_winner(person, home)))
   claim every home in result { homes.has(home) and could_have_won(person, home) }
   claim result.size == homes.count(home => could_have_won(person, home))
 

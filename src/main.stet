@@ -13,13 +13,24 @@ import server/saved_state
 import ./access
 import ./accounts
 import ./admin_routes
+import ./applicant_replies
 import ./applicant_routes
 import ./landlord_routes
+import ./queue_replies
 import ./queue_routes
-import ./state { admin_role, database }
+import ./state { admin_role, database, State }
 
 // An applicant's details are read only for that applicant, once they've signed in.
 claim never uses private_rows.read_as except [access.own_details]
+
+// Each of these claims which rentals its reply is worked out from. A new search needs that too.
+claim never uses State.rentals_for except [
+  queue_replies.waits_for,
+  queue_replies.pace_for,
+  applicant_replies.homes_for,
+  applicant_replies.forecast_for,
+  applicant_replies.compromise_for,
+]
 
 fn add_routes(edit router: http.Router<Text>) {
   accounts.add_routes(edit router)

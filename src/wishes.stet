@@ -19,7 +19,7 @@ pub fn Wishes.are_met_by(self, home: Rental) -> Bool {
   claim result == suits(self, home)
 
   // Someone who wishes for nothing is shown everything.
-  claim if self == Wishes {} { result }
+  claim if identical(self, Wishes {}) { result }
 
   home.rent <= (@max_rent else home.rent)
     and home.rooms >= (@min_rooms else home.rooms)

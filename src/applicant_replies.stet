@@ -1,0 +1,251 @@
+// The replies that show a person in the queue where they stand.
+import error
+import format { Flat }
+import json { Json }
+import time { Date }
+import server/auth
+import ./access { own_details }
+import ./applicant { Applicant, meets }
+import ./chances { beats_winner }
+import ./compromise { Compromise }
+import ./forecast { Forecast, Standing }
+import ./pace
+import ./queue_replies { TrendReply }
+import ./rental { Rental }
+import ./search { Search, is_sought }
+import ./state { State }
+import ./waits { Wait }
+import ./wishes { Wishes, suits }
+
+pub fn details_of(state: State, member: auth.Owner) -> Applicant {
+  claim if own_details(state, member) is some(person) {
+    succeeds and result == person
+  } else {
+    fails
+  }
+
+  own_details(state, member) else fail error.not_found("save your details first")
+}
+
+pub data HomeReply is Json { rental: Flat<Rental>, wait_days: Int }
+pub data HomesReply is Json { could_have_won: Int, out_of: Int, homes: List<HomeReply> }
+
+// Lists the past homes that they could have won, latest first.
+pub fn homes_for(
+  state: State,
+  member: auth.Owner,
+  wishes: Wishes,
+  offset: Size,
+  limit: Size,
+) -> HomesReply {
+  claim succeeds == (own_details(state, member) is not none)
+  claim if succeeds and own_details(state, member) is some(person) {
+    result.could_have_won == homes_won(state, person, wishes).size
+      and result.out_of == past_homes(state, person, wishes).size
+  }
+
+  // The page is full unless they run out, and has no other homes.
+  claim if succeeds {
+    result.homes.size == min(limit, max(result.could_have_won - offset, 0))
+  }
+
+  claim if succeeds and own_details(state, member) is some(person) {
+    every it in result.homes {
+      homes_won(state, person, wishes).has(it.rental.value)
+        and it.wait_days == it.rental.value.wait_days()
+    }
+  }
+
+  person = details_of(state, member)
+  homes = state.rentals_for(Search { wishes, details: person, age_day: :when_rented })
+  prove is_permutation(homes, past_homes(state, person, wishes))
+  var won = chances.winnable(person, homes)
+  prove is_permutation(won, homes_won(state, person, wishes))
+  won.sort_by_int(home => -home.rented_on.day_number())
+  shown = won[min(offset, won.size)..].first_items(limit)
+  prove is_permutation(won, homes_won(state, person, wishes))
+  proof permutation_has_same_items(won, homes_won(state, person, wishes))
+  prove every home in shown { won.has(home) }
+  prove every home in shown { homes_won(state, person, wishes).has(home) }
+  HomesReply {
+    could_have_won: won.size,
+    out_of: homes.size,
+    homes: shown.map(home => HomeReply { rental: Flat(home), wait_days: home.wait_days() }),
+  }
+}
+
+spec fn past_homes(state: State, person: Applicant, wishes: Wishes) -> [Rental] {
+  state.counted()
+    .filter(home => suits(wishes, home) and meets(person, home.restrictions, home.rented_on))
+}
+
+spec fn homes_won(state: State, person: Applicant, wishes: Wishes) -> [Rental] {
+  past_homes(state, person, wishes).filter(home => beats_winner(person, home))
+}
+
+// The last three years' homes that they qualify for today.
+fn current_homes(person: Applicant, wishes: Wishes, today: Date) -> Search {
+  claim every home: Rental {
+    is_sought(result, home) == (suits(wishes, home) and is_current(home, person, today))
+  }
+
+  Search {
+    wishes,
+    details: person,
+    age_day: :on(today),
+    from: pace.evidence_begins(today),
+    to: today,
+  }
+}
+
+spec fn is_current(home: Rental, person: Applicant, today: Date) -> Bool {
+  0 <= today.day_number() - home.rented_on.day_number() < 1_095
+    and meets(person, home.restrictions, today)
+}
+
+pub data RemainingWait { at_least: Wait, at_most: Wait, earliest: Date, latest: Date }
+
+pub data ForecastReply {
+  waited: Wait,
+  standing: Standing,
+  days_behind: Int?,
+  trend: Flat<TrendReply>,
+  remaining: RemainingWait?,
+  rentals: Int,
+  rentals_outgrown: Int,
+}
+
+pub ForecastReply is Json { writes_null = true }
+
+pub fn forecast_for(
+  state: State,
+  member: auth.Owner,
+  wishes: Wishes,
+  today: Date,
+) -> ForecastReply {
+  claim succeeds == (own_details(state, member) is not none)
+  claim if succeeds and own_details(state, member) is some(person) {
+    expected =
+      state.counted().filter(home => suits(wishes, home) and is_current(home, person, today))
+    any homes: List<Rental> {
+      is_permutation(homes, expected)
+        and identical(result, describe(forecast.forecast(person, homes, today), person, today))
+    }
+  }
+
+  person = details_of(state, member)
+  homes = state.rentals_for(current_homes(person, wishes, today))
+  describe(forecast.forecast(person, homes, today), person, today)
+}
+
+fn describe(outlook: Forecast, person: Applicant, today: Date) -> ForecastReply {
+  // It has the forecast's dates and no others, and counts its waits in exact days.
+  claim (result.remaining is none) == (outlook.dates is none)
+  claim if (result.remaining, outlook.dates) is (some(range), some(dates)) {
+    range.earliest == dates.earliest
+      and range.latest == dates.latest
+      and today.plus_days(range.at_least.days) == some(dates.earliest)
+      and today.plus_days(range.at_most.days) == some(dates.latest)
+  }
+
+  claim person.joined_on.plus_days(result.waited.days) == some(today)
+  claim result.standing == outlook.standing(person, today)
+    and result.days_behind == outlook.days_behind(person, today)
+
+  ForecastReply {
+    waited: Wait.between(person.joined_on, today),
+    standing: outlook.standing(person, today),
+    days_behind: outlook.days_behind(person, today),
+    trend: Flat(queue_replies.describe(outlook.trend)),
+    remaining: outlook.dates.map(dates => RemainingWait {
+      at_least: Wait.between(today, dates.earliest),
+      at_most: Wait.between(today, dates.latest),
+      earliest: dates.earliest,
+      latest: dates.latest,
+    }),
+    rentals: outlook.evidence.size,
+    rentals_outgrown: outlook.outgrown,
+  }
+}
+
+pub data CompromiseReply { homes: Int, smallest: Compromise?, for_each_wish: List<Compromise> }
+pub CompromiseReply is Json { writes_null = true }
+
+pub fn compromise_for(
+  state: State,
+  member: auth.Owner,
+  wishes: Wishes,
+  today: Date,
+) -> CompromiseReply {
+  claim succeeds == (own_details(state, member) is not none)
+  claim if succeeds and own_details(state, member) is some(person) {
+    result.homes == current_choices(state, person, today).count(home => suits(wishes, home))
+  }
+
+  claim if succeeds and own_details(state, member) is some(person) {
+    any choices: List<Rental> {
+      is_permutation(choices, current_choices(state, person, today))
+        and result.smallest == compromise.smallest(wishes, choices)
+        and result.for_each_wish == compromise.smallest_for_each_wish(wishes, choices)
+    }
+  }
+
+  person = details_of(state, member)
+
+  // It's advice for today, so it leaves out old rents, and homes that they've outgrown.
+  current = state.rentals_for(current_homes(person, Wishes {}, today))
+  prove is_permutation(current, state.counted().filter(home => is_current(home, person, today)))
+  choices = chances.winnable(person, current)
+  prove is_permutation(choices, current_choices(state, person, today))
+  prove choices.count(home => wishes.are_met_by(home)) == choices.count(home => suits(wishes, home))
+  CompromiseReply {
+    homes: choices.count(home => wishes.are_met_by(home)),
+    smallest: compromise.smallest(wishes, choices),
+    for_each_wish: compromise.smallest_for_each_wish(wishes, choices),
+  }
+}
+
+spec fn current_choices(state: State, person: Applicant, today: Date) -> [Rental] {
+  state.counted()
+    .filter(home => is_current(home, person, today))
+    .filter(home => beats_winner(person, home))
+}
+
+// The claims above equate both replies' counts with these.
+pub proof fn joining_earlier_lowers_neither_count(
+  state: State,
+  later: Applicant,
+  earlier: Applicant,
+  wishes: Wishes,
+  today: Date,
+) {
+  require earlier.joined_on <= later.joined_on
+  require earlier == Applicant { ..later, joined_on: earlier.joined_on }
+
+  claim homes_won(state, earlier, wishes).size >= homes_won(state, later, wishes).size
+  claim current_choices(state, earlier, today).count(home => suits(wishes, home))
+    >= current_choices(state, later, today).count(home => suits(wishes, home))
+
+  prove every home: Rental {
+    is_current(home, earlier, today) == is_current(home, later, today)
+      and if beats_winner(later, home) { beats_winner(earlier, home) }
+  }
+
+  prove identical(past_homes(state, earlier, wishes), past_homes(state, later, wishes))
+
+  spec current = state.counted().filter(home => is_current(home, later, today))
+  prove identical(current, state.counted().filter(home => is_current(home, earlier, today)))
+  no_fewer(past_homes(state, later, wishes), later, earlier, wishes)
+  no_fewer(current, later, earlier, wishes)
+}
+
+proof fn no_fewer(homes: [Rental], later: Applicant, earlier: Applicant, wishes: Wishes) {
+  require every home in homes {
+    if beats_winner(later, home) { beats_winner(earlier, home) }
+  }
+
+  spec fewer = homes.filter(home => beats_winner(later, home))
+  spec more = homes.filter(home => beats_winner(earlier, home))
+  claim more.size >= fewer.size
+  claim more.count(home => suits(wishes, home)) >= fewer.count(home => suits(wishes, home))
+}
