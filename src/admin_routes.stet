@@ -3,7 +3,7 @@ import error
 import json { Json }
 import server/http { Request, Response, Staff }
 import server/verbs { Verbs }
-import ./state { database, Landlord }
+import ./state { database, Landlord, State }
 
 pub fn add_routes(edit router: http.Router<Text>) {
   router.read("GET /landlords", list_landlords)
@@ -11,17 +11,19 @@ pub fn add_routes(edit router: http.Router<Text>) {
   router.write("DELETE /landlords/:name", suspend_landlord)
 }
 
-data LandlordReply is Json { name: Text, rentals: Int }
-data LandlordsReply is Json { landlords: List<LandlordReply> }
+pub data LandlordReply is Json { name: Text, rentals: Int }
+pub data LandlordsReply is Json { landlords: List<LandlordReply> }
 
 fn list_landlords(_: Staff<Text>, request: Request) -> LandlordsReply {
-  database.read(request, state => {
-    landlords = state.landlords.all().to_list().map(((id, landlord)) => {
-      LandlordReply { name: landlord.name, rentals: state.rentals.count_under(id) }
-    })
+  database.read(request, state => landlords_of(state))
+}
 
-    LandlordsReply { landlords }
+pub fn landlords_of(state: State) -> LandlordsReply {
+  landlords = state.landlords.all().to_list().map(((id, landlord)) => {
+    LandlordReply { name: landlord.name, rentals: state.rentals.count_under(id) }
   })
+
+  LandlordsReply { landlords }
 }
 
 fn approve_landlord(caller: Staff<Text>, request: Request, name: Str) -> Response {

@@ -5,7 +5,7 @@ import json { Json }
 import server/http { Request, Response, SignedIn }
 import server/verbs { Verbs }
 import ./rental { Rental }
-import ./state { database, Reference }
+import ./state { database, Reference, State }
 
 pub fn add_routes(edit router: http.Router<Text>) {
   // allow(mass-assignment): Every field of a Rental is the landlord's to report.
@@ -14,7 +14,7 @@ pub fn add_routes(edit router: http.Router<Text>) {
   router.read("GET /rentals", list_rentals)
 }
 
-data RentalReply is Json { reference: Text, rental: Flat<Rental>, wait_days: Int }
+pub data RentalReply is Json { reference: Text, rental: Flat<Rental>, wait_days: Int }
 
 fn reply_for(reference: Str, rental: Rental) -> RentalReply {
   RentalReply { reference, rental: Flat(rental), wait_days: rental.wait_days() }
@@ -46,17 +46,19 @@ fn withdraw_rental(caller: SignedIn<Text>, request: Request, reference: Referenc
   })
 }
 
-type PageSize = Int where 1 <= it <= 200
-data PageQuery is http.Query { cursor: Text = "", limit: PageSize = 50 }
+pub type PageSize = Int where 1 <= it <= 200
+pub data PageQuery is http.Query { cursor: Text = "", limit: PageSize = 50 }
 
-data RentalsReply { rentals: List<RentalReply>, next: Text? }
-RentalsReply is Json { writes_null = true }
+pub data RentalsReply { rentals: List<RentalReply>, next: Text? }
+pub RentalsReply is Json { writes_null = true }
 
 fn list_rentals(caller: SignedIn<Text>, request: Request, query: PageQuery) -> RentalsReply {
-  database.read(request, state => {
-    page = state.rentals.all()
-      .under(caller.id)
-      .page(query.cursor, query.limit, ((_, reference), rental) => reply_for(reference, rental))
-    RentalsReply { rentals: page.items, next: page.next }
-  })
+  database.read(request, state => rentals_of(state, caller.id, query))
+}
+
+pub fn rentals_of(state: State, landlord: Str, query: PageQuery) -> RentalsReply {
+  page = state.rentals.all()
+    .under(landlord)
+    .page(query.cursor, query.limit, ((_, reference), rental) => reply_for(reference, rental))
+  RentalsReply { rentals: page.items, next: page.next }
 }

@@ -16,6 +16,7 @@ import ./admin_routes
 import ./applicant_replies
 import ./applicant_routes
 import ./landlord_routes
+import ./privacy
 import ./queue_replies
 import ./queue_routes
 import ./state { admin_role, database, State }

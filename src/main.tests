@@ -549,6 +549,27 @@ test "nobody else can tell that Ann has saved her details" with scenarios {
   })
 }
 
+test "nobody else can tell what Ann's details are, even her landlord" with scenarios {
+  two_worlds.run(with_server, worlds => {
+    (ann, bo) = (sign_up("ann"), set_up_customer("bo").people[0])
+    post_all(bo, easy_rentals(Restrictions { students_only: true, max_age: 30 }))
+    student = Applicant {
+      joined_on: day("2019-09-09"),
+      born_on: day("2001-01-01"),
+      is_student: true,
+      income: 12_345,
+      household: 1,
+    }
+
+    _ = worlds.secretly_either(
+      owner: ann,
+      outsiders: [bo, log_in("boss"), anonymous()],
+      () => save_details(ann, student),
+      () => save_details(ann, samples.applicant(days_ago(1))),
+    )
+  })
+}
+
 test "an old session needs the password to delete the account" with scenarios {
   with_server(() => {
     ann = sign_up("ann")
