@@ -6,7 +6,8 @@ import server/request_search
 import server/scenarios { Reply, TestClient, anonymous, as_user, kill, start, wait }
 import server/two_worlds
 import ./applicant { Applicant }
-import ./rental { Rental, Restrictions }
+import ./district { District }
+import ./rental { Rental, Restrictions, Rooms }
 import ./samples { day, days_ago }
 
 fn with_server(scenario: fn()) {
@@ -263,6 +264,90 @@ test "an applicant gets a range for their wait, until the evidence goes stale" w
     start([])
     stale = log_in("bo").get("/me/forecast")
     expect stale.text_at("trend") == "too_few_rentals" and stale.json_at("remaining") == "null"
+  })
+}
+
+test "both routes say why there's no date" with scenarios {
+  with_server(() => {
+    ann = landlord("ann")
+    bo = applicant_with("bo", samples.applicant(days_ago(3_000)))
+    post_all(ann, samples.half_pace())
+    burst = List.filled_by(110, i => samples.rental(days_ago(4_000 + i), days_ago(310 + i)))
+    for (rentals, trend, standing) in [
+      (samples.history(_ => 4_000), "not_advancing", "not_catching_up"),
+      (samples.history(ago => 4_000 + max(ago, 182)), "not_advancing", "not_catching_up"),
+      (samples.history(ago => 4_000 + ago / 10 + ago / 10 % 9 * 500), "too_scattered", "unknown"),
+      (burst, "too_short_a_history", "unknown"),
+    ] {
+      replace_all(ann, rentals)
+      forecast = bo.get("/me/forecast")
+      expect forecast.json_at("remaining") == "null" and forecast.text_at("standing") == standing
+      for reply in [forecast, bo.get("/pace")] {
+        expect reply.text_at("trend") == trend and reply.json_at("days_per_year") == "null"
+      }
+    }
+  })
+}
+
+test "the figures for each year, district and size are their own rentals'" with scenarios {
+  with_server(() => {
+    (ann, guest) = (landlord("ann"), anonymous())
+    post_all(ann, samples.half_pace())
+
+    // It moves 240, 275 and 310 days in 550. The oldest year's median winner joined 4,455 days ago,
+    // and got a home 910 days ago.
+    reply = guest.get("/pace")
+    expect reply.json_at("days_per_year") == `{"slowest":159,"typical":182,"fastest":205}`
+    expect reply.text_at("years.0.from") == "{days_ago(1_094)}"
+    expect reply.text_at("years.0.to") == "{days_ago(730)}"
+    expect reply.text_at("years.0.winning_date") == "{days_ago(4_455)}"
+    expect reply.int_at("years.0.median_wait.days") == 3_545
+
+    homes: List<(District, Rooms, Int)> = [
+      ("kista", 3, 100),
+      ("kista", 1, 400),
+      ("kista", 1, 900),
+      ("solna", 3, 200),
+      ("solna", 3, 300),
+    ]
+    post_all(
+      landlord("cy"),
+      homes.map(((district, rooms, waited)) => {
+        Rental { ..samples.rental(days_ago(waited), days_ago(0)), district, rooms }
+      }),
+    )
+
+    waits = guest.get("/waits?district=kista&district=solna")
+    for (row, key, value, rentals, median) in [
+      ("by_district.0", "district", `"solna"`, 2, 200),
+      ("by_district.1", "district", `"kista"`, 3, 400),
+      ("by_rooms.0", "rooms", "1.0", 2, 400),
+      ("by_rooms.1", "rooms", "3.0", 3, 200),
+    ] {
+      expect waits.json_at("{row}.{key}") == value and waits.int_at("{row}.rentals") == rentals
+      expect waits.int_at("{row}.median.days") == median
+    }
+  })
+}
+
+test "every route's day turns at midnight in Stockholm" with scenarios {
+  with_server(() => {
+    // Bo turns 47 tomorrow, when the other home will be three years old.
+    bo = applicant_with("bo", Applicant { joined_on: days_ago(5_000), born_on: day("1980-03-02") })
+    post_all(landlord("ann"), [
+      Rental { ..ten_years, restrictions: Restrictions { max_age: 46 } },
+      samples.rental(days_ago(4_000), days_ago(1_094)),
+    ])
+
+    // It's 23:59 there, and then 00:01, which is still 1 March in UTC.
+    for (later, current, waited) in [(13h + 59m, 2, 5_000), (2m, 0, 5_001)] {
+      wait(later)
+      expect bo.get("/waits").int_at("rentals") == current
+      expect bo.get("/pace").int_at("years.size") == if current == 2 { 2 } else { 1 }
+      expect bo.get("/me/forecast").int_at("rentals") == current
+      expect bo.get("/me/forecast").int_at("waited.days") == waited
+      expect bo.get("/me/compromise").int_at("homes") == current
+    }
   })
 }
 
