@@ -103,7 +103,9 @@ pub State is saved_state.Stored {
       tx.role >= admin_role or (id == tx.user_id and landlord is none)
     })
 
-    tx.guard_rule("only an admin approves a landlord, or suspends another", by_admin)
+    kept_by_admin =
+      tx.keeps_rule("only an admin approves a landlord, or suspends another", by_admin)
+    proved require kept_by_admin
 
     is_approved = rentals.all_changes(before.rentals, ((owner, _), _, rental) => {
       rental is none or landlords.has(owner)
