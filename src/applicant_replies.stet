@@ -65,8 +65,6 @@ pub fn homes_for(
   shown = won[min(offset, won.size)..].first_items(limit)
   prove is_permutation(won, homes_won(state, person, wishes))
   proof permutation_has_same_items(won, homes_won(state, person, wishes))
-  prove every home in shown { won.has(home) }
-  prove every home in shown { homes_won(state, person, wishes).has(home) }
   HomesReply {
     could_have_won: won.size,
     out_of: homes.size,
@@ -226,15 +224,7 @@ pub proof fn joining_earlier_lowers_neither_count(
   claim current_choices(state, earlier, today).count(home => suits(wishes, home))
     >= current_choices(state, later, today).count(home => suits(wishes, home))
 
-  prove every home: Rental {
-    is_current(home, earlier, today) == is_current(home, later, today)
-      and if beats_winner(later, home) { beats_winner(earlier, home) }
-  }
-
-  prove identical(past_homes(state, earlier, wishes), past_homes(state, later, wishes))
-
   spec current = state.counted().filter(home => is_current(home, later, today))
-  prove identical(current, state.counted().filter(home => is_current(home, earlier, today)))
   no_fewer(past_homes(state, later, wishes), later, earlier, wishes)
   no_fewer(current, later, earlier, wishes)
 }

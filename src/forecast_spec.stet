@@ -30,13 +30,6 @@ pub proof fn outgrown_in_turn(
   claim open_until(person, homes, today, day)
       .filter(home => meets(person, home.restrictions, other))
     == open_until(person, homes, today, later_of(day, other))
-
-  prove every home in homes {
-    if meets(person, home.restrictions, today) {
-      (meets(person, home.restrictions, day) and meets(person, home.restrictions, other))
-        == meets(person, home.restrictions, later_of(day, other))
-    }
-  }
 }
 
 // Whether the homes give a range, by whose end the applicant no longer qualifies for one of them.

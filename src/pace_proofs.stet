@@ -30,6 +30,7 @@ pub proof fn a_steady_queue_is_advancing(rentals: [Rental], today: Date) {
 
   claim trend(rentals, today) is :advancing(_)
 
+  // It moves over the three years, and over each period in which a standstill is looked for.
   steady_periods_move(rentals, today, 365, 1_095)
   steady_periods_move(rentals, today, 365, 730)
   steady_periods_move(rentals, today, 182, 364)

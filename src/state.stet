@@ -37,8 +37,6 @@ pub fn State.rentals_for(self, search: Search) -> List<Rental> {
   spec var rows: [RentalRow] = []
   approved = @landlords.all().keys()
   for done, landlord in approved {
-    invariant identical(found, rows.map(it => it.1))
-    invariant every it in rows { @rentals.entries().has(it) }
     invariant every it: RentalRow {
       rows.count_of(it) == Int(@has_match(search, it) and approved[..done].has(it.0.0))
     }

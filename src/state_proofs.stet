@@ -20,6 +20,7 @@ proof fn State.same_rows_give_same_rentals(self, search: Search, rows: [RentalRo
     @rentals.entries().count_of(it) == Int(@rentals.row(it.0) == some(it.1))
   }
 
+  // Both lists have each matching row once, and no other. The proof is slow without these steps.
   prove every it: RentalRow { rows.count_of(it) == wanted.count_of(it) }
   prove every it in rows { rows.count_of(it) == wanted.count_of(it) }
   prove every it in wanted {
