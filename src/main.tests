@@ -289,6 +289,22 @@ test "both routes say why there's no date" with scenarios {
   })
 }
 
+test "a queue that stood still gets no date just because its rentals stop" with scenarios {
+  with_server(() => {
+    post_all(landlord("ann"), samples.history(ago => 4_000 + max(ago, 182)))
+    bo = applicant_with("bo", samples.applicant(days_ago(3_900)))
+    expect bo.get("/me/forecast").text_at("trend") == "not_advancing"
+
+    kill()
+    wait(24h * 183)
+    start([])
+    forecast = log_in("bo").get("/me/forecast")
+    expect forecast.json_at("remaining") == "null"
+    expect forecast.text_at("standing") == "not_catching_up"
+    expect anonymous().get("/pace").text_at("trend") == "not_advancing"
+  })
+}
+
 test "the figures for each year, district and size are their own rentals'" with scenarios {
   with_server(() => {
     (ann, guest) = (landlord("ann"), anonymous())
