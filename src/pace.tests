@@ -17,6 +17,26 @@ test "earlier progress doesn't hide a standstill" {
   expect trend(history(ago => 4_000 + max(ago, standstill)), today) is :not_advancing
 }
 
+type StandstillDays = Int where 182 <= it <= 730
+type QuietDays = Int where 0 <= it <= 364
+type Stragglers = Int where 0 <= it <= 2
+
+test "a standstill outlasts a quiet spell, and a rental or two after it" (
+  standstill: StandstillDays,
+  quiet: QuietDays,
+  stragglers: Stragglers,
+) {
+  later = days_ago(-quiet)
+  rentals = history(ago => 4_000 + max(ago, standstill))
+    + List.filled(stragglers, samples.rental(days_ago(4_000 + standstill), later))
+  expect trend(rentals, later) is not :advancing(_)
+}
+
+test "a quiet spell doesn't make a standstill of an advance" (quiet: QuietDays) {
+  expect trend(samples.half_pace(), days_ago(-quiet)) is :advancing(_) | :too_few_rentals
+  expect (trend(samples.half_pace(), days_ago(-quiet)) is :too_few_rentals) == (quiet >= 275)
+}
+
 test "earlier progress doesn't hide a step back among scattered winners" {
   rentals = history(ago => {
     level = if ago < 365 { 4_000 } else if ago < 730 { 3_900 } else { 6_000 }

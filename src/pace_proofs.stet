@@ -22,7 +22,18 @@ spec fn none_joined_later(homes: [Rental], others: [Rental]) -> Bool {
   }
 }
 
-// Nor is an advance withheld from a queue in which each later rental went to someone who joined
+// Only new rentals can show that a queue has started to move again. The passing of time can't.
+pub proof fn silence_ends_no_standstill(rentals: [Rental], last_day: Date, today: Date) {
+  require last_day <= today
+  require any home in rentals { home.rented_on == last_day }
+  require every home in rentals {
+    home.rented_on <= last_day and today.day_number() - home.rented_on.day_number() < 1_095
+  }
+
+  claim if trend(rentals, last_day) is :not_advancing { trend(rentals, today) is not :advancing(_) }
+}
+
+// An advance is never withheld from a queue in which each later rental went to someone who joined
 // later, once it has enough rentals over a long enough time.
 pub proof fn a_steady_queue_is_advancing(rentals: [Rental], today: Date) {
   require is_steady(rentals)
