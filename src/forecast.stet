@@ -71,6 +71,7 @@ pub fn forecast(person: Applicant, homes: [Rental], today: Date) -> Forecast {
       return Forecast { outgrown: open_today - evidence.size, evidence, trend, dates }
     }
 
+    prove would_outgrow_one(person, evidence, today)
     evidence.retain(home => person.qualifies_for(home, last_day))
     proof outgrown_in_turn(person, homes, today, until, last_day)
     spec until = later_of(until, last_day)

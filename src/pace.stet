@@ -7,8 +7,9 @@ part pace_proofs
 import time { Date, DayNumber }
 import ./calendar
 import ./pace_spec {
-  describes, has_enough_rentals, is_advancing, is_median_winner, is_move, is_stuck, last_year,
-  move_between, overall_move, rented_in, shows_advance, shows_standstill,
+  describes, has_enough_rentals, has_figures_of, is_advancing, is_median_winner, is_move, is_stuck,
+  last_three_days, last_year, move_between, overall_move, rented_in, shows_advance,
+  shows_standstill, was_stuck_on, was_stuck_when_last_seen,
 }
 import ./rental { Rental }
 
@@ -95,6 +96,44 @@ pub fn trend(rentals: [Rental], today: Date) -> Trend {
     (result is :too_short_a_history) == is_short
       and (result is :not_advancing) == (not is_short and is_stuck(rentals, today))
   }
+
+  seen = trend_as_of(rentals, today)
+  if seen is :advancing(_) | :too_scattered and had_stalled(rentals, today) {
+    return :not_advancing
+  }
+
+  seen
+}
+
+// When rentals stop coming, the periods that showed a standstill run empty. So one that showed on
+// the day of a rental stands until three more have come.
+fn had_stalled(rentals: [Rental], today: Date) -> Bool {
+  claim result == was_stuck_when_last_seen(rentals, today)
+
+  evidence = rented_days_ago(rentals, today, 0, evidence_days)
+  days = Set.of(latest_days(evidence))
+  days.any(day => day < today and trend_as_of(evidence, day) is :not_advancing)
+}
+
+// Returns the days of the last three rentals, in order.
+fn latest_days(rentals: [Rental]) -> List<Date> {
+  claim result == last_three_days(rentals)
+
+  rentals.map(home => home.rented_on).sorted().last_items(min_rentals_for_a_stall)
+}
+
+// Judges by the periods that end `today` alone.
+fn trend_as_of(rentals: [Rental], today: Date) -> Trend {
+  claim (result is :too_few_rentals) == not has_enough_rentals(rentals, today)
+  claim (result is :not_advancing) == was_stuck_on(rentals, today)
+  claim if has_enough_rentals(rentals, today) {
+    moved = overall_move(rentals, today)
+    (result is :too_short_a_history) == (moved.over_days < 180)
+      and (result is :advancing(_))
+        == (moved.over_days >= 180 and moved.slowest > 0 and not was_stuck_on(rentals, today))
+  }
+
+  claim if result is :advancing(advance) { has_figures_of(advance, rentals, today) }
 
   recent = rented_days_ago(rentals, today, 0, year)
   earlier = rented_days_ago(rentals, today, year, evidence_days)

@@ -31,6 +31,27 @@ pub proof fn silence_ends_no_standstill(rentals: [Rental], last_day: Date, today
   }
 
   claim if trend(rentals, last_day) is :not_advancing { trend(rentals, today) is not :advancing(_) }
+
+  prove identical(rented_in(rentals, today, 0, 1_095), rentals)
+  prove identical(rented_in(rentals, last_day, 0, 1_095), rentals)
+
+  latest_is_in_last_three(rentals, last_day)
+  prove if was_stuck_when_last_seen(rentals, last_day) { was_stuck_when_last_seen(rentals, today) }
+  prove if last_day < today and was_stuck_on(rentals, last_day) {
+    was_stuck_when_last_seen(rentals, today)
+  }
+}
+
+proof fn latest_is_in_last_three(rentals: [Rental], last_day: Date) {
+  require any home in rentals { home.rented_on == last_day }
+  require every home in rentals { home.rented_on <= last_day }
+
+  claim last_three_days(rentals).has(last_day)
+
+  spec days = rentals.map(home => home.rented_on).sorted()
+  prove days.has(last_day)
+  prove every day in days { day <= last_day }
+  prove days[days.size - 1] == last_day
 }
 
 // An advance is never withheld from a queue in which each later rental went to someone who joined
@@ -40,6 +61,20 @@ pub proof fn a_steady_queue_is_advancing(rentals: [Rental], today: Date) {
   require has_enough_rentals(rentals, today), overall_move(rentals, today).over_days >= 180
 
   claim trend(rentals, today) is :advancing(_)
+
+  spec evidence = rented_in(rentals, today, 0, 1_095)
+  a_steady_queue_moves(rentals, today)
+  prove is_steady(evidence)
+  prove every day: Date { not was_stuck_on(evidence, day) } by {
+    a_steady_queue_moves(evidence, day)
+  }
+}
+
+proof fn a_steady_queue_moves(rentals: [Rental], today: Date) {
+  require is_steady(rentals)
+
+  claim not was_stuck_on(rentals, today)
+  claim if has_enough_rentals(rentals, today) { overall_move(rentals, today).slowest > 0 }
 
   // It moves over the three years, and over each period in which a standstill is looked for.
   steady_periods_move(rentals, today, 365, 1_095)

@@ -88,11 +88,30 @@ pub spec fn shows_standstill(rentals: [Rental], today: Date, days: Int) -> Bool 
       or (days >= 365 and lately.typical <= 0))
 }
 
-pub spec fn is_stuck(rentals: [Rental], today: Date) -> Bool {
+spec fn looks_stuck(rentals: [Rental], today: Date) -> Bool {
   overall_move(rentals, today).typical <= 0
     or shows_standstill(rentals, today, 365)
     or shows_standstill(rentals, today, 182)
     or shows_standstill(rentals, today, 91)
+}
+
+pub spec fn was_stuck_on(rentals: [Rental], day: Date) -> Bool {
+  has_enough_rentals(rentals, day)
+    and overall_move(rentals, day).over_days >= 180
+    and looks_stuck(rentals, day)
+}
+
+pub spec fn last_three_days(rentals: [Rental]) -> [Date] {
+  rentals.map(home => home.rented_on).sorted()[max(rentals.size - 3, 0)..]
+}
+
+pub spec fn was_stuck_when_last_seen(rentals: [Rental], today: Date) -> Bool {
+  evidence = rented_in(rentals, today, 0, 1_095)
+  any day in last_three_days(evidence) { day < today and was_stuck_on(evidence, day) }
+}
+
+pub spec fn is_stuck(rentals: [Rental], today: Date) -> Bool {
+  looks_stuck(rentals, today) or was_stuck_when_last_seen(rentals, today)
 }
 
 // All that has to be true of the rentals before a date is predicted from them.
@@ -105,9 +124,12 @@ pub spec fn is_advancing(rentals: [Rental], today: Date) -> Bool {
 
 // The rentals are advancing, and every figure of `advance` is theirs.
 pub spec fn shows_advance(rentals: [Rental], today: Date, advance: Advance) -> Bool {
+  is_advancing(rentals, today) and has_figures_of(advance, rentals, today)
+}
+
+pub spec fn has_figures_of(advance: Advance, rentals: [Rental], today: Date) -> Bool {
   (earlier, recent) = (two_years_before(rentals, today), last_year(rentals, today))
-  is_advancing(rentals, today)
-    and is_move(advance.pace, overall_move(rentals, today))
+  is_move(advance.pace, overall_move(rentals, today))
     and describes(advance.recent, recent)
     and advance.recent.rented <= today.day_number()
     and is_median_winner(recent, advance.recent.median)
