@@ -305,6 +305,20 @@ test "a queue that stood still gets no date just because its rentals stop" with 
   })
 }
 
+test "a queue that has slowed to a crawl doesn't tell someone behind that their wait is over"
+    with scenarios {
+  with_server(() => {
+    // It moved a day each day until a year ago, and has moved six days since.
+    post_all(landlord("ann"), samples.history(ago => 4_000 + max(ago, 365) + ago / 60))
+    bo = applicant_with("bo", samples.applicant(days_ago(4_300)))
+    expect bo.get("/me/homes").int_at("could_have_won") == 0
+
+    // Bo joined 65 days after today's winner, which is over ten years at that pace.
+    expect bo.get("/me/forecast").int_at("remaining.at_most.days") > 3_650
+    expect bo.get("/pace").int_at("days_per_year.slowest") <= 6
+  })
+}
+
 test "the figures for each year, district and size are their own rentals'" with scenarios {
   with_server(() => {
     (ann, guest) = (landlord("ann"), anonymous())
