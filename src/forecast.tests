@@ -30,6 +30,38 @@ test "if the pace holds, the winning date passes theirs within the range" (
   expect least <= (3_001 - days) * 100 / speed <= most
 }
 
+type Times = Int where 3 <= it <= 20
+type SlowDays = Int where 365 <= it <= 730
+type QuietDays = Int where 0 <= it <= 250
+
+test "if a queue has slowed down and stays slow, the range isn't over before they'd win" (
+  speed: Percent,
+  times_faster_before: Times,
+  slow_for: SlowDays,
+  quiet: QuietDays,
+  days: DaysInLine,
+) {
+  homes = history(ago => {
+    3_000 + (min(ago, slow_for) + max(ago - slow_for, 0) * times_faster_before) * speed / 100
+  })
+
+  (wait, later) = ((3_001 - days) * 100 / speed, days_ago(-quiet))
+  outlook = forecast(in_line_for(days), homes, later)
+  expect outlook.trend is :advancing(_)
+  if outlook.dates is some(dates) {
+    expect time.days_between(today, dates.latest) >= wait
+  } else {
+    expect wait > 50 * 365
+  }
+}
+
+test "waits that dropped once aren't taken to go on dropping" {
+  // They fell from ten years to one, and no home has gone to anyone who waited less.
+  dropped = each(240, 365, 500)
+  homes = history(ago => ago + if ago < dropped { 365 } else { 3_650 })
+  expect days_left(in_line_for(0), homes) is some((_, most)) and most >= 365
+}
+
 test "someone who is already ahead has no wait left" {
   expect days_left(in_line_for(5_000), half_pace()) == (0, 0)
   expect standing(in_line_for(4_091), half_pace()) is :ahead

@@ -54,6 +54,22 @@ proof fn latest_is_in_last_three(rentals: [Rental], last_day: Date) {
   prove days[days.size - 1] == last_day
 }
 
+// The pace that a range ends by is never quicker than the queue can have been moving when it was
+// last seen, in any period that it did move. One day is the smallest move that there is.
+pub proof fn old_speed_hides_no_slowdown(rentals: [Rental], today: Date, day: Date, days: Int) {
+  require days == 91 or days == 182 or days == 365
+  require last_three_days(rented_in(rentals, today, 0, 1_095)).first() == some(day)
+
+  spec earlier = rented_in(rentals, day, days, 2 * days)
+  spec later = rented_in(rentals, day, 0, days)
+  spec lately = move_between(earlier, later)
+  claim if earlier.size >= 3 and later.size >= 3 and lately.slowest > 0 {
+    if trend(rentals, today) is :advancing(advance) and advance.pace.slowest > 1 {
+      advance.pace.slowest * lately.over_days <= lately.fastest * advance.pace.over_days
+    }
+  }
+}
+
 // An advance is never withheld from a queue in which each later rental went to someone who joined
 // later, once it has enough rentals over a long enough time.
 pub proof fn a_steady_queue_is_advancing(rentals: [Rental], today: Date) {
