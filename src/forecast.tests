@@ -49,7 +49,11 @@ test "if a queue has slowed down and stays slow, the range isn't over before the
   outlook = forecast(in_line_for(days), homes, later)
   expect outlook.trend is :advancing(_)
   if outlook.dates is some(dates) {
-    expect time.days_between(today, dates.latest) >= wait
+    // The longer ago it slowed, the nearer the three years' pace is to the new one. In the end
+    // these few rentals can't tell them apart, since a half-year's pace is uncertain by a quarter.
+    // That error builds up from the last year's rentals, and not from today.
+    least = if slow_for + quiet <= 450 { wait } else { (wait + 365) * 3 / 4 - 365 }
+    expect time.days_between(today, dates.latest) >= least
   } else {
     expect wait > 50 * 365
   }

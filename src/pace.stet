@@ -7,9 +7,9 @@ part pace_proofs
 import time { Date, DayNumber }
 import ./calendar
 import ./pace_spec {
-  describes, has_enough_rentals, has_figures_of, is_advancing, is_median_winner, is_move, is_stuck,
+  describes, has_enough_rentals, has_winners_of, is_advancing, is_median_winner, is_move, is_stuck,
   last_three_days, last_year, move_between, overall_move, rented_in, shows_advance,
-  shows_standstill, was_stuck_on, was_stuck_when_last_seen,
+  shows_standstill, slowed_move, slowest_move, was_stuck_on,
 }
 import ./rental { Rental }
 
@@ -98,26 +98,59 @@ pub fn trend(rentals: [Rental], today: Date) -> Trend {
   }
 
   seen = trend_as_of(rentals, today)
-  if seen is :advancing(_) | :too_scattered and had_stalled(rentals, today) {
-    return :not_advancing
-  }
+  if seen is not :advancing(_) | :too_scattered { return seen }
 
-  seen
+  evidence = rented_days_ago(rentals, today, 0, evidence_days)
+  days = latest_days(evidence)
+  if had_stalled(evidence, days, today) { return :not_advancing }
+
+  :advancing(advance) = seen else return seen
+  prove evidence.has(last_year(rentals, today)[0])
+  slowest = slowest_lately(rentals, days[0], advance.pace)
+  :advancing(Advance { ..advance, pace: Pace { ..advance.pace, slowest } })
 }
 
 // When rentals stop coming, the periods that showed a standstill run empty. So one that showed on
 // the day of a rental stands until three more have come.
-fn had_stalled(rentals: [Rental], today: Date) -> Bool {
-  claim result == was_stuck_when_last_seen(rentals, today)
+fn had_stalled(rentals: [Rental], days: [Date], today: Date) -> Bool {
+  require days.size <= min_rentals_for_a_stall
 
-  evidence = rented_days_ago(rentals, today, 0, evidence_days)
-  days = Set.of(latest_days(evidence))
-  days.any(day => day < today and trend_as_of(evidence, day) is :not_advancing)
+  claim result == any day in days { day < today and was_stuck_on(rentals, day) }
+
+  Set.of(days).any(day => day < today and trend_as_of(rentals, day) is :not_advancing)
+}
+
+// A queue that has slowed down may stay slow, however quick it was before. Returns the slowest of
+// `overall` and of the periods up to `day` that moved clearly slower, as a move in its `over_days`.
+fn slowest_lately(rentals: [Rental], day: Date, overall: Pace) -> DayCount {
+  require overall.slowest > 0, overall.over_days > 0
+
+  claim 0 < result <= overall.slowest
+  claim result == slowest_move(rentals, day, overall.slowest, overall.over_days)
+
+  min(
+    slowest_in(rentals, day, year, overall),
+    min(slowest_in(rentals, day, year / 2, overall), slowest_in(rentals, day, year / 4, overall)),
+  )
+}
+
+fn slowest_in(rentals: [Rental], day: Date, days: DayCount, overall: Pace) -> DayCount {
+  require overall.slowest > 0, overall.over_days > 0
+
+  claim 0 < result <= overall.slowest
+  claim result == slowed_move(rentals, day, days, overall.slowest, overall.over_days)
+
+  lately = latest_pace(rentals, day, days) else return overall.slowest
+  if lately.slowest <= 0 or not lately.is_clearly_slower(overall) { return overall.slowest }
+
+  // It's rounded down, but it did move.
+  max(lately.slowest * overall.over_days / lately.over_days, 1)
 }
 
 // Returns the days of the last three rentals, in order.
 fn latest_days(rentals: [Rental]) -> List<Date> {
   claim result == last_three_days(rentals)
+  claim result.size == min(rentals.size, 3)
 
   rentals.map(home => home.rented_on).sorted().last_items(min_rentals_for_a_stall)
 }
@@ -133,7 +166,9 @@ fn trend_as_of(rentals: [Rental], today: Date) -> Trend {
         == (moved.over_days >= 180 and moved.slowest > 0 and not was_stuck_on(rentals, today))
   }
 
-  claim if result is :advancing(advance) { has_figures_of(advance, rentals, today) }
+  claim if result is :advancing(advance) {
+    is_move(advance.pace, overall_move(rentals, today)) and has_winners_of(advance, rentals, today)
+  }
 
   recent = rented_days_ago(rentals, today, 0, year)
   earlier = rented_days_ago(rentals, today, year, evidence_days)
@@ -177,7 +212,11 @@ fn has_stalled_lately(rentals: [Rental], today: Date, overall: Pace) -> Bool {
 // Among scattered winners, a median that stands still seems to move a little, as often forward as
 // back. So this looks for a move that's within its error, and is clearly slower than `overall`.
 fn Pace.has_petered_out(self, overall: Pace) -> Bool {
-  @slowest <= 0 and @fastest * overall.over_days < overall.slowest * @over_days
+  @slowest <= 0 and @is_clearly_slower(overall)
+}
+
+fn Pace.is_clearly_slower(self, other: Pace) -> Bool {
+  @fastest * other.over_days < other.slowest * @over_days
 }
 
 // Compares the last `days` with as many before them. Returns none if either had too few rentals.

@@ -36,9 +36,12 @@ pub proof fn silence_ends_no_standstill(rentals: [Rental], last_day: Date, today
   prove identical(rented_in(rentals, last_day, 0, 1_095), rentals)
 
   latest_is_in_last_three(rentals, last_day)
-  prove if was_stuck_when_last_seen(rentals, last_day) { was_stuck_when_last_seen(rentals, today) }
+  prove if pace_spec.was_stuck_when_last_seen(rentals, last_day) {
+    pace_spec.was_stuck_when_last_seen(rentals, today)
+  }
+
   prove if last_day < today and was_stuck_on(rentals, last_day) {
-    was_stuck_when_last_seen(rentals, today)
+    pace_spec.was_stuck_when_last_seen(rentals, today)
   }
 }
 
@@ -68,6 +71,33 @@ pub proof fn old_speed_hides_no_slowdown(rentals: [Rental], today: Date, day: Da
       advance.pace.slowest * lately.over_days <= lately.fastest * advance.pace.over_days
     }
   }
+
+  if trend(rentals, today) is :advancing(advance) {
+    spec overall = overall_move(rentals, today)
+    prove advance.pace.slowest
+      <= slowed_move(rentals, day, days, overall.slowest, overall.over_days)
+    prove advance.pace.over_days == overall.over_days
+    if earlier.size >= 3 and later.size >= 3 and lately.slowest > 0 and advance.pace.slowest > 1 {
+      prove lately.slowest <= lately.fastest
+      prove overall.slowest > 0
+      slowed_move_is_capped(advance.pace.slowest, overall, lately)
+    }
+  }
+}
+
+proof fn slowed_move_is_capped(slowest: Int, overall: pace_spec.Move, lately: pace_spec.Move) {
+  require slowest > 1,
+    overall.slowest > 0,
+    overall.over_days > 0,
+    0 < lately.slowest <= lately.fastest
+  require if lately.over_days > 0
+      and lately.fastest * overall.over_days < overall.slowest * lately.over_days {
+    slowest <= lately.slowest * overall.over_days / lately.over_days
+  } else {
+    slowest <= overall.slowest
+  }
+
+  claim slowest * lately.over_days <= lately.fastest * overall.over_days
 }
 
 // An advance is never withheld from a queue in which each later rental went to someone who joined

@@ -122,15 +122,48 @@ pub spec fn is_advancing(rentals: [Rental], today: Date) -> Bool {
     and overall_move(rentals, today).slowest > 0
 }
 
-// The rentals are advancing, and every figure of `advance` is theirs.
-pub spec fn shows_advance(rentals: [Rental], today: Date, advance: Advance) -> Bool {
-  is_advancing(rentals, today) and has_figures_of(advance, rentals, today)
+// A move of `slowest` days in `over_days`, unless the `days` up to `day` moved forward, but clearly
+// slower. Then it's what their own slowest pace would come to in that time.
+pub spec fn slowed_move(
+  rentals: [Rental],
+  day: Date,
+  days: Int,
+  slowest: Int,
+  over_days: Int,
+) -> Int {
+  (earlier, later) = (rented_in(rentals, day, days, 2 * days), rented_in(rentals, day, 0, days))
+  lately = move_between(earlier, later)
+  has_slowed = earlier.size >= 3
+    and later.size >= 3
+    and lately.over_days > 0
+    and lately.slowest > 0
+    and lately.fastest * over_days < slowest * lately.over_days
+  if has_slowed { max(lately.slowest * over_days / lately.over_days, 1) } else { slowest }
 }
 
-pub spec fn has_figures_of(advance: Advance, rentals: [Rental], today: Date) -> Bool {
+pub spec fn slowest_move(rentals: [Rental], day: Date, slowest: Int, over_days: Int) -> Int {
+  min(
+    slowed_move(rentals, day, 365, slowest, over_days),
+    min(
+      slowed_move(rentals, day, 182, slowest, over_days),
+      slowed_move(rentals, day, 91, slowest, over_days),
+    ),
+  )
+}
+
+// The rentals are advancing, and every figure of `advance` is theirs.
+pub spec fn shows_advance(rentals: [Rental], today: Date, advance: Advance) -> Bool {
+  overall = overall_move(rentals, today)
+  day = last_three_days(rented_in(rentals, today, 0, 1_095)).first() else today
+  slowest = slowest_move(rentals, day, overall.slowest, overall.over_days)
+  is_advancing(rentals, today)
+    and is_move(advance.pace, Move { ..overall, slowest })
+    and has_winners_of(advance, rentals, today)
+}
+
+pub spec fn has_winners_of(advance: Advance, rentals: [Rental], today: Date) -> Bool {
   (earlier, recent) = (two_years_before(rentals, today), last_year(rentals, today))
-  is_move(advance.pace, overall_move(rentals, today))
-    and describes(advance.recent, recent)
+  describes(advance.recent, recent)
     and advance.recent.rented <= today.day_number()
     and is_median_winner(recent, advance.recent.median)
     and is_median_winner(earlier, advance.recent.median - advance.pace.typical)
