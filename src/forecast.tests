@@ -1,4 +1,3 @@
-import ./rental { Restrictions }
 import ./samples { day, days_ago, half_pace, history, today }
 
 fn in_line_for(days: Int) -> Applicant { samples.applicant(days_ago(days)) }
@@ -87,9 +86,7 @@ test "there's no date beyond a lifetime" {
     is Forecast { trend: :advancing(_), dates: none, .. }
 }
 
-fn for_youth(homes: [Rental]) -> List<Rental> {
-  homes.map(home => Rental { ..home, restrictions: Restrictions { max_age: 25 } })
-}
+fn for_youth(homes: [Rental]) -> List<Rental> { samples.up_to_age(25, homes) }
 
 const aged_20 = Applicant { ..in_line_for(700), born_on: day("2007-01-01") }
 const aged_24 = Applicant { ..aged_20, born_on: day("2003-01-01") }

@@ -499,6 +499,23 @@ test "each route takes an applicant's age on the day that matters to it" with sc
   })
 }
 
+test "homes that they'll outgrow don't take with them the ones that they won't" with scenarios {
+  with_server(() => {
+    bo = applicant_with("bo", Applicant { joined_on: days_ago(700), born_on: day("2003-03-01") })
+    up_to_30 = samples.history(ago => 2_000 + ago)
+    post_all(landlord("ann"), samples.up_to_age(30, up_to_30))
+
+    // Bo is 24, and will be 28 at most.
+    alone = bo.get("/me/forecast")
+    expect alone.text_at("remaining.latest") == "2031-04-26"
+
+    post_all(landlord("cy"), samples.up_to_age(25, samples.history(ago => 2_600 + ago / 2)))
+    both = bo.get("/me/forecast")
+    expect both.json_at("remaining") == alone.json_at("remaining")
+    expect both.int_at("rentals") == 110 and both.int_at("rentals_outgrown") == 110
+  })
+}
+
 test "restricted homes give no date to someone who doesn't qualify" with scenarios {
   with_server(() => {
     restrictions = Restrictions { students_only: true }

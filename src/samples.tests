@@ -1,7 +1,7 @@
 // Values for the other tests to start from.
 import time { Date }
 import ./applicant { Applicant }
-import ./rental { Day, Rental }
+import ./rental { Age, Day, Rental, Restrictions }
 
 pub fn day(text: Str) -> Day { Date.parse(text) else panic("it's a date") }
 
@@ -29,6 +29,10 @@ pub fn history(joined_ago: fn(Int) -> Int) -> List<Rental> {
 
 // The winning date moves a day forward every other day, and is now 4,000 days back.
 pub fn half_pace() -> List<Rental> { history(ago => 4_000 + ago / 2) }
+
+pub fn up_to_age(max_age: Age, homes: [Rental]) -> List<Rental> {
+  homes.map(home => Rental { ..home, restrictions: Restrictions { max_age } })
+}
 
 pub fn applicant(joined: Day) -> Applicant {
   Applicant { joined_on: joined, born_on: day("1980-06-15") }
