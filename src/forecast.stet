@@ -1,7 +1,9 @@
 // Whether an applicant is catching up, and how long they have left to wait.
 import time { Date }
 import ./applicant { Applicant, meets }
-import ./forecast_spec { is_prediction, later_of, open_until, outgrown_in_turn, would_outgrow_one }
+import ./forecast_spec {
+  is_prediction, keeps_all_it_can, later_of, open_until, outgrown_in_turn, would_outgrow_one,
+}
 import ./pace { Advance, DayCount, Trend }
 import ./pace_spec { is_advancing, last_year, shows_advance }
 import ./rental { Rental }
@@ -44,6 +46,7 @@ pub fn forecast(person: Applicant, homes: [Rental], today: Date) -> Forecast {
 
   claim result.outgrown == open.size - result.evidence.size
   claim result.evidence == open or would_outgrow_one(person, open, today)
+  claim keeps_all_it_can(result.evidence, person, homes, today)
 
   claim if result.dates is some(dates) { today <= dates.earliest <= dates.latest }
   claim terminates

@@ -100,6 +100,26 @@ test "youth homes don't count for someone who'd be too old by then" {
   expect days_left(aged_24, mixed) is some(days) and days_left(aged_24, half_pace()) == days
 }
 
+type YoungAge = Int where 24 <= it <= 40
+type Lead = Int where 0 <= it <= 2_000
+data YouthQueue { max_age: YoungAge?, lead: Lead, speed: Percent }
+
+fn YouthQueue.homes(self) -> List<Rental> {
+  homes = history(ago => 1_100 + @lead + ago * @speed / 100)
+  if @max_age is some(age) { samples.up_to_age(age, homes) } else { homes }
+}
+
+test "homes that give a range within their age limits are never left out" (
+  queues: [YouthQueue; 3],
+) {
+  homes = queues.flat_map(queue => queue.homes())
+  kept = forecast(aged_24, homes, today).evidence
+  for age in 24..=41 {
+    lasting = homes.filter(home => (home.restrictions.max_age else age) >= age)
+    if forecast(aged_24, lasting, today).outgrown == 0 { expect kept.size >= lasting.size }
+  }
+}
+
 test "an even mix of two very different queues gives no date" {
   mixed = for_youth(history(ago => 2_000 + ago)) + half_pace()
   expect forecast(aged_24, mixed, today) is Forecast { trend: :too_scattered, dates: none, .. }

@@ -13,6 +13,24 @@ pub spec fn open_until(person: Applicant, homes: [Rental], today: Date, day: Dat
   )
 }
 
+// The homes that someone qualifies for today, and wouldn't be too old for at `age`.
+pub spec fn open_at_age(person: Applicant, homes: [Rental], today: Date, age: Int) -> [Rental] {
+  homes.filter(home => {
+    meets(person, home.restrictions, today)
+      and (if home.restrictions.max_age is some(limit) { age <= limit })
+  })
+}
+
+// Whether `kept` leaves out just the homes with the lowest age limits, and no more than it has to.
+pub spec fn keeps_all_it_can(kept: [Rental], person: Applicant, homes: [Rental], today: Date) -> Bool {
+  any age in 0..=151 {
+    kept == open_at_age(person, homes, today, age)
+      and every younger in 0..age {
+        would_outgrow_one(person, open_at_age(person, homes, today, younger), today)
+      }
+  }
+}
+
 pub spec fn later_of(day: Date, other: Date) -> Date {
   if day < other { other } else { day }
 }
