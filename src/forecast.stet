@@ -2,11 +2,12 @@
 import time { Date }
 import ./applicant { Applicant, meets }
 import ./forecast_spec {
-  is_prediction, keeps_all_it_can, later_of, open_until, outgrown_in_turn, would_outgrow_one,
+  drop_lowest_limit, ends_range, gives_no_range, has_too_low_a_limit, is_prediction,
+  keeps_all_it_can, open_at_age, would_outgrow_one,
 }
 import ./pace { Advance, DayCount, Trend }
 import ./pace_spec { is_advancing, last_year, shows_advance }
-import ./rental { Rental }
+import ./rental { Age, Rental }
 
 pub data Dates { earliest: Date, latest: Date }
 
@@ -37,29 +38,30 @@ pub fn forecast(person: Applicant, homes: [Rental], today: Date) -> Forecast {
       and (if result.dates is some(dates) { meets(person, home.restrictions, dates.latest) })
   }
 
-  // It leaves out no others, but for those that they'll outgrow by some day. It leaves out none at
-  // all if they'd still qualify for every one at the end of the range that all of them give.
-  spec open = open_until(person, homes, today, today)
-  claim any day: Date {
-    today <= day and result.evidence == open_until(person, homes, today, day)
-  }
-
-  claim result.outgrown == open.size - result.evidence.size
-  claim result.evidence == open or would_outgrow_one(person, open, today)
+  // It leaves out others only by their age limits, lowest first, and only those that they'd be too
+  // old for by the end of a range. It stops at the first homes whose range is within their limits.
   claim keeps_all_it_can(result.evidence, person, homes, today)
+  claim result.outgrown == open_at_age(person, homes, today, 0).size - result.evidence.size
 
   claim if result.dates is some(dates) { today <= dates.earliest <= dates.latest }
   claim terminates
 
   var evidence = homes.filter(home => person.qualifies_for(home, today))
   open_today = evidence.size
-  spec var until = today
+  var furthest = today  // the latest end of the ranges so far
+  spec var age = 0, age_of_furthest = 0
 
-  // Leaving out youth homes may put the dates later, and so past another home's age limit.
+  // Leaving out youth homes may move the dates either way, so they go one age limit at a time.
   loop {
     invariant every home in evidence { homes.has(home) and meets(person, home.restrictions, today) }
-    invariant today <= until and evidence == open_until(person, homes, today, until)
-    invariant evidence == open or would_outgrow_one(person, open, today)
+    invariant 0 <= age <= 151 and evidence == open_at_age(person, homes, today, age)
+    invariant every younger in 0..age { has_too_low_a_limit(person, homes, today, younger) }
+    invariant today <= furthest
+    invariant if furthest != today {
+      0 <= age_of_furthest < age
+        and ends_range(furthest, person, open_at_age(person, homes, today, age_of_furthest), today)
+    }
+
     decreases evidence.size
 
     trend = pace.trend(evidence, today)
@@ -69,16 +71,47 @@ pub fn forecast(person: Applicant, homes: [Rental], today: Date) -> Forecast {
       none
     }
 
-    last_day = dates?.latest else today
+    // Homes that an earlier range has ruled out mustn't keep the rest from giving one.
+    last_day = dates?.latest else furthest
     if evidence.all(home => person.qualifies_for(home, last_day)) {
       return Forecast { outgrown: open_today - evidence.size, evidence, trend, dates }
     }
 
-    prove would_outgrow_one(person, evidence, today)
-    evidence.retain(home => person.qualifies_for(home, last_day))
-    proof outgrown_in_turn(person, homes, today, until, last_day)
-    spec until = later_of(until, last_day)
+    lowest = lowest_age_limit(evidence) else panic("only an age limit can be outgrown")
+    proof drop_lowest_limit(person, homes, today, age, lowest)
+    prove if dates is none {
+      gives_no_range(person, evidence, today)
+    } else {
+      ends_range(last_day, person, evidence, today)
+    }
+
+    prove if dates is none {
+      would_outgrow_one(person, evidence, open_at_age(person, homes, today, age_of_furthest), today)
+    } else {
+      would_outgrow_one(person, evidence, evidence, today)
+    }
+
+    prove every other in age..=lowest { has_too_low_a_limit(person, homes, today, other) }
+    if last_day > furthest {
+      furthest = last_day
+      spec age_of_furthest = age
+    }
+
+    evidence.retain(home => home.restrictions.max_age != lowest)
+    spec age = lowest + 1
   }
+}
+
+fn lowest_age_limit(homes: [Rental]) -> Age? {
+  claim if result is some(lowest) {
+    (any home in homes { home.restrictions.max_age == some(lowest) }) and every home in homes {
+      if home.restrictions.max_age is some(limit) { lowest <= limit }
+    }
+  } else {
+    every home in homes { home.restrictions.max_age is none }
+  }
+
+  homes.filter_map(home => home.restrictions.max_age).min()
 }
 
 const lifetime_days = 100 * 365

@@ -116,8 +116,21 @@ test "homes that give a range within their age limits are never left out" (
   kept = forecast(aged_24, homes, today).evidence
   for age in 24..=41 {
     lasting = homes.filter(home => (home.restrictions.max_age else age) >= age)
-    if forecast(aged_24, lasting, today).outgrown == 0 { expect kept.size >= lasting.size }
+    if forecast(aged_24, lasting, today) is Forecast { outgrown: 0, dates: some(_), .. } {
+      expect kept.size >= lasting.size
+    }
   }
+}
+
+test "homes that they'll outgrow don't cost them the date that the lasting ones give" {
+  // Without the homes for those up to 25, it's the even mix below, which gives no range.
+  up_to_30 = samples.up_to_age(30, history(ago => 2_000 + ago))
+  up_to_25 = for_youth(half_pace() + half_pace())
+  expect days_left(aged_24, up_to_30 + half_pace()) is none
+
+  all = up_to_25 + up_to_30 + half_pace()
+  expect days_left(aged_24, all) is some(days) and days_left(aged_24, half_pace()) == days
+  expect forecast(aged_24, all, today).outgrown == 330
 }
 
 test "an even mix of two very different queues gives no date" {

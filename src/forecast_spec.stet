@@ -3,15 +3,8 @@ import time { Date }
 import ./applicant { Applicant, meets }
 import ./forecast { Dates }
 import ./pace { Advance }
-import ./pace_spec { shows_advance }
+import ./pace_spec { is_advancing, shows_advance }
 import ./rental { Rental }
-
-// The homes that someone qualifies for both today and on `day`.
-pub spec fn open_until(person: Applicant, homes: [Rental], today: Date, day: Date) -> [Rental] {
-  homes.filter(
-    home => meets(person, home.restrictions, today) and meets(person, home.restrictions, day)
-  )
-}
 
 // The homes that someone qualifies for today, and wouldn't be too old for at `age`.
 pub spec fn open_at_age(person: Applicant, homes: [Rental], today: Date, age: Int) -> [Rental] {
@@ -22,41 +15,73 @@ pub spec fn open_at_age(person: Applicant, homes: [Rental], today: Date, age: In
 }
 
 // Whether `kept` leaves out just the homes with the lowest age limits, and no more than it has to.
-pub spec fn keeps_all_it_can(kept: [Rental], person: Applicant, homes: [Rental], today: Date) -> Bool {
-  any age in 0..=151 {
-    kept == open_at_age(person, homes, today, age)
-      and every younger in 0..age {
-        would_outgrow_one(person, open_at_age(person, homes, today, younger), today)
-      }
-  }
-}
-
-pub spec fn later_of(day: Date, other: Date) -> Date {
-  if day < other { other } else { day }
-}
-
-// Nobody grows back into a home, so of two days only the later one matters.
-pub proof fn outgrown_in_turn(
+pub spec fn keeps_all_it_can(
+  kept: [Rental],
   person: Applicant,
   homes: [Rental],
   today: Date,
-  day: Date,
-  other: Date,
-) {
-  require today <= day, today <= other
-
-  claim open_until(person, homes, today, day)
-      .filter(home => meets(person, home.restrictions, other))
-    == open_until(person, homes, today, later_of(day, other))
+) -> Bool {
+  any age in 0..=151 {
+    kept == open_at_age(person, homes, today, age)
+      and every younger in 0..age { has_too_low_a_limit(person, homes, today, younger) }
+  }
 }
 
-// Whether the homes give a range, by whose end the applicant no longer qualifies for one of them.
-pub spec fn would_outgrow_one(person: Applicant, homes: [Rental], today: Date) -> Bool {
+// Whether they'd outgrow one of the homes that are open at `age`, by the end of those homes' own
+// range. If those give no range, it goes by one that they gave together with homes for the younger.
+pub spec fn has_too_low_a_limit(person: Applicant, homes: [Rental], today: Date, age: Int) -> Bool {
+  open = open_at_age(person, homes, today, age)
+  would_outgrow_one(person, open, open, today)
+    or (gives_no_range(person, open, today) and any younger in 0..age {
+      would_outgrow_one(person, open, open_at_age(person, homes, today, younger), today)
+    })
+}
+
+pub spec fn gives_no_range(person: Applicant, homes: [Rental], today: Date) -> Bool {
+  not is_advancing(homes, today) or any advance: Advance {
+    shows_advance(homes, today, advance) and is_prediction(none, advance, person.joined_on, today)
+  }
+}
+
+// Dropping the homes with the lowest limit moves on to the first age that makes any difference.
+pub proof fn drop_lowest_limit(
+  person: Applicant,
+  homes: [Rental],
+  today: Date,
+  age: Int,
+  lowest: Int,
+) {
+  spec kept = open_at_age(person, homes, today, age)
+
+  require age <= lowest <= 150
+  require every home in kept {
+    if home.restrictions.max_age is some(limit) { lowest <= limit }
+  }
+
+  claim every other in age..=lowest { identical(open_at_age(person, homes, today, other), kept) }
+  claim kept.filter(home => home.restrictions.max_age != some(lowest))
+    == open_at_age(person, homes, today, lowest + 1)
+}
+
+// Whether `evidence` gives a range, by whose end they no longer qualify for one of `homes`.
+pub spec fn would_outgrow_one(
+  person: Applicant,
+  homes: [Rental],
+  evidence: [Rental],
+  today: Date,
+) -> Bool {
+  any day: Date {
+    ends_range(day, person, evidence, today)
+      and any home in homes { not meets(person, home.restrictions, day) }
+  }
+}
+
+pub spec fn ends_range(day: Date, person: Applicant, homes: [Rental], today: Date) -> Bool {
   any advance: Advance {
     any dates: Dates {
       shows_advance(homes, today, advance)
         and is_prediction(dates, advance, person.joined_on, today)
-        and any home in homes { not meets(person, home.restrictions, dates.latest) }
+        and dates.latest == day
     }
   }
 }
