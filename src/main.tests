@@ -702,6 +702,23 @@ test "nobody else can tell what Ann's details are, even her landlord" with scena
   })
 }
 
+// The access test can't check this, since its leaver has no ids of their own.
+test "a session that has ended can't reach its member's rentals or details" with scenarios {
+  with_server(() => {
+    ann = set_up_customer("ann").people[0]
+    expect ann.post("/logout", "").status() == 204
+
+    for path in ["/rentals", "/me/details", "/me/homes", "/me/forecast", "/me/compromise"] {
+      expect ann.get(path).status() == 401
+    }
+
+    expect post_rental(ann, "ann-1", Rental { ..ten_years, rent: 1 }).status() == 401
+    expect ann.delete("/rentals/ann-1").status() == 401
+    expect save_details(ann, samples.applicant(days_ago(1))).status() == 401
+    expect log_in("ann").get("/rentals").int_at("rentals.0.rent") == 8_000
+  })
+}
+
 test "an old session needs the password to delete the account" with scenarios {
   with_server(() => {
     ann = sign_up("ann")
