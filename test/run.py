@@ -105,6 +105,20 @@ def check_answers(client, rentals, today, joined):
     assert client.get(f"/me/compromise?{elsewhere}")["smallest"]["price"] == 1_000
 
 
+# A forecast is worked out again for each age limit that the applicant would pass.
+def check_many_age_limits(landlord, client, rentals, today):
+    client.call("PUT", "/me/details", {"joined_on": today, "born_on": today}, 204)
+    before = client.get("/me/forecast")
+    limits = range(before["remaining"]["at_least"]["days"] // 366)
+    spare = [number for number, home in enumerate(rentals) if home["restrictions"]]
+    for age, number in zip(limits, spare):
+        youth_home = {**rentals[number], "restrictions": {"max_age": age}}
+        landlord.call("PUT", f"/rentals/{number}", youth_home)
+
+    assert len(limits) >= 10, before
+    assert client.get("/me/forecast") == {**before, "rentals_outgrown": len(limits)}
+
+
 server = start()
 try:
     landlord, applicant = token_from("/join", "ann"), token_from("/join", "bo")
@@ -125,6 +139,7 @@ try:
     server.wait()
     server = start()
     check_answers(Client(applicant), rentals, today, joined)
+    check_many_age_limits(Client(landlord), Client(applicant), rentals, today)
 
     server.terminate()
     assert server.wait(30) == 0
