@@ -8,12 +8,30 @@
   from today until the last predicted date. For everything else, today. Only age changes with the
   day: income, studies and household are taken as the applicant last gave them.
 - **What is thin evidence?** The spec gives no numbers. README.md has the ones that were chosen.
+  They let two buildings of ten homes, each let in a day, give a range of a single day, and they give
+  a date when nothing has been let for eleven months. We could ask for ten different days, and for a
+  rental in the last half-year, which would cost seasonal queues their dates.
 - **How sure must we be that the winning date is still advancing?** A date is withheld when recent
   rentals show a standstill, and not whenever they fail to show an advance. So among few or widely
-  scattered winners, a standstill can go unnoticed. Asking for more would leave many small queues
-  without a date.
+  scattered winners, a standstill or a slowdown can go unnoticed. In made-up queues of 1,000 rentals
+  whose winners were scattered by two years, 7 in 10 still got a date after a year's standstill, and
+  about 1 in 20 that had never moved got one. Asking for more would leave many small queues without
+  a date.
+- **Should a change in the mix of homes count as an advance?** All the homes that meet the wishes
+  are taken as one queue. So a new district with short waits makes the date advance for a search that
+  covers it, even if it stands still in the old ones. The alternative is a pace for each district.
+- **Should a queue that has sped up get an earlier range?** A recent slowdown puts the range's end
+  later, but its start goes by the three years' pace, so a home may come sooner than `at_least`.
 - **Which compromise is smallest?** Rent, size and district have no common unit, so each is priced
   in kronor a month, at rates that are a guess.
+- **Should a doubtful search be refused?** A misspelled wish, such as `districts=Kista`, is ignored.
+  /waits and /pace treat a caller whose session has ended as a guest, so restricted homes drop out.
+  Both get figures for other homes than they meant, with no warning, and could get 400 and 401.
+- **Can one home count twice?** A rental has no address, so one that's posted under two references,
+  or by two landlords, counts twice. Telling would take an id for each home.
+- **Should members' searches be limited?** Anyone may join, and /me's searches have no rate limit.
+  With 250,000 rentals, one account's 64 forecasts at once took up to 5 GB, though others were still
+  served. A limit would also refuse a busy site that calls for its users.
 
 ## Rules that must always hold
 1. Had I joined earlier, I would never be shown fewer homes that I could have won.
@@ -29,8 +47,8 @@
 - Someone who was born on 29 February gets older on 1 March in other years.
 - An income or a household size that wasn't given meets no limit on it.
 - Districts are matched without regard to case or surrounding spaces, and are shown in lower case.
-  A query that names one twice gets 400.
-- /waits and /pace treat a caller whose session has ended as a guest, so restricted homes drop out.
+  Any other difference, such as a no-break space, makes another district. A query that names one
+  twice gets 400.
 - A median or a quartile is always a real winner's figure. Of two middle ones, it's the lower.
 - An applicant is `ahead` if they joined before the last year's median winner, even if no date can
   be given. That and `days_behind` take ten rentals in that year.
@@ -40,7 +58,8 @@
   can list and withdraw them.
 - A landlord who deletes their account has their rentals count for a moment after the reply, until a
   background job has removed their approval.
-- A reference is 1 to 64 letters, digits, - or _. The same rental under two references counts twice.
+- An admin who deletes their account isn't added back. Start the server with a new ADMIN_NAME.
+- A reference is 1 to 64 letters, digits, - or _.
 - Dates before 1900 are refused with 400, and a rental that's dated in the future with 409.
 - A landlord may have 50,000 rentals, an address may call /waits and /pace 600 times a minute, and
   an account may have 64 requests open at once.
