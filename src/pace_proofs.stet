@@ -52,8 +52,6 @@ proof fn latest_is_in_last_three(rentals: [Rental], last_day: Date) {
   claim last_three_days(rentals).has(last_day)
 
   spec days = rentals.map(home => home.rented_on).sorted()
-  prove days.has(last_day)
-  prove every day in days { day <= last_day }
   prove days[days.size - 1] == last_day
 }
 
@@ -76,10 +74,8 @@ pub proof fn old_speed_hides_no_slowdown(rentals: [Rental], today: Date, day: Da
     spec overall = overall_move(rentals, today)
     prove advance.pace.slowest
       <= slowed_move(rentals, day, days, overall.slowest, overall.over_days)
-    prove advance.pace.over_days == overall.over_days
     if earlier.size >= 3 and later.size >= 3 and lately.slowest > 0 and advance.pace.slowest > 1 {
       prove lately.slowest <= lately.fastest
-      prove overall.slowest > 0
       slowed_move_is_capped(advance.pace.slowest, overall, lately)
     }
   }
@@ -111,6 +107,8 @@ pub proof fn a_steady_queue_is_advancing(rentals: [Rental], today: Date) {
   spec evidence = rented_in(rentals, today, 0, 1_095)
   a_steady_queue_moves(rentals, today)
   prove is_steady(evidence)
+
+  // Nor was it stuck on any earlier day.
   prove every day: Date { not was_stuck_on(evidence, day) } by {
     a_steady_queue_moves(evidence, day)
   }
