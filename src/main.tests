@@ -289,6 +289,60 @@ test "both routes say why there's no date" with scenarios {
   })
 }
 
+// For someone who isn't ahead, and whose rentals can't tell if they're catching up.
+fn expect_unknown(client: TestClient, trend: Str) {
+  forecast = client.get("/me/forecast")
+  for reply in [forecast, client.get("/pace")] {
+    expect reply.text_at("trend") == trend and reply.json_at("days_per_year") == "null"
+  }
+
+  expect forecast.text_at("standing") == "unknown" and forecast.json_at("remaining") == "null"
+}
+
+fn days_left(client: TestClient) -> (Int, Int) {
+  forecast = client.get("/me/forecast")
+  expect forecast.text_at("trend") == "advancing"
+  (forecast.int_at("remaining.at_least.days"), forecast.int_at("remaining.at_most.days"))
+}
+
+test "two buildings that were each let in a day give no date" with scenarios {
+  with_server(() => {
+    post_all(landlord("ann"), samples.half_pace_on(List.filled(10, 100) + List.filled(10, 600)))
+    bo = applicant_with("bo", samples.applicant(days_ago(3_000)))
+    expect_unknown(bo, "too_few_days")
+    expect bo.get("/me/forecast").int_at("days_behind") == 1_050
+  })
+}
+
+test "ten rentals on nine days give no date" with scenarios {
+  with_server(() => {
+    (ann, bo) = (landlord("ann"), applicant_with("bo", samples.applicant(days_ago(3_000))))
+    post_all(ann, samples.half_pace_on(List.filled_by(20, i => 40 * i) + [0]))
+    expect days_left(bo) == (1_338, 3_804)
+
+    expect ann.delete("/rentals/9").status() == 204  // the one from 360 days ago
+    expect_unknown(bo, "too_few_days")
+  })
+}
+
+test "a queue in which nothing has been let for eleven months gives no date" with scenarios {
+  with_server(() => {
+    post_all(landlord("ann"), samples.half_pace_on(List.filled_by(380, i => 336 + 2 * i)))
+    expect_unknown(applicant_with("bo", samples.applicant(days_ago(3_000))), "no_recent_rentals")
+  })
+}
+
+test "a date takes a rental that's under 182 days old" with scenarios {
+  with_server(() => {
+    (ann, bo) = (landlord("ann"), applicant_with("bo", samples.applicant(days_ago(3_000))))
+    post_all(ann, samples.half_pace_on(List.filled_by(91, i => 182 + 10 * i)))
+    expect_unknown(bo, "no_recent_rentals")
+
+    expect post_rental(ann, "latest", samples.half_pace_on([181])[0]).status() == 201
+    expect days_left(bo) == (1_659, 2_411)
+  })
+}
+
 test "a queue that stood still gets no date just because its rentals stop" with scenarios {
   with_server(() => {
     post_all(landlord("ann"), samples.history(ago => 4_000 + max(ago, 182)))

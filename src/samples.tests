@@ -30,6 +30,11 @@ pub fn history(joined_ago: fn(Int) -> Int) -> List<Rental> {
 // The winning date moves a day forward every other day, and is now 4,000 days back.
 pub fn half_pace() -> List<Rental> { history(ago => 4_000 + ago / 2) }
 
+// Returns rentals from a queue like `half_pace`, one for each of these numbers of days ago.
+pub fn half_pace_on(days: [Int]) -> List<Rental> {
+  days.map(ago => rental(days_ago(4_000 + ago / 2), days_ago(ago)))
+}
+
 pub fn up_to_age(max_age: Age, homes: [Rental]) -> List<Rental> {
   homes.map(home => Rental { ..home, restrictions: Restrictions { max_age } })
 }
