@@ -6,7 +6,7 @@ import ./forecast_spec {
   keeps_all_it_can, open_at_age, would_outgrow_one,
 }
 import ./pace { Advance, DayCount, Trend }
-import ./pace_spec { is_advancing, last_year, shows_advance }
+import ./pace_spec { is_advancing, last_year, rented_in, shows_advance }
 import ./rental { Age, Rental }
 
 pub data Dates { earliest: Date, latest: Date }
@@ -166,6 +166,32 @@ pub proof fn joining_earlier_is_never_slower(
       and fast.earliest <= slow.earliest
       and fast.latest <= slow.latest
   }
+}
+
+// However many homes were let on nine days or fewer, in the last year or in the two before, they
+// give no date. Nor does any part of them, such as what's left without the youth homes.
+pub proof fn a_few_days_give_no_date(
+  person: Applicant,
+  homes: [Rental],
+  today: Date,
+  period: (Int, Int),
+  days: [Date],
+) {
+  require period == (0, 365) or period == (365, 1_095)
+  require days.size <= 9
+  require every home in rented_in(homes, today, period.0, period.1) { days.has(home.rented_on) }
+
+  claim forecast(person, homes, today).dates is none
+
+  spec kept = rented_in(forecast(person, homes, today).evidence, today, period.0, period.1)
+  prove every home in kept { rented_in(homes, today, period.0, period.1).has(home) }
+  pace_spec.no_more_days_than(kept, days)
+}
+
+pub proof fn half_a_year_of_silence_gives_no_date(person: Applicant, homes: [Rental], today: Date) {
+  require every home in homes { home.rented_on.day_number() + 182 <= today.day_number() }
+
+  claim forecast(person, homes, today).dates is none
 }
 
 pub type Standing = ahead | catching_up | not_catching_up | unknown

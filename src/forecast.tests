@@ -133,6 +133,15 @@ test "homes that they'll outgrow don't cost them the date that the lasting ones 
   expect forecast(aged_24, all, today).outgrown == 330
 }
 
+test "youth homes don't make up for thin evidence among the homes that are left" {
+  on_two_days = List.filled(10, 100) + List.filled(10, 600)
+  long_ago = List.filled_by(91, i => 182 + 10 * i)
+  lasting = samples.half_pace_on(if each(true, false) { on_two_days } else { long_ago })
+  homes = for_youth(half_pace()) + lasting
+  expect pace.trend(homes, today) is :advancing(_)
+  expect forecast(aged_24, homes, today) is Forecast { outgrown: 110, dates: none, .. }
+}
+
 test "an even mix of two very different queues gives no date" {
   mixed = for_youth(history(ago => 2_000 + ago)) + half_pace()
   expect forecast(aged_24, mixed, today) is Forecast { trend: :too_scattered, dates: none, .. }

@@ -86,6 +86,22 @@ test "each period needs ten rentals" {
   expect (trend(rentals, today) is :advancing(_)) == (recent == 10 and earlier == 10)
 }
 
+type HomesEachDay = Int where 1 <= it <= 12
+type LatestRental = Int where 0 <= it <= 355
+
+test "an advance takes ten days of rentals in each period, and one in the last half-year" (
+  homes_each_day: HomesEachDay,
+  latest: LatestRental,
+) {
+  // Ten days reach both ends of the earlier period, and the start of the last year.
+  (recent, earlier) = (each(1, 9, 10), each(1, 9, 10))
+  days = List.filled_by(recent, i => latest + (364 - latest) * i / 9)
+    + List.filled_by(earlier, i => 1_094 - 81 * i)
+  rentals = samples.half_pace_on(days.flat_map(ago => List.filled(homes_each_day, ago)))
+  expect (trend(rentals, today) is :advancing(_))
+    == (recent == 10 and earlier == 10 and latest < 182)
+}
+
 test "old rentals are no evidence" {
   expect trend(samples.half_pace(), days_ago(-365)) is :too_few_rentals
 }

@@ -76,6 +76,27 @@ pub spec fn has_enough_rentals(rentals: [Rental], today: Date) -> Bool {
   last_year(rentals, today).size >= 10 and two_years_before(rentals, today).size >= 10
 }
 
+pub spec fn has_enough_days(rentals: [Rental], today: Date) -> Bool {
+  days_of(last_year(rentals, today)).size() >= 10
+    and days_of(two_years_before(rentals, today)).size() >= 10
+}
+
+pub spec fn days_of(rentals: [Rental]) -> SpecSet<Date> {
+  SpecSet.of(rentals.map(home => home.rented_on))
+}
+
+pub proof fn no_more_days_than(rentals: [Rental], days: [Date]) {
+  require every home in rentals { days.has(home.rented_on) }
+
+  claim days_of(rentals).size() <= days.size
+
+  pigeonhole(days_of(rentals).keys(), day => day, days)
+}
+
+pub spec fn has_recent_rental(rentals: [Rental], today: Date) -> Bool {
+  any home in rentals { 0 <= today.day_number() - home.rented_on.day_number() < 182 }
+}
+
 // Whether the last `days` show a standstill against as many before them.
 pub spec fn shows_standstill(rentals: [Rental], today: Date, days: Int) -> Bool {
   (earlier, later) = (rented_in(rentals, today, days, 2 * days), rented_in(rentals, today, 0, days))
@@ -116,6 +137,12 @@ pub spec fn is_stuck(rentals: [Rental], today: Date) -> Bool {
 
 // All that has to be true of the rentals before a date is predicted from them.
 pub spec fn is_advancing(rentals: [Rental], today: Date) -> Bool {
+  seems_to_advance(rentals, today)
+    and has_enough_days(rentals, today)
+    and has_recent_rental(rentals, today)
+}
+
+pub spec fn seems_to_advance(rentals: [Rental], today: Date) -> Bool {
   has_enough_rentals(rentals, today)
     and overall_move(rentals, today).over_days >= 180
     and not is_stuck(rentals, today)
