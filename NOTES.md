@@ -7,10 +7,6 @@
 - **When must someone qualify?** For a past home, on the day that it was rented. For a prediction,
   from today until the last predicted date. For everything else, today. Only age changes with the
   day: income, studies and household are taken as the applicant last gave them.
-- **What is thin evidence?** The spec gives no numbers. README.md has the ones that were chosen.
-  They let two buildings of ten homes, each let in a day, give a range of a single day, and they give
-  a date when nothing has been let for eleven months. We could ask for ten different days, and for a
-  rental in the last half-year, which would cost seasonal queues their dates.
 - **How sure must we be that the winning date is still advancing?** A date is withheld when recent
   rentals show a standstill, and not whenever they fail to show an advance. So among few or widely
   scattered winners, a standstill or a slowdown can go unnoticed. In made-up queues of 1,000 rentals
@@ -37,7 +33,9 @@
 1. Had I joined earlier, I would never be shown fewer homes that I could have won.
 2. A wait is the exact number of calendar days from joining to renting.
 3. A restricted home never counts for me unless I qualify for it.
-4. I'm never given a date when the evidence is thin or the winning date isn't advancing.
+4. I'm never given a date when the evidence is thin or the winning date isn't advancing. It's
+   always thin if the last year's rentals, or those of the two years before, fall on fewer than ten
+   days, or if nothing has been let for 182 days.
 5. The compromise that I'm offered really opens a home, costs me none, and no smaller one would do.
 6. Only an approved landlord's rentals count, a resent one counts once, and nobody else can change them.
 7. Nobody else can see or change my joining date, age or income.

@@ -46,6 +46,11 @@ test "if a queue has slowed down and stays slow, the range isn't over before the
 
   (wait, later) = ((3_001 - days) * 100 / speed, days_ago(-quiet))
   outlook = forecast(in_line_for(days), homes, later)
+  if quiet >= 182 {
+    expect outlook is Forecast { trend: :no_recent_rentals, dates: none, .. }
+    return
+  }
+
   expect outlook.trend is :advancing(_)
   if outlook.dates is some(dates) {
     // The longer ago it slowed, the nearer the three years' pace is to the new one. In the end

@@ -7,9 +7,10 @@ part pace_proofs
 import time { Date, DayNumber }
 import ./calendar
 import ./pace_spec {
-  describes, has_enough_rentals, has_winners_of, is_advancing, is_median_winner, is_move, is_stuck,
-  last_three_days, last_year, move_between, overall_move, rented_in, shows_advance,
-  shows_standstill, slowed_move, slowest_move, was_stuck_on,
+  days_of, describes, has_enough_days, has_enough_rentals, has_recent_rental, has_winners_of,
+  is_advancing, is_median_winner, is_move, is_stuck, last_three_days, last_year, move_between,
+  overall_move, rented_in, seems_to_advance, shows_advance, shows_standstill, slowed_move,
+  slowest_move, was_stuck_on,
 }
 import ./rental { Rental }
 
@@ -18,6 +19,8 @@ const evidence_days = 3 * year
 
 const min_rentals = 10      // in each of the two periods
 const min_days_apart = 180  // between their median rentals
+const min_days = 10         // different ones that had a rental, in each of the two periods
+const recent_days = 182     // The latest rental has to be less old than this.
 const min_rentals_for_a_stall = 3
 
 pub fn evidence_begins(today: Date) -> Date { calendar.days_before(today, evidence_days - 1) }
@@ -82,6 +85,8 @@ pub type Trend =
   | too_short_a_history
   | too_scattered
   | not_advancing
+  | too_few_days
+  | no_recent_rentals
   | advancing(Advance)
 
 pub fn trend(rentals: [Rental], today: Date) -> Trend {
@@ -97,6 +102,12 @@ pub fn trend(rentals: [Rental], today: Date) -> Trend {
       and (result is :not_advancing) == (not is_short and is_stuck(rentals, today))
   }
 
+  spec seems_to = seems_to_advance(rentals, today)
+  spec has_days = has_enough_days(rentals, today)
+  claim (result is :too_few_days) == (seems_to and not has_days)
+  claim (result is :no_recent_rentals)
+    == (seems_to and has_days and not has_recent_rental(rentals, today))
+
   seen = trend_as_of(rentals, today)
   if seen is not :advancing(_) | :too_scattered { return seen }
 
@@ -105,6 +116,13 @@ pub fn trend(rentals: [Rental], today: Date) -> Trend {
   if had_stalled(evidence, days, today) { return :not_advancing }
 
   :advancing(advance) = seen else return seen
+  if days_with_rentals(rentals, today, 0, year) < min_days
+      or days_with_rentals(rentals, today, year, evidence_days) < min_days {
+    return :too_few_days
+  }
+
+  if not rentals.any(home => 0 <= home.days_ago(today) < recent_days) { return :no_recent_rentals }
+
   prove evidence.has(last_year(rentals, today)[0])
   slowest = slowest_lately(rentals, days[0], advance.pace)
   :advancing(Advance { ..advance, pace: Pace { ..advance.pace, slowest } })
@@ -155,10 +173,24 @@ fn latest_days(rentals: [Rental]) -> List<Date> {
   rentals.map(home => home.rented_on).sorted().last_items(min_rentals_for_a_stall)
 }
 
+// A building that's let in a day has many rentals, but only shows where the winning date stood
+// once.
+fn days_with_rentals(rentals: [Rental], today: Date, least: Int, limit: Int) -> Size {
+  claim result == days_of(rented_in(rentals, today, least, limit)).size()
+
+  var days = Set<Date>()
+  for home in rentals {
+    if least <= home.days_ago(today) < limit { days.add(home.rented_on) }
+  }
+
+  days.size
+}
+
 // Judges by the periods that end `today` alone.
 fn trend_as_of(rentals: [Rental], today: Date) -> Trend {
   claim (result is :too_few_rentals) == not has_enough_rentals(rentals, today)
   claim (result is :not_advancing) == was_stuck_on(rentals, today)
+  claim result is not :too_few_days | :no_recent_rentals
   claim if has_enough_rentals(rentals, today) {
     moved = overall_move(rentals, today)
     (result is :too_short_a_history) == (moved.over_days < 180)

@@ -29,12 +29,14 @@ test "a standstill outlasts a quiet spell, and a rental or two after it" (
   later = days_ago(-quiet)
   rentals = history(ago => 4_000 + max(ago, standstill))
     + List.filled(stragglers, samples.rental(days_ago(4_000 + standstill), later))
-  expect trend(rentals, later) is not :advancing(_)
+  expect trend(rentals, later) is not :advancing(_) | :too_few_days | :no_recent_rentals
 }
 
 test "a quiet spell doesn't make a standstill of an advance" (quiet: QuietDays) {
-  expect trend(samples.half_pace(), days_ago(-quiet)) is :advancing(_) | :too_few_rentals
-  expect (trend(samples.half_pace(), days_ago(-quiet)) is :too_few_rentals) == (quiet >= 275)
+  seen = trend(samples.half_pace(), days_ago(-quiet))
+  expect (seen is :advancing(_)) == (quiet < 182)
+  expect (seen is :no_recent_rentals) == (182 <= quiet < 275)
+  expect (seen is :too_few_rentals) == (quiet >= 275)
 }
 
 test "earlier progress doesn't hide a step back among scattered winners" {
@@ -98,8 +100,18 @@ test "an advance takes ten days of rentals in each period, and one in the last h
   days = List.filled_by(recent, i => latest + (364 - latest) * i / 9)
     + List.filled_by(earlier, i => 1_094 - 81 * i)
   rentals = samples.half_pace_on(days.flat_map(ago => List.filled(homes_each_day, ago)))
-  expect (trend(rentals, today) is :advancing(_))
-    == (recent == 10 and earlier == 10 and latest < 182)
+  seen = trend(rentals, today)
+  (has_rentals, has_days) =
+    (min(recent, earlier) * homes_each_day >= 10, min(recent, earlier) == 10)
+  expect (seen is :advancing(_)) == (has_days and latest < 182)
+  expect (seen is :no_recent_rentals) == (has_days and latest >= 182)
+  expect (seen is :too_few_days) == (has_rentals and not has_days)
+}
+
+test "a standstill is still one when it shows on a few days, or long ago" {
+  days = if each(true, false) { [100, 600] } else { List.filled_by(91, i => 182 + 10 * i) }
+  stuck = days.flat_map(ago => List.filled(10, samples.rental(days_ago(4_000), days_ago(ago))))
+  expect trend(stuck, today) is :not_advancing
 }
 
 test "old rentals are no evidence" {

@@ -97,10 +97,11 @@ proof fn slowed_move_is_capped(slowest: Int, overall: pace_spec.Move, lately: pa
 }
 
 // An advance is never withheld from a queue in which each later rental went to someone who joined
-// later, once it has enough rentals over a long enough time.
+// later, once it has enough rentals, on enough days, over a long enough time and up to lately.
 pub proof fn a_steady_queue_is_advancing(rentals: [Rental], today: Date) {
   require is_steady(rentals)
   require has_enough_rentals(rentals, today), overall_move(rentals, today).over_days >= 180
+  require has_enough_days(rentals, today), has_recent_rental(rentals, today)
 
   claim trend(rentals, today) is :advancing(_)
 

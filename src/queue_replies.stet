@@ -101,6 +101,8 @@ pub fn describe(trend: Trend) -> TrendReply {
     :too_short_a_history => TrendReply { trend: "too_short_a_history", days_per_year: none }
     :too_scattered => TrendReply { trend: "too_scattered", days_per_year: none }
     :not_advancing => TrendReply { trend: "not_advancing", days_per_year: none }
+    :too_few_days => TrendReply { trend: "too_few_days", days_per_year: none }
+    :no_recent_rentals => TrendReply { trend: "no_recent_rentals", days_per_year: none }
     :advancing(advance) => TrendReply { trend: "advancing", days_per_year: yearly(advance.pace) }
   }
 }
