@@ -343,6 +343,21 @@ test "a date takes a rental that's under 182 days old" with scenarios {
   })
 }
 
+test "a quarter that's too scattered to tell doesn't say that someone isn't catching up"
+    with scenarios {
+  with_server(() => {
+    // Only the quarter shows a standstill, with moves from -1,710 to -285 days in 90.
+    post_all(
+      landlord("ann"),
+      List.filled_by(37, i => {
+        samples.rental(days_ago(4_000 + 15 * i + 300 * (6 - i % 7)), days_ago(30 * i))
+      }),
+    )
+
+    expect_unknown(applicant_with("bo", samples.applicant(days_ago(3_000))), "too_scattered")
+  })
+}
+
 test "a queue that stood still gets no date just because its rentals stop" with scenarios {
   with_server(() => {
     post_all(landlord("ann"), samples.history(ago => 4_000 + max(ago, 182)))
