@@ -194,6 +194,14 @@ pub proof fn half_a_year_of_silence_gives_no_date(person: Applicant, homes: [Ren
   claim forecast(person, homes, today).dates is none
 }
 
+// Whoever reads `not_catching_up` may give up their place.
+pub proof fn only_a_sharp_standstill_discourages(person: Applicant, homes: [Rental], today: Date) {
+  spec outlook = forecast(person, homes, today)
+  claim if outlook.standing(person, today) is :not_catching_up {
+    pace_spec.is_sharply_stuck(outlook.evidence, today)
+  }
+}
+
 pub type Standing = ahead | catching_up | not_catching_up | unknown
 
 // Returns how many days after the last year's median winner they joined, which is negative if they

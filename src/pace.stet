@@ -8,9 +8,9 @@ import time { Date, DayNumber }
 import ./calendar
 import ./pace_spec {
   days_of, describes, has_enough_days, has_enough_rentals, has_recent_rental, has_winners_of,
-  is_advancing, is_median_winner, is_move, is_stuck, last_three_days, last_year, move_between,
-  overall_move, rented_in, seems_to_advance, shows_advance, shows_standstill, slowed_move,
-  slowest_move, was_stuck_on,
+  is_advancing, is_median_winner, is_move, is_sharply_stuck, last_three_days, last_year,
+  move_between, overall_move, rented_in, seems_to_advance, shows_advance, shows_standstill,
+  slowed_move, slowest_move, was_stuck_on,
 }
 import ./rental { Rental }
 
@@ -99,7 +99,7 @@ pub fn trend(rentals: [Rental], today: Date) -> Trend {
   claim if has_enough_rentals(rentals, today) {
     is_short = overall_move(rentals, today).over_days < 180
     (result is :too_short_a_history) == is_short
-      and (result is :not_advancing) == (not is_short and is_stuck(rentals, today))
+      and (result is :not_advancing) == (not is_short and is_sharply_stuck(rentals, today))
   }
 
   spec seems_to = seems_to_advance(rentals, today)

@@ -1,3 +1,4 @@
+import random
 import ./samples { days_ago, history, today }
 
 test "a steady advance is measured" {
@@ -125,6 +126,22 @@ test "a burst of rentals is too short a history" {
 
 test "an advance that's lost among scattered winners isn't trusted" {
   expect trend(history(ago => 4_000 + ago / 10 + ago / 10 % 9 * 500), today) is :too_scattered
+}
+
+test "few queues that steadily advance are called stuck, however scattered their winners" {
+  (rentals_a_year, scatter) = (each(15, 40, 100), each(100.0, 700.0, 1_500.0))
+  var rng = random.new(1), called_stuck = 0
+  for _ in 0..500 {
+    rentals = List.filled_by(3 * rentals_a_year, _ => {
+      ago = rng.below(1_095)
+      luck = (scatter * rng.normal()).to_int() else panic("it's a few thousand days at most")
+      samples.rental(days_ago(12_000 + ago * 6 / 10 + luck), days_ago(ago))
+    })
+
+    if trend(rentals, today) is :not_advancing { called_stuck += 1 }
+  }
+
+  expect called_stuck < 50
 }
 
 test "one odd winner doesn't change the pace by much" {

@@ -135,6 +135,32 @@ pub spec fn is_stuck(rentals: [Rental], today: Date) -> Bool {
   looks_stuck(rentals, today) or was_stuck_when_last_seen(rentals, today)
 }
 
+spec fn is_sharp(moved: Move) -> Bool { moved.fastest - moved.slowest < moved.over_days }
+
+spec fn shows_sharp_standstill(rentals: [Rental], today: Date, days: Int) -> Bool {
+  (earlier, later) = (rented_in(rentals, today, days, 2 * days), rented_in(rentals, today, 0, days))
+  shows_standstill(rentals, today, days) and is_sharp(move_between(earlier, later))
+}
+
+pub spec fn looks_sharply_stuck(rentals: [Rental], today: Date) -> Bool {
+  overall = overall_move(rentals, today)
+  (overall.typical <= 0 and is_sharp(overall))
+    or shows_sharp_standstill(rentals, today, 365)
+    or shows_sharp_standstill(rentals, today, 182)
+    or shows_sharp_standstill(rentals, today, 91)
+}
+
+pub spec fn was_sharply_stuck_on(rentals: [Rental], day: Date) -> Bool {
+  was_stuck_on(rentals, day) and looks_sharply_stuck(rentals, day)
+}
+
+// What has to be true of the rentals before anyone is told that they aren't catching up.
+pub spec fn is_sharply_stuck(rentals: [Rental], today: Date) -> Bool {
+  evidence = rented_in(rentals, today, 0, 1_095)
+  looks_sharply_stuck(rentals, today)
+    or any day in last_three_days(evidence) { day < today and was_sharply_stuck_on(evidence, day) }
+}
+
 // All that has to be true of the rentals before a date is predicted from them.
 pub spec fn is_advancing(rentals: [Rental], today: Date) -> Bool {
   seems_to_advance(rentals, today)
