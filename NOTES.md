@@ -7,12 +7,6 @@
 - **When must someone qualify?** For a past home, on the day that it was rented. For a prediction,
   from today until the last predicted date. For everything else, today. Only age changes with the
   day: income, studies and household are taken as the applicant last gave them.
-- **How sure must we be that the winning date is still advancing?** A date is withheld when recent
-  rentals show a standstill, and not whenever they fail to show an advance. So among few or widely
-  scattered winners, a standstill or a slowdown can go unnoticed. In made-up queues of 1,000 rentals
-  whose winners were scattered by two years, 7 in 10 still got a date after a year's standstill, and
-  about 1 in 20 that had never moved got one. Asking for more would leave many small queues without
-  a date.
 - **Should a change in the mix of homes count as an advance?** All the homes that meet the wishes
   are taken as one queue. So a new district with short waits makes the date advance for a search that
   covers it, even if it stands still in the old ones. The alternative is a pace for each district.
@@ -39,6 +33,7 @@
 5. The compromise that I'm offered really opens a home, costs me none, and no smaller one would do.
 6. Only an approved landlord's rentals count, a resent one counts once, and nobody else can change them.
 7. Nobody else can see or change my joining date, age or income.
+8. I'm told `not_catching_up` only when a sharp comparison shows a standstill.
 
 ## Other rules
 - A day begins at midnight in Stockholm. Periods are counted back from today, in years of 365 days.

@@ -9,8 +9,8 @@ import ./calendar
 import ./pace_spec {
   days_of, describes, has_enough_days, has_enough_rentals, has_recent_rental, has_winners_of,
   is_advancing, is_median_winner, is_move, is_sharply_stuck, last_three_days, last_year,
-  move_between, overall_move, rented_in, seems_to_advance, shows_advance, shows_standstill,
-  slowed_move, slowest_move, was_stuck_on,
+  looks_sharply_stuck, looks_stuck, move_between, overall_move, rented_in, seems_to_advance,
+  shows_advance, slowed_move, slowest_move, was_sharply_stuck_on, was_stuck_on,
 }
 import ./rental { Rental }
 
@@ -108,14 +108,22 @@ pub fn trend(rentals: [Rental], today: Date) -> Trend {
   claim (result is :no_recent_rentals)
     == (seems_to and has_days and not has_recent_rental(rentals, today))
 
-  seen = trend_as_of(rentals, today)
-  if seen is not :advancing(_) | :too_scattered { return seen }
+  (overall, recent) = three_year_pace(rentals, today) else return :too_few_rentals
+  if overall.over_days < min_days_apart { return :too_short_a_history }
+
+  stalls = standstills(rentals, today, overall)
+  if stalls.any(stall => stall.is_sharp()) { return :not_advancing }
 
   evidence = rented_days_ago(rentals, today, 0, evidence_days)
   days = latest_days(evidence)
-  if had_stalled(evidence, days, today) { return :not_advancing }
+  earlier_stalls = earlier_standstills(evidence, days, today)
+  if earlier_stalls.any(stall => stall.is_sharp()) { return :not_advancing }
 
-  :advancing(advance) = seen else return seen
+  // A standstill that isn't sharp may be chance, but so may the advance.
+  if not stalls.is_empty() or not earlier_stalls.is_empty() or overall.slowest <= 0 {
+    return :too_scattered
+  }
+
   if days_with_rentals(rentals, today, 0, year) < min_days
       or days_with_rentals(rentals, today, year, evidence_days) < min_days {
     return :too_few_days
@@ -124,18 +132,29 @@ pub fn trend(rentals: [Rental], today: Date) -> Trend {
   if not rentals.any(home => 0 <= home.days_ago(today) < recent_days) { return :no_recent_rentals }
 
   prove evidence.has(last_year(rentals, today)[0])
-  slowest = slowest_lately(rentals, days[0], advance.pace)
-  :advancing(Advance { ..advance, pace: Pace { ..advance.pace, slowest } })
+  slowest = slowest_lately(rentals, days[0], overall)
+  :advancing(Advance { pace: Pace { ..overall, slowest }, recent })
 }
 
 // When rentals stop coming, the periods that showed a standstill run empty. So one that showed on
 // the day of a rental stands until three more have come.
-fn had_stalled(rentals: [Rental], days: [Date], today: Date) -> Bool {
+fn earlier_standstills(rentals: [Rental], days: [Date], today: Date) -> List<Pace> {
   require days.size <= min_rentals_for_a_stall
 
-  claim result == any day in days { day < today and was_stuck_on(rentals, day) }
+  claim (not result.is_empty()) == any day in days { day < today and was_stuck_on(rentals, day) }
+  claim result.any(stall => stall.is_sharp())
+    == any day in days { day < today and was_sharply_stuck_on(rentals, day) }
 
-  Set.of(days).any(day => day < today and trend_as_of(rentals, day) is :not_advancing)
+  Set.of(days).keys().filter(day => day < today).flat_map(day => standstills_on(rentals, day))
+}
+
+// Finds none unless there were enough rentals by that day, over a long enough time.
+fn standstills_on(rentals: [Rental], day: Date) -> List<Pace> {
+  claim (not result.is_empty()) == was_stuck_on(rentals, day)
+  claim result.any(stall => stall.is_sharp()) == was_sharply_stuck_on(rentals, day)
+
+  (overall, _) = three_year_pace(rentals, day) else return []
+  if overall.over_days < min_days_apart { [] } else { standstills(rentals, day, overall) }
 }
 
 // A queue that has slowed down may stay slow, however quick it was before. Returns the slowest of
@@ -186,32 +205,20 @@ fn days_with_rentals(rentals: [Rental], today: Date, least: Int, limit: Int) -> 
   days.size
 }
 
-// Judges by the periods that end `today` alone.
-fn trend_as_of(rentals: [Rental], today: Date) -> Trend {
-  claim (result is :too_few_rentals) == not has_enough_rentals(rentals, today)
-  claim (result is :not_advancing) == was_stuck_on(rentals, today)
-  claim result is not :too_few_days | :no_recent_rentals
-  claim if has_enough_rentals(rentals, today) {
-    moved = overall_move(rentals, today)
-    (result is :too_short_a_history) == (moved.over_days < 180)
-      and (result is :advancing(_))
-        == (moved.over_days >= 180 and moved.slowest > 0 and not was_stuck_on(rentals, today))
-  }
-
-  claim if result is :advancing(advance) {
-    is_move(advance.pace, overall_move(rentals, today)) and has_winners_of(advance, rentals, today)
+// Compares the last year with the two before, and also returns the last year's winners. Returns
+// none if either period had too few rentals.
+fn three_year_pace(rentals: [Rental], today: Date) -> (Pace, Winners)? {
+  claim (result is none) == not has_enough_rentals(rentals, today)
+  claim if result is some((pace, winners)) {
+    is_move(pace, overall_move(rentals, today)) and has_winners_of(pace, winners, rentals, today)
   }
 
   recent = rented_days_ago(rentals, today, 0, year)
   earlier = rented_days_ago(rentals, today, year, evidence_days)
-  if recent.size < min_rentals or earlier.size < min_rentals { return :too_few_rentals }
+  if recent.size < min_rentals or earlier.size < min_rentals { return none }
 
   winners = Winners.of(recent)
-  pace = Pace.between(Winners.of(earlier), winners)
-  if pace.over_days < min_days_apart { return :too_short_a_history }
-  if pace.typical <= 0 or has_stalled_lately(rentals, today, pace) { return :not_advancing }
-  if pace.slowest <= 0 { return :too_scattered }
-  :advancing(Advance { pace, recent: winners })
+  (Pace.between(Winners.of(earlier), winners), winners)
 }
 
 // Returns none if the last year had too few rentals to go by.
@@ -223,23 +230,35 @@ pub fn recent_winners(rentals: [Rental], today: Date) -> Winners? {
   if recent.size < min_rentals { none } else { Winners.of(recent) }
 }
 
-// Progress that was made two years ago mustn't hide a standstill since then. Part of a year has few
-// rentals, so there the standstill has to show even at the fastest pace, or stand out from the
-// `overall` one.
-fn has_stalled_lately(rentals: [Rental], today: Date, overall: Pace) -> Bool {
+// Returns the comparisons up to `today` that show a standstill. Progress that was made two years
+// ago mustn't hide one since then. Part of a year has few rentals, so there the standstill has to
+// show even at the fastest pace, or stand out from the `overall` one.
+fn standstills(rentals: [Rental], today: Date, overall: Pace) -> List<Pace> {
   claim if is_move(overall, overall_move(rentals, today)) {
-    result
-      == (shows_standstill(rentals, today, 365)
-        or shows_standstill(rentals, today, 182)
-        or shows_standstill(rentals, today, 91))
+    (not result.is_empty()) == looks_stuck(rentals, today)
+      and result.any(stall => stall.is_sharp()) == looks_sharply_stuck(rentals, today)
   }
 
-  (latest_pace(rentals, today, year) is some(yearly)
-      and (yearly.typical <= 0 or yearly.has_petered_out(overall)))
-    or (latest_pace(rentals, today, year / 2) is some(half)
-      and (half.fastest <= 0 or half.has_petered_out(overall)))
-    or (latest_pace(rentals, today, year / 4) is some(quarter) and quarter.fastest <= 0)
+  var stalls = List<Pace>()
+  if overall.typical <= 0 { stalls.push(overall) }
+  if latest_pace(rentals, today, year) is some(yearly) {
+    if yearly.typical <= 0 or yearly.has_petered_out(overall) { stalls.push(yearly) }
+  }
+
+  if latest_pace(rentals, today, year / 2) is some(half) {
+    if half.fastest <= 0 or half.has_petered_out(overall) { stalls.push(half) }
+  }
+
+  if latest_pace(rentals, today, year / 4) is some(quarter) {
+    if quarter.fastest <= 0 { stalls.push(quarter) }
+  }
+
+  stalls
 }
+
+// A comparison whose error is as long as the time that it covers can't tell a standstill from a
+// winning date that keeps up with the calendar.
+fn Pace.is_sharp(self) -> Bool { @fastest - @slowest < @over_days }
 
 // Among scattered winners, a median that stands still seems to move a little, as often forward as
 // back. So this looks for a move that's within its error, and is clearly slower than `overall`.

@@ -128,6 +128,28 @@ test "an advance that's lost among scattered winners isn't trusted" {
   expect trend(history(ago => 4_000 + ago / 10 + ago / 10 % 9 * 500), today) is :too_scattered
 }
 
+// Returns an advance that ends with two quarters of three rentals, whose medians are 100 days
+// apart. Their winners all joined on one day, except that the last one joined `error` days before.
+fn stalled_quarter(error: Int) -> List<Rental> {
+  samples.half_pace()[20..]
+    + [170, 140, 110, 70, 40].map(ago => samples.rental(days_ago(4_000), days_ago(ago)))
+    + [samples.rental(days_ago(4_000 + error), days_ago(10))]
+}
+
+test "a standstill is sharp if its error is less than the days that it covers" {
+  expect trend(stalled_quarter(99), today) is :not_advancing
+  expect trend(stalled_quarter(100), today) is :too_scattered
+}
+
+test "a standstill stays as sharp as it was when it was last seen" {
+  odd_winner = samples.rental(days_ago(9_000), today)
+  expect trend(stalled_quarter(99) + [odd_winner], today) is :not_advancing
+
+  // By then the last quarter is empty.
+  expect trend(stalled_quarter(99), days_ago(-100)) is :not_advancing
+  expect trend(stalled_quarter(100), days_ago(-100)) is :too_scattered
+}
+
 test "few queues that steadily advance are called stuck, however scattered their winners" {
   (rentals_a_year, scatter) = (each(15, 40, 100), each(100.0, 700.0, 1_500.0))
   var rng = random.new(1), called_stuck = 0

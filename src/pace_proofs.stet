@@ -30,7 +30,12 @@ pub proof fn silence_ends_no_standstill(rentals: [Rental], last_day: Date, today
     home.rented_on <= last_day and today.day_number() - home.rented_on.day_number() < 1_095
   }
 
-  claim if trend(rentals, last_day) is :not_advancing { trend(rentals, today) is not :advancing(_) }
+  // That holds whether or not the standstill was sharp.
+  claim if has_enough_rentals(rentals, last_day)
+      and overall_move(rentals, last_day).over_days >= 180
+      and pace_spec.is_stuck(rentals, last_day) {
+    trend(rentals, today) is not :advancing(_)
+  }
 
   prove identical(rented_in(rentals, today, 0, 1_095), rentals)
   prove identical(rented_in(rentals, last_day, 0, 1_095), rentals)
@@ -101,9 +106,13 @@ proof fn slowed_move_is_capped(slowest: Int, overall: pace_spec.Move, lately: pa
 pub proof fn a_steady_queue_is_advancing(rentals: [Rental], today: Date) {
   require is_steady(rentals)
   require has_enough_rentals(rentals, today), overall_move(rentals, today).over_days >= 180
-  require has_enough_days(rentals, today), has_recent_rental(rentals, today)
 
-  claim trend(rentals, today) is :advancing(_)
+  claim if has_enough_days(rentals, today) and has_recent_rental(rentals, today) {
+    trend(rentals, today) is :advancing(_)
+  }
+
+  // However thin its evidence is, nobody in it is told that they aren't catching up.
+  claim trend(rentals, today) is not :not_advancing
 
   spec evidence = rented_in(rentals, today, 0, 1_095)
   a_steady_queue_moves(rentals, today)

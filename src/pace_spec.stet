@@ -98,7 +98,7 @@ pub spec fn has_recent_rental(rentals: [Rental], today: Date) -> Bool {
 }
 
 // Whether the last `days` show a standstill against as many before them.
-pub spec fn shows_standstill(rentals: [Rental], today: Date, days: Int) -> Bool {
+spec fn shows_standstill(rentals: [Rental], today: Date, days: Int) -> Bool {
   (earlier, later) = (rented_in(rentals, today, days, 2 * days), rented_in(rentals, today, 0, days))
   (lately, overall) = (move_between(earlier, later), overall_move(rentals, today))
   is_slower = lately.fastest * overall.over_days < overall.slowest * lately.over_days
@@ -109,7 +109,7 @@ pub spec fn shows_standstill(rentals: [Rental], today: Date, days: Int) -> Bool 
       or (days >= 365 and lately.typical <= 0))
 }
 
-spec fn looks_stuck(rentals: [Rental], today: Date) -> Bool {
+pub spec fn looks_stuck(rentals: [Rental], today: Date) -> Bool {
   overall_move(rentals, today).typical <= 0
     or shows_standstill(rentals, today, 365)
     or shows_standstill(rentals, today, 182)
@@ -211,13 +211,18 @@ pub spec fn shows_advance(rentals: [Rental], today: Date, advance: Advance) -> B
   slowest = slowest_move(rentals, day, overall.slowest, overall.over_days)
   is_advancing(rentals, today)
     and is_move(advance.pace, Move { ..overall, slowest })
-    and has_winners_of(advance, rentals, today)
+    and has_winners_of(advance.pace, advance.recent, rentals, today)
 }
 
-pub spec fn has_winners_of(advance: Advance, rentals: [Rental], today: Date) -> Bool {
+pub spec fn has_winners_of(
+  measured: pace.Pace,
+  winners: Winners,
+  rentals: [Rental],
+  today: Date,
+) -> Bool {
   (earlier, recent) = (two_years_before(rentals, today), last_year(rentals, today))
-  describes(advance.recent, recent)
-    and advance.recent.rented <= today.day_number()
-    and is_median_winner(recent, advance.recent.median)
-    and is_median_winner(earlier, advance.recent.median - advance.pace.typical)
+  describes(winners, recent)
+    and winners.rented <= today.day_number()
+    and is_median_winner(recent, winners.median)
+    and is_median_winner(earlier, winners.median - measured.typical)
 }
