@@ -474,6 +474,23 @@ test "a compromise leads only to recent homes that the applicant could have won"
   })
 }
 
+test "a search is refused if it has a parameter that its route doesn't take" with scenarios {
+  with_server(() => {
+    bo = applicant_with("bo", samples.applicant(days_ago(3_000)))
+    for (target, name) in [
+      ("/waits?districts=Kista", "districts"),
+      ("/pace?from=2020-01-01", "from"),
+      ("/me/forecast?maxrent=", "maxrent"),
+      ("/me/compromise?limit=5", "limit"),
+    ] {
+      reply = bo.get(target)
+      expect reply.status() == 400 and reply.text_at("message").starts_with("{name}: ")
+    }
+
+    expect bo.get("/me/homes?district=Kista&district=Solna&offset=0&limit=5").status() == 200
+  })
+}
+
 // Returns the reply of each route that draws on the rentals.
 fn search_all(client: TestClient) -> List<Text> {
   ["/waits", "/pace", "/me/homes", "/me/forecast", "/me/compromise"].map(
