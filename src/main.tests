@@ -491,6 +491,41 @@ test "a search is refused if it has a parameter that its route doesn't take" wit
   })
 }
 
+const wish_names: List<Text> = ["district", "max_rent", "min_rooms", "max_rooms", "min_area"]
+
+// Each route that draws on the rentals, and what it takes besides the wishes.
+const searches: List<(Text, List<Text>)> = [
+  ("/waits", ["from", "to"]),
+  ("/pace", []),
+  ("/me/homes", ["offset", "limit"]),
+  ("/me/forecast", []),
+  ("/me/compromise", []),
+]
+
+type MadeUpName = Text where it.size <= 40
+
+test "a search reads each parameter that it's sent, or else refuses it by name" (
+  made_up: MadeUpName,
+) with scenarios {
+  with_server(() => {
+    bo = applicant_with("bo", samples.applicant(days_ago(3_000)))
+    near_misses: List<Text> = ["districts", "District", "max-rent", "max_rent ", "min_area[]", ""]
+    names = wish_names + searches.flat_map(search => search.1) + near_misses + [made_up]
+    for (path, others) in searches {
+      for name in names {
+        (sent, is_taken) = (name.percent_encode(), wish_names.has(name) or others.has(name))
+
+        // No parameter takes a line feed, so one that's read is refused too, but for its value.
+        for value in ["%0A", "1", ""].first_items(if is_taken { 1 } else { 3 }) {
+          reply = bo.get("{path}?district=Kista&{sent}={value}")
+          expect reply.status() == 400 and reply.text_at("message").contains(name)
+          expect reply.contains("isn't a parameter") == not is_taken
+        }
+      }
+    }
+  })
+}
+
 // Returns the reply of each route that draws on the rentals.
 fn search_all(client: TestClient) -> List<Text> {
   ["/waits", "/pace", "/me/homes", "/me/forecast", "/me/compromise"].map(
