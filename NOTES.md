@@ -14,9 +14,8 @@
   later, but its start goes by the three years' pace, so a home may come sooner than `at_least`.
 - **Which compromise is smallest?** Rent, size and district have no common unit, so each is priced
   in kronor a month, at rates that are a guess.
-- **Should a doubtful search be refused?** A misspelled wish, such as `districts=Kista`, is ignored.
-  /waits and /pace treat a caller whose session has ended as a guest, so restricted homes drop out.
-  Both get figures for other homes than they meant, with no warning, and could get 400 and 401.
+- **Should a doubtful search be refused?** /waits and /pace treat a caller whose session has ended
+  as a guest, so restricted homes drop out with no warning. They could get 401.
 - **Can one home count twice?** A rental has no address, so one that's posted under two references,
   or by two landlords, counts twice. Telling would take an id for each home.
 - **Should members' searches be limited?** Anyone may join, and /me's searches have no rate limit.
@@ -42,6 +41,8 @@
 - Districts are matched without regard to case or surrounding spaces, and are shown in lower case.
   Any other difference, such as a no-break space, makes another district. A query that names one
   twice gets 400.
+- A search's 400 names one fault: a bad value if there is one, and otherwise the first parameter that
+  the route doesn't take.
 - A median or a quartile is always a real winner's figure. Of two middle ones, it's the lower.
 - An applicant is `ahead` if they joined before the last year's median winner, even if no date can
   be given. That and `days_behind` take ten rentals in that year.

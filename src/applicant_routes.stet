@@ -8,7 +8,7 @@ import ./applicant { Applicant }
 import ./applicant_replies as replies { CompromiseReply, ForecastReply, HomesReply }
 import ./calendar
 import ./state { database }
-import ./wishes { Wishes }
+import ./wishes { Wishes, refuse_unknown_parameters }
 
 pub fn add_routes(edit router: http.Router<Text>) {
   // allow(mass-assignment): Every field of an Applicant is theirs to give.
@@ -40,16 +40,19 @@ fn list_homes(
   wishes: Wishes,
   page: PageQuery,
 ) -> HomesReply {
+  refuse_unknown_parameters(request, others: ["offset", "limit"])
   member = caller.owner()
   database.read(request, state => replies.homes_for(state, member, wishes, page.offset, page.limit))
 }
 
 fn show_forecast(caller: SignedIn<Text>, request: Request, wishes: Wishes) -> ForecastReply {
+  refuse_unknown_parameters(request)
   (member, today) = (caller.owner(), calendar.date_at(Clock.now()))
   database.read(request, state => replies.forecast_for(state, member, wishes, today))
 }
 
 fn show_compromise(caller: SignedIn<Text>, request: Request, wishes: Wishes) -> CompromiseReply {
+  refuse_unknown_parameters(request)
   (member, today) = (caller.owner(), calendar.date_at(Clock.now()))
   database.read(request, state => replies.compromise_for(state, member, wishes, today))
 }

@@ -10,7 +10,7 @@ import ./pace
 import ./queue_replies { PaceReply, WaitsReply }
 import ./rental { Day }
 import ./state { database }
-import ./wishes { Wishes }
+import ./wishes { Wishes, refuse_unknown_parameters }
 
 pub fn add_routes(edit router: http.Router<Text>) {
   router.read("GET /waits", show_waits)
@@ -33,6 +33,7 @@ fn show_waits(
   wishes: Wishes,
   period: PeriodQuery,
 ) -> WaitsReply {
+  refuse_unknown_parameters(request, others: ["from", "to"])
   (member, today) = (member_of(searcher), calendar.date_at(Clock.now()))
   to = period.to else today
   from = period.from else pace.evidence_begins(to)
@@ -41,6 +42,7 @@ fn show_waits(
 }
 
 fn show_pace(searcher: Searcher, request: Request, wishes: Wishes) -> PaceReply {
+  refuse_unknown_parameters(request)
   (member, today) = (member_of(searcher), calendar.date_at(Clock.now()))
   database.read(request, state => queue_replies.pace_for(state, member, wishes, today))
 }
