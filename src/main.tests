@@ -840,6 +840,19 @@ test "a session that has ended can't reach its member's rentals or details" with
   })
 }
 
+test "someone who has logged out isn't given a guest's figures for their old token" with scenarios {
+  with_server(() => {
+    bo = sign_up("bo")
+    expect bo.post("/logout", "").status() == 204
+
+    made_up = anonymous().with_header("authorization", "Bearer s_{"0".repeat(32)}")
+    for path in ["/waits", "/pace"] {
+      expect bo.get(path).status() == 401 and made_up.get(path).status() == 401
+      expect anonymous().get(path).status() == 200
+    }
+  })
+}
+
 test "an old session needs the password to delete the account" with scenarios {
   with_server(() => {
     ann = sign_up("ann")
