@@ -14,8 +14,6 @@
   later, but its start goes by the three years' pace, so a home may come sooner than `at_least`.
 - **Which compromise is smallest?** Rent, size and district have no common unit, so each is priced
   in kronor a month, at rates that are a guess.
-- **Should a doubtful search be refused?** /waits and /pace treat a caller whose session has ended
-  as a guest, so restricted homes drop out with no warning. They could get 401.
 - **Can one home count twice?** A rental has no address, so one that's posted under two references,
   or by two landlords, counts twice. Telling would take an id for each home.
 - **Should members' searches be limited?** Anyone may join, and /me's searches have no rate limit.

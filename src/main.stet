@@ -48,8 +48,17 @@ fn add_routes(edit router: http.Router<Text>) {
   router.health("/healthz", () => true)
 }
 
+// Routes that are open to anyone take an `unknown` or `expired` caller for a guest, and refuse a
+// `bad` one. Whoever sent a credential didn't mean to get a guest's figures.
 fn sign_in(request: http.SignInRequest) -> auth.SignIn<Text> {
-  members.identify_caller(request, database.members())
+  caller = members.identify_caller(request, database.members())
+  if caller is :unknown | :expired and has_authorization(request) { :bad } else { caller }
+}
+
+fn has_authorization(request: http.SignInRequest) -> Bool {
+  // It only fails for a header that's repeated or isn't UTF-8.
+  header = request.credential("authorization") catch _ { return true }
+  header is not none
 }
 
 // HOSTS lists the names that the server answers to, and DATA is the folder for its data.

@@ -856,28 +856,30 @@ test "someone who has logged out isn't given a guest's figures for their old tok
 test "no search answers an Authorization header that signs nobody in" (made_up: MadeUpName)
     with scenarios {
   with_server(() => {
-    idle = sign_up("ann")
-    wait(13h)  // A session ends after 12 hours without a request.
+    expired = sign_up("ann")
+    kill()
+    wait(24h * 31)  // A session lasts 30 days.
+    start([])
     deleted = sign_up("bo")
     expect deleted.delete("/me").status() == 204
     token = anonymous().post("/login", "name=ann&password=ann+password", :form).text_at("token")
     live = anonymous().with_header("authorization", "Bearer {token}")
     expect save_details(live, samples.applicant(days_ago(3_000))).status() == 204
 
+    // A scene can't send an empty header, so test/run.py does.
     word = made_up.percent_encode()
     headers: List<Text> = [
-      "",
-      "Bearer",
-      "Bearer {token}0",
-      token,
-      "Basic {token}",
-      word,
       "Bearer {word}",
+      "Bearer {token}0",
+      "Basic {token}",
+      token,
+      "x{word}",
+      "Bearer",
     ]
     strangers = headers.map(header => anonymous().with_header("authorization", header))
     for (path, _) in searches {
       expect live.get(path).status() == 200
-      for client in strangers + [idle, deleted] { expect client.get(path).status() == 401 }
+      for client in strangers + [expired, deleted] { expect client.get(path).status() == 401 }
     }
   })
 }

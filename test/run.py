@@ -119,8 +119,16 @@ def check_many_age_limits(landlord, client, rentals, today):
     assert client.get("/me/forecast") == {**before, "rentals_outgrown": len(limits)}
 
 
+def check_empty_authorization():
+    client = Client()
+    client.headers["Authorization"] = ""
+    for path in ["/waits", "/pace"]:
+        client.call("GET", path, status=401)
+
+
 server = start()
 try:
+    check_empty_authorization()
     landlord, applicant = token_from("/join", "ann"), token_from("/join", "bo")
     Client(token_from("/login", "boss")).call("PUT", "/landlords/ann", status=204)
     today = date.fromisoformat(Client().call("GET", "/waits")["to"])
