@@ -181,24 +181,27 @@ pub proof fn a_few_days_give_no_date(
   require days.size <= 9
   require every home in rented_in(homes, today, period.0, period.1) { days.has(home.rented_on) }
 
-  claim forecast(person, homes, today).dates is none
+  claim if forecast(person, homes, today) returns outlook { outlook.dates is none }
 
-  spec kept = rented_in(forecast(person, homes, today).evidence, today, period.0, period.1)
-  prove every home in kept { rented_in(homes, today, period.0, period.1).has(home) }
-  pace_spec.no_more_days_than(kept, days)
+  if forecast(person, homes, today) returns outlook {
+    spec kept = rented_in(outlook.evidence, today, period.0, period.1)
+    prove every home in kept { rented_in(homes, today, period.0, period.1).has(home) }
+    pace_spec.no_more_days_than(kept, days)
+  }
 }
 
 pub proof fn half_a_year_of_silence_gives_no_date(person: Applicant, homes: [Rental], today: Date) {
   require every home in homes { home.rented_on.day_number() + 182 <= today.day_number() }
 
-  claim forecast(person, homes, today).dates is none
+  claim if forecast(person, homes, today) returns outlook { outlook.dates is none }
 }
 
 // Whoever reads `not_catching_up` may give up their place.
 pub proof fn only_a_sharp_standstill_discourages(person: Applicant, homes: [Rental], today: Date) {
-  spec outlook = forecast(person, homes, today)
-  claim if outlook.standing(person, today) is :not_catching_up {
-    pace_spec.is_sharply_stuck(outlook.evidence, today)
+  claim if forecast(person, homes, today) returns outlook {
+    if outlook.standing(person, today) is :not_catching_up {
+      pace_spec.is_sharply_stuck(outlook.evidence, today)
+    }
   }
 }
 

@@ -145,7 +145,17 @@ fn earlier_standstills(rentals: [Rental], days: [Date], today: Date) -> List<Pac
   claim result.any(stall => stall.is_sharp())
     == any day in days { day < today and was_sharply_stuck_on(rentals, day) }
 
-  Set.of(days).keys().filter(day => day < today).flat_map(day => standstills_on(rentals, day))
+  var stalls = List<Pace>()
+  for at, day in days {
+    invariant (not stalls.is_empty())
+      == any it in days[..at] { it < today and was_stuck_on(rentals, it) }
+    invariant stalls.any(stall => stall.is_sharp())
+      == any it in days[..at] { it < today and was_sharply_stuck_on(rentals, it) }
+
+    if day < today and not days[..at].has(day) { stalls.append(standstills_on(rentals, day)) }
+  }
+
+  stalls
 }
 
 // Finds none unless there were enough rentals by that day, over a long enough time.
@@ -198,10 +208,16 @@ fn days_with_rentals(rentals: [Rental], today: Date, least: Int, limit: Int) -> 
   claim result == days_of(rented_in(rentals, today, least, limit)).size()
 
   var days = Set<Date>()
-  for home in rentals {
+  for at, home in rentals {
+    invariant every day: Date {
+      days.has(day)
+        == any it in rentals[..at] { it.rented_on == day and least <= it.days_ago(today) < limit }
+    }
+
     if least <= home.days_ago(today) < limit { days.add(home.rented_on) }
   }
 
+  proof counts_each_day_once(days.keys(), rented_in(rentals, today, least, limit))
   days.size
 }
 

@@ -182,3 +182,16 @@ proof fn rank_in_sorted(days: [Int], at: Int) {
   claim days.count(day => day <= days[at]) > at
   claim days.count(day => day < days[at]) <= at
 }
+
+proof fn counts_each_day_once(days: [Date], rentals: [Rental]) {
+  require days.all_distinct(day => day)
+  require every home in rentals { days.has(home.rented_on) }
+  require every day in days {
+    any home in rentals { home.rented_on == day }
+  }
+
+  claim days.size == days_of(rentals).size()
+
+  pace_spec.no_more_days_than(rentals, days)
+  pigeonhole(days, day => day, days_of(rentals).keys())
+}
