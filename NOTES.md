@@ -1,24 +1,7 @@
 # Notes
 
 ## Open questions about the spec
-- **Who is a landlord?** Invented rentals would mislead everyone, so an admin approves each landlord.
-- **Does a tie win?** A rental doesn't say how a tie was settled, so someone who joined on the
-  winner's own day isn't told that they could have won.
-- **When must someone qualify?** For a past home, on the day that it was rented. For a prediction,
-  from today until the last predicted date. For everything else, today. Only age changes with the
-  day: income, studies and household are taken as the applicant last gave them.
-- **Should a change in the mix of homes count as an advance?** All the homes that meet the wishes
-  are taken as one queue. So a new district with short waits makes the date advance for a search that
-  covers it, even if it stands still in the old ones. The alternative is a pace for each district.
-- **Should a queue that has sped up get an earlier range?** A recent slowdown puts the range's end
-  later, but its start goes by the three years' pace, so a home may come sooner than `at_least`.
-- **Which compromise is smallest?** Rent, size and district have no common unit, so each is priced
-  in kronor a month, at rates that are a guess.
-- **Can one home count twice?** A rental has no address, so one that's posted under two references,
-  or by two landlords, counts twice. Telling would take an id for each home.
-- **Should members' searches be limited?** Anyone may join, and /me's searches have no rate limit.
-  With 250,000 rentals, one account's 64 forecasts at once took up to 5 GB, though others were still
-  served. A limit would also refuse a busy site that calls for its users.
+None.
 
 ## Rules that must always hold
 1. Had I joined earlier, I would never be shown fewer homes that I could have won.
@@ -30,9 +13,17 @@
 5. The compromise that I'm offered really opens a home, costs me none, and no smaller one would do.
 6. Only an approved landlord's rentals count, a resent one counts once, and nobody else can change them.
 7. Nobody else can see or change my joining date, age or income.
-8. I'm told `not_catching_up` only when a sharp comparison shows a standstill.
+8. I'm told `not_catching_up` only when a sharp comparison shows a standstill. One that isn't sharp
+   still gives no date.
 
 ## Other rules
+- A rental doesn't say how a tie was settled, so someone who joined on the winner's own day isn't told
+  that they could have won.
+- For a past home, an applicant has to qualify on the day that it was rented. For a prediction, from
+  today until the last predicted date. For everything else, today. Only age changes with the day:
+  income, studies and household are taken as they last gave them.
+- A rental has no address, so a home that's posted under two references, or by two landlords, counts
+  twice.
 - A day begins at midnight in Stockholm. Periods are counted back from today, in years of 365 days.
 - Someone who was born on 29 February gets older on 1 March in other years.
 - An income or a household size that wasn't given meets no limit on it.
@@ -44,6 +35,8 @@
 - A median or a quartile is always a real winner's figure. Of two middle ones, it's the lower.
 - An applicant is `ahead` if they joined before the last year's median winner, even if no date can
   be given. That and `days_behind` take ten rentals in that year.
+- Youth homes are only left out of a forecast once there's a range to outgrow them by. If all the
+  homes together give none, its trend and standing are theirs.
 - Of compromises that have the same price, the one that opens most homes is offered.
 - `out_of` in /me/homes counts the homes that met the wishes and that the applicant qualified for.
 - A suspended landlord's rentals are kept, and count again if they're approved again. Meanwhile they
@@ -54,4 +47,5 @@
 - A reference is 1 to 64 letters, digits, - or _.
 - Dates before 1900 are refused with 400, and a rental that's dated in the future with 409.
 - A landlord may have 50,000 rentals, an address may call /waits and /pace 600 times a minute, and
-  an account may have 64 requests open at once.
+  an account may have 64 requests open at once. /me's searches have no rate limit, so with 250,000
+  rentals, one account's 64 forecasts at once can take 5 GB.

@@ -202,8 +202,7 @@ fn latest_days(rentals: [Rental]) -> List<Date> {
   rentals.map(home => home.rented_on).sorted().last_items(min_rentals_for_a_stall)
 }
 
-// A building that's let in a day has many rentals, but only shows where the winning date stood
-// once.
+// A building that's let in a day has many rentals, but only shows the winning date on that day.
 fn days_with_rentals(rentals: [Rental], today: Date, least: Int, limit: Int) -> Size {
   claim result == days_of(rented_in(rentals, today, least, limit)).size()
 
