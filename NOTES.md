@@ -11,10 +11,17 @@ None.
    always thin if the last year's rentals, or those of the two years before, fall on fewer than ten
    days, or if nothing has been let for 182 days.
 5. The compromise that I'm offered really opens a home, costs me none, and no smaller one would do.
+   It never changes the kinds that I wished for, and draws only on homes of those kinds.
 6. Only an approved landlord's rentals count, a resent one counts once, and nobody else can change them.
 7. Nobody else can see or change my joining date, age or income.
 8. I'm told `not_catching_up` only when a sharp comparison shows a standstill. One that isn't sharp
    still gives no date.
+9. Each of my homes is in exactly one row of /me/options, and a row's forecast never differs from
+   /me/forecast for that district and kind.
+10. A queue with no range never gives me a chance other than `unknown`, and never appears in
+    `elsewhere`.
+11. No row comes from homes that I don't qualify for, and had I joined earlier, no row's
+    `could_have_won` would be lower.
 
 ## Other rules
 - A rental doesn't say how a tie was settled, so someone who joined on the winner's own day isn't told
@@ -30,6 +37,8 @@ None.
 - Districts are matched without regard to case or surrounding spaces, and are shown in lower case.
   Any other difference, such as a no-break space, makes another district. A query that names one
   twice gets 400.
+- A kind is written in lower case. One that's unknown, empty or repeated gets 400.
+- An empty `by` is the same as none, as an empty `from` or `to` is.
 - A search's 400 names one fault: a bad value if there is one, and otherwise the first parameter that
   the route doesn't take.
 - A median or a quartile is always a real winner's figure. Of two middle ones, it's the lower.
@@ -37,6 +46,9 @@ None.
   be given. That and `days_behind` take ten rentals in that year.
 - Youth homes are only left out of a forecast once there's a range to outgrow them by. If all the
   homes together give none, its trend and standing are theirs.
+- A row's `last_year` takes the homes that the applicant qualifies for today, and its
+  `could_have_won` also asks that they did on the day of the rental. So it can be lower than
+  /me/homes gives for that year, which also counts homes that they've outgrown since.
 - Of compromises that have the same price, the one that opens most homes is offered.
 - `out_of` in /me/homes counts the homes that met the wishes and that the applicant qualified for.
 - A suspended landlord's rentals are kept, and count again if they're approved again. Meanwhile they
