@@ -1,8 +1,9 @@
-// The smallest change of wishes that would open more homes.
+// The smallest change of wishes that would open more homes. The wished kinds never give way, so
+// it's given only homes of those kinds.
 import json { Json }
 import ./district { District }
 import ./rental { Kronor, Rental, Rooms, SquareMeters }
-import ./wishes { Wishes, suits }
+import ./wishes { Wishes, is_of_wished_kind, suits }
 
 // What it's taken to cost someone to give up on each wish, in kronor a month, as rent is.
 const price_of_a_district = 1_000
@@ -46,10 +47,13 @@ fn Change.applied_to(self, wishes: Wishes) -> Wishes {
     and result.max_rooms == (if @max_rooms is none { wishes.max_rooms } else { @max_rooms })
     and result.min_area == (if @min_area is none { wishes.min_area } else { @min_area })
 
+  claim identical(result.kinds, wishes.kinds)
+
   var districts = copy wishes.districts
   if @district is some(district) { districts.add(district) }
   Wishes {
     districts,
+    kinds: wishes.kinds,
     max_rent: @max_rent else wishes.max_rent,
     min_rooms: @min_rooms else wishes.min_rooms,
     max_rooms: @max_rooms else wishes.max_rooms,
@@ -80,6 +84,8 @@ pub data Compromise is Json { change: Change, price: Int, more_homes: Int }
 // Returns none if every home meets the wishes already. Of changes that have the same price, it
 // chooses the one that opens most homes.
 pub fn smallest(wishes: Wishes, homes: [Rental]) -> Compromise? {
+  proved require every home in homes { is_of_wished_kind(wishes, home) }
+
   claim (result is none) == homes.all(home => wishes.are_met_by(home))
   claim if result is some(offer) {
     any home in homes { offer.change == Change.to_reach(home, wishes) }
@@ -155,6 +161,8 @@ fn Change.is_only_to(self, wish: Wish) -> Bool {
 // Not everyone would set the same prices, so this gives the smallest change to each wish alone,
 // where there's one that helps. The cheapest is first.
 pub fn smallest_for_each_wish(wishes: Wishes, homes: [Rental]) -> List<Compromise> {
+  proved require every home in homes { is_of_wished_kind(wishes, home) }
+
   claim is_permutation(result, Wish.all.filter_map(wish => smallest_to(wish, wishes, homes)))
   claim every i in 1..result.size { result[i - 1].price <= result[i].price }
 
@@ -162,6 +170,8 @@ pub fn smallest_for_each_wish(wishes: Wishes, homes: [Rental]) -> List<Compromis
 }
 
 fn smallest_to(wish: Wish, wishes: Wishes, homes: [Rental]) -> Compromise? {
+  proved require every home in homes { is_of_wished_kind(wishes, home) }
+
   // There's an offer whenever dropping that wish would open a home.
   claim (result is not none) == any home in homes { misses_only(wish, wishes, home) }
 
@@ -221,7 +231,8 @@ spec fn misses_only(wish: Wish, wishes: Wishes, home: Rental) -> Bool {
 }
 
 spec fn differ_only_in(wish: Wish, was: Wishes, now: Wishes) -> Bool {
-  (wish is :district or now.districts == was.districts)
+  now.kinds == was.kinds
+    and (wish is :district or now.districts == was.districts)
     and (wish is :rent or now.max_rent == was.max_rent)
     and (wish is :rooms or (now.min_rooms == was.min_rooms and now.max_rooms == was.max_rooms))
     and (wish is :area or now.min_area == was.min_area)

@@ -7,7 +7,7 @@ import server/scenarios { Reply, TestClient, anonymous, as_user, kill, start, wa
 import server/two_worlds
 import ./applicant { Applicant }
 import ./district { District }
-import ./rental { Rental, Restrictions, Rooms }
+import ./rental { Kronor, Rental, Restrictions, Rooms }
 import ./samples { day, days_ago }
 
 fn with_server(scenario: fn()) {
@@ -474,6 +474,75 @@ test "a compromise leads only to recent homes that the applicant could have won"
   })
 }
 
+// Returns a home that was let ten days ago, to someone who had joined a hundred days ago.
+fn easy_rental(restrictions: Restrictions, rent: Kronor = 8_000) -> Rental {
+  Rental { ..samples.rental(days_ago(100), days_ago(10)), restrictions, rent }
+}
+
+fn one_of_each_limit() -> List<Rental> {
+  [
+    easy_rental(Restrictions { max_age: 35 }),
+    easy_rental(Restrictions { max_age: 36 }),
+    easy_rental(Restrictions { students_only: true, max_age: 25 }),
+    easy_rental(Restrictions { min_age: 18 }),
+  ]
+}
+
+test "every search keeps to the wished kinds" with scenarios {
+  with_server(() => {
+    post_all(landlord("ann"), one_of_each_limit())
+    bo = applicant_with("bo", samples.student)
+    for (query, count) in [
+      ("", 4),
+      ("kind=youth", 1),
+      ("kind=ordinary", 2),
+      ("kind=youth&kind=student", 2),
+    ] {
+      expect bo.get("/waits?{query}").int_at("rentals") == count
+      expect bo.get("/pace?{query}").int_at("years.0.rentals") == count
+      expect bo.get("/me/homes?{query}").int_at("could_have_won") == count
+      expect bo.get("/me/forecast?{query}").int_at("rentals") == count
+      expect bo.get("/me/compromise?{query}").int_at("homes") == count
+    }
+
+    expect bo.get("/waits?kind=senior").int_at("rentals") == 0
+    expect anonymous().get("/waits?kind=student").int_at("rentals") == 0
+  })
+}
+
+test "a compromise draws only on homes of the wished kinds" with scenarios {
+  with_server(() => {
+    post_all(landlord("ann"), [
+      easy_rental(Restrictions { students_only: true }, rent: 8_100),
+      easy_rental(Restrictions {}, rent: 8_500),
+    ])
+
+    bo = applicant_with("bo", samples.student)
+    for (kinds, rent) in [("", 8_100), ("&kind=ordinary", 8_500)] {
+      reply = bo.get("/me/compromise?max_rent=8000{kinds}")
+      expect reply.json_at("smallest.change") == "\{\"max_rent\":{rent}}"
+      expect reply.json_at("for_each_wish") == "[{reply.json_at("smallest")}]"
+    }
+
+    for query in ["max_rent=8000&kind=youth", "kind=youth"] {
+      expect bo.get("/me/compromise?{query}").body
+        == `{"homes":0,"smallest":null,"for_each_wish":[]}`
+    }
+  })
+}
+
+test "an unknown, empty or repeated kind is refused by name" with scenarios {
+  with_server(() => {
+    bo = applicant_with("bo", samples.student)
+    for (path, _) in searches {
+      for kinds in ["luxury", "Youth", "0", "", "youth&kind=", "youth&kind", "youth&kind=youth"] {
+        reply = bo.get("{path}?kind={kinds}")
+        expect reply.status() == 400 and reply.text_at("message").starts_with("kind: ")
+      }
+    }
+  })
+}
+
 test "a search is refused if it has a parameter that its route doesn't take" with scenarios {
   with_server(() => {
     bo = applicant_with("bo", samples.applicant(days_ago(3_000)))
@@ -491,7 +560,9 @@ test "a search is refused if it has a parameter that its route doesn't take" wit
   })
 }
 
-const wish_names: List<Text> = ["district", "max_rent", "min_rooms", "max_rooms", "min_area"]
+const wish_names: List<Text> = [
+  "district", "kind", "max_rent", "min_rooms", "max_rooms", "min_area",
+]
 
 // Each route that draws on the rentals, and what it takes besides the wishes.
 const searches: List<(Text, List<Text>)> = [

@@ -39,6 +39,17 @@ pub fn up_to_age(max_age: Age, homes: [Rental]) -> List<Rental> {
   homes.map(home => Rental { ..home, restrictions: Restrictions { max_age } })
 }
 
+pub fn restricted(restrictions: Restrictions, homes: [Rental]) -> List<Rental> {
+  homes.map(home => Rental { ..home, restrictions })
+}
+
+// She turns 26 in 1,000 days.
+pub const student = Applicant {
+  joined_on: days_ago(3_000),
+  born_on: day("2003-11-25"),
+  is_student: true,
+}
+
 pub fn applicant(joined: Day) -> Applicant {
   Applicant { joined_on: joined, born_on: day("1980-06-15") }
 }

@@ -3,10 +3,12 @@ import error
 import url
 import server/http
 import ./district { District }
+import ./kind { Kind, is_of_kind }
 import ./rental { Kronor, Rental, Rooms, SquareMeters }
 
 pub data Wishes {
   districts: Set<District> = Set(),  // any one of them
+  kinds: Set<Kind> = Set(),          // any one of them
   max_rent: Kronor? = none,
   min_rooms: Rooms? = none,
   max_rooms: Rooms? = none,
@@ -15,9 +17,12 @@ pub data Wishes {
   where min_rooms is not some(least) or least <= (max_rooms else least),
     "can't have min_rooms above max_rooms"
 
-pub Wishes is http.Query { districts as "district" }
+pub Wishes is http.Query {
+  districts as "district"
+  kinds as "kind"
+}
 
-const wish_names: [Str] = ["district", "max_rent", "min_rooms", "max_rooms", "min_area"]
+const wish_names: [Str] = ["district", "kind", "max_rent", "min_rooms", "max_rooms", "min_area"]
 
 // The library ignores a parameter that nothing reads, so a misspelled wish would get figures for
 // other homes. `others` are the names that the route takes besides the wishes.
@@ -41,6 +46,7 @@ pub fn Wishes.are_met_by(self, home: Rental) -> Bool {
     and home.rooms <= (@max_rooms else home.rooms)
     and home.area >= (@min_area else home.area)
     and (@districts.is_empty() or @districts.has(home.district))
+    and (@kinds.is_empty() or @kinds.has(Kind.of(home.restrictions)))
 }
 
 // What it means to meet the wishes, for claims. It shares no code with `are_met_by`.
@@ -48,8 +54,15 @@ pub spec fn suits(wishes: Wishes, home: Rental) -> Bool {
   (if wishes.districts.size > 0 {
     any district in wishes.districts { district == home.district }
   })
+    and is_of_wished_kind(wishes, home)
     and (if wishes.max_rent is some(most) { home.rent <= most })
     and (if wishes.min_rooms is some(least) { least.units <= home.rooms.units })
     and (if wishes.max_rooms is some(most) { home.rooms.units <= most.units })
     and (if wishes.min_area is some(least) { least <= home.area })
+}
+
+pub spec fn is_of_wished_kind(wishes: Wishes, home: Rental) -> Bool {
+  if wishes.kinds.size > 0 {
+    any kind in wishes.kinds { is_of_kind(home.restrictions, kind) }
+  }
 }
