@@ -853,9 +853,19 @@ const shared_replies: List<access_test.Exception> = [
   :shared_reply("GET /me/forecast"),
 ]
 
+// The other tests that start from `set_up_customer` take ten times as long with these searches.
+fn set_up_and_search(name: Str) -> Customer {
+  customer = set_up_customer(name)
+  for (path, _) in searches {
+    expect customer.people[0].get("{path}?kind=ordinary&kind=youth").status() == 200
+  }
+
+  customer
+}
+
 test "each route keeps customers apart" with scenarios {
   set_time_limit(5m)
-  access_test.run(with_server, set_up_customer, shared_replies)
+  access_test.run(with_server, set_up_and_search, shared_replies)
 }
 
 test "no sequence of requests breaks a rule" (seed: request_search.Seed) with scenarios {
