@@ -8,13 +8,12 @@ import ./access { own_details }
 import ./applicant { Applicant, meets }
 import ./chances { beats_winner }
 import ./compromise { Compromise }
-import ./forecast { Forecast, Standing }
+import ./forecast
+import ./forecast_reply { ForecastReply, describe }
 import ./pace
-import ./queue_replies { TrendReply }
 import ./rental { Rental }
 import ./search { Search, is_sought }
 import ./state { State }
-import ./waits { Wait }
 import ./wishes { Wishes, is_of_wished_kind, suits }
 
 pub fn details_of(state: State, member: auth.Owner) -> Applicant {
@@ -101,20 +100,6 @@ spec fn is_current(home: Rental, person: Applicant, today: Date) -> Bool {
     and meets(person, home.restrictions, today)
 }
 
-pub data RemainingWait { at_least: Wait, at_most: Wait, earliest: Date, latest: Date }
-
-pub data ForecastReply {
-  waited: Wait,
-  standing: Standing,
-  days_behind: Int?,
-  trend: Flat<TrendReply>,
-  remaining: RemainingWait?,
-  rentals: Int,
-  rentals_outgrown: Int,
-}
-
-pub ForecastReply is Json { writes_null = true }
-
 pub fn forecast_for(
   state: State,
   member: auth.Owner,
@@ -134,36 +119,6 @@ pub fn forecast_for(
   person = details_of(state, member)
   homes = state.rentals_for(current_homes(person, wishes, today))
   describe(forecast.forecast(person, homes, today), person, today)
-}
-
-fn describe(outlook: Forecast, person: Applicant, today: Date) -> ForecastReply {
-  // It has the forecast's dates and no others, and counts its waits in exact days.
-  claim (result.remaining is none) == (outlook.dates is none)
-  claim if (result.remaining, outlook.dates) is (some(range), some(dates)) {
-    range.earliest == dates.earliest
-      and range.latest == dates.latest
-      and today.plus_days(range.at_least.days) == some(dates.earliest)
-      and today.plus_days(range.at_most.days) == some(dates.latest)
-  }
-
-  claim person.joined_on.plus_days(result.waited.days) == some(today)
-  claim result.standing == outlook.standing(person, today)
-    and result.days_behind == outlook.days_behind(person, today)
-
-  ForecastReply {
-    waited: Wait.between(person.joined_on, today),
-    standing: outlook.standing(person, today),
-    days_behind: outlook.days_behind(person, today),
-    trend: Flat(queue_replies.describe(outlook.trend)),
-    remaining: outlook.dates.map(dates => RemainingWait {
-      at_least: Wait.between(today, dates.earliest),
-      at_most: Wait.between(today, dates.latest),
-      earliest: dates.earliest,
-      latest: dates.latest,
-    }),
-    rentals: outlook.evidence.size,
-    rentals_outgrown: outlook.outgrown,
-  }
 }
 
 pub data CompromiseReply { homes: Int, smallest: Compromise?, for_each_wish: List<Compromise> }

@@ -5,8 +5,9 @@ import server/http { Request, Response, SignedIn }
 import server/private_rows { Private }
 import server/verbs { Verbs }
 import ./applicant { Applicant }
-import ./applicant_replies as replies { CompromiseReply, ForecastReply, HomesReply }
+import ./applicant_replies as replies { CompromiseReply, HomesReply }
 import ./calendar
+import ./forecast_reply { ForecastReply }
 import ./state { database }
 import ./wishes { Wishes, refuse_unknown_parameters }
 

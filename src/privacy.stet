@@ -6,7 +6,8 @@ import server/private_rows { Private }
 import ./access { own_details }
 import ./admin_routes { LandlordsReply }
 import ./applicant { Applicant }
-import ./applicant_replies { CompromiseReply, ForecastReply, HomesReply }
+import ./applicant_replies { CompromiseReply, HomesReply }
+import ./forecast_reply { ForecastReply }
 import ./landlord_routes { PageQuery, RentalsReply }
 import ./queue_replies { PaceReply, WaitsReply }
 import ./state { State }

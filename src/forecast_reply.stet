@@ -1,0 +1,52 @@
+// A forecast, as an applicant is shown it.
+import format { Flat }
+import json { Json }
+import time { Date }
+import ./applicant { Applicant }
+import ./forecast { Forecast, Standing }
+import ./queue_replies { TrendReply }
+import ./waits { Wait }
+
+pub data RemainingWait { at_least: Wait, at_most: Wait, earliest: Date, latest: Date }
+
+pub data ForecastReply {
+  waited: Wait,
+  standing: Standing,
+  days_behind: Int?,
+  trend: Flat<TrendReply>,
+  remaining: RemainingWait?,
+  rentals: Int,
+  rentals_outgrown: Int,
+}
+
+pub ForecastReply is Json { writes_null = true }
+
+pub fn describe(outlook: Forecast, person: Applicant, today: Date) -> ForecastReply {
+  // It has the forecast's dates and no others, and counts its waits in exact days.
+  claim (result.remaining is none) == (outlook.dates is none)
+  claim if (result.remaining, outlook.dates) is (some(range), some(dates)) {
+    range.earliest == dates.earliest
+      and range.latest == dates.latest
+      and today.plus_days(range.at_least.days) == some(dates.earliest)
+      and today.plus_days(range.at_most.days) == some(dates.latest)
+  }
+
+  claim person.joined_on.plus_days(result.waited.days) == some(today)
+  claim result.standing == outlook.standing(person, today)
+    and result.days_behind == outlook.days_behind(person, today)
+
+  ForecastReply {
+    waited: Wait.between(person.joined_on, today),
+    standing: outlook.standing(person, today),
+    days_behind: outlook.days_behind(person, today),
+    trend: Flat(queue_replies.describe(outlook.trend)),
+    remaining: outlook.dates.map(dates => RemainingWait {
+      at_least: Wait.between(today, dates.earliest),
+      at_most: Wait.between(today, dates.latest),
+      earliest: dates.earliest,
+      latest: dates.latest,
+    }),
+    rentals: outlook.evidence.size,
+    rentals_outgrown: outlook.outgrown,
+  }
+}
