@@ -10,6 +10,7 @@ import ./chances { beats_winner }
 import ./compromise { Compromise }
 import ./forecast
 import ./forecast_reply { ForecastReply, describe }
+import ./options { Row }
 import ./pace
 import ./rental { Rental }
 import ./search { Search, is_sought }
@@ -119,6 +120,22 @@ pub fn forecast_for(
   person = details_of(state, member)
   homes = state.rentals_for(current_homes(person, wishes, today))
   describe(forecast.forecast(person, homes, today), person, today)
+}
+
+pub data OptionsReply is Json { queues: Int, options: List<Row> }
+
+pub fn options_for(
+  state: State,
+  member: auth.Owner,
+  wishes: Wishes,
+  offset: Size,
+  limit: Size,
+  today: Date,
+) -> OptionsReply {
+  person = details_of(state, member)
+  homes = state.rentals_for(current_homes(person, wishes, today))
+  rows = options.ranked_rows(person, homes, today)
+  OptionsReply { queues: rows.size, options: rows[min(offset, rows.size)..].first_items(limit) }
 }
 
 pub data CompromiseReply { homes: Int, smallest: Compromise?, for_each_wish: List<Compromise> }

@@ -5,7 +5,7 @@ import server/http { Request, Response, SignedIn }
 import server/private_rows { Private }
 import server/verbs { Verbs }
 import ./applicant { Applicant }
-import ./applicant_replies as replies { CompromiseReply, HomesReply }
+import ./applicant_replies as replies { CompromiseReply, HomesReply, OptionsReply }
 import ./calendar
 import ./forecast_reply { ForecastReply }
 import ./state { database }
@@ -17,6 +17,7 @@ pub fn add_routes(edit router: http.Router<Text>) {
   router.read("GET /me/details", show_details)
   router.read("GET /me/homes", list_homes)
   router.read("GET /me/forecast", show_forecast)
+  router.read("GET /me/options", list_options)
   router.read("GET /me/compromise", show_compromise)
 }
 
@@ -50,6 +51,19 @@ fn show_forecast(caller: SignedIn<Text>, request: Request, wishes: Wishes) -> Fo
   refuse_unknown_parameters(request)
   (member, today) = (caller.owner(), calendar.date_at(Clock.now()))
   database.read(request, state => replies.forecast_for(state, member, wishes, today))
+}
+
+fn list_options(
+  caller: SignedIn<Text>,
+  request: Request,
+  wishes: Wishes,
+  page: PageQuery,
+) -> OptionsReply {
+  refuse_unknown_parameters(request, others: ["offset", "limit"])
+  (member, today) = (caller.owner(), calendar.date_at(Clock.now()))
+  database.read(request, state => {
+    replies.options_for(state, member, wishes, page.offset, page.limit, today)
+  })
 }
 
 fn show_compromise(caller: SignedIn<Text>, request: Request, wishes: Wishes) -> CompromiseReply {

@@ -31,6 +31,7 @@ claim never uses State.rentals_for except [
   queue_replies.pace_for,
   applicant_replies.homes_for,
   applicant_replies.forecast_for,
+  applicant_replies.options_for,
   applicant_replies.compromise_for,
 ]
 

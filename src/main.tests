@@ -8,7 +8,7 @@ import server/two_worlds
 import ./applicant { Applicant }
 import ./district { District }
 import ./rental { Kronor, Rental, Restrictions, Rooms }
-import ./samples { day, days_ago }
+import ./samples { day, days_ago, located, restricted, run }
 
 fn with_server(scenario: fn()) {
   scenarios.run(main, settings: ["ADMIN_NAME=boss", "ADMIN_PASSWORD=boss password"], scenario)
@@ -445,6 +445,7 @@ test "every route's day turns at midnight in Stockholm" with scenarios {
       expect bo.get("/pace").int_at("years.size") == if current == 2 { 2 } else { 1 }
       expect bo.get("/me/forecast").int_at("rentals") == current
       expect bo.get("/me/forecast").int_at("waited.days") == waited
+      expect bo.get("/me/options").int_at("queues") == current / 2
       expect bo.get("/me/compromise").int_at("homes") == current
     }
   })
@@ -531,6 +532,83 @@ test "a compromise draws only on homes of the wished kinds" with scenarios {
   })
 }
 
+fn four_runs() -> List<Rental> {
+  run("farsta", 4_000)
+    + run("kista", 3_400)
+    + restricted(Restrictions { students_only: true }, run("farsta", 3_200))
+    + restricted(Restrictions { min_age: 55 }, run("solna", 2_000))
+}
+
+// The student is ahead in Tumba and Haninge, and has a range in Haninge, Bromma and Kista.
+fn six_districts() -> List<Rental> {
+  run("kista", 3_400)
+    + run("bromma", 3_400)
+    + run("haninge", 2_900)
+    + located("tumba", samples.history(_ => 2_500))
+    + located("solna", samples.history(_ => 3_100))
+    + located("alby", [samples.rental(days_ago(100), days_ago(5))])
+}
+
+// Returns a field of each row in one of the reply's lists, as JSON without quotes.
+fn column(reply: Reply, field: Str, list: Str = "options") -> List<Text> {
+  List.filled_by(reply.int_at("{list}.size"), i => {
+    reply.json_at("{list}.{i}.{field}").replace(`"`, "")
+  })
+}
+
+test "each district and kind gets the forecast that it would get alone" with scenarios {
+  with_server(() => {
+    post_all(landlord("ann"), four_runs())
+    bo = applicant_with("bo", samples.student)
+    reply = bo.get("/me/options")
+    expect reply.int_at("queues") == 3
+    expect column(reply, "district") == ["farsta", "kista", "farsta"]
+    expect column(reply, "kind") == ["student", "ordinary", "ordinary"]
+    expect column(reply, "forecast.remaining.at_least.days") == ["257", "612", "1676"]
+    expect column(reply, "forecast.remaining.at_most.days") == ["487", "946", "2321"]
+    expect reply.json_at("options.0.forecast")
+      == bo.get("/me/forecast?district=Farsta&kind=student").body
+
+    cy = applicant_with("cy", Applicant { ..samples.student, is_student: false })
+    for ordinary in [bo.get("/me/options?kind=ordinary"), cy.get("/me/options")] {
+      expect ordinary.int_at("queues") == 2
+      expect ordinary.json_at("options")
+        == "[{reply.json_at("options.1")},{reply.json_at("options.2")}]"
+    }
+
+    page = bo.get("/me/options?offset=1&limit=1")
+    expect page.int_at("queues") == 3 and column(page, "district") == ["kista"]
+    expect bo.get("/me/options?offset=9").json_at("options") == "[]"
+  })
+}
+
+test "queues where they're ahead come first, and then those with a range" with scenarios {
+  with_server(() => {
+    post_all(landlord("ann"), six_districts())
+    reply = applicant_with("bo", samples.student).get("/me/options")
+    expect column(reply, "district") == ["tumba", "haninge", "bromma", "kista", "solna", "alby"]
+    expect column(reply, "forecast.standing")
+      == ["ahead", "ahead", "catching_up", "catching_up", "not_catching_up", "unknown"]
+    expect reply.json_at("options.0.forecast.remaining") == "null"
+    expect reply.int_at("options.1.forecast.remaining.at_least.days") == 0
+    expect reply.int_at("options.1.forecast.remaining.at_most.days") == 0
+    expect reply.text_at("options.5.forecast.trend") == "too_few_rentals"
+  })
+}
+
+test "options take a member with details, and an approved landlord's rentals" with scenarios {
+  with_server(() => {
+    expect anonymous().get("/me/options").status() == 401
+    expect sign_up("cy").get("/me/options").status() == 404
+
+    (bo, no_options) = (applicant_with("bo", samples.student), `{"queues":0,"options":[]}`)
+    expect bo.get("/me/options").body == no_options
+    post_all(landlord("ann"), [ten_years])
+    expect log_in("boss").delete("/landlords/ann").status() == 204
+    expect bo.get("/me/options").body == no_options
+  })
+}
+
 test "an unknown, empty or repeated kind is refused by name" with scenarios {
   with_server(() => {
     bo = applicant_with("bo", samples.student)
@@ -550,6 +628,7 @@ test "a search is refused if it has a parameter that its route doesn't take" wit
       ("/waits?districts=Kista", "districts"),
       ("/pace?from=2020-01-01", "from"),
       ("/me/forecast?maxrent=", "maxrent"),
+      ("/me/options?from=2020-01-01", "from"),
       ("/me/compromise?limit=5", "limit"),
     ] {
       reply = bo.get(target)
@@ -571,6 +650,7 @@ const searches: List<(Text, List<Text>)> = [
   ("/me/homes", ["offset", "limit"]),
   ("/me/forecast", []),
   ("/me/compromise", []),
+  ("/me/options", ["offset", "limit"]),
 ]
 
 type MadeUpName = Text where it.size <= 40
@@ -599,9 +679,7 @@ test "a search reads each parameter that it's sent, or else refuses it by name" 
 
 // Returns the reply of each route that draws on the rentals.
 fn search_all(client: TestClient) -> List<Text> {
-  ["/waits", "/pace", "/me/homes", "/me/forecast", "/me/compromise"].map(
-    path => client.get("{path}?max_rent=8000").body
-  )
+  searches.map(((path, _)) => client.get("{path}?max_rent=8000").body)
 }
 
 fn all_differ(replies: [Text], others: [Text]) -> Bool {
@@ -656,10 +734,17 @@ test "no route counts a restricted home, except for someone who qualifies" with 
         expect search_all(stranger)[..2] == for_guests[..2]
       }
 
-      // The only difference from an ordinary home is that /me/homes shows its restrictions.
+      // The only differences from an ordinary home are that /me/homes shows its restrictions, and
+      // that a student home has its own row in /me/options.
       expect save_details(bo, qualified).status() == 204
       (shown, nothing_shown) = (as_json(restrictions), as_json(Restrictions {}))
-      expect search_all(bo).map(reply => reply.replace(shown, nothing_shown)) == unrestricted
+      replies = search_all(bo).map(reply => reply.replace(shown, nothing_shown))
+      if restrictions.students_only {
+        expect replies[..5] == unrestricted[..5]
+        expect column(bo.get("/me/options?max_rent=8000"), "forecast.rentals") == ["110", "1"]
+      } else {
+        expect replies == unrestricted
+      }
     }
   })
 }
@@ -851,6 +936,7 @@ const shared_replies: List<access_test.Exception> = [
   :shared_reply("GET /me/homes"),
   :shared_reply("GET /me/compromise"),
   :shared_reply("GET /me/forecast"),
+  :shared_reply("GET /me/options"),
 ]
 
 // The other tests that start from `set_up_customer` take ten times as long with these searches.
@@ -910,7 +996,9 @@ test "a session that has ended can't reach its member's rentals or details" with
     ann = set_up_customer("ann").people[0]
     expect ann.post("/logout", "").status() == 204
 
-    for path in ["/rentals", "/me/details", "/me/homes", "/me/forecast", "/me/compromise"] {
+    for path in [
+      "/rentals", "/me/details", "/me/homes", "/me/forecast", "/me/options", "/me/compromise",
+    ] {
       expect ann.get(path).status() == 401
     }
 

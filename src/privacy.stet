@@ -6,7 +6,7 @@ import server/private_rows { Private }
 import ./access { own_details }
 import ./admin_routes { LandlordsReply }
 import ./applicant { Applicant }
-import ./applicant_replies { CompromiseReply, HomesReply }
+import ./applicant_replies { CompromiseReply, HomesReply, OptionsReply }
 import ./forecast_reply { ForecastReply }
 import ./landlord_routes { PageQuery, RentalsReply }
 import ./queue_replies { PaceReply, WaitsReply }
@@ -20,6 +20,7 @@ pub type Get =
   | details
   | homes(Wishes, Size, Size)
   | forecast(Wishes)
+  | options(Wishes, Size, Size)
   | compromise(Wishes)
   | rentals(PageQuery)
   | landlords
@@ -30,6 +31,7 @@ type Outcome =
   | details(Applicant)
   | homes(HomesReply)
   | forecast(ForecastReply)
+  | options(OptionsReply)
   | compromise(CompromiseReply)
   | rentals(RentalsReply)
   | landlords(LandlordsReply)
@@ -45,6 +47,8 @@ fn reply_to(state: State, caller: auth.Owner?, get: Get, today: Date) -> Outcome
     :homes(wishes, offset, limit) =>
       :homes(applicant_replies.homes_for(state, try caller, wishes, offset, limit))
     :forecast(wishes) => :forecast(applicant_replies.forecast_for(state, try caller, wishes, today))
+    :options(wishes, offset, limit) =>
+      :options(applicant_replies.options_for(state, try caller, wishes, offset, limit, today))
     :compromise(wishes) =>
       :compromise(applicant_replies.compromise_for(state, try caller, wishes, today))
     :rentals(query) => :rentals(landlord_routes.rentals_of(state, (try caller).id, query))
@@ -90,6 +94,7 @@ pub fn hidden_details_change_no_reply(
   prove if get is :details { identical(before, after) }
   prove if get is :homes(_, _, _) { identical(before, after) }
   prove if get is :forecast(_) { identical(before, after) }
+  prove if get is :options(_, _, _) { identical(before, after) }
   prove if get is :compromise(_) { identical(before, after) }
   prove if get is :rentals(_) { identical(before, after) }
   prove if get is :landlords { identical(before, after) }

@@ -1,6 +1,7 @@
 // Values for the other tests to start from.
 import time { Date }
 import ./applicant { Applicant }
+import ./district { District }
 import ./rental { Age, Day, Rental, Restrictions }
 
 pub fn day(text: Str) -> Day { Date.parse(text) else panic("it's a date") }
@@ -37,6 +38,15 @@ pub fn half_pace_on(days: [Int]) -> List<Rental> {
 
 pub fn up_to_age(max_age: Age, homes: [Rental]) -> List<Rental> {
   homes.map(home => Rental { ..home, restrictions: Restrictions { max_age } })
+}
+
+pub fn located(district: District, homes: [Rental]) -> List<Rental> {
+  homes.map(home => Rental { ..home, district })
+}
+
+// Returns a queue like `half_pace`, whose winning date is now `joined_ago` days back.
+pub fn run(district: District, joined_ago: Int) -> List<Rental> {
+  located(district, history(ago => joined_ago + ago / 2))
 }
 
 pub fn restricted(restrictions: Restrictions, homes: [Rental]) -> List<Rental> {

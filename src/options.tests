@@ -1,0 +1,37 @@
+import ./rental { Restrictions }
+import ./samples { days_ago, history, located, restricted, run, student, today }
+
+fn order_of(homes: [Rental], person: Applicant = student) -> List<Text> {
+  ranked_rows(person, homes, today).map(row => "{row.district} {row.kind.name}")
+}
+
+test "ranges go by their ends, and not by their starts or by days_behind" {
+  // This one is nearer and starts sooner, but its winners are scattered, so its range is wide.
+  scattered = located("alby", history(ago => 3_150 + ago / 2 + ago / 10 % 5 * 120))
+  rows = ranked_rows(student, scattered + run("kista", 3_400), today)
+  expect rows.map(row => row.district) == ["kista", "alby"]
+  expect rows[1].forecast.days_behind is some(days) and days < (rows[0].forecast.days_behind else 0)
+  expect rows[1].forecast.remaining is some(range) and range.at_least.days < 612
+}
+
+test "queues with no range go by days_behind, and those without one come last" {
+  homes = located("alby", [samples.rental(days_ago(100), today)])
+    + located("bromma", history(_ => 5_000))
+    + located("kista", history(_ => 3_000))
+    + run("tumba", 6_000)
+  expect order_of(homes) == ["tumba ordinary", "kista ordinary", "bromma ordinary", "alby ordinary"]
+}
+
+test "ties go by district, and then alphabetically by kind" {
+  home = samples.rental(days_ago(100), today)
+  homes = [
+    Rental { ..home, district: "älvsjö" },
+    Rental { ..home, restrictions: Restrictions { max_age: 25 } },
+    Rental { ..home, restrictions: Restrictions { students_only: true } },
+    Rental { ..home, restrictions: Restrictions { min_age: 55 } },
+    home,
+  ]
+
+  expect order_of(homes)
+    == ["farsta ordinary", "farsta senior", "farsta student", "farsta youth", "älvsjö ordinary"]
+}
