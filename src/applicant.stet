@@ -1,7 +1,8 @@
 // A person in the queue, and the homes that they may apply for.
 import json { Json }
 import time { Date }
-import ./rental { Day, Kronor, People, Rental, Restrictions }
+import ./calendar
+import ./rental { Age, Day, Kronor, People, Rental, Restrictions }
 
 pub data Applicant is Json {
   joined_on: Day,
@@ -15,6 +16,14 @@ pub data Applicant is Json {
 fn Applicant.age_on(self, day: Date) -> Int {
   has_had_birthday = (day.month, day.day) >= (@born_on.month, @born_on.day)
   day.year - @born_on.year - if has_had_birthday { 0 } else { 1 }
+}
+
+pub fn Applicant.last_day_at_age(self, age: Age) -> Date {
+  year = @born_on.year + age + 1
+  next_birthday = Date.of(year, @born_on.month, @born_on.day)
+    else Date.of(year, 3, 1)
+    else panic("they were born long before 9999")
+  calendar.days_before(next_birthday, 1)
 }
 
 pub fn Applicant.qualifies_for(self, home: Rental, day: Date) -> Bool {

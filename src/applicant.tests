@@ -35,3 +35,16 @@ test "a fact that wasn't given meets no limit" {
     )
   }
 }
+
+test "the last day at an age is the day before the next birthday" {
+  for (born, age, last) in [
+    ("1980-06-15", 25, "2006-06-14"),
+    ("2000-01-01", 0, "2000-12-31"),
+    ("2004-02-29", 25, "2030-02-28"),
+    ("2004-02-29", 27, "2032-02-28"),
+    ("2004-03-01", 27, "2032-02-29"),
+    ("2004-02-29", 95, "2100-02-28"),
+  ] {
+    expect Applicant { ..ann, born_on: day(born) }.last_day_at_age(age) == day(last)
+  }
+}

@@ -566,6 +566,9 @@ test "each district and kind gets the forecast that it would get alone" with sce
     expect column(reply, "kind") == ["student", "ordinary", "ordinary"]
     expect column(reply, "forecast.remaining.at_least.days") == ["257", "612", "1676"]
     expect column(reply, "forecast.remaining.at_most.days") == ["487", "946", "2321"]
+    expect column(reply, "last_year.rentals") == ["37", "37", "37"]
+    expect column(reply, "last_year.could_have_won") == ["0", "0", "0"]
+    expect column(reply, "open_until") == ["null", "null", "null"]
     expect reply.json_at("options.0.forecast")
       == bo.get("/me/forecast?district=Farsta&kind=student").body
 
@@ -593,6 +596,36 @@ test "queues where they're ahead come first, and then those with a range" with s
     expect reply.int_at("options.1.forecast.remaining.at_least.days") == 0
     expect reply.int_at("options.1.forecast.remaining.at_most.days") == 0
     expect reply.text_at("options.5.forecast.trend") == "too_few_rentals"
+    expect column(reply, "last_year.could_have_won") == ["37", "20", "0", "0", "0", "1"]
+    expect reply.int_at("options.5.last_year.rentals") == 1
+  })
+}
+
+test "a youth queue shows when it closes, and its last year even if they'll outgrow it"
+    with scenarios {
+  with_server(() => {
+    post_all(landlord("ann"), samples.up_to_age(25, run("farsta", 3_200) + run("kista", 4_000)))
+    reply = applicant_with("bo", samples.student).get("/me/options")
+    expect column(reply, "district") == ["farsta", "kista"]
+    expect column(reply, "kind") == ["youth", "youth"]
+    expect reply.int_at("options.0.forecast.remaining.at_least.days") == 257
+    expect reply.int_at("options.0.forecast.remaining.at_most.days") == 487
+    expect reply.int_at("options.1.forecast.rentals") == 0
+    expect reply.int_at("options.1.forecast.rentals_outgrown") == 110
+    expect reply.int_at("options.1.last_year.rentals") == 37
+    expect column(reply, "open_until") == ["{days_ago(-999)}", "{days_ago(-999)}"]
+
+    leaper = applicant_with("cy", Applicant { ..samples.student, born_on: day("2004-02-29") })
+    expect column(leaper.get("/me/options"), "open_until") == ["2030-02-28", "2030-02-28"]
+  })
+}
+
+test "one home with no age limit keeps a queue open" with scenarios {
+  with_server(() => {
+    post_all(landlord("ann"), one_of_each_limit())
+    reply = applicant_with("bo", samples.student).get("/me/options")
+    expect column(reply, "kind") == ["ordinary", "student", "youth"]
+    expect column(reply, "open_until") == ["null", "2029-11-24", "2039-11-24"]
   })
 }
 

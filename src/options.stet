@@ -2,10 +2,12 @@
 import json { Json }
 import time { Date }
 import ./applicant { Applicant }
+import ./chances { could_have_won }
 import ./district { District }
 import ./forecast
 import ./forecast_reply { ForecastReply, describe }
 import ./kind { Kind }
+import ./pace
 import ./rental { Rental }
 
 pub data Queue { district: District, kind: Kind }
@@ -14,7 +16,16 @@ fn Queue.of(home: Rental) -> Queue {
   Queue { district: home.district, kind: Kind.of(home.restrictions) }
 }
 
-pub data Row { district: District, kind: Kind, forecast: ForecastReply }
+pub data LastYear { rentals: Int, could_have_won: Int }
+
+pub data Row {
+  district: District,
+  kind: Kind,
+  forecast: ForecastReply,
+  last_year: LastYear,
+  open_until: Date?,
+}
+
 pub Row is Json { writes_null = true }
 
 // Returns a row for each queue that has any of `homes`, with the most promising first.
@@ -26,11 +37,25 @@ pub fn ranked_rows(person: Applicant, homes: [Rental], today: Date) -> List<Row>
 }
 
 fn row_for(queue: Queue, homes: [Rental], person: Applicant, today: Date) -> Row {
+  recent = homes.filter(home => 0 <= home.days_ago(today) < pace.year)
   Row {
     district: queue.district,
     kind: queue.kind,
     forecast: describe(forecast.forecast(person, homes, today), person, today),
+    last_year: LastYear {
+      rentals: recent.size,
+      could_have_won: recent.count(home => could_have_won(person, home)),
+    },
+    open_until: open_until(person, homes),
   }
+}
+
+// Returns the last day on which they're young enough for one of the homes, or none if they always
+// will be.
+fn open_until(person: Applicant, homes: [Rental]) -> Date? {
+  limits = homes.filter_map(home => home.restrictions.max_age)
+  if limits.size < homes.size { return none }
+  person.last_day_at_age(try limits.max())
 }
 
 // Returns a row's group, and its place in that group. The lowest comes first.

@@ -35,3 +35,24 @@ test "ties go by district, and then alphabetically by kind" {
   expect order_of(homes)
     == ["farsta ordinary", "farsta senior", "farsta student", "farsta youth", "älvsjö ordinary"]
 }
+
+test "the last year is 365 days, and a win takes having qualified on the day" {
+  home = samples.rental(days_ago(1_000), days_ago(364))
+  homes = [
+    home,
+    Rental { ..home, rented_on: days_ago(365) },
+    Rental { ..home, winner_joined_on: student.joined_on },
+    Rental { ..home, restrictions: Restrictions { min_age: 23 } },  // She was 22 then.
+  ]
+
+  expect ranked_rows(student, homes, today).map(row => row.last_year)
+    == [LastYear { rentals: 3, could_have_won: 1 }]
+}
+
+test "a queue is open until they're too old for its highest age limit" {
+  home = samples.rental(days_ago(1_000), days_ago(900))
+  homes =
+    samples.up_to_age(25, [home]) + samples.up_to_age(30, [home]) + samples.up_to_age(28, [home])
+  expect open_until(student, homes) == samples.day("2034-11-24")
+  expect open_until(student, homes + [home]) is none
+}
