@@ -128,13 +128,14 @@ pub fn options_for(
   state: State,
   member: auth.Owner,
   wishes: Wishes,
+  by: Date?,
   offset: Size,
   limit: Size,
   today: Date,
 ) -> OptionsReply {
   person = details_of(state, member)
   homes = state.rentals_for(current_homes(person, wishes, today))
-  rows = options.ranked_rows(person, homes, today)
+  rows = options.ranked_rows(person, homes, by, today)
   OptionsReply { queues: rows.size, options: rows[min(offset, rows.size)..].first_items(limit) }
 }
 

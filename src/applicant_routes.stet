@@ -8,6 +8,7 @@ import ./applicant { Applicant }
 import ./applicant_replies as replies { CompromiseReply, HomesReply, OptionsReply }
 import ./calendar
 import ./forecast_reply { ForecastReply }
+import ./rental { Day }
 import ./state { database }
 import ./wishes { Wishes, refuse_unknown_parameters }
 
@@ -53,16 +54,25 @@ fn show_forecast(caller: SignedIn<Text>, request: Request, wishes: Wishes) -> Fo
   database.read(request, state => replies.forecast_for(state, member, wishes, today))
 }
 
+data DeadlineQuery is http.Query { by: Day? = none }
+
 fn list_options(
   caller: SignedIn<Text>,
   request: Request,
   wishes: Wishes,
+  deadline: DeadlineQuery,
   page: PageQuery,
 ) -> OptionsReply {
-  refuse_unknown_parameters(request, others: ["offset", "limit"])
   (member, today) = (caller.owner(), calendar.date_at(Clock.now()))
+
+  // A bad value is named before an unknown parameter, as it is by every search.
+  if deadline.by is some(day) and day < today {
+    fail error.with_field(error.bad_request("it can't be before today"), "by")
+  }
+
+  refuse_unknown_parameters(request, others: ["by", "offset", "limit"])
   database.read(request, state => {
-    replies.options_for(state, member, wishes, page.offset, page.limit, today)
+    replies.options_for(state, member, wishes, deadline.by, page.offset, page.limit, today)
   })
 }
 

@@ -446,6 +446,7 @@ test "every route's day turns at midnight in Stockholm" with scenarios {
       expect bo.get("/me/forecast").int_at("rentals") == current
       expect bo.get("/me/forecast").int_at("waited.days") == waited
       expect bo.get("/me/options").int_at("queues") == current / 2
+      expect bo.get("/me/options?by=2027-03-01").status() == if current == 2 { 200 } else { 400 }
       expect bo.get("/me/compromise").int_at("homes") == current
     }
   })
@@ -569,6 +570,7 @@ test "each district and kind gets the forecast that it would get alone" with sce
     expect column(reply, "last_year.rentals") == ["37", "37", "37"]
     expect column(reply, "last_year.could_have_won") == ["0", "0", "0"]
     expect column(reply, "open_until") == ["null", "null", "null"]
+    expect column(reply, "chance") == ["null", "null", "null"]
     expect reply.json_at("options.0.forecast")
       == bo.get("/me/forecast?district=Farsta&kind=student").body
 
@@ -585,13 +587,45 @@ test "each district and kind gets the forecast that it would get alone" with sce
   })
 }
 
+test "a chance goes by where the day falls in the range" with scenarios {
+  with_server(() => {
+    post_all(landlord("ann"), four_runs())
+    bo = applicant_with("bo", samples.student)
+    for (days, kista) in [
+      (611, "unlikely"),
+      (612, "possible"),
+      (945, "possible"),
+      (946, "likely"),
+    ] {
+      reply = bo.get("/me/options?by={days_ago(-days)}")
+      expect column(reply, "chance") == ["likely", kista, "unlikely"]
+    }
+
+    for (by, chance) in [("2027-03-01", "unlikely"), ("9999-12-31", "likely"), ("", "null")] {
+      expect column(bo.get("/me/options?by={by}"), "chance") == [chance, chance, chance]
+    }
+  })
+}
+
+test "a day that has passed is refused by name" with scenarios {
+  with_server(() => {
+    bo = applicant_with("bo", samples.student)
+    for query in ["by=2027-02-28", "by=1899-12-31", "by=soon", "from=2020-01-01&by=2027-02-28"] {
+      reply = bo.get("/me/options?{query}")
+      expect reply.status() == 400 and reply.text_at("message").starts_with("by: ")
+    }
+  })
+}
+
 test "queues where they're ahead come first, and then those with a range" with scenarios {
   with_server(() => {
     post_all(landlord("ann"), six_districts())
-    reply = applicant_with("bo", samples.student).get("/me/options")
+    reply = applicant_with("bo", samples.student).get("/me/options?by={days_ago(-1_000)}")
     expect column(reply, "district") == ["tumba", "haninge", "bromma", "kista", "solna", "alby"]
     expect column(reply, "forecast.standing")
       == ["ahead", "ahead", "catching_up", "catching_up", "not_catching_up", "unknown"]
+    expect column(reply, "chance")
+      == ["unknown", "likely", "likely", "likely", "unknown", "unknown"]
     expect reply.json_at("options.0.forecast.remaining") == "null"
     expect reply.int_at("options.1.forecast.remaining.at_least.days") == 0
     expect reply.int_at("options.1.forecast.remaining.at_most.days") == 0
@@ -605,9 +639,10 @@ test "a youth queue shows when it closes, and its last year even if they'll outg
     with scenarios {
   with_server(() => {
     post_all(landlord("ann"), samples.up_to_age(25, run("farsta", 3_200) + run("kista", 4_000)))
-    reply = applicant_with("bo", samples.student).get("/me/options")
+    reply = applicant_with("bo", samples.student).get("/me/options?by={days_ago(-3_000)}")
     expect column(reply, "district") == ["farsta", "kista"]
     expect column(reply, "kind") == ["youth", "youth"]
+    expect column(reply, "chance") == ["likely", "unknown"]
     expect reply.int_at("options.0.forecast.remaining.at_least.days") == 257
     expect reply.int_at("options.0.forecast.remaining.at_most.days") == 487
     expect reply.int_at("options.1.forecast.rentals") == 0
@@ -661,6 +696,7 @@ test "a search is refused if it has a parameter that its route doesn't take" wit
       ("/waits?districts=Kista", "districts"),
       ("/pace?from=2020-01-01", "from"),
       ("/me/forecast?maxrent=", "maxrent"),
+      ("/me/forecast?by=2099-01-01", "by"),
       ("/me/options?from=2020-01-01", "from"),
       ("/me/compromise?limit=5", "limit"),
     ] {
@@ -683,7 +719,7 @@ const searches: List<(Text, List<Text>)> = [
   ("/me/homes", ["offset", "limit"]),
   ("/me/forecast", []),
   ("/me/compromise", []),
-  ("/me/options", ["offset", "limit"]),
+  ("/me/options", ["by", "offset", "limit"]),
 ]
 
 type MadeUpName = Text where it.size <= 40

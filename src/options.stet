@@ -5,7 +5,7 @@ import ./applicant { Applicant }
 import ./chances { could_have_won }
 import ./district { District }
 import ./forecast
-import ./forecast_reply { ForecastReply, describe }
+import ./forecast_reply { ForecastReply, RemainingWait, describe }
 import ./kind { Kind }
 import ./pace
 import ./rental { Rental }
@@ -18,36 +18,46 @@ fn Queue.of(home: Rental) -> Queue {
 
 pub data LastYear { rentals: Int, could_have_won: Int }
 
+pub type Chance = unknown | unlikely | possible | likely
+
 pub data Row {
   district: District,
   kind: Kind,
   forecast: ForecastReply,
   last_year: LastYear,
   open_until: Date?,
+  chance: Chance?,  // of a home by the day that they asked about, if they did
 }
 
 pub Row is Json { writes_null = true }
 
 // Returns a row for each queue that has any of `homes`, with the most promising first.
-pub fn ranked_rows(person: Applicant, homes: [Rental], today: Date) -> List<Row> {
+pub fn ranked_rows(person: Applicant, homes: [Rental], by: Date?, today: Date) -> List<Row> {
   queues = homes.group_by(home => Queue.of(home))
-  var rows = queues.map((queue, group) => row_for(queue, group, person, today))
+  var rows = queues.map((queue, group) => row_for(queue, group, person, by, today))
   rows.sort_by(row => (row.rank(), row.district, row.kind.name))
   rows
 }
 
-fn row_for(queue: Queue, homes: [Rental], person: Applicant, today: Date) -> Row {
+fn row_for(queue: Queue, homes: [Rental], person: Applicant, by: Date?, today: Date) -> Row {
+  outlook = describe(forecast.forecast(person, homes, today), person, today)
   recent = homes.filter(home => 0 <= home.days_ago(today) < pace.year)
   Row {
     district: queue.district,
     kind: queue.kind,
-    forecast: describe(forecast.forecast(person, homes, today), person, today),
     last_year: LastYear {
       rentals: recent.size,
       could_have_won: recent.count(home => could_have_won(person, home)),
     },
     open_until: open_until(person, homes),
+    chance: by.map(day => chance_by(day, outlook.remaining)),
+    forecast: outlook,
   }
+}
+
+fn chance_by(day: Date, remaining: RemainingWait?) -> Chance {
+  range = remaining else return :unknown
+  if range.latest <= day { :likely } else if range.earliest > day { :unlikely } else { :possible }
 }
 
 // Returns the last day on which they're young enough for one of the homes, or none if they always

@@ -2,13 +2,13 @@ import ./rental { Restrictions }
 import ./samples { days_ago, history, located, restricted, run, student, today }
 
 fn order_of(homes: [Rental], person: Applicant = student) -> List<Text> {
-  ranked_rows(person, homes, today).map(row => "{row.district} {row.kind.name}")
+  ranked_rows(person, homes, none, today).map(row => "{row.district} {row.kind.name}")
 }
 
 test "ranges go by their ends, and not by their starts or by days_behind" {
   // This one is nearer and starts sooner, but its winners are scattered, so its range is wide.
   scattered = located("alby", history(ago => 3_150 + ago / 2 + ago / 10 % 5 * 120))
-  rows = ranked_rows(student, scattered + run("kista", 3_400), today)
+  rows = ranked_rows(student, scattered + run("kista", 3_400), none, today)
   expect rows.map(row => row.district) == ["kista", "alby"]
   expect rows[1].forecast.days_behind is some(days) and days < (rows[0].forecast.days_behind else 0)
   expect rows[1].forecast.remaining is some(range) and range.at_least.days < 612
@@ -45,7 +45,7 @@ test "the last year is 365 days, and a win takes having qualified on the day" {
     Rental { ..home, restrictions: Restrictions { min_age: 23 } },  // She was 22 then.
   ]
 
-  expect ranked_rows(student, homes, today).map(row => row.last_year)
+  expect ranked_rows(student, homes, none, today).map(row => row.last_year)
     == [LastYear { rentals: 3, could_have_won: 1 }]
 }
 
