@@ -10,7 +10,7 @@ import ./chances { beats_winner }
 import ./compromise { Compromise }
 import ./forecast
 import ./forecast_reply { ForecastReply, describe }
-import ./options { Row }
+import ./options { Alternative, Row }
 import ./pace
 import ./rental { Rental }
 import ./search { Search, is_sought }
@@ -122,7 +122,7 @@ pub fn forecast_for(
   describe(forecast.forecast(person, homes, today), person, today)
 }
 
-pub data OptionsReply is Json { queues: Int, options: List<Row> }
+pub data OptionsReply is Json { queues: Int, options: List<Row>, elsewhere: List<Alternative> }
 
 pub fn options_for(
   state: State,
@@ -134,9 +134,16 @@ pub fn options_for(
   today: Date,
 ) -> OptionsReply {
   person = details_of(state, member)
-  homes = state.rentals_for(current_homes(person, wishes, today))
+  anywhere = Wishes { ..wishes, districts: Set() }
+  homes = state.rentals_for(current_homes(person, anywhere, today))
   rows = options.ranked_rows(person, homes, by, today)
-  OptionsReply { queues: rows.size, options: rows[min(offset, rows.size)..].first_items(limit) }
+  own = rows.filter(row => wishes.allow_district(row.district))
+  others = rows.filter(row => not wishes.allow_district(row.district))
+  OptionsReply {
+    queues: own.size,
+    options: own[min(offset, own.size)..].first_items(limit),
+    elsewhere: options.elsewhere(own, others),
+  }
 }
 
 pub data CompromiseReply { homes: Int, smallest: Compromise?, for_each_wish: List<Compromise> }

@@ -571,6 +571,7 @@ test "each district and kind gets the forecast that it would get alone" with sce
     expect column(reply, "last_year.could_have_won") == ["0", "0", "0"]
     expect column(reply, "open_until") == ["null", "null", "null"]
     expect column(reply, "chance") == ["null", "null", "null"]
+    expect reply.json_at("elsewhere") == "[]"
     expect reply.json_at("options.0.forecast")
       == bo.get("/me/forecast?district=Farsta&kind=student").body
 
@@ -664,12 +665,59 @@ test "one home with no age limit keeps a queue open" with scenarios {
   })
 }
 
+test "other districts are shown with the days that they'd save" with scenarios {
+  with_server(() => {
+    post_all(landlord("ann"), four_runs())
+    cy = applicant_with("cy", Applicant { ..samples.student, is_student: false })
+    not_a_student = cy.get("/me/options?district=Farsta")
+    expect not_a_student.int_at("queues") == 1
+    expect column(not_a_student, "district", "elsewhere") == ["kista"]
+    expect column(not_a_student, "days_saved", "elsewhere") == ["1375"]
+
+    bo = applicant_with("bo", samples.student)
+    farsta = bo.get("/me/options?district=Farsta")
+    expect column(farsta, "kind") == ["student", "ordinary"]
+    expect farsta.json_at("elsewhere") == "[]"
+
+    kista = bo.get("/me/options?district=Kista&offset=1")
+    expect kista.json_at("options") == "[]"
+    expect column(kista, "district", "elsewhere") == ["farsta"]
+    expect column(kista, "kind", "elsewhere") == ["student"]
+    expect column(kista, "days_saved", "elsewhere") == ["459"]
+
+    // Each is a whole row, with one more field.
+    solna = bo.get("/me/options?district=Solna")
+    expect solna.int_at("queues") == 0 and solna.int_at("elsewhere.size") == 3
+    expect solna.json_at("elsewhere").replace(`,"days_saved":null`, "")
+      == bo.get("/me/options").json_at("options")
+    expect column(solna, "days_saved", "elsewhere") == ["null", "null", "null"]
+
+    // The other wishes are kept.
+    expect bo.get("/me/options?district=Kista&kind=ordinary").json_at("elsewhere") == "[]"
+    expect bo.get("/me/options?district=Solna&max_rent=7999").json_at("elsewhere") == "[]"
+  })
+}
+
+test "no other district is shown without a range, or to someone who is ahead" with scenarios {
+  with_server(() => {
+    post_all(landlord("ann"), six_districts())
+    bo = applicant_with("bo", samples.student)
+    solna = bo.get("/me/options?district=Solna&by={days_ago(-1_000)}")
+    expect column(solna, "district", "elsewhere") == ["haninge", "bromma", "kista"]
+    expect column(solna, "chance", "elsewhere") == ["likely", "likely", "likely"]
+    for query in ["district=Tumba", "district=Tumba&district=Solna&offset=1"] {
+      expect bo.get("/me/options?{query}").json_at("elsewhere") == "[]"
+    }
+  })
+}
+
 test "options take a member with details, and an approved landlord's rentals" with scenarios {
   with_server(() => {
     expect anonymous().get("/me/options").status() == 401
     expect sign_up("cy").get("/me/options").status() == 404
 
-    (bo, no_options) = (applicant_with("bo", samples.student), `{"queues":0,"options":[]}`)
+    (bo, no_options) =
+      (applicant_with("bo", samples.student), `{"queues":0,"options":[],"elsewhere":[]}`)
     expect bo.get("/me/options").body == no_options
     post_all(landlord("ann"), [ten_years])
     expect log_in("boss").delete("/landlords/ann").status() == 204

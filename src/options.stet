@@ -1,4 +1,5 @@
 // Where an applicant could get a home soonest. Each district and kind is taken as its own queue.
+import format { Flat }
 import json { Json }
 import time { Date }
 import ./applicant { Applicant }
@@ -77,3 +78,26 @@ fn Row.rank(self) -> (Int, Int) {
     (none, none) => (4, 0)
   }
 }
+
+pub data Alternative { row: Flat<Row>, days_saved: Int? }
+pub Alternative is Json { writes_null = true }
+
+const max_alternatives = 3
+
+// Returns the first of `others` whose ranges end before all of those in their `own` rows.
+pub fn elsewhere(own: [Row], others: [Row]) -> List<Alternative> {
+  if own.any(row => row.forecast.standing is :ahead) { return [] }
+
+  own_end = own.filter_map(row => row.days_at_most()).min()
+  sooner = others.filter(row => {
+    row.days_at_most() is some(days) and (own_end is not some(end) or days < end)
+  })
+
+  sooner.first_items(max_alternatives).map(row => {
+    Alternative { row: Flat(row), days_saved: row.days_sooner_than(own_end) }
+  })
+}
+
+fn Row.days_at_most(self) -> Int? { @forecast.remaining?.at_most.days }
+
+fn Row.days_sooner_than(self, end: Int?) -> Int? { (try end) - (try @days_at_most()) }

@@ -56,3 +56,22 @@ test "a queue is open until they're too old for its highest age limit" {
   expect open_until(student, homes) == samples.day("2034-11-24")
   expect open_until(student, homes + [home]) is none
 }
+
+fn savings(own: [Rental], others: [Rental]) -> List<(District, Int?)> {
+  elsewhere(ranked_rows(student, own, none, today), ranked_rows(student, others, none, today))
+    .map(it => (it.row.value.district, it.days_saved))
+}
+
+test "another district has to end strictly before the earliest of their own" {
+  own = run("farsta", 4_000) + run("kista", 3_400)
+  others = run("alby", 3_400) + run("bromma", 3_399) + run("solna", 3_600)
+
+  // Kista has 491 days to go and Bromma 490, at 240 in 550. That takes 1,126 days and 1,123.
+  expect savings(own, others) == [("bromma", some(3))]
+}
+
+test "three districts are offered, however many without a range come before them" {
+  stuck = located("tumba", history(_ => 2_500))
+  others = stuck + run("a", 3_500) + run("b", 3_400) + run("c", 3_300) + run("d", 3_200)
+  expect savings([], others) == [("d", none), ("c", none), ("b", none)]
+}

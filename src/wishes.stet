@@ -45,8 +45,12 @@ pub fn Wishes.are_met_by(self, home: Rental) -> Bool {
     and home.rooms >= (@min_rooms else home.rooms)
     and home.rooms <= (@max_rooms else home.rooms)
     and home.area >= (@min_area else home.area)
-    and (@districts.is_empty() or @districts.has(home.district))
+    and @allow_district(home.district)
     and (@kinds.is_empty() or @kinds.has(Kind.of(home.restrictions)))
+}
+
+pub fn Wishes.allow_district(self, district: District) -> Bool {
+  @districts.is_empty() or @districts.has(district)
 }
 
 // What it means to meet the wishes, for claims. It shares no code with `are_met_by`.
