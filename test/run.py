@@ -3,18 +3,21 @@
 # server, and compares its answers with plain ones that are worked out here.
 import http.client
 import json
+import multiprocessing
 import os
 import random
 import socket
 import subprocess
 import time
-from concurrent.futures import ThreadPoolExecutor
+from collections import defaultdict
 from datetime import date, timedelta
+from urllib.parse import urlencode
 
 PORT = int(os.environ["PORT"])
 QUOTA = 50_000
 PACE = 0.6  # days that the winning date moves in a day
 PASSWORD = "a long password"
+DISTRICTS = ["Farsta", "Kista", "Södermalm", "Vällingby"] + [f"Suburb {n}" for n in range(16)]
 
 
 def start():
@@ -62,7 +65,7 @@ def made_up_rental(rng, today):
     ago = rng.randrange(1_050)
     rooms = rng.choice([1, 1.5, 2, 3, 4])
     return {
-        "district": rng.choice(["Farsta", "Kista", "Södermalm", "Vällingby"]),
+        "district": rng.choice(DISTRICTS),
         "rent": rng.randrange(400, 2_000) * 10,
         "rooms": rooms,
         "area": round(rooms * 22) + rng.randrange(15),
@@ -72,10 +75,17 @@ def made_up_rental(rng, today):
     }
 
 
-def post_rentals(token, numbered):
+def post_part(token, numbered, status):
     client = Client(token)
     for number, rental in numbered:
-        client.call("PUT", f"/rentals/{number}", rental, 201)
+        client.call("PUT", f"/rentals/{number}", rental, status)
+
+
+# Threads would take twice as long, since they'd wait for each other and not for the server.
+def post_rentals(token, rentals, status):
+    numbered = list(enumerate(rentals))
+    with multiprocessing.get_context("fork").Pool(32) as pool:
+        pool.starmap(post_part, [(token, numbered[part::32], status) for part in range(32)])
 
 
 def check_answers(client, rentals, today, joined):
@@ -119,6 +129,41 @@ def check_many_age_limits(landlord, client, rentals, today):
     assert client.get("/me/forecast") == {**before, "rentals_outgrown": len(limits)}
 
 
+# The quickest of three calls counts, since the machine may be busy with something else.
+def get_within_a_second(client, path):
+    for _ in range(3):
+        began = time.monotonic()
+        reply = client.get(path)
+        if time.monotonic() - began < 1:
+            return reply
+    raise AssertionError(f"{path} took over a second")
+
+
+def check_options(client, rentals, today, joined, has_ranges):
+    details = {"joined_on": joined, "born_on": today - days(25 * 365), "is_student": True}
+    client.call("PUT", "/me/details", details, 204)
+    queues = defaultdict(list)
+    for home in rentals:
+        if "min_age" not in home["restrictions"]:
+            kind = "student" if home["restrictions"] else "ordinary"
+            queues[home["district"].lower(), kind].append(home)
+
+    reply = get_within_a_second(client, "/me/options?limit=200")
+    rows = reply["options"]
+    assert reply["queues"] == len(queues) and len(rows) == min(len(queues), 200)
+    for row in rows:
+        query = urlencode({"district": row["district"], "kind": row["kind"]})
+        assert row["forecast"] == client.call("GET", f"/me/forecast?{query}"), row
+        homes = queues[row["district"], row["kind"]]
+        recent = [home for home in homes if (today - home["rented_on"]).days < 365]
+        won = [home for home in recent if joined < home["winner_joined_on"]]
+        assert row["last_year"] == {"rentals": len(recent), "could_have_won": len(won)}, row
+
+    ranged = [{**row, "days_saved": None} for row in rows if row["forecast"]["remaining"]]
+    elsewhere = get_within_a_second(client, "/me/options?district=nowhere")["elsewhere"]
+    assert elsewhere == ranged[:3] and len(elsewhere) == (3 if has_ranges else 0), elsewhere
+
+
 def check_empty_authorization():
     client = Client()
     client.headers["Authorization"] = ""
@@ -138,16 +183,19 @@ try:
 
     rng = random.Random(1)
     rentals = [made_up_rental(rng, today) for _ in range(QUOTA)]
-    numbered = list(enumerate(rentals))
-    with ThreadPoolExecutor(32) as pool:
-        list(pool.map(lambda part: post_rentals(landlord, numbered[part::32]), range(32)))
+    post_rentals(landlord, rentals, 201)
     Client(landlord).call("PUT", "/rentals/one-too-many", rentals[0], 409)
 
     server.kill()
     server.wait()
     server = start()
     check_answers(Client(applicant), rentals, today, joined)
+    check_options(Client(applicant), rentals, today, joined, has_ranges=True)
     check_many_age_limits(Client(landlord), Client(applicant), rentals, today)
+
+    spread_out = [{**home, "district": f"Block {n}"} for n, home in enumerate(rentals)]
+    post_rentals(landlord, spread_out, 200)
+    check_options(Client(applicant), spread_out, today, joined, has_ranges=False)
 
     server.terminate()
     assert server.wait(30) == 0
