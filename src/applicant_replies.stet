@@ -15,7 +15,7 @@ import ./pace
 import ./rental { Rental }
 import ./search { Search, is_sought }
 import ./state { State }
-import ./wishes { Wishes, is_of_wished_kind, suits }
+import ./wishes { Wishes, suits }
 
 pub fn details_of(state: State, member: auth.Owner) -> Applicant {
   claim if own_details(state, member) is some(person) {
@@ -157,12 +157,12 @@ pub fn compromise_for(
 ) -> CompromiseReply {
   claim succeeds == (own_details(state, member) is not none)
   claim if succeeds and own_details(state, member) is some(person) {
-    result.homes == current_choices(state, person, wishes, today).count(home => suits(wishes, home))
+    result.homes == current_choices(state, person, today).count(home => suits(wishes, home))
   }
 
   claim if succeeds and own_details(state, member) is some(person) {
     any choices: List<Rental> {
-      is_permutation(choices, current_choices(state, person, wishes, today))
+      is_permutation(choices, current_choices(state, person, today))
         and result.smallest == compromise.smallest(wishes, choices)
         and result.for_each_wish == compromise.smallest_for_each_wish(wishes, choices)
     }
@@ -171,10 +171,10 @@ pub fn compromise_for(
   person = details_of(state, member)
 
   // It's advice for today, so it leaves out old rents, and homes that they've outgrown.
-  current = state.rentals_for(current_homes(person, Wishes { kinds: wishes.kinds }, today))
-  prove is_permutation(current, current_of_kinds(state, person, wishes, today))
+  current = state.rentals_for(current_homes(person, Wishes {}, today))
+  prove is_permutation(current, state.counted().filter(home => is_current(home, person, today)))
   choices = chances.winnable(person, current)
-  prove is_permutation(choices, current_choices(state, person, wishes, today))
+  prove is_permutation(choices, current_choices(state, person, today))
   prove choices.count(home => wishes.are_met_by(home)) == choices.count(home => suits(wishes, home))
   CompromiseReply {
     homes: choices.count(home => wishes.are_met_by(home)),
@@ -183,13 +183,10 @@ pub fn compromise_for(
   }
 }
 
-spec fn current_of_kinds(state: State, person: Applicant, wishes: Wishes, today: Date) -> [Rental] {
+spec fn current_choices(state: State, person: Applicant, today: Date) -> [Rental] {
   state.counted()
-    .filter(home => is_of_wished_kind(wishes, home) and is_current(home, person, today))
-}
-
-spec fn current_choices(state: State, person: Applicant, wishes: Wishes, today: Date) -> [Rental] {
-  current_of_kinds(state, person, wishes, today).filter(home => beats_winner(person, home))
+    .filter(home => is_current(home, person, today))
+    .filter(home => beats_winner(person, home))
 }
 
 // The claims above equate both replies' counts with these.
@@ -204,10 +201,10 @@ pub proof fn joining_earlier_lowers_neither_count(
   require earlier == Applicant { ..later, joined_on: earlier.joined_on }
 
   claim homes_won(state, earlier, wishes).size >= homes_won(state, later, wishes).size
-  claim current_choices(state, earlier, wishes, today).count(home => suits(wishes, home))
-    >= current_choices(state, later, wishes, today).count(home => suits(wishes, home))
+  claim current_choices(state, earlier, today).count(home => suits(wishes, home))
+    >= current_choices(state, later, today).count(home => suits(wishes, home))
 
-  spec current = current_of_kinds(state, later, wishes, today)
+  spec current = state.counted().filter(home => is_current(home, later, today))
   no_fewer(past_homes(state, later, wishes), later, earlier, wishes)
   no_fewer(current, later, earlier, wishes)
 }

@@ -1,5 +1,5 @@
 // The smallest change of wishes that would open more homes. The wished kinds never give way, so
-// it's given only homes of those kinds.
+// homes of other kinds are passed over.
 import json { Json }
 import ./district { District }
 import ./rental { Kronor, Rental, Rooms, SquareMeters }
@@ -81,14 +81,15 @@ fn Change.price(self, wishes: Wishes) -> Int {
 
 pub data Compromise is Json { change: Change, price: Int, more_homes: Int }
 
-// Returns none if every home meets the wishes already. Of changes that have the same price, it
-// chooses the one that opens most homes.
+// Returns none if every home of the wished kinds meets the wishes already. Of changes that have the
+// same price, it chooses the one that opens most homes.
 pub fn smallest(wishes: Wishes, homes: [Rental]) -> Compromise? {
-  proved require every home in homes { is_of_wished_kind(wishes, home) }
-
-  claim (result is none) == homes.all(home => wishes.are_met_by(home))
+  claim (result is none)
+    == homes.all(home => wishes.are_met_by(home) or not is_of_wished_kind(wishes, home))
   claim if result is some(offer) {
-    any home in homes { offer.change == Change.to_reach(home, wishes) }
+    any home in homes {
+      is_of_wished_kind(wishes, home) and offer.change == Change.to_reach(home, wishes)
+    }
   }
 
   // Taking it opens as many homes as it says, and closes none.
@@ -102,7 +103,7 @@ pub fn smallest(wishes: Wishes, homes: [Rental]) -> Compromise? {
       }
   }
 
-  // No other wishes that open a home give up less.
+  // No other wishes for the same kinds that open a home give up less.
   claim if result is some(offer) {
     offer.price == given_up(wishes, offer.change.applied_to(wishes))
   }
@@ -110,14 +111,14 @@ pub fn smallest(wishes: Wishes, homes: [Rental]) -> Compromise? {
   claim if result is some(offer) {
     every other: Wishes {
       every home in homes {
-        if other.are_met_by(home) and not wishes.are_met_by(home) {
+        if other.kinds == wishes.kinds and other.are_met_by(home) and not wishes.are_met_by(home) {
           offer.price <= given_up(wishes, other)
         }
       }
     }
   }
 
-  missed = homes.filter(home => not wishes.are_met_by(home))
+  missed = homes.filter(home => wishes.allow_kind_of(home) and not wishes.are_met_by(home))
   var needed_by = Map<Change, Int>()
   for home in missed { needed_by.increment(Change.to_reach(home, wishes)) }
 
@@ -161,8 +162,6 @@ fn Change.is_only_to(self, wish: Wish) -> Bool {
 // Not everyone would set the same prices, so this gives the smallest change to each wish alone,
 // where there's one that helps. The cheapest is first.
 pub fn smallest_for_each_wish(wishes: Wishes, homes: [Rental]) -> List<Compromise> {
-  proved require every home in homes { is_of_wished_kind(wishes, home) }
-
   claim is_permutation(result, Wish.all.filter_map(wish => smallest_to(wish, wishes, homes)))
   claim every i in 1..result.size { result[i - 1].price <= result[i].price }
 
@@ -170,8 +169,6 @@ pub fn smallest_for_each_wish(wishes: Wishes, homes: [Rental]) -> List<Compromis
 }
 
 fn smallest_to(wish: Wish, wishes: Wishes, homes: [Rental]) -> Compromise? {
-  proved require every home in homes { is_of_wished_kind(wishes, home) }
-
   // There's an offer whenever dropping that wish would open a home.
   claim (result is not none) == any home in homes { misses_only(wish, wishes, home) }
 
@@ -199,9 +196,12 @@ fn smallest_to(wish: Wish, wishes: Wishes, homes: [Rental]) -> Compromise? {
     }
   }
 
-  near = homes.filter(home => Change.to_reach(home, wishes).is_only_to(wish))
+  near = homes.filter(
+    home => wishes.allow_kind_of(home) and Change.to_reach(home, wishes).is_only_to(wish)
+  )
   prove every home in homes {
-    Change.to_reach(home, wishes).is_only_to(wish) == misses_only(wish, wishes, home)
+    (wishes.allow_kind_of(home) and Change.to_reach(home, wishes).is_only_to(wish))
+      == misses_only(wish, wishes, home)
   }
 
   offer = try smallest(wishes, near)

@@ -1,3 +1,4 @@
+import ./kind { Kind }
 import ./samples { days_ago, today }
 
 const home = samples.rental(days_ago(3_000), today)
@@ -33,6 +34,17 @@ test "two wishes give way if one isn't enough" {
   both = Rental { ..home, rent: 8_100, rooms: 1.5 }
   expect offer([both]) == `{"change":{"max_rent":8100,"min_rooms":1.5},"price":850,"more_homes":1}`
   expect smallest_for_each_wish(exact, [both]).is_empty()
+}
+
+test "a home of another kind is never offered, however near it is" {
+  for_youth = Wishes { ..exact, kinds: Set.of([Kind.youth]) }
+  others = [home, Rental { ..home, rent: 8_001 }]
+  expect smallest(for_youth, others) is none
+    and smallest_for_each_wish(for_youth, others).is_empty()
+
+  homes = others + samples.up_to_age(25, [Rental { ..home, rent: 8_500 }])
+  expect json.encode(smallest(for_youth, homes))
+    == `{"change":{"max_rent":8500},"price":500,"more_homes":1}`
 }
 
 test "of two districts, the one with more homes is offered" {

@@ -46,11 +46,17 @@ pub fn Wishes.are_met_by(self, home: Rental) -> Bool {
     and home.rooms <= (@max_rooms else home.rooms)
     and home.area >= (@min_area else home.area)
     and @allow_district(home.district)
-    and (@kinds.is_empty() or @kinds.has(Kind.of(home.restrictions)))
+    and @allow_kind_of(home)
 }
 
 pub fn Wishes.allow_district(self, district: District) -> Bool {
   @districts.is_empty() or @districts.has(district)
+}
+
+pub fn Wishes.allow_kind_of(self, home: Rental) -> Bool {
+  claim result == is_of_wished_kind(self, home)
+
+  @kinds.is_empty() or @kinds.has(Kind.of(home.restrictions))
 }
 
 // What it means to meet the wishes, for claims. It shares no code with `are_met_by`.
