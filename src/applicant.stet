@@ -19,6 +19,8 @@ fn Applicant.age_on(self, day: Date) -> Int {
 }
 
 pub fn Applicant.last_day_at_age(self, age: Age) -> Date {
+  claim every day: Date { (day <= result) == not has_turned(self, age + 1, day) }
+
   year = @born_on.year + age + 1
   next_birthday = Date.of(year, @born_on.month, @born_on.day)
     else Date.of(year, 3, 1)
@@ -69,7 +71,7 @@ pub spec fn meets(person: Applicant, limits: Restrictions, day: Date) -> Bool {
     and (if limits.max_household is some(most) { person.household is some(n) and n <= most })
 }
 
-spec fn has_turned(person: Applicant, age: Int, day: Date) -> Bool {
+pub spec fn has_turned(person: Applicant, age: Int, day: Date) -> Bool {
   born = person.born_on
   day.year * 10_000 + day.month * 100 + day.day
     >= (born.year + age) * 10_000 + born.month * 100 + born.day

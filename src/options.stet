@@ -3,12 +3,14 @@ import format { Flat }
 import json { Json }
 import time { Date }
 import ./applicant { Applicant }
-import ./chances { could_have_won }
+import ./chances { beats_winner, could_have_won }
 import ./district { District }
 import ./forecast
 import ./forecast_reply { ForecastReply, RemainingWait, describe }
 import ./kind { Kind }
+import ./options_spec { closes_after, homes_in, is_in, sums_up }
 import ./pace
+import ./pace_spec { last_year }
 import ./rental { Rental }
 
 pub data Queue { district: District, kind: Kind }
@@ -18,6 +20,18 @@ fn Queue.of(home: Rental) -> Queue {
 }
 
 pub data LastYear { rentals: Int, could_have_won: Int }
+
+fn LastYear.of(homes: [Rental], person: Applicant, today: Date) -> LastYear {
+  claim result.rentals == last_year(homes, today).size
+  claim result.could_have_won == last_year(homes, today).count(home => beats_winner(person, home))
+
+  recent = homes.filter(home => 0 <= home.days_ago(today) < pace.year)
+  prove identical(recent, last_year(homes, today))
+  LastYear {
+    rentals: recent.size,
+    could_have_won: recent.count(home => could_have_won(person, home)),
+  }
+}
 
 pub type Chance = unknown | unlikely | possible | likely
 
@@ -34,22 +48,62 @@ pub Row is Json { writes_null = true }
 
 // Returns a row for each queue that has any of `homes`, with the most promising first.
 pub fn ranked_rows(person: Applicant, homes: [Rental], by: Date?, today: Date) -> List<Row> {
+  // Each home is in exactly one row, and each row shows just its own homes.
+  claim every home in homes { result.count(row => is_in(row, home)) == 1 }
+  claim every row in result {
+    own = homes_in(row, homes)
+    own.size > 0
+      and identical(row.forecast, describe(forecast.forecast(person, own, today), person, today))
+      and sums_up(row, own, person, by, today)
+  }
+
   queues = homes.group_by(home => Queue.of(home))
+  prove every queue, group in queues {
+    identical(group, homes.filter(home => Queue.of(home) == queue))
+  }
+
   var rows = queues.map((queue, group) => row_for(queue, group, person, by, today))
+  prove every i in 0..rows.size { rows[i].queue() == queues.keys()[i] }
+  prove every home in homes {
+    any row in rows { is_in(row, home) }
+  }
+
+  prove every i in 0..rows.size {
+    every j in 0..i { rows[i].queue() != rows[j].queue() }
+  }
+
+  prove every home in homes { rows.count(row => is_in(row, home)) == 1 }
+  prove every row in rows {
+    identical(homes_in(row, homes), homes.filter(home => Queue.of(home) == row.queue()))
+  }
+
+  prove every row in rows {
+    queues.has(row.queue()) and identical(queues[row.queue()], homes_in(row, homes))
+  }
+
+  prove every row in rows {
+    homes_in(row, homes).size > 0
+      and identical(row, row_for(row.queue(), homes_in(row, homes), person, by, today))
+  }
+
   rows.sort_by(row => (row.rank(), row.district, row.kind.name))
   rows
 }
 
+spec fn Row.queue(self) -> Queue { Queue { district: @district, kind: @kind } }
+
 fn row_for(queue: Queue, homes: [Rental], person: Applicant, by: Date?, today: Date) -> Row {
+  require not homes.is_empty()
+
+  claim result.district == queue.district and result.kind == queue.kind
+  claim identical(result.forecast, describe(forecast.forecast(person, homes, today), person, today))
+  claim sums_up(result, homes, person, by, today)
+
   outlook = describe(forecast.forecast(person, homes, today), person, today)
-  recent = homes.filter(home => 0 <= home.days_ago(today) < pace.year)
   Row {
     district: queue.district,
     kind: queue.kind,
-    last_year: LastYear {
-      rentals: recent.size,
-      could_have_won: recent.count(home => could_have_won(person, home)),
-    },
+    last_year: LastYear.of(homes, person, today),
     open_until: open_until(person, homes),
     chance: by.map(day => chance_by(day, outlook.remaining)),
     forecast: outlook,
@@ -64,6 +118,10 @@ fn chance_by(day: Date, remaining: RemainingWait?) -> Chance {
 // Returns the last day on which they're young enough for one of the homes, or none if they always
 // will be.
 fn open_until(person: Applicant, homes: [Rental]) -> Date? {
+  require not homes.is_empty()
+
+  claim closes_after(result, person, homes)
+
   limits = homes.filter_map(home => home.restrictions.max_age)
   if limits.size < homes.size { return none }
   person.last_day_at_age(try limits.max())
