@@ -8,7 +8,7 @@ import ./district { District }
 import ./forecast
 import ./forecast_reply { ForecastReply, RemainingWait, describe }
 import ./kind { Kind }
-import ./options_spec { closes_after, homes_in, is_in, sums_up }
+import ./options_spec { closes_after, ends_sooner, homes_in, is_in, is_in_order, saves, sums_up }
 import ./pace
 import ./pace_spec { last_year }
 import ./rental { Rental }
@@ -57,12 +57,14 @@ pub fn ranked_rows(person: Applicant, homes: [Rental], by: Date?, today: Date) -
       and sums_up(row, own, person, by, today)
   }
 
+  claim is_in_order(result)
+
   queues = homes.group_by(home => Queue.of(home))
   prove every queue, group in queues {
     identical(group, homes.filter(home => Queue.of(home) == queue))
   }
 
-  var rows = queues.map((queue, group) => row_for(queue, group, person, by, today))
+  rows = queues.map((queue, group) => row_for(queue, group, person, by, today))
   prove every i in 0..rows.size { rows[i].queue() == queues.keys()[i] }
   prove every home in homes {
     any row in rows { is_in(row, home) }
@@ -86,6 +88,20 @@ pub fn ranked_rows(person: Applicant, homes: [Rental], by: Date?, today: Date) -
       and identical(row, row_for(row.queue(), homes_in(row, homes), person, by, today))
   }
 
+  prove every row in rows {
+    if row.forecast.standing is :ahead { row.forecast.days_behind is not none }
+  }
+
+  in_order(rows)
+}
+
+fn in_order(take rows: List<Row>) -> List<Row> {
+  proved require every row in rows {
+    if row.forecast.standing is :ahead { row.forecast.days_behind is not none }
+  }
+
+  claim is_permutation(result, old rows) and is_in_order(result)
+
   rows.sort_by(row => (row.rank(), row.district, row.kind.name))
   rows
 }
@@ -98,6 +114,7 @@ fn row_for(queue: Queue, homes: [Rental], person: Applicant, by: Date?, today: D
   claim result.district == queue.district and result.kind == queue.kind
   claim identical(result.forecast, describe(forecast.forecast(person, homes, today), person, today))
   claim sums_up(result, homes, person, by, today)
+  claim if result.forecast.standing is :ahead { result.forecast.days_behind is not none }
 
   outlook = describe(forecast.forecast(person, homes, today), person, today)
   Row {
@@ -131,7 +148,7 @@ fn open_until(person: Applicant, homes: [Rental]) -> Date? {
 fn Row.rank(self) -> (Int, Int) {
   match (@forecast.days_behind, @forecast.remaining) {
     (some(days), _) if @forecast.standing is :ahead => (1, days)
-    (_, some(range)) => (2, range.at_most.days)
+    (_, some(range)) => (2, range.latest.day_number())
     (some(days), none) => (3, days)
     (none, none) => (4, 0)
   }
@@ -144,18 +161,30 @@ const max_alternatives = 3
 
 // Returns the first of `others` whose ranges end before all of those in their `own` rows.
 pub fn elsewhere(own: [Row], others: [Row]) -> List<Alternative> {
+  claim if any row in own { row.forecast.standing is :ahead } {
+    result.is_empty()
+  } else {
+    expected = others.filter(row => ends_sooner(row, own))
+    identical(result.map(it => it.row.value), expected[..min(expected.size, 3)])
+  }
+
+  claim every it in result { saves(it.row.value, it.days_saved, own) }
+
+  // Nobody is sent to a queue that has no range, or that wouldn't save them a day.
+  claim every it in result {
+    it.row.value.forecast.remaining is not none and (if it.days_saved is some(days) { days >= 1 })
+  }
+
   if own.any(row => row.forecast.standing is :ahead) { return [] }
 
-  own_end = own.filter_map(row => row.days_at_most()).min()
-  sooner = others.filter(row => {
-    row.days_at_most() is some(days) and (own_end is not some(end) or days < end)
-  })
-
+  own_end = own.filter_map(row => row.end()).min()
+  sooner = others.filter(row => row.end() is some(end) and (own_end is not some(day) or end < day))
+  prove identical(sooner, others.filter(row => ends_sooner(row, own)))
   sooner.first_items(max_alternatives).map(row => {
     Alternative { row: Flat(row), days_saved: row.days_sooner_than(own_end) }
   })
 }
 
-fn Row.days_at_most(self) -> Int? { @forecast.remaining?.at_most.days }
+fn Row.end(self) -> Date? { @forecast.remaining?.latest }
 
-fn Row.days_sooner_than(self, end: Int?) -> Int? { (try end) - (try @days_at_most()) }
+fn Row.days_sooner_than(self, day: Date?) -> Int? { time.days_between(try @end(), try day) }

@@ -47,3 +47,45 @@ pub spec fn has_chance_by(row: Row, by: Date?) -> Bool {
     some(:unknown) | none => false
   }
 }
+
+pub spec fn is_in_order(rows: [Row]) -> Bool {
+  every i in 1..rows.size { may_precede(rows[i - 1], rows[i]) }
+}
+
+pub spec fn may_precede(first: Row, second: Row) -> Bool {
+  (a, b) = (first.forecast, second.forecast)
+  if (a.standing is :ahead) != (b.standing is :ahead) { return a.standing is :ahead }
+
+  if a.standing is not :ahead {
+    if (a.remaining is none) != (b.remaining is none) { return b.remaining is none }
+    if (a.remaining, b.remaining) is (some(x), some(y)) {
+      return x.latest < y.latest or (x.latest == y.latest and wins_tie(first, second))
+    }
+  }
+
+  if a.days_behind == b.days_behind { return wins_tie(first, second) }
+  a.days_behind is some(x) and (if b.days_behind is some(y) { x < y })
+}
+
+spec fn wins_tie(first: Row, second: Row) -> Bool {
+  first.district < second.district
+    or (first.district == second.district and first.kind.name <= second.kind.name)
+}
+
+// Whether a row has a range, which ends before every range in their `own` rows.
+pub spec fn ends_sooner(row: Row, own: [Row]) -> Bool {
+  row.forecast.remaining is some(range) and every other in own {
+    if other.forecast.remaining is some(theirs) { range.latest < theirs.latest }
+  }
+}
+
+// Whether `days` lie between the end of a row's range and the earliest end in their `own` rows.
+pub spec fn saves(row: Row, days: Int?, own: [Row]) -> Bool {
+  saved = days else return every other in own { other.forecast.remaining is none }
+  range = row.forecast.remaining else return false
+  end = range.latest.day_number() + saved
+  (any other in own { other.forecast.remaining?.latest.day_number() == some(end) })
+    and every other in own {
+      if other.forecast.remaining is some(theirs) { end <= theirs.latest.day_number() }
+    }
+}
