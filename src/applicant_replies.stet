@@ -11,11 +11,12 @@ import ./compromise { Compromise }
 import ./forecast
 import ./forecast_reply { ForecastReply, describe }
 import ./options { Alternative, Row }
+import ./options_spec { is_in }
 import ./pace
 import ./rental { Rental }
 import ./search { Search, is_sought }
 import ./state { State }
-import ./wishes { Wishes, suits }
+import ./wishes { Wishes, is_wished_district, suits }
 
 pub fn details_of(state: State, member: auth.Owner) -> Applicant {
   claim if own_details(state, member) is some(person) {
@@ -133,12 +134,61 @@ pub fn options_for(
   limit: Size,
   today: Date,
 ) -> OptionsReply {
+  claim succeeds == (own_details(state, member) is not none)
+  claim if succeeds and own_details(state, member) is some(person) {
+    anywhere = wishes.in_any_district()
+    expected =
+      state.counted().filter(home => suits(anywhere, home) and is_current(home, person, today))
+    any homes: List<Rental> {
+      is_permutation(homes, expected)
+        and identical(
+          result,
+          describe_options(options.ranked_rows(person, homes, by, today), wishes, offset, limit),
+        )
+    }
+  }
+
+  // Nobody is shown a queue in which they'd want no home, or could apply for none.
+  claim if succeeds and own_details(state, member) is some(person) {
+    every row in result.options {
+      any home in state.counted() {
+        is_in(row, home) and suits(wishes, home) and is_current(home, person, today)
+      }
+    }
+  }
+
   person = details_of(state, member)
-  anywhere = Wishes { ..wishes, districts: Set() }
-  homes = state.rentals_for(current_homes(person, anywhere, today))
+  homes = state.rentals_for(current_homes(person, wishes.in_any_district(), today))
   rows = options.ranked_rows(person, homes, by, today)
+  spec anywhere = wishes.in_any_district()
+  proof permutation_has_same_items(
+    homes,
+    state.counted().filter(home => suits(anywhere, home) and is_current(home, person, today)),
+  )
+  prove every home in homes {
+    state.counted().has(home) and suits(anywhere, home) and is_current(home, person, today)
+  }
+
+  prove every row in rows {
+    any home in homes { is_in(row, home) }
+  }
+
+  describe_options(rows, wishes, offset, limit)
+}
+
+// `rows` are those of all districts.
+fn describe_options(rows: [Row], wishes: Wishes, offset: Size, limit: Size) -> OptionsReply {
+  spec named = rows.filter(row => is_wished_district(wishes, row.district))
+  spec unnamed = rows.filter(row => not is_wished_district(wishes, row.district))
+  claim result.queues == named.size
+  claim identical(result.options, named[min(offset, named.size)..min(offset + limit, named.size)])
+  claim every row in result.options { rows.has(row) and is_wished_district(wishes, row.district) }
+  claim identical(result.elsewhere, options.elsewhere(named, unnamed))
+  claim if wishes.districts.is_empty() { result.elsewhere.is_empty() }
+
   own = rows.filter(row => wishes.allow_district(row.district))
   others = rows.filter(row => not wishes.allow_district(row.district))
+  prove identical(own, named) and identical(others, unnamed)
   OptionsReply {
     queues: own.size,
     options: own[min(offset, own.size)..].first_items(limit),

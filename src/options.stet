@@ -59,6 +59,27 @@ pub fn ranked_rows(person: Applicant, homes: [Rental], by: Date?, today: Date) -
 
   claim is_in_order(result)
 
+  // Nobody is given hope, or has it taken away, by a queue that has no range.
+  claim every row in result {
+    if row.forecast.remaining is none { row.chance is none or row.chance is some(:unknown) }
+  }
+
+  rows = row_for_each_queue(person, homes, by, today)
+  spec unordered = rows
+  ranked = in_order(rows)
+  proof permutation_has_same_items(ranked, unordered)
+  ranked
+}
+
+fn row_for_each_queue(person: Applicant, homes: [Rental], by: Date?, today: Date) -> List<Row> {
+  claim every home in homes { result.count(row => is_in(row, home)) == 1 }
+  claim every row in result {
+    own = homes_in(row, homes)
+    own.size > 0
+      and identical(row.forecast, describe(forecast.forecast(person, own, today), person, today))
+      and sums_up(row, own, person, by, today)
+  }
+
   queues = homes.group_by(home => Queue.of(home))
   prove every queue, group in queues {
     identical(group, homes.filter(home => Queue.of(home) == queue))
@@ -74,7 +95,6 @@ pub fn ranked_rows(person: Applicant, homes: [Rental], by: Date?, today: Date) -
     every j in 0..i { rows[i].queue() != rows[j].queue() }
   }
 
-  prove every home in homes { rows.count(row => is_in(row, home)) == 1 }
   prove every row in rows {
     identical(homes_in(row, homes), homes.filter(home => Queue.of(home) == row.queue()))
   }
@@ -88,11 +108,7 @@ pub fn ranked_rows(person: Applicant, homes: [Rental], by: Date?, today: Date) -
       and identical(row, row_for(row.queue(), homes_in(row, homes), person, by, today))
   }
 
-  prove every row in rows {
-    if row.forecast.standing is :ahead { row.forecast.days_behind is not none }
-  }
-
-  in_order(rows)
+  rows
 }
 
 fn in_order(take rows: List<Row>) -> List<Row> {
@@ -114,7 +130,6 @@ fn row_for(queue: Queue, homes: [Rental], person: Applicant, by: Date?, today: D
   claim result.district == queue.district and result.kind == queue.kind
   claim identical(result.forecast, describe(forecast.forecast(person, homes, today), person, today))
   claim sums_up(result, homes, person, by, today)
-  claim if result.forecast.standing is :ahead { result.forecast.days_behind is not none }
 
   outlook = describe(forecast.forecast(person, homes, today), person, today)
   Row {

@@ -50,7 +50,18 @@ pub fn Wishes.are_met_by(self, home: Rental) -> Bool {
 }
 
 pub fn Wishes.allow_district(self, district: District) -> Bool {
+  claim result == is_wished_district(self, district)
+
   @districts.is_empty() or @districts.has(district)
+}
+
+pub fn Wishes.in_any_district(self) -> Wishes {
+  claim result.districts.is_empty()
+  claim every home: Rental {
+    suits(self, home) == (suits(result, home) and is_wished_district(self, home.district))
+  }
+
+  Wishes { ..self, districts: Set() }
 }
 
 pub fn Wishes.allow_kind_of(self, home: Rental) -> Bool {
@@ -61,14 +72,18 @@ pub fn Wishes.allow_kind_of(self, home: Rental) -> Bool {
 
 // What it means to meet the wishes, for claims. It shares no code with `are_met_by`.
 pub spec fn suits(wishes: Wishes, home: Rental) -> Bool {
-  (if wishes.districts.size > 0 {
-    any district in wishes.districts { district == home.district }
-  })
+  is_wished_district(wishes, home.district)
     and is_of_wished_kind(wishes, home)
     and (if wishes.max_rent is some(most) { home.rent <= most })
     and (if wishes.min_rooms is some(least) { least.units <= home.rooms.units })
     and (if wishes.max_rooms is some(most) { home.rooms.units <= most.units })
     and (if wishes.min_area is some(least) { least <= home.area })
+}
+
+pub spec fn is_wished_district(wishes: Wishes, district: District) -> Bool {
+  if wishes.districts.size > 0 {
+    any wished in wishes.districts { wished == district }
+  }
 }
 
 pub spec fn is_of_wished_kind(wishes: Wishes, home: Rental) -> Bool {
