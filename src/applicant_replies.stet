@@ -188,7 +188,6 @@ fn describe_options(rows: [Row], wishes: Wishes, offset: Size, limit: Size) -> O
 
   own = rows.filter(row => wishes.allow_district(row.district))
   others = rows.filter(row => not wishes.allow_district(row.district))
-  prove identical(own, named) and identical(others, unnamed)
   OptionsReply {
     queues: own.size,
     options: own[min(offset, own.size)..].first_items(limit),

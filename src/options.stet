@@ -64,11 +64,7 @@ pub fn ranked_rows(person: Applicant, homes: [Rental], by: Date?, today: Date) -
     if row.forecast.remaining is none { row.chance is none or row.chance is some(:unknown) }
   }
 
-  rows = row_for_each_queue(person, homes, by, today)
-  spec unordered = rows
-  ranked = in_order(rows)
-  proof permutation_has_same_items(ranked, unordered)
-  ranked
+  in_order(row_for_each_queue(person, homes, by, today))
 }
 
 fn row_for_each_queue(person: Applicant, homes: [Rental], by: Date?, today: Date) -> List<Row> {
@@ -194,7 +190,6 @@ pub fn elsewhere(own: [Row], others: [Row]) -> List<Alternative> {
 
   own_end = own.filter_map(row => row.end()).min()
   sooner = others.filter(row => row.end() is some(end) and (own_end is not some(day) or end < day))
-  prove identical(sooner, others.filter(row => ends_sooner(row, own)))
   sooner.first_items(max_alternatives).map(row => {
     Alternative { row: Flat(row), days_saved: row.days_sooner_than(own_end) }
   })

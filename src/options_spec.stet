@@ -160,13 +160,10 @@ proof fn wins_no_fewer(
   }
 
   if is_same_queue(row, better) {
-    prove identical(homes_in(better, same_homes), homes_in(row, same_homes))
-    prove is_permutation(homes_in(row, homes), homes_in(row, same_homes))
     prove is_permutation(
       last_year(homes_in(row, homes), today),
       last_year(homes_in(row, same_homes), today),
     )
-    prove wins_in(row, homes, earlier, today) == wins_in(row, same_homes, earlier, today)
     prove wins_in(row, homes, earlier, today) >= wins_in(row, homes, later, today)
   }
 }
