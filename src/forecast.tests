@@ -1,3 +1,5 @@
+import random
+import ./forecast_reply { describe }
 import ./samples { day, days_ago, half_pace, history, today }
 
 fn in_line_for(days: Int) -> Applicant { samples.applicant(days_ago(days)) }
@@ -125,6 +127,15 @@ test "homes that give a range within their age limits are never left out" (
       expect kept.size >= lasting.size
     }
   }
+}
+
+// /me/options and /me/forecast are proved to use the same homes, but not in the same order.
+test "the order of the homes makes no difference" (queues: [YouthQueue; 3], seed: Int) {
+  homes = queues.flat_map(queue => queue.homes())
+  var shuffled = copy homes, rng = random.new(seed)
+  rng.shuffle(edit shuffled)
+  expect describe(forecast(aged_24, shuffled, today), aged_24, today)
+    == describe(forecast(aged_24, homes, today), aged_24, today)
 }
 
 test "homes that they'll outgrow don't cost them the date that the lasting ones give" {

@@ -711,6 +711,58 @@ test "no other district is shown without a range, or to someone who is ahead" wi
   })
 }
 
+type Pick = Int where 0 <= it <= 7
+data MadeUpQueue { is_elsewhere: Bool, restrictions: Pick, lead: Pick, scatter: Pick }
+
+// Returns a home for every fifth week of the last three years, and one that's older.
+fn MadeUpQueue.homes(self, elsewhere: District) -> List<Rental> {
+  restrictions = [
+    Restrictions {},
+    Restrictions { students_only: true },
+    Restrictions { students_only: true, max_age: 25 },
+    Restrictions { max_age: 22 },
+    Restrictions { max_age: 25 },
+    Restrictions { max_age: 30 },
+    Restrictions { min_age: 23 },
+    Restrictions { min_age: 55 },
+  ][@restrictions]
+
+  List.filled_by(33, i => {
+    joined = days_ago(2_600 + 250 * @lead + 20 * i + i % 3 * 30 * @scatter)
+    Rental {
+      ..samples.rental(joined, days_ago(35 * i)),
+      district: if @is_elsewhere { elsewhere } else { "farsta" },
+      rent: 8_000 + i % 9,
+      restrictions,
+    }
+  })
+}
+
+test "the rows cover each home once, and each has the reply of /me/forecast" (
+  queues: [MadeUpQueue; 4],
+  made_up: MadeUpName,
+) with scenarios {
+  with_server(() => {
+    elsewhere = District.read(made_up) else "kista"
+    post_all(landlord("ann"), queues[..2].flat_map(queue => queue.homes(elsewhere)))
+    post_all(landlord("cy"), queues[2..].flat_map(queue => queue.homes(elsewhere)))
+    bo = applicant_with("bo", samples.student)
+    for wishes in ["", "max_rent=8007"] {
+      reply = bo.get("/me/options?{wishes}")
+      var homes = 0
+      for i in 0..reply.int_at("queues") {
+        (district, kind) =
+          (reply.text_at("options.{i}.district"), reply.text_at("options.{i}.kind"))
+        alone = bo.get("/me/forecast?district={district.percent_encode()}&kind={kind}&{wishes}")
+        expect reply.json_at("options.{i}.forecast") == alone.body
+        homes += alone.int_at("rentals") + alone.int_at("rentals_outgrown")
+      }
+
+      expect homes == bo.get("/waits?{wishes}").int_at("rentals")
+    }
+  })
+}
+
 test "options take a member with details, and an approved landlord's rentals" with scenarios {
   with_server(() => {
     expect anonymous().get("/me/options").status() == 401
