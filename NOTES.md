@@ -37,7 +37,7 @@ None.
 - Districts are matched without regard to case or surrounding spaces, and are shown in lower case.
   Any other difference, such as a no-break space, makes another district. A query that names one
   twice gets 400.
-- A kind is written in lower case. One that's unknown, empty or repeated gets 400.
+- A kind has to be written in lower case, unlike a district.
 - An empty `by` is the same as none, as an empty `from` or `to` is.
 - A search's 400 names one fault: a bad value if there is one, and otherwise the first parameter that
   the route doesn't take.
