@@ -1,12 +1,17 @@
 # Notes
 
 ## Open questions about the spec
-None.
+- Should a range be moved to a `ready_on` by which I'm too old for its homes? The ticket's words say
+  so, but that would promise me a home that I can't get, against rule 3. So those homes are left out
+  as outgrown, and the rest give the range, or none. That can change the trend and the standing too.
+- Should being `ahead` in a queue that closes to me before `ready_on` empty `elsewhere`? It does if
+  that queue has a recent rental but gives no range, since its homes are then not left out.
 
 ## Rules that must always hold
 1. Had I joined earlier, I would never be shown fewer homes that I could have won.
 2. A wait is the exact number of calendar days from joining to renting.
-3. A restricted home never counts for me unless I qualify for it.
+3. A restricted home never counts for me unless I qualify for it. For a range, that's up to the last
+   date that I'm shown, even if that's my `ready_on`.
 4. I'm never given a date when the evidence is thin or the winning date isn't advancing. It's
    always thin if the last year's rentals, or those of the two years before, fall on fewer than ten
    days, or if nothing has been let for 182 days.
@@ -17,11 +22,13 @@ None.
 8. I'm told `not_catching_up` only when a sharp comparison shows a standstill. One that isn't sharp
    still gives no date.
 9. Each of my homes is in exactly one row of /me/options, and a row's forecast never differs from
-   /me/forecast for that district and kind.
+   /me/forecast for that district and kind, with the same `ready_on`.
 10. A queue with no range never gives me a chance other than `unknown`, and never appears in
     `elsewhere`.
 11. No row comes from homes that I don't qualify for, and had I joined earlier, no row's
     `could_have_won` would be lower.
+12. I'm never shown a predicted date before my `ready_on`, and one of today is the same as none.
+13. Being `ahead` in a queue empties `elsewhere` only if one of its homes was let under 182 days ago.
 
 ## Other rules
 - A rental doesn't say how a tie was settled, so someone who joined on the winner's own day isn't told
@@ -40,12 +47,14 @@ None.
 - A kind has to be written in lower case, unlike a district.
 - An empty `by` is the same as none, as an empty `from` or `to` is.
 - A search's 400 names one fault: a bad value if there is one, and otherwise the first parameter that
-  the route doesn't take.
+  the route doesn't take. A bad `ready_on` is named before a `by` that's too early.
 - A median or a quartile is always a real winner's figure. Of two middle ones, it's the lower.
 - An applicant is `ahead` if they joined before the last year's median winner, even if no date can
   be given. That and `days_behind` take ten rentals in that year.
 - Youth homes are only left out of a forecast once there's a range to outgrow them by. If all the
-  homes together give none, its trend and standing are theirs.
+  homes together give none, its trend and standing are theirs, whatever `ready_on` is.
+- `ready_on` adds no homes. One that the applicant is too young for today doesn't count, even if
+  they'll be old enough by then.
 - A row's `last_year` takes the homes that the applicant qualifies for today, and its
   `could_have_won` also asks that they did on the day of the rental. So it can be lower than
   /me/homes gives for that year, which also counts homes that they've outgrown since.
