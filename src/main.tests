@@ -711,6 +711,35 @@ test "no other district is shown without a range, or to someone who is ahead" wi
   })
 }
 
+// She was born on 17 May 1990, and has waited 3,000 days.
+const tenant = Applicant { joined_on: days_ago(3_000), born_on: day("1990-05-17") }
+
+fn ten_in_tumba(let_ago: Int) -> List<Rental> {
+  located("tumba", List.filled(10, samples.rental(days_ago(2_500), days_ago(let_ago))))
+}
+
+test "being ahead hides other districts only if that queue has let a home in under 182 days"
+    with scenarios {
+  with_server(() => {
+    (ann, bo) = (landlord("ann"), applicant_with("bo", tenant))
+    post_all(ann, ten_in_tumba(181) + run("kista", 3_400))
+    lately = bo.get("/me/options?district=Tumba")
+    expect column(lately, "forecast.standing") == ["ahead"]
+    expect column(lately, "forecast.remaining") == ["null"]
+    expect lately.json_at("elsewhere") == "[]"
+
+    replace_all(ann, ten_in_tumba(182))
+    quiet = bo.get("/me/options?district=Tumba")
+    expect quiet.json_at("options") == lately.json_at("options")
+    expect column(quiet, "district", "elsewhere") == ["kista"]
+    expect column(quiet, "forecast.remaining.at_least.days", "elsewhere") == ["612"]
+    expect column(quiet, "forecast.remaining.at_most.days", "elsewhere") == ["946"]
+    expect column(quiet, "days_saved", "elsewhere") == ["null"]
+    expect not quiet.contains("has_let_lately")
+    expect column(bo.get("/me/options"), "district") == ["tumba", "kista"]
+  })
+}
+
 type Pick = Int where 0 <= it <= 7
 data MadeUpQueue { is_elsewhere: Bool, restrictions: Pick, lead: Pick, scatter: Pick }
 

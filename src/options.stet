@@ -41,10 +41,14 @@ pub data Row {
   forecast: ForecastReply,
   last_year: LastYear,
   open_until: Date?,
-  chance: Chance?,  // of a home by the day that they asked about, if they did
+  chance: Chance?,               // of a home by the day that they asked about, if they did
+  has_let_lately: Bool = false,  // It only decides `elsewhere`, and isn't shown.
 }
 
-pub Row is Json { writes_null = true }
+pub Row is Json {
+  writes_null = true
+  skip has_let_lately
+}
 
 // Returns a row for each queue that has any of `homes`, with the most promising first.
 pub fn ranked_rows(person: Applicant, homes: [Rental], by: Date?, today: Date) -> List<Row> {
@@ -134,6 +138,7 @@ fn row_for(queue: Queue, homes: [Rental], person: Applicant, by: Date?, today: D
     last_year: LastYear.of(homes, person, today),
     open_until: open_until(person, homes),
     chance: by.map(day => chance_by(day, outlook.remaining)),
+    has_let_lately: pace.has_let_lately(homes, today),
     forecast: outlook,
   }
 }
@@ -172,7 +177,7 @@ const max_alternatives = 3
 
 // Returns the first of `others` whose ranges end before all of those in their `own` rows.
 pub fn elsewhere(own: [Row], others: [Row]) -> List<Alternative> {
-  claim if any row in own { row.forecast.standing is :ahead } {
+  claim if any row in own { row.forecast.standing is :ahead and row.has_let_lately } {
     result.is_empty()
   } else {
     expected = others.filter(row => ends_sooner(row, own))
@@ -186,7 +191,8 @@ pub fn elsewhere(own: [Row], others: [Row]) -> List<Alternative> {
     it.row.value.forecast.remaining is not none and (if it.days_saved is some(days) { days >= 1 })
   }
 
-  if own.any(row => row.forecast.standing is :ahead) { return [] }
+  // Leading a queue that lets nothing mustn't hide the ones that do.
+  if own.any(row => row.forecast.standing is :ahead and row.has_let_lately) { return [] }
 
   own_end = own.filter_map(row => row.end()).min()
   sooner = others.filter(row => row.end() is some(end) and (own_end is not some(day) or end < day))

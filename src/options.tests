@@ -75,3 +75,22 @@ test "three districts are offered, however many without a range come before them
   others = stuck + run("a", 3_500) + run("b", 3_400) + run("c", 3_300) + run("d", 3_200)
   expect savings([], others) == [("d", none), ("c", none), ("b", none)]
 }
+
+// The student is ahead of these winners, and the last of them got a home 190 days ago.
+fn gone_quiet() -> List<Rental> {
+  located("tumba", history(ago => 2_500 + ago / 2).filter(home => home.days_ago(today) >= 190))
+}
+
+test "a recent rental in one of their rows doesn't make up for another that has gone quiet" {
+  expect savings(gone_quiet() + run("farsta", 4_000), run("kista", 3_400))
+    == [("kista", some(1_375))]
+}
+
+test "a recent rental counts for its queue even if the forecast leaves it out" {
+  // All the homes together give a range that ends after she turns 24, and the lasting ones none.
+  homes = samples.up_to_age(23, run("tumba", 3_400) + run("tumba", 3_400) + run("tumba", 3_400))
+    + samples.up_to_age(30, gone_quiet())
+  [row] = ranked_rows(student, homes, none, today) else panic("they're all youth homes")
+  expect row.forecast is ForecastReply { standing: :ahead, rentals_outgrown: 330, .. }
+  expect savings(homes, run("kista", 3_400)) == []
+}

@@ -4,7 +4,7 @@ import ./applicant { Applicant, has_turned }
 import ./chances { beats_winner }
 import ./kind { Kind, is_of_kind }
 import ./options { Row, ranked_rows }
-import ./pace_spec { last_year }
+import ./pace_spec { has_recent_rental, last_year }
 import ./rental { Rental }
 
 pub spec fn is_in(row: Row, home: Rental) -> Bool {
@@ -15,13 +15,14 @@ pub spec fn homes_in(row: Row, homes: [Rental]) -> [Rental] {
   homes.filter(home => is_in(row, home))
 }
 
-// Whether all that a row shows besides its forecast is true of its own homes.
+// Whether all that a row holds besides its forecast is true of its own homes.
 pub spec fn sums_up(row: Row, homes: [Rental], person: Applicant, by: Date?, today: Date) -> Bool {
   row.last_year.rentals == last_year(homes, today).size
     and row.last_year.could_have_won
       == last_year(homes, today).count(home => beats_winner(person, home))
     and closes_after(row.open_until, person, homes)
     and has_chance_by(row, by)
+    and row.has_let_lately == has_recent_rental(homes, today)
 }
 
 pub spec fn closes_after(last_day: Date?, person: Applicant, homes: [Rental]) -> Bool {

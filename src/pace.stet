@@ -129,11 +129,17 @@ pub fn trend(rentals: [Rental], today: Date) -> Trend {
     return :too_few_days
   }
 
-  if not rentals.any(home => 0 <= home.days_ago(today) < recent_days) { return :no_recent_rentals }
+  if not has_let_lately(rentals, today) { return :no_recent_rentals }
 
   prove evidence.has(last_year(rentals, today)[0])
   slowest = slowest_lately(rentals, days[0], overall)
   :advancing(Advance { pace: Pace { ..overall, slowest }, recent })
+}
+
+pub fn has_let_lately(rentals: [Rental], today: Date) -> Bool {
+  claim result == has_recent_rental(rentals, today)
+
+  rentals.any(home => 0 <= home.days_ago(today) < recent_days)
 }
 
 // When rentals stop coming, the periods that showed a standstill run empty. So one that showed on
