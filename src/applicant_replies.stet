@@ -106,6 +106,7 @@ pub fn forecast_for(
   state: State,
   member: auth.Owner,
   wishes: Wishes,
+  ready_on: Date,
   today: Date,
 ) -> ForecastReply {
   claim succeeds == (own_details(state, member) is not none)
@@ -114,13 +115,16 @@ pub fn forecast_for(
       state.counted().filter(home => suits(wishes, home) and is_current(home, person, today))
     any homes: List<Rental> {
       is_permutation(homes, expected)
-        and identical(result, describe(forecast.forecast(person, homes, today), person, today))
+        and identical(
+          result,
+          describe(forecast.forecast(person, homes, ready_on, today), person, today),
+        )
     }
   }
 
   person = details_of(state, member)
   homes = state.rentals_for(current_homes(person, wishes, today))
-  describe(forecast.forecast(person, homes, today), person, today)
+  describe(forecast.forecast(person, homes, ready_on, today), person, today)
 }
 
 pub data OptionsReply is Json { queues: Int, options: List<Row>, elsewhere: List<Alternative> }

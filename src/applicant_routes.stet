@@ -1,12 +1,14 @@
 // The routes by which a person in the queue sees where they stand. Each GET only passes its inputs
 // to applicant_replies.stet, which the proofs cover, so put any new logic there.
 import error
+import time { Date }
 import server/http { Request, Response, SignedIn }
 import server/private_rows { Private }
 import server/verbs { Verbs }
 import ./applicant { Applicant }
 import ./applicant_replies as replies { CompromiseReply, HomesReply, OptionsReply }
 import ./calendar
+import ./forecast
 import ./forecast_reply { ForecastReply }
 import ./rental { Day }
 import ./state { database }
@@ -48,10 +50,32 @@ fn list_homes(
   database.read(request, state => replies.homes_for(state, member, wishes, page.offset, page.limit))
 }
 
-fn show_forecast(caller: SignedIn<Text>, request: Request, wishes: Wishes) -> ForecastReply {
-  refuse_unknown_parameters(request)
+data MoveQuery is http.Query { ready_on: Day? = none }
+
+// Returns the first day on which they could take a home.
+fn MoveQuery.first_day(self, today: Date) -> Date {
+  claim fails
+    == (@ready_on is some(day) and not 0 <= day.day_number() - today.day_number() <= 36_500)
+  claim if succeeds { result == (@ready_on else today) }
+
+  day = @ready_on else return today
+  if not 0 <= time.days_between(today, day) <= forecast.lifetime_days {
+    fail error.with_field(error.bad_request("it must be 0 to 36,500 days from today"), "ready_on")
+  }
+
+  day
+}
+
+fn show_forecast(
+  caller: SignedIn<Text>,
+  request: Request,
+  wishes: Wishes,
+  move: MoveQuery,
+) -> ForecastReply {
   (member, today) = (caller.owner(), calendar.date_at(Clock.now()))
-  database.read(request, state => replies.forecast_for(state, member, wishes, today))
+  ready_on = move.first_day(today)
+  refuse_unknown_parameters(request, others: ["ready_on"])
+  database.read(request, state => replies.forecast_for(state, member, wishes, ready_on, today))
 }
 
 data DeadlineQuery is http.Query { by: Day? = none }

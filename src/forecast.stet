@@ -18,7 +18,8 @@ pub data Forecast {
   dates: Dates?,
 }
 
-pub fn forecast(person: Applicant, homes: [Rental], today: Date) -> Forecast {
+// `ready_on` is the first day on which they could take a home.
+pub fn forecast(person: Applicant, homes: [Rental], ready_on: Date, today: Date) -> Forecast {
   // No date is predicted unless enough rentals show that the winning date is advancing.
   claim if result.dates is not none {
     result.trend is :advancing(advance) and shows_advance(result.evidence, today, advance)
@@ -28,7 +29,7 @@ pub fn forecast(person: Applicant, homes: [Rental], today: Date) -> Forecast {
   claim result.trend == pace.trend(result.evidence, today)
   claim (result.trend is :advancing(_)) == is_advancing(result.evidence, today)
   claim if result.trend is :advancing(advance) {
-    is_prediction(result.dates, advance, person.joined_on, today)
+    is_prediction(result.dates, advance, person.joined_on, ready_on, today)
   }
 
   // It rests only on homes that they qualify for now, and still will on the last predicted date.
@@ -40,10 +41,13 @@ pub fn forecast(person: Applicant, homes: [Rental], today: Date) -> Forecast {
 
   // It leaves out others only by their age limits, lowest first, and only those that they'd be too
   // old for by the end of a range. It stops at the first homes whose range is within their limits.
-  claim keeps_all_it_can(result.evidence, person, homes, today)
+  claim keeps_all_it_can(result.evidence, person, homes, ready_on, today)
   claim result.outgrown == open_at_age(person, homes, today, 0).size - result.evidence.size
 
-  claim if result.dates is some(dates) { today <= dates.earliest <= dates.latest }
+  claim if result.dates is some(dates) {
+    today <= dates.earliest <= dates.latest and ready_on <= dates.earliest
+  }
+
   claim terminates
 
   var evidence = homes.filter(home => person.qualifies_for(home, today))
@@ -55,18 +59,27 @@ pub fn forecast(person: Applicant, homes: [Rental], today: Date) -> Forecast {
   loop {
     invariant every home in evidence { homes.has(home) and meets(person, home.restrictions, today) }
     invariant 0 <= age <= 151 and evidence == open_at_age(person, homes, today, age)
-    invariant every younger in 0..age { has_too_low_a_limit(person, homes, today, younger) }
+    invariant every younger in 0..age {
+      has_too_low_a_limit(person, homes, ready_on, today, younger)
+    }
+
     invariant today <= furthest
     invariant if furthest != today {
       0 <= age_of_furthest < age
-        and ends_range(furthest, person, open_at_age(person, homes, today, age_of_furthest), today)
+        and ends_range(
+          furthest,
+          person,
+          open_at_age(person, homes, today, age_of_furthest),
+          ready_on,
+          today,
+        )
     }
 
     decreases evidence.size
 
     trend = pace.trend(evidence, today)
     dates = if trend is :advancing(advance) {
-      predict(advance, person.joined_on, today)
+      predict(advance, person.joined_on, ready_on, today)
     } else {
       none
     }
@@ -80,18 +93,24 @@ pub fn forecast(person: Applicant, homes: [Rental], today: Date) -> Forecast {
     lowest = lowest_age_limit(evidence) else panic("only an age limit can be outgrown")
     proof drop_lowest_limit(person, homes, today, age, lowest)
     prove if dates is none {
-      gives_no_range(person, evidence, today)
+      gives_no_range(person, evidence, ready_on, today)
     } else {
-      ends_range(last_day, person, evidence, today)
+      ends_range(last_day, person, evidence, ready_on, today)
     }
 
     prove if dates is none {
-      would_outgrow_one(person, evidence, open_at_age(person, homes, today, age_of_furthest), today)
+      would_outgrow_one(
+        person,
+        evidence,
+        open_at_age(person, homes, today, age_of_furthest),
+        ready_on,
+        today,
+      )
     } else {
-      would_outgrow_one(person, evidence, evidence, today)
+      would_outgrow_one(person, evidence, evidence, ready_on, today)
     }
 
-    prove every other in age..=lowest { has_too_low_a_limit(person, homes, today, other) }
+    prove every other in age..=lowest { has_too_low_a_limit(person, homes, ready_on, today, other) }
     if last_day > furthest {
       furthest = last_day
       spec age_of_furthest = age
@@ -114,14 +133,18 @@ fn lowest_age_limit(homes: [Rental]) -> Age? {
   homes.filter_map(home => home.restrictions.max_age).min()
 }
 
-const lifetime_days = 100 * 365
+pub const lifetime_days = 100 * 365
 
 // The range runs from when they'd win a quarter of the homes at the fastest pace, to when they'd
-// win half at the slowest. Returns none if it would end beyond a lifetime.
-fn predict(advance: Advance, joined: Date, today: Date) -> Dates? {
-  claim if result is some(dates) { today <= dates.earliest <= dates.latest }
+// win half at the slowest, but neither is before `ready_on`. Returns none if winning half would
+// take more than a lifetime.
+fn predict(advance: Advance, joined: Date, ready_on: Date, today: Date) -> Dates? {
+  claim if result is some(dates) {
+    today <= dates.earliest <= dates.latest and ready_on <= dates.earliest
+  }
+
   claim if advance.recent.rented <= today.day_number() {
-    is_prediction(result, advance, joined, today)
+    is_prediction(result, advance, joined, ready_on, today)
   }
 
   (moved, winners) = (advance.pace, advance.recent)
@@ -130,8 +153,8 @@ fn predict(advance: Advance, joined: Date, today: Date) -> Dates? {
   longest = days_to_pass(joined, winners.median, moved.slowest, moved.over_days)
   if longest - since_median_rental > lifetime_days { return none }
   Dates {
-    earliest: try today.plus_days(max(soonest - since_median_rental, 0)),
-    latest: try today.plus_days(max(longest - since_median_rental, 0)),
+    earliest: max(try today.plus_days(max(soonest - since_median_rental, 0)), ready_on),
+    latest: max(try today.plus_days(max(longest - since_median_rental, 0)), ready_on),
   }
 }
 
@@ -157,12 +180,13 @@ pub proof fn joining_earlier_is_never_slower(
   advance: Advance,
   earlier: Date,
   later: Date,
+  ready_on: Date,
   today: Date,
 ) {
   require earlier <= later
 
-  claim if predict(advance, later, today) is some(slow) {
-    predict(advance, earlier, today) is some(fast)
+  claim if predict(advance, later, ready_on, today) is some(slow) {
+    predict(advance, earlier, ready_on, today) is some(fast)
       and fast.earliest <= slow.earliest
       and fast.latest <= slow.latest
   }
@@ -173,6 +197,7 @@ pub proof fn joining_earlier_is_never_slower(
 pub proof fn a_few_days_give_no_date(
   person: Applicant,
   homes: [Rental],
+  ready_on: Date,
   today: Date,
   period: (Int, Int),
   days: [Date],
@@ -181,24 +206,34 @@ pub proof fn a_few_days_give_no_date(
   require days.size <= 9
   require every home in rented_in(homes, today, period.0, period.1) { days.has(home.rented_on) }
 
-  claim if forecast(person, homes, today) returns outlook { outlook.dates is none }
+  claim if forecast(person, homes, ready_on, today) returns outlook { outlook.dates is none }
 
-  if forecast(person, homes, today) returns outlook {
+  if forecast(person, homes, ready_on, today) returns outlook {
     spec kept = rented_in(outlook.evidence, today, period.0, period.1)
     prove every home in kept { rented_in(homes, today, period.0, period.1).has(home) }
     pace_spec.no_more_days_than(kept, days)
   }
 }
 
-pub proof fn half_a_year_of_silence_gives_no_date(person: Applicant, homes: [Rental], today: Date) {
+pub proof fn half_a_year_of_silence_gives_no_date(
+  person: Applicant,
+  homes: [Rental],
+  ready_on: Date,
+  today: Date,
+) {
   require every home in homes { home.rented_on.day_number() + 182 <= today.day_number() }
 
-  claim if forecast(person, homes, today) returns outlook { outlook.dates is none }
+  claim if forecast(person, homes, ready_on, today) returns outlook { outlook.dates is none }
 }
 
 // Whoever reads `not_catching_up` may give up their place.
-pub proof fn only_a_sharp_standstill_discourages(person: Applicant, homes: [Rental], today: Date) {
-  claim if forecast(person, homes, today) returns outlook {
+pub proof fn only_a_sharp_standstill_discourages(
+  person: Applicant,
+  homes: [Rental],
+  ready_on: Date,
+  today: Date,
+) {
+  claim if forecast(person, homes, ready_on, today) returns outlook {
     if outlook.standing(person, today) is :not_catching_up {
       pace_spec.is_sharply_stuck(outlook.evidence, today)
     }

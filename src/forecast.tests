@@ -5,12 +5,12 @@ import ./samples { day, days_ago, half_pace, history, today }
 fn in_line_for(days: Int) -> Applicant { samples.applicant(days_ago(days)) }
 
 fn days_left(person: Applicant, homes: [Rental]) -> (Int, Int)? {
-  dates = try forecast(person, homes, today).dates
+  dates = try forecast(person, homes, today, today).dates
   (time.days_between(today, dates.earliest), time.days_between(today, dates.latest))
 }
 
 fn standing(person: Applicant, homes: [Rental]) -> Standing {
-  forecast(person, homes, today).standing(person, today)
+  forecast(person, homes, today, today).standing(person, today)
 }
 
 test "at half pace, a thousand days behind takes about two thousand days" {
@@ -47,7 +47,7 @@ test "if a queue has slowed down and stays slow, the range isn't over before the
   })
 
   (wait, later) = ((3_001 - days) * 100 / speed, days_ago(-quiet))
-  outlook = forecast(in_line_for(days), homes, later)
+  outlook = forecast(in_line_for(days), homes, later, later)
   if quiet >= 182 {
     expect outlook is Forecast { trend: :no_recent_rentals, dates: none, .. }
     return
@@ -89,7 +89,7 @@ test "there's no date without enough rentals, or without an advance" {
 
 test "there's no date beyond a lifetime" {
   crawl = history(ago => 4_000 + ago / 100)
-  expect forecast(in_line_for(0), crawl, today)
+  expect forecast(in_line_for(0), crawl, today, today)
     is Forecast { trend: :advancing(_), dates: none, .. }
 }
 
@@ -103,7 +103,7 @@ test "youth homes don't count for someone who'd be too old by then" {
   expect days_left(aged_20, youth) is not none and days_left(aged_24, youth) is none
 
   mixed = for_youth(history(ago => 3_900 + ago / 2)) + half_pace()
-  expect forecast(aged_24, mixed, today).outgrown == 110
+  expect forecast(aged_24, mixed, today, today).outgrown == 110
   expect days_left(aged_24, mixed) is some(days) and days_left(aged_24, half_pace()) == days
 }
 
@@ -120,10 +120,10 @@ test "homes that give a range within their age limits are never left out" (
   queues: [YouthQueue; 3],
 ) {
   homes = queues.flat_map(queue => queue.homes())
-  kept = forecast(aged_24, homes, today).evidence
+  kept = forecast(aged_24, homes, today, today).evidence
   for age in 24..=41 {
     lasting = homes.filter(home => (home.restrictions.max_age else age) >= age)
-    if forecast(aged_24, lasting, today) is Forecast { outgrown: 0, dates: some(_), .. } {
+    if forecast(aged_24, lasting, today, today) is Forecast { outgrown: 0, dates: some(_), .. } {
       expect kept.size >= lasting.size
     }
   }
@@ -134,8 +134,8 @@ test "the order of the homes makes no difference" (queues: [YouthQueue; 3], seed
   homes = queues.flat_map(queue => queue.homes())
   var shuffled = copy homes, rng = random.new(seed)
   rng.shuffle(edit shuffled)
-  expect describe(forecast(aged_24, shuffled, today), aged_24, today)
-    == describe(forecast(aged_24, homes, today), aged_24, today)
+  expect describe(forecast(aged_24, shuffled, today, today), aged_24, today)
+    == describe(forecast(aged_24, homes, today, today), aged_24, today)
 }
 
 test "homes that they'll outgrow don't cost them the date that the lasting ones give" {
@@ -146,7 +146,7 @@ test "homes that they'll outgrow don't cost them the date that the lasting ones 
 
   all = up_to_25 + up_to_30 + half_pace()
   expect days_left(aged_24, all) is some(days) and days_left(aged_24, half_pace()) == days
-  expect forecast(aged_24, all, today).outgrown == 330
+  expect forecast(aged_24, all, today, today).outgrown == 330
 }
 
 test "youth homes don't make up for thin evidence among the homes that are left" {
@@ -155,10 +155,38 @@ test "youth homes don't make up for thin evidence among the homes that are left"
   lasting = samples.half_pace_on(if each(true, false) { on_two_days } else { long_ago })
   homes = for_youth(half_pace()) + lasting
   expect pace.trend(homes, today) is :advancing(_)
-  expect forecast(aged_24, homes, today) is Forecast { outgrown: 110, dates: none, .. }
+  expect forecast(aged_24, homes, today, today) is Forecast { outgrown: 110, dates: none, .. }
 }
 
 test "an even mix of two very different queues gives no date" {
   mixed = for_youth(history(ago => 2_000 + ago)) + half_pace()
-  expect forecast(aged_24, mixed, today) is Forecast { trend: :too_scattered, dates: none, .. }
+  expect forecast(aged_24, mixed, today, today)
+    is Forecast { trend: :too_scattered, dates: none, .. }
+}
+
+type DaysAway = Int where 0 <= it <= 7_000
+
+test "ready_on only moves the dates, unless they'd be too old for a home by then" (
+  queues: [YouthQueue; 3],
+  days: DaysAway,
+) {
+  (homes, ready_on) = (queues.flat_map(queue => queue.homes()), days_ago(-days))
+  now = forecast(aged_24, homes, today, today)
+  later = forecast(aged_24, homes, ready_on, today)
+  if now.dates is some(dates) and now.evidence.all(home => aged_24.qualifies_for(home, ready_on)) {
+    moved = Dates { earliest: max(dates.earliest, ready_on), latest: max(dates.latest, ready_on) }
+    expect later == Forecast { ..now, dates: moved }
+  }
+
+  if later.dates is not none {
+    expect later.evidence.all(home => aged_24.qualifies_for(home, ready_on))
+  }
+}
+
+test "ready_on gives no range to someone who had none" {
+  crawl = history(ago => 4_000 + ago / 100)
+  for homes in [[], crawl, history(_ => 4_000), for_youth(half_pace()[..9])] {
+    expect forecast(aged_24, homes, days_ago(-each(1, 36_500)), today)
+      == forecast(aged_24, homes, today, today)
+  }
 }

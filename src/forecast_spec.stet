@@ -19,27 +19,40 @@ pub spec fn keeps_all_it_can(
   kept: [Rental],
   person: Applicant,
   homes: [Rental],
+  ready_on: Date,
   today: Date,
 ) -> Bool {
   any age in 0..=151 {
     kept == open_at_age(person, homes, today, age)
-      and every younger in 0..age { has_too_low_a_limit(person, homes, today, younger) }
+      and every younger in 0..age { has_too_low_a_limit(person, homes, ready_on, today, younger) }
   }
 }
 
 // Whether they'd outgrow one of the homes that are open at `age`, by the end of those homes' own
 // range. If those give no range, it goes by one that they gave together with homes for the younger.
-pub spec fn has_too_low_a_limit(person: Applicant, homes: [Rental], today: Date, age: Int) -> Bool {
+pub spec fn has_too_low_a_limit(
+  person: Applicant,
+  homes: [Rental],
+  ready_on: Date,
+  today: Date,
+  age: Int,
+) -> Bool {
   open = open_at_age(person, homes, today, age)
-  would_outgrow_one(person, open, open, today)
-    or (gives_no_range(person, open, today) and any younger in 0..age {
-      would_outgrow_one(person, open, open_at_age(person, homes, today, younger), today)
+  would_outgrow_one(person, open, open, ready_on, today)
+    or (gives_no_range(person, open, ready_on, today) and any younger in 0..age {
+      would_outgrow_one(person, open, open_at_age(person, homes, today, younger), ready_on, today)
     })
 }
 
-pub spec fn gives_no_range(person: Applicant, homes: [Rental], today: Date) -> Bool {
+pub spec fn gives_no_range(
+  person: Applicant,
+  homes: [Rental],
+  ready_on: Date,
+  today: Date,
+) -> Bool {
   not is_advancing(homes, today) or any advance: Advance {
-    shows_advance(homes, today, advance) and is_prediction(none, advance, person.joined_on, today)
+    shows_advance(homes, today, advance)
+      and is_prediction(none, advance, person.joined_on, ready_on, today)
   }
 }
 
@@ -68,19 +81,26 @@ pub spec fn would_outgrow_one(
   person: Applicant,
   homes: [Rental],
   evidence: [Rental],
+  ready_on: Date,
   today: Date,
 ) -> Bool {
   any day: Date {
-    ends_range(day, person, evidence, today)
+    ends_range(day, person, evidence, ready_on, today)
       and any home in homes { not meets(person, home.restrictions, day) }
   }
 }
 
-pub spec fn ends_range(day: Date, person: Applicant, homes: [Rental], today: Date) -> Bool {
+pub spec fn ends_range(
+  day: Date,
+  person: Applicant,
+  homes: [Rental],
+  ready_on: Date,
+  today: Date,
+) -> Bool {
   any advance: Advance {
     any dates: Dates {
       shows_advance(homes, today, advance)
-        and is_prediction(dates, advance, person.joined_on, today)
+        and is_prediction(dates, advance, person.joined_on, ready_on, today)
         and dates.latest == day
     }
   }
@@ -88,7 +108,15 @@ pub spec fn ends_range(day: Date, person: Applicant, homes: [Rental], today: Dat
 
 // The range runs from the first day on which the last year's upper quartile of winners would be
 // past `joined` at the fastest pace, to the first on which their median would be at the slowest.
-pub spec fn is_prediction(dates: Dates?, advance: Advance, joined: Date, today: Date) -> Bool {
+// Days before today or before `ready_on` don't count.
+pub spec fn is_prediction(
+  dates: Dates?,
+  advance: Advance,
+  joined: Date,
+  ready_on: Date,
+  today: Date,
+) -> Bool {
+  start = max(today.day_number(), ready_on.day_number())
   (moved, winners) = (advance.pace, advance.recent)
   fast = Line {
     day: winners.rented,
@@ -99,9 +127,9 @@ pub spec fn is_prediction(dates: Dates?, advance: Advance, joined: Date, today: 
 
   slow = Line { ..fast, winning: winners.median, moved: moved.slowest }
   match dates {
-    some(range) => fast.first_passes(joined, range.earliest, today)
-      and slow.first_passes(joined, range.latest, today)
-      and range.latest.day_number() <= today.day_number() + 36_500
+    some(range) => fast.first_passes(joined, range.earliest, start)
+      and slow.first_passes(joined, range.latest, start)
+      and range.latest.day_number() <= max(today.day_number() + 36_500, start)
     none => not slow.is_past(joined, min(today.day_number() + 36_500, last_day_of_9999))
   }
 }
@@ -115,9 +143,7 @@ spec fn Line.is_past(self, joined: Date, day: Int) -> Bool {
   @winning * @over_days + (day - @day) * @moved >= (joined.day_number() + 1) * @over_days
 }
 
-spec fn Line.first_passes(self, joined: Date, date: Date, today: Date) -> Bool {
+spec fn Line.first_passes(self, joined: Date, date: Date, start: Int) -> Bool {
   day = date.day_number()
-  day >= today.day_number()
-    and @is_past(joined, day)
-    and (day == today.day_number() or not @is_past(joined, day - 1))
+  day >= start and @is_past(joined, day) and (day == start or not @is_past(joined, day - 1))
 }

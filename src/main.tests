@@ -447,6 +447,8 @@ test "every route's day turns at midnight in Stockholm" with scenarios {
       expect bo.get("/me/forecast").int_at("waited.days") == waited
       expect bo.get("/me/options").int_at("queues") == current / 2
       expect bo.get("/me/options?by=2027-03-01").status() == if current == 2 { 200 } else { 400 }
+      expect bo.get("/me/forecast?ready_on=2027-03-01").status()
+        == if current == 2 { 200 } else { 400 }
       expect bo.get("/me/compromise").int_at("homes") == current
     }
   })
@@ -740,6 +742,84 @@ test "being ahead hides other districts only if that queue has let a home in und
   })
 }
 
+fn three_runs_and_alby() -> List<Rental> {
+  run("farsta", 4_000)
+    + run("kista", 3_400)
+    + run("solna", 3_200)
+    + located("alby", [samples.rental(days_ago(100), days_ago(5))])
+}
+
+fn ready_in(days: Int) -> Text { "ready_on={days_ago(-days)}" }
+
+// Returns the range of the forecast at `path`, in days from today.
+fn range_at(reply: Reply, path: Str = "remaining") -> (Int, Int) {
+  (least, most) = (reply.int_at("{path}.at_least.days"), reply.int_at("{path}.at_most.days"))
+  expect reply.text_at("{path}.earliest") == "{days_ago(-least)}"
+  expect reply.text_at("{path}.latest") == "{days_ago(-most)}"
+  (least, most)
+}
+
+test "a date that would fall before ready_on becomes that day" with scenarios {
+  with_server(() => {
+    post_all(landlord("ann"), three_runs_and_alby())
+    bo = applicant_with("bo", tenant)
+    for query in [ready_in(0), ready_in(612), "ready_on="] {
+      expect bo.get("/me/forecast?district=Kista&{query}").body
+        == bo.get("/me/forecast?district=Kista").body
+    }
+
+    for (days, range) in [
+      (0, (612, 946)),
+      (613, (613, 946)),
+      (946, (946, 946)),
+      (1_200, (1_200, 1_200)),
+      (36_500, (36_500, 36_500)),
+    ] {
+      reply = bo.get("/me/forecast?district=Kista&{ready_in(days)}")
+      expect range_at(reply) == range and reply.text_at("standing") == "catching_up"
+      expect reply.int_at("days_behind") == 490 and reply.int_at("rentals") == 110
+    }
+
+    alby = bo.get("/me/forecast?district=Alby&{ready_in(700)}")
+    expect alby.json_at("remaining") == "null" and alby.text_at("trend") == "too_few_rentals"
+  })
+}
+
+test "homes that they'll be too old for by ready_on give no date" with scenarios {
+  with_server(() => {
+    post_all(landlord("ann"), samples.up_to_age(25, run("kista", 3_200) + run("kista", 3_200)))
+    bo = applicant_with("bo", samples.student)
+    expect range_at(bo.get("/me/forecast?{ready_in(999)}")) == (999, 999)
+    too_old = bo.get("/me/forecast?{ready_in(1_000)}")
+    expect too_old.json_at("remaining") == "null"
+    expect too_old.int_at("rentals") == 0 and too_old.int_at("rentals_outgrown") == 220
+
+    // The homes that are left give their own range, which is later.
+    post_all(landlord("cy"), run("kista", 3_500))
+    expect range_at(bo.get("/me/forecast?{ready_in(999)}")) == (999, 999)
+    rest = bo.get("/me/forecast?{ready_in(1_000)}")
+    expect range_at(rest) == (1_000, 1_175) and rest.int_at("rentals_outgrown") == 220
+  })
+}
+
+test "a ready_on that has passed, is too far away or isn't a date is refused by name"
+    with scenarios {
+  with_server(() => {
+    bo = applicant_with("bo", tenant)
+    bad: List<Text> = [ready_in(-1), ready_in(36_501), "ready_on=2030-02-30", "ready_on=9999-12-31"]
+    for query in bad {
+      for reply in [bo.get("/me/forecast?{query}"), bo.get("/me/forecast?from=&{query}")] {
+        expect reply.status() == 400 and reply.text_at("message").starts_with("ready_on: ")
+      }
+    }
+
+    for path in ["/waits", "/pace", "/me/homes", "/me/compromise"] {
+      reply = bo.get("{path}?{ready_in(700)}")
+      expect reply.status() == 400 and reply.text_at("message").starts_with("ready_on: ")
+    }
+  })
+}
+
 type Pick = Int where 0 <= it <= 7
 data MadeUpQueue { is_elsewhere: Bool, restrictions: Pick, lead: Pick, scatter: Pick }
 
@@ -846,7 +926,7 @@ const searches: List<(Text, List<Text>)> = [
   ("/waits", ["from", "to"]),
   ("/pace", []),
   ("/me/homes", ["offset", "limit"]),
-  ("/me/forecast", []),
+  ("/me/forecast", ["ready_on"]),
   ("/me/compromise", []),
   ("/me/options", ["by", "offset", "limit"]),
 ]

@@ -57,7 +57,10 @@ pub fn ranked_rows(person: Applicant, homes: [Rental], by: Date?, today: Date) -
   claim every row in result {
     own = homes_in(row, homes)
     own.size > 0
-      and identical(row.forecast, describe(forecast.forecast(person, own, today), person, today))
+      and identical(
+        row.forecast,
+        describe(forecast.forecast(person, own, today, today), person, today),
+      )
       and sums_up(row, own, person, by, today)
   }
 
@@ -76,7 +79,10 @@ fn row_for_each_queue(person: Applicant, homes: [Rental], by: Date?, today: Date
   claim every row in result {
     own = homes_in(row, homes)
     own.size > 0
-      and identical(row.forecast, describe(forecast.forecast(person, own, today), person, today))
+      and identical(
+        row.forecast,
+        describe(forecast.forecast(person, own, today, today), person, today),
+      )
       and sums_up(row, own, person, by, today)
   }
 
@@ -128,10 +134,13 @@ fn row_for(queue: Queue, homes: [Rental], person: Applicant, by: Date?, today: D
   require not homes.is_empty()
 
   claim result.district == queue.district and result.kind == queue.kind
-  claim identical(result.forecast, describe(forecast.forecast(person, homes, today), person, today))
+  claim identical(
+    result.forecast,
+    describe(forecast.forecast(person, homes, today, today), person, today),
+  )
   claim sums_up(result, homes, person, by, today)
 
-  outlook = describe(forecast.forecast(person, homes, today), person, today)
+  outlook = describe(forecast.forecast(person, homes, today, today), person, today)
   Row {
     district: queue.district,
     kind: queue.kind,

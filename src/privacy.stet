@@ -19,7 +19,7 @@ pub type Get =
   | pace(Wishes)
   | details
   | homes(Wishes, Size, Size)
-  | forecast(Wishes)
+  | forecast(Wishes, Date)
   | options(Wishes, Date?, Size, Size)
   | compromise(Wishes)
   | rentals(PageQuery)
@@ -46,7 +46,8 @@ fn reply_to(state: State, caller: auth.Owner?, get: Get, today: Date) -> Outcome
     :details => :details(applicant_replies.details_of(state, try caller))
     :homes(wishes, offset, limit) =>
       :homes(applicant_replies.homes_for(state, try caller, wishes, offset, limit))
-    :forecast(wishes) => :forecast(applicant_replies.forecast_for(state, try caller, wishes, today))
+    :forecast(wishes, ready_on) =>
+      :forecast(applicant_replies.forecast_for(state, try caller, wishes, ready_on, today))
     :options(wishes, by, offset, limit) =>
       :options(applicant_replies.options_for(state, try caller, wishes, by, offset, limit, today))
     :compromise(wishes) =>
@@ -93,7 +94,7 @@ pub fn hidden_details_change_no_reply(
   prove if get is :pace(_) { identical(before, after) }
   prove if get is :details { identical(before, after) }
   prove if get is :homes(_, _, _) { identical(before, after) }
-  prove if get is :forecast(_) { identical(before, after) }
+  prove if get is :forecast(_, _) { identical(before, after) }
   prove if get is :options(_, _, _, _) { identical(before, after) }
   prove if get is :compromise(_) { identical(before, after) }
   prove if get is :rentals(_) { identical(before, after) }
