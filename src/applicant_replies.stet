@@ -133,6 +133,7 @@ pub fn options_for(
   state: State,
   member: auth.Owner,
   wishes: Wishes,
+  ready_on: Date,
   by: Date?,
   offset: Size,
   limit: Size,
@@ -147,7 +148,12 @@ pub fn options_for(
       is_permutation(homes, expected)
         and identical(
           result,
-          describe_options(options.ranked_rows(person, homes, by, today), wishes, offset, limit),
+          describe_options(
+            options.ranked_rows(person, homes, ready_on, by, today),
+            wishes,
+            offset,
+            limit,
+          ),
         )
     }
   }
@@ -163,7 +169,7 @@ pub fn options_for(
 
   person = details_of(state, member)
   homes = state.rentals_for(current_homes(person, wishes.in_any_district(), today))
-  rows = options.ranked_rows(person, homes, by, today)
+  rows = options.ranked_rows(person, homes, ready_on, by, today)
   spec anywhere = wishes.in_any_district()
   proof permutation_has_same_items(
     homes,

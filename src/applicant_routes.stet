@@ -84,19 +84,29 @@ fn list_options(
   caller: SignedIn<Text>,
   request: Request,
   wishes: Wishes,
+  move: MoveQuery,
   deadline: DeadlineQuery,
   page: PageQuery,
 ) -> OptionsReply {
   (member, today) = (caller.owner(), calendar.date_at(Clock.now()))
 
   // A bad value is named before an unknown parameter, as it is by every search.
-  if deadline.by is some(day) and day < today {
-    fail error.with_field(error.bad_request("it can't be before today"), "by")
+  ready_on = move.first_day(today)
+  if deadline.by is some(day) {
+    if day < today {
+      fail error.with_field(error.bad_request("it can't be before today"), "by")
+    }
+
+    if day < ready_on {
+      fail error.with_field(error.bad_request("it can't be before you can move"), "by")
+    }
   }
 
-  refuse_unknown_parameters(request, others: ["by", "offset", "limit"])
+  refuse_unknown_parameters(request, others: ["ready_on", "by", "offset", "limit"])
   database.read(request, state => {
-    replies.options_for(state, member, wishes, deadline.by, page.offset, page.limit, today)
+    replies.options_for(
+      state, member, wishes, ready_on, deadline.by, page.offset, page.limit, today,
+    )
   })
 }
 

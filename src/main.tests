@@ -808,7 +808,8 @@ test "a ready_on that has passed, is too far away or isn't a date is refused by 
     bo = applicant_with("bo", tenant)
     bad: List<Text> = [ready_in(-1), ready_in(36_501), "ready_on=2030-02-30", "ready_on=9999-12-31"]
     for query in bad {
-      for reply in [bo.get("/me/forecast?{query}"), bo.get("/me/forecast?from=&{query}")] {
+      for target in ["forecast?", "forecast?from=&", "options?", "options?from=&by=2027-02-28&"] {
+        reply = bo.get("/me/{target}{query}")
         expect reply.status() == 400 and reply.text_at("message").starts_with("ready_on: ")
       }
     }
@@ -820,6 +821,89 @@ test "a ready_on that has passed, is too far away or isn't a date is refused by 
   })
 }
 
+fn ranges(reply: Reply, list: Str = "options") -> List<(Int, Int)?> {
+  List.filled_by(reply.int_at("{list}.size"), i => {
+    path = "{list}.{i}.forecast.remaining"
+    if reply.json_at(path) == "null" { none } else { some(range_at(reply, path)) }
+  })
+}
+
+test "the rows' chances and order go by the ranges that are shown" with scenarios {
+  with_server(() => {
+    post_all(landlord("ann"), three_runs_and_alby())
+    bo = applicant_with("bo", tenant)
+    reply = bo.get("/me/options?{ready_in(700)}&by={days_ago(-700)}")
+    expect column(reply, "district") == ["solna", "kista", "farsta", "alby"]
+    expect ranges(reply) == [some((700, 700)), some((700, 946)), some((1_676, 2_321)), none]
+    expect column(reply, "chance") == ["likely", "possible", "unlikely", "unknown"]
+    expect reply.json_at("options.1.forecast")
+      == bo.get("/me/forecast?district=Kista&{ready_in(700)}").body
+
+    expect column(bo.get("/me/options?{ready_in(945)}"), "district")[..2] == ["solna", "kista"]
+    expect column(bo.get("/me/options?{ready_in(946)}"), "district")[..2] == ["kista", "solna"]
+    for query in [ready_in(0), "ready_on="] {
+      expect bo.get("/me/options?{query}").body == bo.get("/me/options").body
+    }
+  })
+}
+
+test "another district saves only the days after ready_on" with scenarios {
+  with_server(() => {
+    post_all(landlord("ann"), three_runs_and_alby())
+    bo = applicant_with("bo", tenant)
+    soon = bo.get("/me/options?district=Farsta&{ready_in(700)}")
+    expect column(soon, "district", "elsewhere") == ["solna", "kista"]
+    expect column(soon, "days_saved", "elsewhere") == ["1621", "1375"]
+
+    late = bo.get("/me/options?district=Farsta&{ready_in(2_320)}")
+    expect ranges(late) == [some((2_320, 2_321))]
+    expect column(late, "district", "elsewhere") == ["kista", "solna"]
+    expect column(late, "days_saved", "elsewhere") == ["1", "1"]
+    expect bo.get("/me/options?district=Farsta&{ready_in(2_321)}").json_at("elsewhere") == "[]"
+  })
+}
+
+test "someone who is ahead waits until ready_on, and that queue still comes first" with scenarios {
+  with_server(() => {
+    post_all(landlord("ann"), run("tumba", 2_900) + run("kista", 3_400))
+    bo = applicant_with("bo", tenant)
+    tumba = bo.get("/me/forecast?district=Tumba&{ready_in(400)}")
+    expect tumba.text_at("standing") == "ahead" and tumba.int_at("days_behind") == -10
+    expect range_at(tumba) == (400, 400)
+
+    reply = bo.get("/me/options?{ready_in(1_000)}")
+    expect column(reply, "district") == ["tumba", "kista"]
+    expect ranges(reply) == [some((1_000, 1_000)), some((1_000, 1_000))]
+  })
+}
+
+test "a queue that closes before ready_on gives no chance, and saves no days" with scenarios {
+  with_server(() => {
+    post_all(landlord("ann"), samples.up_to_age(25, run("kista", 2_900)) + run("farsta", 4_000))
+    bo = applicant_with("bo", samples.student)
+    in_time = bo.get("/me/options?district=Farsta&{ready_in(999)}")
+    expect ranges(in_time, "elsewhere") == [some((999, 999))]
+
+    too_old = "{ready_in(1_000)}&by={days_ago(-3_000)}"
+    expect bo.get("/me/options?district=Farsta&{too_old}").json_at("elsewhere") == "[]"
+    kista = bo.get("/me/options?district=Kista&{too_old}")
+    expect ranges(kista) == [none] and column(kista, "chance") == ["unknown"]
+    expect column(kista, "open_until") == ["{days_ago(-999)}"]
+    expect column(kista, "district", "elsewhere") == ["farsta"]
+  })
+}
+
+test "a by that's before ready_on is refused by name" with scenarios {
+  with_server(() => {
+    bo = applicant_with("bo", tenant)
+    for query in ["by={days_ago(-699)}", "by=2027-02-28", "from=&by={days_ago(-699)}"] {
+      reply = bo.get("/me/options?{ready_in(700)}&{query}")
+      expect reply.status() == 400 and reply.text_at("message").starts_with("by: ")
+    }
+  })
+}
+
+type DaysAway = Int where 0 <= it <= 4_000
 type Pick = Int where 0 <= it <= 7
 data MadeUpQueue { is_elsewhere: Bool, restrictions: Pick, lead: Pick, scatter: Pick }
 
@@ -850,19 +934,21 @@ fn MadeUpQueue.homes(self, elsewhere: District) -> List<Rental> {
 test "the rows cover each home once, and each has the reply of /me/forecast" (
   queues: [MadeUpQueue; 4],
   made_up: MadeUpName,
+  days: DaysAway,
 ) with scenarios {
   with_server(() => {
     elsewhere = District.read(made_up) else "kista"
     post_all(landlord("ann"), queues[..2].flat_map(queue => queue.homes(elsewhere)))
     post_all(landlord("cy"), queues[2..].flat_map(queue => queue.homes(elsewhere)))
     bo = applicant_with("bo", samples.student)
-    for wishes in ["", "max_rent=8007"] {
-      reply = bo.get("/me/options?{wishes}")
+    for (wishes, ready) in [("", ""), ("max_rent=8007", ""), ("", ready_in(days))] {
+      query = "{wishes}&{ready}"
+      reply = bo.get("/me/options?{query}")
       var homes = 0
       for i in 0..reply.int_at("queues") {
         (district, kind) =
           (reply.text_at("options.{i}.district"), reply.text_at("options.{i}.kind"))
-        alone = bo.get("/me/forecast?district={district.percent_encode()}&kind={kind}&{wishes}")
+        alone = bo.get("/me/forecast?district={district.percent_encode()}&kind={kind}&{query}")
         expect reply.json_at("options.{i}.forecast") == alone.body
         homes += alone.int_at("rentals") + alone.int_at("rentals_outgrown")
       }
@@ -928,7 +1014,7 @@ const searches: List<(Text, List<Text>)> = [
   ("/me/homes", ["offset", "limit"]),
   ("/me/forecast", ["ready_on"]),
   ("/me/compromise", []),
-  ("/me/options", ["by", "offset", "limit"]),
+  ("/me/options", ["ready_on", "by", "offset", "limit"]),
 ]
 
 type MadeUpName = Text where it.size <= 40

@@ -51,7 +51,13 @@ pub Row is Json {
 }
 
 // Returns a row for each queue that has any of `homes`, with the most promising first.
-pub fn ranked_rows(person: Applicant, homes: [Rental], by: Date?, today: Date) -> List<Row> {
+pub fn ranked_rows(
+  person: Applicant,
+  homes: [Rental],
+  ready_on: Date,
+  by: Date?,
+  today: Date,
+) -> List<Row> {
   // Each home is in exactly one row, and each row shows just its own homes.
   claim every home in homes { result.count(row => is_in(row, home)) == 1 }
   claim every row in result {
@@ -59,7 +65,7 @@ pub fn ranked_rows(person: Applicant, homes: [Rental], by: Date?, today: Date) -
     own.size > 0
       and identical(
         row.forecast,
-        describe(forecast.forecast(person, own, today, today), person, today),
+        describe(forecast.forecast(person, own, ready_on, today), person, today),
       )
       and sums_up(row, own, person, by, today)
   }
@@ -71,17 +77,23 @@ pub fn ranked_rows(person: Applicant, homes: [Rental], by: Date?, today: Date) -
     if row.forecast.remaining is none { row.chance is none or row.chance is some(:unknown) }
   }
 
-  in_order(row_for_each_queue(person, homes, by, today))
+  in_order(row_for_each_queue(person, homes, ready_on, by, today))
 }
 
-fn row_for_each_queue(person: Applicant, homes: [Rental], by: Date?, today: Date) -> List<Row> {
+fn row_for_each_queue(
+  person: Applicant,
+  homes: [Rental],
+  ready_on: Date,
+  by: Date?,
+  today: Date,
+) -> List<Row> {
   claim every home in homes { result.count(row => is_in(row, home)) == 1 }
   claim every row in result {
     own = homes_in(row, homes)
     own.size > 0
       and identical(
         row.forecast,
-        describe(forecast.forecast(person, own, today, today), person, today),
+        describe(forecast.forecast(person, own, ready_on, today), person, today),
       )
       and sums_up(row, own, person, by, today)
   }
@@ -91,7 +103,7 @@ fn row_for_each_queue(person: Applicant, homes: [Rental], by: Date?, today: Date
     identical(group, homes.filter(home => Queue.of(home) == queue))
   }
 
-  rows = queues.map((queue, group) => row_for(queue, group, person, by, today))
+  rows = queues.map((queue, group) => row_for(queue, group, person, ready_on, by, today))
   prove every i in 0..rows.size { rows[i].queue() == queues.keys()[i] }
   prove every home in homes {
     any row in rows { is_in(row, home) }
@@ -111,7 +123,7 @@ fn row_for_each_queue(person: Applicant, homes: [Rental], by: Date?, today: Date
 
   prove every row in rows {
     homes_in(row, homes).size > 0
-      and identical(row, row_for(row.queue(), homes_in(row, homes), person, by, today))
+      and identical(row, row_for(row.queue(), homes_in(row, homes), person, ready_on, by, today))
   }
 
   rows
@@ -130,17 +142,24 @@ fn in_order(take rows: List<Row>) -> List<Row> {
 
 spec fn Row.queue(self) -> Queue { Queue { district: @district, kind: @kind } }
 
-fn row_for(queue: Queue, homes: [Rental], person: Applicant, by: Date?, today: Date) -> Row {
+fn row_for(
+  queue: Queue,
+  homes: [Rental],
+  person: Applicant,
+  ready_on: Date,
+  by: Date?,
+  today: Date,
+) -> Row {
   require not homes.is_empty()
 
   claim result.district == queue.district and result.kind == queue.kind
   claim identical(
     result.forecast,
-    describe(forecast.forecast(person, homes, today, today), person, today),
+    describe(forecast.forecast(person, homes, ready_on, today), person, today),
   )
   claim sums_up(result, homes, person, by, today)
 
-  outlook = describe(forecast.forecast(person, homes, today, today), person, today)
+  outlook = describe(forecast.forecast(person, homes, ready_on, today), person, today)
   Row {
     district: queue.district,
     kind: queue.kind,

@@ -97,6 +97,7 @@ pub proof fn joining_earlier_lowers_no_count(
   earlier: Applicant,
   homes: [Rental],
   same_homes: [Rental],
+  ready_on: Date,
   by: Date?,
   today: Date,
 ) {
@@ -104,8 +105,8 @@ pub proof fn joining_earlier_lowers_no_count(
   require earlier == Applicant { ..later, joined_on: earlier.joined_on }
   require is_permutation(homes, same_homes)
 
-  claim if ranked_rows(later, homes, by, today) returns rows
-      and ranked_rows(earlier, same_homes, by, today) returns better_rows {
+  claim if ranked_rows(later, homes, ready_on, by, today) returns rows
+      and ranked_rows(earlier, same_homes, ready_on, by, today) returns better_rows {
     every row in rows {
       any better in better_rows {
         is_same_queue(row, better)
@@ -114,8 +115,8 @@ pub proof fn joining_earlier_lowers_no_count(
     }
   }
 
-  if ranked_rows(later, homes, by, today) returns rows
-      and ranked_rows(earlier, same_homes, by, today) returns better_rows {
+  if ranked_rows(later, homes, ready_on, by, today) returns rows
+      and ranked_rows(earlier, same_homes, ready_on, by, today) returns better_rows {
     permutation_has_same_items(homes, same_homes)
     prove every home in homes {
       any better in better_rows { is_in(better, home) }

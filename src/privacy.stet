@@ -20,7 +20,7 @@ pub type Get =
   | details
   | homes(Wishes, Size, Size)
   | forecast(Wishes, Date)
-  | options(Wishes, Date?, Size, Size)
+  | options(Wishes, Date, Date?, Size, Size)
   | compromise(Wishes)
   | rentals(PageQuery)
   | landlords
@@ -48,8 +48,9 @@ fn reply_to(state: State, caller: auth.Owner?, get: Get, today: Date) -> Outcome
       :homes(applicant_replies.homes_for(state, try caller, wishes, offset, limit))
     :forecast(wishes, ready_on) =>
       :forecast(applicant_replies.forecast_for(state, try caller, wishes, ready_on, today))
-    :options(wishes, by, offset, limit) =>
-      :options(applicant_replies.options_for(state, try caller, wishes, by, offset, limit, today))
+    :options(wishes, ready_on, by, offset, limit) => :options(
+      applicant_replies.options_for(state, try caller, wishes, ready_on, by, offset, limit, today)
+    )
     :compromise(wishes) =>
       :compromise(applicant_replies.compromise_for(state, try caller, wishes, today))
     :rentals(query) => :rentals(landlord_routes.rentals_of(state, (try caller).id, query))
@@ -95,7 +96,7 @@ pub fn hidden_details_change_no_reply(
   prove if get is :details { identical(before, after) }
   prove if get is :homes(_, _, _) { identical(before, after) }
   prove if get is :forecast(_, _) { identical(before, after) }
-  prove if get is :options(_, _, _, _) { identical(before, after) }
+  prove if get is :options(_, _, _, _, _) { identical(before, after) }
   prove if get is :compromise(_) { identical(before, after) }
   prove if get is :rentals(_) { identical(before, after) }
   prove if get is :landlords { identical(before, after) }
