@@ -13,7 +13,9 @@ pub data Applicant is Json {
 } where born_on <= joined_on, "born_on can't be after joined_on"
 
 // Someone who was born on 29 February gets older on 1 March in other years.
-fn Applicant.age_on(self, day: Date) -> Int {
+pub fn Applicant.age_on(self, day: Date) -> Int {
+  claim every age: Int { (age <= result) == has_turned(self, age, day) }
+
   has_had_birthday = (day.month, day.day) >= (@born_on.month, @born_on.day)
   day.year - @born_on.year - if has_had_birthday { 0 } else { 1 }
 }

@@ -2,7 +2,7 @@
 import time { Date }
 import ./applicant { Applicant, meets }
 import ./forecast_spec {
-  drop_lowest_limit, ends_range, gives_no_range, has_too_low_a_limit, is_prediction,
+  drop_lowest_limit, ends_range, gives_a_range, gives_no_range, has_too_low_a_limit, is_prediction,
   keeps_all_it_can, open_at_age, would_outgrow_one,
 }
 import ./pace { Advance, DayCount, Trend }
@@ -63,6 +63,10 @@ pub fn forecast(person: Applicant, homes: [Rental], ready_on: Date, today: Date)
       has_too_low_a_limit(person, homes, ready_on, today, younger)
     }
 
+    invariant if age > 0 {
+      gives_a_range(person, open_at_age(person, homes, today, 0), ready_on, today)
+    }
+
     invariant today <= furthest
     invariant if furthest != today {
       0 <= age_of_furthest < age
@@ -91,7 +95,10 @@ pub fn forecast(person: Applicant, homes: [Rental], ready_on: Date, today: Date)
     }
 
     lowest = lowest_age_limit(evidence) else panic("only an age limit can be outgrown")
-    proof drop_lowest_limit(person, homes, today, age, lowest)
+
+    // No range can end in time for the limits that they pass before `ready_on`, so those go too.
+    least = max(lowest + 1, person.age_on(ready_on))
+    proof drop_lowest_limit(person, homes, today, age, lowest, least)
     prove if dates is none {
       gives_no_range(person, evidence, ready_on, today)
     } else {
@@ -116,8 +123,8 @@ pub fn forecast(person: Applicant, homes: [Rental], ready_on: Date, today: Date)
       spec age_of_furthest = age
     }
 
-    evidence.retain(home => home.restrictions.max_age != lowest)
-    spec age = lowest + 1
+    evidence.retain(home => (home.restrictions.max_age else least) >= least)
+    spec age = min(least, 151)
   }
 }
 

@@ -190,3 +190,14 @@ test "ready_on gives no range to someone who had none" {
       == forecast(aged_24, homes, today, today)
   }
 }
+
+test "the limits that they pass before ready_on go together, and the next one stays" {
+  homes = [24, 27, 29, 30].flat_map(age => samples.up_to_age(age, history(ago => 800 + ago / 2)))
+  for (ready_on, outgrown) in [("2032-12-31", 220), ("2033-01-01", 330), ("2033-12-31", 330)] {
+    outlook = forecast(aged_24, homes, day(ready_on), today)
+    expect outlook.outgrown == outgrown and outlook.dates?.latest == day(ready_on)
+  }
+
+  expect forecast(aged_24, homes, day("2034-01-01"), today)
+    is Forecast { outgrown: 440, dates: none, .. }
+}

@@ -1,6 +1,6 @@
 // What a forecast's homes and dates have to be, for claims. It shares no code with forecast.stet.
 import time { Date }
-import ./applicant { Applicant, meets }
+import ./applicant { Applicant, has_turned, meets }
 import ./forecast { Dates }
 import ./pace { Advance }
 import ./pace_spec { is_advancing, shows_advance }
@@ -30,6 +30,7 @@ pub spec fn keeps_all_it_can(
 
 // Whether they'd outgrow one of the homes that are open at `age`, by the end of those homes' own
 // range. If those give no range, it goes by one that they gave together with homes for the younger.
+// If all the homes together give a range, it's enough that they'll be past `age` on `ready_on`.
 pub spec fn has_too_low_a_limit(
   person: Applicant,
   homes: [Rental],
@@ -42,6 +43,12 @@ pub spec fn has_too_low_a_limit(
     or (gives_no_range(person, open, ready_on, today) and any younger in 0..age {
       would_outgrow_one(person, open, open_at_age(person, homes, today, younger), ready_on, today)
     })
+    or (has_turned(person, age + 1, ready_on)
+      and gives_a_range(person, open_at_age(person, homes, today, 0), ready_on, today))
+}
+
+pub spec fn gives_a_range(person: Applicant, homes: [Rental], ready_on: Date, today: Date) -> Bool {
+  any day: Date { ends_range(day, person, homes, ready_on, today) }
 }
 
 pub spec fn gives_no_range(
@@ -56,24 +63,26 @@ pub spec fn gives_no_range(
   }
 }
 
-// Dropping the homes with the lowest limit moves on to the first age that makes any difference.
+// No age up to the lowest limit makes any difference, and dropping the limits below `least` moves
+// on to that age.
 pub proof fn drop_lowest_limit(
   person: Applicant,
   homes: [Rental],
   today: Date,
   age: Int,
   lowest: Int,
+  least: Int,
 ) {
   spec kept = open_at_age(person, homes, today, age)
 
-  require age <= lowest <= 150
+  require age <= lowest <= 150, lowest < least
   require every home in kept {
     if home.restrictions.max_age is some(limit) { lowest <= limit }
   }
 
   claim every other in age..=lowest { identical(open_at_age(person, homes, today, other), kept) }
-  claim kept.filter(home => home.restrictions.max_age != some(lowest))
-    == open_at_age(person, homes, today, lowest + 1)
+  claim kept.filter(home => (home.restrictions.max_age else least) >= least)
+    == open_at_age(person, homes, today, min(least, 151))
 }
 
 // Whether `evidence` gives a range, by whose end they no longer qualify for one of `homes`.

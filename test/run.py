@@ -128,6 +128,16 @@ def check_many_age_limits(landlord, client, rentals, today):
     assert len(limits) >= 10, before
     assert client.get("/me/forecast") == {**before, "rentals_outgrown": len(limits)}
 
+    # The furthest ready_on takes them past all of these, which mustn't cost a forecast each.
+    for age, number in zip(range(99), spare):
+        youth_home = {**rentals[number], "restrictions": {"max_age": age}}
+        landlord.call("PUT", f"/rentals/{number}", youth_home)
+
+    ready_on = str(today + days(36_500))
+    late = get_within_a_second(client, f"/me/forecast?ready_on={ready_on}")
+    assert late["remaining"]["earliest"] == late["remaining"]["latest"] == ready_on, late
+    assert {**late, "remaining": None} == {**before, "remaining": None, "rentals_outgrown": 99}
+
 
 # The quickest of three calls counts, since the machine may be busy with something else.
 def get_within_a_second(client, path):
@@ -139,7 +149,7 @@ def get_within_a_second(client, path):
     raise AssertionError(f"{path} took over a second")
 
 
-def check_options(client, rentals, today, joined, has_ranges):
+def check_options(client, rentals, today, joined, has_ranges, ready_on=""):
     details = {"joined_on": joined, "born_on": today - days(25 * 365), "is_student": True}
     client.call("PUT", "/me/details", details, 204)
     queues = defaultdict(list)
@@ -148,11 +158,11 @@ def check_options(client, rentals, today, joined, has_ranges):
             kind = "student" if home["restrictions"] else "ordinary"
             queues[home["district"].lower(), kind].append(home)
 
-    reply = get_within_a_second(client, "/me/options?limit=200")
+    reply = get_within_a_second(client, f"/me/options?limit=200&ready_on={ready_on}")
     rows = reply["options"]
     assert reply["queues"] == len(queues) and len(rows) == min(len(queues), 200)
     for row in rows:
-        query = urlencode({"district": row["district"], "kind": row["kind"]})
+        query = urlencode({"district": row["district"], "kind": row["kind"], "ready_on": ready_on})
         assert row["forecast"] == client.call("GET", f"/me/forecast?{query}"), row
         homes = queues[row["district"], row["kind"]]
         recent = [home for home in homes if (today - home["rented_on"]).days < 365]
@@ -160,7 +170,9 @@ def check_options(client, rentals, today, joined, has_ranges):
         assert row["last_year"] == {"rentals": len(recent), "could_have_won": len(won)}, row
 
     ranged = [{**row, "days_saved": None} for row in rows if row["forecast"]["remaining"]]
-    elsewhere = get_within_a_second(client, "/me/options?district=nowhere")["elsewhere"]
+    assert all(row["forecast"]["remaining"]["earliest"] >= str(ready_on) for row in ranged)
+    path = f"/me/options?district=nowhere&ready_on={ready_on}"
+    elsewhere = get_within_a_second(client, path)["elsewhere"]
     assert elsewhere == ranged[:3] and len(elsewhere) == (3 if has_ranges else 0), elsewhere
 
 
@@ -191,6 +203,8 @@ try:
     server = start()
     check_answers(Client(applicant), rentals, today, joined)
     check_options(Client(applicant), rentals, today, joined, has_ranges=True)
+    ready_on = today + days(2_000)
+    check_options(Client(applicant), rentals, today, joined, has_ranges=True, ready_on=ready_on)
     check_many_age_limits(Client(landlord), Client(applicant), rentals, today)
 
     spread_out = [{**home, "district": f"Block {n}"} for n, home in enumerate(rentals)]
