@@ -1,4 +1,6 @@
 // What a forecast's homes and dates have to be, for claims. It shares no code with forecast.stet.
+// The terms that rest on a trend are opaque, and are limited to lists that the code can hold, which
+// keeps the proof of `forecast` short.
 import time { Date }
 import ./applicant { Applicant, has_turned, meets }
 import ./forecast { Dates }
@@ -22,6 +24,10 @@ pub spec fn keeps_all_it_can(
   ready_on: Date,
   today: Date,
 ) -> Bool {
+  opaque
+
+  require homes.size <= Size.max_items()
+
   any age in 0..=151 {
     kept == open_at_age(person, homes, today, age)
       and every younger in 0..age { has_too_low_a_limit(person, homes, ready_on, today, younger) }
@@ -38,6 +44,10 @@ pub spec fn has_too_low_a_limit(
   today: Date,
   age: Int,
 ) -> Bool {
+  opaque
+
+  require homes.size <= Size.max_items()
+
   open = open_at_age(person, homes, today, age)
   would_outgrow_one(person, open, open, ready_on, today)
     or (gives_no_range(person, open, ready_on, today) and any younger in 0..age {
@@ -48,6 +58,10 @@ pub spec fn has_too_low_a_limit(
 }
 
 pub spec fn gives_a_range(person: Applicant, homes: [Rental], ready_on: Date, today: Date) -> Bool {
+  opaque
+
+  require homes.size <= Size.max_items()
+
   any day: Date { ends_range(day, person, homes, ready_on, today) }
 }
 
@@ -57,6 +71,10 @@ pub spec fn gives_no_range(
   ready_on: Date,
   today: Date,
 ) -> Bool {
+  opaque
+
+  require homes.size <= Size.max_items()
+
   not is_advancing(homes, today) or any advance: Advance {
     shows_advance(homes, today, advance)
       and is_prediction(none, advance, person.joined_on, ready_on, today)
@@ -93,6 +111,10 @@ pub spec fn would_outgrow_one(
   ready_on: Date,
   today: Date,
 ) -> Bool {
+  opaque
+
+  require evidence.size <= Size.max_items()
+
   any day: Date {
     ends_range(day, person, evidence, ready_on, today)
       and any home in homes { not meets(person, home.restrictions, day) }
@@ -106,6 +128,10 @@ pub spec fn ends_range(
   ready_on: Date,
   today: Date,
 ) -> Bool {
+  opaque
+
+  require homes.size <= Size.max_items()
+
   any advance: Advance {
     any dates: Dates {
       shows_advance(homes, today, advance)
