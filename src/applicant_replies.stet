@@ -122,6 +122,9 @@ pub fn forecast_for(
     }
   }
 
+  // Nobody is shown a date on which they can't move yet.
+  claim if succeeds { result.has_no_date_before(ready_on) }
+
   person = details_of(state, member)
   homes = state.rentals_for(current_homes(person, wishes, today))
   describe(forecast.forecast(person, homes, ready_on, today), person, today)
@@ -167,6 +170,12 @@ pub fn options_for(
     }
   }
 
+  // Nobody is shown a date on which they can't move yet, in any district.
+  claim if succeeds {
+    (every row in result.options { row.forecast.has_no_date_before(ready_on) })
+      and every it in result.elsewhere { it.row.value.forecast.has_no_date_before(ready_on) }
+  }
+
   person = details_of(state, member)
   homes = state.rentals_for(current_homes(person, wishes.in_any_district(), today))
   rows = options.ranked_rows(person, homes, ready_on, by, today)
@@ -194,6 +203,7 @@ fn describe_options(rows: [Row], wishes: Wishes, offset: Size, limit: Size) -> O
   claim identical(result.options, named[min(offset, named.size)..min(offset + limit, named.size)])
   claim every row in result.options { rows.has(row) and is_wished_district(wishes, row.district) }
   claim identical(result.elsewhere, options.elsewhere(named, unnamed))
+  claim every it in result.elsewhere { rows.has(it.row.value) }
   claim if wishes.districts.is_empty() { result.elsewhere.is_empty() }
 
   own = rows.filter(row => wishes.allow_district(row.district))

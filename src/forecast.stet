@@ -199,6 +199,22 @@ pub proof fn joining_earlier_is_never_slower(
   }
 }
 
+// For the same evidence, it neither gives a range nor takes one away, and moves no other date.
+pub proof fn ready_on_only_moves_earlier_dates(
+  advance: Advance,
+  joined: Date,
+  ready_on: Date,
+  today: Date,
+) {
+  claim if predict(advance, joined, today, today) is some(now) {
+    predict(advance, joined, ready_on, today) is some(shown)
+      and shown.earliest == (if now.earliest < ready_on { ready_on } else { now.earliest })
+      and shown.latest == (if now.latest < ready_on { ready_on } else { now.latest })
+  } else {
+    predict(advance, joined, ready_on, today) is none
+  }
+}
+
 // However many homes were let on nine days or fewer, in the last year or in the two before, they
 // give no date. Nor does any part of them, such as what's left without the youth homes.
 pub proof fn a_few_days_give_no_date(

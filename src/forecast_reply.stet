@@ -21,6 +21,10 @@ pub data ForecastReply {
 
 pub ForecastReply is Json { writes_null = true }
 
+pub spec fn ForecastReply.has_no_date_before(self, day: Date) -> Bool {
+  if @remaining is some(range) { day <= range.earliest and day <= range.latest }
+}
+
 pub fn describe(outlook: Forecast, person: Applicant, today: Date) -> ForecastReply {
   // It has the forecast's dates and no others, and counts its waits in exact days.
   claim (result.remaining is none) == (outlook.dates is none)

@@ -2,13 +2,15 @@
 import format { Flat }
 import json { Json }
 import time { Date }
-import ./applicant { Applicant }
+import ./applicant { Applicant, meets }
 import ./chances { beats_winner, could_have_won }
 import ./district { District }
 import ./forecast
 import ./forecast_reply { ForecastReply, RemainingWait, describe }
 import ./kind { Kind }
-import ./options_spec { closes_after, ends_sooner, homes_in, is_in, is_in_order, saves, sums_up }
+import ./options_spec {
+  closes_after, ends_sooner, ends_while_open, homes_in, is_in, is_in_order, saves, sums_up,
+}
 import ./pace
 import ./pace_spec { last_year }
 import ./rental { Rental }
@@ -77,6 +79,11 @@ pub fn ranked_rows(
     if row.forecast.remaining is none { row.chance is none or row.chance is some(:unknown) }
   }
 
+  // Nobody is shown a date before they can move, or after the queue has closed to them.
+  claim every row in result {
+    row.forecast.has_no_date_before(ready_on) and ends_while_open(row)
+  }
+
   in_order(row_for_each_queue(person, homes, ready_on, by, today))
 }
 
@@ -96,6 +103,10 @@ fn row_for_each_queue(
         describe(forecast.forecast(person, own, ready_on, today), person, today),
       )
       and sums_up(row, own, person, by, today)
+  }
+
+  claim every row in result {
+    row.forecast.has_no_date_before(ready_on) and ends_while_open(row)
   }
 
   queues = homes.group_by(home => Queue.of(home))
@@ -158,8 +169,16 @@ fn row_for(
     describe(forecast.forecast(person, homes, ready_on, today), person, today),
   )
   claim sums_up(result, homes, person, by, today)
+  claim result.forecast.has_no_date_before(ready_on) and ends_while_open(result)
 
-  outlook = describe(forecast.forecast(person, homes, ready_on, today), person, today)
+  predicted = forecast.forecast(person, homes, ready_on, today)
+  prove if predicted.dates is some(dates) {
+    predicted.evidence.size > 0
+      and homes.has(predicted.evidence[0])
+      and meets(person, predicted.evidence[0].restrictions, dates.latest)
+  }
+
+  outlook = describe(predicted, person, today)
   Row {
     district: queue.district,
     kind: queue.kind,
@@ -212,7 +231,9 @@ pub fn elsewhere(own: [Row], others: [Row]) -> List<Alternative> {
     identical(result.map(it => it.row.value), expected[..min(expected.size, 3)])
   }
 
-  claim every it in result { saves(it.row.value, it.days_saved, own) }
+  claim every it in result {
+    others.has(it.row.value) and saves(it.row.value, it.days_saved, own)
+  }
 
   // Nobody is sent to a queue that has no range, or that wouldn't save them a day.
   claim every it in result {

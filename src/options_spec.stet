@@ -38,6 +38,10 @@ spec fn is_young_enough(person: Applicant, home: Rental, day: Date) -> Bool {
   if home.restrictions.max_age is some(age) { not has_turned(person, age + 1, day) }
 }
 
+pub spec fn ends_while_open(row: Row) -> Bool {
+  if (row.forecast.remaining, row.open_until) is (some(range), some(last)) { range.latest <= last }
+}
+
 pub spec fn has_chance_by(row: Row, by: Date?) -> Bool {
   day = by else return row.chance is none
   range = row.forecast.remaining else return row.chance is some(:unknown)
