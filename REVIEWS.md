@@ -81,3 +81,76 @@ a case says otherwise.
 - 250,000 rentals, where each search took under 3 s. Twenty callers at once for a quota's last place.
 - A kill and restart, also just after a landlord left. A second server on the same data, and a data
   file that had lost writes, were both refused.
+
+## 2027-01-09, of 6076468
+A second look, where the review above didn't go. Runs and ranges are as it defines them, and the
+applicant joined 3,000 days ago. The code hasn't changed since, so its two bugs still stand.
+
+### Bugs
+**1. A queue that has stopped gets a far sooner range than one that still moves, and is recommended
+over it.**
+
+Input: four districts, each with one unrestricted home at each of *a* = 0, 10, … 1,090 days ago. In
+all four, the winners from *a* = 150 on joined 3,100 + (*a* − 150)/2 days ago. They differ only in the
+last 15 homes. Ask /me/options, with `by` 365.
+
+| District | Its last 15 winners joined, in days ago | Range | `slowest` | `chance` |
+|-|-|-|-|-|
+| steady | 3,100 − (150 − *a*)/2 | 0 to 86 | 159 | `likely` |
+| slow | 3,100 − (150 − *a*)/10 | 0 to 1,947 | 19 | `possible` |
+| crawl | 3,100 − (150 − *a*)/50, with the quotient rounded down | 0 to 10,454 | 3 | `possible` |
+| stopped | 3,100, all of them | **0 to 86** | **159** | **`likely`** |
+
+/me/options?district=slow has stopped in `elsewhere`, with `days_saved` 1,861. Yet in stopped, the
+last 16 winners joined on the very same day, 100 days before the applicant, and no home was easier to
+win than in slow. A queue that has gone *backward* is recommended too, saving 1,838: its winners joined
+3,100 + (*a* − 130)/2 days ago from *a* = 130 on, and 3,100 + (130 − *a*)/10 since.
+
+Right answer: no range for stopped, since SPEC.md gives no date when the winning date isn't advancing.
+Failing that, a range that ends no sooner than crawl's, and no place in slow's `elsewhere`. README.md
+says that "a recent slowdown puts its end later", but here the worst slowdown has no effect at all.
+The reply does follow the detailed rule under "The pace", so the rule is at fault. README.md warns
+that a standstill can be missed, but not that it's then ranked above a queue that moves.
+
+It's a narrow case. With a home every 3 to 21 days, it showed only when the stop was 140 to 160 days
+old. Of 100 made-up pairs that stopped or slowed 120 to 240 days ago, with winners scattered by 10
+days, the stopped one's range was under half as long in 21. With a scatter of 30 or 100 days, in none.
+
+### For the owner to decide
+These follow README.md or NOTES.md, but could hurt a user. A run at 3,400 alone gives 612 to 946.
+
+1. **One building that's let in a day can decide the whole forecast.** To a run at 3,400, add 40 homes
+   let 30 days ago to winners who joined 1,000 days ago, as for a new building that few want. It's then
+   `ahead`, 0 to 0, and `likely` by today, at a `typical` 1,441 days a year. It's first in `elsewhere`
+   for a run at 4,000, saving 2,321 days. The applicant could have won no other home there. If the 40
+   were let 300 days ago, they're still `ahead`, and `elsewhere` is empty. If the 40 winners joined
+   6,000 days ago, it's `not_catching_up`.
+2. **A new district can also look like a standstill.** Beside a run at 3,400, another district has two
+   copies of the latest 18 homes of a run at 6,000. Wishing for both gives `not_catching_up`, though
+   the date advances in each. README.md only warns of the opposite, which I saw too: a stuck run at
+   4,000, beside two copies of the latest 37 homes of a run at 3,400, gives 360 to 1,431.
+3. **A limit that nearly everyone meets hides a home.** If a landlord posts `min_age` 18, guests see
+   none of those homes, and aren't told. A run at 5,000 with that limit, and one unrestricted home
+   with a wait of 95 days, give a guest a median of 0.3 years, and a member 12.9. Likewise, `min_income`
+   0 or `min_household` 1 hides a home from a member who left that optional field out.
+4. **An admin can't be removed by another, or change their password.** After a restart with a new
+   ADMIN_PASSWORD, the old one still works, and the new one doesn't. After one with a new ADMIN_NAME,
+   the old admin can still suspend a landlord. No route changes anyone's password.
+5. **A queue that has opened up is still `unlikely`.** In a run at 4,000, take the latest nine homes
+   from a run at 2,500. The applicant could have won all nine, but gets 1,676 to 2,321, and is sent
+   `elsewhere` to "save" 1,375 days.
+6. **A gap in the rentals hides a year's standstill.** Homes at *a* = 370, 380, … 1,090 had winners
+   who joined 3,100 + (*a* − 370)/2 days ago. Ten more, at *a* = 0, 9, … 81, all had winners who joined
+   3,100 days ago. That gives `catching_up`, 301 to 596.
+
+### Also tried, with no bug found
+- 1,750 made-up applicants and wishes, on 1 to 2,500 rentals, against a separate model of README.md:
+  all of /waits, the years of /pace, every page of /me/homes, the compromises and their ties, and the
+  order, pages and `elsewhere` of /me/options. Each offer, copied into a query, opened what it said.
+- 1,000 forecasts and options without `ready_on`, and with today, against a build of 4a5a032. Only
+  `elsewhere` differed, for someone who was `ahead`. Data that bd938ff saved opens unchanged.
+- Numbers and dates in odd forms, nulls, repeated fields, encoded parameter names, and cookies.
+- A data folder that's reached by a link, or is moved, removed or overwritten while in use, and a limit
+  on file size. Each worked, or ended in a refusal. Twelve kills during 87,000 corrections lost none.
+- On 50,000 rentals: wishing for 2,000 districts, paging while withdrawing, and a landlord who leaves
+  while posting. A member whose name is later set as ADMIN_NAME doesn't become an admin.
