@@ -893,6 +893,39 @@ test "a queue that closes before ready_on gives no chance, and saves no days" wi
   })
 }
 
+// Four queues that moved at half pace until 150 days ago, or 130 for the one that has gone back.
+fn four_endings() -> List<Rental> {
+  located("steady", samples.history(ago => 3_100 + (ago - 150) / 2))
+    + located("slow", samples.history(ago => 3_100 + (ago - 150) / if ago < 150 { 10 } else { 2 }))
+    + located("stopped", samples.history(ago => 3_100 + max(ago - 150, 0) / 2))
+    + located("back", samples.history(ago => 3_100 + max((ago - 130) / 2, (130 - ago) / 10)))
+}
+
+test "a queue that has stopped isn't recommended over one that still moves" with scenarios {
+  with_server(() => {
+    post_all(landlord("ann"), four_endings())
+    bo = applicant_with("bo", tenant)
+    reply = bo.get("/me/options?by={days_ago(-365)}")
+    expect column(reply, "district") == ["steady", "slow", "stopped", "back"]
+    expect ranges(reply) == [some((0, 86)), some((0, 1_947)), none, none]
+    expect column(reply, "chance") == ["likely", "possible", "unknown", "unknown"]
+    expect column(reply, "forecast.trend")[2..] == ["may_have_stopped", "may_have_stopped"]
+    expect column(reply, "forecast.standing")[2..] == ["unknown", "unknown"]
+
+    slow = bo.get("/me/options?district=slow")
+    expect column(slow, "district", "elsewhere") == ["steady"]
+    expect column(slow, "days_saved", "elsewhere") == ["1861"]
+
+    stopped = anonymous().get("/pace?district=stopped")
+    expect stopped.text_at("trend") == "may_have_stopped"
+    expect stopped.json_at("days_per_year") == "null"
+
+    cy = applicant_with("cy", Applicant { ..tenant, joined_on: days_ago(4_000) })
+    ahead = cy.get("/me/forecast?district=stopped")
+    expect ahead.text_at("standing") == "ahead" and ahead.json_at("remaining") == "null"
+  })
+}
+
 test "a by that's before ready_on is refused by name" with scenarios {
   with_server(() => {
     bo = applicant_with("bo", tenant)
