@@ -61,7 +61,7 @@ proof fn latest_is_in_last_three(rentals: [Rental], last_day: Date) {
 }
 
 // The pace that a range ends by is never quicker than the queue can have been moving when it was
-// last seen, in any period that it did move. One day is the smallest move that there is.
+// last seen. A period that clearly moved is let off at one day, the smallest move that there is.
 pub proof fn old_speed_hides_no_slowdown(rentals: [Rental], today: Date, day: Date, days: Int) {
   require days == 91 or days == 182 or days == 365
   require last_three_days(rented_in(rentals, today, 0, 1_095)).first() == some(day)
@@ -69,8 +69,8 @@ pub proof fn old_speed_hides_no_slowdown(rentals: [Rental], today: Date, day: Da
   spec earlier = rented_in(rentals, day, days, 2 * days)
   spec later = rented_in(rentals, day, 0, days)
   spec lately = move_between(earlier, later)
-  claim if earlier.size >= 3 and later.size >= 3 and lately.slowest > 0 {
-    if trend(rentals, today) is :advancing(advance) and advance.pace.slowest > 1 {
+  claim if earlier.size >= 3 and later.size >= 3 and trend(rentals, today) is :advancing(advance) {
+    if advance.pace.slowest > 1 or lately.slowest <= 0 {
       advance.pace.slowest * lately.over_days <= lately.fastest * advance.pace.over_days
     }
   }
