@@ -14,7 +14,7 @@
    date that I'm shown, even if that's my `ready_on`.
 4. I'm never given a date when the evidence is thin or the winning date isn't advancing. It's
    always thin if the last year's rentals, or those of the two years before, fall on fewer than ten
-   days, or if nothing has been let for 182 days.
+   days, or if nothing has been let for 182 days. Nor is it advancing if it `may_have_stopped`.
 5. The compromise that I'm offered really opens a home, costs me none, and no smaller one would do.
    It never changes the kinds that I wished for, and draws only on homes of those kinds.
 6. Only an approved landlord's rentals count, a resent one counts once, and nobody else can change them.

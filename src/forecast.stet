@@ -290,6 +290,6 @@ pub fn Forecast.standing(self, person: Applicant, today: Date) -> Standing {
     :advancing(_) => :catching_up
     :not_advancing => :not_catching_up
     :too_few_rentals | :too_short_a_history | :too_scattered => :unknown
-    :too_few_days | :no_recent_rentals => :unknown
+    :too_few_days | :no_recent_rentals | :may_have_stopped => :unknown
   }
 }

@@ -9,8 +9,9 @@ import ./calendar
 import ./pace_spec {
   days_of, describes, has_enough_days, has_enough_rentals, has_recent_rental, has_winners_of,
   is_advancing, is_median_winner, is_move, is_sharply_stuck, last_three_days, last_year,
-  looks_sharply_stuck, looks_stuck, move_between, overall_move, rented_in, seems_to_advance,
-  shows_advance, slowed_move, slowest_move, was_sharply_stuck_on, was_stuck_on,
+  looks_sharply_stuck, looks_stuck, may_have_stopped, may_have_stopped_by, may_show_a_stop,
+  move_between, overall_move, rented_in, seems_to_advance, shows_advance, slowed_move, slowest_move,
+  was_sharply_stuck_on, was_stuck_on,
 }
 import ./rental { Rental }
 
@@ -87,6 +88,7 @@ pub type Trend =
   | not_advancing
   | too_few_days
   | no_recent_rentals
+  | may_have_stopped
   | advancing(Advance)
 
 pub fn trend(rentals: [Rental], today: Date) -> Trend {
@@ -105,8 +107,10 @@ pub fn trend(rentals: [Rental], today: Date) -> Trend {
   spec seems_to = seems_to_advance(rentals, today)
   spec has_days = has_enough_days(rentals, today)
   claim (result is :too_few_days) == (seems_to and not has_days)
-  claim (result is :no_recent_rentals)
-    == (seems_to and has_days and not has_recent_rental(rentals, today))
+  spec is_recent = has_recent_rental(rentals, today)
+  claim (result is :no_recent_rentals) == (seems_to and has_days and not is_recent)
+  claim (result is :may_have_stopped)
+    == (seems_to and has_days and is_recent and may_have_stopped(rentals, today))
 
   (overall, recent) = three_year_pace(rentals, today) else return :too_few_rentals
   if overall.over_days < min_days_apart { return :too_short_a_history }
@@ -132,7 +136,7 @@ pub fn trend(rentals: [Rental], today: Date) -> Trend {
   if not has_let_lately(rentals, today) { return :no_recent_rentals }
 
   prove evidence.has(last_year(rentals, today)[0])
-  slowest = slowest_lately(rentals, days[0], overall)
+  slowest = slowest_lately(rentals, days[0], overall) else return :may_have_stopped
   :advancing(Advance { pace: Pace { ..overall, slowest }, recent })
 }
 
@@ -175,26 +179,34 @@ fn standstills_on(rentals: [Rental], day: Date) -> List<Pace> {
 
 // A queue that has slowed down may stay slow, however quick it was before. Returns the slowest of
 // `overall` and of the periods up to `day` that moved clearly slower, as a move in its `over_days`.
-fn slowest_lately(rentals: [Rental], day: Date, overall: Pace) -> DayCount {
+// Returns none if one of those may not have moved at all.
+fn slowest_lately(rentals: [Rental], day: Date, overall: Pace) -> DayCount? {
   require overall.slowest > 0, overall.over_days > 0
 
-  claim 0 < result <= overall.slowest
-  claim result == slowest_move(rentals, day, overall.slowest, overall.over_days)
+  claim (result is none) == may_have_stopped_by(rentals, day, overall.slowest, overall.over_days)
+  claim if result is some(slowest) {
+    0 < slowest <= overall.slowest
+      and slowest == slowest_move(rentals, day, overall.slowest, overall.over_days)
+  }
 
-  min(
-    slowest_in(rentals, day, year, overall),
-    min(slowest_in(rentals, day, year / 2, overall), slowest_in(rentals, day, year / 4, overall)),
-  )
+  yearly = try slowest_in(rentals, day, year, overall)
+  half = try slowest_in(rentals, day, year / 2, overall)
+  quarter = try slowest_in(rentals, day, year / 4, overall)
+  min(yearly, min(half, quarter))
 }
 
-fn slowest_in(rentals: [Rental], day: Date, days: DayCount, overall: Pace) -> DayCount {
+fn slowest_in(rentals: [Rental], day: Date, days: DayCount, overall: Pace) -> DayCount? {
   require overall.slowest > 0, overall.over_days > 0
 
-  claim 0 < result <= overall.slowest
-  claim result == slowed_move(rentals, day, days, overall.slowest, overall.over_days)
+  claim (result is none) == may_show_a_stop(rentals, day, days, overall.slowest, overall.over_days)
+  claim if result is some(slowest) {
+    0 < slowest <= overall.slowest
+      and slowest == slowed_move(rentals, day, days, overall.slowest, overall.over_days)
+  }
 
   lately = latest_pace(rentals, day, days) else return overall.slowest
-  if lately.slowest <= 0 or not lately.is_clearly_slower(overall) { return overall.slowest }
+  if not lately.is_clearly_slower(overall) { return overall.slowest }
+  if lately.slowest <= 0 { return none }
 
   // It's rounded down, but it did move.
   max(lately.slowest * overall.over_days / lately.over_days, 1)

@@ -30,7 +30,10 @@ test "a standstill outlasts a quiet spell, and a rental or two after it" (
   later = days_ago(-quiet)
   rentals = history(ago => 4_000 + max(ago, standstill))
     + List.filled(stragglers, samples.rental(days_ago(4_000 + standstill), later))
-  expect trend(rentals, later) is not :advancing(_) | :too_few_days | :no_recent_rentals
+  expect trend(rentals, later) is not :advancing(_)
+    | :too_few_days
+    | :no_recent_rentals
+    | :may_have_stopped
 }
 
 test "a quiet spell doesn't make a standstill of an advance" (quiet: QuietDays) {

@@ -83,6 +83,23 @@ pub proof fn old_speed_hides_no_slowdown(rentals: [Rental], today: Date, day: Da
       prove lately.slowest <= lately.fastest
       slowed_move_is_capped(advance.pace.slowest, overall, lately)
     }
+
+    if earlier.size >= 3 and later.size >= 3 and lately.slowest <= 0 {
+      prove not may_show_a_stop(rentals, day, days, overall.slowest, overall.over_days)
+      median_is_a_rental(earlier)
+      median_is_a_rental(later)
+      prove lately.over_days > 0
+      prove advance.pace.slowest <= overall.slowest
+      prove advance.pace.slowest * lately.over_days <= overall.slowest * lately.over_days
+    }
+  }
+}
+
+proof fn median_is_a_rental(rentals: [Rental]) {
+  require rentals.size > 0
+
+  claim any home in rentals {
+    home.rented_on.day_number() == pace_spec.median_rental(rentals)
   }
 }
 
@@ -117,6 +134,13 @@ pub proof fn a_steady_queue_is_advancing(rentals: [Rental], today: Date) {
   spec evidence = rented_in(rentals, today, 0, 1_095)
   a_steady_queue_moves(rentals, today)
   prove is_steady(evidence)
+
+  // It moved in each period up to the third-latest rental.
+  spec last_seen = pace_spec.third_latest_day(rentals, today)
+  steady_periods_move(rentals, last_seen, 365, 730)
+  steady_periods_move(rentals, last_seen, 182, 364)
+  steady_periods_move(rentals, last_seen, 91, 182)
+  prove not may_have_stopped(rentals, today)
 
   // Nor was it stuck on any earlier day.
   prove every day: Date { not was_stuck_on(evidence, day) } by {

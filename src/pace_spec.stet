@@ -166,6 +166,7 @@ pub spec fn is_advancing(rentals: [Rental], today: Date) -> Bool {
   seems_to_advance(rentals, today)
     and has_enough_days(rentals, today)
     and has_recent_rental(rentals, today)
+    and not may_have_stopped(rentals, today)
 }
 
 pub spec fn seems_to_advance(rentals: [Rental], today: Date) -> Bool {
@@ -173,6 +174,43 @@ pub spec fn seems_to_advance(rentals: [Rental], today: Date) -> Bool {
     and overall_move(rentals, today).over_days >= 180
     and not is_stuck(rentals, today)
     and overall_move(rentals, today).slowest > 0
+}
+
+// Whether the `days` up to `day` may not have moved forward, and were clearly slower than a move of
+// `slowest` days in `over_days`.
+pub spec fn may_show_a_stop(
+  rentals: [Rental],
+  day: Date,
+  days: Int,
+  slowest: Int,
+  over_days: Int,
+) -> Bool {
+  (earlier, later) = (rented_in(rentals, day, days, 2 * days), rented_in(rentals, day, 0, days))
+  lately = move_between(earlier, later)
+  earlier.size >= 3
+    and later.size >= 3
+    and lately.slowest <= 0
+    and lately.fastest * over_days < slowest * lately.over_days
+}
+
+pub spec fn may_have_stopped_by(
+  rentals: [Rental],
+  day: Date,
+  slowest: Int,
+  over_days: Int,
+) -> Bool {
+  may_show_a_stop(rentals, day, 365, slowest, over_days)
+    or may_show_a_stop(rentals, day, 182, slowest, over_days)
+    or may_show_a_stop(rentals, day, 91, slowest, over_days)
+}
+
+pub spec fn may_have_stopped(rentals: [Rental], today: Date) -> Bool {
+  overall = overall_move(rentals, today)
+  may_have_stopped_by(rentals, third_latest_day(rentals, today), overall.slowest, overall.over_days)
+}
+
+pub spec fn third_latest_day(rentals: [Rental], today: Date) -> Date {
+  last_three_days(rented_in(rentals, today, 0, 1_095)).first() else today
 }
 
 // A move of `slowest` days in `over_days`, unless the `days` up to `day` moved forward, but clearly
@@ -207,7 +245,7 @@ pub spec fn slowest_move(rentals: [Rental], day: Date, slowest: Int, over_days: 
 // The rentals are advancing, and every figure of `advance` is theirs.
 pub spec fn shows_advance(rentals: [Rental], today: Date, advance: Advance) -> Bool {
   overall = overall_move(rentals, today)
-  day = last_three_days(rented_in(rentals, today, 0, 1_095)).first() else today
+  day = third_latest_day(rentals, today)
   slowest = slowest_move(rentals, day, overall.slowest, overall.over_days)
   is_advancing(rentals, today)
     and is_move(advance.pace, Move { ..overall, slowest })
