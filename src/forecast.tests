@@ -93,6 +93,27 @@ test "there's no date beyond a lifetime" {
     is Forecast { trend: :advancing(_), dates: none, .. }
 }
 
+test "a day is crowded by more than ten homes that are more than a fifth of their period's" {
+  for (homes, let_ago, range) in [
+    (10, 35, (598, 926)),
+    (11, 35, (612, 946)),
+    (18, 505, (580, 1_009)),
+    (19, 505, (612, 946)),
+  ] {
+    all = samples.run("farsta", 3_400) + samples.building(homes, let_ago, 1_000)
+    expect days_left(in_line_for(3_000), all) == range
+  }
+}
+
+test "a crowded day alone gives no standing" {
+  person = in_line_for(3_000)
+  expect standing(person, samples.building(10, 30, 1_000)) is :ahead
+
+  reply = describe(forecast(person, samples.building(11, 30, 1_000), today, today), person, today)
+  expect reply.standing is :unknown and reply.trend.value.trend == "too_few_rentals"
+  expect reply.days_behind is none and reply.rentals == 11
+}
+
 fn for_youth(homes: [Rental]) -> List<Rental> { samples.up_to_age(25, homes) }
 
 const aged_20 = Applicant { ..in_line_for(700), born_on: day("2007-01-01") }

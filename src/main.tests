@@ -8,7 +8,7 @@ import server/two_worlds
 import ./applicant { Applicant }
 import ./district { District }
 import ./rental { Kronor, Rental, Restrictions, Rooms }
-import ./samples { day, days_ago, located, restricted, run }
+import ./samples { building, day, days_ago, located, restricted, run }
 
 fn with_server(scenario: fn()) {
   scenarios.run(main, settings: ["ADMIN_NAME=boss", "ADMIN_PASSWORD=boss password"], scenario)
@@ -890,6 +890,28 @@ test "a queue that closes before ready_on gives no chance, and saves no days" wi
     expect ranges(kista) == [none] and column(kista, "chance") == ["unknown"]
     expect column(kista, "open_until") == ["{days_ago(-999)}"]
     expect column(kista, "district", "elsewhere") == ["farsta"]
+  })
+}
+
+test "a building that's let in a day doesn't decide a forecast, but is still counted"
+    with scenarios {
+  with_server(() => {
+    (cy, bo) = (landlord("cy"), applicant_with("bo", tenant))
+    post_all(landlord("ann"), run("farsta", 3_400))
+    post_all(cy, building(40, 30, 1_000))
+    forecast = bo.get("/me/forecast")
+    expect forecast.text_at("standing") == "catching_up" and range_at(forecast) == (596, 950)
+    expect forecast.int_at("days_behind") == 495
+    expect forecast.int_at("rentals") == 150 and forecast.int_at("rentals_outgrown") == 0
+
+    pace = bo.get("/pace")
+    expect pace.json_at("days_per_year") == `{"slowest":158,"typical":182,"fastest":209}`
+    expect pace.int_at("years.2.rentals") == 77 and bo.get("/waits").int_at("rentals") == 150
+    expect bo.get("/me/options").json_at("options.0.last_year")
+      == `{"rentals":77,"could_have_won":40}`
+
+    replace_all(cy, building(40, 30, 6_000))
+    expect bo.get("/me/forecast").body == forecast.body
   })
 }
 

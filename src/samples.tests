@@ -63,3 +63,8 @@ pub const student = Applicant {
 pub fn applicant(joined: Day) -> Applicant {
   Applicant { joined_on: joined, born_on: day("1980-06-15") }
 }
+
+// Returns `homes` rentals on one day, whose winners all joined on one day too.
+pub fn building(homes: Size, let_ago: Int, joined_ago: Int) -> List<Rental> {
+  List.filled(homes, rental(days_ago(joined_ago), days_ago(let_ago)))
+}
