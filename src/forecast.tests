@@ -1,5 +1,5 @@
 import random
-import ./forecast_reply { describe }
+import ./forecast_reply { ForecastReply, describe }
 import ./samples { day, days_ago, half_pace, history, today }
 
 fn in_line_for(days: Int) -> Applicant { samples.applicant(days_ago(days)) }
@@ -148,6 +148,22 @@ test "homes that give a range within their age limits are never left out" (
       expect kept.size >= lasting.size
     }
   }
+}
+
+type DaysAgo = Int where 0 <= it <= 1_094
+type ManyHomes = Int where 60 <= it <= 100
+data Building { homes: ManyHomes, let_ago: DaysAgo, waited: DaysAway }
+
+test "a crowded day changes nothing in a forecast but its count" (
+  queues: [YouthQueue; 2],
+  building: Building,
+) {
+  others =
+    queues.flat_map(queue => queue.homes()).filter(home => home.days_ago(today) != building.let_ago)
+  crowd = samples.building(building.homes, building.let_ago, building.let_ago + building.waited)
+  without = describe(forecast(aged_24, others, today, today), aged_24, today)
+  expect describe(forecast(aged_24, others + crowd, today, today), aged_24, today)
+    == ForecastReply { ..without, rentals: without.rentals + building.homes }
 }
 
 // /me/options and /me/forecast are proved to use the same homes, but not in the same order.

@@ -16,6 +16,18 @@ pub spec fn two_years_before(rentals: [Rental], today: Date) -> [Rental] {
   rented_in(rentals, today, 365, 1_095)
 }
 
+// All but the rentals of each day that had over ten, and over a fifth of its period's.
+pub spec fn uncrowded(rentals: [Rental], today: Date) -> [Rental] {
+  rentals.filter(home => not is_crowded(rentals, home.rented_on, today))
+}
+
+pub spec fn is_crowded(rentals: [Rental], day: Date, today: Date) -> Bool {
+  is_recent = today.day_number() - day.day_number() < 365
+  period = if is_recent { last_year(rentals, today) } else { two_years_before(rentals, today) }
+  that_day = rentals.count(home => home.rented_on == day)
+  that_day > 10 and 5 * that_day > period.size
+}
+
 pub spec fn is_median_winner(rentals: [Rental], day: Int) -> Bool {
   2 * rentals.count(home => home.winner_joined_on.day_number() <= day) >= rentals.size
     and 2 * rentals.count(home => home.winner_joined_on.day_number() < day) < rentals.size

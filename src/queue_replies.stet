@@ -9,7 +9,7 @@ import ./applicant { Applicant, may_apply }
 import ./calendar
 import ./district { District }
 import ./pace { Pace, Trend, Winners }
-import ./pace_spec { is_advancing }
+import ./pace_spec { is_advancing, uncrowded }
 import ./rental { Rental, Rooms }
 import ./search { Search }
 import ./state { State }
@@ -131,8 +131,9 @@ pub fn pace_for(state: State, member: auth.Owner?, wishes: Wishes, today: Date) 
 }
 
 fn describe_pace(homes: [Rental], today: Date) -> PaceReply {
-  claim (result.trend.value.trend == "advancing") == is_advancing(homes, today)
-  claim (result.trend.value.days_per_year is not none) == is_advancing(homes, today)
+  claim (result.trend.value.trend == "advancing") == is_advancing(uncrowded(homes, today), today)
+  claim (result.trend.value.days_per_year is not none)
+    == is_advancing(uncrowded(homes, today), today)
 
   years = homes.group_by(home => home.days_ago(today) / pace.year).map((years_ago, group) => {
     to = calendar.days_before(today, years_ago * pace.year)
