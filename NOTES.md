@@ -29,6 +29,7 @@
     `could_have_won` would be lower.
 12. I'm never shown a predicted date before my `ready_on`, and one of today is the same as none.
 13. Being `ahead` in a queue empties `elsewhere` only if one of its homes was let under 182 days ago.
+14. A crowded day's rentals never count toward a trend, standing or range.
 
 ## Other rules
 - A rental doesn't say how a tie was settled, so someone who joined on the winner's own day isn't told
@@ -50,7 +51,9 @@
   the route doesn't take. A bad `ready_on` is named before a `by` that's too early.
 - A median or a quartile is always a real winner's figure. Of two middle ones, it's the lower.
 - An applicant is `ahead` if they joined before the last year's median winner, even if no date can
-  be given. That and `days_behind` take ten rentals in that year.
+  be given. That and `days_behind` take ten rentals in that year, besides those of crowded days.
+- A crowded day's rentals don't keep a trend from being `no_recent_rentals`, but do count as a recent
+  rental for rule 13. Their age limits count like any other home's.
 - Youth homes are only left out of a forecast once there's a range to outgrow them by. If all the
   homes together give none, its trend and standing are theirs, whatever `ready_on` is.
 - `ready_on` adds no homes. One that the applicant is too young for today doesn't count, even if

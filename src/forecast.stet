@@ -5,8 +5,8 @@ import ./forecast_spec {
   drop_lowest_limit, ends_range, gives_a_range, gives_no_range, has_too_low_a_limit, is_prediction,
   keeps_all_it_can, open_at_age, would_outgrow_one,
 }
-import ./pace { Advance, DayCount, Trend }
-import ./pace_spec { is_advancing, last_year, rented_in, shows_advance }
+import ./pace { Advance, DayCount, Measured, Trend }
+import ./pace_spec { is_advancing, last_year, rented_in, shows_advance, uncrowded }
 import ./rental { Age, Rental }
 
 pub data Dates { earliest: Date, latest: Date }
@@ -15,6 +15,7 @@ pub data Forecast {
   evidence: List<Rental>,
   outgrown: Size,  // homes left out because the applicant would be too old by then
   trend: Trend,
+  days_behind: Int?,  // after the last year's median winner, or none if it had too few rentals
   dates: Dates?,
 }
 
@@ -22,14 +23,22 @@ pub data Forecast {
 pub fn forecast(person: Applicant, homes: [Rental], ready_on: Date, today: Date) -> Forecast {
   // No date is predicted unless enough rentals show that the winning date is advancing.
   claim if result.dates is not none {
-    result.trend is :advancing(advance) and shows_advance(result.evidence, today, advance)
+    result.trend is :advancing(advance)
+      and shows_advance(uncrowded(result.evidence, today), today, advance)
   }
 
   // If they do show it, there's a range, unless it would end more than a lifetime away.
-  claim result.trend == pace.trend(result.evidence, today)
-  claim (result.trend is :advancing(_)) == is_advancing(result.evidence, today)
+  claim result.trend == pace.measure(result.evidence, today).trend
+  claim (result.trend is :advancing(_)) == is_advancing(uncrowded(result.evidence, today), today)
   claim if result.trend is :advancing(advance) {
     is_prediction(result.dates, advance, person.joined_on, ready_on, today)
+  }
+
+  // They're behind by the days from the last year's median winner to their own joining.
+  spec recent_homes = last_year(uncrowded(result.evidence, today), today)
+  claim (result.days_behind is none) == (recent_homes.size < 10)
+  claim if result.days_behind is some(days) {
+    days == person.joined_on.day_number() - pace_spec.median(recent_homes)
   }
 
   // It rests only on homes that they qualify for now, and still will on the last predicted date.
@@ -81,7 +90,7 @@ pub fn forecast(person: Applicant, homes: [Rental], ready_on: Date, today: Date)
 
     decreases evidence.size
 
-    trend = pace.trend(evidence, today)
+    Measured { trend, recent } = pace.measure(evidence, today)
     dates = if trend is :advancing(advance) {
       predict(advance, person.joined_on, ready_on, today)
     } else {
@@ -91,7 +100,8 @@ pub fn forecast(person: Applicant, homes: [Rental], ready_on: Date, today: Date)
     // Homes that an earlier range has ruled out mustn't keep the rest from giving one.
     last_day = dates?.latest else furthest
     if evidence.all(home => person.qualifies_for(home, last_day)) {
-      return Forecast { outgrown: open_today - evidence.size, evidence, trend, dates }
+      days_behind = recent.map(winners => person.joined_on.day_number() - winners.median)
+      return Forecast { outgrown: open_today - evidence.size, evidence, trend, days_behind, dates }
     }
 
     lowest = lowest_age_limit(evidence) else panic("only an age limit can be outgrown")
@@ -257,35 +267,21 @@ pub proof fn only_a_sharp_standstill_discourages(
   today: Date,
 ) {
   claim if forecast(person, homes, ready_on, today) returns outlook {
-    if outlook.standing(person, today) is :not_catching_up {
-      pace_spec.is_sharply_stuck(outlook.evidence, today)
+    if outlook.standing() is :not_catching_up {
+      pace_spec.is_sharply_stuck(uncrowded(outlook.evidence, today), today)
     }
   }
 }
 
 pub type Standing = ahead | catching_up | not_catching_up | unknown
 
-// Returns how many days after the last year's median winner they joined, which is negative if they
-// joined before. Returns none if that year had too few rentals.
-pub fn Forecast.days_behind(self, person: Applicant, today: Date) -> Int? {
-  spec recent = last_year(@evidence, today)
-  claim (result is none) == (recent.size < 10)
-  claim if result is some(days) {
-    days == person.joined_on.day_number() - pace_spec.median(recent)
-  }
-
-  winners = try pace.recent_winners(@evidence, today)
-  person.joined_on.day_number() - winners.median
-}
-
-pub fn Forecast.standing(self, person: Applicant, today: Date) -> Standing {
-  spec recent = last_year(@evidence, today)
-  spec is_ahead = recent.size >= 10 and person.joined_on.day_number() < pace_spec.median(recent)
+pub fn Forecast.standing(self) -> Standing {
+  spec is_ahead = @days_behind is some(days) and days < 0
   claim (result is :ahead) == is_ahead
   claim (result is :catching_up) == (not is_ahead and @trend is :advancing(_))
   claim (result is :not_catching_up) == (not is_ahead and @trend is :not_advancing)
 
-  if @days_behind(person, today) is some(days) and days < 0 { return :ahead }
+  if @days_behind is some(days) and days < 0 { return :ahead }
   match @trend {
     :advancing(_) => :catching_up
     :not_advancing => :not_catching_up

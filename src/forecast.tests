@@ -10,7 +10,7 @@ fn days_left(person: Applicant, homes: [Rental]) -> (Int, Int)? {
 }
 
 fn standing(person: Applicant, homes: [Rental]) -> Standing {
-  forecast(person, homes, today, today).standing(person, today)
+  forecast(person, homes, today, today).standing()
 }
 
 test "at half pace, a thousand days behind takes about two thousand days" {
@@ -191,7 +191,7 @@ test "youth homes don't make up for thin evidence among the homes that are left"
   long_ago = List.filled_by(91, i => 182 + 10 * i)
   lasting = samples.half_pace_on(if each(true, false) { on_two_days } else { long_ago })
   homes = for_youth(half_pace()) + lasting
-  expect pace.trend(homes, today) is :advancing(_)
+  expect pace.measure(homes, today).trend is :advancing(_)
   expect forecast(aged_24, homes, today, today) is Forecast { outgrown: 110, dates: none, .. }
 }
 

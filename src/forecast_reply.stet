@@ -36,13 +36,12 @@ pub fn describe(outlook: Forecast, person: Applicant, today: Date) -> ForecastRe
   }
 
   claim person.joined_on.plus_days(result.waited.days) == some(today)
-  claim result.standing == outlook.standing(person, today)
-    and result.days_behind == outlook.days_behind(person, today)
+  claim result.standing == outlook.standing() and result.days_behind == outlook.days_behind
 
   ForecastReply {
     waited: Wait.between(person.joined_on, today),
-    standing: outlook.standing(person, today),
-    days_behind: outlook.days_behind(person, today),
+    standing: outlook.standing(),
+    days_behind: outlook.days_behind,
     trend: Flat(queue_replies.describe(outlook.trend)),
     remaining: outlook.dates.map(dates => RemainingWait {
       at_least: Wait.between(today, dates.earliest),

@@ -5,7 +5,7 @@ import time { Date }
 import ./applicant { Applicant, has_turned, meets }
 import ./forecast { Dates }
 import ./pace { Advance }
-import ./pace_spec { is_advancing, shows_advance }
+import ./pace_spec { is_advancing, shows_advance, uncrowded }
 import ./rental { Rental }
 
 // The homes that someone qualifies for today, and wouldn't be too old for at `age`.
@@ -75,8 +75,8 @@ pub spec fn gives_no_range(
 
   require homes.size <= Size.max_items()
 
-  not is_advancing(homes, today) or any advance: Advance {
-    shows_advance(homes, today, advance)
+  not is_advancing(uncrowded(homes, today), today) or any advance: Advance {
+    shows_advance(uncrowded(homes, today), today, advance)
       and is_prediction(none, advance, person.joined_on, ready_on, today)
   }
 }
@@ -134,7 +134,7 @@ pub spec fn ends_range(
 
   any advance: Advance {
     any dates: Dates {
-      shows_advance(homes, today, advance)
+      shows_advance(uncrowded(homes, today), today, advance)
         and is_prediction(dates, advance, person.joined_on, ready_on, today)
         and dates.latest == day
     }

@@ -1,17 +1,18 @@
 // How quickly the winning joining date moves forward.
 //
 // The last year's median winner is compared with that of the two years before. Medians keep an odd
-// winner, such as one who sat out thirty years, from moving the result.
+// winner, such as one who sat out thirty years, from moving the result. They can't keep a whole
+// building from doing so, so other modules go through `measure`, which leaves out crowded days.
 part pace_proofs
 
 import time { Date, DayNumber }
 import ./calendar
 import ./pace_spec {
   days_of, describes, has_enough_days, has_enough_rentals, has_recent_rental, has_winners_of,
-  is_advancing, is_median_winner, is_move, is_sharply_stuck, last_three_days, last_year,
-  looks_sharply_stuck, looks_stuck, may_have_stopped, may_have_stopped_by, may_show_a_stop,
-  move_between, overall_move, rented_in, seems_to_advance, shows_advance, slowed_move, slowest_move,
-  was_sharply_stuck_on, was_stuck_on,
+  is_advancing, is_measure_of, is_median_winner, is_move, is_sharply_stuck, last_three_days,
+  last_year, looks_sharply_stuck, looks_stuck, may_have_stopped, may_have_stopped_by,
+  may_show_a_stop, move_between, overall_move, rented_in, seems_to_advance, shows_advance,
+  slowed_move, slowest_move, uncrowded, was_sharply_stuck_on, was_stuck_on,
 }
 import ./rental { Rental }
 
@@ -23,6 +24,11 @@ const min_days_apart = 180  // between their median rentals
 const min_days = 10         // different ones that had a rental, in each of the two periods
 const recent_days = 182     // The latest rental has to be less old than this.
 const min_rentals_for_a_stall = 3
+
+// A day is crowded if it had more rentals than this, and more than one in `crowded_share` of its
+// period's.
+const max_rentals_of_a_quiet_day = 10
+const crowded_share = 5
 
 pub fn evidence_begins(today: Date) -> Date { calendar.days_before(today, evidence_days - 1) }
 
@@ -91,7 +97,39 @@ pub type Trend =
   | may_have_stopped
   | advancing(Advance)
 
-pub fn trend(rentals: [Rental], today: Date) -> Trend {
+// `recent` is the last year's winners, or none if it had too few rentals to go by.
+pub data Measured { trend: Trend, recent: Winners? }
+
+pub fn measure(rentals: [Rental], today: Date) -> Measured {
+  claim is_measure_of(result, uncrowded(rentals, today), today)
+
+  evidence = without_crowded_days(rentals, today)
+  Measured { trend: trend(evidence, today), recent: recent_winners(evidence, today) }
+}
+
+// The days are judged once, so leaving out one doesn't make another crowded.
+fn without_crowded_days(rentals: [Rental], today: Date) -> List<Rental> {
+  claim identical(result, uncrowded(rentals, today))
+
+  var let_on = Map<Date, Int>()
+  for at, home in rentals {
+    invariant every day: Date {
+      (let_on.get(day) else 0) == rentals[..at].count(it => it.rented_on == day)
+    }
+
+    let_on.increment(home.rented_on)
+  }
+
+  recent = rentals.count(home => 0 <= home.days_ago(today) < year)
+  earlier = rentals.count(home => year <= home.days_ago(today) < evidence_days)
+  rentals.filter(home => {
+    that_day = let_on[home.rented_on]
+    in_period = if home.days_ago(today) < year { recent } else { earlier }
+    that_day <= max_rentals_of_a_quiet_day or that_day * crowded_share <= in_period
+  })
+}
+
+fn trend(rentals: [Rental], today: Date) -> Trend {
   // There's an advance exactly when the rentals show one, and its figures are theirs.
   claim (result is :advancing(_)) == is_advancing(rentals, today)
   claim if result is :advancing(advance) { shows_advance(rentals, today, advance) }
@@ -255,7 +293,7 @@ fn three_year_pace(rentals: [Rental], today: Date) -> (Pace, Winners)? {
 }
 
 // Returns none if the last year had too few rentals to go by.
-pub fn recent_winners(rentals: [Rental], today: Date) -> Winners? {
+fn recent_winners(rentals: [Rental], today: Date) -> Winners? {
   claim (result is none) == (last_year(rentals, today).size < 10)
   claim if result is some(winners) { describes(winners, last_year(rentals, today)) }
 

@@ -118,6 +118,19 @@ test "a standstill is still one when it shows on a few days, or long ago" {
   expect trend(stuck, today) is :not_advancing
 }
 
+test "crowded days are judged once, each against all of its own period" {
+  // Eleven are over a fifth of what's left without the forty, but not of the whole year's.
+  (forty, eleven) = (samples.building(40, 35, 1_000), samples.building(11, 364, 1_000))
+  expect without_crowded_days(samples.half_pace() + forty + eleven, today)
+    == samples.half_pace() + eleven
+
+  // Of 55 they're just a fifth, and the day before is in the other period.
+  others = samples.half_pace_on(List.filled_by(44, i => i))
+  expect without_crowded_days(others + eleven, today) == others + eleven
+  expect without_crowded_days(others[1..] + eleven, today) == others[1..]
+  expect without_crowded_days(others + samples.building(11, 365, 1_000), today) == others
+}
+
 test "old rentals are no evidence" {
   expect trend(samples.half_pace(), days_ago(-365)) is :too_few_rentals
 }

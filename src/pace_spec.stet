@@ -1,7 +1,7 @@
 // What some rentals show about the winning date, for claims. It shares no code with pace.stet, and
 // has its own copy of each number, so that a slip there can't change both.
 import time { Date }
-import ./pace { Advance, Winners }
+import ./pace { Advance, Measured, Winners }
 import ./rental { Rental }
 
 pub spec fn rented_in(rentals: [Rental], today: Date, least: Int, limit: Int) -> [Rental] {
@@ -262,6 +262,16 @@ pub spec fn shows_advance(rentals: [Rental], today: Date, advance: Advance) -> B
   is_advancing(rentals, today)
     and is_move(advance.pace, Move { ..overall, slowest })
     and has_winners_of(advance.pace, advance.recent, rentals, today)
+}
+
+// What other modules rely on of a trend, and of the last year's winners.
+pub spec fn is_measure_of(measured: Measured, rentals: [Rental], today: Date) -> Bool {
+  recent = last_year(rentals, today)
+  (measured.trend is :advancing(_)) == is_advancing(rentals, today)
+    and (if measured.trend is :advancing(advance) { shows_advance(rentals, today, advance) })
+    and (if measured.trend is :not_advancing { is_sharply_stuck(rentals, today) })
+    and (measured.recent is none) == (recent.size < 10)
+    and (if measured.recent is some(winners) { describes(winners, recent) })
 }
 
 pub spec fn has_winners_of(

@@ -146,5 +146,6 @@ fn describe_pace(homes: [Rental], today: Date) -> PaceReply {
     }
   })
 
-  PaceReply { trend: Flat(describe(pace.trend(homes, today))), years: years.sorted_by(it => it.to) }
+  trend = pace.measure(homes, today).trend
+  PaceReply { trend: Flat(describe(trend)), years: years.sorted_by(it => it.to) }
 }
