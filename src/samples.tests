@@ -68,3 +68,8 @@ pub fn applicant(joined: Day) -> Applicant {
 pub fn building(homes: Size, let_ago: Int, joined_ago: Int) -> List<Rental> {
   List.filled(homes, rental(days_ago(joined_ago), days_ago(let_ago)))
 }
+
+// Returns rentals on the days of a `run`, whose winners all joined on one day.
+pub fn stuck_run(district: District, joined_ago: Int) -> List<Rental> {
+  located(district, history(_ => joined_ago))
+}
