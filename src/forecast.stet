@@ -48,6 +48,11 @@ pub fn forecast(person: Applicant, homes: [Rental], ready_on: Date, today: Date)
       and (if result.dates is some(dates) { meets(person, home.restrictions, dates.latest) })
   }
 
+  // No home that closes before they can move has any say in it, even if there's no range.
+  claim if today <= ready_on {
+    every home in result.evidence { meets(person, home.restrictions, ready_on) }
+  }
+
   // It leaves out others only by their age limits, lowest first, and only those that they'd be too
   // old for by the end of a range. It stops at the first homes whose range is within their limits.
   claim keeps_all_it_can(result.evidence, person, homes, ready_on, today)
@@ -222,6 +227,46 @@ pub proof fn ready_on_only_moves_earlier_dates(
       and shown.latest == (if now.latest < ready_on { ready_on } else { now.latest })
   } else {
     predict(advance, joined, ready_on, today) is none
+  }
+}
+
+// Saying when they can move only moves a range's dates, if they'll still qualify for its homes.
+pub proof fn ready_on_takes_no_range_away(
+  person: Applicant,
+  homes: [Rental],
+  ready_on: Date,
+  today: Date,
+) {
+  require today <= ready_on
+
+  claim if forecast(person, homes, today, today) returns now
+      and forecast(person, homes, ready_on, today) returns later {
+    if now.dates is some(dates)
+        and every home in now.evidence { meets(person, home.restrictions, ready_on) } {
+      later.evidence == now.evidence
+        and later.outgrown == now.outgrown
+        and later.trend == now.trend
+        and later.days_behind == now.days_behind
+        and later.dates is some(shown)
+        and shown.earliest == max(dates.earliest, ready_on)
+        and shown.latest == max(dates.latest, ready_on)
+    }
+  }
+}
+
+pub proof fn joining_earlier_takes_no_range_away(
+  later: Applicant,
+  earlier: Applicant,
+  homes: [Rental],
+  ready_on: Date,
+  today: Date,
+) {
+  require earlier.joined_on <= later.joined_on
+  require earlier == Applicant { ..later, joined_on: earlier.joined_on }
+
+  claim if forecast(later, homes, ready_on, today) returns worse
+      and forecast(earlier, homes, ready_on, today) returns better {
+    if worse.dates is not none { better.dates is not none or better.standing() is :ahead }
   }
 }
 

@@ -130,10 +130,10 @@ test "youth homes don't count for someone who'd be too old by then" {
 
 type YoungAge = Int where 24 <= it <= 40
 type Lead = Int where 0 <= it <= 2_000
-data YouthQueue { max_age: YoungAge?, lead: Lead, speed: Percent }
+data YouthQueue { max_age: YoungAge?, lead: Lead, speed: Percent, is_stuck: Bool }
 
 fn YouthQueue.homes(self) -> List<Rental> {
-  homes = history(ago => 1_100 + @lead + ago * @speed / 100)
+  homes = history(ago => 1_100 + @lead + if @is_stuck { 0 } else { ago * @speed / 100 })
   if @max_age is some(age) { samples.up_to_age(age, homes) } else { homes }
 }
 
