@@ -1,17 +1,16 @@
 # Notes
 
 ## Open questions about the spec
-- Should a range be moved to a `ready_on` by which I'm too old for its homes? The ticket's words say
-  so, but that would promise me a home that I can't get, against rule 3. So those homes are left out
-  as outgrown, and the rest give the range, or none. That can change the trend and the standing too.
-- Should being `ahead` in a queue that closes to me before `ready_on` empty `elsewhere`? It does if
-  that queue has a recent rental but gives no range, since its homes are then not left out.
+- Should being `ahead` empty `elsewhere` if the queue's only recent rentals are homes that the
+  forecast leaves out, as outgrown or crowded? It does, since rule 13 asks about any of its homes.
+- Should someone who is already `ahead`, with a range, lose that range by having joined earlier? They
+  can, if that makes them `ahead` in a larger set of homes that gives none. Rule 16 is taken to allow it.
 
 ## Rules that must always hold
 1. Had I joined earlier, I would never be shown fewer homes that I could have won.
 2. A wait is the exact number of calendar days from joining to renting.
-3. A restricted home never counts for me unless I qualify for it. For a range, that's up to the last
-   date that I'm shown, even if that's my `ready_on`.
+3. A restricted home never counts for me unless I qualify for it. For a forecast, that's up to my
+   `ready_on`, and for a range, up to the last date that I'm shown.
 4. I'm never given a date when the evidence is thin or the winning date isn't advancing. It's
    always thin if the last year's rentals, or those of the two years before, fall on fewer than ten
    days, or if nothing has been let for 182 days. Nor is it advancing if it `may_have_stopped`.
@@ -30,12 +29,14 @@
 12. I'm never shown a predicted date before my `ready_on`, and one of today is the same as none.
 13. Being `ahead` in a queue empties `elsewhere` only if one of its homes was let under 182 days ago.
 14. A crowded day's rentals never count toward a trend, standing or range.
+15. If I'd still qualify for a range's homes on `ready_on`, it changes only that range's dates.
+16. Joining earlier never takes a range away, unless it makes me `ahead`.
 
 ## Other rules
 - A rental doesn't say how a tie was settled, so someone who joined on the winner's own day isn't told
   that they could have won.
-- For a past home, an applicant has to qualify on the day that it was rented. For a prediction, from
-  today until the last predicted date. For everything else, today. Only age changes with the day:
+- For a past home, an applicant has to qualify on the day that it was rented. For a forecast, from
+  today until `ready_on` or its last date. For everything else, today. Only age changes with the day:
   income, studies and household are taken as they last gave them.
 - A rental has no address, so a home that's posted under two references, or by two landlords, counts
   twice.
@@ -54,8 +55,6 @@
   be given. That and `days_behind` take ten rentals in that year, besides those of crowded days.
 - A crowded day's rentals don't keep a trend from being `no_recent_rentals`, but do count as a recent
   rental for rule 13. Their age limits count like any other home's.
-- Youth homes are only left out of a forecast once there's a range to outgrow them by. If all the
-  homes together give none, its trend and standing are theirs, whatever `ready_on` is.
 - `ready_on` adds no homes. One that the applicant is too young for today doesn't count, even if
   they'll be old enough by then.
 - A row's `last_year` takes the homes that the applicant qualifies for today, and its

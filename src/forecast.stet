@@ -2,8 +2,8 @@
 import time { Date }
 import ./applicant { Applicant, meets }
 import ./forecast_spec {
-  drop_lowest_limit, ends_range, gives_a_range, gives_no_range, has_too_low_a_limit, is_prediction,
-  keeps_all_it_can, open_at_age, would_outgrow_one,
+  drop_lowest_limit, ends_in_time, first_age, gives_a_range, is_ahead, is_chosen, is_prediction,
+  open_at_age, settles,
 }
 import ./pace { Advance, DayCount, Measured, Trend }
 import ./pace_spec { is_advancing, last_year, rented_in, shows_advance, uncrowded }
@@ -53,9 +53,12 @@ pub fn forecast(person: Applicant, homes: [Rental], ready_on: Date, today: Date)
     every home in result.evidence { meets(person, home.restrictions, ready_on) }
   }
 
-  // It leaves out others only by their age limits, lowest first, and only those that they'd be too
-  // old for by the end of a range. It stops at the first homes whose range is within their limits.
-  claim keeps_all_it_can(result.evidence, person, homes, ready_on, today)
+  // It leaves out others only by their age limits, lowest first, and no more than it has to.
+  claim any age in 0..=151 {
+    is_chosen(age, person, homes, ready_on, today)
+      and result.evidence == open_at_age(person, homes, today, age)
+  }
+
   claim result.outgrown == open_at_age(person, homes, today, 0).size - result.evidence.size
 
   claim if result.dates is some(dates) {
@@ -66,81 +69,48 @@ pub fn forecast(person: Applicant, homes: [Rental], ready_on: Date, today: Date)
 
   var evidence = homes.filter(home => person.qualifies_for(home, today))
   open_today = evidence.size
-  var furthest = today  // the latest end of the ranges so far
-  spec var age = 0, age_of_furthest = 0
+  keep_open_at(edit evidence, person.age_on(ready_on))
+  var first_without_range: Forecast? = none
 
   // Leaving out youth homes may move the dates either way, so they go one age limit at a time.
   loop {
-    invariant every home in evidence { homes.has(home) and meets(person, home.restrictions, today) }
-    invariant 0 <= age <= 151 and evidence == open_at_age(person, homes, today, age)
-    invariant every younger in 0..age {
-      has_too_low_a_limit(person, homes, ready_on, today, younger)
+    outlook = forecast_from(evidence, open_today - evidence.size, person, ready_on, today)
+    if outlook.standing() is :ahead { return outlook }
+
+    if outlook.dates is some(dates) {
+      if evidence.all(home => person.qualifies_for(home, dates.latest)) { return outlook }
+    } else if first_without_range is none {
+      first_without_range = outlook
     }
 
-    invariant if age > 0 {
-      gives_a_range(person, open_at_age(person, homes, today, 0), ready_on, today)
-    }
-
-    invariant today <= furthest
-    invariant if furthest != today {
-      0 <= age_of_furthest < age
-        and ends_range(
-          furthest,
-          person,
-          open_at_age(person, homes, today, age_of_furthest),
-          ready_on,
-          today,
-        )
-    }
-
-    decreases evidence.size
-
-    Measured { trend, recent } = pace.measure(evidence, today)
-    dates = if trend is :advancing(advance) {
-      predict(advance, person.joined_on, ready_on, today)
-    } else {
-      none
-    }
-
-    // Homes that an earlier range has ruled out mustn't keep the rest from giving one.
-    last_day = dates?.latest else furthest
-    if evidence.all(home => person.qualifies_for(home, last_day)) {
-      days_behind = recent.map(winners => person.joined_on.day_number() - winners.median)
-      return Forecast { outgrown: open_today - evidence.size, evidence, trend, days_behind, dates }
-    }
-
-    lowest = lowest_age_limit(evidence) else panic("only an age limit can be outgrown")
-
-    // No range can end in time for the limits that they pass before `ready_on`, so those go too.
-    least = max(lowest + 1, person.age_on(ready_on))
-    proof drop_lowest_limit(person, homes, today, age, lowest, least)
-    prove if dates is none {
-      gives_no_range(person, evidence, ready_on, today)
-    } else {
-      ends_range(last_day, person, evidence, ready_on, today)
-    }
-
-    prove if dates is none {
-      would_outgrow_one(
-        person,
-        evidence,
-        open_at_age(person, homes, today, age_of_furthest),
-        ready_on,
-        today,
-      )
-    } else {
-      would_outgrow_one(person, evidence, evidence, ready_on, today)
-    }
-
-    prove every other in age..=lowest { has_too_low_a_limit(person, homes, ready_on, today, other) }
-    if last_day > furthest {
-      furthest = last_day
-      spec age_of_furthest = age
-    }
-
-    evidence.retain(home => (home.restrictions.max_age else least) >= least)
-    spec age = min(least, 151)
+    lowest = lowest_age_limit(evidence) else break
+    keep_open_at(edit evidence, lowest + 1)
   }
+
+  first_without_range else panic("a range from homes with no age limit can't be outgrown")
+}
+
+// Works from all of `evidence`, whether or not they'd outgrow some of it.
+fn forecast_from(
+  evidence: [Rental],
+  outgrown: Size,
+  person: Applicant,
+  ready_on: Date,
+  today: Date,
+) -> Forecast {
+  Measured { trend, recent } = pace.measure(evidence, today)
+  days_behind = recent.map(winners => person.joined_on.day_number() - winners.median)
+  dates = if trend is :advancing(advance) {
+    predict(advance, person.joined_on, ready_on, today)
+  } else {
+    none
+  }
+
+  Forecast { evidence, outgrown, trend, days_behind, dates }
+}
+
+fn keep_open_at(edit homes: List<Rental>, age: Int) {
+  homes.retain(home => age <= (home.restrictions.max_age else age))
 }
 
 fn lowest_age_limit(homes: [Rental]) -> Age? {

@@ -1,5 +1,6 @@
 import random
 import ./forecast_reply { ForecastReply, describe }
+import ./rental { Restrictions }
 import ./samples { day, days_ago, half_pace, history, today }
 
 fn in_line_for(days: Int) -> Applicant { samples.applicant(days_ago(days)) }
@@ -179,7 +180,7 @@ test "homes that they'll outgrow don't cost them the date that the lasting ones 
   // Without the homes for those up to 25, it's the even mix below, which gives no range.
   up_to_30 = samples.up_to_age(30, history(ago => 2_000 + ago))
   up_to_25 = for_youth(half_pace() + half_pace())
-  expect days_left(aged_24, up_to_30 + half_pace()) is none
+  expect pace.measure(up_to_30 + half_pace(), today).trend is :too_scattered
 
   all = up_to_25 + up_to_30 + half_pace()
   expect days_left(aged_24, all) is some(days) and days_left(aged_24, half_pace()) == days
@@ -195,10 +196,24 @@ test "youth homes don't make up for thin evidence among the homes that are left"
   expect forecast(aged_24, homes, today, today) is Forecast { outgrown: 110, dates: none, .. }
 }
 
-test "an even mix of two very different queues gives no date" {
-  mixed = for_youth(history(ago => 2_000 + ago)) + half_pace()
-  expect forecast(aged_24, mixed, today, today)
+test "an even mix of two very different queues gives no date, unless an age limit parts them" {
+  quick = history(ago => 2_000 + ago)
+  expect forecast(aged_24, quick + half_pace(), today, today)
     is Forecast { trend: :too_scattered, dates: none, .. }
+  expect forecast(aged_24, for_youth(quick) + half_pace(), today, today)
+    == Forecast { ..forecast(aged_24, half_pace(), today, today), outgrown: 110 }
+}
+
+test "if no homes give a range that ends in time, it takes the first that give none" {
+  // All of them together give a range that ends too late, and without the youngest they stand
+  // still.
+  stuck = history(_ => 4_200)
+  youth = for_youth(List.filled(9, half_pace()).flat_map(homes => homes))
+  homes = youth + samples.up_to_age(30, stuck) + stuck[..9]
+  expect forecast(aged_24, samples.restricted(Restrictions {}, homes), today, today).dates
+    is not none
+  expect forecast(aged_24, homes, today, today)
+    is Forecast { trend: :not_advancing, outgrown: 990, .. }
 }
 
 type DaysAway = Int where 0 <= it <= 7_000
@@ -220,12 +235,18 @@ test "ready_on only moves the dates, unless they'd be too old for a home by then
   }
 }
 
-test "ready_on gives no range to someone who had none" {
+test "ready_on gives no range to someone who had none, but still leaves out what they outgrow" {
   crawl = history(ago => 4_000 + ago / 100)
-  for homes in [[], crawl, history(_ => 4_000), for_youth(half_pace()[..9])] {
+  for homes in [[], crawl, history(_ => 4_000)] {
     expect forecast(aged_24, homes, days_ago(-each(1, 36_500)), today)
       == forecast(aged_24, homes, today, today)
   }
+
+  youth = for_youth(half_pace()[..9])
+  now = forecast(aged_24, youth, today, today)
+  expect forecast(aged_24, youth, day("2028-12-31"), today) == now
+  expect forecast(aged_24, youth, day("2029-01-01"), today)
+    == Forecast { ..now, evidence: [], outgrown: 9 }
 }
 
 test "the limits that they pass before ready_on go together, and the next one stays" {

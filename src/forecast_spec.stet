@@ -1,11 +1,10 @@
 // What a forecast's homes and dates have to be, for claims. It shares no code with forecast.stet.
-// The terms that rest on a trend are opaque, and are limited to lists that the code can hold, which
-// keeps the proof of `forecast` short.
+// The terms that rest on a trend are opaque, which keeps the proof of `forecast` short.
 import time { Date }
-import ./applicant { Applicant, has_turned, meets }
+import ./applicant { Applicant, meets }
 import ./forecast { Dates }
 import ./pace { Advance }
-import ./pace_spec { is_advancing, shows_advance, uncrowded }
+import ./pace_spec { last_year, shows_advance, uncrowded }
 import ./rental { Rental }
 
 // The homes that someone qualifies for today, and wouldn't be too old for at `age`.
@@ -16,129 +15,94 @@ pub spec fn open_at_age(person: Applicant, homes: [Rental], today: Date, age: In
   })
 }
 
-// Whether `kept` leaves out just the homes with the lowest age limits, and no more than it has to.
-pub spec fn keeps_all_it_can(
-  kept: [Rental],
-  person: Applicant,
-  homes: [Rental],
-  ready_on: Date,
-  today: Date,
-) -> Bool {
-  opaque
-
-  require homes.size <= Size.max_items()
-
-  any age in 0..=151 {
-    kept == open_at_age(person, homes, today, age)
-      and every younger in 0..age { has_too_low_a_limit(person, homes, ready_on, today, younger) }
-  }
-}
-
-// Whether they'd outgrow one of the homes that are open at `age`, by the end of those homes' own
-// range. If those give no range, it goes by one that they gave together with homes for the younger.
-// If all the homes together give a range, it's enough that they'll be past `age` on `ready_on`.
-pub spec fn has_too_low_a_limit(
-  person: Applicant,
-  homes: [Rental],
-  ready_on: Date,
-  today: Date,
+// Whether a forecast has to use the homes that are open at `age`. It tries each age from theirs on
+// `ready_on`, and takes the first whose homes settle it, or else the first whose give no range.
+pub spec fn is_chosen(
   age: Int,
-) -> Bool {
-  opaque
-
-  require homes.size <= Size.max_items()
-
-  open = open_at_age(person, homes, today, age)
-  would_outgrow_one(person, open, open, ready_on, today)
-    or (gives_no_range(person, open, ready_on, today) and any younger in 0..age {
-      would_outgrow_one(person, open, open_at_age(person, homes, today, younger), ready_on, today)
-    })
-    or (has_turned(person, age + 1, ready_on)
-      and gives_a_range(person, open_at_age(person, homes, today, 0), ready_on, today))
-}
-
-pub spec fn gives_a_range(person: Applicant, homes: [Rental], ready_on: Date, today: Date) -> Bool {
-  opaque
-
-  require homes.size <= Size.max_items()
-
-  any day: Date { ends_range(day, person, homes, ready_on, today) }
-}
-
-pub spec fn gives_no_range(
   person: Applicant,
   homes: [Rental],
   ready_on: Date,
   today: Date,
 ) -> Bool {
+  first = first_age(person, ready_on)
+  first <= age <= 151
+    and if settles(age, person, homes, ready_on, today) {
+      every younger in first..age { not settles(younger, person, homes, ready_on, today) }
+    } else {
+      (every other in first..=151 { not settles(other, person, homes, ready_on, today) })
+        and not gives_a_range(person, open_at_age(person, homes, today, age), today)
+        and every younger in first..age {
+          gives_a_range(person, open_at_age(person, homes, today, younger), today)
+        }
+    }
+}
+
+// No limit is over 150, so only the homes that have none are open at 151.
+pub spec fn first_age(person: Applicant, ready_on: Date) -> Int {
+  min(max(person.age_on(ready_on), 0), 151)
+}
+
+pub spec fn settles(
+  age: Int,
+  person: Applicant,
+  homes: [Rental],
+  ready_on: Date,
+  today: Date,
+) -> Bool {
+  open = open_at_age(person, homes, today, age)
+  is_ahead(person, open, today) or ends_in_time(person, open, ready_on, today)
+}
+
+pub spec fn is_ahead(person: Applicant, homes: [Rental], today: Date) -> Bool {
   opaque
 
-  require homes.size <= Size.max_items()
+  recent = last_year(uncrowded(homes, today), today)
+  recent.size >= 10 and person.joined_on.day_number() < pace_spec.median(recent)
+}
 
-  not is_advancing(uncrowded(homes, today), today) or any advance: Advance {
-    shows_advance(uncrowded(homes, today), today, advance)
-      and is_prediction(none, advance, person.joined_on, ready_on, today)
+pub spec fn gives_a_range(person: Applicant, homes: [Rental], today: Date) -> Bool {
+  is_past_by(homes, person.joined_on, end_of_a_lifetime(today), today)
+}
+
+// Whether the homes give a range that's over on a day when they can move, and qualify for them all.
+pub spec fn ends_in_time(person: Applicant, homes: [Rental], ready_on: Date, today: Date) -> Bool {
+  opaque
+
+  gives_a_range(person, homes, today) and any day: Date {
+    today <= day
+      and ready_on <= day
+      and is_past_by(homes, person.joined_on, day.day_number(), today)
+      and every home in homes { meets(person, home.restrictions, day) }
   }
 }
 
-// No age up to the lowest limit makes any difference, and dropping the limits below `least` moves
-// on to that age.
+// Whether the homes are advancing, and their median winner would be past `joined` on `day` even at
+// the slowest pace.
+pub spec fn is_past_by(homes: [Rental], joined: Date, day: Int, today: Date) -> Bool {
+  opaque
+
+  any advance: Advance {
+    shows_advance(uncrowded(homes, today), today, advance)
+      and slow_line(advance).is_past(joined, day)
+  }
+}
+
+// No age up to the lowest limit makes any difference, and dropping that limit moves on to the next.
 pub proof fn drop_lowest_limit(
   person: Applicant,
   homes: [Rental],
   today: Date,
   age: Int,
   lowest: Int,
-  least: Int,
 ) {
   spec kept = open_at_age(person, homes, today, age)
 
-  require age <= lowest <= 150, lowest < least
+  require age <= lowest
   require every home in kept {
     if home.restrictions.max_age is some(limit) { lowest <= limit }
   }
 
   claim every other in age..=lowest { identical(open_at_age(person, homes, today, other), kept) }
-  claim kept.filter(home => (home.restrictions.max_age else least) >= least)
-    == open_at_age(person, homes, today, min(least, 151))
-}
-
-// Whether `evidence` gives a range, by whose end they no longer qualify for one of `homes`.
-pub spec fn would_outgrow_one(
-  person: Applicant,
-  homes: [Rental],
-  evidence: [Rental],
-  ready_on: Date,
-  today: Date,
-) -> Bool {
-  opaque
-
-  require evidence.size <= Size.max_items()
-
-  any day: Date {
-    ends_range(day, person, evidence, ready_on, today)
-      and any home in homes { not meets(person, home.restrictions, day) }
-  }
-}
-
-pub spec fn ends_range(
-  day: Date,
-  person: Applicant,
-  homes: [Rental],
-  ready_on: Date,
-  today: Date,
-) -> Bool {
-  opaque
-
-  require homes.size <= Size.max_items()
-
-  any advance: Advance {
-    any dates: Dates {
-      shows_advance(uncrowded(homes, today), today, advance)
-        and is_prediction(dates, advance, person.joined_on, ready_on, today)
-        and dates.latest == day
-    }
-  }
 }
 
 // The range runs from the first day on which the last year's upper quartile of winners would be
@@ -152,22 +116,26 @@ pub spec fn is_prediction(
   today: Date,
 ) -> Bool {
   start = max(today.day_number(), ready_on.day_number())
-  (moved, winners) = (advance.pace, advance.recent)
-  fast = Line {
-    day: winners.rented,
-    winning: winners.upper_quartile,
-    moved: moved.fastest,
-    over_days: moved.over_days,
-  }
+  slow = slow_line(advance)
+  fast = Line { ..slow, winning: advance.recent.upper_quartile, moved: advance.pace.fastest }
+  (dates is not none) == slow.is_past(joined, end_of_a_lifetime(today))
+    and if dates is some(range) {
+      fast.first_passes(joined, range.earliest, start)
+        and slow.first_passes(joined, range.latest, start)
+        and range.latest.day_number() <= max(today.day_number() + 36_500, start)
+    }
+}
 
-  slow = Line { ..fast, winning: winners.median, moved: moved.slowest }
-  match dates {
-    some(range) => fast.first_passes(joined, range.earliest, start)
-      and slow.first_passes(joined, range.latest, start)
-      and range.latest.day_number() <= max(today.day_number() + 36_500, start)
-    none => not slow.is_past(joined, min(today.day_number() + 36_500, last_day_of_9999))
+spec fn slow_line(advance: Advance) -> Line {
+  Line {
+    day: advance.recent.rented,
+    winning: advance.recent.median,
+    moved: advance.pace.slowest,
+    over_days: advance.pace.over_days,
   }
 }
+
+spec fn end_of_a_lifetime(today: Date) -> Int { min(today.day_number() + 36_500, last_day_of_9999) }
 
 const last_day_of_9999 = 2_932_896  // There's no later Date.
 

@@ -139,6 +139,23 @@ def check_many_age_limits(landlord, client, rentals, today):
     assert {**late, "remaining": None} == {**before, "remaining": None, "rentals_outgrown": 99}
 
 
+# The most work that a forecast can take: every age limit is tried, and none gives a range.
+def check_standstill_with_every_age_limit(landlord, client, rentals, today):
+    stuck = [
+        {
+            **home,
+            "restrictions": {"max_age": number} if number <= 150 else {},
+            "winner_joined_on": today - days(4_000),
+        }
+        for number, home in enumerate(rentals)
+    ]
+    post_rentals(landlord, stuck, 200)
+    client.call("PUT", "/me/details", {"joined_on": today, "born_on": today}, 204)
+    forecast = client.get("/me/forecast")
+    assert forecast["standing"] == "not_catching_up", forecast
+    assert (forecast["rentals"], forecast["rentals_outgrown"]) == (QUOTA, 0), forecast
+
+
 # The quickest of three calls counts, since the machine may be busy with something else.
 def get_within_a_second(client, path):
     for _ in range(3):
@@ -210,6 +227,7 @@ try:
     spread_out = [{**home, "district": f"Block {n}"} for n, home in enumerate(rentals)]
     post_rentals(landlord, spread_out, 200)
     check_options(Client(applicant), spread_out, today, joined, has_ranges=False)
+    check_standstill_with_every_age_limit(landlord, Client(applicant), rentals, today)
 
     server.terminate()
     assert server.wait(30) == 0
