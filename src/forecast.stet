@@ -1,9 +1,11 @@
 // Whether an applicant is catching up, and how long they have left to wait.
+part forecast_proofs
+
 import time { Date }
 import ./applicant { Applicant, meets }
 import ./forecast_spec {
-  drop_lowest_limit, ends_in_time, first_age, gives_a_range, is_ahead, is_chosen, is_prediction,
-  open_at_age, settles,
+  Line, first_age, follows_from_its_homes, gives_a_range, is_advance_of, is_ahead, is_chosen,
+  is_past_by, is_prediction, open_at_age, settles, slow_line,
 }
 import ./pace { Advance, DayCount, Measured, Trend }
 import ./pace_spec { is_advancing, last_year, rented_in, shows_advance, uncrowded }
@@ -23,23 +25,12 @@ pub data Forecast {
 pub fn forecast(person: Applicant, homes: [Rental], ready_on: Date, today: Date) -> Forecast {
   // No date is predicted unless enough rentals show that the winning date is advancing.
   claim if result.dates is not none {
-    result.trend is :advancing(advance)
-      and shows_advance(uncrowded(result.evidence, today), today, advance)
+    result.trend is :advancing(advance) and is_advance_of(advance, result.evidence, today)
   }
 
   // If they do show it, there's a range, unless it would end more than a lifetime away.
   claim result.trend == pace.measure(result.evidence, today).trend
-  claim (result.trend is :advancing(_)) == is_advancing(uncrowded(result.evidence, today), today)
-  claim if result.trend is :advancing(advance) {
-    is_prediction(result.dates, advance, person.joined_on, ready_on, today)
-  }
-
-  // They're behind by the days from the last year's median winner to their own joining.
-  spec recent_homes = last_year(uncrowded(result.evidence, today), today)
-  claim (result.days_behind is none) == (recent_homes.size < 10)
-  claim if result.days_behind is some(days) {
-    days == person.joined_on.day_number() - pace_spec.median(recent_homes)
-  }
+  claim follows_from_its_homes(result, person, ready_on, today)
 
   // It rests only on homes that they qualify for now, and still will on the last predicted date.
   claim every home in result.evidence {
@@ -56,7 +47,7 @@ pub fn forecast(person: Applicant, homes: [Rental], ready_on: Date, today: Date)
   // It leaves out others only by their age limits, lowest first, and no more than it has to.
   claim any age in 0..=151 {
     is_chosen(age, person, homes, ready_on, today)
-      and result.evidence == open_at_age(person, homes, today, age)
+      and identical(result.evidence, open_at_age(person, homes, today, age))
   }
 
   claim result.outgrown == open_at_age(person, homes, today, 0).size - result.evidence.size
@@ -69,25 +60,66 @@ pub fn forecast(person: Applicant, homes: [Rental], ready_on: Date, today: Date)
 
   var evidence = homes.filter(home => person.qualifies_for(home, today))
   open_today = evidence.size
+  prove identical(evidence, open_at_age(person, homes, today, 0))
+  proof raise_age(person, homes, today, 0, person.age_on(ready_on))
   keep_open_at(edit evidence, person.age_on(ready_on))
   var first_without_range: Forecast? = none
+  spec first = first_age(person, ready_on)
+  spec var age = first, age_without_range = first
 
   // Leaving out youth homes may move the dates either way, so they go one age limit at a time.
   loop {
-    outlook = forecast_from(evidence, open_today - evidence.size, person, ready_on, today)
-    if outlook.standing() is :ahead { return outlook }
-
-    if outlook.dates is some(dates) {
-      if evidence.all(home => person.qualifies_for(home, dates.latest)) { return outlook }
-    } else if first_without_range is none {
-      first_without_range = outlook
+    invariant first <= age <= 151 and identical(evidence, open_at_age(person, homes, today, age))
+    invariant evidence.size <= open_today
+    invariant every younger in first..age {
+      not settles(person, open_at_age(person, homes, today, younger), ready_on, today)
     }
 
-    lowest = lowest_age_limit(evidence) else break
-    keep_open_at(edit evidence, lowest + 1)
-  }
+    invariant every younger in first..age_without_range {
+      gives_a_range(person, open_at_age(person, homes, today, younger), today)
+    }
 
-  first_without_range else panic("a range from homes with no age limit can't be outgrown")
+    invariant if first_without_range is some(it) {
+      first <= age_without_range < age
+        and identical(it.evidence, open_at_age(person, homes, today, age_without_range))
+        and it.outgrown == open_today - it.evidence.size
+        and it.trend == pace.measure(it.evidence, today).trend
+        and follows_from_its_homes(it, person, ready_on, today)
+        and it.dates is none
+        and not gives_a_range(person, it.evidence, today)
+    } else {
+      age_without_range == age
+    }
+
+    decreases 151 - age
+
+    outlook = forecast_from(evidence, open_today - evidence.size, person, ready_on, today)
+    proof still_open_when_ready(person, homes, ready_on, today, age)
+    proof what_follows(outlook, person, ready_on, today)
+    if outlook.standing() is :ahead or outlook.is_open_to_its_end(person) {
+      prove is_chosen(age, person, homes, ready_on, today)
+      return outlook
+    }
+
+    if outlook.dates is none and first_without_range is none { first_without_range = outlook }
+
+    lowest = lowest_age_limit(evidence) else {
+      fallback = first_without_range else panic("only an age limit can be outgrown")
+      proof same_up_to_lowest_limit(person, homes, today, age, 151)
+      proof still_open_when_ready(person, homes, ready_on, today, age_without_range)
+      prove is_chosen(age_without_range, person, homes, ready_on, today)
+      return fallback
+    }
+
+    proof same_up_to_lowest_limit(person, homes, today, age, lowest)
+    prove age <= lowest
+    proof raise_age(person, homes, today, age, lowest + 1)
+    keep_open_at(edit evidence, lowest + 1)
+    spec age = lowest + 1
+    if first_without_range is none {
+      spec age_without_range = age
+    }
+  }
 }
 
 // Works from all of `evidence`, whether or not they'd outgrow some of it.
@@ -98,9 +130,17 @@ fn forecast_from(
   ready_on: Date,
   today: Date,
 ) -> Forecast {
+  claim identical(result.evidence, evidence) and result.outgrown == outgrown
+  claim result.trend == pace.measure(evidence, today).trend
+  claim follows_from_its_homes(result, person, ready_on, today)
+  claim if result.dates is some(dates) {
+    today <= dates.earliest <= dates.latest and ready_on <= dates.earliest
+  }
+
   Measured { trend, recent } = pace.measure(evidence, today)
   days_behind = recent.map(winners => person.joined_on.day_number() - winners.median)
   dates = if trend is :advancing(advance) {
+    prove is_advance_of(advance, evidence, today)
     predict(advance, person.joined_on, ready_on, today)
   } else {
     none
@@ -109,7 +149,18 @@ fn forecast_from(
   Forecast { evidence, outgrown, trend, days_behind, dates }
 }
 
+// Whether it has a range, at whose end they still qualify for all its homes.
+fn Forecast.is_open_to_its_end(self, person: Applicant) -> Bool {
+  claim result
+    == (@dates is some(dates)
+      and every home in @evidence { meets(person, home.restrictions, dates.latest) })
+
+  @dates is some(dates) and @evidence.all(home => person.qualifies_for(home, dates.latest))
+}
+
 fn keep_open_at(edit homes: List<Rental>, age: Int) {
+  claim identical(homes, young_enough(old homes, age))
+
   homes.retain(home => age <= (home.restrictions.max_age else age))
 }
 
@@ -143,6 +194,10 @@ fn predict(advance: Advance, joined: Date, ready_on: Date, today: Date) -> Dates
   since_median_rental = today.day_number() - winners.rented
   soonest = days_to_pass(joined, winners.upper_quartile, moved.fastest, moved.over_days)
   longest = days_to_pass(joined, winners.median, moved.slowest, moved.over_days)
+  spec slow = slow_line(advance)
+  spec fast = Line { ..slow, winning: winners.upper_quartile, moved: moved.fastest }
+  proof passes_after(slow, joined, longest)
+  proof passes_after(fast, joined, soonest)
   if longest - since_median_rental > lifetime_days { return none }
   Dates {
     earliest: max(try today.plus_days(max(soonest - since_median_rental, 0)), ready_on),
@@ -222,6 +277,28 @@ pub proof fn ready_on_takes_no_range_away(
         and shown.latest == max(dates.latest, ready_on)
     }
   }
+
+  if forecast(person, homes, today, today) returns now
+      and forecast(person, homes, ready_on, today) returns later {
+    if now.dates is not none
+        and every home in now.evidence { meets(person, home.restrictions, ready_on) } {
+      what_follows(now, person, today, today)
+      prove every age in 0..=151 {
+        every other in 0..=151 {
+          if is_chosen(age, person, homes, today, today)
+              and identical(now.evidence, open_at_age(person, homes, today, age))
+              and is_chosen(other, person, homes, ready_on, today) {
+            identical(open_at_age(person, homes, today, other), now.evidence)
+          }
+        }
+      } by {
+        ready_on_keeps_the_choice(person, homes, ready_on, today, age, other)
+      }
+
+      prove identical(later.evidence, now.evidence)
+      same_homes_give_same_range(now, later, person, ready_on, today)
+    }
+  }
 }
 
 pub proof fn joining_earlier_takes_no_range_away(
@@ -237,6 +314,21 @@ pub proof fn joining_earlier_takes_no_range_away(
   claim if forecast(later, homes, ready_on, today) returns worse
       and forecast(earlier, homes, ready_on, today) returns better {
     if worse.dates is not none { better.dates is not none or better.standing() is :ahead }
+  }
+
+  if forecast(later, homes, ready_on, today) returns worse
+      and forecast(earlier, homes, ready_on, today) returns better {
+    what_follows(worse, later, ready_on, today)
+    what_follows(better, earlier, ready_on, today)
+    if worse.dates is not none {
+      still_settles(later, earlier, worse.evidence, ready_on, today)
+      prove every age in 0..=151 {
+        identical(open_at_age(earlier, homes, today, age), open_at_age(later, homes, today, age))
+      }
+
+      prove first_age(earlier, ready_on) == first_age(later, ready_on)
+      prove settles(earlier, better.evidence, ready_on, today)
+    }
   }
 }
 
@@ -257,9 +349,10 @@ pub proof fn a_few_days_give_no_date(
   claim if forecast(person, homes, ready_on, today) returns outlook { outlook.dates is none }
 
   if forecast(person, homes, ready_on, today) returns outlook {
-    spec kept = rented_in(outlook.evidence, today, period.0, period.1)
+    spec kept = rented_in(uncrowded(outlook.evidence, today), today, period.0, period.1)
     prove every home in kept { rented_in(homes, today, period.0, period.1).has(home) }
     pace_spec.no_more_days_than(kept, days)
+    prove not pace_spec.has_enough_days(uncrowded(outlook.evidence, today), today)
   }
 }
 
@@ -272,6 +365,11 @@ pub proof fn half_a_year_of_silence_gives_no_date(
   require every home in homes { home.rented_on.day_number() + 182 <= today.day_number() }
 
   claim if forecast(person, homes, ready_on, today) returns outlook { outlook.dates is none }
+
+  if forecast(person, homes, ready_on, today) returns outlook {
+    prove not pace_spec.has_recent_rental(uncrowded(outlook.evidence, today), today)
+    prove every advance: Advance { not is_advance_of(advance, outlook.evidence, today) }
+  }
 }
 
 // Whoever reads `not_catching_up` may give up their place.

@@ -1,10 +1,11 @@
 // What a forecast's homes and dates have to be, for claims. It shares no code with forecast.stet.
-// The terms that rest on a trend are opaque, which keeps the proof of `forecast` short.
+// The terms that rest on a trend are opaque, and are limited to lists that the code can hold, which
+// keeps the proof of `forecast` short.
 import time { Date }
 import ./applicant { Applicant, meets }
-import ./forecast { Dates }
+import ./forecast { Dates, Forecast }
 import ./pace { Advance }
-import ./pace_spec { last_year, shows_advance, uncrowded }
+import ./pace_spec { is_advancing, is_sharply_stuck, last_year, shows_advance, uncrowded }
 import ./rental { Rental }
 
 // The homes that someone qualifies for today, and wouldn't be too old for at `age`.
@@ -24,12 +25,18 @@ pub spec fn is_chosen(
   ready_on: Date,
   today: Date,
 ) -> Bool {
+  require homes.size <= Size.max_items()
+
   first = first_age(person, ready_on)
   first <= age <= 151
-    and if settles(age, person, homes, ready_on, today) {
-      every younger in first..age { not settles(younger, person, homes, ready_on, today) }
+    and if settles(person, open_at_age(person, homes, today, age), ready_on, today) {
+      every younger in first..age {
+        not settles(person, open_at_age(person, homes, today, younger), ready_on, today)
+      }
     } else {
-      (every other in first..=151 { not settles(other, person, homes, ready_on, today) })
+      (every other in first..=151 {
+        not settles(person, open_at_age(person, homes, today, other), ready_on, today)
+      })
         and not gives_a_range(person, open_at_age(person, homes, today, age), today)
         and every younger in first..age {
           gives_a_range(person, open_at_age(person, homes, today, younger), today)
@@ -42,38 +49,34 @@ pub spec fn first_age(person: Applicant, ready_on: Date) -> Int {
   min(max(person.age_on(ready_on), 0), 151)
 }
 
-pub spec fn settles(
-  age: Int,
-  person: Applicant,
-  homes: [Rental],
-  ready_on: Date,
-  today: Date,
-) -> Bool {
-  open = open_at_age(person, homes, today, age)
-  is_ahead(person, open, today) or ends_in_time(person, open, ready_on, today)
+// Whether they're ahead, or the homes give a range that's over while they qualify for them all.
+pub spec fn settles(person: Applicant, homes: [Rental], ready_on: Date, today: Date) -> Bool {
+  opaque
+
+  require homes.size <= Size.max_items()
+
+  is_ahead(person, homes, today)
+    or (gives_a_range(person, homes, today) and any day: Date {
+      today <= day
+        and ready_on <= day
+        and is_past_by(homes, person.joined_on, day.day_number(), today)
+        and every home in homes { meets(person, home.restrictions, day) }
+    })
 }
 
 pub spec fn is_ahead(person: Applicant, homes: [Rental], today: Date) -> Bool {
   opaque
+
+  require homes.size <= Size.max_items()
 
   recent = last_year(uncrowded(homes, today), today)
   recent.size >= 10 and person.joined_on.day_number() < pace_spec.median(recent)
 }
 
 pub spec fn gives_a_range(person: Applicant, homes: [Rental], today: Date) -> Bool {
+  require homes.size <= Size.max_items()
+
   is_past_by(homes, person.joined_on, end_of_a_lifetime(today), today)
-}
-
-// Whether the homes give a range that's over on a day when they can move, and qualify for them all.
-pub spec fn ends_in_time(person: Applicant, homes: [Rental], ready_on: Date, today: Date) -> Bool {
-  opaque
-
-  gives_a_range(person, homes, today) and any day: Date {
-    today <= day
-      and ready_on <= day
-      and is_past_by(homes, person.joined_on, day.day_number(), today)
-      and every home in homes { meets(person, home.restrictions, day) }
-  }
 }
 
 // Whether the homes are advancing, and their median winner would be past `joined` on `day` even at
@@ -81,28 +84,46 @@ pub spec fn ends_in_time(person: Applicant, homes: [Rental], ready_on: Date, tod
 pub spec fn is_past_by(homes: [Rental], joined: Date, day: Int, today: Date) -> Bool {
   opaque
 
+  require homes.size <= Size.max_items()
+
   any advance: Advance {
-    shows_advance(uncrowded(homes, today), today, advance)
-      and slow_line(advance).is_past(joined, day)
+    is_advance_of(advance, homes, today) and slow_line(advance).is_past(joined, day)
   }
 }
 
-// No age up to the lowest limit makes any difference, and dropping that limit moves on to the next.
-pub proof fn drop_lowest_limit(
+pub spec fn is_advance_of(advance: Advance, homes: [Rental], today: Date) -> Bool {
+  opaque
+
+  require homes.size <= Size.max_items()
+
+  shows_advance(uncrowded(homes, today), today, advance)
+}
+
+// Whether a forecast's trend, dates and days behind are those of its homes without crowded days.
+pub spec fn follows_from_its_homes(
+  outlook: Forecast,
   person: Applicant,
-  homes: [Rental],
+  ready_on: Date,
   today: Date,
-  age: Int,
-  lowest: Int,
-) {
-  spec kept = open_at_age(person, homes, today, age)
+) -> Bool {
+  opaque
 
-  require age <= lowest
-  require every home in kept {
-    if home.restrictions.max_age is some(limit) { lowest <= limit }
-  }
+  require outlook.evidence.size <= Size.max_items()
 
-  claim every other in age..=lowest { identical(open_at_age(person, homes, today, other), kept) }
+  rentals = uncrowded(outlook.evidence, today)
+  recent = last_year(rentals, today)
+  (outlook.trend is :advancing(_)) == is_advancing(rentals, today)
+    and (if outlook.trend is :advancing(advance) {
+      is_advance_of(advance, outlook.evidence, today)
+        and is_prediction(outlook.dates, advance, person.joined_on, ready_on, today)
+    } else {
+      outlook.dates is none
+    })
+    and (if outlook.trend is :not_advancing { is_sharply_stuck(rentals, today) })
+    and (outlook.days_behind is none) == (recent.size < 10)
+    and (if outlook.days_behind is some(days) {
+      days == person.joined_on.day_number() - pace_spec.median(recent)
+    })
 }
 
 // The range runs from the first day on which the last year's upper quartile of winners would be
@@ -126,7 +147,7 @@ pub spec fn is_prediction(
     }
 }
 
-spec fn slow_line(advance: Advance) -> Line {
+pub spec fn slow_line(advance: Advance) -> Line {
   Line {
     day: advance.recent.rented,
     winning: advance.recent.median,
@@ -140,13 +161,13 @@ spec fn end_of_a_lifetime(today: Date) -> Int { min(today.day_number() + 36_500,
 const last_day_of_9999 = 2_932_896  // There's no later Date.
 
 // A winning date that was `winning` on `day`, and goes on at a steady pace.
-spec data Line { day: Int, winning: Int, moved: Int, over_days: Int }
+pub spec data Line { day: Int, winning: Int, moved: Int, over_days: Int }
 
-spec fn Line.is_past(self, joined: Date, day: Int) -> Bool {
+pub spec fn Line.is_past(self, joined: Date, day: Int) -> Bool {
   @winning * @over_days + (day - @day) * @moved >= (joined.day_number() + 1) * @over_days
 }
 
-spec fn Line.first_passes(self, joined: Date, date: Date, start: Int) -> Bool {
+pub spec fn Line.first_passes(self, joined: Date, date: Date, start: Int) -> Bool {
   day = date.day_number()
   day >= start and @is_past(joined, day) and (day == start or not @is_past(joined, day - 1))
 }

@@ -102,6 +102,7 @@ pub data Measured { trend: Trend, recent: Winners? }
 
 pub fn measure(rentals: [Rental], today: Date) -> Measured {
   claim is_measure_of(result, uncrowded(rentals, today), today)
+  claim result.trend == trend(without_crowded_days(rentals, today), today)
 
   evidence = without_crowded_days(rentals, today)
   Measured { trend: trend(evidence, today), recent: recent_winners(evidence, today) }
@@ -122,11 +123,27 @@ fn without_crowded_days(rentals: [Rental], today: Date) -> List<Rental> {
 
   recent = rentals.count(home => 0 <= home.days_ago(today) < year)
   earlier = rentals.count(home => year <= home.days_ago(today) < evidence_days)
-  rentals.filter(home => {
+  prove recent == last_year(rentals, today).size
+  prove earlier == pace_spec.two_years_before(rentals, today).size
+  prove every home in rentals {
+    let_on.get(home.rented_on) == some(rentals.count(it => it.rented_on == home.rented_on))
+  }
+
+  var kept = List<Rental>()
+  for at, home in rentals {
+    invariant identical(
+      kept,
+      rentals[..at].filter(it => not pace_spec.is_crowded(rentals, it.rented_on, today)),
+    )
+
     that_day = let_on[home.rented_on]
     in_period = if home.days_ago(today) < year { recent } else { earlier }
-    that_day <= max_rentals_of_a_quiet_day or that_day * crowded_share <= in_period
-  })
+    if that_day <= max_rentals_of_a_quiet_day or that_day * crowded_share <= in_period {
+      kept.push(home)
+    }
+  }
+
+  kept
 }
 
 fn trend(rentals: [Rental], today: Date) -> Trend {
@@ -159,6 +176,8 @@ fn trend(rentals: [Rental], today: Date) -> Trend {
   evidence = rented_days_ago(rentals, today, 0, evidence_days)
   days = latest_days(evidence)
   earlier_stalls = earlier_standstills(evidence, days, today)
+  prove (not earlier_stalls.is_empty()) == pace_spec.was_stuck_when_last_seen(rentals, today)
+  prove earlier_stalls.any(stall => stall.is_sharp()) == is_sharply_stuck(rentals, today)
   if earlier_stalls.any(stall => stall.is_sharp()) { return :not_advancing }
 
   // A standstill that isn't sharp may be chance, but so may the advance.
@@ -166,6 +185,7 @@ fn trend(rentals: [Rental], today: Date) -> Trend {
     return :too_scattered
   }
 
+  prove seems_to_advance(rentals, today)
   if days_with_rentals(rentals, today, 0, year) < min_days
       or days_with_rentals(rentals, today, year, evidence_days) < min_days {
     return :too_few_days
@@ -174,6 +194,7 @@ fn trend(rentals: [Rental], today: Date) -> Trend {
   if not has_let_lately(rentals, today) { return :no_recent_rentals }
 
   prove evidence.has(last_year(rentals, today)[0])
+  prove days[0] == pace_spec.third_latest_day(rentals, today)
   slowest = slowest_lately(rentals, days[0], overall) else return :may_have_stopped
   :advancing(Advance { pace: Pace { ..overall, slowest }, recent })
 }

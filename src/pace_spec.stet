@@ -18,6 +18,10 @@ pub spec fn two_years_before(rentals: [Rental], today: Date) -> [Rental] {
 
 // All but the rentals of each day that had over ten, and over a fifth of its period's.
 pub spec fn uncrowded(rentals: [Rental], today: Date) -> [Rental] {
+  opaque
+
+  claim result.size <= rentals.size and every home in result { rentals.has(home) }
+
   rentals.filter(home => not is_crowded(rentals, home.rented_on, today))
 }
 
@@ -211,6 +215,8 @@ pub spec fn may_have_stopped_by(
   slowest: Int,
   over_days: Int,
 ) -> Bool {
+  opaque
+
   may_show_a_stop(rentals, day, 365, slowest, over_days)
     or may_show_a_stop(rentals, day, 182, slowest, over_days)
     or may_show_a_stop(rentals, day, 91, slowest, over_days)
@@ -245,6 +251,8 @@ pub spec fn slowed_move(
 }
 
 pub spec fn slowest_move(rentals: [Rental], day: Date, slowest: Int, over_days: Int) -> Int {
+  opaque
+
   min(
     slowed_move(rentals, day, 365, slowest, over_days),
     min(

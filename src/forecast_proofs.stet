@@ -1,0 +1,281 @@
+// The steps that the claims about a forecast rest on.
+part of forecast
+
+spec fn young_enough(homes: [Rental], age: Int) -> [Rental] {
+  homes.filter(home => age <= (home.restrictions.max_age else age))
+}
+
+proof fn raise_age(person: Applicant, homes: [Rental], today: Date, age: Int, higher: Int) {
+  require age == 0 or 0 <= age <= higher
+
+  claim identical(
+    young_enough(open_at_age(person, homes, today, age), higher),
+    open_at_age(person, homes, today, min(max(higher, 0), 151)),
+  )
+}
+
+proof fn same_up_to_lowest_limit(
+  person: Applicant,
+  homes: [Rental],
+  today: Date,
+  age: Int,
+  lowest: Int,
+) {
+  spec kept = open_at_age(person, homes, today, age)
+
+  require every home in kept {
+    if home.restrictions.max_age is some(limit) { lowest <= limit }
+  }
+
+  claim every other in age..=lowest { identical(open_at_age(person, homes, today, other), kept) }
+}
+
+proof fn still_open_when_ready(
+  person: Applicant,
+  homes: [Rental],
+  ready_on: Date,
+  today: Date,
+  age: Int,
+) {
+  require first_age(person, ready_on) <= age
+
+  claim every home in open_at_age(person, homes, today, age) {
+    homes.has(home)
+      and meets(person, home.restrictions, today)
+      and (if today <= ready_on { meets(person, home.restrictions, ready_on) })
+  }
+}
+
+// What a forecast shows is enough to tell whether its homes settle it.
+proof fn what_follows(outlook: Forecast, person: Applicant, ready_on: Date, today: Date) {
+  spec homes = outlook.evidence
+
+  require homes.size <= Size.max_items()
+  require follows_from_its_homes(outlook, person, ready_on, today)
+  require every home in homes { meets(person, home.restrictions, today) }
+
+  spec leads = outlook.days_behind is some(days) and days < 0
+  claim leads == is_ahead(person, homes, today)
+  claim (outlook.dates is not none) == gives_a_range(person, homes, today)
+  claim if outlook.dates is some(dates) {
+    outlook.trend is :advancing(advance)
+      and is_advance_of(advance, homes, today)
+      and (if leads { dates.latest == max(today, ready_on) })
+  }
+
+  claim settles(person, homes, ready_on, today)
+    == (leads
+      or (outlook.dates is some(dates)
+        and every home in homes { meets(person, home.restrictions, dates.latest) }))
+
+  if outlook.trend is :advancing(advance) {
+    only_one_advance(homes, advance, person.joined_on, today)
+    spec slow = slow_line(advance)
+    prove is_prediction(outlook.dates, advance, person.joined_on, ready_on, today)
+    stays_past(slow, person.joined_on)
+    if outlook.dates is some(dates) {
+      spec start = max(today.day_number(), ready_on.day_number())
+      prove slow.first_passes(person.joined_on, dates.latest, start)
+      if leads {
+        prove slow.day <= today.day_number() and person.joined_on.day_number() < slow.winning
+        prove slow.is_past(person.joined_on, slow.day)
+        prove dates.latest.day_number() == start
+      }
+
+      prove every day: Date {
+        (dates.latest <= day)
+          == (today <= day
+            and ready_on <= day
+            and is_past_by(homes, person.joined_on, day.day_number(), today))
+      }
+
+      the_end_decides(dates.latest, person, homes, ready_on, today)
+    }
+  } else {
+    prove every advance: Advance { not is_advance_of(advance, homes, today) }
+  }
+}
+
+// Someone who qualifies today and on a later day also does in between.
+proof fn the_end_decides(
+  end: Date,
+  person: Applicant,
+  homes: [Rental],
+  ready_on: Date,
+  today: Date,
+) {
+  require homes.size <= Size.max_items()
+  require gives_a_range(person, homes, today)
+  require every home in homes { meets(person, home.restrictions, today) }
+  require every day: Date {
+    (end <= day)
+      == (today <= day
+        and ready_on <= day
+        and is_past_by(homes, person.joined_on, day.day_number(), today))
+  }
+
+  claim settles(person, homes, ready_on, today)
+    == (is_ahead(person, homes, today)
+      or every home in homes { meets(person, home.restrictions, end) })
+
+  prove today <= end
+    and ready_on <= end
+    and is_past_by(homes, person.joined_on, end.day_number(), today)
+}
+
+proof fn only_one_advance(homes: [Rental], advance: Advance, joined: Date, today: Date) {
+  require homes.size <= Size.max_items(), is_advance_of(advance, homes, today)
+
+  claim every other: Advance {
+    if is_advance_of(other, homes, today) { other == advance }
+  }
+
+  claim every day: Int {
+    is_past_by(homes, joined, day, today) == slow_line(advance).is_past(joined, day)
+  }
+
+  prove every other: Advance {
+    if is_advance_of(other, homes, today) { other == advance }
+  }
+}
+
+proof fn stays_past(line: Line, joined: Date) {
+  require line.moved > 0
+
+  claim every day: Int {
+    every later: Int {
+      if day <= later and line.is_past(joined, day) { line.is_past(joined, later) }
+    }
+  }
+}
+
+// `days` is what `days_to_pass` returns.
+proof fn passes_after(line: Line, joined: Date, days: Int) {
+  spec to_go = (joined.day_number() + 1 - line.winning) * line.over_days
+
+  require line.moved > 0, days >= 0, days * line.moved >= to_go
+  require days == 0 or (days - 1) * line.moved < to_go
+
+  claim every day: Int {
+    if day >= line.day { line.is_past(joined, day) == (day >= line.day + days) }
+  }
+}
+
+proof fn ready_on_keeps_the_choice(
+  person: Applicant,
+  homes: [Rental],
+  ready_on: Date,
+  today: Date,
+  age: Int,
+  other: Int,
+) {
+  spec kept = open_at_age(person, homes, today, age)
+
+  require homes.size <= Size.max_items(), today <= ready_on
+
+  claim if is_chosen(age, person, homes, today, today)
+      and is_chosen(other, person, homes, ready_on, today)
+      and gives_a_range(person, kept, today)
+      and every home in kept { meets(person, home.restrictions, ready_on) } {
+    identical(open_at_age(person, homes, today, other), kept)
+  }
+
+  if is_chosen(age, person, homes, today, today)
+      and is_chosen(other, person, homes, ready_on, today)
+      and gives_a_range(person, kept, today)
+      and every home in kept { meets(person, home.restrictions, ready_on) } {
+    spec first = first_age(person, ready_on)
+    prove first_age(person, today) <= first
+    same_up_to_lowest_limit(person, homes, today, age, first)
+    prove identical(open_at_age(person, homes, today, max(age, first)), kept)
+    settles_either_way(person, kept, ready_on, today)
+    settles_either_way(person, open_at_age(person, homes, today, other), ready_on, today)
+    prove settles(person, kept, ready_on, today)
+    prove other == max(age, first)
+  }
+}
+
+proof fn settles_either_way(person: Applicant, homes: [Rental], ready_on: Date, today: Date) {
+  require homes.size <= Size.max_items(), today <= ready_on
+
+  claim if settles(person, homes, ready_on, today) { settles(person, homes, today, today) }
+  claim if settles(person, homes, today, today)
+      and every home in homes { meets(person, home.restrictions, ready_on) } {
+    settles(person, homes, ready_on, today)
+  }
+
+  prove every advance: Advance {
+    every day: Date {
+      if day <= ready_on and slow_line(advance).is_past(person.joined_on, day.day_number()) {
+        slow_line(advance).is_past(person.joined_on, ready_on.day_number())
+      }
+    }
+  }
+
+  prove every day: Date {
+    if day <= ready_on and is_past_by(homes, person.joined_on, day.day_number(), today) {
+      is_past_by(homes, person.joined_on, ready_on.day_number(), today)
+    }
+  }
+}
+
+proof fn same_homes_give_same_range(
+  now: Forecast,
+  later: Forecast,
+  person: Applicant,
+  ready_on: Date,
+  today: Date,
+) {
+  require now.evidence.size <= Size.max_items(), identical(later.evidence, now.evidence)
+  require today <= ready_on
+  require follows_from_its_homes(now, person, today, today)
+  require follows_from_its_homes(later, person, ready_on, today)
+
+  claim later.days_behind == now.days_behind
+  claim if now.dates is some(dates) {
+    later.trend == now.trend
+      and later.dates is some(shown)
+      and shown.earliest == max(dates.earliest, ready_on)
+      and shown.latest == max(dates.latest, ready_on)
+  }
+
+  if now.trend is :advancing(advance) {
+    only_one_advance(now.evidence, advance, person.joined_on, today)
+    prove later.trend == now.trend
+    spec slow = slow_line(advance)
+    stays_past(slow, person.joined_on)
+    stays_past(
+      Line { ..slow, winning: advance.recent.upper_quartile, moved: advance.pace.fastest },
+      person.joined_on,
+    )
+  }
+}
+
+proof fn still_settles(
+  later: Applicant,
+  earlier: Applicant,
+  homes: [Rental],
+  ready_on: Date,
+  today: Date,
+) {
+  require homes.size <= Size.max_items(), earlier.joined_on <= later.joined_on
+  require earlier == Applicant { ..later, joined_on: earlier.joined_on }
+
+  claim if settles(later, homes, ready_on, today) { settles(earlier, homes, ready_on, today) }
+
+  prove every advance: Advance {
+    every day: Int {
+      if slow_line(advance).is_past(later.joined_on, day) {
+        slow_line(advance).is_past(earlier.joined_on, day)
+      }
+    }
+  }
+
+  prove every day: Int {
+    if is_past_by(homes, later.joined_on, day, today) {
+      is_past_by(homes, earlier.joined_on, day, today)
+    }
+  }
+
+  prove if is_ahead(later, homes, today) { is_ahead(earlier, homes, today) }
+}
