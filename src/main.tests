@@ -206,6 +206,34 @@ test "a restricted home is in the waits only of someone who qualifies" with scen
   })
 }
 
+test "a caller is told how many homes are hidden from them" with scenarios {
+  with_server(() => {
+    adults = restricted(Restrictions { min_age: 18 }, run("farsta", 5_000))
+    post_all(landlord("ann"), adults + [samples.rental(days_ago(100), days_ago(5))])
+    bo = applicant_with("bo", tenant)
+    for (client, shown, hidden) in [(anonymous(), 1, 110), (bo, 111, 0)] {
+      waits = client.get("/waits")
+      expect waits.int_at("rentals") == shown and waits.int_at("rentals_restricted") == hidden
+      expect client.get("/pace").int_at("rentals_restricted") == hidden
+    }
+  })
+}
+
+test "the lowest minimums hide no home, and are still shown as they were posted" with scenarios {
+  with_server(() => {
+    (ann, bo) = (landlord("ann"), applicant_with("bo", tenant))
+    lowest = Restrictions { min_age: 0, min_income: 0, min_household: 1 }
+    post_all(ann, restricted(lowest, run("solna", 2_900)))
+    for client in [anonymous(), bo] {
+      waits = client.get("/waits?district=Solna")
+      expect waits.int_at("rentals") == 110 and waits.int_at("rentals_restricted") == 0
+    }
+
+    expect ann.get("/rentals").json_at("rentals.0.restrictions") == as_json(lowest)
+    expect bo.get("/me/homes").json_at("homes.0.restrictions") == as_json(lowest)
+  })
+}
+
 test "an applicant sees the homes that they could have won, latest first" with scenarios {
   with_server(() => {
     (ann, bo) = (landlord("ann"), sign_up("bo"))
