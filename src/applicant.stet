@@ -58,6 +58,29 @@ pub fn is_open_to(applicant: Applicant?, home: Rental, day: Date) -> Bool {
   person.qualifies_for(home, day)
 }
 
+// No age, income or household is below these, so posting one is the same as posting none. That goes
+// for a guest too, and for a home that was let before the applicant was born.
+pub proof fn lowest_minimums_exclude_nobody(applicant: Applicant?, home: Rental, day: Date) {
+  spec limits = home.restrictions
+  spec is_open = is_open_to(applicant, home, day)
+  claim if limits.min_age is none {
+    is_open_to(applicant, limited(home, Restrictions { ..limits, min_age: 0 }), day) == is_open
+  }
+
+  claim if limits.min_income is none {
+    is_open_to(applicant, limited(home, Restrictions { ..limits, min_income: 0 }), day) == is_open
+  }
+
+  claim if limits.min_household is none {
+    is_open_to(applicant, limited(home, Restrictions { ..limits, min_household: 1 }), day)
+      == is_open
+  }
+}
+
+spec fn limited(home: Rental, restrictions: Restrictions) -> Rental {
+  Rental { ..home, restrictions }
+}
+
 pub spec fn may_apply(details: Applicant?, limits: Restrictions, day: Date) -> Bool {
   if details is some(person) { meets(person, limits, day) } else { limits == Restrictions {} }
 }

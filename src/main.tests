@@ -219,6 +219,40 @@ test "a caller is told how many homes are hidden from them" with scenarios {
   })
 }
 
+type LetAgo = Int where 1_090 <= it <= 1_100
+data LimitedHome { restrictions: Restrictions, let_ago: LetAgo, is_wished: Bool }
+
+test "each home that meets the wishes in the period is counted, or else reported as restricted" (
+  made_up: [LimitedHome; 6],
+) with scenarios {
+  with_server(() => {
+    homes = made_up.map(it => {
+      Rental {
+        ..samples.rental(days_ago(2_000), days_ago(it.let_ago)),
+        restrictions: it.restrictions,
+        rent: if it.is_wished { 8_000 } else { 8_001 },
+      }
+    })
+
+    post_all(landlord("ann"), homes)
+    post_all(landlord("cy"), homes)
+    expect log_in("boss").delete("/landlords/cy").status() == 204
+
+    current = made_up.count(it => it.is_wished and it.let_ago < 1_095)
+    chosen = made_up.count(it => it.is_wished and 1_093 <= it.let_ago <= 1_097)
+    member = applicant_with("bo", Applicant { ..tenant, income: 20_000, household: 2 })
+    for client in [anonymous(), sign_up("di"), member] {
+      waits = client.get("/waits?max_rent=8000")
+      expect waits.int_at("rentals") + waits.int_at("rentals_restricted") == current
+      expect client.get("/pace?max_rent=8000").int_at("rentals_restricted")
+        == waits.int_at("rentals_restricted")
+
+      period = client.get("/waits?max_rent=8000&from={days_ago(1_097)}&to={days_ago(1_093)}")
+      expect period.int_at("rentals") + period.int_at("rentals_restricted") == chosen
+    }
+  })
+}
+
 test "the lowest minimums hide no home, and are still shown as they were posted" with scenarios {
   with_server(() => {
     (ann, bo) = (landlord("ann"), applicant_with("bo", tenant))
