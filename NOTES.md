@@ -10,7 +10,8 @@
 1. Had I joined earlier, I would never be shown fewer homes that I could have won.
 2. A wait is the exact number of calendar days from joining to renting.
 3. A restricted home never counts for me unless I qualify for it. For a forecast, that's up to my
-   `ready_on`, and for a range, up to the last date that I'm shown.
+   `ready_on`, and for a range, up to the last date that I'm shown. `rentals_restricted` only tells me
+   how many such homes there were.
 4. I'm never given a date when the evidence is thin or the winning date isn't advancing. It's
    always thin if the last year's rentals, or those of the two years before, fall on fewer than ten
    days, or if nothing has been let for 182 days. Nor is it advancing if it `may_have_stopped`.
@@ -42,7 +43,9 @@
   twice.
 - A day begins at midnight in Stockholm. Periods are counted back from today, in years of 365 days.
 - Someone who was born on 29 February gets older on 1 March in other years.
-- An income or a household size that wasn't given meets no limit on it.
+- An income or a household size that wasn't given meets no limit on it, except `min_income` 0 and
+  `min_household` 1. A maximum is a restriction however high it is, so `max_age` 150 hides a home
+  from a guest.
 - Districts are matched without regard to case or surrounding spaces, and are shown in lower case.
   Any other difference, such as a no-break space, makes another district. A query that names one
   twice gets 400.

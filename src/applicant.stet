@@ -33,7 +33,7 @@ pub fn Applicant.last_day_at_age(self, age: Age) -> Date {
 pub fn Applicant.qualifies_for(self, home: Rental, day: Date) -> Bool {
   claim result == meets(self, home.restrictions, day)
 
-  limits = home.restrictions
+  limits = home.restrictions.in_effect()
   is_within(@age_on(day), limits.min_age, limits.max_age)
     and (@is_student or not limits.students_only)
     and is_within(@income, limits.min_income, limits.max_income)
@@ -46,7 +46,7 @@ fn is_within(fact: Int?, least: Int?, most: Int?) -> Bool {
   (least else value) <= value <= (most else value)
 }
 
-// A caller who has given no details sees only the homes that have no restrictions.
+// A caller who has given no details sees only the homes that exclude nobody.
 pub fn is_open_to(applicant: Applicant?, home: Rental, day: Date) -> Bool {
   claim result == may_apply(applicant, home.restrictions, day)
   claim if applicant is some(person) { result == meets(person, home.restrictions, day) }
@@ -54,7 +54,7 @@ pub fn is_open_to(applicant: Applicant?, home: Rental, day: Date) -> Bool {
     every person: Applicant { meets(person, home.restrictions, day) }
   }
 
-  person = applicant else return home.restrictions == Restrictions {}
+  person = applicant else return home.restrictions.in_effect() == Restrictions {}
   person.qualifies_for(home, day)
 }
 
@@ -82,17 +82,29 @@ spec fn limited(home: Rental, restrictions: Restrictions) -> Rental {
 }
 
 pub spec fn may_apply(details: Applicant?, limits: Restrictions, day: Date) -> Bool {
-  if details is some(person) { meets(person, limits, day) } else { limits == Restrictions {} }
+  if details is some(person) { meets(person, limits, day) } else { excludes_nobody(limits) }
+}
+
+spec fn excludes_nobody(limits: Restrictions) -> Bool {
+  (limits.min_age else 0) == 0
+    and (limits.min_income else 0) == 0
+    and (limits.min_household else 1) == 1
+    and (limits.max_age, limits.max_income, limits.max_household) is (none, none, none)
+    and not limits.students_only
 }
 
 // What it means to qualify, for claims. It shares no code with `qualifies_for`.
 pub spec fn meets(person: Applicant, limits: Restrictions, day: Date) -> Bool {
-  (if limits.min_age is some(age) { has_turned(person, age, day) })
+  (if limits.min_age is some(age) and age > 0 { has_turned(person, age, day) })
     and (if limits.max_age is some(age) { not has_turned(person, age + 1, day) })
     and (if limits.students_only { person.is_student })
-    and (if limits.min_income is some(least) { person.income is some(income) and income >= least })
+    and (if limits.min_income is some(least) and least > 0 {
+      person.income is some(income) and income >= least
+    })
     and (if limits.max_income is some(most) { person.income is some(income) and income <= most })
-    and (if limits.min_household is some(least) { person.household is some(n) and n >= least })
+    and (if limits.min_household is some(least) and least > 1 {
+      person.household is some(n) and n >= least
+    })
     and (if limits.max_household is some(most) { person.household is some(n) and n <= most })
 }
 

@@ -23,7 +23,10 @@ test "a fact that wasn't given meets no limit" {
   expect qualifies(ann, Restrictions {})
   for restrictions in [
     Restrictions { students_only: true },
+    Restrictions { min_income: 1 },
     Restrictions { min_income: 20_000 },
+    Restrictions { min_income: 0, max_income: 20_000 },
+    Restrictions { min_household: 2 },
     Restrictions { max_income: 20_000 },
     Restrictions { min_household: 3 },
     Restrictions { max_household: 3 },

@@ -303,7 +303,8 @@ test "anyone can see how quickly the winning date moves" with scenarios {
     expect reply.text_at("years.2.winning_date") == "{days_ago(4_090)}"
 
     elsewhere = anonymous().get("/pace?district=Kista")
-    expect elsewhere.body == `{"trend":"too_few_rentals","days_per_year":null,"years":[]}`
+    expect elsewhere.body
+      == `{"trend":"too_few_rentals","days_per_year":null,"years":[],"rentals_restricted":0}`
   })
 }
 
@@ -1260,6 +1261,10 @@ fn as_json(restrictions: Restrictions) -> Text {
   json.parse(json.encode(Rental { ..ten_years, restrictions })).at("restrictions").json()
 }
 
+fn with_one_restricted(replies: [Text]) -> List<Text> {
+  replies.map(reply => reply.replace(`"rentals_restricted":0`, `"rentals_restricted":1`))
+}
+
 test "no route counts a restricted home, except for someone who qualifies" with scenarios {
   with_server(() => {
     details = Applicant { ..samples.applicant(days_ago(3_000)), income: 20_000, household: 3 }
@@ -1281,11 +1286,11 @@ test "no route counts a restricted home, except for someone who qualifies" with 
     ] {
       replace_all(cy, easy_rentals(restrictions))
       expect save_details(bo, details).status() == 204
-      expect search_all(bo) == without
+      expect search_all(bo) == with_one_restricted(without)
 
       // Without details, only /waits and /pace answer.
       for stranger in [anonymous(), newcomer] {
-        expect search_all(stranger)[..2] == for_guests[..2]
+        expect search_all(stranger)[..2] == with_one_restricted(for_guests)[..2]
       }
 
       // The only differences from an ordinary home are that /me/homes shows its restrictions, and

@@ -1,5 +1,5 @@
 // The replies that describe the queue. Restricted homes count only for a caller who has signed in,
-// and qualifies for them today.
+// and qualifies for them today. Others are only told how many there were.
 import format { Flat }
 import json { Json }
 import time { Date }
@@ -29,6 +29,13 @@ spec fn open_to(state: State, member: auth.Owner?, wishes: Wishes, today: Date) 
     .filter(home => suits(wishes, home) and may_apply(details, home.restrictions, today))
 }
 
+// The rest of those that meet the wishes.
+spec fn closed_to(state: State, member: auth.Owner?, wishes: Wishes, today: Date) -> [Rental] {
+  details = details_of(state, member)
+  state.counted()
+    .filter(home => suits(wishes, home) and not may_apply(details, home.restrictions, today))
+}
+
 pub data DistrictWait is Json { district: District, rentals: Int, median: Wait }
 pub data RoomsWait is Json { rooms: Rooms, rentals: Int, median: Wait }
 
@@ -36,6 +43,7 @@ pub data WaitsReply {
   from: Date,
   to: Date,
   rentals: Int,
+  rentals_restricted: Int,
   waits: Summary?,
   by_district: List<DistrictWait>,
   by_rooms: List<RoomsWait>,
@@ -52,17 +60,24 @@ pub fn waits_for(
   today: Date,
 ) -> WaitsReply {
   spec expected = open_to(state, member, wishes, today).filter(home => from <= home.rented_on <= to)
+  spec hidden = closed_to(state, member, wishes, today).filter(home => from <= home.rented_on <= to)
+  claim result.rentals_restricted == hidden.size
   claim any homes: List<Rental> {
-    is_permutation(homes, expected) and identical(result, describe_waits(homes, from, to))
+    is_permutation(homes, expected)
+      and identical(result, describe_waits(homes, result.rentals_restricted, from, to))
   }
 
-  details = details_of(state, member)
-  homes = state.rentals_for(Search { wishes, details, age_day: :on(today), from, to })
-  describe_waits(homes, from, to)
+  search = Search { wishes, details: details_of(state, member), age_day: :on(today), from, to }
+  restricted = state.rentals_for(Search { ..search, qualifies: false })
+  prove is_permutation(restricted, hidden)
+  homes = state.rentals_for(search)
+  prove is_permutation(homes, expected)
+  describe_waits(homes, restricted.size, from, to)
 }
 
-fn describe_waits(homes: [Rental], from: Date, to: Date) -> WaitsReply {
+fn describe_waits(homes: [Rental], rentals_restricted: Int, from: Date, to: Date) -> WaitsReply {
   claim result.rentals == homes.size and result.waits == waits.summarize(homes)
+  claim result.rentals_restricted == rentals_restricted
 
   by_district = homes.group_by(home => home.district).map((district, group) => {
     DistrictWait { district, rentals: group.size, median: median_wait(group) }
@@ -76,6 +91,7 @@ fn describe_waits(homes: [Rental], from: Date, to: Date) -> WaitsReply {
     from,
     to,
     rentals: homes.size,
+    rentals_restricted,
     waits: waits.summarize(homes),
     by_district: by_district.sorted_by(row => (row.median.days, row.district)),
     by_rooms: by_rooms.sorted_by(row => row.rooms),
@@ -117,20 +133,34 @@ fn yearly(moved: Pace) -> DaysPerYear {
 }
 
 pub data YearReply { from: Date, to: Date, rentals: Int, winning_date: Date, median_wait: Wait }
-pub data PaceReply is Json { trend: Flat<TrendReply>, years: List<YearReply> }
+
+pub data PaceReply is Json {
+  trend: Flat<TrendReply>,
+  years: List<YearReply>,
+  rentals_restricted: Int,
+}
 
 pub fn pace_for(state: State, member: auth.Owner?, wishes: Wishes, today: Date) -> PaceReply {
   spec expected = open_to(state, member, wishes, today).filter(home => home.rented_on <= today)
+  spec hidden = closed_to(state, member, wishes, today)
+    .filter(home => 0 <= today.day_number() - home.rented_on.day_number() < 1_095)
+  claim result.rentals_restricted == hidden.size
   claim any homes: List<Rental> {
-    is_permutation(homes, expected) and identical(result, describe_pace(homes, today))
+    is_permutation(homes, expected)
+      and identical(result, describe_pace(homes, result.rentals_restricted, today))
   }
 
-  details = details_of(state, member)
-  homes = state.rentals_for(Search { wishes, details, age_day: :on(today), to: today })
-  describe_pace(homes, today)
+  search = Search { wishes, details: details_of(state, member), age_day: :on(today), to: today }
+  restricted =
+    state.rentals_for(Search { ..search, from: pace.evidence_begins(today), qualifies: false })
+  prove is_permutation(restricted, hidden)
+  homes = state.rentals_for(search)
+  prove is_permutation(homes, expected)
+  describe_pace(homes, restricted.size, today)
 }
 
-fn describe_pace(homes: [Rental], today: Date) -> PaceReply {
+fn describe_pace(homes: [Rental], rentals_restricted: Int, today: Date) -> PaceReply {
+  claim result.rentals_restricted == rentals_restricted
   claim (result.trend.value.trend == "advancing") == is_advancing(uncrowded(homes, today), today)
   claim (result.trend.value.days_per_year is not none)
     == is_advancing(uncrowded(homes, today), today)
@@ -147,5 +177,9 @@ fn describe_pace(homes: [Rental], today: Date) -> PaceReply {
   })
 
   trend = pace.measure(homes, today).trend
-  PaceReply { trend: Flat(describe(trend)), years: years.sorted_by(it => it.to) }
+  PaceReply {
+    trend: Flat(describe(trend)),
+    years: years.sorted_by(it => it.to),
+    rentals_restricted,
+  }
 }

@@ -28,6 +28,16 @@ pub data Restrictions {
       and is_range(min_income, max_income)
       and is_range(min_household, max_household), "a minimum can't be more than its maximum"
 
+// Returns them without the minimums that nobody can be below.
+pub fn Restrictions.in_effect(self) -> Restrictions {
+  Restrictions {
+    ..self,
+    min_age: if @min_age == some(0) { none } else { @min_age },
+    min_income: if @min_income == some(0) { none } else { @min_income },
+    min_household: if @min_household == some(1) { none } else { @min_household },
+  }
+}
+
 fn is_range(least: Int?, most: Int?) -> Bool {
   least is not some(low) or most is not some(high) or low <= high
 }

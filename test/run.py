@@ -93,6 +93,7 @@ def check_answers(client, rentals, today, joined):
     waits = sorted((home["rented_on"] - home["winner_joined_on"]).days for home in ordinary)
     summary = client.get("/waits")
     assert summary["rentals"] == len(waits), summary
+    assert summary["rentals_restricted"] == len(rentals) - len(ordinary), summary
     assert summary["waits"]["median"]["days"] == waits[(len(waits) - 1) // 2], summary
 
     pace = client.get("/pace")["days_per_year"]
