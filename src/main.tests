@@ -132,6 +132,45 @@ test "only a member whom an admin has approved may post a rental" with scenarios
   })
 }
 
+fn restart_with_admin(name: Str) {
+  start(["ADMIN_NAME={name}", "ADMIN_PASSWORD={name} password"])
+}
+
+// Returns what each of the admin's routes replies. An admin leaves Ann approved.
+fn try_admin_routes(client: TestClient) -> List<(Int, Text)> {
+  replies = [
+    client.delete("/landlords/ann"),
+    client.put("/landlords/ann", ""),
+    client.get("/landlords"),
+  ]
+  replies.map(reply => (Int(reply.status()), reply.body))
+}
+
+const as_admin: List<(Int, Text)> = [
+  (204, ""),
+  (204, ""),
+  (200, `{"landlords":[{"name":"ann","rentals":0}]}`),
+]
+
+test "a new admin replaces the old one for good" with scenarios {
+  with_server(() => {
+    (boss, _, bo) = (log_in("boss"), landlord("ann"), sign_up("bo"))
+    refused = try_admin_routes(bo)
+    expect refused.map(reply => reply.0) == [403, 403, 403]
+
+    restart_with_admin("bo")
+    expect try_admin_routes(boss) == as_admin and try_admin_routes(bo) == refused
+
+    for name in ["chief", "boss"] {
+      restart_with_admin(name)
+      chief = log_in("chief")
+      expect chief.get("/landlords").text_at("landlords.0.name") == "ann"
+      expect try_admin_routes(chief) == as_admin
+      for client in [boss, log_in("boss"), bo] { expect try_admin_routes(client) == refused }
+    }
+  })
+}
+
 test "anyone can see the waits for a combination of wishes" with scenarios {
   with_server(() => {
     (ann, guest) = (landlord("ann"), anonymous())
