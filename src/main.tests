@@ -171,6 +171,43 @@ test "a new admin replaces the old one for good" with scenarios {
   })
 }
 
+type AdminName = boss | chief | deputy | ann
+
+test "after any starts, only the admin who was added last can use the admin's routes" (
+  starts: [AdminName; 4],
+) with scenarios {
+  with_server(() => {
+    var clients = Map.of_pairs([(AdminName.boss, log_in("boss")), (AdminName.ann, landlord("ann"))])
+    var admin = AdminName.boss
+    refused = try_admin_routes(sign_up("bo"))
+    for name in starts {
+      restart_with_admin(name.name)
+      if not clients.has(name) {
+        clients[name] = log_in(name.name)
+        admin = name
+      }
+
+      for member, client in clients {
+        expect try_admin_routes(client) == if member == admin { as_admin } else { refused }
+      }
+    }
+  })
+}
+
+test "whatever fails while an admin is replaced, there's just one" with scenarios {
+  with_server(() => {
+    boss = log_in("boss")
+    simulate(() => restart_with_admin("chief"))
+    chief = anonymous().post("/login", "name=chief&password=chief+password", :form)
+    if chief.status() == 200 {
+      expect log_in("chief").get("/landlords").status() == 200
+      expect boss.get("/landlords").status() == 403
+    } else {
+      expect chief.status() == 401 and boss.get("/landlords").status() == 200
+    }
+  })
+}
+
 test "anyone can see the waits for a combination of wishes" with scenarios {
   with_server(() => {
     (ann, guest) = (landlord("ann"), anonymous())
