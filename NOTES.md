@@ -32,6 +32,7 @@
 14. A crowded day's rentals never count toward a trend, standing or range.
 15. If I'd still qualify for a range's homes on `ready_on`, it changes only that range's dates.
 16. Joining earlier never takes a range away, unless it makes me `ahead`.
+17. A replaced admin can never approve, suspend or list landlords.
 
 ## Other rules
 - A rental doesn't say how a tie was settled, so someone who joined on the winner's own day isn't told
@@ -70,6 +71,7 @@
 - A landlord who deletes their account has their rentals count for a moment after the reply, until a
   background job has removed their approval.
 - An admin who deletes their account isn't added back. Start the server with a new ADMIN_NAME.
+- Data from an earlier version may have several admins. They all stay until a start adds another.
 - A reference is 1 to 64 letters, digits, - or _.
 - Dates before 1900 are refused with 400, and a rental that's dated in the future with 409.
 - A landlord may have 50,000 rentals, an address may call /waits and /pace 600 times a minute, and

@@ -1,9 +1,9 @@
-// Signing up, logging in and leaving.
+// Signing up, logging in and leaving, and who the admin is.
 import server/account
 import server/http { Anyone, NoLimit, Request, Response, SignedIn }
 import server/members
 import server/verbs { Verbs }
-import ./state { database, State }
+import ./state { admin_role, database, State }
 
 pub fn add_routes(edit router: http.Router<Text>) {
   router.write("POST /logout", log_out)
@@ -18,6 +18,24 @@ pub fn add_routes(edit router: http.Router<Text>) {
   database.background(
     edit router,
     operator => members.clean_up_removed(operator, database, State.remove_member),
+  )
+}
+
+// Adds the admin whom the settings name, if that name is new. Earlier admins become ordinary
+// members in the same change, so a crash can't leave two.
+pub fn replace_admin_from_env() {
+  members.add_admin_from_env_with(
+    "ADMIN_NAME",
+    "ADMIN_PASSWORD",
+    database,
+    role: admin_role,
+    (draft, admin) => {
+      for member in draft.tx.members.list().items {
+        if member.role >= admin_role and member.id != admin.id {
+          members.set_role(edit draft.tx, member.id, 0, members.allowed_by_app(), database)
+        }
+      }
+    },
   )
 }
 
