@@ -53,7 +53,8 @@
 - A kind has to be written in lower case, unlike a district.
 - An empty `by` is the same as none, as an empty `from` or `to` is.
 - A search's 400 names one fault: a bad value if there is one, and otherwise the first parameter that
-  the route doesn't take. A bad `ready_on` is named before a `by` that's too early.
+  the route doesn't take. But /waits names an unknown parameter before a `from` that's after `to`. A
+  bad `ready_on` is named before a `by` that's too early.
 - A median or a quartile is always a real winner's figure. Of two middle ones, it's the lower.
 - An applicant is `ahead` if they joined before the last year's median winner, even if no date can
   be given. That and `days_behind` take ten rentals in that year, besides those of crowded days.

@@ -90,7 +90,7 @@ fn list_options(
 ) -> OptionsReply {
   (member, today) = (caller.owner(), calendar.date_at(Clock.now()))
 
-  // A bad value is named before an unknown parameter, as it is by every search.
+  // A bad value is named before an unknown parameter.
   ready_on = move.first_day(today)
   if deadline.by is some(day) {
     if day < today {

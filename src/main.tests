@@ -1256,6 +1256,7 @@ test "a search is refused if it has a parameter that its route doesn't take" wit
     bo = applicant_with("bo", samples.applicant(days_ago(3_000)))
     for (target, name) in [
       ("/waits?districts=Kista", "districts"),
+      ("/waits?from=2026-01-01&to=2025-01-01&foo=1", "foo"),
       ("/pace?from=2020-01-01", "from"),
       ("/me/forecast?maxrent=", "maxrent"),
       ("/me/forecast?by=2099-01-01", "by"),
