@@ -8,7 +8,7 @@ import ./forecast_spec {
   is_past_by, is_prediction, open_at_age, settles, slow_line,
 }
 import ./pace { Advance, DayCount, Measured, Trend }
-import ./pace_spec { is_advancing, last_year, rented_in, shows_advance, uncrowded }
+import ./pace_spec { rented_in, uncrowded }
 import ./rental { Age, Rental }
 
 pub data Dates { earliest: Date, latest: Date }
@@ -94,20 +94,14 @@ pub fn forecast(person: Applicant, homes: [Rental], ready_on: Date, today: Date)
     decreases 151 - age
 
     outlook = forecast_from(evidence, open_today - evidence.size, person, ready_on, today)
-    proof still_open_when_ready(person, homes, ready_on, today, age)
     proof what_follows(outlook, person, ready_on, today)
-    if outlook.standing() is :ahead or outlook.is_open_to_its_end(person) {
-      prove is_chosen(age, person, homes, ready_on, today)
-      return outlook
-    }
+    if outlook.standing() is :ahead or outlook.is_open_to_its_end(person) { return outlook }
 
     if outlook.dates is none and first_without_range is none { first_without_range = outlook }
 
     lowest = lowest_age_limit(evidence) else {
       fallback = first_without_range else panic("only an age limit can be outgrown")
       proof same_up_to_lowest_limit(person, homes, today, age, 151)
-      proof still_open_when_ready(person, homes, ready_on, today, age_without_range)
-      prove is_chosen(age_without_range, person, homes, ready_on, today)
       return fallback
     }
 
@@ -140,7 +134,6 @@ fn forecast_from(
   Measured { trend, recent } = pace.measure(evidence, today)
   days_behind = recent.map(winners => person.joined_on.day_number() - winners.median)
   dates = if trend is :advancing(advance) {
-    prove is_advance_of(advance, evidence, today)
     predict(advance, person.joined_on, ready_on, today)
   } else {
     none
@@ -282,7 +275,6 @@ pub proof fn ready_on_takes_no_range_away(
       and forecast(person, homes, ready_on, today) returns later {
     if now.dates is not none
         and every home in now.evidence { meets(person, home.restrictions, ready_on) } {
-      what_follows(now, person, today, today)
       prove every age in 0..=151 {
         every other in 0..=151 {
           if is_chosen(age, person, homes, today, today)
@@ -295,7 +287,6 @@ pub proof fn ready_on_takes_no_range_away(
         ready_on_keeps_the_choice(person, homes, ready_on, today, age, other)
       }
 
-      prove identical(later.evidence, now.evidence)
       same_homes_give_same_range(now, later, person, ready_on, today)
     }
   }
@@ -318,16 +309,12 @@ pub proof fn joining_earlier_takes_no_range_away(
 
   if forecast(later, homes, ready_on, today) returns worse
       and forecast(earlier, homes, ready_on, today) returns better {
-    what_follows(worse, later, ready_on, today)
     what_follows(better, earlier, ready_on, today)
     if worse.dates is not none {
       still_settles(later, earlier, worse.evidence, ready_on, today)
       prove every age in 0..=151 {
         identical(open_at_age(earlier, homes, today, age), open_at_age(later, homes, today, age))
       }
-
-      prove first_age(earlier, ready_on) == first_age(later, ready_on)
-      prove settles(earlier, better.evidence, ready_on, today)
     }
   }
 }
@@ -368,7 +355,6 @@ pub proof fn half_a_year_of_silence_gives_no_date(
 
   if forecast(person, homes, ready_on, today) returns outlook {
     prove not pace_spec.has_recent_rental(uncrowded(outlook.evidence, today), today)
-    prove every advance: Advance { not is_advance_of(advance, outlook.evidence, today) }
   }
 }
 

@@ -30,22 +30,6 @@ proof fn same_up_to_lowest_limit(
   claim every other in age..=lowest { identical(open_at_age(person, homes, today, other), kept) }
 }
 
-proof fn still_open_when_ready(
-  person: Applicant,
-  homes: [Rental],
-  ready_on: Date,
-  today: Date,
-  age: Int,
-) {
-  require first_age(person, ready_on) <= age
-
-  claim every home in open_at_age(person, homes, today, age) {
-    homes.has(home)
-      and meets(person, home.restrictions, today)
-      and (if today <= ready_on { meets(person, home.restrictions, ready_on) })
-  }
-}
-
 // What a forecast shows is enough to tell whether its homes settle it.
 proof fn what_follows(outlook: Forecast, person: Applicant, ready_on: Date, today: Date) {
   spec homes = outlook.evidence
@@ -71,56 +55,15 @@ proof fn what_follows(outlook: Forecast, person: Applicant, ready_on: Date, toda
   if outlook.trend is :advancing(advance) {
     only_one_advance(homes, advance, person.joined_on, today)
     spec slow = slow_line(advance)
-    prove is_prediction(outlook.dates, advance, person.joined_on, ready_on, today)
     stays_past(slow, person.joined_on)
     if outlook.dates is some(dates) {
       spec start = max(today.day_number(), ready_on.day_number())
       prove slow.first_passes(person.joined_on, dates.latest, start)
       if leads {
         prove slow.day <= today.day_number() and person.joined_on.day_number() < slow.winning
-        prove slow.is_past(person.joined_on, slow.day)
-        prove dates.latest.day_number() == start
       }
-
-      prove every day: Date {
-        (dates.latest <= day)
-          == (today <= day
-            and ready_on <= day
-            and is_past_by(homes, person.joined_on, day.day_number(), today))
-      }
-
-      the_end_decides(dates.latest, person, homes, ready_on, today)
     }
-  } else {
-    prove every advance: Advance { not is_advance_of(advance, homes, today) }
   }
-}
-
-// Someone who qualifies today and on a later day also does in between.
-proof fn the_end_decides(
-  end: Date,
-  person: Applicant,
-  homes: [Rental],
-  ready_on: Date,
-  today: Date,
-) {
-  require homes.size <= Size.max_items()
-  require gives_a_range(person, homes, today)
-  require every home in homes { meets(person, home.restrictions, today) }
-  require every day: Date {
-    (end <= day)
-      == (today <= day
-        and ready_on <= day
-        and is_past_by(homes, person.joined_on, day.day_number(), today))
-  }
-
-  claim settles(person, homes, ready_on, today)
-    == (is_ahead(person, homes, today)
-      or every home in homes { meets(person, home.restrictions, end) })
-
-  prove today <= end
-    and ready_on <= end
-    and is_past_by(homes, person.joined_on, end.day_number(), today)
 }
 
 proof fn only_one_advance(homes: [Rental], advance: Advance, joined: Date, today: Date) {
@@ -132,10 +75,6 @@ proof fn only_one_advance(homes: [Rental], advance: Advance, joined: Date, today
 
   claim every day: Int {
     is_past_by(homes, joined, day, today) == slow_line(advance).is_past(joined, day)
-  }
-
-  prove every other: Advance {
-    if is_advance_of(other, homes, today) { other == advance }
   }
 }
 
@@ -189,9 +128,6 @@ proof fn ready_on_keeps_the_choice(
     same_up_to_lowest_limit(person, homes, today, age, first)
     prove identical(open_at_age(person, homes, today, max(age, first)), kept)
     settles_either_way(person, kept, ready_on, today)
-    settles_either_way(person, open_at_age(person, homes, today, other), ready_on, today)
-    prove settles(person, kept, ready_on, today)
-    prove other == max(age, first)
   }
 }
 
@@ -202,20 +138,6 @@ proof fn settles_either_way(person: Applicant, homes: [Rental], ready_on: Date, 
   claim if settles(person, homes, today, today)
       and every home in homes { meets(person, home.restrictions, ready_on) } {
     settles(person, homes, ready_on, today)
-  }
-
-  prove every advance: Advance {
-    every day: Date {
-      if day <= ready_on and slow_line(advance).is_past(person.joined_on, day.day_number()) {
-        slow_line(advance).is_past(person.joined_on, ready_on.day_number())
-      }
-    }
-  }
-
-  prove every day: Date {
-    if day <= ready_on and is_past_by(homes, person.joined_on, day.day_number(), today) {
-      is_past_by(homes, person.joined_on, ready_on.day_number(), today)
-    }
   }
 }
 
@@ -263,19 +185,9 @@ proof fn still_settles(
 
   claim if settles(later, homes, ready_on, today) { settles(earlier, homes, ready_on, today) }
 
-  prove every advance: Advance {
-    every day: Int {
-      if slow_line(advance).is_past(later.joined_on, day) {
-        slow_line(advance).is_past(earlier.joined_on, day)
-      }
-    }
-  }
-
   prove every day: Int {
     if is_past_by(homes, later.joined_on, day, today) {
       is_past_by(homes, earlier.joined_on, day, today)
     }
   }
-
-  prove if is_ahead(later, homes, today) { is_ahead(earlier, homes, today) }
 }
