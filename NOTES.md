@@ -3,8 +3,8 @@
 ## Open questions about the spec
 - Should being `ahead` empty `elsewhere` if the queue's only recent rentals are homes that the
   forecast leaves out, as outgrown or crowded? It does, since rule 13 asks about any of its homes.
-- Should someone who is already `ahead`, with a range, lose that range by having joined earlier? They
-  can, if that makes them `ahead` in a larger set of homes that gives none. Rule 16 is taken to allow it.
+- Should someone who is already `ahead`, with a range, lose it by having joined earlier? They can, if
+  that makes them `ahead` in a larger set of homes that gives none. Rule 16 is taken to allow that.
 
 ## Rules that must always hold
 1. Had I joined earlier, I would never be shown fewer homes that I could have won.
