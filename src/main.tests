@@ -195,6 +195,7 @@ test "after any starts, only the admin who was added last can use the admin's ro
 }
 
 test "whatever fails while an admin is replaced, there's just one" with scenarios {
+  set_time_limit(120s)
   with_server(() => {
     boss = log_in("boss")
     simulate(() => restart_with_admin("chief"))

@@ -82,10 +82,13 @@ def post_part(token, numbered, status):
 
 
 # Threads would take twice as long, since they'd wait for each other and not for the server.
-def post_rentals(token, rentals, status):
-    numbered = list(enumerate(rentals))
+def post_numbered(token, numbered, status):
     with multiprocessing.get_context("fork").Pool(32) as pool:
         pool.starmap(post_part, [(token, numbered[part::32], status) for part in range(32)])
+
+
+def post_rentals(token, rentals, status):
+    post_numbered(token, list(enumerate(rentals)), status)
 
 
 def check_answers(client, rentals, today, joined):
@@ -142,19 +145,19 @@ def check_many_age_limits(landlord, client, rentals, today):
 
 # The most work that a forecast can take: every age limit is tried, and none gives a range.
 def check_standstill_with_every_age_limit(landlord, client, rentals, today):
-    stuck = [
-        {
-            **home,
-            "restrictions": {"max_age": number} if number <= 150 else {},
-            "winner_joined_on": today - days(4_000),
-        }
-        for number, home in enumerate(rentals)
-    ]
-    post_rentals(landlord, stuck, 200)
-    client.call("PUT", "/me/details", {"joined_on": today, "born_on": today}, 204)
+    latest = [n for n, home in enumerate(rentals) if (today - home["rented_on"]).days < 91]
+    changed = {n: {**rentals[n], "winner_joined_on": today - days(6_000)} for n in latest}
+    for age, number in zip(range(151), latest):
+        changed[number]["restrictions"] = {"max_age": age}
+
+    post_numbered(landlord, list(changed.items()), 200)
+    details = {"joined_on": today, "born_on": today, "is_student": True}
+    client.call("PUT", "/me/details", details, 204)
+    homes = [changed.get(number, home) for number, home in enumerate(rentals)]
+    open_today = sum("min_age" not in home["restrictions"] for home in homes)
     forecast = client.get("/me/forecast")
     assert forecast["standing"] == "not_catching_up", forecast
-    assert (forecast["rentals"], forecast["rentals_outgrown"]) == (QUOTA, 0), forecast
+    assert (forecast["rentals"], forecast["rentals_outgrown"]) == (open_today, 0), forecast
 
 
 # The quickest of three calls counts, since the machine may be busy with something else.
@@ -228,7 +231,7 @@ try:
     spread_out = [{**home, "district": f"Block {n}"} for n, home in enumerate(rentals)]
     post_rentals(landlord, spread_out, 200)
     check_options(Client(applicant), spread_out, today, joined, has_ranges=False)
-    check_standstill_with_every_age_limit(landlord, Client(applicant), rentals, today)
+    check_standstill_with_every_age_limit(landlord, Client(applicant), spread_out, today)
 
     server.terminate()
     assert server.wait(30) == 0
