@@ -1,7 +1,7 @@
 import random
 import ./forecast_reply { ForecastReply, describe }
 import ./rental { Restrictions }
-import ./samples { day, days_ago, half_pace, history, today }
+import ./samples { day, days_ago, half_pace, history, stuck_run, today }
 
 fn in_line_for(days: Int) -> Applicant { samples.applicant(days_ago(days)) }
 
@@ -80,7 +80,7 @@ test "someone who is already ahead has no wait left" {
 }
 
 test "there's no date without enough rentals, or without an advance" {
-  (behind, ahead, stuck) = (in_line_for(3_000), in_line_for(5_000), history(_ => 4_000))
+  (behind, ahead, stuck) = (in_line_for(3_000), in_line_for(5_000), stuck_run("farsta", 4_000))
   expect days_left(behind, []) is none and standing(behind, []) is :unknown
   expect days_left(ahead, half_pace()[..9]) is none
     and standing(ahead, half_pace()[..9]) is :unknown
@@ -207,7 +207,7 @@ test "an even mix of two very different queues gives no date, unless an age limi
 test "if no homes give a range that ends in time, it takes the first that give none" {
   // All of them together give a range that ends too late, and without the youngest they stand
   // still.
-  stuck = history(_ => 4_200)
+  stuck = stuck_run("farsta", 4_200)
   youth = for_youth(List.filled(9, half_pace()).flat_map(homes => homes))
   homes = youth + samples.up_to_age(30, stuck) + stuck[..9]
   expect forecast(aged_24, samples.restricted(Restrictions {}, homes), today, today).dates
@@ -237,7 +237,7 @@ test "ready_on only moves the dates, unless they'd be too old for a home by then
 
 test "ready_on gives no range to someone who had none, but still leaves out what they outgrow" {
   crawl = history(ago => 4_000 + ago / 100)
-  for homes in [[], crawl, history(_ => 4_000)] {
+  for homes in [[], crawl, stuck_run("farsta", 4_000)] {
     expect forecast(aged_24, homes, days_ago(-each(1, 36_500)), today)
       == forecast(aged_24, homes, today, today)
   }

@@ -286,7 +286,7 @@ test "a restricted home is in the waits only of someone who qualifies" with scen
 test "a caller is told how many homes are hidden from them" with scenarios {
   with_server(() => {
     adults = restricted(Restrictions { min_age: 18 }, run("farsta", 5_000))
-    post_all(landlord("ann"), adults + [samples.rental(days_ago(100), days_ago(5))])
+    post_all(landlord("ann"), adults + building(1, 5, 100))
     bo = applicant_with("bo", tenant)
     for (client, shown, hidden) in [(anonymous(), 1, 110), (bo, 111, 0)] {
       waits = client.get("/waits")
@@ -414,7 +414,7 @@ test "both routes say why there's no date" with scenarios {
     post_all(ann, samples.half_pace())
     burst = List.filled_by(110, i => samples.rental(days_ago(4_000 + i), days_ago(310 + i)))
     for (rentals, trend, standing) in [
-      (samples.history(_ => 4_000), "not_advancing", "not_catching_up"),
+      (stuck_run("farsta", 4_000), "not_advancing", "not_catching_up"),
       (samples.history(ago => 4_000 + max(ago, 182)), "not_advancing", "not_catching_up"),
       (samples.history(ago => 4_000 + ago / 10 + ago / 10 % 9 * 500), "too_scattered", "unknown"),
       (burst, "too_short_a_history", "unknown"),
@@ -447,7 +447,7 @@ fn days_left(client: TestClient) -> (Int, Int) {
 
 test "two buildings that were each let in a day give no date" with scenarios {
   with_server(() => {
-    post_all(landlord("ann"), samples.half_pace_on(List.filled(10, 100) + List.filled(10, 600)))
+    post_all(landlord("ann"), building(10, 100, 4_050) + building(10, 600, 4_300))
     bo = applicant_with("bo", samples.applicant(days_ago(3_000)))
     expect_unknown(bo, "too_few_days")
     expect bo.get("/me/forecast").int_at("days_behind") == 1_050
@@ -687,9 +687,9 @@ fn six_districts() -> List<Rental> {
   run("kista", 3_400)
     + run("bromma", 3_400)
     + run("haninge", 2_900)
-    + located("tumba", samples.history(_ => 2_500))
-    + located("solna", samples.history(_ => 3_100))
-    + located("alby", [samples.rental(days_ago(100), days_ago(5))])
+    + stuck_run("tumba", 2_500)
+    + stuck_run("solna", 3_100)
+    + located("alby", building(1, 5, 100))
 }
 
 // Returns a field of each row in one of the reply's lists, as JSON without quotes.
@@ -781,7 +781,7 @@ test "queues where they're ahead come first, and then those with a range" with s
 test "a youth queue shows when it closes, and its last year even if they'll outgrow it"
     with scenarios {
   with_server(() => {
-    post_all(landlord("ann"), samples.up_to_age(25, run("farsta", 3_200) + run("kista", 4_000)))
+    post_all(landlord("ann"), up_to_age(25, run("farsta", 3_200) + run("kista", 4_000)))
     reply = applicant_with("bo", samples.student).get("/me/options?by={days_ago(-3_000)}")
     expect column(reply, "district") == ["farsta", "kista"]
     expect column(reply, "kind") == ["youth", "youth"]
@@ -856,21 +856,17 @@ test "no other district is shown without a range, or to someone who is ahead" wi
 // She was born on 17 May 1990, and has waited 3,000 days.
 const tenant = Applicant { joined_on: days_ago(3_000), born_on: day("1990-05-17") }
 
-fn ten_in_tumba(let_ago: Int) -> List<Rental> {
-  located("tumba", List.filled(10, samples.rental(days_ago(2_500), days_ago(let_ago))))
-}
-
 test "being ahead hides other districts only if that queue has let a home in under 182 days"
     with scenarios {
   with_server(() => {
     (ann, bo) = (landlord("ann"), applicant_with("bo", tenant))
-    post_all(ann, ten_in_tumba(181) + run("kista", 3_400))
+    post_all(ann, located("tumba", building(10, 181, 2_500)) + run("kista", 3_400))
     lately = bo.get("/me/options?district=Tumba")
     expect column(lately, "forecast.standing") == ["ahead"]
     expect column(lately, "forecast.remaining") == ["null"]
     expect lately.json_at("elsewhere") == "[]"
 
-    replace_all(ann, ten_in_tumba(182))
+    replace_all(ann, located("tumba", building(10, 182, 2_500)))
     quiet = bo.get("/me/options?district=Tumba")
     expect quiet.json_at("options") == lately.json_at("options")
     expect column(quiet, "district", "elsewhere") == ["kista"]
@@ -886,7 +882,7 @@ fn three_runs_and_alby() -> List<Rental> {
   run("farsta", 4_000)
     + run("kista", 3_400)
     + run("solna", 3_200)
-    + located("alby", [samples.rental(days_ago(100), days_ago(5))])
+    + located("alby", building(1, 5, 100))
 }
 
 fn ready_in(days: Int) -> Text { "ready_on={days_ago(-days)}" }
@@ -927,7 +923,7 @@ test "a date that would fall before ready_on becomes that day" with scenarios {
 
 test "homes that they'll be too old for by ready_on give no date" with scenarios {
   with_server(() => {
-    post_all(landlord("ann"), samples.up_to_age(25, run("kista", 3_200) + run("kista", 3_200)))
+    post_all(landlord("ann"), up_to_age(25, run("kista", 3_200) + run("kista", 3_200)))
     bo = applicant_with("bo", samples.student)
     expect range_at(bo.get("/me/forecast?{ready_in(999)}")) == (999, 999)
     too_old = bo.get("/me/forecast?{ready_in(1_000)}")
@@ -1019,7 +1015,7 @@ test "someone who is ahead waits until ready_on, and that queue still comes firs
 
 test "a queue that closes before ready_on gives no chance, and saves no days" with scenarios {
   with_server(() => {
-    post_all(landlord("ann"), samples.up_to_age(25, run("kista", 2_900)) + run("farsta", 4_000))
+    post_all(landlord("ann"), up_to_age(25, run("kista", 2_900)) + run("farsta", 4_000))
     bo = applicant_with("bo", samples.student)
     in_time = bo.get("/me/options?district=Farsta&{ready_in(999)}")
     expect ranges(in_time, "elsewhere") == [some((999, 999))]
@@ -1417,13 +1413,13 @@ test "homes that they'll outgrow don't take with them the ones that they won't" 
   with_server(() => {
     bo = applicant_with("bo", Applicant { joined_on: days_ago(700), born_on: day("2003-03-01") })
     up_to_30 = samples.history(ago => 2_000 + ago)
-    post_all(landlord("ann"), samples.up_to_age(30, up_to_30))
+    post_all(landlord("ann"), up_to_age(30, up_to_30))
 
     // Bo is 24, and will be 28 at most.
     alone = bo.get("/me/forecast")
     expect alone.text_at("remaining.latest") == "2031-04-26"
 
-    post_all(landlord("cy"), samples.up_to_age(25, samples.history(ago => 2_600 + ago / 2)))
+    post_all(landlord("cy"), up_to_age(25, run("farsta", 2_600)))
     both = bo.get("/me/forecast")
     expect both.json_at("remaining") == alone.json_at("remaining")
     expect both.int_at("rentals") == 110 and both.int_at("rentals_outgrown") == 110
@@ -1433,7 +1429,7 @@ test "homes that they'll outgrow don't take with them the ones that they won't" 
 test "restricted homes give no date to someone who doesn't qualify" with scenarios {
   with_server(() => {
     restrictions = Restrictions { students_only: true }
-    post_all(landlord("ann"), samples.half_pace().map(home => Rental { ..home, restrictions }))
+    post_all(landlord("ann"), restricted(restrictions, samples.half_pace()))
     details = samples.applicant(days_ago(3_000))
     bo = applicant_with("bo", details)
     cy = applicant_with("cy", Applicant { ..details, is_student: true })

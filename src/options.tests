@@ -1,5 +1,5 @@
 import ./rental { Restrictions }
-import ./samples { days_ago, history, located, restricted, run, student, today }
+import ./samples { building, days_ago, history, located, run, stuck_run, student, today }
 
 fn order_of(homes: [Rental], person: Applicant = student) -> List<Text> {
   ranked_rows(person, homes, today, none, today).map(row => "{row.district} {row.kind.name}")
@@ -15,9 +15,9 @@ test "ranges go by their ends, and not by their starts or by days_behind" {
 }
 
 test "queues with no range go by days_behind, and those without one come last" {
-  homes = located("alby", [samples.rental(days_ago(100), today)])
-    + located("bromma", history(_ => 5_000))
-    + located("kista", history(_ => 3_000))
+  homes = located("alby", building(1, 0, 100))
+    + stuck_run("bromma", 5_000)
+    + stuck_run("kista", 3_000)
     + run("tumba", 6_000)
   expect order_of(homes) == ["tumba ordinary", "kista ordinary", "bromma ordinary", "alby ordinary"]
 }
@@ -73,14 +73,14 @@ test "another district has to end strictly before the earliest of their own" {
 }
 
 test "three districts are offered, however many without a range come before them" {
-  stuck = located("tumba", history(_ => 2_500))
+  stuck = stuck_run("tumba", 2_500)
   others = stuck + run("a", 3_500) + run("b", 3_400) + run("c", 3_300) + run("d", 3_200)
   expect savings([], others) == [("d", none), ("c", none), ("b", none)]
 }
 
 // The student is ahead of these winners, and the last of them got a home 190 days ago.
 fn gone_quiet() -> List<Rental> {
-  located("tumba", history(ago => 2_500 + ago / 2).filter(home => home.days_ago(today) >= 190))
+  run("tumba", 2_500).filter(home => home.days_ago(today) >= 190)
 }
 
 test "a recent rental in one of their rows doesn't make up for another that has gone quiet" {

@@ -1,5 +1,5 @@
 import random
-import ./samples { days_ago, history, today }
+import ./samples { days_ago, history, stuck_run, today }
 
 test "a steady advance is measured" {
   :advancing(advance) = trend(samples.half_pace(), today) else panic("it's advancing")
@@ -9,7 +9,7 @@ test "a steady advance is measured" {
 }
 
 test "a winning date that stands still or moves back isn't advancing" {
-  expect trend(history(_ => 4_000), today) is :not_advancing
+  expect trend(stuck_run("farsta", 4_000), today) is :not_advancing
   expect trend(history(ago => 4_000 - ago), today) is :not_advancing
 }
 
@@ -114,7 +114,7 @@ test "an advance takes ten days of rentals in each period, and one in the last h
 
 test "a standstill is still one when it shows on a few days, or long ago" {
   days = if each(true, false) { [100, 600] } else { List.filled_by(91, i => 182 + 10 * i) }
-  stuck = days.flat_map(ago => List.filled(10, samples.rental(days_ago(4_000), days_ago(ago))))
+  stuck = days.flat_map(ago => samples.building(10, ago, 4_000))
   expect trend(stuck, today) is :not_advancing
 }
 
