@@ -393,10 +393,7 @@ test "an applicant gets a range for their wait, until the evidence goes stale" w
     reply = bo.get("/me/forecast")
     expect reply.text_at("standing") == "catching_up" and reply.int_at("days_behind") == 1_090
     expect reply.int_at("waited.days") == 3_000 and reply.int_at("rentals") == 110
-    expect reply.int_at("remaining.at_least.days") == 1_676
-    expect reply.int_at("remaining.at_most.days") == 2_321
-    expect reply.text_at("remaining.earliest") == "{days_ago(-1_676)}"
-    expect reply.text_at("remaining.latest") == "{days_ago(-2_321)}"
+    expect range_in(reply) == (1_676, 2_321)
     expect bo.get("/me/forecast?min_rooms=3").json_at("remaining") == "null"
 
     kill()
@@ -439,12 +436,6 @@ fn expect_unknown(client: TestClient, trend: Str) {
   expect forecast.text_at("standing") == "unknown" and forecast.json_at("remaining") == "null"
 }
 
-fn days_left(client: TestClient) -> (Int, Int) {
-  forecast = client.get("/me/forecast")
-  expect forecast.text_at("trend") == "advancing"
-  (forecast.int_at("remaining.at_least.days"), forecast.int_at("remaining.at_most.days"))
-}
-
 test "two buildings that were each let in a day give no date" with scenarios {
   with_server(() => {
     post_all(landlord("ann"), building(10, 100, 4_050) + building(10, 600, 4_300))
@@ -458,7 +449,7 @@ test "ten rentals on nine days give no date" with scenarios {
   with_server(() => {
     (ann, bo) = (landlord("ann"), applicant_with("bo", samples.applicant(days_ago(3_000))))
     post_all(ann, samples.half_pace_on(List.filled_by(20, i => 40 * i) + [0]))
-    expect days_left(bo) == (1_338, 3_804)
+    expect range_in(bo.get("/me/forecast")) == (1_338, 3_804)
 
     expect ann.delete("/rentals/9").status() == 204  // the one from 360 days ago
     expect_unknown(bo, "too_few_days")
@@ -479,7 +470,7 @@ test "a date takes a rental that's under 182 days old" with scenarios {
     expect_unknown(bo, "no_recent_rentals")
 
     expect post_rental(ann, "latest", samples.half_pace_on([181])[0]).status() == 201
-    expect days_left(bo) == (1_659, 2_411)
+    expect range_in(bo.get("/me/forecast")) == (1_659, 2_411)
   })
 }
 
@@ -707,8 +698,7 @@ test "each district and kind gets the forecast that it would get alone" with sce
     expect reply.int_at("queues") == 3
     expect column(reply, "district") == ["farsta", "kista", "farsta"]
     expect column(reply, "kind") == ["student", "ordinary", "ordinary"]
-    expect column(reply, "forecast.remaining.at_least.days") == ["257", "612", "1676"]
-    expect column(reply, "forecast.remaining.at_most.days") == ["487", "946", "2321"]
+    expect range_column(reply) == [some((257, 487)), some((612, 946)), some((1_676, 2_321))]
     expect column(reply, "last_year.rentals") == ["37", "37", "37"]
     expect column(reply, "last_year.could_have_won") == ["0", "0", "0"]
     expect column(reply, "open_until") == ["null", "null", "null"]
@@ -750,12 +740,19 @@ test "a chance goes by where the day falls in the range" with scenarios {
   })
 }
 
+// Returns the parameter that a reply's message begins with, or none if it isn't such a 400.
+fn refused_parameter(reply: Reply) -> Text? {
+  if reply.status() != 400 { return none }
+  message = reply.text_at("message")
+  (name, why) = message.cut_text(": ")
+  if why is none { none } else { name }
+}
+
 test "a day that has passed is refused by name" with scenarios {
   with_server(() => {
     bo = applicant_with("bo", samples.student)
     for query in ["by=2027-02-28", "by=1899-12-31", "by=soon", "from=2020-01-01&by=2027-02-28"] {
-      reply = bo.get("/me/options?{query}")
-      expect reply.status() == 400 and reply.text_at("message").starts_with("by: ")
+      expect refused_parameter(bo.get("/me/options?{query}")) == "by"
     }
   })
 }
@@ -769,9 +766,7 @@ test "queues where they're ahead come first, and then those with a range" with s
       == ["ahead", "ahead", "catching_up", "catching_up", "not_catching_up", "unknown"]
     expect column(reply, "chance")
       == ["unknown", "likely", "likely", "likely", "unknown", "unknown"]
-    expect reply.json_at("options.0.forecast.remaining") == "null"
-    expect reply.int_at("options.1.forecast.remaining.at_least.days") == 0
-    expect reply.int_at("options.1.forecast.remaining.at_most.days") == 0
+    expect range_column(reply)[..2] == [none, some((0, 0))]
     expect reply.text_at("options.5.forecast.trend") == "too_few_rentals"
     expect column(reply, "last_year.could_have_won") == ["37", "20", "0", "0", "0", "1"]
     expect reply.int_at("options.5.last_year.rentals") == 1
@@ -786,8 +781,7 @@ test "a youth queue shows when it closes, and its last year even if they'll outg
     expect column(reply, "district") == ["farsta", "kista"]
     expect column(reply, "kind") == ["youth", "youth"]
     expect column(reply, "chance") == ["likely", "unknown"]
-    expect reply.int_at("options.0.forecast.remaining.at_least.days") == 257
-    expect reply.int_at("options.0.forecast.remaining.at_most.days") == 487
+    expect range_column(reply) == [some((257, 487)), none]
     expect reply.int_at("options.1.forecast.rentals") == 0
     expect reply.int_at("options.1.forecast.rentals_outgrown") == 110
     expect reply.int_at("options.1.last_year.rentals") == 37
@@ -870,8 +864,7 @@ test "being ahead hides other districts only if that queue has let a home in und
     quiet = bo.get("/me/options?district=Tumba")
     expect quiet.json_at("options") == lately.json_at("options")
     expect column(quiet, "district", "elsewhere") == ["kista"]
-    expect column(quiet, "forecast.remaining.at_least.days", "elsewhere") == ["612"]
-    expect column(quiet, "forecast.remaining.at_most.days", "elsewhere") == ["946"]
+    expect range_column(quiet, "elsewhere") == [some((612, 946))]
     expect column(quiet, "days_saved", "elsewhere") == ["null"]
     expect not quiet.contains("has_let_lately")
     expect column(bo.get("/me/options"), "district") == ["tumba", "kista"]
@@ -887,11 +880,16 @@ fn three_runs_and_alby() -> List<Rental> {
 
 fn ready_in(days: Int) -> Text { "ready_on={days_ago(-days)}" }
 
-// Returns the range of the forecast at `path`, in days from today.
-fn range_at(reply: Reply, path: Str = "remaining") -> (Int, Int) {
-  (least, most) = (reply.int_at("{path}.at_least.days"), reply.int_at("{path}.at_most.days"))
-  expect reply.text_at("{path}.earliest") == "{days_ago(-least)}"
-  expect reply.text_at("{path}.latest") == "{days_ago(-most)}"
+// Returns a forecast's range in days from today, having checked that its dates and trend agree.
+// `at` is where the forecast is in the reply, as in "options.0.forecast.", unless it's all of it.
+fn range_in(reply: Reply, at: Str = "") -> (Int, Int)? {
+  if reply.json_at("{at}remaining") == "null" { return none }
+
+  least = reply.int_at("{at}remaining.at_least.days")
+  most = reply.int_at("{at}remaining.at_most.days")
+  expect reply.text_at("{at}remaining.earliest") == "{days_ago(-least)}"
+  expect reply.text_at("{at}remaining.latest") == "{days_ago(-most)}"
+  expect reply.text_at("{at}trend") == "advancing"
   (least, most)
 }
 
@@ -912,7 +910,7 @@ test "a date that would fall before ready_on becomes that day" with scenarios {
       (36_500, (36_500, 36_500)),
     ] {
       reply = bo.get("/me/forecast?district=Kista&{ready_in(days)}")
-      expect range_at(reply) == range and reply.text_at("standing") == "catching_up"
+      expect range_in(reply) == range and reply.text_at("standing") == "catching_up"
       expect reply.int_at("days_behind") == 490 and reply.int_at("rentals") == 110
     }
 
@@ -925,16 +923,16 @@ test "homes that they'll be too old for by ready_on give no date" with scenarios
   with_server(() => {
     post_all(landlord("ann"), up_to_age(25, run("kista", 3_200) + run("kista", 3_200)))
     bo = applicant_with("bo", samples.student)
-    expect range_at(bo.get("/me/forecast?{ready_in(999)}")) == (999, 999)
+    expect range_in(bo.get("/me/forecast?{ready_in(999)}")) == (999, 999)
     too_old = bo.get("/me/forecast?{ready_in(1_000)}")
     expect too_old.json_at("remaining") == "null"
     expect too_old.int_at("rentals") == 0 and too_old.int_at("rentals_outgrown") == 220
 
     // The homes that are left give their own range, which is later.
     post_all(landlord("cy"), run("kista", 3_500))
-    expect range_at(bo.get("/me/forecast?{ready_in(999)}")) == (999, 999)
+    expect range_in(bo.get("/me/forecast?{ready_in(999)}")) == (999, 999)
     rest = bo.get("/me/forecast?{ready_in(1_000)}")
-    expect range_at(rest) == (1_000, 1_175) and rest.int_at("rentals_outgrown") == 220
+    expect range_in(rest) == (1_000, 1_175) and rest.int_at("rentals_outgrown") == 220
   })
 }
 
@@ -945,23 +943,19 @@ test "a ready_on that has passed, is too far away or isn't a date is refused by 
     bad: List<Text> = [ready_in(-1), ready_in(36_501), "ready_on=2030-02-30", "ready_on=9999-12-31"]
     for query in bad {
       for target in ["forecast?", "forecast?from=&", "options?", "options?from=&by=2027-02-28&"] {
-        reply = bo.get("/me/{target}{query}")
-        expect reply.status() == 400 and reply.text_at("message").starts_with("ready_on: ")
+        expect refused_parameter(bo.get("/me/{target}{query}")) == "ready_on"
       }
     }
 
     for path in ["/waits", "/pace", "/me/homes", "/me/compromise"] {
-      reply = bo.get("{path}?{ready_in(700)}")
-      expect reply.status() == 400 and reply.text_at("message").starts_with("ready_on: ")
+      expect refused_parameter(bo.get("{path}?{ready_in(700)}")) == "ready_on"
     }
   })
 }
 
-fn ranges(reply: Reply, list: Str = "options") -> List<(Int, Int)?> {
-  List.filled_by(reply.int_at("{list}.size"), i => {
-    path = "{list}.{i}.forecast.remaining"
-    if reply.json_at(path) == "null" { none } else { some(range_at(reply, path)) }
-  })
+// Returns the range of each row in one of the lists of /me/options.
+fn range_column(reply: Reply, list: Str = "options") -> List<(Int, Int)?> {
+  List.filled_by(reply.int_at("{list}.size"), i => range_in(reply, "{list}.{i}.forecast."))
 }
 
 test "the rows' chances and order go by the ranges that are shown" with scenarios {
@@ -970,7 +964,7 @@ test "the rows' chances and order go by the ranges that are shown" with scenario
     bo = applicant_with("bo", tenant)
     reply = bo.get("/me/options?{ready_in(700)}&by={days_ago(-700)}")
     expect column(reply, "district") == ["solna", "kista", "farsta", "alby"]
-    expect ranges(reply) == [some((700, 700)), some((700, 946)), some((1_676, 2_321)), none]
+    expect range_column(reply) == [some((700, 700)), some((700, 946)), some((1_676, 2_321)), none]
     expect column(reply, "chance") == ["likely", "possible", "unlikely", "unknown"]
     expect reply.json_at("options.1.forecast")
       == bo.get("/me/forecast?district=Kista&{ready_in(700)}").body
@@ -992,7 +986,7 @@ test "another district saves only the days after ready_on" with scenarios {
     expect column(soon, "days_saved", "elsewhere") == ["1621", "1375"]
 
     late = bo.get("/me/options?district=Farsta&{ready_in(2_320)}")
-    expect ranges(late) == [some((2_320, 2_321))]
+    expect range_column(late) == [some((2_320, 2_321))]
     expect column(late, "district", "elsewhere") == ["kista", "solna"]
     expect column(late, "days_saved", "elsewhere") == ["1", "1"]
     expect bo.get("/me/options?district=Farsta&{ready_in(2_321)}").json_at("elsewhere") == "[]"
@@ -1005,11 +999,11 @@ test "someone who is ahead waits until ready_on, and that queue still comes firs
     bo = applicant_with("bo", tenant)
     tumba = bo.get("/me/forecast?district=Tumba&{ready_in(400)}")
     expect tumba.text_at("standing") == "ahead" and tumba.int_at("days_behind") == -10
-    expect range_at(tumba) == (400, 400)
+    expect range_in(tumba) == (400, 400)
 
     reply = bo.get("/me/options?{ready_in(1_000)}")
     expect column(reply, "district") == ["tumba", "kista"]
-    expect ranges(reply) == [some((1_000, 1_000)), some((1_000, 1_000))]
+    expect range_column(reply) == [some((1_000, 1_000)), some((1_000, 1_000))]
   })
 }
 
@@ -1018,12 +1012,12 @@ test "a queue that closes before ready_on gives no chance, and saves no days" wi
     post_all(landlord("ann"), up_to_age(25, run("kista", 2_900)) + run("farsta", 4_000))
     bo = applicant_with("bo", samples.student)
     in_time = bo.get("/me/options?district=Farsta&{ready_in(999)}")
-    expect ranges(in_time, "elsewhere") == [some((999, 999))]
+    expect range_column(in_time, "elsewhere") == [some((999, 999))]
 
     too_old = "{ready_in(1_000)}&by={days_ago(-3_000)}"
     expect bo.get("/me/options?district=Farsta&{too_old}").json_at("elsewhere") == "[]"
     kista = bo.get("/me/options?district=Kista&{too_old}")
-    expect ranges(kista) == [none] and column(kista, "chance") == ["unknown"]
+    expect range_column(kista) == [none] and column(kista, "chance") == ["unknown"]
     expect column(kista, "open_until") == ["{days_ago(-999)}"]
     expect column(kista, "district", "elsewhere") == ["farsta"]
   })
@@ -1036,7 +1030,7 @@ test "a building that's let in a day doesn't decide a forecast, but is still cou
     post_all(landlord("ann"), run("farsta", 3_400))
     post_all(cy, building(40, 30, 1_000))
     forecast = bo.get("/me/forecast")
-    expect forecast.text_at("standing") == "catching_up" and range_at(forecast) == (596, 950)
+    expect forecast.text_at("standing") == "catching_up" and range_in(forecast) == (596, 950)
     expect forecast.int_at("days_behind") == 495
     expect forecast.int_at("rentals") == 150 and forecast.int_at("rentals_outgrown") == 0
 
@@ -1076,13 +1070,13 @@ test "neither ready_on nor joining earlier takes away the range of unrestricted 
       (2_000, (2_000, 2_000)),
     ] {
       reply = bo.get("/me/forecast?{ready_in(days)}")
-      expect basis_of(reply) == ("catching_up", 110, 330) and range_at(reply) == range
+      expect basis_of(reply) == ("catching_up", 110, 330) and range_in(reply) == range
     }
 
     for i in 0..110 { expect cy.delete("/rentals/{i}").status() == 204 }
     _ = save_details(bo, Applicant { ..turns_23_in_51_days, joined_on: days_ago(1_100) })
     earlier = bo.get("/me/forecast")
-    expect basis_of(earlier) == ("catching_up", 110, 220) and range_at(earlier) == (434, 717)
+    expect basis_of(earlier) == ("catching_up", 110, 220) and range_in(earlier) == (434, 717)
   })
 }
 
@@ -1095,7 +1089,7 @@ test "youth homes that stand still don't hide the range of the others" with scen
     bo = applicant_with("bo", turns_26_in_417_days)
     for (days, range) in [(0, (612, 946)), (700, (700, 946))] {
       reply = bo.get("/me/forecast?{ready_in(days)}")
-      expect basis_of(reply) == ("catching_up", 110, 220) and range_at(reply) == range
+      expect basis_of(reply) == ("catching_up", 110, 220) and range_in(reply) == range
     }
 
     expect basis_of(bo.get("/me/forecast?kind=youth")) == ("not_catching_up", 220, 0)
@@ -1113,7 +1107,7 @@ test "homes that close before ready_on give no standing, and hide no other distr
     expect bo.get("/me/options?district=Tumba&{ready_in(416)}").json_at("elsewhere") == "[]"
 
     too_old = bo.get("/me/forecast?{ready_in(417)}")
-    expect basis_of(too_old) == ("catching_up", 110, 220) and range_at(too_old) == (612, 946)
+    expect basis_of(too_old) == ("catching_up", 110, 220) and range_in(too_old) == (612, 946)
     tumba = bo.get("/me/options?district=Tumba&{ready_in(417)}")
     expect column(tumba, "forecast.standing") == ["unknown"]
     expect column(tumba, "forecast.trend") == ["too_few_rentals"]
@@ -1138,7 +1132,7 @@ test "a queue that has stopped isn't recommended over one that still moves" with
     bo = applicant_with("bo", tenant)
     reply = bo.get("/me/options?by={days_ago(-365)}")
     expect column(reply, "district") == ["steady", "slow", "stopped", "back"]
-    expect ranges(reply) == [some((0, 86)), some((0, 1_947)), none, none]
+    expect range_column(reply) == [some((0, 86)), some((0, 1_947)), none, none]
     expect column(reply, "chance") == ["likely", "possible", "unknown", "unknown"]
     expect column(reply, "forecast.trend")[2..] == ["may_have_stopped", "may_have_stopped"]
     expect column(reply, "forecast.standing")[2..] == ["unknown", "unknown"]
@@ -1161,8 +1155,7 @@ test "a by that's before ready_on is refused by name" with scenarios {
   with_server(() => {
     bo = applicant_with("bo", tenant)
     for query in ["by={days_ago(-699)}", "by=2027-02-28", "from=&by={days_ago(-699)}"] {
-      reply = bo.get("/me/options?{ready_in(700)}&{query}")
-      expect reply.status() == 400 and reply.text_at("message").starts_with("by: ")
+      expect refused_parameter(bo.get("/me/options?{ready_in(700)}&{query}")) == "by"
     }
   })
 }
@@ -1241,8 +1234,7 @@ test "an unknown, empty or repeated kind is refused by name" with scenarios {
     bo = applicant_with("bo", samples.student)
     for (path, _) in searches {
       for kinds in ["luxury", "Youth", "0", "", "youth&kind=", "youth&kind", "youth&kind=youth"] {
-        reply = bo.get("{path}?kind={kinds}")
-        expect reply.status() == 400 and reply.text_at("message").starts_with("kind: ")
+        expect refused_parameter(bo.get("{path}?kind={kinds}")) == "kind"
       }
     }
   })
@@ -1260,8 +1252,7 @@ test "a search is refused if it has a parameter that its route doesn't take" wit
       ("/me/options?from=2020-01-01", "from"),
       ("/me/compromise?limit=5", "limit"),
     ] {
-      reply = bo.get(target)
-      expect reply.status() == 400 and reply.text_at("message").starts_with("{name}: ")
+      expect refused_parameter(bo.get(target)) == name
     }
 
     expect bo.get("/me/homes?district=Kista&district=Solna&offset=0&limit=5").status() == 200
@@ -1306,17 +1297,18 @@ test "a search reads each parameter that it's sent, or else refuses it by name" 
   })
 }
 
-// Returns the reply of each route that draws on the rentals.
-fn search_all(client: TestClient) -> List<Text> {
-  searches.map(((path, _)) => client.get("{path}?max_rent=8000").body)
+// Returns the reply of each route that draws on the rentals, by its path.
+fn search_all(client: TestClient) -> Map<Text, Text> {
+  Map.of(searches, ((path, _)) => (path, client.get("{path}?max_rent=8000").body))
 }
 
-fn all_differ(replies: [Text], others: [Text]) -> Bool {
-  replies.all(reply => not others.has(reply))
+fn all_differ(replies: Map<Text, Text>, others: Map<Text, Text>) -> Bool {
+  replies.all((_, reply) => not others.values().has(reply))
 }
 
-// Returns rentals that change every reply of `search_all`, for someone 3,000 days in line.
-fn easy_rentals(restrictions: Restrictions = Restrictions {}) -> List<Rental> {
+// Returns homes that change every reply of `search_all`, for someone 3,000 days in line. One is
+// within its rent, and the other takes a compromise.
+fn homes_for_every_search(restrictions: Restrictions = Restrictions {}) -> List<Rental> {
   home = Rental { ..samples.rental(days_ago(1_000), days_ago(10)), restrictions }
   [home, Rental { ..home, rent: 8_100 }]
 }
@@ -1335,8 +1327,12 @@ fn as_json(restrictions: Restrictions) -> Text {
   json.parse(json.encode(Rental { ..ten_years, restrictions })).at("restrictions").json()
 }
 
-fn with_one_restricted(replies: [Text]) -> List<Text> {
-  replies.map(reply => reply.replace(`"rentals_restricted":0`, `"rentals_restricted":1`))
+fn replace_in_each(replies: Map<Text, Text>, old_text: Str, new_text: Str) -> Map<Text, Text> {
+  Map.of_pairs(replies.map((path, reply) => (path, reply.replace(old_text, new_text))))
+}
+
+fn with_one_restricted(replies: Map<Text, Text>) -> Map<Text, Text> {
+  replace_in_each(replies, `"rentals_restricted":0`, `"rentals_restricted":1`)
 }
 
 test "no route counts a restricted home, except for someone who qualifies" with scenarios {
@@ -1345,7 +1341,7 @@ test "no route counts a restricted home, except for someone who qualifies" with 
     (cy, bo, newcomer) = (landlord("cy"), applicant_with("bo", details), sign_up("di"))
     post_all(landlord("ann"), samples.half_pace())
     (without, for_guests) = (search_all(bo), search_all(anonymous()))
-    post_all(cy, easy_rentals())
+    post_all(cy, homes_for_every_search())
     unrestricted = search_all(bo)
     expect all_differ(unrestricted, without)
 
@@ -1358,25 +1354,26 @@ test "no route counts a restricted home, except for someone who qualifies" with 
       (Restrictions { min_household: 4 }, Applicant { ..details, household: 4 }),
       (Restrictions { max_household: 2 }, Applicant { ..details, household: 2 }),
     ] {
-      replace_all(cy, easy_rentals(restrictions))
+      replace_all(cy, homes_for_every_search(restrictions))
       expect save_details(bo, details).status() == 204
       expect search_all(bo) == with_one_restricted(without)
 
       // Without details, only /waits and /pace answer.
       for stranger in [anonymous(), newcomer] {
-        expect search_all(stranger)[..2] == with_one_restricted(for_guests)[..2]
+        (seen, expected) = (search_all(stranger), with_one_restricted(for_guests))
+        for path in ["/waits", "/pace"] { expect seen[path] == expected[path] }
       }
 
       // The only differences from an ordinary home are that /me/homes shows its restrictions, and
       // that a student home has its own row in /me/options.
       expect save_details(bo, qualified).status() == 204
-      (shown, nothing_shown) = (as_json(restrictions), as_json(Restrictions {}))
-      replies = search_all(bo).map(reply => reply.replace(shown, nothing_shown))
-      if restrictions.students_only {
-        expect replies[..5] == unrestricted[..5]
-        expect column(bo.get("/me/options?max_rent=8000"), "forecast.rentals") == ["110", "1"]
-      } else {
-        expect replies == unrestricted
+      replies = replace_in_each(search_all(bo), as_json(restrictions), as_json(Restrictions {}))
+      for path, reply in replies {
+        if restrictions.students_only and path == "/me/options" {
+          expect column(bo.get("/me/options?max_rent=8000"), "forecast.rentals") == ["110", "1"]
+        } else {
+          expect reply == unrestricted[path]
+        }
       }
     }
   })
@@ -1447,11 +1444,11 @@ test "no route counts a rental that's withdrawn, or whose landlord is suspended 
     bo = applicant_with("bo", samples.applicant(days_ago(3_000)))
     post_all(landlord("ann"), samples.half_pace())
     without = search_all(bo)
-    post_all(cy, easy_rentals())
+    post_all(cy, homes_for_every_search())
     counted = search_all(bo)
     expect all_differ(counted, without)
 
-    replace_all(cy, easy_rentals())
+    replace_all(cy, homes_for_every_search())
     expect search_all(bo) == counted
 
     expect boss.delete("/landlords/cy").status() == 204
@@ -1465,7 +1462,7 @@ test "no route counts a rental that's withdrawn, or whose landlord is suspended 
     for reference in ["0", "1"] { expect cy.delete("/rentals/{reference}").status() == 204 }
     expect search_all(bo) == without
 
-    post_all(cy, easy_rentals())
+    post_all(cy, homes_for_every_search())
     expect cy.delete("/me").status() == 204
     wait(1s)  // A background job deletes a removed member's rows.
     expect search_all(bo) == without
@@ -1605,7 +1602,7 @@ test "nobody else can tell that Ann has saved her details" with scenarios {
 test "nobody else can tell what Ann's details are, even her landlord" with scenarios {
   two_worlds.run(with_server, worlds => {
     (ann, bo) = (sign_up("ann"), set_up_customer("bo").people[0])
-    post_all(bo, easy_rentals(Restrictions { students_only: true, max_age: 30 }))
+    post_all(bo, homes_for_every_search(Restrictions { students_only: true, max_age: 30 }))
     student = Applicant {
       joined_on: day("2019-09-09"),
       born_on: day("2001-01-01"),
