@@ -3,44 +3,23 @@ import json
 import tasks
 import server/access_test { Customer }
 import server/request_search
-import server/scenarios { Reply, TestClient, anonymous, as_user, kill, start, wait }
+import server/scenarios { Reply, TestClient, anonymous, kill, start, wait }
 import server/two_worlds
 import ./applicant { Applicant }
 import ./district { District }
-import ./rental { Kronor, Rental, Restrictions, Rooms }
-import ./samples { building, day, days_ago, located, restricted, run, stuck_run, up_to_age }
+import ./rental { Rental, Restrictions, Rooms }
+import ./samples {
+  building, day, days_ago, easy_rental, located, one_of_each_limit, restricted, run, stuck_run,
+  ten_years, tenant, up_to_age,
+}
+import ./scenes/helpers {
+  MadeUpName, all_differ, applicant_with, column, homes_for_every_search, landlord, log_in,
+  post_all, post_rental, range_column, range_in, ready_in, refused_parameter, replace_all,
+  save_details, search_all, searches, sign_up,
+}
 
-fn with_server(scenario: fn()) {
+pub fn with_server(scenario: fn()) {
   scenarios.run(main, settings: ["ADMIN_NAME=boss", "ADMIN_PASSWORD=boss password"], scenario)
-}
-
-fn sign_up(name: Str) -> TestClient {
-  as_user(name).with_login(anonymous().post("/join", "name={name}&password={name}+password", :form))
-}
-
-fn log_in(name: Str) -> TestClient {
-  as_user(name)
-    .with_login(anonymous().post("/login", "name={name}&password={name}+password", :form))
-}
-
-fn landlord(name: Str) -> TestClient {
-  member = sign_up(name)
-  expect log_in("boss").put("/landlords/{name}", "").status() == 204
-  member
-}
-
-fn save_details(client: TestClient, details: Applicant) -> Reply {
-  client.put("/me/details", json.encode(details))
-}
-
-const ten_years = samples.rental(day("2017-02-01"), day("2027-02-01"))
-
-fn post_rental(client: TestClient, reference: Str, rental: Rental) -> Reply {
-  client.put("/rentals/{reference}", json.encode(rental))
-}
-
-fn post_all(client: TestClient, rentals: [Rental]) {
-  for i, rental in rentals { expect post_rental(client, "{i}", rental).status() == 201 }
 }
 
 test "a rental is saved with its wait, and survives a crash" with scenarios {
@@ -297,6 +276,7 @@ test "a caller is told how many homes are hidden from them" with scenarios {
 }
 
 type LetAgo = Int where 1_090 <= it <= 1_100
+
 data LimitedHome { restrictions: Restrictions, let_ago: LetAgo, is_wished: Bool }
 
 test "each home that meets the wishes in the period is counted, or else reported as restricted" (
@@ -609,20 +589,6 @@ test "a compromise leads only to recent homes that the applicant could have won"
   })
 }
 
-// Returns a home that was let ten days ago, to someone who had joined a hundred days ago.
-fn easy_rental(restrictions: Restrictions, rent: Kronor = 8_000) -> Rental {
-  Rental { ..samples.rental(days_ago(100), days_ago(10)), restrictions, rent }
-}
-
-fn one_of_each_limit() -> List<Rental> {
-  [
-    easy_rental(Restrictions { max_age: 35 }),
-    easy_rental(Restrictions { max_age: 36 }),
-    easy_rental(Restrictions { students_only: true, max_age: 25 }),
-    easy_rental(Restrictions { min_age: 18 }),
-  ]
-}
-
 test "every search keeps to the wished kinds" with scenarios {
   with_server(() => {
     post_all(landlord("ann"), one_of_each_limit())
@@ -683,13 +649,6 @@ fn six_districts() -> List<Rental> {
     + located("alby", building(1, 5, 100))
 }
 
-// Returns a field of each row in one of the reply's lists, as JSON without quotes.
-fn column(reply: Reply, field: Str, list: Str = "options") -> List<Text> {
-  List.filled_by(reply.int_at("{list}.size"), i => {
-    reply.json_at("{list}.{i}.{field}").replace(`"`, "")
-  })
-}
-
 test "each district and kind gets the forecast that it would get alone" with scenarios {
   with_server(() => {
     post_all(landlord("ann"), four_runs())
@@ -738,14 +697,6 @@ test "a chance goes by where the day falls in the range" with scenarios {
       expect column(bo.get("/me/options?by={by}"), "chance") == [chance, chance, chance]
     }
   })
-}
-
-// Returns the parameter that a reply's message begins with, or none if it isn't such a 400.
-fn refused_parameter(reply: Reply) -> Text? {
-  if reply.status() != 400 { return none }
-  message = reply.text_at("message")
-  (name, why) = message.cut_text(": ")
-  if why is none { none } else { name }
 }
 
 test "a day that has passed is refused by name" with scenarios {
@@ -847,9 +798,6 @@ test "no other district is shown without a range, or to someone who is ahead" wi
   })
 }
 
-// She was born on 17 May 1990, and has waited 3,000 days.
-const tenant = Applicant { joined_on: days_ago(3_000), born_on: day("1990-05-17") }
-
 test "being ahead hides other districts only if that queue has let a home in under 182 days"
     with scenarios {
   with_server(() => {
@@ -876,21 +824,6 @@ fn three_runs_and_alby() -> List<Rental> {
     + run("kista", 3_400)
     + run("solna", 3_200)
     + located("alby", building(1, 5, 100))
-}
-
-fn ready_in(days: Int) -> Text { "ready_on={days_ago(-days)}" }
-
-// Returns a forecast's range in days from today, having checked that its dates and trend agree.
-// `at` is where the forecast is in the reply, as in "options.0.forecast.", unless it's all of it.
-fn range_in(reply: Reply, at: Str = "") -> (Int, Int)? {
-  if reply.json_at("{at}remaining") == "null" { return none }
-
-  least = reply.int_at("{at}remaining.at_least.days")
-  most = reply.int_at("{at}remaining.at_most.days")
-  expect reply.text_at("{at}remaining.earliest") == "{days_ago(-least)}"
-  expect reply.text_at("{at}remaining.latest") == "{days_ago(-most)}"
-  expect reply.text_at("{at}trend") == "advancing"
-  (least, most)
 }
 
 test "a date that would fall before ready_on becomes that day" with scenarios {
@@ -951,11 +884,6 @@ test "a ready_on that has passed, is too far away or isn't a date is refused by 
       expect refused_parameter(bo.get("{path}?{ready_in(700)}")) == "ready_on"
     }
   })
-}
-
-// Returns the range of each row in one of the lists of /me/options.
-fn range_column(reply: Reply, list: Str = "options") -> List<(Int, Int)?> {
-  List.filled_by(reply.int_at("{list}.size"), i => range_in(reply, "{list}.{i}.forecast."))
 }
 
 test "the rows' chances and order go by the ranges that are shown" with scenarios {
@@ -1161,7 +1089,9 @@ test "a by that's before ready_on is refused by name" with scenarios {
 }
 
 type DaysAway = Int where 0 <= it <= 4_000
+
 type Pick = Int where 0 <= it <= 7
+
 data MadeUpQueue { is_elsewhere: Bool, restrictions: Pick, lead: Pick, scatter: Pick }
 
 // Returns a home for every fifth week of the last three years, and one that's older.
@@ -1263,18 +1193,6 @@ const wish_names: List<Text> = [
   "district", "kind", "max_rent", "min_rooms", "max_rooms", "min_area",
 ]
 
-// Each route that draws on the rentals, and what it takes besides the wishes.
-const searches: List<(Text, List<Text>)> = [
-  ("/waits", ["from", "to"]),
-  ("/pace", []),
-  ("/me/homes", ["offset", "limit"]),
-  ("/me/forecast", ["ready_on"]),
-  ("/me/compromise", []),
-  ("/me/options", ["ready_on", "by", "offset", "limit"]),
-]
-
-type MadeUpName = Text where it.size <= 40
-
 test "a search reads each parameter that it's sent, or else refuses it by name" (
   made_up: MadeUpName,
 ) with scenarios {
@@ -1295,32 +1213,6 @@ test "a search reads each parameter that it's sent, or else refuses it by name" 
       }
     }
   })
-}
-
-// Returns the reply of each route that draws on the rentals, by its path.
-fn search_all(client: TestClient) -> Map<Text, Text> {
-  Map.of(searches, ((path, _)) => (path, client.get("{path}?max_rent=8000").body))
-}
-
-fn all_differ(replies: Map<Text, Text>, others: Map<Text, Text>) -> Bool {
-  replies.all((_, reply) => not others.values().has(reply))
-}
-
-// Returns homes that change every reply of `search_all`, for someone 3,000 days in line. One is
-// within its rent, and the other takes a compromise.
-fn homes_for_every_search(restrictions: Restrictions = Restrictions {}) -> List<Rental> {
-  home = Rental { ..samples.rental(days_ago(1_000), days_ago(10)), restrictions }
-  [home, Rental { ..home, rent: 8_100 }]
-}
-
-fn replace_all(client: TestClient, rentals: [Rental]) {
-  for i, rental in rentals { expect post_rental(client, "{i}", rental).status() == 200 }
-}
-
-fn applicant_with(name: Str, details: Applicant) -> TestClient {
-  member = sign_up(name)
-  expect save_details(member, details).status() == 204
-  member
 }
 
 fn as_json(restrictions: Restrictions) -> Text {
@@ -1546,7 +1438,7 @@ test "an address may search 600 times a minute" with scenarios {
   })
 }
 
-// The tests below find each route by themselves, starting from what this sends.
+// The next four tests find each route by themselves, starting from what this sends.
 fn set_up_customer(name: Str) -> Customer {
   (owner, spare) = (landlord(name), log_in(name))
   expect post_rental(owner, "{name}-1", ten_years).status() == 201

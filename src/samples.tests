@@ -2,7 +2,7 @@
 import time { Date }
 import ./applicant { Applicant }
 import ./district { District }
-import ./rental { Age, Day, Rental, Restrictions }
+import ./rental { Age, Day, Kronor, Rental, Restrictions }
 
 pub fn day(text: Str) -> Day { Date.parse(text) else panic("it's a date") }
 
@@ -72,4 +72,23 @@ pub fn building(homes: Size, let_ago: Int, joined_ago: Int) -> List<Rental> {
 // Returns rentals on the days of a `run`, whose winners all joined on one day.
 pub fn stuck_run(district: District, joined_ago: Int) -> List<Rental> {
   located(district, history(_ => joined_ago))
+}
+
+pub const ten_years = rental(day("2017-02-01"), day("2027-02-01"))
+
+// She was born on 17 May 1990, so she's 36, and has waited 3,000 days.
+pub const tenant = Applicant { joined_on: days_ago(3_000), born_on: day("1990-05-17") }
+
+// Returns a home that was let ten days ago, to someone who had joined a hundred days ago.
+pub fn easy_rental(restrictions: Restrictions, rent: Kronor = 8_000) -> Rental {
+  Rental { ..rental(days_ago(100), days_ago(10)), restrictions, rent }
+}
+
+pub fn one_of_each_limit() -> List<Rental> {
+  [
+    easy_rental(Restrictions { max_age: 35 }),
+    easy_rental(Restrictions { max_age: 36 }),
+    easy_rental(Restrictions { students_only: true, max_age: 25 }),
+    easy_rental(Restrictions { min_age: 18 }),
+  ]
 }
