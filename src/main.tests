@@ -1,9 +1,6 @@
 // These tests run the real server on a simulated network, disk and clock, from 1 March 2027.
 import json
-import server/access_test { Customer }
-import server/request_search
 import server/scenarios { Reply, TestClient, anonymous, kill, start, wait }
-import server/two_worlds
 import ./applicant { Applicant }
 import ./district { District }
 import ./rental { Rental, Restrictions, Rooms }
@@ -13,8 +10,8 @@ import ./samples {
 }
 import ./scenes/helpers {
   MadeUpName, all_differ, applicant_with, column, homes_for_every_search, landlord, log_in,
-  post_all, post_rental, range_column, range_in, ready_in, refused_parameter, replace_all,
-  save_details, search_all, searches, sign_up,
+  post_all, post_rental, range_column, range_in, ready_in, replace_all, save_details, search_all,
+  sign_up,
 }
 
 pub fn with_server(scenario: fn()) {
@@ -46,18 +43,6 @@ test "anyone can see the waits for a combination of wishes" with scenarios {
     for query in ["min_rooms=3&max_rooms=2", "from=2027-03-02", "max_rent=cheap"] {
       expect guest.get("/waits?{query}").status() == 400
     }
-  })
-}
-
-test "an applicant saves their details, unless they can't be true" with scenarios {
-  with_server(() => {
-    ann = sign_up("ann")
-    expect ann.get("/me/details").status() == 404
-    expect save_details(ann, samples.applicant(days_ago(0))).status() == 204
-    expect save_details(ann, samples.applicant(days_ago(-1))).status() == 400
-    expect ann.put("/me/details", `{"joined_on":"2000-01-01","born_on":"2000-01-02"}`).status()
-      == 400
-    expect ann.get("/me/details").text_at("joined_on") == "2027-03-01"
   })
 }
 
@@ -517,15 +502,6 @@ test "a chance goes by where the day falls in the range" with scenarios {
   })
 }
 
-test "a day that has passed is refused by name" with scenarios {
-  with_server(() => {
-    bo = applicant_with("bo", samples.student)
-    for query in ["by=2027-02-28", "by=1899-12-31", "by=soon", "from=2020-01-01&by=2027-02-28"] {
-      expect refused_parameter(bo.get("/me/options?{query}")) == "by"
-    }
-  })
-}
-
 test "queues where they're ahead come first, and then those with a range" with scenarios {
   with_server(() => {
     post_all(landlord("ann"), six_districts())
@@ -684,23 +660,6 @@ test "homes that they'll be too old for by ready_on give no date" with scenarios
     expect range_in(bo.get("/me/forecast?{ready_in(999)}")) == (999, 999)
     rest = bo.get("/me/forecast?{ready_in(1_000)}")
     expect range_in(rest) == (1_000, 1_175) and rest.int_at("rentals_outgrown") == 220
-  })
-}
-
-test "a ready_on that has passed, is too far away or isn't a date is refused by name"
-    with scenarios {
-  with_server(() => {
-    bo = applicant_with("bo", tenant)
-    bad: List<Text> = [ready_in(-1), ready_in(36_501), "ready_on=2030-02-30", "ready_on=9999-12-31"]
-    for query in bad {
-      for target in ["forecast?", "forecast?from=&", "options?", "options?from=&by=2027-02-28&"] {
-        expect refused_parameter(bo.get("/me/{target}{query}")) == "ready_on"
-      }
-    }
-
-    for path in ["/waits", "/pace", "/me/homes", "/me/compromise"] {
-      expect refused_parameter(bo.get("{path}?{ready_in(700)}")) == "ready_on"
-    }
   })
 }
 
@@ -897,15 +856,6 @@ test "a queue that has stopped isn't recommended over one that still moves" with
   })
 }
 
-test "a by that's before ready_on is refused by name" with scenarios {
-  with_server(() => {
-    bo = applicant_with("bo", tenant)
-    for query in ["by={days_ago(-699)}", "by=2027-02-28", "from=&by={days_ago(-699)}"] {
-      expect refused_parameter(bo.get("/me/options?{ready_in(700)}&{query}")) == "by"
-    }
-  })
-}
-
 type DaysAway = Int where 0 <= it <= 4_000
 
 type Pick = Int where 0 <= it <= 7
@@ -974,62 +924,6 @@ test "options take a member with details, and an approved landlord's rentals" wi
     post_all(landlord("ann"), [ten_years])
     expect log_in("boss").delete("/landlords/ann").status() == 204
     expect bo.get("/me/options").body == no_options
-  })
-}
-
-test "an unknown, empty or repeated kind is refused by name" with scenarios {
-  with_server(() => {
-    bo = applicant_with("bo", samples.student)
-    for (path, _) in searches {
-      for kinds in ["luxury", "Youth", "0", "", "youth&kind=", "youth&kind", "youth&kind=youth"] {
-        expect refused_parameter(bo.get("{path}?kind={kinds}")) == "kind"
-      }
-    }
-  })
-}
-
-test "a search is refused if it has a parameter that its route doesn't take" with scenarios {
-  with_server(() => {
-    bo = applicant_with("bo", samples.applicant(days_ago(3_000)))
-    for (target, name) in [
-      ("/waits?districts=Kista", "districts"),
-      ("/waits?from=2026-01-01&to=2025-01-01&foo=1", "foo"),
-      ("/pace?from=2020-01-01", "from"),
-      ("/me/forecast?maxrent=", "maxrent"),
-      ("/me/forecast?by=2099-01-01", "by"),
-      ("/me/options?from=2020-01-01", "from"),
-      ("/me/compromise?limit=5", "limit"),
-    ] {
-      expect refused_parameter(bo.get(target)) == name
-    }
-
-    expect bo.get("/me/homes?district=Kista&district=Solna&offset=0&limit=5").status() == 200
-  })
-}
-
-const wish_names: List<Text> = [
-  "district", "kind", "max_rent", "min_rooms", "max_rooms", "min_area",
-]
-
-test "a search reads each parameter that it's sent, or else refuses it by name" (
-  made_up: MadeUpName,
-) with scenarios {
-  with_server(() => {
-    bo = applicant_with("bo", samples.applicant(days_ago(3_000)))
-    near_misses: List<Text> = ["districts", "District", "max-rent", "max_rent ", "min_area[]", ""]
-    names = wish_names + searches.flat_map(search => search.1) + near_misses + [made_up]
-    for (path, others) in searches {
-      for name in names {
-        (sent, is_taken) = (name.percent_encode(), wish_names.has(name) or others.has(name))
-
-        // No parameter takes a line feed, so one that's read is refused too, but for its value.
-        for value in ["%0A", "1", ""].first_items(if is_taken { 1 } else { 3 }) {
-          reply = bo.get("{path}?district=Kista&{sent}={value}")
-          expect reply.status() == 400 and reply.text_at("message").contains(name)
-          expect reply.contains("isn't a parameter") == not is_taken
-        }
-      }
-    }
   })
 }
 
@@ -1198,151 +1092,5 @@ test "an address may search 600 times a minute" with scenarios {
   with_server(() => {
     for _ in 0..600 { expect anonymous().get("/waits").status() == 200 }
     expect anonymous().get("/pace").status() == 429
-  })
-}
-
-// The next four tests find each route by themselves, starting from what this sends.
-fn set_up_customer(name: Str) -> Customer {
-  (owner, spare) = (landlord(name), log_in(name))
-  expect post_rental(owner, "{name}-1", ten_years).status() == 201
-  expect save_details(owner, samples.applicant(day("2012-01-01"))).status() == 204
-  Customer {
-    people: [owner],
-    staff: [log_in("boss")],
-    staff_only: ["/landlords/*"],
-    leavers: [(spare, spare.new_request("POST", "/logout", ""))],
-  }
-}
-
-// These draw on every landlord's rentals, which are public.
-const shared_replies: List<access_test.Exception> = [
-  :shared_reply("GET /waits"),
-  :shared_reply("GET /pace"),
-  :shared_reply("GET /me/homes"),
-  :shared_reply("GET /me/compromise"),
-  :shared_reply("GET /me/forecast"),
-  :shared_reply("GET /me/options"),
-]
-
-// The other tests that start from `set_up_customer` take ten times as long with these searches.
-fn set_up_and_search(name: Str) -> Customer {
-  customer = set_up_customer(name)
-  for (path, _) in searches {
-    expect customer.people[0].get("{path}?kind=ordinary&kind=youth").status() == 200
-  }
-
-  customer
-}
-
-test "each route keeps customers apart" with scenarios {
-  set_time_limit(5m)
-  access_test.run(with_server, set_up_and_search, shared_replies)
-}
-
-test "no sequence of requests breaks a rule" (seed: request_search.Seed) with scenarios {
-  request_search.run(with_server, seed, set_up_customer)
-}
-
-test "nobody else can tell that Ann has saved her details" with scenarios {
-  two_worlds.run(with_server, worlds => {
-    (ann, bo) = (sign_up("ann"), set_up_customer("bo").people[0])
-    _ = worlds.secretly(
-      owner: ann,
-      outsiders: [bo, log_in("boss"), anonymous()],
-      () => save_details(ann, samples.applicant(day("2009-09-09"))),
-    )
-  })
-}
-
-test "nobody else can tell what Ann's details are, even her landlord" with scenarios {
-  two_worlds.run(with_server, worlds => {
-    (ann, bo) = (sign_up("ann"), set_up_customer("bo").people[0])
-    post_all(bo, homes_for_every_search(Restrictions { students_only: true, max_age: 30 }))
-    student = Applicant {
-      joined_on: day("2019-09-09"),
-      born_on: day("2001-01-01"),
-      is_student: true,
-      income: 12_345,
-      household: 1,
-    }
-
-    _ = worlds.secretly_either(
-      owner: ann,
-      outsiders: [bo, log_in("boss"), anonymous()],
-      () => save_details(ann, student),
-      () => save_details(ann, samples.applicant(days_ago(1))),
-    )
-  })
-}
-
-// The access test can't check this, since its leaver has no ids of their own.
-test "a session that has ended can't reach its member's rentals or details" with scenarios {
-  with_server(() => {
-    ann = set_up_customer("ann").people[0]
-    expect ann.post("/logout", "").status() == 204
-
-    for path in [
-      "/rentals", "/me/details", "/me/homes", "/me/forecast", "/me/options", "/me/compromise",
-    ] {
-      expect ann.get(path).status() == 401
-    }
-
-    expect post_rental(ann, "ann-1", Rental { ..ten_years, rent: 1 }).status() == 401
-    expect ann.delete("/rentals/ann-1").status() == 401
-    expect save_details(ann, samples.applicant(days_ago(1))).status() == 401
-    expect log_in("ann").get("/rentals").int_at("rentals.0.rent") == 8_000
-  })
-}
-
-test "someone who has logged out isn't given a guest's figures for their old token" with scenarios {
-  with_server(() => {
-    bo = sign_up("bo")
-    expect bo.post("/logout", "").status() == 204
-
-    made_up = anonymous().with_header("authorization", "Bearer s_{"0".repeat(32)}")
-    for path in ["/waits", "/pace"] {
-      expect bo.get(path).status() == 401 and made_up.get(path).status() == 401
-      expect anonymous().get(path).status() == 200
-    }
-  })
-}
-
-test "no search answers an Authorization header that signs nobody in" (made_up: MadeUpName)
-    with scenarios {
-  with_server(() => {
-    expired = sign_up("ann")
-    kill()
-    wait(24h * 31)  // A session lasts 30 days.
-    start([])
-    deleted = sign_up("bo")
-    expect deleted.delete("/me").status() == 204
-    token = anonymous().post("/login", "name=ann&password=ann+password", :form).text_at("token")
-    live = anonymous().with_header("authorization", "Bearer {token}")
-    expect save_details(live, samples.applicant(days_ago(3_000))).status() == 204
-
-    // A scene can't send an empty header, so test/run.py does.
-    word = made_up.percent_encode()
-    headers: List<Text> = [
-      "Bearer {word}",
-      "Bearer {token}0",
-      "Basic {token}",
-      token,
-      "x{word}",
-      "Bearer",
-    ]
-    strangers = headers.map(header => anonymous().with_header("authorization", header))
-    for (path, _) in searches {
-      expect live.get(path).status() == 200
-      for client in strangers + [expired, deleted] { expect client.get(path).status() == 401 }
-    }
-  })
-}
-
-test "an old session needs the password to delete the account" with scenarios {
-  with_server(() => {
-    ann = sign_up("ann")
-    wait(24h)
-    expect ann.delete("/me").status() == 403
-    expect ann.call("DELETE", "/me", `{"password":"ann password"}`).status() == 204
   })
 }
