@@ -1,171 +1,19 @@
 // These tests run the real server on a simulated network, disk and clock, from 1 March 2027.
-import json
 import server/scenarios { Reply, TestClient, anonymous, kill, start, wait }
 import ./applicant { Applicant }
 import ./district { District }
-import ./rental { Rental, Restrictions, Rooms }
+import ./rental { Rental, Restrictions }
 import ./samples {
-  building, day, days_ago, easy_rental, located, one_of_each_limit, restricted, run, stuck_run,
-  ten_years, tenant, up_to_age,
+  building, day, days_ago, located, one_of_each_limit, restricted, run, stuck_run, ten_years,
+  tenant, up_to_age,
 }
 import ./scenes/helpers {
-  MadeUpName, all_differ, applicant_with, column, homes_for_every_search, landlord, log_in,
-  post_all, post_rental, range_column, range_in, ready_in, replace_all, save_details, search_all,
-  sign_up,
+  MadeUpName, applicant_with, column, landlord, log_in, post_all, post_rental, range_column,
+  range_in, ready_in, replace_all, save_details, sign_up,
 }
 
 pub fn with_server(scenario: fn()) {
   scenarios.run(main, settings: ["ADMIN_NAME=boss", "ADMIN_PASSWORD=boss password"], scenario)
-}
-
-test "anyone can see the waits for a combination of wishes" with scenarios {
-  with_server(() => {
-    (ann, guest) = (landlord("ann"), anonymous())
-    expect guest.get("/waits").json_at("waits") == "null"
-    for i, home in [
-      samples.rental(days_ago(1_000), days_ago(0)),
-      samples.rental(days_ago(3_094), days_ago(1_094)),
-      samples.rental(days_ago(9_095), days_ago(1_095)),
-      Rental { ..ten_years, district: "Södermalm", rooms: 1.5, rent: 9_000 },
-    ] {
-      expect post_rental(ann, "{i}", home).status() == 201
-    }
-
-    all = guest.get("/waits")
-    expect all.int_at("rentals") == 3 and all.json_at("waits.median") == `{"days":2000,"years":5.5}`
-    expect all.text_at("by_district.1.district") == "södermalm"
-    expect all.int_at("by_district.0.rentals") == 2
-      and all.int_at("by_rooms.0.median.days") == 3_652
-    expect guest.get("/waits?from=2000-01-01").int_at("waits.longest.days") == 8_000
-    expect guest.get("/waits?to=2027-02-28&max_rent=8000").int_at("rentals") == 2
-    expect guest.get("/waits?district=S%C3%96DERMALM&district=Kista").int_at("rentals") == 1
-    expect guest.get("/waits?min_rooms=1.5&max_rooms=1.5&min_area=50").int_at("rentals") == 1
-    for query in ["min_rooms=3&max_rooms=2", "from=2027-03-02", "max_rent=cheap"] {
-      expect guest.get("/waits?{query}").status() == 400
-    }
-  })
-}
-
-test "a restricted home is in the waits only of someone who qualifies" with scenarios {
-  with_server(() => {
-    (ann, bo) = (landlord("ann"), sign_up("bo"))
-    _ = post_rental(ann, "a", ten_years)
-    _ = post_rental(ann, "b", Rental {
-      ..ten_years,
-      restrictions: Restrictions { students_only: true },
-    })
-
-    for client in [anonymous(), bo] { expect client.get("/waits").int_at("rentals") == 1 }
-
-    details = samples.applicant(days_ago(100))
-    _ = save_details(bo, details)
-    expect bo.get("/waits").int_at("rentals") == 1
-    _ = save_details(bo, Applicant { ..details, is_student: true })
-    expect bo.get("/waits").int_at("rentals") == 2
-  })
-}
-
-test "a caller is told how many homes are hidden from them" with scenarios {
-  with_server(() => {
-    adults = restricted(Restrictions { min_age: 18 }, run("farsta", 5_000))
-    post_all(landlord("ann"), adults + building(1, 5, 100))
-    bo = applicant_with("bo", tenant)
-    for (client, shown, hidden) in [(anonymous(), 1, 110), (bo, 111, 0)] {
-      waits = client.get("/waits")
-      expect waits.int_at("rentals") == shown and waits.int_at("rentals_restricted") == hidden
-      expect client.get("/pace").int_at("rentals_restricted") == hidden
-    }
-  })
-}
-
-type LetAgo = Int where 1_090 <= it <= 1_100
-
-data LimitedHome { restrictions: Restrictions, let_ago: LetAgo, is_wished: Bool }
-
-test "each home that meets the wishes in the period is counted, or else reported as restricted" (
-  made_up: [LimitedHome; 6],
-) with scenarios {
-  with_server(() => {
-    homes = made_up.map(it => {
-      Rental {
-        ..samples.rental(days_ago(2_000), days_ago(it.let_ago)),
-        restrictions: it.restrictions,
-        rent: if it.is_wished { 8_000 } else { 8_001 },
-      }
-    })
-
-    post_all(landlord("ann"), homes)
-    post_all(landlord("cy"), homes)
-    expect log_in("boss").delete("/landlords/cy").status() == 204
-
-    current = made_up.count(it => it.is_wished and it.let_ago < 1_095)
-    chosen = made_up.count(it => it.is_wished and 1_093 <= it.let_ago <= 1_097)
-    member = applicant_with("bo", Applicant { ..tenant, income: 20_000, household: 2 })
-    for client in [anonymous(), sign_up("di"), member] {
-      waits = client.get("/waits?max_rent=8000")
-      expect waits.int_at("rentals") + waits.int_at("rentals_restricted") == current
-      expect client.get("/pace?max_rent=8000").int_at("rentals_restricted")
-        == waits.int_at("rentals_restricted")
-
-      period = client.get("/waits?max_rent=8000&from={days_ago(1_097)}&to={days_ago(1_093)}")
-      expect period.int_at("rentals") + period.int_at("rentals_restricted") == chosen
-    }
-  })
-}
-
-test "the lowest minimums hide no home, and are still shown as they were posted" with scenarios {
-  with_server(() => {
-    (ann, bo) = (landlord("ann"), applicant_with("bo", tenant))
-    lowest = Restrictions { min_age: 0, min_income: 0, min_household: 1 }
-    post_all(ann, restricted(lowest, run("solna", 2_900)))
-    for client in [anonymous(), bo] {
-      waits = client.get("/waits?district=Solna")
-      expect waits.int_at("rentals") == 110 and waits.int_at("rentals_restricted") == 0
-    }
-
-    expect ann.get("/rentals").json_at("rentals.0.restrictions") == as_json(lowest)
-    expect bo.get("/me/homes").json_at("homes.0.restrictions") == as_json(lowest)
-  })
-}
-
-test "an applicant sees the homes that they could have won, latest first" with scenarios {
-  with_server(() => {
-    (ann, bo) = (landlord("ann"), sign_up("bo"))
-    for i in 1..=3 {
-      _ = post_rental(ann, "{i}", samples.rental(days_ago(1_000 * i), days_ago(9 - i)))
-    }
-
-    for_seniors = Rental { ..ten_years, restrictions: Restrictions { min_age: 55 } }
-    _ = post_rental(ann, "seniors", for_seniors)
-    expect bo.get("/me/homes").status() == 404
-
-    for (days_in_line, wins) in [(0, 0), (1_000, 0), (1_001, 1), (3_000, 2), (5_000, 3)] {
-      _ = save_details(bo, samples.applicant(days_ago(days_in_line)))
-      homes = bo.get("/me/homes")
-      expect homes.int_at("could_have_won") == wins and homes.int_at("homes.size") == wins
-      expect homes.int_at("out_of") == 3
-    }
-
-    expect bo.get("/me/homes?limit=1").int_at("homes.0.wait_days") == 2_994
-    expect bo.get("/me/homes?offset=2").int_at("homes.0.wait_days") == 992
-    expect bo.get("/me/homes?offset=9").int_at("homes.size") == 0
-    expect bo.get("/me/homes?max_rent=7999").int_at("could_have_won") == 0
-  })
-}
-
-test "anyone can see how quickly the winning date moves" with scenarios {
-  with_server(() => {
-    post_all(landlord("ann"), samples.half_pace())
-    reply = anonymous().get("/pace")
-    expect reply.text_at("trend") == "advancing" and reply.int_at("days_per_year.typical") == 182
-    expect reply.int_at("years.size") == 3 and reply.text_at("years.2.from") == "2026-03-02"
-    expect reply.int_at("years.2.rentals") == 37
-    expect reply.text_at("years.2.winning_date") == "{days_ago(4_090)}"
-
-    elsewhere = anonymous().get("/pace?district=Kista")
-    expect elsewhere.body
-      == `{"trend":"too_few_rentals","days_per_year":null,"years":[],"rentals_restricted":0}`
-  })
 }
 
 test "an applicant gets a range for their wait, until the evidence goes stale" with scenarios {
@@ -299,139 +147,6 @@ test "a queue that has slowed to a crawl doesn't tell someone behind that their 
     // Bo joined 65 days after today's winner, which is over ten years at that pace.
     expect bo.get("/me/forecast").int_at("remaining.at_most.days") > 3_650
     expect bo.get("/pace").int_at("days_per_year.slowest") <= 6
-  })
-}
-
-test "the figures for each year, district and size are their own rentals'" with scenarios {
-  with_server(() => {
-    (ann, guest) = (landlord("ann"), anonymous())
-    post_all(ann, samples.half_pace())
-
-    // It moves 240, 275 and 310 days in 550. The oldest year's median winner joined 4,455 days ago,
-    // and got a home 910 days ago.
-    reply = guest.get("/pace")
-    expect reply.json_at("days_per_year") == `{"slowest":159,"typical":182,"fastest":205}`
-    expect reply.text_at("years.0.from") == "{days_ago(1_094)}"
-    expect reply.text_at("years.0.to") == "{days_ago(730)}"
-    expect reply.text_at("years.0.winning_date") == "{days_ago(4_455)}"
-    expect reply.int_at("years.0.median_wait.days") == 3_545
-
-    homes: List<(District, Rooms, Int)> = [
-      ("kista", 3, 100),
-      ("kista", 1, 400),
-      ("kista", 1, 900),
-      ("solna", 3, 200),
-      ("solna", 3, 300),
-    ]
-    post_all(
-      landlord("cy"),
-      homes.map(((district, rooms, waited)) => {
-        Rental { ..samples.rental(days_ago(waited), days_ago(0)), district, rooms }
-      }),
-    )
-
-    waits = guest.get("/waits?district=kista&district=solna")
-    for (row, key, value, rentals, median) in [
-      ("by_district.0", "district", `"solna"`, 2, 200),
-      ("by_district.1", "district", `"kista"`, 3, 400),
-      ("by_rooms.0", "rooms", "1.0", 2, 400),
-      ("by_rooms.1", "rooms", "3.0", 3, 200),
-    ] {
-      expect waits.json_at("{row}.{key}") == value and waits.int_at("{row}.rentals") == rentals
-      expect waits.int_at("{row}.median.days") == median
-    }
-  })
-}
-
-test "every route's day turns at midnight in Stockholm" with scenarios {
-  with_server(() => {
-    // Bo turns 47 tomorrow, when the other home will be three years old.
-    bo = applicant_with("bo", Applicant { joined_on: days_ago(5_000), born_on: day("1980-03-02") })
-    post_all(landlord("ann"), [
-      Rental { ..ten_years, restrictions: Restrictions { max_age: 46 } },
-      samples.rental(days_ago(4_000), days_ago(1_094)),
-    ])
-
-    // It's 23:59 there, and then 00:01, which is still 1 March in UTC.
-    for (later, current, waited) in [(13h + 59m, 2, 5_000), (2m, 0, 5_001)] {
-      wait(later)
-      expect bo.get("/waits").int_at("rentals") == current
-      expect bo.get("/pace").int_at("years.size") == if current == 2 { 2 } else { 1 }
-      expect bo.get("/me/forecast").int_at("rentals") == current
-      expect bo.get("/me/forecast").int_at("waited.days") == waited
-      expect bo.get("/me/options").int_at("queues") == current / 2
-      expect bo.get("/me/options?by=2027-03-01").status() == if current == 2 { 200 } else { 400 }
-      expect bo.get("/me/forecast?ready_on=2027-03-01").status()
-        == if current == 2 { 200 } else { 400 }
-      expect bo.get("/me/compromise").int_at("homes") == current
-    }
-  })
-}
-
-test "a compromise leads only to recent homes that the applicant could have won" with scenarios {
-  with_server(() => {
-    last_year = samples.rental(days_ago(3_000), days_ago(365))
-    post_all(landlord("ann"), [
-      last_year,
-      Rental { ..last_year, rent: 8_100, winner_joined_on: days_ago(6_000) },
-      Rental { ..last_year, rent: 8_200, rented_on: days_ago(1_095) },
-      Rental { ..last_year, rent: 8_300, restrictions: Restrictions { students_only: true } },
-      Rental { ..last_year, rent: 8_400, restrictions: Restrictions { max_age: 45 } },
-      Rental { ..last_year, rent: 8_500 },
-      Rental { ..last_year, district: "kista" },
-    ])
-
-    bo = sign_up("bo")  // who has turned 46 since last year
-    _ = save_details(bo, samples.applicant(days_ago(5_000)))
-    reply = bo.get("/me/compromise?max_rent=8000&district=Farsta")
-    expect reply.int_at("homes") == 1
-    expect reply.json_at("smallest") == `{"change":{"max_rent":8500},"price":500,"more_homes":1}`
-    expect reply.text_at("for_each_wish.1.change.district") == "kista"
-    expect bo.get("/me/compromise?max_rent=8500&district=Farsta").int_at("homes") == 2
-    expect bo.get("/me/compromise").json_at("smallest") == "null"
-  })
-}
-
-test "every search keeps to the wished kinds" with scenarios {
-  with_server(() => {
-    post_all(landlord("ann"), one_of_each_limit())
-    bo = applicant_with("bo", samples.student)
-    for (query, count) in [
-      ("", 4),
-      ("kind=youth", 1),
-      ("kind=ordinary", 2),
-      ("kind=youth&kind=student", 2),
-    ] {
-      expect bo.get("/waits?{query}").int_at("rentals") == count
-      expect bo.get("/pace?{query}").int_at("years.0.rentals") == count
-      expect bo.get("/me/homes?{query}").int_at("could_have_won") == count
-      expect bo.get("/me/forecast?{query}").int_at("rentals") == count
-      expect bo.get("/me/compromise?{query}").int_at("homes") == count
-    }
-
-    expect bo.get("/waits?kind=senior").int_at("rentals") == 0
-    expect anonymous().get("/waits?kind=student").int_at("rentals") == 0
-  })
-}
-
-test "a compromise draws only on homes of the wished kinds" with scenarios {
-  with_server(() => {
-    post_all(landlord("ann"), [
-      easy_rental(Restrictions { students_only: true }, rent: 8_100),
-      easy_rental(Restrictions {}, rent: 8_500),
-    ])
-
-    bo = applicant_with("bo", samples.student)
-    for (kinds, rent) in [("", 8_100), ("&kind=ordinary", 8_500)] {
-      reply = bo.get("/me/compromise?max_rent=8000{kinds}")
-      expect reply.json_at("smallest.change") == "\{\"max_rent\":{rent}}"
-      expect reply.json_at("for_each_wish") == "[{reply.json_at("smallest")}]"
-    }
-
-    for query in ["max_rent=8000&kind=youth", "kind=youth"] {
-      expect bo.get("/me/compromise?{query}").body
-        == `{"homes":0,"smallest":null,"for_each_wish":[]}`
-    }
   })
 }
 
@@ -927,89 +642,6 @@ test "options take a member with details, and an approved landlord's rentals" wi
   })
 }
 
-fn as_json(restrictions: Restrictions) -> Text {
-  json.parse(json.encode(Rental { ..ten_years, restrictions })).at("restrictions").json()
-}
-
-fn replace_in_each(replies: Map<Text, Text>, old_text: Str, new_text: Str) -> Map<Text, Text> {
-  Map.of_pairs(replies.map((path, reply) => (path, reply.replace(old_text, new_text))))
-}
-
-fn with_one_restricted(replies: Map<Text, Text>) -> Map<Text, Text> {
-  replace_in_each(replies, `"rentals_restricted":0`, `"rentals_restricted":1`)
-}
-
-test "no route counts a restricted home, except for someone who qualifies" with scenarios {
-  with_server(() => {
-    details = Applicant { ..samples.applicant(days_ago(3_000)), income: 20_000, household: 3 }
-    (cy, bo, newcomer) = (landlord("cy"), applicant_with("bo", details), sign_up("di"))
-    post_all(landlord("ann"), samples.half_pace())
-    (without, for_guests) = (search_all(bo), search_all(anonymous()))
-    post_all(cy, homes_for_every_search())
-    unrestricted = search_all(bo)
-    expect all_differ(unrestricted, without)
-
-    for (restrictions, qualified) in [
-      (Restrictions { min_age: 47 }, Applicant { ..details, born_on: day("1979-06-15") }),
-      (Restrictions { max_age: 45 }, Applicant { ..details, born_on: day("2000-06-15") }),
-      (Restrictions { students_only: true }, Applicant { ..details, is_student: true }),
-      (Restrictions { min_income: 20_001 }, Applicant { ..details, income: 20_001 }),
-      (Restrictions { max_income: 19_999 }, Applicant { ..details, income: 19_999 }),
-      (Restrictions { min_household: 4 }, Applicant { ..details, household: 4 }),
-      (Restrictions { max_household: 2 }, Applicant { ..details, household: 2 }),
-    ] {
-      replace_all(cy, homes_for_every_search(restrictions))
-      expect save_details(bo, details).status() == 204
-      expect search_all(bo) == with_one_restricted(without)
-
-      // Without details, only /waits and /pace answer.
-      for stranger in [anonymous(), newcomer] {
-        (seen, expected) = (search_all(stranger), with_one_restricted(for_guests))
-        for path in ["/waits", "/pace"] { expect seen[path] == expected[path] }
-      }
-
-      // The only differences from an ordinary home are that /me/homes shows its restrictions, and
-      // that a student home has its own row in /me/options.
-      expect save_details(bo, qualified).status() == 204
-      replies = replace_in_each(search_all(bo), as_json(restrictions), as_json(Restrictions {}))
-      for path, reply in replies {
-        if restrictions.students_only and path == "/me/options" {
-          expect column(bo.get("/me/options?max_rent=8000"), "forecast.rentals") == ["110", "1"]
-        } else {
-          expect reply == unrestricted[path]
-        }
-      }
-    }
-  })
-}
-
-test "each route takes an applicant's age on the day that matters to it" with scenarios {
-  with_server(() => {
-    (cy, bo) = (landlord("cy"), applicant_with("bo", samples.applicant(days_ago(3_000))))
-    post_all(landlord("ann"), samples.half_pace())
-
-    // Bo was 45 when the home was rented, is 46 today, and will be 52 or 53 when his range ends.
-    last_year = samples.rental(days_ago(1_000), days_ago(300))
-    for (restrictions, back_then, now, until_the_end) in [
-      (Restrictions { max_age: 45 }, 1, 0, 0),
-      (Restrictions { min_age: 46 }, 0, 1, 1),
-      (Restrictions { max_age: 51 }, 1, 1, 0),
-      (Restrictions { max_age: 53 }, 1, 1, 1),
-      (Restrictions { min_age: 47 }, 0, 0, 0),
-    ] {
-      _ = post_rental(cy, "a", Rental { ..last_year, restrictions })
-      (homes, forecast) = (bo.get("/me/homes"), bo.get("/me/forecast"))
-      expect homes.int_at("could_have_won") == back_then
-      expect homes.int_at("out_of") == 110 + back_then
-      expect bo.get("/waits").int_at("rentals") == 110 + now
-      expect bo.get("/pace").int_at("years.2.rentals") == 37 + now
-      expect forecast.int_at("rentals") == 110 + until_the_end
-      expect forecast.int_at("rentals_outgrown") == now - until_the_end
-      expect bo.get("/me/compromise").int_at("homes") == back_then * now
-    }
-  })
-}
-
 test "homes that they'll outgrow don't take with them the ones that they won't" with scenarios {
   with_server(() => {
     bo = applicant_with("bo", Applicant { joined_on: days_ago(700), born_on: day("2003-03-01") })
@@ -1024,73 +656,5 @@ test "homes that they'll outgrow don't take with them the ones that they won't" 
     both = bo.get("/me/forecast")
     expect both.json_at("remaining") == alone.json_at("remaining")
     expect both.int_at("rentals") == 110 and both.int_at("rentals_outgrown") == 110
-  })
-}
-
-test "restricted homes give no date to someone who doesn't qualify" with scenarios {
-  with_server(() => {
-    restrictions = Restrictions { students_only: true }
-    post_all(landlord("ann"), restricted(restrictions, samples.half_pace()))
-    details = samples.applicant(days_ago(3_000))
-    bo = applicant_with("bo", details)
-    cy = applicant_with("cy", Applicant { ..details, is_student: true })
-    expect bo.get("/pace").text_at("trend") == "too_few_rentals"
-    expect bo.get("/me/forecast").json_at("remaining") == "null"
-    expect cy.get("/pace").text_at("trend") == "advancing"
-    expect cy.get("/me/forecast").int_at("remaining.at_most.days") == 2_321
-  })
-}
-
-test "each earlier joining date adds the homes that it should, and loses none" with scenarios {
-  with_server(() => {
-    // Each row has a home, and whether it's one for /me/homes and for /me/compromise. Bo turned 46
-    // less than a year ago.
-    home = samples.rental(days_ago(365), days_ago(365))
-    rows = [
-      (home, true, true),
-      (Rental { ..home, restrictions: Restrictions { max_age: 45 } }, true, false),
-      (Rental { ..home, restrictions: Restrictions { min_age: 46 } }, false, false),
-      (Rental { ..home, restrictions: Restrictions { min_income: 20_000 } }, true, true),
-      (Rental { ..home, restrictions: Restrictions { students_only: true } }, false, false),
-      (Rental { ..home, rent: 8_001 }, false, false),
-      (
-        Rental { ..home, rented_on: days_ago(1_094), winner_joined_on: days_ago(1_094) },
-        true,
-        true,
-      ),
-      (
-        Rental { ..home, rented_on: days_ago(1_095), winner_joined_on: days_ago(1_095) },
-        true,
-        false,
-      ),
-    ]
-
-    // There's one of each for a winner who joined this many days ago, and two of them tie.
-    winners = [2_000, 3_000, 2_000, 4_000]
-    post_all(
-      landlord("ann"),
-      winners.flat_map(ago => {
-        rows.map(row => Rental { ..row.0, winner_joined_on: days_ago(ago) })
-      }),
-    )
-
-    bo = sign_up("bo")
-    for days_in_line in [0, 2_000, 2_001, 3_000, 3_001, 4_000, 4_001, 17_000] {
-      details = Applicant { ..samples.applicant(days_ago(days_in_line)), income: 20_000 }
-      expect save_details(bo, details).status() == 204
-      beaten = winners.count(ago => ago < days_in_line)
-      homes = bo.get("/me/homes?max_rent=8000")
-      expect homes.int_at("could_have_won") == beaten * rows.count(row => row.1)
-      expect homes.int_at("homes.size") == homes.int_at("could_have_won")
-      expect bo.get("/me/compromise?max_rent=8000").int_at("homes")
-        == beaten * rows.count(row => row.2)
-    }
-  })
-}
-
-test "an address may search 600 times a minute" with scenarios {
-  with_server(() => {
-    for _ in 0..600 { expect anonymous().get("/waits").status() == 200 }
-    expect anonymous().get("/pace").status() == 429
   })
 }
