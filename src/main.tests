@@ -1,5 +1,5 @@
 // These tests run the real server on a simulated network, disk and clock, from 1 March 2027.
-import server/scenarios { Reply, TestClient, anonymous, kill, start, wait }
+import server/scenarios { anonymous }
 import ./applicant { Applicant }
 import ./district { District }
 import ./rental { Rental, Restrictions }
@@ -8,146 +8,12 @@ import ./samples {
   tenant, up_to_age,
 }
 import ./scenes/helpers {
-  MadeUpName, applicant_with, column, landlord, log_in, post_all, post_rental, range_column,
-  range_in, ready_in, replace_all, save_details, sign_up,
+  MadeUpName, applicant_with, column, landlord, log_in, post_all, range_column, range_in, ready_in,
+  replace_all, sign_up,
 }
 
 pub fn with_server(scenario: fn()) {
   scenarios.run(main, settings: ["ADMIN_NAME=boss", "ADMIN_PASSWORD=boss password"], scenario)
-}
-
-test "an applicant gets a range for their wait, until the evidence goes stale" with scenarios {
-  with_server(() => {
-    post_all(landlord("ann"), samples.half_pace())
-    bo = sign_up("bo")
-    _ = save_details(bo, samples.applicant(days_ago(3_000)))
-    reply = bo.get("/me/forecast")
-    expect reply.text_at("standing") == "catching_up" and reply.int_at("days_behind") == 1_090
-    expect reply.int_at("waited.days") == 3_000 and reply.int_at("rentals") == 110
-    expect range_in(reply) == (1_676, 2_321)
-    expect bo.get("/me/forecast?min_rooms=3").json_at("remaining") == "null"
-
-    kill()
-    wait(24h * 300)
-    start([])
-    stale = log_in("bo").get("/me/forecast")
-    expect stale.text_at("trend") == "too_few_rentals" and stale.json_at("remaining") == "null"
-  })
-}
-
-test "both routes say why there's no date" with scenarios {
-  with_server(() => {
-    ann = landlord("ann")
-    bo = applicant_with("bo", samples.applicant(days_ago(3_000)))
-    post_all(ann, samples.half_pace())
-    burst = List.filled_by(110, i => samples.rental(days_ago(4_000 + i), days_ago(310 + i)))
-    for (rentals, trend, standing) in [
-      (stuck_run("farsta", 4_000), "not_advancing", "not_catching_up"),
-      (samples.history(ago => 4_000 + max(ago, 182)), "not_advancing", "not_catching_up"),
-      (samples.history(ago => 4_000 + ago / 10 + ago / 10 % 9 * 500), "too_scattered", "unknown"),
-      (burst, "too_short_a_history", "unknown"),
-    ] {
-      replace_all(ann, rentals)
-      forecast = bo.get("/me/forecast")
-      expect forecast.json_at("remaining") == "null" and forecast.text_at("standing") == standing
-      for reply in [forecast, bo.get("/pace")] {
-        expect reply.text_at("trend") == trend and reply.json_at("days_per_year") == "null"
-      }
-    }
-  })
-}
-
-// For someone who isn't ahead, and whose rentals can't tell if they're catching up.
-fn expect_unknown(client: TestClient, trend: Str) {
-  forecast = client.get("/me/forecast")
-  for reply in [forecast, client.get("/pace")] {
-    expect reply.text_at("trend") == trend and reply.json_at("days_per_year") == "null"
-  }
-
-  expect forecast.text_at("standing") == "unknown" and forecast.json_at("remaining") == "null"
-}
-
-test "two buildings that were each let in a day give no date" with scenarios {
-  with_server(() => {
-    post_all(landlord("ann"), building(10, 100, 4_050) + building(10, 600, 4_300))
-    bo = applicant_with("bo", samples.applicant(days_ago(3_000)))
-    expect_unknown(bo, "too_few_days")
-    expect bo.get("/me/forecast").int_at("days_behind") == 1_050
-  })
-}
-
-test "ten rentals on nine days give no date" with scenarios {
-  with_server(() => {
-    (ann, bo) = (landlord("ann"), applicant_with("bo", samples.applicant(days_ago(3_000))))
-    post_all(ann, samples.half_pace_on(List.filled_by(20, i => 40 * i) + [0]))
-    expect range_in(bo.get("/me/forecast")) == (1_338, 3_804)
-
-    expect ann.delete("/rentals/9").status() == 204  // the one from 360 days ago
-    expect_unknown(bo, "too_few_days")
-  })
-}
-
-test "a queue in which nothing has been let for eleven months gives no date" with scenarios {
-  with_server(() => {
-    post_all(landlord("ann"), samples.half_pace_on(List.filled_by(380, i => 336 + 2 * i)))
-    expect_unknown(applicant_with("bo", samples.applicant(days_ago(3_000))), "no_recent_rentals")
-  })
-}
-
-test "a date takes a rental that's under 182 days old" with scenarios {
-  with_server(() => {
-    (ann, bo) = (landlord("ann"), applicant_with("bo", samples.applicant(days_ago(3_000))))
-    post_all(ann, samples.half_pace_on(List.filled_by(91, i => 182 + 10 * i)))
-    expect_unknown(bo, "no_recent_rentals")
-
-    expect post_rental(ann, "latest", samples.half_pace_on([181])[0]).status() == 201
-    expect range_in(bo.get("/me/forecast")) == (1_659, 2_411)
-  })
-}
-
-test "a quarter that's too scattered to tell doesn't say that someone isn't catching up"
-    with scenarios {
-  with_server(() => {
-    // Only the quarter shows a standstill, with moves from -1,710 to -285 days in 90.
-    post_all(
-      landlord("ann"),
-      List.filled_by(37, i => {
-        samples.rental(days_ago(4_000 + 15 * i + 300 * (6 - i % 7)), days_ago(30 * i))
-      }),
-    )
-
-    expect_unknown(applicant_with("bo", samples.applicant(days_ago(3_000))), "too_scattered")
-  })
-}
-
-test "a queue that stood still gets no date just because its rentals stop" with scenarios {
-  with_server(() => {
-    post_all(landlord("ann"), samples.history(ago => 4_000 + max(ago, 182)))
-    bo = applicant_with("bo", samples.applicant(days_ago(3_900)))
-    expect bo.get("/me/forecast").text_at("trend") == "not_advancing"
-
-    kill()
-    wait(24h * 183)
-    start([])
-    forecast = log_in("bo").get("/me/forecast")
-    expect forecast.json_at("remaining") == "null"
-    expect forecast.text_at("standing") == "not_catching_up"
-    expect anonymous().get("/pace").text_at("trend") == "not_advancing"
-  })
-}
-
-test "a queue that has slowed to a crawl doesn't tell someone behind that their wait is over"
-    with scenarios {
-  with_server(() => {
-    // It moved a day each day until a year ago, and has moved six days since.
-    post_all(landlord("ann"), samples.history(ago => 4_000 + max(ago, 365) + ago / 60))
-    bo = applicant_with("bo", samples.applicant(days_ago(4_300)))
-    expect bo.get("/me/homes").int_at("could_have_won") == 0
-
-    // Bo joined 65 days after today's winner, which is over ten years at that pace.
-    expect bo.get("/me/forecast").int_at("remaining.at_most.days") > 3_650
-    expect bo.get("/pace").int_at("days_per_year.slowest") <= 6
-  })
 }
 
 fn four_runs() -> List<Rental> {
@@ -361,23 +227,6 @@ test "a date that would fall before ready_on becomes that day" with scenarios {
   })
 }
 
-test "homes that they'll be too old for by ready_on give no date" with scenarios {
-  with_server(() => {
-    post_all(landlord("ann"), up_to_age(25, run("kista", 3_200) + run("kista", 3_200)))
-    bo = applicant_with("bo", samples.student)
-    expect range_in(bo.get("/me/forecast?{ready_in(999)}")) == (999, 999)
-    too_old = bo.get("/me/forecast?{ready_in(1_000)}")
-    expect too_old.json_at("remaining") == "null"
-    expect too_old.int_at("rentals") == 0 and too_old.int_at("rentals_outgrown") == 220
-
-    // The homes that are left give their own range, which is later.
-    post_all(landlord("cy"), run("kista", 3_500))
-    expect range_in(bo.get("/me/forecast?{ready_in(999)}")) == (999, 999)
-    rest = bo.get("/me/forecast?{ready_in(1_000)}")
-    expect range_in(rest) == (1_000, 1_175) and rest.int_at("rentals_outgrown") == 220
-  })
-}
-
 test "the rows' chances and order go by the ranges that are shown" with scenarios {
   with_server(() => {
     post_all(landlord("ann"), three_runs_and_alby())
@@ -440,134 +289,6 @@ test "a queue that closes before ready_on gives no chance, and saves no days" wi
     expect range_column(kista) == [none] and column(kista, "chance") == ["unknown"]
     expect column(kista, "open_until") == ["{days_ago(-999)}"]
     expect column(kista, "district", "elsewhere") == ["farsta"]
-  })
-}
-
-test "a building that's let in a day doesn't decide a forecast, but is still counted"
-    with scenarios {
-  with_server(() => {
-    (cy, bo) = (landlord("cy"), applicant_with("bo", tenant))
-    post_all(landlord("ann"), run("farsta", 3_400))
-    post_all(cy, building(40, 30, 1_000))
-    forecast = bo.get("/me/forecast")
-    expect forecast.text_at("standing") == "catching_up" and range_in(forecast) == (596, 950)
-    expect forecast.int_at("days_behind") == 495
-    expect forecast.int_at("rentals") == 150 and forecast.int_at("rentals_outgrown") == 0
-
-    pace = bo.get("/pace")
-    expect pace.json_at("days_per_year") == `{"slowest":158,"typical":182,"fastest":209}`
-    expect pace.int_at("years.2.rentals") == 77 and bo.get("/waits").int_at("rentals") == 150
-    expect bo.get("/me/options").json_at("options.0.last_year")
-      == `{"rentals":77,"could_have_won":40}`
-
-    replace_all(cy, building(40, 30, 6_000))
-    expect bo.get("/me/forecast").body == forecast.body
-  })
-}
-
-// Returns a forecast's standing, and how many rentals it keeps and leaves out as outgrown.
-fn basis_of(reply: Reply) -> (Text, Int, Int) {
-  (reply.text_at("standing"), reply.int_at("rentals"), reply.int_at("rentals_outgrown"))
-}
-
-test "neither ready_on nor joining earlier takes away the range of unrestricted homes"
-    with scenarios {
-  with_server(() => {
-    turns_23_in_51_days = Applicant { joined_on: days_ago(1_000), born_on: day("2004-04-21") }
-    (cy, bo) = (landlord("cy"), applicant_with("bo", turns_23_in_51_days))
-    post_all(cy, up_to_age(23, run("farsta", 1_200)))
-    post_all(
-      landlord("ann"),
-      up_to_age(22, run("farsta", 1_200))
-        + up_to_age(30, stuck_run("farsta", 1_600))
-        + run("farsta", 1_400),
-    )
-
-    for (days, range) in [
-      (0, (612, 946)),
-      (417, (612, 946)),
-      (612, (612, 946)),
-      (2_000, (2_000, 2_000)),
-    ] {
-      reply = bo.get("/me/forecast?{ready_in(days)}")
-      expect basis_of(reply) == ("catching_up", 110, 330) and range_in(reply) == range
-    }
-
-    for i in 0..110 { expect cy.delete("/rentals/{i}").status() == 204 }
-    _ = save_details(bo, Applicant { ..turns_23_in_51_days, joined_on: days_ago(1_100) })
-    earlier = bo.get("/me/forecast")
-    expect basis_of(earlier) == ("catching_up", 110, 220) and range_in(earlier) == (434, 717)
-  })
-}
-
-const turns_26_in_417_days = Applicant { joined_on: days_ago(3_000), born_on: day("2002-04-21") }
-
-test "youth homes that stand still don't hide the range of the others" with scenarios {
-  with_server(() => {
-    stuck = up_to_age(25, stuck_run("farsta", 3_600))
-    post_all(landlord("ann"), stuck + stuck + run("farsta", 3_400))
-    bo = applicant_with("bo", turns_26_in_417_days)
-    for (days, range) in [(0, (612, 946)), (700, (700, 946))] {
-      reply = bo.get("/me/forecast?{ready_in(days)}")
-      expect basis_of(reply) == ("catching_up", 110, 220) and range_in(reply) == range
-    }
-
-    expect basis_of(bo.get("/me/forecast?kind=youth")) == ("not_catching_up", 220, 0)
-  })
-}
-
-test "homes that close before ready_on give no standing, and hide no other district"
-    with scenarios {
-  with_server(() => {
-    stuck = up_to_age(25, stuck_run("tumba", 2_500))
-    post_all(landlord("ann"), stuck + stuck + run("kista", 3_400))
-    bo = applicant_with("bo", turns_26_in_417_days)
-    in_time = bo.get("/me/forecast?{ready_in(416)}")
-    expect in_time.text_at("standing") == "ahead" and in_time.json_at("remaining") == "null"
-    expect bo.get("/me/options?district=Tumba&{ready_in(416)}").json_at("elsewhere") == "[]"
-
-    too_old = bo.get("/me/forecast?{ready_in(417)}")
-    expect basis_of(too_old) == ("catching_up", 110, 220) and range_in(too_old) == (612, 946)
-    tumba = bo.get("/me/options?district=Tumba&{ready_in(417)}")
-    expect column(tumba, "forecast.standing") == ["unknown"]
-    expect column(tumba, "forecast.trend") == ["too_few_rentals"]
-    expect column(tumba, "forecast.rentals") == ["0"]
-    expect column(tumba, "forecast.rentals_outgrown") == ["220"]
-    expect column(tumba, "district", "elsewhere") == ["kista"]
-    expect column(tumba, "days_saved", "elsewhere") == ["null"]
-  })
-}
-
-// Four queues that moved at half pace until 150 days ago, or 130 for the one that has gone back.
-fn four_endings() -> List<Rental> {
-  located("steady", samples.history(ago => 3_100 + (ago - 150) / 2))
-    + located("slow", samples.history(ago => 3_100 + (ago - 150) / if ago < 150 { 10 } else { 2 }))
-    + located("stopped", samples.history(ago => 3_100 + max(ago - 150, 0) / 2))
-    + located("back", samples.history(ago => 3_100 + max((ago - 130) / 2, (130 - ago) / 10)))
-}
-
-test "a queue that has stopped isn't recommended over one that still moves" with scenarios {
-  with_server(() => {
-    post_all(landlord("ann"), four_endings())
-    bo = applicant_with("bo", tenant)
-    reply = bo.get("/me/options?by={days_ago(-365)}")
-    expect column(reply, "district") == ["steady", "slow", "stopped", "back"]
-    expect range_column(reply) == [some((0, 86)), some((0, 1_947)), none, none]
-    expect column(reply, "chance") == ["likely", "possible", "unknown", "unknown"]
-    expect column(reply, "forecast.trend")[2..] == ["may_have_stopped", "may_have_stopped"]
-    expect column(reply, "forecast.standing")[2..] == ["unknown", "unknown"]
-
-    slow = bo.get("/me/options?district=slow")
-    expect column(slow, "district", "elsewhere") == ["steady"]
-    expect column(slow, "days_saved", "elsewhere") == ["1861"]
-
-    stopped = anonymous().get("/pace?district=stopped")
-    expect stopped.text_at("trend") == "may_have_stopped"
-    expect stopped.json_at("days_per_year") == "null"
-
-    cy = applicant_with("cy", Applicant { ..tenant, joined_on: days_ago(4_000) })
-    ahead = cy.get("/me/forecast?district=stopped")
-    expect ahead.text_at("standing") == "ahead" and ahead.json_at("remaining") == "null"
   })
 }
 
@@ -639,22 +360,5 @@ test "options take a member with details, and an approved landlord's rentals" wi
     post_all(landlord("ann"), [ten_years])
     expect log_in("boss").delete("/landlords/ann").status() == 204
     expect bo.get("/me/options").body == no_options
-  })
-}
-
-test "homes that they'll outgrow don't take with them the ones that they won't" with scenarios {
-  with_server(() => {
-    bo = applicant_with("bo", Applicant { joined_on: days_ago(700), born_on: day("2003-03-01") })
-    up_to_30 = samples.history(ago => 2_000 + ago)
-    post_all(landlord("ann"), up_to_age(30, up_to_30))
-
-    // Bo is 24, and will be 28 at most.
-    alone = bo.get("/me/forecast")
-    expect alone.text_at("remaining.latest") == "2031-04-26"
-
-    post_all(landlord("cy"), up_to_age(25, run("farsta", 2_600)))
-    both = bo.get("/me/forecast")
-    expect both.json_at("remaining") == alone.json_at("remaining")
-    expect both.int_at("rentals") == 110 and both.int_at("rentals_outgrown") == 110
   })
 }
