@@ -1,7 +1,7 @@
 // Who the admin is, and how one is replaced.
-import server/scenarios { TestClient, anonymous, start }
+import server/scenarios { TestClient, start }
 import ../main { with_server }
-import ./helpers { landlord, log_in, sign_up }
+import ./helpers { landlord, log_in, sign_up, try_login }
 
 fn restart_with_admin(name: Str) {
   start(["ADMIN_NAME={name}", "ADMIN_PASSWORD={name} password"])
@@ -42,6 +42,23 @@ test "a new admin replaces the old one for good" with scenarios {
   })
 }
 
+test "a name that an admin has or had adds no admin, and changes no password" with scenarios {
+  with_server(() => {
+    (boss, _) = (log_in("boss"), landlord("ann"))
+    start(["ADMIN_NAME=boss", "ADMIN_PASSWORD=another password"])
+    expect try_login("boss", "boss password").status() == 200
+    expect try_login("boss", "another password").status() == 401
+    expect boss.get("/landlords").status() == 200
+
+    expect boss.delete("/me").status() == 204
+    restart_with_admin("boss")
+    expect try_login("boss", "boss password").status() == 401
+
+    restart_with_admin("chief")
+    expect log_in("chief").get("/landlords").text_at("landlords.0.name") == "ann"
+  })
+}
+
 type AdminName = boss | chief | deputy | ann
 
 test "after any starts, only the admin who was added last can use the admin's routes" (
@@ -70,7 +87,7 @@ test "whatever fails while an admin is replaced, there's just one" with scenario
   with_server(() => {
     boss = log_in("boss")
     simulate(() => restart_with_admin("chief"))
-    chief = anonymous().post("/login", "name=chief&password=chief+password", :form)
+    chief = try_login("chief", "chief password")
     if chief.status() == 200 {
       expect log_in("chief").get("/landlords").status() == 200
       expect boss.get("/landlords").status() == 403

@@ -2,7 +2,7 @@
 import server/scenarios { Reply }
 import ../applicant { Applicant }
 import ../main { with_server }
-import ../samples { day, days_ago, run, stuck_run, up_to_age }
+import ../samples { day, days_ago, run, stuck_run, tenant, up_to_age }
 import ./helpers { applicant_with, column, landlord, post_all, range_in, ready_in, save_details }
 
 // Returns a forecast's standing, and how many rentals it keeps and leaves out as outgrown.
@@ -71,6 +71,22 @@ test "neither ready_on nor joining earlier takes away the range of unrestricted 
     _ = save_details(bo, Applicant { ..turns_23_in_51_days, joined_on: days_ago(1_100) })
     earlier = bo.get("/me/forecast")
     expect basis_of(earlier) == ("catching_up", 110, 220) and range_in(earlier) == (434, 717)
+  })
+}
+
+test "joining earlier loses a range if it puts them ahead in a larger set that gives none"
+    with scenarios {
+  with_server(() => {
+    stuck = up_to_age(40, stuck_run("farsta", 3_600))
+    post_all(landlord("ann"), run("farsta", 2_900) + stuck + stuck)
+    bo = applicant_with("bo", Applicant { ..tenant, joined_on: days_ago(3_600) })
+    later = bo.get("/me/forecast")
+    expect basis_of(later) == ("ahead", 110, 220) and range_in(later) == (0, 0)
+
+    cy = applicant_with("cy", Applicant { ..tenant, joined_on: days_ago(3_601) })
+    earlier = cy.get("/me/forecast")
+    expect basis_of(earlier) == ("ahead", 330, 0) and range_in(earlier) is none
+    expect earlier.text_at("trend") == "not_advancing" and earlier.int_at("days_behind") == -1
   })
 }
 

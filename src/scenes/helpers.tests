@@ -9,9 +9,12 @@ pub fn sign_up(name: Str) -> TestClient {
   as_user(name).with_login(anonymous().post("/join", "name={name}&password={name}+password", :form))
 }
 
+pub fn try_login(name: Str, password: Str) -> Reply {
+  anonymous().post("/login", "name={name}&password={password.percent_encode()}", :form)
+}
+
 pub fn log_in(name: Str) -> TestClient {
-  as_user(name)
-    .with_login(anonymous().post("/login", "name={name}&password={name}+password", :form))
+  as_user(name).with_login(try_login(name, "{name} password"))
 }
 
 pub fn landlord(name: Str) -> TestClient {

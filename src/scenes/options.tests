@@ -191,6 +191,24 @@ test "being ahead hides other districts only if that queue has let a home in und
   })
 }
 
+test "being ahead hides other districts even if the queue's only recent day was crowded"
+    with scenarios {
+  with_server(() => {
+    post_all(landlord("ann"), run("kista", 3_400) + located("tumba", building(10, 200, 2_500)))
+    bo = applicant_with("bo", tenant)
+    quiet = bo.get("/me/options?district=Tumba")
+    expect column(quiet, "district", "elsewhere") == ["kista"]
+
+    post_all(landlord("cy"), located("tumba", building(11, 30, 6_000)))
+    crowded = bo.get("/me/options?district=Tumba")
+    expect column(crowded, "forecast.rentals") == ["21"] and crowded.json_at("elsewhere") == "[]"
+    for reply in [quiet, crowded] {
+      expect column(reply, "forecast.standing") == ["ahead"] and range_column(reply) == [none]
+      expect column(reply, "forecast.days_behind") == ["-500"]
+    }
+  })
+}
+
 type DaysAway = Int where 0 <= it <= 4_000
 
 type Pick = Int where 0 <= it <= 7

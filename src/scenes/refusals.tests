@@ -1,8 +1,8 @@
 // The queries that a search refuses, and which parameter its 400 names.
-import server/scenarios
+import server/scenarios { anonymous }
 import ../main { with_server }
 import ../samples { days_ago, tenant }
-import ./helpers { MadeUpName, applicant_with, ready_in, refused_parameter, searches }
+import ./helpers { MadeUpName, applicant_with, ready_in, refused_parameter, searches, sign_up }
 
 test "an unknown, empty or repeated kind is refused by name" with scenarios {
   with_server(() => {
@@ -66,6 +66,25 @@ test "a search is refused if it has a parameter that its route doesn't take" wit
     }
 
     expect bo.get("/me/homes?district=Kista&district=Solna&offset=0&limit=5").status() == 200
+  })
+}
+
+test "a 401 comes first, then a bad value, then an unknown parameter, and then a 404"
+    with scenarios {
+  with_server(() => {
+    bo = sign_up("bo")
+    expect anonymous().get("/me/forecast?foo=1").status() == 401
+    for (target, name) in [
+      ("/me/homes?foo=1&limit=0", "limit"),
+      ("/waits?foo=1&max_rent=x", "max_rent"),
+      ("/me/options?foo=1&bar=1", "foo"),
+      ("/me/forecast?foo=1", "foo"),
+    ] {
+      expect refused_parameter(bo.get(target)) == name
+    }
+
+    expect bo.get("/me/forecast").status() == 404
+    expect bo.get("/rentals?foo=1").status() == 200  // It isn't a search.
   })
 }
 

@@ -4,7 +4,7 @@ import server/scenarios { anonymous }
 import ../applicant { Applicant }
 import ../main { with_server }
 import ../rental { Rental, Restrictions }
-import ../samples { building, day, days_ago, restricted, run, ten_years, tenant }
+import ../samples { building, day, days_ago, restricted, run, ten_years, tenant, up_to_age }
 import ./helpers {
   all_differ, applicant_with, column, homes_for_every_search, landlord, log_in, post_all,
   post_rental, replace_all, save_details, search_all, sign_up,
@@ -136,6 +136,30 @@ test "a caller is told how many homes are hidden from them" with scenarios {
       expect waits.int_at("rentals") == shown and waits.int_at("rentals_restricted") == hidden
       expect client.get("/pace").int_at("rentals_restricted") == hidden
     }
+  })
+}
+
+test "hidden homes are counted by the wishes and the period, and any maximum hides one"
+    with scenarios {
+  with_server(() => {
+    for_students = building(1, 5, 2_000) + building(1, 1_095, 2_000)
+    post_all(
+      landlord("ann"),
+      restricted(Restrictions { students_only: true }, for_students)
+        + up_to_age(150, building(1, 5, 2_000)),
+    )
+
+    guest = anonymous()
+    expect guest.get("/waits").int_at("rentals") == 0
+    for (query, hidden) in [("", 2), ("kind=student", 1), ("kind=ordinary", 1), ("kind=youth", 0)] {
+      for path in ["/waits", "/pace"] {
+        expect guest.get("{path}?{query}").int_at("rentals_restricted") == hidden
+      }
+    }
+
+    expect guest.get("/waits?from={days_ago(1_095)}").int_at("rentals_restricted") == 3
+    waits = applicant_with("bo", tenant).get("/waits")
+    expect waits.int_at("rentals") == 1 and waits.int_at("rentals_restricted") == 1
   })
 }
 

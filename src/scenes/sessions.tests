@@ -2,7 +2,7 @@
 import server/scenarios { anonymous, kill, start, wait }
 import ../main { with_server }
 import ../samples { days_ago }
-import ./helpers { MadeUpName, save_details, searches, sign_up }
+import ./helpers { MadeUpName, save_details, searches, sign_up, try_login }
 
 test "someone who has logged out isn't given a guest's figures for their old token" with scenarios {
   with_server(() => {
@@ -26,7 +26,7 @@ test "no search answers an Authorization header that signs nobody in" (made_up: 
     start([])
     deleted = sign_up("bo")
     expect deleted.delete("/me").status() == 204
-    token = anonymous().post("/login", "name=ann&password=ann+password", :form).text_at("token")
+    token = try_login("ann", "ann password").text_at("token")
     live = anonymous().with_header("authorization", "Bearer {token}")
     expect save_details(live, samples.applicant(days_ago(3_000))).status() == 204
 

@@ -197,3 +197,33 @@ test "a building that's let in a day doesn't decide a forecast, but is still cou
     expect bo.get("/me/forecast").body == forecast.body
   })
 }
+
+test "a day can be crowded for one district, and not for two together" with scenarios {
+  with_server(() => {
+    kista = run("kista", 3_400) + located("kista", building(11, 35, 1_000))
+    post_all(landlord("ann"), kista + run("solna", 3_400))
+    bo = applicant_with("bo", tenant)
+    apart = bo.get("/me/options")
+    expect range_column(apart) == [some((612, 946)), some((612, 946))]
+    expect column(apart, "forecast.rentals") == ["121", "110"]
+
+    together = bo.get("/me/forecast")
+    expect range_in(together) == (635, 912) and together.int_at("days_behind") == 475
+    expect together.int_at("rentals") == 231
+  })
+}
+
+test "a crowded day is no recent rental for the trend" with scenarios {
+  with_server(() => {
+    (ann, bo) = (landlord("ann"), applicant_with("bo", tenant))
+    up_to_190_days_ago = run("farsta", 3_400)[19..]
+    post_all(ann, up_to_190_days_ago + building(10, 30, 3_415))
+    ten = bo.get("/me/forecast")
+    expect ten.text_at("standing") == "catching_up" and range_in(ten) == (488, 970)
+
+    expect post_rental(ann, "eleventh", building(1, 30, 3_415)[0]).status() == 201
+    expect_unknown(bo, "no_recent_rentals")
+    eleven = bo.get("/me/forecast")
+    expect eleven.int_at("days_behind") == 540 and eleven.int_at("rentals") == 102
+  })
+}
