@@ -1,5 +1,161 @@
-// The steps that the claims about a forecast rest on.
+// What follows from the way that a forecast is made, and then the steps that those proofs rest on.
 part of forecast
+
+pub proof fn joining_earlier_takes_no_range_away(
+  later: Applicant,
+  earlier: Applicant,
+  homes: [Rental],
+  ready_on: Date,
+  today: Date,
+) {
+  require earlier.joined_on <= later.joined_on
+  require earlier == Applicant { ..later, joined_on: earlier.joined_on }
+
+  claim if forecast(later, homes, ready_on, today) returns worse
+      and forecast(earlier, homes, ready_on, today) returns better {
+    if worse.dates is not none { better.dates is not none or better.standing() is :ahead }
+  }
+
+  if forecast(later, homes, ready_on, today) returns worse
+      and forecast(earlier, homes, ready_on, today) returns better {
+    what_follows(better, earlier, ready_on, today)
+    if worse.dates is not none {
+      still_settles(later, earlier, worse.evidence, ready_on, today)
+      prove every age in 0..=151 {
+        identical(open_at_age(earlier, homes, today, age), open_at_age(later, homes, today, age))
+      }
+    }
+  }
+}
+
+pub proof fn joining_earlier_is_never_slower(
+  advance: Advance,
+  earlier: Date,
+  later: Date,
+  ready_on: Date,
+  today: Date,
+) {
+  require earlier <= later
+
+  claim if predict(advance, later, ready_on, today) is some(slow) {
+    predict(advance, earlier, ready_on, today) is some(fast)
+      and fast.earliest <= slow.earliest
+      and fast.latest <= slow.latest
+  }
+}
+
+// Saying when they can move only moves a range's dates, if they'll still qualify for its homes.
+pub proof fn ready_on_takes_no_range_away(
+  person: Applicant,
+  homes: [Rental],
+  ready_on: Date,
+  today: Date,
+) {
+  require today <= ready_on
+
+  claim if forecast(person, homes, today, today) returns now
+      and forecast(person, homes, ready_on, today) returns later {
+    if now.dates is some(dates)
+        and every home in now.evidence { meets(person, home.restrictions, ready_on) } {
+      later.evidence == now.evidence
+        and later.outgrown == now.outgrown
+        and later.trend == now.trend
+        and later.days_behind == now.days_behind
+        and later.dates is some(shown)
+        and shown.earliest == max(dates.earliest, ready_on)
+        and shown.latest == max(dates.latest, ready_on)
+    }
+  }
+
+  if forecast(person, homes, today, today) returns now
+      and forecast(person, homes, ready_on, today) returns later {
+    if now.dates is not none
+        and every home in now.evidence { meets(person, home.restrictions, ready_on) } {
+      prove every age in 0..=151 {
+        every other in 0..=151 {
+          if is_chosen(age, person, homes, today, today)
+              and identical(now.evidence, open_at_age(person, homes, today, age))
+              and is_chosen(other, person, homes, ready_on, today) {
+            identical(open_at_age(person, homes, today, other), now.evidence)
+          }
+        }
+      } by {
+        ready_on_keeps_the_choice(person, homes, ready_on, today, age, other)
+      }
+
+      same_homes_give_same_range(now, later, person, ready_on, today)
+    }
+  }
+}
+
+// For the same evidence, it neither gives a range nor takes one away, and moves no other date.
+pub proof fn ready_on_only_moves_earlier_dates(
+  advance: Advance,
+  joined: Date,
+  ready_on: Date,
+  today: Date,
+) {
+  claim if predict(advance, joined, today, today) is some(now) {
+    predict(advance, joined, ready_on, today) is some(shown)
+      and shown.earliest == (if now.earliest < ready_on { ready_on } else { now.earliest })
+      and shown.latest == (if now.latest < ready_on { ready_on } else { now.latest })
+  } else {
+    predict(advance, joined, ready_on, today) is none
+  }
+}
+
+// However many homes were let on nine days or fewer, in the last year or in the two before, they
+// give no date. Nor does any part of them, such as what's left without the youth homes.
+pub proof fn a_few_days_give_no_date(
+  person: Applicant,
+  homes: [Rental],
+  ready_on: Date,
+  today: Date,
+  period: (Int, Int),
+  days: [Date],
+) {
+  require period == (0, 365) or period == (365, 1_095)
+  require days.size <= 9
+  require every home in rented_in(homes, today, period.0, period.1) { days.has(home.rented_on) }
+
+  claim if forecast(person, homes, ready_on, today) returns outlook { outlook.dates is none }
+
+  if forecast(person, homes, ready_on, today) returns outlook {
+    spec kept = rented_in(uncrowded(outlook.evidence, today), today, period.0, period.1)
+    prove every home in kept { rented_in(homes, today, period.0, period.1).has(home) }
+    pace.no_more_days_than(kept, days)
+    prove not pace_spec.has_enough_days(uncrowded(outlook.evidence, today), today)
+  }
+}
+
+pub proof fn half_a_year_of_silence_gives_no_date(
+  person: Applicant,
+  homes: [Rental],
+  ready_on: Date,
+  today: Date,
+) {
+  require every home in homes { home.rented_on.day_number() + 182 <= today.day_number() }
+
+  claim if forecast(person, homes, ready_on, today) returns outlook { outlook.dates is none }
+
+  if forecast(person, homes, ready_on, today) returns outlook {
+    prove not pace_spec.has_recent_rental(uncrowded(outlook.evidence, today), today)
+  }
+}
+
+// Whoever reads `not_catching_up` may give up their place.
+pub proof fn only_a_sharp_standstill_discourages(
+  person: Applicant,
+  homes: [Rental],
+  ready_on: Date,
+  today: Date,
+) {
+  claim if forecast(person, homes, ready_on, today) returns outlook {
+    if outlook.standing() is :not_catching_up {
+      pace_spec.is_sharply_stuck(uncrowded(outlook.evidence, today), today)
+    }
+  }
+}
 
 spec fn young_enough(homes: [Rental], age: Int) -> [Rental] {
   homes.filter(home => age <= (home.restrictions.max_age else age))

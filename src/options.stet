@@ -1,4 +1,6 @@
 // Where an applicant could get a home soonest. Each district and kind is taken as its own queue.
+part options_proofs
+
 import format { Flat }
 import json { Json }
 import time { Date }

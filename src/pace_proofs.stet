@@ -216,6 +216,14 @@ proof fn counts_each_day_once(days: [Date], rentals: [Rental]) {
 
   claim days.size == days_of(rentals).size()
 
-  pace_spec.no_more_days_than(rentals, days)
+  no_more_days_than(rentals, days)
   pigeonhole(days, day => day, days_of(rentals).keys())
+}
+
+pub proof fn no_more_days_than(rentals: [Rental], days: [Date]) {
+  require every home in rentals { days.has(home.rented_on) }
+
+  claim days_of(rentals).size() <= days.size
+
+  pigeonhole(days_of(rentals).keys(), day => day, days)
 }

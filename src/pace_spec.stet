@@ -101,14 +101,6 @@ pub spec fn days_of(rentals: [Rental]) -> SpecSet<Date> {
   SpecSet.of(rentals.map(home => home.rented_on))
 }
 
-pub proof fn no_more_days_than(rentals: [Rental], days: [Date]) {
-  require every home in rentals { days.has(home.rented_on) }
-
-  claim days_of(rentals).size() <= days.size
-
-  pigeonhole(days_of(rentals).keys(), day => day, days)
-}
-
 pub spec fn has_recent_rental(rentals: [Rental], today: Date) -> Bool {
   any home in rentals { 0 <= today.day_number() - home.rented_on.day_number() < 182 }
 }
