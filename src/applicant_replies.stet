@@ -92,7 +92,7 @@ fn current_homes(person: Applicant, wishes: Wishes, today: Date) -> Search {
     wishes,
     details: person,
     age_day: :on(today),
-    from: pace.evidence_begins(today),
+    from: pace.first_day_of_three_years(today),
     to: today,
   }
 }

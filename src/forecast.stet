@@ -14,7 +14,7 @@ import ./rental { Age, Rental }
 pub data Dates { earliest: Date, latest: Date }
 
 pub data Forecast {
-  evidence: List<Rental>,
+  kept_homes: List<Rental>,
   outgrown: Size,  // homes left out because the applicant would be too old by then
   trend: Trend,
   days_behind: Int?,  // after the last year's median winner, or none if it had too few rentals
@@ -42,15 +42,15 @@ pub fn Forecast.standing(self) -> Standing {
 pub fn forecast(person: Applicant, homes: [Rental], ready_on: Date, today: Date) -> Forecast {
   // No date is predicted unless enough rentals show that the winning date is advancing.
   claim if result.dates is not none {
-    result.trend is :advancing(advance) and is_advance_of(advance, result.evidence, today)
+    result.trend is :advancing(advance) and is_advance_of(advance, result.kept_homes, today)
   }
 
   // If they do show it, there's a range, unless it would end more than a lifetime away.
-  claim result.trend == pace.measure(result.evidence, today).trend
+  claim result.trend == pace.measure(result.kept_homes, today).trend
   claim follows_from_its_homes(result, person, ready_on, today)
 
   // It rests only on homes that they qualify for now, and still will on the last predicted date.
-  claim every home in result.evidence {
+  claim every home in result.kept_homes {
     homes.has(home)
       and meets(person, home.restrictions, today)
       and (if result.dates is some(dates) { meets(person, home.restrictions, dates.latest) })
@@ -58,16 +58,16 @@ pub fn forecast(person: Applicant, homes: [Rental], ready_on: Date, today: Date)
 
   // No home that closes before they can move has any say in it, even if there's no range.
   claim if today <= ready_on {
-    every home in result.evidence { meets(person, home.restrictions, ready_on) }
+    every home in result.kept_homes { meets(person, home.restrictions, ready_on) }
   }
 
   // It leaves out others only by their age limits, lowest first, and no more than it has to.
   claim any age in 0..=151 {
     is_chosen(age, person, homes, ready_on, today)
-      and identical(result.evidence, open_at_age(person, homes, today, age))
+      and identical(result.kept_homes, open_at_age(person, homes, today, age))
   }
 
-  claim result.outgrown == open_at_age(person, homes, today, 0).size - result.evidence.size
+  claim result.outgrown == open_at_age(person, homes, today, 0).size - result.kept_homes.size
 
   claim if result.dates is some(dates) {
     today <= dates.earliest <= dates.latest and ready_on <= dates.earliest
@@ -75,19 +75,19 @@ pub fn forecast(person: Applicant, homes: [Rental], ready_on: Date, today: Date)
 
   claim terminates
 
-  var evidence = homes.filter(home => person.qualifies_for(home, today))
-  open_today = evidence.size
-  prove identical(evidence, open_at_age(person, homes, today, 0))
+  var kept = homes.filter(home => person.qualifies_for(home, today))
+  open_today = kept.size
+  prove identical(kept, open_at_age(person, homes, today, 0))
   proof raise_age(person, homes, today, 0, person.age_on(ready_on))
-  keep_open_at(edit evidence, person.age_on(ready_on))
+  keep_open_at(edit kept, person.age_on(ready_on))
   var first_without_range: Forecast? = none
   spec first = first_age(person, ready_on)
   spec var age = first, age_without_range = first
 
   // Leaving out youth homes may move the dates either way, so they go one age limit at a time.
   loop {
-    invariant first <= age <= 151 and identical(evidence, open_at_age(person, homes, today, age))
-    invariant evidence.size <= open_today
+    invariant first <= age <= 151 and identical(kept, open_at_age(person, homes, today, age))
+    invariant kept.size <= open_today
     invariant every younger in first..age {
       not settles(person, open_at_age(person, homes, today, younger), ready_on, today)
     }
@@ -98,25 +98,25 @@ pub fn forecast(person: Applicant, homes: [Rental], ready_on: Date, today: Date)
 
     invariant if first_without_range is some(it) {
       first <= age_without_range < age
-        and identical(it.evidence, open_at_age(person, homes, today, age_without_range))
-        and it.outgrown == open_today - it.evidence.size
-        and it.trend == pace.measure(it.evidence, today).trend
+        and identical(it.kept_homes, open_at_age(person, homes, today, age_without_range))
+        and it.outgrown == open_today - it.kept_homes.size
+        and it.trend == pace.measure(it.kept_homes, today).trend
         and follows_from_its_homes(it, person, ready_on, today)
         and it.dates is none
-        and not gives_a_range(person, it.evidence, today)
+        and not gives_a_range(person, it.kept_homes, today)
     } else {
       age_without_range == age
     }
 
     decreases 151 - age
 
-    outlook = forecast_from(evidence, open_today - evidence.size, person, ready_on, today)
+    outlook = forecast_from(kept, open_today - kept.size, person, ready_on, today)
     proof what_follows(outlook, person, ready_on, today)
     if outlook.standing() is :ahead or outlook.is_open_to_its_end(person) { return outlook }
 
     if outlook.dates is none and first_without_range is none { first_without_range = outlook }
 
-    lowest = lowest_age_limit(evidence) else {
+    lowest = lowest_age_limit(kept) else {
       fallback = first_without_range else panic("only an age limit can be outgrown")
       proof same_up_to_lowest_limit(person, homes, today, age, 151)
       return fallback
@@ -125,7 +125,7 @@ pub fn forecast(person: Applicant, homes: [Rental], ready_on: Date, today: Date)
     proof same_up_to_lowest_limit(person, homes, today, age, lowest)
     prove age <= lowest
     proof raise_age(person, homes, today, age, lowest + 1)
-    keep_open_at(edit evidence, lowest + 1)
+    keep_open_at(edit kept, lowest + 1)
     spec age = lowest + 1
     if first_without_range is none {
       spec age_without_range = age
@@ -133,22 +133,22 @@ pub fn forecast(person: Applicant, homes: [Rental], ready_on: Date, today: Date)
   }
 }
 
-// Works from all of `evidence`, whether or not they'd outgrow some of it.
+// Works from all of `kept`, whether or not they'd outgrow some of it.
 fn forecast_from(
-  evidence: [Rental],
+  kept: [Rental],
   outgrown: Size,
   person: Applicant,
   ready_on: Date,
   today: Date,
 ) -> Forecast {
-  claim identical(result.evidence, evidence) and result.outgrown == outgrown
-  claim result.trend == pace.measure(evidence, today).trend
+  claim identical(result.kept_homes, kept) and result.outgrown == outgrown
+  claim result.trend == pace.measure(kept, today).trend
   claim follows_from_its_homes(result, person, ready_on, today)
   claim if result.dates is some(dates) {
     today <= dates.earliest <= dates.latest and ready_on <= dates.earliest
   }
 
-  Measured { trend, recent } = pace.measure(evidence, today)
+  Measured { trend, recent } = pace.measure(kept, today)
   days_behind = recent.map(winners => person.joined_on.day_number() - winners.median)
   dates = if trend is :advancing(advance) {
     predict(advance, person.joined_on, ready_on, today)
@@ -156,16 +156,16 @@ fn forecast_from(
     none
   }
 
-  Forecast { evidence, outgrown, trend, days_behind, dates }
+  Forecast { kept_homes: kept, outgrown, trend, days_behind, dates }
 }
 
 // Whether it has a range, at whose end they still qualify for all its homes.
 fn Forecast.is_open_to_its_end(self, person: Applicant) -> Bool {
   claim result
     == (@dates is some(dates)
-      and every home in @evidence { meets(person, home.restrictions, dates.latest) })
+      and every home in @kept_homes { meets(person, home.restrictions, dates.latest) })
 
-  @dates is some(dates) and @evidence.all(home => person.qualifies_for(home, dates.latest))
+  @dates is some(dates) and @kept_homes.all(home => person.qualifies_for(home, dates.latest))
 }
 
 fn keep_open_at(edit homes: List<Rental>, age: Int) {

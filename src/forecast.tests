@@ -142,7 +142,7 @@ test "homes that give a range within their age limits are never left out" (
   queues: [YouthQueue; 3],
 ) {
   homes = queues.flat_map(queue => queue.homes())
-  kept = forecast(aged_24, homes, today, today).evidence
+  kept = forecast(aged_24, homes, today, today).kept_homes
   for age in 24..=41 {
     lasting = homes.filter(home => (home.restrictions.max_age else age) >= age)
     if forecast(aged_24, lasting, today, today) is Forecast { outgrown: 0, dates: some(_), .. } {
@@ -225,13 +225,14 @@ test "ready_on only moves the dates, unless they'd be too old for a home by then
   (homes, ready_on) = (queues.flat_map(queue => queue.homes()), days_ago(-days))
   now = forecast(aged_24, homes, today, today)
   later = forecast(aged_24, homes, ready_on, today)
-  if now.dates is some(dates) and now.evidence.all(home => aged_24.qualifies_for(home, ready_on)) {
+  if now.dates is some(dates)
+      and now.kept_homes.all(home => aged_24.qualifies_for(home, ready_on)) {
     moved = Dates { earliest: max(dates.earliest, ready_on), latest: max(dates.latest, ready_on) }
     expect later == Forecast { ..now, dates: moved }
   }
 
   if later.dates is not none {
-    expect later.evidence.all(home => aged_24.qualifies_for(home, ready_on))
+    expect later.kept_homes.all(home => aged_24.qualifies_for(home, ready_on))
   }
 }
 
@@ -246,7 +247,7 @@ test "ready_on gives no range to someone who had none, but still leaves out what
   now = forecast(aged_24, youth, today, today)
   expect forecast(aged_24, youth, day("2028-12-31"), today) == now
   expect forecast(aged_24, youth, day("2029-01-01"), today)
-    == Forecast { ..now, evidence: [], outgrown: 9 }
+    == Forecast { ..now, kept_homes: [], outgrown: 9 }
 }
 
 test "the limits that they pass before ready_on go together, and the next one stays" {

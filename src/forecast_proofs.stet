@@ -20,7 +20,7 @@ pub proof fn joining_earlier_takes_no_range_away(
       and forecast(earlier, homes, ready_on, today) returns better {
     what_follows(better, earlier, ready_on, today)
     if worse.dates is not none {
-      still_settles(later, earlier, worse.evidence, ready_on, today)
+      still_settles(later, earlier, worse.kept_homes, ready_on, today)
       prove every age in 0..=151 {
         identical(open_at_age(earlier, homes, today, age), open_at_age(later, homes, today, age))
       }
@@ -56,8 +56,8 @@ pub proof fn ready_on_takes_no_range_away(
   claim if forecast(person, homes, today, today) returns now
       and forecast(person, homes, ready_on, today) returns later {
     if now.dates is some(dates)
-        and every home in now.evidence { meets(person, home.restrictions, ready_on) } {
-      later.evidence == now.evidence
+        and every home in now.kept_homes { meets(person, home.restrictions, ready_on) } {
+      later.kept_homes == now.kept_homes
         and later.outgrown == now.outgrown
         and later.trend == now.trend
         and later.days_behind == now.days_behind
@@ -70,13 +70,13 @@ pub proof fn ready_on_takes_no_range_away(
   if forecast(person, homes, today, today) returns now
       and forecast(person, homes, ready_on, today) returns later {
     if now.dates is not none
-        and every home in now.evidence { meets(person, home.restrictions, ready_on) } {
+        and every home in now.kept_homes { meets(person, home.restrictions, ready_on) } {
       prove every age in 0..=151 {
         every other in 0..=151 {
           if is_chosen(age, person, homes, today, today)
-              and identical(now.evidence, open_at_age(person, homes, today, age))
+              and identical(now.kept_homes, open_at_age(person, homes, today, age))
               and is_chosen(other, person, homes, ready_on, today) {
-            identical(open_at_age(person, homes, today, other), now.evidence)
+            identical(open_at_age(person, homes, today, other), now.kept_homes)
           }
         }
       } by {
@@ -88,7 +88,7 @@ pub proof fn ready_on_takes_no_range_away(
   }
 }
 
-// For the same evidence, it neither gives a range nor takes one away, and moves no other date.
+// For the same homes, it neither gives a range nor takes one away, and moves no other date.
 pub proof fn ready_on_only_moves_earlier_dates(
   advance: Advance,
   joined: Date,
@@ -121,10 +121,10 @@ pub proof fn a_few_days_give_no_date(
   claim if forecast(person, homes, ready_on, today) returns outlook { outlook.dates is none }
 
   if forecast(person, homes, ready_on, today) returns outlook {
-    spec kept = rented_in(uncrowded(outlook.evidence, today), today, period.0, period.1)
+    spec kept = rented_in(uncrowded(outlook.kept_homes, today), today, period.0, period.1)
     prove every home in kept { rented_in(homes, today, period.0, period.1).has(home) }
     pace.no_more_days_than(kept, days)
-    prove not pace_spec.has_enough_days(uncrowded(outlook.evidence, today), today)
+    prove not pace_spec.has_enough_days(uncrowded(outlook.kept_homes, today), today)
   }
 }
 
@@ -139,7 +139,7 @@ pub proof fn half_a_year_of_silence_gives_no_date(
   claim if forecast(person, homes, ready_on, today) returns outlook { outlook.dates is none }
 
   if forecast(person, homes, ready_on, today) returns outlook {
-    prove not pace_spec.has_recent_rental(uncrowded(outlook.evidence, today), today)
+    prove not pace_spec.has_recent_rental(uncrowded(outlook.kept_homes, today), today)
   }
 }
 
@@ -152,7 +152,7 @@ pub proof fn only_a_sharp_standstill_discourages(
 ) {
   claim if forecast(person, homes, ready_on, today) returns outlook {
     if outlook.standing() is :not_catching_up {
-      pace_spec.is_sharply_stuck(uncrowded(outlook.evidence, today), today)
+      pace_spec.has_sharp_standstill(uncrowded(outlook.kept_homes, today), today)
     }
   }
 }
@@ -188,7 +188,7 @@ proof fn same_up_to_lowest_limit(
 
 // What a forecast shows is enough to tell whether its homes settle it.
 proof fn what_follows(outlook: Forecast, person: Applicant, ready_on: Date, today: Date) {
-  spec homes = outlook.evidence
+  spec homes = outlook.kept_homes
 
   require homes.size <= Size.max_items()
   require follows_from_its_homes(outlook, person, ready_on, today)
@@ -304,7 +304,7 @@ proof fn same_homes_give_same_range(
   ready_on: Date,
   today: Date,
 ) {
-  require now.evidence.size <= Size.max_items(), identical(later.evidence, now.evidence)
+  require now.kept_homes.size <= Size.max_items(), identical(later.kept_homes, now.kept_homes)
   require today <= ready_on
   require follows_from_its_homes(now, person, today, today)
   require follows_from_its_homes(later, person, ready_on, today)
@@ -318,7 +318,7 @@ proof fn same_homes_give_same_range(
   }
 
   if now.trend is :advancing(advance) {
-    only_one_advance(now.evidence, advance, person.joined_on, today)
+    only_one_advance(now.kept_homes, advance, person.joined_on, today)
     prove later.trend == now.trend
     spec slow = slow_line(advance)
     stays_past(slow, person.joined_on)

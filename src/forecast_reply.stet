@@ -49,7 +49,7 @@ pub fn describe(outlook: Forecast, person: Applicant, today: Date) -> ForecastRe
       earliest: dates.earliest,
       latest: dates.latest,
     }),
-    rentals: outlook.evidence.size,
+    rentals: outlook.kept_homes.size,
     rentals_outgrown: outlook.outgrown,
   }
 }

@@ -5,7 +5,7 @@ import time { Date }
 import ./applicant { Applicant, meets }
 import ./forecast { Dates, Forecast }
 import ./pace { Advance }
-import ./pace_spec { is_advancing, is_sharply_stuck, last_year, shows_advance, uncrowded }
+import ./pace_spec { has_sharp_standstill, is_advancing, last_year, shows_advance, uncrowded }
 import ./rental { Rental }
 
 // The homes that someone qualifies for today, and wouldn't be too old for at `age`.
@@ -108,18 +108,18 @@ pub spec fn follows_from_its_homes(
 ) -> Bool {
   opaque
 
-  require outlook.evidence.size <= Size.max_items()
+  require outlook.kept_homes.size <= Size.max_items()
 
-  rentals = uncrowded(outlook.evidence, today)
+  rentals = uncrowded(outlook.kept_homes, today)
   recent = last_year(rentals, today)
   (outlook.trend is :advancing(_)) == is_advancing(rentals, today)
     and (if outlook.trend is :advancing(advance) {
-      is_advance_of(advance, outlook.evidence, today)
+      is_advance_of(advance, outlook.kept_homes, today)
         and is_prediction(outlook.dates, advance, person.joined_on, ready_on, today)
     } else {
       outlook.dates is none
     })
-    and (if outlook.trend is :not_advancing { is_sharply_stuck(rentals, today) })
+    and (if outlook.trend is :not_advancing { has_sharp_standstill(rentals, today) })
     and (outlook.days_behind is none) == (recent.size < 10)
     and (if outlook.days_behind is some(days) {
       days == person.joined_on.day_number() - pace_spec.median(recent)

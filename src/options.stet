@@ -175,9 +175,9 @@ fn row_for(
 
   predicted = forecast.forecast(person, homes, ready_on, today)
   prove if predicted.dates is some(dates) {
-    predicted.evidence.size > 0
-      and homes.has(predicted.evidence[0])
-      and meets(person, predicted.evidence[0].restrictions, dates.latest)
+    predicted.kept_homes.size > 0
+      and homes.has(predicted.kept_homes[0])
+      and meets(person, predicted.kept_homes[0].restrictions, dates.latest)
   }
 
   outlook = describe(predicted, person, today)

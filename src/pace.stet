@@ -8,29 +8,37 @@ part pace_proofs
 import time { Date, DayNumber }
 import ./calendar
 import ./pace_spec {
-  days_of, describes, has_enough_days, has_enough_rentals, has_recent_rental, has_winners_of,
-  is_advancing, is_measure_of, is_median_winner, is_move, is_sharply_stuck, last_three_days,
-  last_year, looks_sharply_stuck, looks_stuck, may_have_stopped, may_have_stopped_by,
-  may_show_a_stop, move_between, overall_move, rented_in, seems_to_advance, shows_advance,
-  slowed_move, slowest_move, uncrowded, was_sharply_stuck_on, was_stuck_on,
+  days_of, describes, had_sharp_standstill_on, had_standstill_on, has_enough_days,
+  has_enough_rentals, has_recent_rental, has_sharp_standstill, has_winners_of, is_advancing,
+  is_measure_of, is_median_winner, is_move, last_three_days, last_year, may_have_stopped,
+  may_have_stopped_by, may_show_a_stop, move_between, overall_move, rented_in, seems_to_advance,
+  shows_advance, shows_any_sharp_standstill, shows_any_standstill, slowed_move, slowest_move,
+  uncrowded,
 }
 import ./rental { Rental }
 
 pub const year = 365
-const evidence_days = 3 * year
+const three_years = 3 * year
 
 const min_rentals = 10      // in each of the two periods
 const min_days_apart = 180  // between their median rentals
 const min_days = 10         // different ones that had a rental, in each of the two periods
 const recent_days = 182     // The latest rental has to be less old than this.
-const min_rentals_for_a_stall = 3
+
+// What it takes, in each, to compare a recent year, half-year or quarter with the one before.
+const min_rentals_to_compare = 3
+
+// How many of the latest rentals are looked back to, since the last months may have had none.
+const rentals_looked_back_to = 3
 
 // A day is crowded if it had more rentals than this, and more than one in `crowded_share` of its
 // period's.
 const max_rentals_of_a_quiet_day = 10
 const crowded_share = 5
 
-pub fn evidence_begins(today: Date) -> Date { calendar.days_before(today, evidence_days - 1) }
+pub fn first_day_of_three_years(today: Date) -> Date {
+  calendar.days_before(today, three_years - 1)
+}
 
 // The winners of some rentals. The true median joining day is probably between `low` and `high`.
 pub data Winners {
@@ -104,8 +112,8 @@ pub fn measure(rentals: [Rental], today: Date) -> Measured {
   claim is_measure_of(result, uncrowded(rentals, today), today)
   claim result.trend == trend(without_crowded_days(rentals, today), today)
 
-  evidence = without_crowded_days(rentals, today)
-  Measured { trend: trend(evidence, today), recent: recent_winners(evidence, today) }
+  usable = without_crowded_days(rentals, today)
+  Measured { trend: trend(usable, today), recent: recent_winners(usable, today) }
 }
 
 // The days are judged once, so leaving out one doesn't make another crowded.
@@ -122,7 +130,7 @@ fn without_crowded_days(rentals: [Rental], today: Date) -> List<Rental> {
   }
 
   recent = rentals.count(home => 0 <= home.days_ago(today) < year)
-  earlier = rentals.count(home => year <= home.days_ago(today) < evidence_days)
+  earlier = rentals.count(home => year <= home.days_ago(today) < three_years)
   prove recent == last_year(rentals, today).size
   prove earlier == pace_spec.two_years_before(rentals, today).size
   prove every home in rentals {
@@ -156,7 +164,7 @@ fn trend(rentals: [Rental], today: Date) -> Trend {
   claim if has_enough_rentals(rentals, today) {
     is_short = overall_move(rentals, today).over_days < 180
     (result is :too_short_a_history) == is_short
-      and (result is :not_advancing) == (not is_short and is_sharply_stuck(rentals, today))
+      and (result is :not_advancing) == (not is_short and has_sharp_standstill(rentals, today))
   }
 
   spec seems_to = seems_to_advance(rentals, today)
@@ -170,30 +178,30 @@ fn trend(rentals: [Rental], today: Date) -> Trend {
   (overall, recent) = three_year_pace(rentals, today) else return :too_few_rentals
   if overall.over_days < min_days_apart { return :too_short_a_history }
 
-  stalls = standstills(rentals, today, overall)
-  if stalls.any(stall => stall.is_sharp()) { return :not_advancing }
+  found = standstills(rentals, today, overall)
+  if found.any(it => it.is_sharp()) { return :not_advancing }
 
-  evidence = rented_days_ago(rentals, today, 0, evidence_days)
-  days = latest_days(evidence)
-  earlier_stalls = earlier_standstills(evidence, days, today)
-  prove (not earlier_stalls.is_empty()) == pace_spec.was_stuck_when_last_seen(rentals, today)
-  prove earlier_stalls.any(stall => stall.is_sharp()) == is_sharply_stuck(rentals, today)
-  if earlier_stalls.any(stall => stall.is_sharp()) { return :not_advancing }
+  in_three_years = rented_days_ago(rentals, today, 0, three_years)
+  days = latest_days(in_three_years)
+  found_earlier = earlier_standstills(in_three_years, days, today)
+  prove (not found_earlier.is_empty()) == pace_spec.had_standstill_when_last_seen(rentals, today)
+  prove found_earlier.any(it => it.is_sharp()) == has_sharp_standstill(rentals, today)
+  if found_earlier.any(it => it.is_sharp()) { return :not_advancing }
 
   // A standstill that isn't sharp may be chance, but so may the advance.
-  if not stalls.is_empty() or not earlier_stalls.is_empty() or overall.slowest <= 0 {
+  if not found.is_empty() or not found_earlier.is_empty() or overall.slowest <= 0 {
     return :too_scattered
   }
 
   prove seems_to_advance(rentals, today)
   if days_with_rentals(rentals, today, 0, year) < min_days
-      or days_with_rentals(rentals, today, year, evidence_days) < min_days {
+      or days_with_rentals(rentals, today, year, three_years) < min_days {
     return :too_few_days
   }
 
   if not has_let_lately(rentals, today) { return :no_recent_rentals }
 
-  prove evidence.has(last_year(rentals, today)[0])
+  prove in_three_years.has(last_year(rentals, today)[0])
   prove days[0] == pace_spec.third_latest_day(rentals, today)
   slowest = slowest_lately(rentals, days[0], overall) else return :may_have_stopped
   :advancing(Advance { pace: Pace { ..overall, slowest }, recent })
@@ -208,29 +216,30 @@ pub fn has_let_lately(rentals: [Rental], today: Date) -> Bool {
 // When rentals stop coming, the periods that showed a standstill run empty. So one that showed on
 // the day of a rental stands until three more have come.
 fn earlier_standstills(rentals: [Rental], days: [Date], today: Date) -> List<Pace> {
-  require days.size <= min_rentals_for_a_stall
+  require days.size <= rentals_looked_back_to
 
-  claim (not result.is_empty()) == any day in days { day < today and was_stuck_on(rentals, day) }
-  claim result.any(stall => stall.is_sharp())
-    == any day in days { day < today and was_sharply_stuck_on(rentals, day) }
+  claim (not result.is_empty())
+    == any day in days { day < today and had_standstill_on(rentals, day) }
+  claim result.any(it => it.is_sharp())
+    == any day in days { day < today and had_sharp_standstill_on(rentals, day) }
 
-  var stalls = List<Pace>()
+  var found = List<Pace>()
   for at, day in days {
-    invariant (not stalls.is_empty())
-      == any it in days[..at] { it < today and was_stuck_on(rentals, it) }
-    invariant stalls.any(stall => stall.is_sharp())
-      == any it in days[..at] { it < today and was_sharply_stuck_on(rentals, it) }
+    invariant (not found.is_empty())
+      == any it in days[..at] { it < today and had_standstill_on(rentals, it) }
+    invariant found.any(it => it.is_sharp())
+      == any it in days[..at] { it < today and had_sharp_standstill_on(rentals, it) }
 
-    if day < today and not days[..at].has(day) { stalls.append(standstills_on(rentals, day)) }
+    if day < today and not days[..at].has(day) { found.append(standstills_on(rentals, day)) }
   }
 
-  stalls
+  found
 }
 
 // Finds none unless there were enough rentals by that day, over a long enough time.
 fn standstills_on(rentals: [Rental], day: Date) -> List<Pace> {
-  claim (not result.is_empty()) == was_stuck_on(rentals, day)
-  claim result.any(stall => stall.is_sharp()) == was_sharply_stuck_on(rentals, day)
+  claim (not result.is_empty()) == had_standstill_on(rentals, day)
+  claim result.any(it => it.is_sharp()) == had_sharp_standstill_on(rentals, day)
 
   (overall, _) = three_year_pace(rentals, day) else return []
   if overall.over_days < min_days_apart { [] } else { standstills(rentals, day, overall) }
@@ -276,7 +285,7 @@ fn latest_days(rentals: [Rental]) -> List<Date> {
   claim result == last_three_days(rentals)
   claim result.size == min(rentals.size, 3)
 
-  rentals.map(home => home.rented_on).sorted().last_items(min_rentals_for_a_stall)
+  rentals.map(home => home.rented_on).sorted().last_items(rentals_looked_back_to)
 }
 
 // A building that's let in a day has many rentals, but only shows the winning date on that day.
@@ -306,7 +315,7 @@ fn three_year_pace(rentals: [Rental], today: Date) -> (Pace, Winners)? {
   }
 
   recent = rented_days_ago(rentals, today, 0, year)
-  earlier = rented_days_ago(rentals, today, year, evidence_days)
+  earlier = rented_days_ago(rentals, today, year, three_years)
   if recent.size < min_rentals or earlier.size < min_rentals { return none }
 
   winners = Winners.of(recent)
@@ -327,25 +336,25 @@ fn recent_winners(rentals: [Rental], today: Date) -> Winners? {
 // show even at the fastest pace, or stand out from the `overall` one.
 fn standstills(rentals: [Rental], today: Date, overall: Pace) -> List<Pace> {
   claim if is_move(overall, overall_move(rentals, today)) {
-    (not result.is_empty()) == looks_stuck(rentals, today)
-      and result.any(stall => stall.is_sharp()) == looks_sharply_stuck(rentals, today)
+    (not result.is_empty()) == shows_any_standstill(rentals, today)
+      and result.any(it => it.is_sharp()) == shows_any_sharp_standstill(rentals, today)
   }
 
-  var stalls = List<Pace>()
-  if overall.typical <= 0 { stalls.push(overall) }
+  var found = List<Pace>()
+  if overall.typical <= 0 { found.push(overall) }
   if latest_pace(rentals, today, year) is some(yearly) {
-    if yearly.typical <= 0 or yearly.has_petered_out(overall) { stalls.push(yearly) }
+    if yearly.typical <= 0 or yearly.has_petered_out(overall) { found.push(yearly) }
   }
 
   if latest_pace(rentals, today, year / 2) is some(half) {
-    if half.fastest <= 0 or half.has_petered_out(overall) { stalls.push(half) }
+    if half.fastest <= 0 or half.has_petered_out(overall) { found.push(half) }
   }
 
   if latest_pace(rentals, today, year / 4) is some(quarter) {
-    if quarter.fastest <= 0 { stalls.push(quarter) }
+    if quarter.fastest <= 0 { found.push(quarter) }
   }
 
-  stalls
+  found
 }
 
 // A comparison whose error is as long as the time that it covers can't tell a standstill from a
@@ -371,7 +380,7 @@ fn latest_pace(rentals: [Rental], today: Date, days: DayCount) -> Pace? {
 
   later = rented_days_ago(rentals, today, 0, days)
   earlier = rented_days_ago(rentals, today, days, 2 * days)
-  if min(later.size, earlier.size) < min_rentals_for_a_stall { return none }
+  if min(later.size, earlier.size) < min_rentals_to_compare { return none }
   Pace.between(Winners.of(earlier), Winners.of(later))
 }
 

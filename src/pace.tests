@@ -114,8 +114,8 @@ test "an advance takes ten days of rentals in each period, and one in the last h
 
 test "a standstill is still one when it shows on a few days, or long ago" {
   days = if each(true, false) { [100, 600] } else { List.filled_by(91, i => 182 + 10 * i) }
-  stuck = days.flat_map(ago => samples.building(10, ago, 4_000))
-  expect trend(stuck, today) is :not_advancing
+  rentals = days.flat_map(ago => samples.building(10, ago, 4_000))
+  expect trend(rentals, today) is :not_advancing
 }
 
 test "crowded days are judged once, each against all of its own period" {
@@ -146,29 +146,29 @@ test "an advance that's lost among scattered winners isn't trusted" {
 
 // Returns an advance that ends with two quarters of three rentals, whose medians are 100 days
 // apart. Their winners all joined on one day, except that the last one joined `error` days before.
-fn stalled_quarter(error: Int) -> List<Rental> {
+fn quarter_at_a_standstill(error: Int) -> List<Rental> {
   samples.half_pace()[20..]
     + [170, 140, 110, 70, 40].map(ago => samples.rental(days_ago(4_000), days_ago(ago)))
     + [samples.rental(days_ago(4_000 + error), days_ago(10))]
 }
 
 test "a standstill is sharp if its error is less than the days that it covers" {
-  expect trend(stalled_quarter(99), today) is :not_advancing
-  expect trend(stalled_quarter(100), today) is :too_scattered
+  expect trend(quarter_at_a_standstill(99), today) is :not_advancing
+  expect trend(quarter_at_a_standstill(100), today) is :too_scattered
 }
 
 test "a standstill stays as sharp as it was when it was last seen" {
   odd_winner = samples.rental(days_ago(9_000), today)
-  expect trend(stalled_quarter(99) + [odd_winner], today) is :not_advancing
+  expect trend(quarter_at_a_standstill(99) + [odd_winner], today) is :not_advancing
 
   // By then the last quarter is empty.
-  expect trend(stalled_quarter(99), days_ago(-100)) is :not_advancing
-  expect trend(stalled_quarter(100), days_ago(-100)) is :too_scattered
+  expect trend(quarter_at_a_standstill(99), days_ago(-100)) is :not_advancing
+  expect trend(quarter_at_a_standstill(100), days_ago(-100)) is :too_scattered
 }
 
-test "few queues that steadily advance are called stuck, however scattered their winners" {
+test "few queues that steadily advance are said to stand still, however scattered their winners" {
   (rentals_a_year, scatter) = (each(15, 40, 100), each(100.0, 700.0, 1_500.0))
-  var rng = random.new(1), called_stuck = 0
+  var rng = random.new(1), called_not_advancing = 0
   for _ in 0..500 {
     rentals = List.filled_by(3 * rentals_a_year, _ => {
       ago = rng.below(1_095)
@@ -176,10 +176,10 @@ test "few queues that steadily advance are called stuck, however scattered their
       samples.rental(days_ago(12_000 + ago * 6 / 10 + luck), days_ago(ago))
     })
 
-    if trend(rentals, today) is :not_advancing { called_stuck += 1 }
+    if trend(rentals, today) is :not_advancing { called_not_advancing += 1 }
   }
 
-  expect called_stuck < 50
+  expect called_not_advancing < 50
 }
 
 test "one odd winner doesn't change the pace by much" {

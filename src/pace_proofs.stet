@@ -33,7 +33,7 @@ pub proof fn silence_ends_no_standstill(rentals: [Rental], last_day: Date, today
   // That holds whether or not the standstill was sharp.
   claim if has_enough_rentals(rentals, last_day)
       and overall_move(rentals, last_day).over_days >= 180
-      and pace_spec.is_stuck(rentals, last_day) {
+      and pace_spec.has_standstill(rentals, last_day) {
     trend(rentals, today) is not :advancing(_)
   }
 
@@ -41,12 +41,12 @@ pub proof fn silence_ends_no_standstill(rentals: [Rental], last_day: Date, today
   prove identical(rented_in(rentals, last_day, 0, 1_095), rentals)
 
   latest_is_in_last_three(rentals, last_day)
-  prove if pace_spec.was_stuck_when_last_seen(rentals, last_day) {
-    pace_spec.was_stuck_when_last_seen(rentals, today)
+  prove if pace_spec.had_standstill_when_last_seen(rentals, last_day) {
+    pace_spec.had_standstill_when_last_seen(rentals, today)
   }
 
-  prove if last_day < today and was_stuck_on(rentals, last_day) {
-    pace_spec.was_stuck_when_last_seen(rentals, today)
+  prove if last_day < today and had_standstill_on(rentals, last_day) {
+    pace_spec.had_standstill_when_last_seen(rentals, today)
   }
 }
 
@@ -131,9 +131,9 @@ pub proof fn a_steady_queue_is_advancing(rentals: [Rental], today: Date) {
   // However thin its evidence is, nobody in it is told that they aren't catching up.
   claim trend(rentals, today) is not :not_advancing
 
-  spec evidence = rented_in(rentals, today, 0, 1_095)
+  spec in_three_years = rented_in(rentals, today, 0, 1_095)
   a_steady_queue_moves(rentals, today)
-  prove is_steady(evidence)
+  prove is_steady(in_three_years)
 
   // It moved in each period up to the third-latest rental.
   spec last_seen = pace_spec.third_latest_day(rentals, today)
@@ -142,16 +142,16 @@ pub proof fn a_steady_queue_is_advancing(rentals: [Rental], today: Date) {
   steady_periods_move(rentals, last_seen, 91, 182)
   prove not may_have_stopped(rentals, today)
 
-  // Nor was it stuck on any earlier day.
-  prove every day: Date { not was_stuck_on(evidence, day) } by {
-    a_steady_queue_moves(evidence, day)
+  // Nor did it show a standstill on any earlier day.
+  prove every day: Date { not had_standstill_on(in_three_years, day) } by {
+    a_steady_queue_moves(in_three_years, day)
   }
 }
 
 proof fn a_steady_queue_moves(rentals: [Rental], today: Date) {
   require is_steady(rentals)
 
-  claim not was_stuck_on(rentals, today)
+  claim not had_standstill_on(rentals, today)
   claim if has_enough_rentals(rentals, today) { overall_move(rentals, today).slowest > 0 }
 
   // It moves over the three years, and over each period in which a standstill is looked for.

@@ -117,30 +117,32 @@ spec fn shows_standstill(rentals: [Rental], today: Date, days: Int) -> Bool {
       or (days >= 365 and lately.typical <= 0))
 }
 
-pub spec fn looks_stuck(rentals: [Rental], today: Date) -> Bool {
+pub spec fn shows_any_standstill(rentals: [Rental], today: Date) -> Bool {
   overall_move(rentals, today).typical <= 0
     or shows_standstill(rentals, today, 365)
     or shows_standstill(rentals, today, 182)
     or shows_standstill(rentals, today, 91)
 }
 
-pub spec fn was_stuck_on(rentals: [Rental], day: Date) -> Bool {
+pub spec fn had_standstill_on(rentals: [Rental], day: Date) -> Bool {
   has_enough_rentals(rentals, day)
     and overall_move(rentals, day).over_days >= 180
-    and looks_stuck(rentals, day)
+    and shows_any_standstill(rentals, day)
 }
 
 pub spec fn last_three_days(rentals: [Rental]) -> [Date] {
   rentals.map(home => home.rented_on).sorted()[max(rentals.size - 3, 0)..]
 }
 
-pub spec fn was_stuck_when_last_seen(rentals: [Rental], today: Date) -> Bool {
-  evidence = rented_in(rentals, today, 0, 1_095)
-  any day in last_three_days(evidence) { day < today and was_stuck_on(evidence, day) }
+pub spec fn had_standstill_when_last_seen(rentals: [Rental], today: Date) -> Bool {
+  in_three_years = rented_in(rentals, today, 0, 1_095)
+  any day in last_three_days(in_three_years) {
+    day < today and had_standstill_on(in_three_years, day)
+  }
 }
 
-pub spec fn is_stuck(rentals: [Rental], today: Date) -> Bool {
-  looks_stuck(rentals, today) or was_stuck_when_last_seen(rentals, today)
+pub spec fn has_standstill(rentals: [Rental], today: Date) -> Bool {
+  shows_any_standstill(rentals, today) or had_standstill_when_last_seen(rentals, today)
 }
 
 spec fn is_sharp(moved: Move) -> Bool { moved.fastest - moved.slowest < moved.over_days }
@@ -150,7 +152,7 @@ spec fn shows_sharp_standstill(rentals: [Rental], today: Date, days: Int) -> Boo
   shows_standstill(rentals, today, days) and is_sharp(move_between(earlier, later))
 }
 
-pub spec fn looks_sharply_stuck(rentals: [Rental], today: Date) -> Bool {
+pub spec fn shows_any_sharp_standstill(rentals: [Rental], today: Date) -> Bool {
   overall = overall_move(rentals, today)
   (overall.typical <= 0 and is_sharp(overall))
     or shows_sharp_standstill(rentals, today, 365)
@@ -158,15 +160,16 @@ pub spec fn looks_sharply_stuck(rentals: [Rental], today: Date) -> Bool {
     or shows_sharp_standstill(rentals, today, 91)
 }
 
-pub spec fn was_sharply_stuck_on(rentals: [Rental], day: Date) -> Bool {
-  was_stuck_on(rentals, day) and looks_sharply_stuck(rentals, day)
+pub spec fn had_sharp_standstill_on(rentals: [Rental], day: Date) -> Bool {
+  had_standstill_on(rentals, day) and shows_any_sharp_standstill(rentals, day)
 }
 
 // What has to be true of the rentals before anyone is told that they aren't catching up.
-pub spec fn is_sharply_stuck(rentals: [Rental], today: Date) -> Bool {
-  evidence = rented_in(rentals, today, 0, 1_095)
-  looks_sharply_stuck(rentals, today)
-    or any day in last_three_days(evidence) { day < today and was_sharply_stuck_on(evidence, day) }
+pub spec fn has_sharp_standstill(rentals: [Rental], today: Date) -> Bool {
+  in_three_years = rented_in(rentals, today, 0, 1_095)
+  shows_any_sharp_standstill(rentals, today) or any day in last_three_days(in_three_years) {
+    day < today and had_sharp_standstill_on(in_three_years, day)
+  }
 }
 
 // All that has to be true of the rentals before a date is predicted from them.
@@ -180,7 +183,7 @@ pub spec fn is_advancing(rentals: [Rental], today: Date) -> Bool {
 pub spec fn seems_to_advance(rentals: [Rental], today: Date) -> Bool {
   has_enough_rentals(rentals, today)
     and overall_move(rentals, today).over_days >= 180
-    and not is_stuck(rentals, today)
+    and not has_standstill(rentals, today)
     and overall_move(rentals, today).slowest > 0
 }
 
@@ -269,7 +272,7 @@ pub spec fn is_measure_of(measured: Measured, rentals: [Rental], today: Date) ->
   recent = last_year(rentals, today)
   (measured.trend is :advancing(_)) == is_advancing(rentals, today)
     and (if measured.trend is :advancing(advance) { shows_advance(rentals, today, advance) })
-    and (if measured.trend is :not_advancing { is_sharply_stuck(rentals, today) })
+    and (if measured.trend is :not_advancing { has_sharp_standstill(rentals, today) })
     and (measured.recent is none) == (recent.size < 10)
     and (if measured.recent is some(winners) { describes(winners, recent) })
 }

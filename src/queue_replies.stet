@@ -151,8 +151,12 @@ pub fn pace_for(state: State, member: auth.Owner?, wishes: Wishes, today: Date) 
   }
 
   search = Search { wishes, details: details_of(state, member), age_day: :on(today), to: today }
-  restricted =
-    state.rentals_for(Search { ..search, from: pace.evidence_begins(today), qualifies: false })
+  restricted = state.rentals_for(Search {
+    ..search,
+    from: pace.first_day_of_three_years(today),
+    qualifies: false,
+  })
+
   prove is_permutation(restricted, hidden)
   homes = state.rentals_for(search)
   prove is_permutation(homes, expected)

@@ -36,7 +36,7 @@ fn show_waits(
   refuse_unknown_parameters(request, others: ["from", "to"])
   (member, today) = (member_of(searcher), calendar.date_at(Clock.now()))
   to = period.to else today
-  from = period.from else pace.evidence_begins(to)
+  from = period.from else pace.first_day_of_three_years(to)
   error.check(from <= to, "from can't be after to")
   database.read(request, state => queue_replies.waits_for(state, member, wishes, from, to, today))
 }
