@@ -4,10 +4,10 @@ part forecast_proofs
 import time { Date }
 import ./applicant { Applicant, meets }
 import ./forecast_spec {
-  Line, first_age, follows_from_its_homes, gives_a_range, is_advance_of, is_ahead, is_chosen,
-  is_past_by, is_prediction, open_at_age, settles, slow_line,
+  Line, fast_line, first_age, follows_from_its_homes, gives_a_range, is_advance_of, is_ahead,
+  is_chosen, is_past_by, is_prediction, open_at_age, settles, slow_line,
 }
-import ./pace { Advance, DayCount, Measured, Trend }
+import ./pace { Advance, DayCount, Measured, Trend, Winners }
 import ./pace_spec { rented_in, uncrowded }
 import ./rental { Age, Rental }
 
@@ -150,8 +150,8 @@ fn forecast_from(
 
   Measured { trend, recent } = pace.measure(kept, today)
   days_behind = recent.map(winners => person.joined_on.day_number() - winners.median)
-  dates = if trend is :advancing(advance) {
-    predict(advance, person.joined_on, ready_on, today)
+  dates = if (trend, recent) is (:advancing(advance), some(winners)) {
+    predict(advance, winners, person.joined_on, ready_on, today)
   } else {
     none
   }
@@ -191,21 +191,32 @@ pub const lifetime_days = 100 * 365
 // The range runs from when they'd win a quarter of the homes at the fastest pace, to when they'd
 // win half at the slowest, but neither is before `ready_on`. Returns none if winning half would
 // take more than a lifetime.
-fn predict(advance: Advance, joined: Date, ready_on: Date, today: Date) -> Dates? {
+fn predict(
+  advance: Advance,
+  winners: Winners,
+  joined: Date,
+  ready_on: Date,
+  today: Date,
+) -> Dates? {
   claim if result is some(dates) {
     today <= dates.earliest <= dates.latest and ready_on <= dates.earliest
   }
 
-  claim if advance.recent.rented <= today.day_number() {
-    is_prediction(result, advance, joined, ready_on, today)
+  spec slow = Line {
+    day: winners.rented,
+    winning: winners.median,
+    moved: advance.slowest,
+    over_days: advance.over_days,
   }
 
-  (moved, winners) = (advance.pace, advance.recent)
+  spec fast = Line { ..slow, winning: winners.upper_quartile, moved: advance.fastest }
+  claim if winners.rented <= today.day_number() {
+    is_prediction(result, slow, fast, joined, ready_on, today)
+  }
+
   since_median_rental = today.day_number() - winners.rented
-  soonest = days_to_pass(joined, winners.upper_quartile, moved.fastest, moved.over_days)
-  longest = days_to_pass(joined, winners.median, moved.slowest, moved.over_days)
-  spec slow = slow_line(advance)
-  spec fast = Line { ..slow, winning: winners.upper_quartile, moved: moved.fastest }
+  soonest = days_to_pass(joined, winners.upper_quartile, advance.fastest, advance.over_days)
+  longest = days_to_pass(joined, winners.median, advance.slowest, advance.over_days)
   proof passes_after(slow, joined, longest)
   proof passes_after(fast, joined, soonest)
   if longest - since_median_rental > lifetime_days { return none }

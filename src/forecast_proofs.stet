@@ -30,6 +30,7 @@ pub proof fn joining_earlier_takes_no_range_away(
 
 pub proof fn joining_earlier_is_never_slower(
   advance: Advance,
+  winners: Winners,
   earlier: Date,
   later: Date,
   ready_on: Date,
@@ -37,8 +38,8 @@ pub proof fn joining_earlier_is_never_slower(
 ) {
   require earlier <= later
 
-  claim if predict(advance, later, ready_on, today) is some(slow) {
-    predict(advance, earlier, ready_on, today) is some(fast)
+  claim if predict(advance, winners, later, ready_on, today) is some(slow) {
+    predict(advance, winners, earlier, ready_on, today) is some(fast)
       and fast.earliest <= slow.earliest
       and fast.latest <= slow.latest
   }
@@ -91,16 +92,17 @@ pub proof fn ready_on_takes_no_range_away(
 // For the same homes, it neither gives a range nor takes one away, and moves no other date.
 pub proof fn ready_on_only_moves_earlier_dates(
   advance: Advance,
+  winners: Winners,
   joined: Date,
   ready_on: Date,
   today: Date,
 ) {
-  claim if predict(advance, joined, today, today) is some(now) {
-    predict(advance, joined, ready_on, today) is some(shown)
+  claim if predict(advance, winners, joined, today, today) is some(now) {
+    predict(advance, winners, joined, ready_on, today) is some(shown)
       and shown.earliest == (if now.earliest < ready_on { ready_on } else { now.earliest })
       and shown.latest == (if now.latest < ready_on { ready_on } else { now.latest })
   } else {
-    predict(advance, joined, ready_on, today) is none
+    predict(advance, winners, joined, ready_on, today) is none
   }
 }
 
@@ -209,8 +211,8 @@ proof fn what_follows(outlook: Forecast, person: Applicant, ready_on: Date, toda
         and every home in homes { meets(person, home.restrictions, dates.latest) }))
 
   if outlook.trend is :advancing(advance) {
-    only_one_advance(homes, advance, person.joined_on, today)
-    spec slow = slow_line(advance)
+    lines_of_an_advance(homes, advance, person.joined_on, today)
+    spec slow = slow_line(homes, today)
     stays_past(slow, person.joined_on)
     if outlook.dates is some(dates) {
       spec start = max(today.day_number(), ready_on.day_number())
@@ -222,15 +224,15 @@ proof fn what_follows(outlook: Forecast, person: Applicant, ready_on: Date, toda
   }
 }
 
-proof fn only_one_advance(homes: [Rental], advance: Advance, joined: Date, today: Date) {
+proof fn lines_of_an_advance(homes: [Rental], advance: Advance, joined: Date, today: Date) {
   require homes.size <= Size.max_items(), is_advance_of(advance, homes, today)
 
-  claim every other: Advance {
-    if is_advance_of(other, homes, today) { other == advance }
-  }
-
+  spec slow = slow_line(homes, today)
+  claim slow.moved > 0 and slow.over_days > 0 and slow.day <= today.day_number()
+  claim slow.winning == pace_spec.median(pace_spec.last_year(uncrowded(homes, today), today))
+  claim fast_line(homes, today).moved > 0
   claim every day: Int {
-    is_past_by(homes, joined, day, today) == slow_line(advance).is_past(joined, day)
+    is_past_by(homes, joined, day, today) == slow.is_past(joined, day)
   }
 }
 
@@ -318,14 +320,10 @@ proof fn same_homes_give_same_range(
   }
 
   if now.trend is :advancing(advance) {
-    only_one_advance(now.kept_homes, advance, person.joined_on, today)
+    lines_of_an_advance(now.kept_homes, advance, person.joined_on, today)
     prove later.trend == now.trend
-    spec slow = slow_line(advance)
-    stays_past(slow, person.joined_on)
-    stays_past(
-      Line { ..slow, winning: advance.recent.upper_quartile, moved: advance.pace.fastest },
-      person.joined_on,
-    )
+    stays_past(slow_line(now.kept_homes, today), person.joined_on)
+    stays_past(fast_line(now.kept_homes, today), person.joined_on)
   }
 }
 

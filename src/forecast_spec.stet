@@ -86,9 +86,7 @@ pub spec fn is_past_by(homes: [Rental], joined: Date, day: Int, today: Date) -> 
 
   require homes.size <= Size.max_items()
 
-  any advance: Advance {
-    is_advance_of(advance, homes, today) and slow_line(advance).is_past(joined, day)
-  }
+  is_advancing(uncrowded(homes, today), today) and slow_line(homes, today).is_past(joined, day)
 }
 
 pub spec fn is_advance_of(advance: Advance, homes: [Rental], today: Date) -> Bool {
@@ -112,10 +110,11 @@ pub spec fn follows_from_its_homes(
 
   rentals = uncrowded(outlook.kept_homes, today)
   recent = last_year(rentals, today)
+  (slow, fast) = (slow_line(outlook.kept_homes, today), fast_line(outlook.kept_homes, today))
   (outlook.trend is :advancing(_)) == is_advancing(rentals, today)
     and (if outlook.trend is :advancing(advance) {
       is_advance_of(advance, outlook.kept_homes, today)
-        and is_prediction(outlook.dates, advance, person.joined_on, ready_on, today)
+        and is_prediction(outlook.dates, slow, fast, person.joined_on, ready_on, today)
     } else {
       outlook.dates is none
     })
@@ -126,19 +125,17 @@ pub spec fn follows_from_its_homes(
     })
 }
 
-// The range runs from the first day on which the last year's upper quartile of winners would be
-// past `joined` at the fastest pace, to the first on which their median would be at the slowest.
-// Days before today or before `ready_on` don't count.
+// The range runs from the first day on which the fast line would be past `joined`, to the first on
+// which the slow one would be. Days before today or before `ready_on` don't count.
 pub spec fn is_prediction(
   dates: Dates?,
-  advance: Advance,
+  slow: Line,
+  fast: Line,
   joined: Date,
   ready_on: Date,
   today: Date,
 ) -> Bool {
   start = max(today.day_number(), ready_on.day_number())
-  slow = slow_line(advance)
-  fast = Line { ..slow, winning: advance.recent.upper_quartile, moved: advance.pace.fastest }
   (dates is not none) == slow.is_past(joined, end_of_a_lifetime(today))
     and if dates is some(range) {
       fast.first_passes(joined, range.earliest, start)
@@ -147,12 +144,29 @@ pub spec fn is_prediction(
     }
 }
 
-pub spec fn slow_line(advance: Advance) -> Line {
+// The last year's median winner, going on at the slowest pace.
+pub spec fn slow_line(homes: [Rental], today: Date) -> Line {
+  opaque
+
+  rentals = uncrowded(homes, today)
+  (recent, moved) = (last_year(rentals, today), pace_spec.forecast_move(rentals, today))
   Line {
-    day: advance.recent.rented,
-    winning: advance.recent.median,
-    moved: advance.pace.slowest,
-    over_days: advance.pace.over_days,
+    day: pace_spec.median_rental(recent),
+    winning: pace_spec.median(recent),
+    moved: moved.slowest,
+    over_days: moved.over_days,
+  }
+}
+
+// The last year's upper quartile of winners, going on at the fastest pace.
+pub spec fn fast_line(homes: [Rental], today: Date) -> Line {
+  opaque
+
+  rentals = uncrowded(homes, today)
+  Line {
+    ..slow_line(homes, today),
+    winning: pace_spec.upper_quartile(last_year(rentals, today)),
+    moved: pace_spec.forecast_move(rentals, today).fastest,
   }
 }
 

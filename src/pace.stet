@@ -8,8 +8,8 @@ part pace_proofs
 import time { Date, DayNumber }
 import ./calendar
 import ./pace_spec {
-  days_of, describes, had_sharp_standstill_on, had_standstill_on, has_enough_days,
-  has_enough_rentals, has_recent_rental, has_sharp_standstill, has_winners_of, is_advancing,
+  are_winners_of, compares_medians, days_of, describes, had_sharp_standstill_on, had_standstill_on,
+  has_enough_days, has_enough_rentals, has_recent_rental, has_sharp_standstill, is_advancing,
   is_measure_of, is_median_winner, is_move, last_three_days, last_year, may_have_stopped,
   may_have_stopped_by, may_show_a_stop, move_between, overall_move, rented_in, seems_to_advance,
   shows_advance, shows_any_sharp_standstill, shows_any_standstill, slowed_move, slowest_move,
@@ -92,8 +92,8 @@ fn Pace.between(earlier: Winners, later: Winners) -> Pace {
   }
 }
 
-// A winning date that's moving forward even at its slowest, and where it stood in the last year.
-pub data Advance { pace: Pace, recent: Winners } where pace.slowest > 0 and pace.over_days > 0
+// The pace of a winning date that's moving forward even at its slowest.
+pub type Advance = Pace where it.slowest > 0 and it.over_days > 0
 
 pub type Trend =
   | too_few_rentals
@@ -110,10 +110,17 @@ pub data Measured { trend: Trend, recent: Winners? }
 
 pub fn measure(rentals: [Rental], today: Date) -> Measured {
   claim is_measure_of(result, uncrowded(rentals, today), today)
-  claim result.trend == trend(without_crowded_days(rentals, today), today)
+  claim result == measure_all(without_crowded_days(rentals, today), today)
 
-  usable = without_crowded_days(rentals, today)
-  Measured { trend: trend(usable, today), recent: recent_winners(usable, today) }
+  measure_all(without_crowded_days(rentals, today), today)
+}
+
+// Takes every one of the rentals into account, even on a crowded day.
+fn measure_all(rentals: [Rental], today: Date) -> Measured {
+  claim is_measure_of(result, rentals, today)
+
+  recent = period_winners(rentals, today, 0, year)
+  Measured { trend: trend(rentals, recent, today), recent }
 }
 
 // The days are judged once, so leaving out one doesn't make another crowded.
@@ -154,7 +161,9 @@ fn without_crowded_days(rentals: [Rental], today: Date) -> List<Rental> {
   kept
 }
 
-fn trend(rentals: [Rental], today: Date) -> Trend {
+fn trend(rentals: [Rental], recent: Winners?, today: Date) -> Trend {
+  proved require are_winners_of(recent, last_year(rentals, today))
+
   // There's an advance exactly when the rentals show one, and its figures are theirs.
   claim (result is :advancing(_)) == is_advancing(rentals, today)
   claim if result is :advancing(advance) { shows_advance(rentals, today, advance) }
@@ -175,7 +184,7 @@ fn trend(rentals: [Rental], today: Date) -> Trend {
   claim (result is :may_have_stopped)
     == (seems_to and has_days and is_recent and may_have_stopped(rentals, today))
 
-  (overall, recent) = three_year_pace(rentals, today) else return :too_few_rentals
+  overall = three_year_pace(rentals, recent, today) else return :too_few_rentals
   if overall.over_days < min_days_apart { return :too_short_a_history }
 
   found = standstills(rentals, today, overall)
@@ -204,7 +213,7 @@ fn trend(rentals: [Rental], today: Date) -> Trend {
   prove in_three_years.has(last_year(rentals, today)[0])
   prove days[0] == pace_spec.third_latest_day(rentals, today)
   slowest = slowest_lately(rentals, days[0], overall) else return :may_have_stopped
-  :advancing(Advance { pace: Pace { ..overall, slowest }, recent })
+  :advancing(Pace { ..overall, slowest })
 }
 
 pub fn has_let_lately(rentals: [Rental], today: Date) -> Bool {
@@ -241,7 +250,7 @@ fn standstills_on(rentals: [Rental], day: Date) -> List<Pace> {
   claim (not result.is_empty()) == had_standstill_on(rentals, day)
   claim result.any(it => it.is_sharp()) == had_sharp_standstill_on(rentals, day)
 
-  (overall, _) = three_year_pace(rentals, day) else return []
+  overall = three_year_pace(rentals, period_winners(rentals, day, 0, year), day) else return []
   if overall.over_days < min_days_apart { [] } else { standstills(rentals, day, overall) }
 }
 
@@ -306,29 +315,26 @@ fn days_with_rentals(rentals: [Rental], today: Date, least: Int, limit: Int) -> 
   days.size
 }
 
-// Compares the last year with the two before, and also returns the last year's winners. Returns
-// none if either period had too few rentals.
-fn three_year_pace(rentals: [Rental], today: Date) -> (Pace, Winners)? {
+// Compares the last year's winners with those of the two years before. Returns none if either
+// period had too few rentals.
+fn three_year_pace(rentals: [Rental], recent: Winners?, today: Date) -> Pace? {
+  proved require are_winners_of(recent, last_year(rentals, today))
+
   claim (result is none) == not has_enough_rentals(rentals, today)
-  claim if result is some((pace, winners)) {
-    is_move(pace, overall_move(rentals, today)) and has_winners_of(pace, winners, rentals, today)
+  claim if result is some(pace) {
+    is_move(pace, overall_move(rentals, today)) and compares_medians(pace, rentals, today)
   }
 
-  recent = rented_days_ago(rentals, today, 0, year)
-  earlier = rented_days_ago(rentals, today, year, three_years)
-  if recent.size < min_rentals or earlier.size < min_rentals { return none }
-
-  winners = Winners.of(recent)
-  (Pace.between(Winners.of(earlier), winners), winners)
+  later = try recent
+  Pace.between(try period_winners(rentals, today, year, three_years), later)
 }
 
-// Returns none if the last year had too few rentals to go by.
-fn recent_winners(rentals: [Rental], today: Date) -> Winners? {
-  claim (result is none) == (last_year(rentals, today).size < 10)
-  claim if result is some(winners) { describes(winners, last_year(rentals, today)) }
+// Returns none if the period had too few rentals to go by.
+fn period_winners(rentals: [Rental], today: Date, least: Int, limit: Int) -> Winners? {
+  claim are_winners_of(result, rented_in(rentals, today, least, limit))
 
-  recent = rented_days_ago(rentals, today, 0, year)
-  if recent.size < min_rentals { none } else { Winners.of(recent) }
+  period = rented_days_ago(rentals, today, least, limit)
+  if period.size < min_rentals { none } else { Winners.of(period) }
 }
 
 // Returns the comparisons up to `today` that show a standstill. Progress that was made two years

@@ -1,21 +1,23 @@
 import random
 import ./samples { days_ago, history, stuck_run, today }
 
+fn trend_of(rentals: [Rental], day: Date) -> Trend { measure_all(rentals, day).trend }
+
 test "a steady advance is measured" {
-  :advancing(advance) = trend(samples.half_pace(), today) else panic("it's advancing")
+  :advancing(advance) = trend_of(samples.half_pace(), today) else panic("it's advancing")
 
   // Winners are 5 days apart, and the medians are uncertain by 3 and 4 places, or 35 days in all.
-  expect advance.pace == Pace { slowest: 240, typical: 275, fastest: 310, over_days: 550 }
+  expect advance == Pace { slowest: 240, typical: 275, fastest: 310, over_days: 550 }
 }
 
 test "a winning date that stands still or moves back isn't advancing" {
-  expect trend(stuck_run("farsta", 4_000), today) is :not_advancing
-  expect trend(history(ago => 4_000 - ago), today) is :not_advancing
+  expect trend_of(stuck_run("farsta", 4_000), today) is :not_advancing
+  expect trend_of(history(ago => 4_000 - ago), today) is :not_advancing
 }
 
 test "earlier progress doesn't hide a standstill" {
   standstill = each(182, 270, 365, 550, 730)
-  expect trend(history(ago => 4_000 + max(ago, standstill)), today) is :not_advancing
+  expect trend_of(history(ago => 4_000 + max(ago, standstill)), today) is :not_advancing
 }
 
 type StandstillDays = Int where 182 <= it <= 730
@@ -30,14 +32,14 @@ test "a standstill outlasts a quiet spell, and a rental or two after it" (
   later = days_ago(-quiet)
   rentals = history(ago => 4_000 + max(ago, standstill))
     + List.filled(stragglers, samples.rental(days_ago(4_000 + standstill), later))
-  expect trend(rentals, later) is not :advancing(_)
+  expect trend_of(rentals, later) is not :advancing(_)
     | :too_few_days
     | :no_recent_rentals
     | :may_have_stopped
 }
 
 test "a quiet spell doesn't make a standstill of an advance" (quiet: QuietDays) {
-  seen = trend(samples.half_pace(), days_ago(-quiet))
+  seen = trend_of(samples.half_pace(), days_ago(-quiet))
   expect (seen is :advancing(_)) == (quiet < 182)
   expect (seen is :no_recent_rentals) == (182 <= quiet < 275)
   expect (seen is :too_few_rentals) == (quiet >= 275)
@@ -49,7 +51,7 @@ test "earlier progress doesn't hide a step back among scattered winners" {
     level + ago / 10 % 7 * 100
   })
 
-  expect trend(rentals, today) is :not_advancing
+  expect trend_of(rentals, today) is :not_advancing
 }
 
 // Returns five rentals for every day of the last three years, whose winners are spread over 400
@@ -64,17 +66,17 @@ test "scattered winners don't hide a standstill" {
   // The median creeps a day forward every half-year, which is far less than its error.
   standstill = each(365, 550, 730)
   rentals = busy_history(ago => 4_000 + max(ago, standstill) + ago / 182)
-  expect trend(rentals, today) is :not_advancing
+  expect trend_of(rentals, today) is :not_advancing
 }
 
 test "scattered winners don't hide an advance, even one that has slowed" {
-  expect trend(busy_history(ago => 4_000 + ago / 2), today) is :advancing(_)
-  expect trend(busy_history(ago => 4_000 + max(ago - 365, 0) + ago / 4), today) is :advancing(_)
+  expect trend_of(busy_history(ago => 4_000 + ago / 2), today) is :advancing(_)
+  expect trend_of(busy_history(ago => 4_000 + max(ago - 365, 0) + ago / 4), today) is :advancing(_)
 }
 
 test "one slow rental in a quiet quarter isn't a standstill" {
   rentals = samples.half_pace()[10..] + [samples.rental(days_ago(9_000), today)]
-  expect trend(rentals, today) is :advancing(_)
+  expect trend_of(rentals, today) is :advancing(_)
 }
 
 test "each period needs ten rentals" {
@@ -88,8 +90,8 @@ test "each period needs ten rentals" {
     rentals.push(samples.rental(days_ago(5_000 - i), days_ago(1_094 - i)))
   }
 
-  expect (trend(rentals, today) is :too_few_rentals) == (recent < 10 or earlier < 10)
-  expect (trend(rentals, today) is :advancing(_)) == (recent == 10 and earlier == 10)
+  expect (trend_of(rentals, today) is :too_few_rentals) == (recent < 10 or earlier < 10)
+  expect (trend_of(rentals, today) is :advancing(_)) == (recent == 10 and earlier == 10)
 }
 
 type HomesEachDay = Int where 1 <= it <= 12
@@ -104,7 +106,7 @@ test "an advance takes ten days of rentals in each period, and one in the last h
   days = List.filled_by(recent, i => latest + (364 - latest) * i / 9)
     + List.filled_by(earlier, i => 1_094 - 81 * i)
   rentals = samples.half_pace_on(days.flat_map(ago => List.filled(homes_each_day, ago)))
-  seen = trend(rentals, today)
+  seen = trend_of(rentals, today)
   (has_rentals, has_days) =
     (min(recent, earlier) * homes_each_day >= 10, min(recent, earlier) == 10)
   expect (seen is :advancing(_)) == (has_days and latest < 182)
@@ -115,7 +117,7 @@ test "an advance takes ten days of rentals in each period, and one in the last h
 test "a standstill is still one when it shows on a few days, or long ago" {
   days = if each(true, false) { [100, 600] } else { List.filled_by(91, i => 182 + 10 * i) }
   rentals = days.flat_map(ago => samples.building(10, ago, 4_000))
-  expect trend(rentals, today) is :not_advancing
+  expect trend_of(rentals, today) is :not_advancing
 }
 
 test "crowded days are judged once, each against all of its own period" {
@@ -132,16 +134,16 @@ test "crowded days are judged once, each against all of its own period" {
 }
 
 test "old rentals are no evidence" {
-  expect trend(samples.half_pace(), days_ago(-365)) is :too_few_rentals
+  expect trend_of(samples.half_pace(), days_ago(-365)) is :too_few_rentals
 }
 
 test "a burst of rentals is too short a history" {
   burst = List.filled_by(100, i => samples.rental(days_ago(4_000 + i), days_ago(315 + i)))
-  expect trend(burst, today) is :too_short_a_history
+  expect trend_of(burst, today) is :too_short_a_history
 }
 
 test "an advance that's lost among scattered winners isn't trusted" {
-  expect trend(history(ago => 4_000 + ago / 10 + ago / 10 % 9 * 500), today) is :too_scattered
+  expect trend_of(history(ago => 4_000 + ago / 10 + ago / 10 % 9 * 500), today) is :too_scattered
 }
 
 // Returns an advance that ends with two quarters of three rentals, whose medians are 100 days
@@ -153,17 +155,17 @@ fn quarter_at_a_standstill(error: Int) -> List<Rental> {
 }
 
 test "a standstill is sharp if its error is less than the days that it covers" {
-  expect trend(quarter_at_a_standstill(99), today) is :not_advancing
-  expect trend(quarter_at_a_standstill(100), today) is :too_scattered
+  expect trend_of(quarter_at_a_standstill(99), today) is :not_advancing
+  expect trend_of(quarter_at_a_standstill(100), today) is :too_scattered
 }
 
 test "a standstill stays as sharp as it was when it was last seen" {
   odd_winner = samples.rental(days_ago(9_000), today)
-  expect trend(quarter_at_a_standstill(99) + [odd_winner], today) is :not_advancing
+  expect trend_of(quarter_at_a_standstill(99) + [odd_winner], today) is :not_advancing
 
   // By then the last quarter is empty.
-  expect trend(quarter_at_a_standstill(99), days_ago(-100)) is :not_advancing
-  expect trend(quarter_at_a_standstill(100), days_ago(-100)) is :too_scattered
+  expect trend_of(quarter_at_a_standstill(99), days_ago(-100)) is :not_advancing
+  expect trend_of(quarter_at_a_standstill(100), days_ago(-100)) is :too_scattered
 }
 
 test "few queues that steadily advance are said to stand still, however scattered their winners" {
@@ -176,7 +178,7 @@ test "few queues that steadily advance are said to stand still, however scattere
       samples.rental(days_ago(12_000 + ago * 6 / 10 + luck), days_ago(ago))
     })
 
-    if trend(rentals, today) is :not_advancing { called_not_advancing += 1 }
+    if trend_of(rentals, today) is :not_advancing { called_not_advancing += 1 }
   }
 
   expect called_not_advancing < 50
@@ -184,5 +186,5 @@ test "few queues that steadily advance are said to stand still, however scattere
 
 test "one odd winner doesn't change the pace by much" {
   rentals = samples.half_pace() + [samples.rental(samples.day("1947-01-01"), today)]
-  expect trend(rentals, today) is :advancing(advance) and 265 <= advance.pace.typical <= 285
+  expect trend_of(rentals, today) is :advancing(advance) and 265 <= advance.typical <= 285
 }

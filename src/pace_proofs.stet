@@ -9,7 +9,7 @@ pub proof fn a_standstill_is_no_advance(rentals: [Rental], today: Date, days: In
   spec earlier = rented_in(rentals, today, days, 2 * days)
   spec later = rented_in(rentals, today, 0, days)
   claim if earlier.size >= 3 and later.size >= 3 and none_joined_later(later, earlier) {
-    trend(rentals, today) is not :advancing(_)
+    measure_all(rentals, today).trend is not :advancing(_)
   }
 
   figures_are_winners(earlier)
@@ -34,7 +34,7 @@ pub proof fn silence_ends_no_standstill(rentals: [Rental], last_day: Date, today
   claim if has_enough_rentals(rentals, last_day)
       and overall_move(rentals, last_day).over_days >= 180
       and pace_spec.has_standstill(rentals, last_day) {
-    trend(rentals, today) is not :advancing(_)
+    measure_all(rentals, today).trend is not :advancing(_)
   }
 
   prove identical(rented_in(rentals, today, 0, 1_095), rentals)
@@ -69,19 +69,20 @@ pub proof fn old_speed_hides_no_slowdown(rentals: [Rental], today: Date, day: Da
   spec earlier = rented_in(rentals, day, days, 2 * days)
   spec later = rented_in(rentals, day, 0, days)
   spec lately = move_between(earlier, later)
-  claim if earlier.size >= 3 and later.size >= 3 and trend(rentals, today) is :advancing(advance) {
-    if advance.pace.slowest > 1 or lately.slowest <= 0 {
-      advance.pace.slowest * lately.over_days <= lately.fastest * advance.pace.over_days
+  claim if earlier.size >= 3
+      and later.size >= 3
+      and measure_all(rentals, today).trend is :advancing(advance) {
+    if advance.slowest > 1 or lately.slowest <= 0 {
+      advance.slowest * lately.over_days <= lately.fastest * advance.over_days
     }
   }
 
-  if trend(rentals, today) is :advancing(advance) {
+  if measure_all(rentals, today).trend is :advancing(advance) {
     spec overall = overall_move(rentals, today)
-    prove advance.pace.slowest
-      <= slowed_move(rentals, day, days, overall.slowest, overall.over_days)
-    if earlier.size >= 3 and later.size >= 3 and lately.slowest > 0 and advance.pace.slowest > 1 {
+    prove advance.slowest <= slowed_move(rentals, day, days, overall.slowest, overall.over_days)
+    if earlier.size >= 3 and later.size >= 3 and lately.slowest > 0 and advance.slowest > 1 {
       prove lately.slowest <= lately.fastest
-      slowed_move_is_capped(advance.pace.slowest, overall, lately)
+      slowed_move_is_capped(advance.slowest, overall, lately)
     }
 
     if earlier.size >= 3 and later.size >= 3 and lately.slowest <= 0 {
@@ -89,8 +90,8 @@ pub proof fn old_speed_hides_no_slowdown(rentals: [Rental], today: Date, day: Da
       median_is_a_rental(earlier)
       median_is_a_rental(later)
       prove lately.over_days > 0
-      prove advance.pace.slowest <= overall.slowest
-      prove advance.pace.slowest * lately.over_days <= overall.slowest * lately.over_days
+      prove advance.slowest <= overall.slowest
+      prove advance.slowest * lately.over_days <= overall.slowest * lately.over_days
     }
   }
 }
@@ -125,11 +126,11 @@ pub proof fn a_steady_queue_is_advancing(rentals: [Rental], today: Date) {
   require has_enough_rentals(rentals, today), overall_move(rentals, today).over_days >= 180
 
   claim if has_enough_days(rentals, today) and has_recent_rental(rentals, today) {
-    trend(rentals, today) is :advancing(_)
+    measure_all(rentals, today).trend is :advancing(_)
   }
 
   // However thin its evidence is, nobody in it is told that they aren't catching up.
-  claim trend(rentals, today) is not :not_advancing
+  claim measure_all(rentals, today).trend is not :not_advancing
 
   spec in_three_years = rented_in(rentals, today, 0, 1_095)
   a_steady_queue_moves(rentals, today)

@@ -48,6 +48,10 @@ pub spec fn median_rental(rentals: [Rental]) -> Int {
 
 pub spec fn median(rentals: [Rental]) -> Int { joined(rentals, (rentals.size - 1) / 2) }
 
+pub spec fn upper_quartile(rentals: [Rental]) -> Int {
+  joined(rentals, rentals.size - 1 - rentals.size / 4)
+}
+
 // The winners who are a standard error below and above the middle.
 pub spec fn low(rentals: [Rental]) -> Int { joined(rentals, outside_error(rentals.size)) }
 
@@ -63,7 +67,7 @@ pub spec fn describes(winners: Winners, rentals: [Rental]) -> Bool {
     and winners.low == low(rentals)
     and winners.median == median(rentals)
     and winners.high == high(rentals)
-    and winners.upper_quartile == joined(rentals, rentals.size - 1 - rentals.size / 4)
+    and winners.upper_quartile == upper_quartile(rentals)
 }
 
 pub spec data Move { slowest: Int, typical: Int, fastest: Int, over_days: Int }
@@ -257,35 +261,41 @@ pub spec fn slowest_move(rentals: [Rental], day: Date, slowest: Int, over_days: 
   )
 }
 
-// The rentals are advancing, and every figure of `advance` is theirs.
-pub spec fn shows_advance(rentals: [Rental], today: Date, advance: Advance) -> Bool {
+// The three years' move, but no quicker at its slowest than a recent period that clearly slowed.
+pub spec fn forecast_move(rentals: [Rental], today: Date) -> Move {
   overall = overall_move(rentals, today)
   day = third_latest_day(rentals, today)
-  slowest = slowest_move(rentals, day, overall.slowest, overall.over_days)
+  Move { ..overall, slowest: slowest_move(rentals, day, overall.slowest, overall.over_days) }
+}
+
+// The rentals are advancing, and every figure of `advance` is theirs.
+pub spec fn shows_advance(rentals: [Rental], today: Date, advance: Advance) -> Bool {
   is_advancing(rentals, today)
-    and is_move(advance.pace, Move { ..overall, slowest })
-    and has_winners_of(advance.pace, advance.recent, rentals, today)
+    and is_move(advance, forecast_move(rentals, today))
+    and compares_medians(advance, rentals, today)
 }
 
 // What other modules rely on of a trend, and of the last year's winners.
 pub spec fn is_measure_of(measured: Measured, rentals: [Rental], today: Date) -> Bool {
-  recent = last_year(rentals, today)
   (measured.trend is :advancing(_)) == is_advancing(rentals, today)
     and (if measured.trend is :advancing(advance) { shows_advance(rentals, today, advance) })
     and (if measured.trend is :not_advancing { has_sharp_standstill(rentals, today) })
-    and (measured.recent is none) == (recent.size < 10)
-    and (if measured.recent is some(winners) { describes(winners, recent) })
+    and are_winners_of(measured.recent, last_year(rentals, today))
 }
 
-pub spec fn has_winners_of(
-  measured: pace.Pace,
-  winners: Winners,
-  rentals: [Rental],
-  today: Date,
-) -> Bool {
+// A period has winners to go by exactly when it has ten rentals.
+pub spec fn are_winners_of(found: Winners?, period: [Rental]) -> Bool {
+  winners = found else return period.size < 10
+  period.size >= 10
+    and describes(winners, period)
+    and is_median_winner(period, winners.median)
+    and any home in period { home.rented_on.day_number() == winners.rented }
+}
+
+// Whether the typical move leads from the earlier period's median winner to the last year's.
+pub spec fn compares_medians(measured: pace.Pace, rentals: [Rental], today: Date) -> Bool {
   (earlier, recent) = (two_years_before(rentals, today), last_year(rentals, today))
-  describes(winners, recent)
-    and winners.rented <= today.day_number()
-    and is_median_winner(recent, winners.median)
-    and is_median_winner(earlier, winners.median - measured.typical)
+  median_rental(recent) <= today.day_number()
+    and is_median_winner(recent, median(recent))
+    and is_median_winner(earlier, median(recent) - measured.typical)
 }

@@ -120,7 +120,7 @@ pub fn describe(trend: Trend) -> TrendReply {
     :too_few_days => TrendReply { trend: "too_few_days", days_per_year: none }
     :no_recent_rentals => TrendReply { trend: "no_recent_rentals", days_per_year: none }
     :may_have_stopped => TrendReply { trend: "may_have_stopped", days_per_year: none }
-    :advancing(advance) => TrendReply { trend: "advancing", days_per_year: yearly(advance.pace) }
+    :advancing(advance) => TrendReply { trend: "advancing", days_per_year: yearly(advance) }
   }
 }
 
