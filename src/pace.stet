@@ -8,12 +8,12 @@ part pace_proofs
 import time { Date, DayNumber }
 import ./calendar
 import ./pace_spec {
-  are_winners_of, compares_medians, days_of, describes, had_sharp_standstill_on, had_standstill_on,
-  has_enough_days, has_enough_rentals, has_recent_rental, has_sharp_standstill, is_advancing,
-  is_measure_of, is_median_winner, is_move, last_three_days, last_year, may_have_stopped,
-  may_have_stopped_by, may_show_a_stop, move_between, overall_move, rented_in, seems_to_advance,
-  shows_advance, shows_any_sharp_standstill, shows_any_standstill, slowed_move, slowest_move,
-  uncrowded,
+  are_winners_of, compares_medians, days_of, describes, gives_first_reason, had_sharp_standstill_on,
+  had_standstill_on, has_enough_days, has_enough_rentals, has_recent_rental, has_sharp_standstill,
+  has_standstill, is_advancing, is_measure_of, is_median_winner, is_move, last_three_days,
+  last_year, may_have_stopped, may_have_stopped_by, may_show_a_stop, move_between, overall_move,
+  rented_in, shows_advance, shows_any_sharp_standstill, shows_any_standstill, slowed_move,
+  slowest_move, uncrowded,
 }
 import ./rental { Rental }
 
@@ -110,6 +110,8 @@ pub data Measured { trend: Trend, recent: Winners? }
 
 pub fn measure(rentals: [Rental], today: Date) -> Measured {
   claim is_measure_of(result, uncrowded(rentals, today), today)
+
+  // So the theorems about `measure_all` hold of the rentals that remain.
   claim result == measure_all(without_crowded_days(rentals, today), today)
 
   measure_all(without_crowded_days(rentals, today), today)
@@ -161,28 +163,14 @@ fn without_crowded_days(rentals: [Rental], today: Date) -> List<Rental> {
   kept
 }
 
+// `recent` is the last year's winners.
 fn trend(rentals: [Rental], recent: Winners?, today: Date) -> Trend {
   proved require are_winners_of(recent, last_year(rentals, today))
 
   // There's an advance exactly when the rentals show one, and its figures are theirs.
   claim (result is :advancing(_)) == is_advancing(rentals, today)
   claim if result is :advancing(advance) { shows_advance(rentals, today, advance) }
-
-  // Otherwise it gives the first reason that applies.
-  claim (result is :too_few_rentals) == not has_enough_rentals(rentals, today)
-  claim if has_enough_rentals(rentals, today) {
-    is_short = overall_move(rentals, today).over_days < 180
-    (result is :too_short_a_history) == is_short
-      and (result is :not_advancing) == (not is_short and has_sharp_standstill(rentals, today))
-  }
-
-  spec seems_to = seems_to_advance(rentals, today)
-  spec has_days = has_enough_days(rentals, today)
-  claim (result is :too_few_days) == (seems_to and not has_days)
-  spec is_recent = has_recent_rental(rentals, today)
-  claim (result is :no_recent_rentals) == (seems_to and has_days and not is_recent)
-  claim (result is :may_have_stopped)
-    == (seems_to and has_days and is_recent and may_have_stopped(rentals, today))
+  claim gives_first_reason(result, rentals, today)
 
   overall = three_year_pace(rentals, recent, today) else return :too_few_rentals
   if overall.over_days < min_days_apart { return :too_short_a_history }
@@ -190,36 +178,76 @@ fn trend(rentals: [Rental], recent: Winners?, today: Date) -> Trend {
   found = standstills(rentals, today, overall)
   if found.any(it => it.is_sharp()) { return :not_advancing }
 
-  in_three_years = rented_days_ago(rentals, today, 0, three_years)
-  days = latest_days(in_three_years)
-  found_earlier = earlier_standstills(in_three_years, days, today)
-  prove (not found_earlier.is_empty()) == pace_spec.had_standstill_when_last_seen(rentals, today)
-  prove found_earlier.any(it => it.is_sharp()) == has_sharp_standstill(rentals, today)
-  if found_earlier.any(it => it.is_sharp()) { return :not_advancing }
-
   // A standstill that isn't sharp may be chance, but so may the advance.
-  if not found.is_empty() or not found_earlier.is_empty() or overall.slowest <= 0 {
-    return :too_scattered
-  }
-
-  prove seems_to_advance(rentals, today)
-  if days_with_rentals(rentals, today, 0, year) < min_days
-      or days_with_rentals(rentals, today, year, three_years) < min_days {
-    return :too_few_days
-  }
-
+  if not found.is_empty() or overall.slowest <= 0 { return :too_scattered }
+  if not is_on_enough_days(rentals, today) { return :too_few_days }
   if not has_let_lately(rentals, today) { return :no_recent_rentals }
 
-  prove in_three_years.has(last_year(rentals, today)[0])
-  prove days[0] == pace_spec.third_latest_day(rentals, today)
-  slowest = slowest_lately(rentals, days[0], overall) else return :may_have_stopped
+  slowest = slowest_lately(rentals, today, overall) else return :may_have_stopped
   :advancing(Pace { ..overall, slowest })
 }
 
-pub fn has_let_lately(rentals: [Rental], today: Date) -> Bool {
-  claim result == has_recent_rental(rentals, today)
+// Compares the last year's winners with those of the two years before. Returns none if either
+// period had too few rentals.
+fn three_year_pace(rentals: [Rental], recent: Winners?, today: Date) -> Pace? {
+  proved require are_winners_of(recent, last_year(rentals, today))
 
-  rentals.any(home => 0 <= home.days_ago(today) < recent_days)
+  claim (result is none) == not has_enough_rentals(rentals, today)
+  claim if result is some(pace) {
+    is_move(pace, overall_move(rentals, today)) and compares_medians(pace, rentals, today)
+  }
+
+  later = try recent
+  Pace.between(try period_winners(rentals, today, year, three_years), later)
+}
+
+// Returns none if the period had too few rentals to go by.
+fn period_winners(rentals: [Rental], today: Date, least: Int, limit: Int) -> Winners? {
+  claim are_winners_of(result, rented_in(rentals, today, least, limit))
+
+  period = rented_days_ago(rentals, today, least, limit)
+  if period.size < min_rentals { none } else { Winners.of(period) }
+}
+
+// Returns the comparisons that show a standstill today, and unless one of those is sharp, the ones
+// that did on the days of the latest rentals.
+fn standstills(rentals: [Rental], today: Date, overall: Pace) -> List<Pace> {
+  proved require is_move(overall, overall_move(rentals, today))
+
+  claim (not result.is_empty()) == has_standstill(rentals, today)
+  claim result.any(it => it.is_sharp()) == has_sharp_standstill(rentals, today)
+
+  found = standstills_up_to(rentals, today, overall)
+  if found.any(it => it.is_sharp()) { return found }
+
+  in_three_years = rented_days_ago(rentals, today, 0, three_years)
+  found + earlier_standstills(in_three_years, latest_days(rentals, today), today)
+}
+
+// Returns the comparisons up to `today` that show a standstill. Progress that was made two years
+// ago mustn't hide one since then. Part of a year has few rentals, so there the standstill has to
+// show even at the fastest pace, or stand out from the `overall` one.
+fn standstills_up_to(rentals: [Rental], today: Date, overall: Pace) -> List<Pace> {
+  claim if is_move(overall, overall_move(rentals, today)) {
+    (not result.is_empty()) == shows_any_standstill(rentals, today)
+      and result.any(it => it.is_sharp()) == shows_any_sharp_standstill(rentals, today)
+  }
+
+  var found = List<Pace>()
+  if overall.typical <= 0 { found.push(overall) }
+  if latest_pace(rentals, today, year) is some(yearly) {
+    if yearly.typical <= 0 or yearly.has_petered_out(overall) { found.push(yearly) }
+  }
+
+  if latest_pace(rentals, today, year / 2) is some(half) {
+    if half.fastest <= 0 or half.has_petered_out(overall) { found.push(half) }
+  }
+
+  if latest_pace(rentals, today, year / 4) is some(quarter) {
+    if quarter.fastest <= 0 { found.push(quarter) }
+  }
+
+  found
 }
 
 // When rentals stop coming, the periods that showed a standstill run empty. So one that showed on
@@ -251,21 +279,68 @@ fn standstills_on(rentals: [Rental], day: Date) -> List<Pace> {
   claim result.any(it => it.is_sharp()) == had_sharp_standstill_on(rentals, day)
 
   overall = three_year_pace(rentals, period_winners(rentals, day, 0, year), day) else return []
-  if overall.over_days < min_days_apart { [] } else { standstills(rentals, day, overall) }
+  if overall.over_days < min_days_apart { [] } else { standstills_up_to(rentals, day, overall) }
+}
+
+// Returns the days of the three years' last three rentals, in order.
+fn latest_days(rentals: [Rental], today: Date) -> List<Date> {
+  spec in_three_years = rented_in(rentals, today, 0, 1_095)
+  claim result == last_three_days(in_three_years)
+  claim result.size == min(in_three_years.size, 3)
+
+  var days = rentals.map(home => home.rented_on)
+  days.retain(day => 0 <= time.days_between(day, today) < three_years)
+  prove identical(days, in_three_years.map(home => home.rented_on))
+  days.sorted().last_items(rentals_looked_back_to)
+}
+
+fn is_on_enough_days(rentals: [Rental], today: Date) -> Bool {
+  claim result == has_enough_days(rentals, today)
+
+  days_with_rentals(rentals, today, 0, year) >= min_days
+    and days_with_rentals(rentals, today, year, three_years) >= min_days
+}
+
+// A building that's let in a day has many rentals, but only shows the winning date on that day.
+fn days_with_rentals(rentals: [Rental], today: Date, least: Int, limit: Int) -> Size {
+  claim result == days_of(rented_in(rentals, today, least, limit)).size()
+
+  var days = Set<Date>()
+  for at, home in rentals {
+    invariant every day: Date {
+      days.has(day)
+        == any it in rentals[..at] { it.rented_on == day and least <= it.days_ago(today) < limit }
+    }
+
+    if least <= home.days_ago(today) < limit { days.add(home.rented_on) }
+  }
+
+  proof counts_each_day_once(days.keys(), rented_in(rentals, today, least, limit))
+  days.size
+}
+
+pub fn has_let_lately(rentals: [Rental], today: Date) -> Bool {
+  claim result == has_recent_rental(rentals, today)
+
+  rentals.any(home => 0 <= home.days_ago(today) < recent_days)
 }
 
 // A queue that has slowed down may stay slow, however quick it was before. Returns the slowest of
-// `overall` and of the periods up to `day` that moved clearly slower, as a move in its `over_days`.
-// Returns none if one of those may not have moved at all.
-fn slowest_lately(rentals: [Rental], day: Date, overall: Pace) -> DayCount? {
+// `overall` and of the periods up to the third-latest rental that moved clearly slower, as a move
+// in its `over_days`. Returns none if one of those may not have moved at all.
+fn slowest_lately(rentals: [Rental], today: Date, overall: Pace) -> DayCount? {
   require overall.slowest > 0, overall.over_days > 0
+  proved require has_recent_rental(rentals, today)
 
-  claim (result is none) == may_have_stopped_by(rentals, day, overall.slowest, overall.over_days)
+  spec last_seen = pace_spec.third_latest_day(rentals, today)
+  claim (result is none)
+    == may_have_stopped_by(rentals, last_seen, overall.slowest, overall.over_days)
   claim if result is some(slowest) {
     0 < slowest <= overall.slowest
-      and slowest == slowest_move(rentals, day, overall.slowest, overall.over_days)
+      and slowest == slowest_move(rentals, last_seen, overall.slowest, overall.over_days)
   }
 
+  day = latest_days(rentals, today)[0]
   yearly = try slowest_in(rentals, day, year, overall)
   half = try slowest_in(rentals, day, year / 2, overall)
   quarter = try slowest_in(rentals, day, year / 4, overall)
@@ -287,80 +362,6 @@ fn slowest_in(rentals: [Rental], day: Date, days: DayCount, overall: Pace) -> Da
 
   // It's rounded down, but it did move.
   max(lately.slowest * overall.over_days / lately.over_days, 1)
-}
-
-// Returns the days of the last three rentals, in order.
-fn latest_days(rentals: [Rental]) -> List<Date> {
-  claim result == last_three_days(rentals)
-  claim result.size == min(rentals.size, 3)
-
-  rentals.map(home => home.rented_on).sorted().last_items(rentals_looked_back_to)
-}
-
-// A building that's let in a day has many rentals, but only shows the winning date on that day.
-fn days_with_rentals(rentals: [Rental], today: Date, least: Int, limit: Int) -> Size {
-  claim result == days_of(rented_in(rentals, today, least, limit)).size()
-
-  var days = Set<Date>()
-  for at, home in rentals {
-    invariant every day: Date {
-      days.has(day)
-        == any it in rentals[..at] { it.rented_on == day and least <= it.days_ago(today) < limit }
-    }
-
-    if least <= home.days_ago(today) < limit { days.add(home.rented_on) }
-  }
-
-  proof counts_each_day_once(days.keys(), rented_in(rentals, today, least, limit))
-  days.size
-}
-
-// Compares the last year's winners with those of the two years before. Returns none if either
-// period had too few rentals.
-fn three_year_pace(rentals: [Rental], recent: Winners?, today: Date) -> Pace? {
-  proved require are_winners_of(recent, last_year(rentals, today))
-
-  claim (result is none) == not has_enough_rentals(rentals, today)
-  claim if result is some(pace) {
-    is_move(pace, overall_move(rentals, today)) and compares_medians(pace, rentals, today)
-  }
-
-  later = try recent
-  Pace.between(try period_winners(rentals, today, year, three_years), later)
-}
-
-// Returns none if the period had too few rentals to go by.
-fn period_winners(rentals: [Rental], today: Date, least: Int, limit: Int) -> Winners? {
-  claim are_winners_of(result, rented_in(rentals, today, least, limit))
-
-  period = rented_days_ago(rentals, today, least, limit)
-  if period.size < min_rentals { none } else { Winners.of(period) }
-}
-
-// Returns the comparisons up to `today` that show a standstill. Progress that was made two years
-// ago mustn't hide one since then. Part of a year has few rentals, so there the standstill has to
-// show even at the fastest pace, or stand out from the `overall` one.
-fn standstills(rentals: [Rental], today: Date, overall: Pace) -> List<Pace> {
-  claim if is_move(overall, overall_move(rentals, today)) {
-    (not result.is_empty()) == shows_any_standstill(rentals, today)
-      and result.any(it => it.is_sharp()) == shows_any_sharp_standstill(rentals, today)
-  }
-
-  var found = List<Pace>()
-  if overall.typical <= 0 { found.push(overall) }
-  if latest_pace(rentals, today, year) is some(yearly) {
-    if yearly.typical <= 0 or yearly.has_petered_out(overall) { found.push(yearly) }
-  }
-
-  if latest_pace(rentals, today, year / 2) is some(half) {
-    if half.fastest <= 0 or half.has_petered_out(overall) { found.push(half) }
-  }
-
-  if latest_pace(rentals, today, year / 4) is some(quarter) {
-    if quarter.fastest <= 0 { found.push(quarter) }
-  }
-
-  found
 }
 
 // A comparison whose error is as long as the time that it covers can't tell a standstill from a

@@ -33,7 +33,7 @@ pub proof fn silence_ends_no_standstill(rentals: [Rental], last_day: Date, today
   // That holds whether or not the standstill was sharp.
   claim if has_enough_rentals(rentals, last_day)
       and overall_move(rentals, last_day).over_days >= 180
-      and pace_spec.has_standstill(rentals, last_day) {
+      and has_standstill(rentals, last_day) {
     measure_all(rentals, today).trend is not :advancing(_)
   }
 
@@ -71,13 +71,13 @@ pub proof fn old_speed_hides_no_slowdown(rentals: [Rental], today: Date, day: Da
   spec lately = move_between(earlier, later)
   claim if earlier.size >= 3
       and later.size >= 3
-      and measure_all(rentals, today).trend is :advancing(advance) {
+      and measure_all(rentals, today) returns Measured { trend: :advancing(advance), .. } {
     if advance.slowest > 1 or lately.slowest <= 0 {
       advance.slowest * lately.over_days <= lately.fastest * advance.over_days
     }
   }
 
-  if measure_all(rentals, today).trend is :advancing(advance) {
+  if measure_all(rentals, today) returns Measured { trend: :advancing(advance), .. } {
     spec overall = overall_move(rentals, today)
     prove advance.slowest <= slowed_move(rentals, day, days, overall.slowest, overall.over_days)
     if earlier.size >= 3 and later.size >= 3 and lately.slowest > 0 and advance.slowest > 1 {

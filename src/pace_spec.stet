@@ -1,7 +1,7 @@
 // What some rentals show about the winning date, for claims. It shares no code with pace.stet, and
 // has its own copy of each number, so that a slip there can't change both.
 import time { Date }
-import ./pace { Advance, Measured, Winners }
+import ./pace { Advance, Measured, Trend, Winners }
 import ./rental { Rental }
 
 pub spec fn rented_in(rentals: [Rental], today: Date, least: Int, limit: Int) -> [Rental] {
@@ -273,6 +273,24 @@ pub spec fn shows_advance(rentals: [Rental], today: Date, advance: Advance) -> B
   is_advancing(rentals, today)
     and is_move(advance, forecast_move(rentals, today))
     and compares_medians(advance, rentals, today)
+}
+
+// Whether a trend that gives no date has the first reason that applies. What's left is
+// `too_scattered`.
+pub spec fn gives_first_reason(trend: Trend, rentals: [Rental], today: Date) -> Bool {
+  has_rentals = has_enough_rentals(rentals, today)
+  is_short = overall_move(rentals, today).over_days < 180
+  seems_to = seems_to_advance(rentals, today)
+  has_days = has_enough_days(rentals, today)
+  is_recent = has_recent_rental(rentals, today)
+  (trend is :too_few_rentals) == not has_rentals
+    and (trend is :too_short_a_history) == (has_rentals and is_short)
+    and (trend is :not_advancing)
+      == (has_rentals and not is_short and has_sharp_standstill(rentals, today))
+    and (trend is :too_few_days) == (seems_to and not has_days)
+    and (trend is :no_recent_rentals) == (seems_to and has_days and not is_recent)
+    and (trend is :may_have_stopped)
+      == (seems_to and has_days and is_recent and may_have_stopped(rentals, today))
 }
 
 // What other modules rely on of a trend, and of the last year's winners.
