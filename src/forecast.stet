@@ -1,11 +1,12 @@
 // Whether an applicant is catching up, and how long they have left to wait.
-part forecast_proofs
+part forecast_proofs, forecast_steps
 
 import time { Date }
 import ./applicant { Applicant, meets }
 import ./forecast_spec {
-  Line, fast_line, first_age, follows_from_its_homes, gives_a_range, is_advance_of, is_ahead,
-  is_chosen, is_past_by, is_prediction, open_at_age, settles, slow_line,
+  Line, above_every_limit, fast_line, first_age, follows_from_its_homes, gives_a_range,
+  is_advance_of, is_ahead, is_ahead_or_in_time, is_chosen, is_past_by, is_prediction, open_at_age,
+  slow_line,
 }
 import ./pace { Advance, DayCount, Measured, Trend, Winners }
 import ./pace_spec { rented_in, uncrowded }
@@ -38,7 +39,9 @@ pub fn Forecast.standing(self) -> Standing {
   }
 }
 
-// `ready_on` is the first day on which they could take a home.
+// `ready_on` is the first day on which they could take a home. Leaving out youth homes may move the
+// dates either way, so they go one age limit at a time, until the applicant is ahead or the range
+// ends in time. If neither ever happens, the answer is the first forecast that had no range.
 pub fn forecast(person: Applicant, homes: [Rental], ready_on: Date, today: Date) -> Forecast {
   // No date is predicted unless enough rentals show that the winning date is advancing.
   claim if result.dates is not none {
@@ -62,7 +65,7 @@ pub fn forecast(person: Applicant, homes: [Rental], ready_on: Date, today: Date)
   }
 
   // It leaves out others only by their age limits, lowest first, and no more than it has to.
-  claim any age in 0..=151 {
+  claim any age in 0..=above_every_limit {
     is_chosen(age, person, homes, ready_on, today)
       and identical(result.kept_homes, open_at_age(person, homes, today, age))
   }
@@ -77,60 +80,24 @@ pub fn forecast(person: Applicant, homes: [Rental], ready_on: Date, today: Date)
 
   var kept = homes.filter(home => person.qualifies_for(home, today))
   open_today = kept.size
-  prove identical(kept, open_at_age(person, homes, today, 0))
-  proof raise_age(person, homes, today, 0, person.age_on(ready_on))
+  proof search_begins(kept, person, homes, ready_on, today)
   keep_open_at(edit kept, person.age_on(ready_on))
-  var first_without_range: Forecast? = none
-  spec first = first_age(person, ready_on)
-  spec var age = first, age_without_range = first
 
-  // Leaving out youth homes may move the dates either way, so they go one age limit at a time.
+  var fallback: Forecast? = none
   loop {
-    invariant first <= age <= 151 and identical(kept, open_at_age(person, homes, today, age))
-    invariant kept.size <= open_today
-    invariant every younger in first..age {
-      not settles(person, open_at_age(person, homes, today, younger), ready_on, today)
-    }
-
-    invariant every younger in first..age_without_range {
-      gives_a_range(person, open_at_age(person, homes, today, younger), today)
-    }
-
-    invariant if first_without_range is some(it) {
-      first <= age_without_range < age
-        and identical(it.kept_homes, open_at_age(person, homes, today, age_without_range))
-        and it.outgrown == open_today - it.kept_homes.size
-        and it.trend == pace.measure(it.kept_homes, today).trend
-        and follows_from_its_homes(it, person, ready_on, today)
-        and it.dates is none
-        and not gives_a_range(person, it.kept_homes, today)
-    } else {
-      age_without_range == age
-    }
-
-    decreases 151 - age
+    invariant is_next_to_try(kept, fallback, person, homes, ready_on, today)
+    decreases kept.size
 
     outlook = forecast_from(kept, open_today - kept.size, person, ready_on, today)
-    proof what_follows(outlook, person, ready_on, today)
-    if outlook.standing() is :ahead or outlook.is_open_to_its_end(person) { return outlook }
+    proof search_goes_on(outlook, fallback, person, homes, ready_on, today)
+    if outlook.standing() is :ahead or outlook.ends_in_time(person) { return outlook }
+    if outlook.dates is none and fallback is none { fallback = outlook }
 
-    if outlook.dates is none and first_without_range is none { first_without_range = outlook }
-
-    lowest = lowest_age_limit(kept) else {
-      fallback = first_without_range else panic("only an age limit can be outgrown")
-      proof same_up_to_lowest_limit(person, homes, today, age, 151)
-      return fallback
-    }
-
-    proof same_up_to_lowest_limit(person, homes, today, age, lowest)
-    prove age <= lowest
-    proof raise_age(person, homes, today, age, lowest + 1)
+    lowest = lowest_age_limit(kept) else break
     keep_open_at(edit kept, lowest + 1)
-    spec age = lowest + 1
-    if first_without_range is none {
-      spec age_without_range = age
-    }
   }
+
+  fallback else panic("only an age limit can be outgrown")
 }
 
 // Works from all of `kept`, whether or not they'd outgrow some of it.
@@ -160,7 +127,7 @@ fn forecast_from(
 }
 
 // Whether it has a range, at whose end they still qualify for all its homes.
-fn Forecast.is_open_to_its_end(self, person: Applicant) -> Bool {
+fn Forecast.ends_in_time(self, person: Applicant) -> Bool {
   claim result
     == (@dates is some(dates)
       and every home in @kept_homes { meets(person, home.restrictions, dates.latest) })

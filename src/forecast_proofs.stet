@@ -18,28 +18,31 @@ pub proof fn joining_earlier_takes_no_range_away(
 
   if forecast(later, homes, ready_on, today) returns worse
       and forecast(earlier, homes, ready_on, today) returns better {
-    what_follows(better, earlier, ready_on, today)
+    shows_if_ahead_or_in_time(better, earlier, ready_on, today)
     if worse.dates is not none {
-      still_settles(later, earlier, worse.kept_homes, ready_on, today)
-      prove every age in 0..=151 {
+      shows_if_ahead_or_in_time(worse, later, ready_on, today)
+      prove is_ahead_or_in_time(later, worse.kept_homes, ready_on, today)
+      joining_earlier_is_still_in_time(later, earlier, worse.kept_homes, ready_on, today)
+      prove every age in 0..=above_every_limit {
         identical(open_at_age(earlier, homes, today, age), open_at_age(later, homes, today, age))
       }
     }
   }
 }
 
+// The theorem above allows other homes, and so later dates. From the same homes, neither is later.
 pub proof fn joining_earlier_is_never_slower(
   advance: Advance,
   winners: Winners,
-  earlier: Date,
-  later: Date,
+  joined_earlier: Date,
+  joined_later: Date,
   ready_on: Date,
   today: Date,
 ) {
-  require earlier <= later
+  require joined_earlier <= joined_later
 
-  claim if predict(advance, winners, later, ready_on, today) is some(slow) {
-    predict(advance, winners, earlier, ready_on, today) is some(fast)
+  claim if predict(advance, winners, joined_later, ready_on, today) is some(slow) {
+    predict(advance, winners, joined_earlier, ready_on, today) is some(fast)
       and fast.earliest <= slow.earliest
       and fast.latest <= slow.latest
   }
@@ -55,25 +58,25 @@ pub proof fn ready_on_takes_no_range_away(
   require today <= ready_on
 
   claim if forecast(person, homes, today, today) returns now
-      and forecast(person, homes, ready_on, today) returns later {
+      and forecast(person, homes, ready_on, today) returns when_ready {
     if now.dates is some(dates)
         and every home in now.kept_homes { meets(person, home.restrictions, ready_on) } {
-      later.kept_homes == now.kept_homes
-        and later.outgrown == now.outgrown
-        and later.trend == now.trend
-        and later.days_behind == now.days_behind
-        and later.dates is some(shown)
+      when_ready.kept_homes == now.kept_homes
+        and when_ready.outgrown == now.outgrown
+        and when_ready.trend == now.trend
+        and when_ready.days_behind == now.days_behind
+        and when_ready.dates is some(shown)
         and shown.earliest == max(dates.earliest, ready_on)
         and shown.latest == max(dates.latest, ready_on)
     }
   }
 
   if forecast(person, homes, today, today) returns now
-      and forecast(person, homes, ready_on, today) returns later {
+      and forecast(person, homes, ready_on, today) returns when_ready {
     if now.dates is not none
         and every home in now.kept_homes { meets(person, home.restrictions, ready_on) } {
-      prove every age in 0..=151 {
-        every other in 0..=151 {
+      prove every age in 0..=above_every_limit {
+        every other in 0..=above_every_limit {
           if is_chosen(age, person, homes, today, today)
               and identical(now.kept_homes, open_at_age(person, homes, today, age))
               and is_chosen(other, person, homes, ready_on, today) {
@@ -84,12 +87,13 @@ pub proof fn ready_on_takes_no_range_away(
         ready_on_keeps_the_choice(person, homes, ready_on, today, age, other)
       }
 
-      same_homes_give_same_range(now, later, person, ready_on, today)
+      same_homes_give_same_range(now, when_ready, person, ready_on, today)
     }
   }
 }
 
-// For the same homes, it neither gives a range nor takes one away, and moves no other date.
+// The theorem above says nothing of someone who has no range. From the same homes, `ready_on` gives
+// them none either.
 pub proof fn ready_on_only_moves_earlier_dates(
   advance: Advance,
   winners: Winners,
@@ -159,105 +163,6 @@ pub proof fn only_a_sharp_standstill_discourages(
   }
 }
 
-spec fn young_enough(homes: [Rental], age: Int) -> [Rental] {
-  homes.filter(home => age <= (home.restrictions.max_age else age))
-}
-
-proof fn raise_age(person: Applicant, homes: [Rental], today: Date, age: Int, higher: Int) {
-  require age == 0 or 0 <= age <= higher
-
-  claim identical(
-    young_enough(open_at_age(person, homes, today, age), higher),
-    open_at_age(person, homes, today, min(max(higher, 0), 151)),
-  )
-}
-
-proof fn same_up_to_lowest_limit(
-  person: Applicant,
-  homes: [Rental],
-  today: Date,
-  age: Int,
-  lowest: Int,
-) {
-  spec kept = open_at_age(person, homes, today, age)
-
-  require every home in kept {
-    if home.restrictions.max_age is some(limit) { lowest <= limit }
-  }
-
-  claim every other in age..=lowest { identical(open_at_age(person, homes, today, other), kept) }
-}
-
-// What a forecast shows is enough to tell whether its homes settle it.
-proof fn what_follows(outlook: Forecast, person: Applicant, ready_on: Date, today: Date) {
-  spec homes = outlook.kept_homes
-
-  require homes.size <= Size.max_items()
-  require follows_from_its_homes(outlook, person, ready_on, today)
-  require every home in homes { meets(person, home.restrictions, today) }
-
-  spec leads = outlook.days_behind is some(days) and days < 0
-  claim leads == is_ahead(person, homes, today)
-  claim (outlook.dates is not none) == gives_a_range(person, homes, today)
-  claim if outlook.dates is some(dates) {
-    outlook.trend is :advancing(advance)
-      and is_advance_of(advance, homes, today)
-      and (if leads { dates.latest == max(today, ready_on) })
-  }
-
-  claim settles(person, homes, ready_on, today)
-    == (leads
-      or (outlook.dates is some(dates)
-        and every home in homes { meets(person, home.restrictions, dates.latest) }))
-
-  if outlook.trend is :advancing(advance) {
-    lines_of_an_advance(homes, advance, person.joined_on, today)
-    spec slow = slow_line(homes, today)
-    stays_past(slow, person.joined_on)
-    if outlook.dates is some(dates) {
-      spec start = max(today.day_number(), ready_on.day_number())
-      prove slow.first_passes(person.joined_on, dates.latest, start)
-      if leads {
-        prove slow.day <= today.day_number() and person.joined_on.day_number() < slow.winning
-      }
-    }
-  }
-}
-
-proof fn lines_of_an_advance(homes: [Rental], advance: Advance, joined: Date, today: Date) {
-  require homes.size <= Size.max_items(), is_advance_of(advance, homes, today)
-
-  spec slow = slow_line(homes, today)
-  claim slow.moved > 0 and slow.over_days > 0 and slow.day <= today.day_number()
-  claim slow.winning == pace_spec.median(pace_spec.last_year(uncrowded(homes, today), today))
-  claim fast_line(homes, today).moved > 0
-  claim every day: Int {
-    is_past_by(homes, joined, day, today) == slow.is_past(joined, day)
-  }
-}
-
-proof fn stays_past(line: Line, joined: Date) {
-  require line.moved > 0
-
-  claim every day: Int {
-    every later: Int {
-      if day <= later and line.is_past(joined, day) { line.is_past(joined, later) }
-    }
-  }
-}
-
-// `days` is what `days_to_pass` returns.
-proof fn passes_after(line: Line, joined: Date, days: Int) {
-  spec to_go = (joined.day_number() + 1 - line.winning) * line.over_days
-
-  require line.moved > 0, days >= 0, days * line.moved >= to_go
-  require days == 0 or (days - 1) * line.moved < to_go
-
-  claim every day: Int {
-    if day >= line.day { line.is_past(joined, day) == (day >= line.day + days) }
-  }
-}
-
 proof fn ready_on_keeps_the_choice(
   person: Applicant,
   homes: [Rental],
@@ -285,49 +190,89 @@ proof fn ready_on_keeps_the_choice(
     prove first_age(person, today) <= first
     same_up_to_lowest_limit(person, homes, today, age, first)
     prove identical(open_at_age(person, homes, today, max(age, first)), kept)
-    settles_either_way(person, kept, ready_on, today)
+    in_time_with_or_without_ready_on(person, kept, ready_on, today)
   }
 }
 
-proof fn settles_either_way(person: Applicant, homes: [Rental], ready_on: Date, today: Date) {
+proof fn in_time_with_or_without_ready_on(
+  person: Applicant,
+  homes: [Rental],
+  ready_on: Date,
+  today: Date,
+) {
   require homes.size <= Size.max_items(), today <= ready_on
 
-  claim if settles(person, homes, ready_on, today) { settles(person, homes, today, today) }
-  claim if settles(person, homes, today, today)
+  claim if is_ahead_or_in_time(person, homes, ready_on, today) {
+    is_ahead_or_in_time(person, homes, today, today)
+  }
+
+  claim if is_ahead_or_in_time(person, homes, today, today)
       and every home in homes { meets(person, home.restrictions, ready_on) } {
-    settles(person, homes, ready_on, today)
+    is_ahead_or_in_time(person, homes, ready_on, today)
+  }
+
+  if pace_spec.is_advancing(uncrowded(homes, today), today) {
+    prove pace_spec.forecast_move(uncrowded(homes, today), today).slowest > 0
+    stays_past(slow_line(homes, today), person.joined_on)
+  }
+
+  prove every day: Date {
+    if day <= ready_on and is_past_by(homes, person.joined_on, day.day_number(), today) {
+      is_past_by(homes, person.joined_on, ready_on.day_number(), today)
+    }
   }
 }
 
 proof fn same_homes_give_same_range(
   now: Forecast,
-  later: Forecast,
+  when_ready: Forecast,
   person: Applicant,
   ready_on: Date,
   today: Date,
 ) {
-  require now.kept_homes.size <= Size.max_items(), identical(later.kept_homes, now.kept_homes)
+  require now.kept_homes.size <= Size.max_items(), identical(when_ready.kept_homes, now.kept_homes)
   require today <= ready_on
   require follows_from_its_homes(now, person, today, today)
-  require follows_from_its_homes(later, person, ready_on, today)
+  require follows_from_its_homes(when_ready, person, ready_on, today)
 
-  claim later.days_behind == now.days_behind
+  claim when_ready.days_behind == now.days_behind
   claim if now.dates is some(dates) {
-    later.trend == now.trend
-      and later.dates is some(shown)
+    when_ready.trend == now.trend
+      and when_ready.dates is some(shown)
       and shown.earliest == max(dates.earliest, ready_on)
       and shown.latest == max(dates.latest, ready_on)
   }
 
   if now.trend is :advancing(advance) {
     lines_of_an_advance(now.kept_homes, advance, person.joined_on, today)
-    prove later.trend == now.trend
-    stays_past(slow_line(now.kept_homes, today), person.joined_on)
-    stays_past(fast_line(now.kept_homes, today), person.joined_on)
+    prove when_ready.trend == now.trend
+    if (now.dates, when_ready.dates) is (some(dates), some(shown)) {
+      spec slow = slow_line(now.kept_homes, today)
+      spec fast = fast_line(now.kept_homes, today)
+      waits_for_ready_on(slow, person.joined_on, dates.latest, shown.latest, ready_on, today)
+      waits_for_ready_on(fast, person.joined_on, dates.earliest, shown.earliest, ready_on, today)
+    }
   }
 }
 
-proof fn still_settles(
+proof fn waits_for_ready_on(
+  line: Line,
+  joined: Date,
+  date: Date,
+  shown: Date,
+  ready_on: Date,
+  today: Date,
+) {
+  require line.moved > 0, today <= ready_on
+  require line.first_passes(joined, date, today.day_number())
+  require line.first_passes(joined, shown, ready_on.day_number())
+
+  claim shown == max(date, ready_on)
+
+  stays_past(line, joined)
+}
+
+proof fn joining_earlier_is_still_in_time(
   later: Applicant,
   earlier: Applicant,
   homes: [Rental],
@@ -337,7 +282,9 @@ proof fn still_settles(
   require homes.size <= Size.max_items(), earlier.joined_on <= later.joined_on
   require earlier == Applicant { ..later, joined_on: earlier.joined_on }
 
-  claim if settles(later, homes, ready_on, today) { settles(earlier, homes, ready_on, today) }
+  claim if is_ahead_or_in_time(later, homes, ready_on, today) {
+    is_ahead_or_in_time(earlier, homes, ready_on, today)
+  }
 
   prove every day: Int {
     if is_past_by(homes, later.joined_on, day, today) {

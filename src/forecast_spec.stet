@@ -8,6 +8,9 @@ import ./pace { Advance }
 import ./pace_spec { has_sharp_standstill, is_advancing, last_year, shows_advance, uncrowded }
 import ./rental { Rental }
 
+// No `max_age` is over 150, so only the homes that have none are open at this age.
+pub const above_every_limit = 151
+
 // The homes that someone qualifies for today, and wouldn't be too old for at `age`.
 pub spec fn open_at_age(person: Applicant, homes: [Rental], today: Date, age: Int) -> [Rental] {
   homes.filter(home => {
@@ -17,7 +20,8 @@ pub spec fn open_at_age(person: Applicant, homes: [Rental], today: Date, age: In
 }
 
 // Whether a forecast has to use the homes that are open at `age`. It tries each age from theirs on
-// `ready_on`, and takes the first whose homes settle it, or else the first whose give no range.
+// `ready_on`, and takes the first at which they're ahead or in time, or else the first whose homes
+// give no range.
 pub spec fn is_chosen(
   age: Int,
   person: Applicant,
@@ -28,14 +32,14 @@ pub spec fn is_chosen(
   require homes.size <= Size.max_items()
 
   first = first_age(person, ready_on)
-  first <= age <= 151
-    and if settles(person, open_at_age(person, homes, today, age), ready_on, today) {
+  first <= age <= above_every_limit
+    and if is_ahead_or_in_time(person, open_at_age(person, homes, today, age), ready_on, today) {
       every younger in first..age {
-        not settles(person, open_at_age(person, homes, today, younger), ready_on, today)
+        not is_ahead_or_in_time(person, open_at_age(person, homes, today, younger), ready_on, today)
       }
     } else {
-      (every other in first..=151 {
-        not settles(person, open_at_age(person, homes, today, other), ready_on, today)
+      (every other in first..=above_every_limit {
+        not is_ahead_or_in_time(person, open_at_age(person, homes, today, other), ready_on, today)
       })
         and not gives_a_range(person, open_at_age(person, homes, today, age), today)
         and every younger in first..age {
@@ -44,13 +48,17 @@ pub spec fn is_chosen(
     }
 }
 
-// No limit is over 150, so only the homes that have none are open at 151.
 pub spec fn first_age(person: Applicant, ready_on: Date) -> Int {
-  min(max(person.age_on(ready_on), 0), 151)
+  min(max(person.age_on(ready_on), 0), above_every_limit)
 }
 
-// Whether they're ahead, or the homes give a range that's over while they qualify for them all.
-pub spec fn settles(person: Applicant, homes: [Rental], ready_on: Date, today: Date) -> Bool {
+// They're in time if the homes give a range that's over while they qualify for them all.
+pub spec fn is_ahead_or_in_time(
+  person: Applicant,
+  homes: [Rental],
+  ready_on: Date,
+  today: Date,
+) -> Bool {
   opaque
 
   require homes.size <= Size.max_items()
