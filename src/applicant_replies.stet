@@ -18,7 +18,7 @@ import ./search { Search, is_sought }
 import ./state { State }
 import ./wishes { Wishes, is_wished_district, suits }
 
-pub fn details_of(state: State, member: auth.Owner) -> Applicant {
+pub fn details_or_404(state: State, member: auth.Owner) -> Applicant {
   claim if own_details(state, member) is some(person) {
     succeeds and result == person
   } else {
@@ -57,7 +57,7 @@ pub fn homes_for(
     }
   }
 
-  person = details_of(state, member)
+  person = details_or_404(state, member)
   homes = state.rentals_for(Search { wishes, details: person, age_day: :when_rented })
   prove is_permutation(homes, past_homes(state, person, wishes))
   var won = chances.winnable(person, homes)
@@ -125,7 +125,7 @@ pub fn forecast_for(
   // Nobody is shown a date on which they can't move yet.
   claim if succeeds { result.has_no_date_before(ready_on) }
 
-  person = details_of(state, member)
+  person = details_or_404(state, member)
   homes = state.rentals_for(current_homes(person, wishes, today))
   describe(forecast.forecast(person, homes, ready_on, today), person, today)
 }
@@ -176,7 +176,7 @@ pub fn options_for(
       and every it in result.elsewhere { it.row.value.forecast.has_no_date_before(ready_on) }
   }
 
-  person = details_of(state, member)
+  person = details_or_404(state, member)
   homes = state.rentals_for(current_homes(person, wishes.in_any_district(), today))
   rows = options.ranked_rows(person, homes, ready_on, by, today)
   spec anywhere = wishes.in_any_district()
@@ -237,7 +237,7 @@ pub fn compromise_for(
     }
   }
 
-  person = details_of(state, member)
+  person = details_or_404(state, member)
 
   // It's advice for today, so it leaves out old rents, and homes that they've outgrown.
   current = state.rentals_for(current_homes(person, Wishes {}, today))

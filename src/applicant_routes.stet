@@ -33,7 +33,7 @@ fn save_details(caller: SignedIn<Text>, request: Request, details: Applicant) ->
 }
 
 fn show_details(caller: SignedIn<Text>) -> Applicant {
-  replies.details_of(database.state(), caller.owner())
+  replies.details_or_404(database.state(), caller.owner())
 }
 
 type PageSize = Int where 1 <= it <= 200

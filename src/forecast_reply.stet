@@ -4,7 +4,7 @@ import json { Json }
 import time { Date }
 import ./applicant { Applicant }
 import ./forecast { Forecast, Standing }
-import ./queue_replies { TrendReply }
+import ./trend_reply { TrendReply }
 import ./waits { Wait }
 
 pub data RemainingWait { at_least: Wait, at_most: Wait, earliest: Date, latest: Date }
@@ -42,7 +42,7 @@ pub fn describe(outlook: Forecast, person: Applicant, today: Date) -> ForecastRe
     waited: Wait.between(person.joined_on, today),
     standing: outlook.standing(),
     days_behind: outlook.days_behind,
-    trend: Flat(queue_replies.describe(outlook.trend)),
+    trend: Flat(trend_reply.describe(outlook.trend)),
     remaining: outlook.dates.map(dates => RemainingWait {
       at_least: Wait.between(today, dates.earliest),
       at_most: Wait.between(today, dates.latest),

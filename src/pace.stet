@@ -98,8 +98,8 @@ pub type Advance = Pace where it.slowest > 0 and it.over_days > 0
 pub type Trend =
   | too_few_rentals
   | too_short_a_history
-  | too_scattered
   | not_advancing
+  | too_scattered
   | too_few_days
   | no_recent_rentals
   | may_have_stopped

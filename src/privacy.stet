@@ -43,7 +43,7 @@ fn reply_to(state: State, caller: auth.Owner?, get: Get, today: Date) -> Outcome
     :waits(wishes, from, to) =>
       :waits(queue_replies.waits_for(state, caller, wishes, from, to, today))
     :pace(wishes) => :pace(queue_replies.pace_for(state, caller, wishes, today))
-    :details => :details(applicant_replies.details_of(state, try caller))
+    :details => :details(applicant_replies.details_or_404(state, try caller))
     :homes(wishes, offset, limit) =>
       :homes(applicant_replies.homes_for(state, try caller, wishes, offset, limit))
     :forecast(wishes, ready_on) =>

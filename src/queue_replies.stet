@@ -8,15 +8,17 @@ import ./access
 import ./applicant { Applicant, may_apply }
 import ./calendar
 import ./district { District }
-import ./pace { Pace, Trend, Winners }
+import ./pace { Winners }
 import ./pace_spec { is_advancing, uncrowded }
 import ./rental { Rental, Rooms }
 import ./search { Search }
 import ./state { State }
+import ./trend_reply { TrendReply }
 import ./waits { Summary, Wait }
 import ./wishes { Wishes, suits }
 
-fn details_of(state: State, member: auth.Owner?) -> Applicant? {
+// Returns none for a guest, and for a member who hasn't saved any.
+fn details_if_any(state: State, member: auth.Owner?) -> Applicant? {
   claim if member is some(it) { result == access.own_details(state, it) } else { result is none }
 
   access.own_details(state, try member)
@@ -24,14 +26,14 @@ fn details_of(state: State, member: auth.Owner?) -> Applicant? {
 
 // The rentals that a caller may be told about today, for claims.
 spec fn open_to(state: State, member: auth.Owner?, wishes: Wishes, today: Date) -> [Rental] {
-  details = details_of(state, member)
+  details = details_if_any(state, member)
   state.counted()
     .filter(home => suits(wishes, home) and may_apply(details, home.restrictions, today))
 }
 
 // The rest of those that meet the wishes.
 spec fn closed_to(state: State, member: auth.Owner?, wishes: Wishes, today: Date) -> [Rental] {
-  details = details_of(state, member)
+  details = details_if_any(state, member)
   state.counted()
     .filter(home => suits(wishes, home) and not may_apply(details, home.restrictions, today))
 }
@@ -67,7 +69,7 @@ pub fn waits_for(
       and identical(result, describe_waits(homes, result.rentals_restricted, from, to))
   }
 
-  search = Search { wishes, details: details_of(state, member), age_day: :on(today), from, to }
+  search = Search { wishes, details: details_if_any(state, member), age_day: :on(today), from, to }
   restricted = state.rentals_for(Search { ..search, qualifies: false })
   prove is_permutation(restricted, hidden)
   homes = state.rentals_for(search)
@@ -102,36 +104,6 @@ fn median_wait(group: [Rental]) -> Wait {
   (waits.summarize(group) else panic("a group has a rental")).median
 }
 
-// How many days the winning date moves forward in a year. At 365, waits stay as long as they are.
-pub data DaysPerYear { slowest: Int, typical: Int, fastest: Int }
-
-pub data TrendReply { trend: Text, days_per_year: DaysPerYear? }
-pub TrendReply is Json { writes_null = true }
-
-pub fn describe(trend: Trend) -> TrendReply {
-  claim (result.trend == "advancing") == (trend is :advancing(_))
-  claim (result.days_per_year is not none) == (trend is :advancing(_))
-
-  match trend {
-    :too_few_rentals => TrendReply { trend: "too_few_rentals", days_per_year: none }
-    :too_short_a_history => TrendReply { trend: "too_short_a_history", days_per_year: none }
-    :too_scattered => TrendReply { trend: "too_scattered", days_per_year: none }
-    :not_advancing => TrendReply { trend: "not_advancing", days_per_year: none }
-    :too_few_days => TrendReply { trend: "too_few_days", days_per_year: none }
-    :no_recent_rentals => TrendReply { trend: "no_recent_rentals", days_per_year: none }
-    :may_have_stopped => TrendReply { trend: "may_have_stopped", days_per_year: none }
-    :advancing(advance) => TrendReply { trend: "advancing", days_per_year: yearly(advance) }
-  }
-}
-
-fn yearly(moved: Pace) -> DaysPerYear {
-  DaysPerYear {
-    slowest: moved.slowest * pace.year / moved.over_days,
-    typical: moved.typical * pace.year / moved.over_days,
-    fastest: moved.fastest * pace.year / moved.over_days,
-  }
-}
-
 pub data YearReply { from: Date, to: Date, rentals: Int, winning_date: Date, median_wait: Wait }
 
 pub data PaceReply is Json {
@@ -150,7 +122,7 @@ pub fn pace_for(state: State, member: auth.Owner?, wishes: Wishes, today: Date) 
       and identical(result, describe_pace(homes, result.rentals_restricted, today))
   }
 
-  search = Search { wishes, details: details_of(state, member), age_day: :on(today), to: today }
+  search = Search { wishes, details: details_if_any(state, member), age_day: :on(today), to: today }
   restricted = state.rentals_for(Search {
     ..search,
     from: pace.first_day_of_three_years(today),
@@ -182,7 +154,7 @@ fn describe_pace(homes: [Rental], rentals_restricted: Int, today: Date) -> PaceR
 
   trend = pace.measure(homes, today).trend
   PaceReply {
-    trend: Flat(describe(trend)),
+    trend: Flat(trend_reply.describe(trend)),
     years: years.sorted_by(it => it.to),
     rentals_restricted,
   }
