@@ -58,7 +58,7 @@ pub fn homes_for(
   }
 
   person = details_or_404(state, member)
-  homes = state.rentals_for(Search { wishes, details: person, age_day: :when_rented })
+  homes = state.rentals_for(Search { wishes, details: person, age_day: :when_rented }).homes
   prove is_permutation(homes, past_homes(state, person, wishes))
   var won = chances.winnable(person, homes)
   prove is_permutation(won, homes_won(state, person, wishes))
@@ -126,7 +126,7 @@ pub fn forecast_for(
   claim if succeeds { result.has_no_date_before(ready_on) }
 
   person = details_or_404(state, member)
-  homes = state.rentals_for(current_homes(person, wishes, today))
+  homes = state.rentals_for(current_homes(person, wishes, today)).homes
   describe(forecast.forecast(person, homes, ready_on, today), person, today)
 }
 
@@ -177,7 +177,7 @@ pub fn options_for(
   }
 
   person = details_or_404(state, member)
-  homes = state.rentals_for(current_homes(person, wishes.in_any_district(), today))
+  homes = state.rentals_for(current_homes(person, wishes.in_any_district(), today)).homes
   rows = options.ranked_rows(person, homes, ready_on, by, today)
   spec anywhere = wishes.in_any_district()
   proof permutation_has_same_items(
@@ -240,7 +240,7 @@ pub fn compromise_for(
   person = details_or_404(state, member)
 
   // It's advice for today, so it leaves out old rents, and homes that they've outgrown.
-  current = state.rentals_for(current_homes(person, Wishes {}, today))
+  current = state.rentals_for(current_homes(person, Wishes {}, today)).homes
   prove is_permutation(current, state.counted().filter(home => is_current(home, person, today)))
   choices = chances.winnable(person, current)
   prove is_permutation(choices, current_choices(state, person, today))

@@ -11,7 +11,7 @@ import ./district { District }
 import ./pace { Winners }
 import ./pace_spec { is_advancing, uncrowded }
 import ./rental { Rental, Rooms }
-import ./search { Search }
+import ./search { Search, is_withheld }
 import ./state { State }
 import ./trend_reply { TrendReply }
 import ./waits { Summary, Wait }
@@ -69,12 +69,13 @@ pub fn waits_for(
       and identical(result, describe_waits(homes, result.rentals_restricted, from, to))
   }
 
-  search = Search { wishes, details: details_if_any(state, member), age_day: :on(today), from, to }
-  restricted = state.rentals_for(Search { ..search, qualifies: false })
-  prove is_permutation(restricted, hidden)
-  homes = state.rentals_for(search)
-  prove is_permutation(homes, expected)
-  describe_waits(homes, restricted.size, from, to)
+  details = details_if_any(state, member)
+  search = Search { wishes, details, age_day: :on(today), from, to }
+  found = state.rentals_for(search)
+  prove is_permutation(found.homes, expected)
+  proof counts_hidden_homes(state.counted(), search, found.restricted_days, from, to, today)
+  prove found.restricted_days.size == hidden.size
+  describe_waits(found.homes, found.restricted_days.size, from, to)
 }
 
 fn describe_waits(homes: [Rental], rentals_restricted: Int, from: Date, to: Date) -> WaitsReply {
@@ -122,17 +123,16 @@ pub fn pace_for(state: State, member: auth.Owner?, wishes: Wishes, today: Date) 
       and identical(result, describe_pace(homes, result.rentals_restricted, today))
   }
 
-  search = Search { wishes, details: details_if_any(state, member), age_day: :on(today), to: today }
-  restricted = state.rentals_for(Search {
-    ..search,
-    from: pace.first_day_of_three_years(today),
-    qualifies: false,
-  })
+  details = details_if_any(state, member)
+  search = Search { wishes, details, age_day: :on(today), to: today }
+  found = state.rentals_for(search)
+  prove is_permutation(found.homes, expected)
 
-  prove is_permutation(restricted, hidden)
-  homes = state.rentals_for(search)
-  prove is_permutation(homes, expected)
-  describe_pace(homes, restricted.size, today)
+  // The years go back to the first rental, but only the last three years' restricted homes count.
+  first_day = pace.first_day_of_three_years(today)
+  proof counts_hidden_homes(state.counted(), search, found.restricted_days, first_day, today, today)
+  prove found.restricted_days.count(day => first_day <= day) == hidden.size
+  describe_pace(found.homes, found.restricted_days.count(day => first_day <= day), today)
 }
 
 fn describe_pace(homes: [Rental], rentals_restricted: Int, today: Date) -> PaceReply {
@@ -158,4 +158,46 @@ fn describe_pace(homes: [Rental], rentals_restricted: Int, today: Date) -> PaceR
     years: years.sorted_by(it => it.to),
     rentals_restricted,
   }
+}
+
+// Counting the `days` of a search from `from` on is the same as counting the homes that it hid.
+proof fn counts_hidden_homes(
+  homes: [Rental],
+  search: Search,
+  days: [Date],
+  from: Date,
+  to: Date,
+  today: Date,
+) {
+  spec withheld = homes.filter(home => is_withheld(search, home))
+
+  require is_permutation(days, withheld.map(home => home.rented_on))
+  require search.age_day == :on(today), search.to == some(to), (search.from else from) == from
+
+  spec closed = homes.filter(
+    home => suits(search.wishes, home) and not may_apply(search.details, home.restrictions, today)
+  )
+  claim days.count(day => from <= day) == closed.filter(home => from <= home.rented_on <= to).size
+  claim if search.from is not none { days.count(day => from <= day) == days.size }
+
+  prove days.count(day => from <= day) == withheld.count(home => from <= home.rented_on)
+  prove every home in homes {
+    (is_withheld(search, home) and from <= home.rented_on)
+      == (suits(search.wishes, home)
+        and not may_apply(search.details, home.restrictions, today)
+        and from <= home.rented_on <= to)
+  }
+
+  prove withheld.count(home => from <= home.rented_on)
+    == homes.count(home => is_withheld(search, home) and from <= home.rented_on)
+  prove closed.filter(home => from <= home.rented_on <= to).size == homes.count(
+    home => suits(search.wishes, home)
+      and not may_apply(search.details, home.restrictions, today)
+      and from <= home.rented_on <= to
+  )
+  prove if search.from is not none {
+    every home in withheld { from <= home.rented_on }
+  }
+
+  prove days.size == withheld.size
 }

@@ -7,7 +7,7 @@ import server/store
 import ./applicant { Applicant }
 import ./calendar
 import ./rental { Rental }
-import ./search { Search, is_sought }
+import ./search { Found, Search, caller_may_apply, is_covered, is_sought, is_withheld }
 
 // A landlord's own name for a rental. It keeps one that's posted twice from counting twice.
 pub type Reference = Text where is_reference(it), "must be 1 to 64 letters, digits, - or _"
@@ -28,21 +28,27 @@ pub State is store.Tables
 
 pub const database = saved_state.Database<State>.new()
 
-// Returns the rentals that a search finds, of those that count, which are the approved landlords'.
-pub fn State.rentals_for(self, search: Search) -> List<Rental> {
+// Returns what a search finds among the rentals that count, which are the approved landlords'.
+pub fn State.rentals_for(self, search: Search) -> Found {
   // Each of them is there once, and nothing else is.
-  claim is_permutation(result, @counted().filter(home => is_sought(search, home)))
+  claim is_permutation(result.homes, @counted().filter(home => is_sought(search, home)))
+  claim is_permutation(
+    result.restricted_days,
+    @counted().filter(home => is_withheld(search, home)).map(home => home.rented_on),
+  )
 
-  var found = List<Rental>()
+  var found = Found { homes: [], restricted_days: [] }
   spec var rows: [RentalRow] = []
   approved = @landlords.all().keys()
   for done, landlord in approved {
+    invariant is_split_of(found, search, rows.map(it => it.1))
+    invariant every it in rows { @rentals.entries().has(it) }
     invariant every it: RentalRow {
       rows.count_of(it) == Int(@has_match(search, it) and approved[..done].has(it.0.0))
     }
 
     for row in @rentals.all().under(landlord) {
-      invariant identical(found, rows.map(it => it.1))
+      invariant is_split_of(found, search, rows.map(it => it.1))
       invariant every it in rows { @rentals.entries().has(it) }
       invariant every it: RentalRow {
         rows.count_of(it) == Int(
@@ -53,14 +59,19 @@ pub fn State.rentals_for(self, search: Search) -> List<Rental> {
       }
 
       rental = row.value()
-      if search.finds(rental) {
-        spec rows = rows + [(row.key(), rental)]
-        found.push(rental)
+      if not search.covers(rental) { continue }
+
+      spec rows = rows + [(row.key(), rental)]
+      if search.caller_qualifies_for(rental) {
+        found.homes.push(rental)
+      } else {
+        found.restricted_days.push(rental.rented_on)
       }
     }
   }
 
   proof @same_rows_give_same_rentals(search, rows)
+  proof split_ignores_order(found, search, rows.map(it => it.1), @counted())
   found
 }
 
