@@ -95,6 +95,7 @@ fn Pace.between(earlier: Winners, later: Winners) -> Pace {
 // The pace of a winning date that's moving forward even at its slowest.
 pub type Advance = Pace where it.slowest > 0 and it.over_days > 0
 
+// A reply shows the case's name.
 pub type Trend =
   | too_few_rentals
   | too_short_a_history

@@ -13,18 +13,7 @@ pub fn describe(trend: Trend) -> TrendReply {
   claim (result.days_per_year is not none) == (trend is :advancing(_))
 
   days_per_year = if trend is :advancing(advance) { yearly(advance) } else { none }
-  TrendReply { trend: name_of(trend), days_per_year }
-}
-
-table name_of(trend: Trend) -> Str {
-  :too_few_rentals     => "too_few_rentals"
-  :too_short_a_history => "too_short_a_history"
-  :not_advancing       => "not_advancing"
-  :too_scattered       => "too_scattered"
-  :too_few_days        => "too_few_days"
-  :no_recent_rentals   => "no_recent_rentals"
-  :may_have_stopped    => "may_have_stopped"
-  :advancing(_)        => "advancing"
+  TrendReply { trend: trend.name, days_per_year }
 }
 
 fn yearly(moved: Advance) -> DaysPerYear {
