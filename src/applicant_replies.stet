@@ -13,6 +13,7 @@ import ./forecast_reply { ForecastReply, describe }
 import ./options { Alternative, Row }
 import ./options_spec { is_in }
 import ./pace
+import ./query { OffsetPage }
 import ./rental { Rental }
 import ./search { Search, is_sought }
 import ./state { State }
@@ -32,13 +33,7 @@ pub data HomeReply is Json { rental: Flat<Rental>, wait_days: Int }
 pub data HomesReply is Json { could_have_won: Int, out_of: Int, homes: List<HomeReply> }
 
 // Lists the past homes that they could have won, latest first.
-pub fn homes_for(
-  state: State,
-  member: auth.Owner,
-  wishes: Wishes,
-  offset: Size,
-  limit: Size,
-) -> HomesReply {
+pub fn homes_for(state: State, member: auth.Owner, wishes: Wishes, page: OffsetPage) -> HomesReply {
   claim succeeds == (own_details(state, member) is not none)
   claim if succeeds and own_details(state, member) is some(person) {
     result.could_have_won == homes_won(state, person, wishes).size
@@ -47,7 +42,7 @@ pub fn homes_for(
 
   // The page is full unless they run out, and has no other homes.
   claim if succeeds {
-    result.homes.size == min(limit, max(result.could_have_won - offset, 0))
+    result.homes.size == min(page.limit, max(result.could_have_won - page.offset, 0))
   }
 
   claim if succeeds and own_details(state, member) is some(person) {
@@ -63,7 +58,7 @@ pub fn homes_for(
   var won = chances.winnable(person, homes)
   prove is_permutation(won, homes_won(state, person, wishes))
   won.sort_by_int(home => -home.rented_on.day_number())
-  shown = won[min(offset, won.size)..].first_items(limit)
+  shown = won[min(page.offset, won.size)..].first_items(page.limit)
   prove is_permutation(won, homes_won(state, person, wishes))
   proof permutation_has_same_items(won, homes_won(state, person, wishes))
   HomesReply {
@@ -130,21 +125,18 @@ pub fn forecast_for(
   describe(forecast.forecast(person, homes, ready_on, today), person, today)
 }
 
+pub data OptionsRequest { wishes: Wishes, ready_on: Date, by: Date?, page: OffsetPage }
 pub data OptionsReply is Json { queues: Int, options: List<Row>, elsewhere: List<Alternative> }
 
 pub fn options_for(
   state: State,
   member: auth.Owner,
-  wishes: Wishes,
-  ready_on: Date,
-  by: Date?,
-  offset: Size,
-  limit: Size,
+  asked: OptionsRequest,
   today: Date,
 ) -> OptionsReply {
   claim succeeds == (own_details(state, member) is not none)
   claim if succeeds and own_details(state, member) is some(person) {
-    anywhere = wishes.in_any_district()
+    anywhere = asked.wishes.in_any_district()
     expected =
       state.counted().filter(home => suits(anywhere, home) and is_current(home, person, today))
     any homes: List<Rental> {
@@ -152,10 +144,9 @@ pub fn options_for(
         and identical(
           result,
           describe_options(
-            options.ranked_rows(person, homes, ready_on, by, today),
-            wishes,
-            offset,
-            limit,
+            options.ranked_rows(person, homes, asked.ready_on, asked.by, today),
+            asked.wishes,
+            asked.page,
           ),
         )
     }
@@ -165,21 +156,21 @@ pub fn options_for(
   claim if succeeds and own_details(state, member) is some(person) {
     every row in result.options {
       any home in state.counted() {
-        is_in(row, home) and suits(wishes, home) and is_current(home, person, today)
+        is_in(row, home) and suits(asked.wishes, home) and is_current(home, person, today)
       }
     }
   }
 
   // Nobody is shown a date on which they can't move yet, in any district.
   claim if succeeds {
-    (every row in result.options { row.forecast.has_no_date_before(ready_on) })
-      and every it in result.elsewhere { it.row.value.forecast.has_no_date_before(ready_on) }
+    (every row in result.options { row.forecast.has_no_date_before(asked.ready_on) })
+      and every it in result.elsewhere { it.row.value.forecast.has_no_date_before(asked.ready_on) }
   }
 
   person = details_or_404(state, member)
-  homes = state.rentals_for(current_homes(person, wishes.in_any_district(), today)).homes
-  rows = options.ranked_rows(person, homes, ready_on, by, today)
-  spec anywhere = wishes.in_any_district()
+  homes = state.rentals_for(current_homes(person, asked.wishes.in_any_district(), today)).homes
+  rows = options.ranked_rows(person, homes, asked.ready_on, asked.by, today)
+  spec anywhere = asked.wishes.in_any_district()
   proof permutation_has_same_items(
     homes,
     state.counted().filter(home => suits(anywhere, home) and is_current(home, person, today)),
@@ -192,15 +183,18 @@ pub fn options_for(
     any home in homes { is_in(row, home) }
   }
 
-  describe_options(rows, wishes, offset, limit)
+  describe_options(rows, asked.wishes, asked.page)
 }
 
 // `rows` are those of all districts.
-fn describe_options(rows: [Row], wishes: Wishes, offset: Size, limit: Size) -> OptionsReply {
+fn describe_options(rows: [Row], wishes: Wishes, page: OffsetPage) -> OptionsReply {
   spec named = rows.filter(row => is_wished_district(wishes, row.district))
   spec unnamed = rows.filter(row => not is_wished_district(wishes, row.district))
   claim result.queues == named.size
-  claim identical(result.options, named[min(offset, named.size)..min(offset + limit, named.size)])
+  claim identical(
+    result.options,
+    named[min(page.offset, named.size)..min(page.offset + page.limit, named.size)],
+  )
   claim every row in result.options { rows.has(row) and is_wished_district(wishes, row.district) }
   claim identical(result.elsewhere, options.elsewhere(named, unnamed))
   claim every it in result.elsewhere { rows.has(it.row.value) }
@@ -210,7 +204,7 @@ fn describe_options(rows: [Row], wishes: Wishes, offset: Size, limit: Size) -> O
   others = rows.filter(row => not wishes.allow_district(row.district))
   OptionsReply {
     queues: own.size,
-    options: own[min(offset, own.size)..].first_items(limit),
+    options: own[min(page.offset, own.size)..].first_items(page.limit),
     elsewhere: options.elsewhere(own, others),
   }
 }

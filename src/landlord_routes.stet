@@ -4,6 +4,7 @@ import format { Flat }
 import json { Json }
 import server/http { Request, Response, SignedIn }
 import server/verbs { Verbs }
+import ./query { CursorPage }
 import ./rental { Rental }
 import ./state { database, Reference, State }
 
@@ -46,19 +47,16 @@ fn withdraw_rental(caller: SignedIn<Text>, request: Request, reference: Referenc
   })
 }
 
-pub type PageSize = Int where 1 <= it <= 200
-pub data PageQuery is http.Query { cursor: Text = "", limit: PageSize = 50 }
-
 pub data RentalsReply { rentals: List<RentalReply>, next: Text? }
 pub RentalsReply is Json { writes_null = true }
 
-fn list_rentals(caller: SignedIn<Text>, request: Request, query: PageQuery) -> RentalsReply {
-  database.read(request, state => rentals_of(state, caller.id, query))
+fn list_rentals(caller: SignedIn<Text>, request: Request, page: CursorPage) -> RentalsReply {
+  database.read(request, state => rentals_of(state, caller.id, page))
 }
 
-pub fn rentals_of(state: State, landlord: Str, query: PageQuery) -> RentalsReply {
-  page = state.rentals.all()
+pub fn rentals_of(state: State, landlord: Str, page: CursorPage) -> RentalsReply {
+  found = state.rentals.all()
     .under(landlord)
-    .page(query.cursor, query.limit, ((_, reference), rental) => reply_for(reference, rental))
-  RentalsReply { rentals: page.items, next: page.next }
+    .page(page.cursor, page.limit, ((_, reference), rental) => reply_for(reference, rental))
+  RentalsReply { rentals: found.items, next: found.next }
 }

@@ -17,10 +17,10 @@ import ./applicant_replies
 import ./applicant_routes
 import ./landlord_routes
 import ./privacy
+import ./query
 import ./queue_replies
 import ./queue_routes
 import ./state { admin_role, database, State }
-import ./wishes
 
 // An applicant's details are read only for that applicant, once they've signed in.
 claim never uses private_rows.read_as except [access.own_details]
@@ -37,7 +37,7 @@ claim never uses State.rentals_for except [
 
 // No request searches the rentals unless its query has been checked for names that nothing reads.
 claim before State.rentals_for(_, _) inside http.run_route {
-  wishes.refuse_unknown_parameters returned _
+  query.refuse_unknown_parameters returned _
 }
 
 fn add_routes(edit router: http.Router<Text>) {

@@ -6,23 +6,24 @@ import server/private_rows { Private }
 import ./access { own_details }
 import ./admin_routes { LandlordsReply }
 import ./applicant { Applicant }
-import ./applicant_replies { CompromiseReply, HomesReply, OptionsReply }
+import ./applicant_replies { CompromiseReply, HomesReply, OptionsReply, OptionsRequest }
 import ./forecast_reply { ForecastReply }
-import ./landlord_routes { PageQuery, RentalsReply }
+import ./landlord_routes { RentalsReply }
+import ./query { CursorPage, OffsetPage }
 import ./queue_replies { PaceReply, WaitsReply }
 import ./state { State }
 import ./wishes { Wishes }
 
 // Every GET route that reads the stored data, with its inputs. Add a case for each new one.
 pub type Get =
-  | waits(Wishes, Date, Date)
+  | waits(wishes: Wishes, from: Date, to: Date)
   | pace(Wishes)
   | details
-  | homes(Wishes, Size, Size)
-  | forecast(Wishes, Date)
-  | options(Wishes, Date, Date?, Size, Size)
+  | homes(Wishes, OffsetPage)
+  | forecast(wishes: Wishes, ready_on: Date)
+  | options(OptionsRequest)
   | compromise(Wishes)
-  | rentals(PageQuery)
+  | rentals(CursorPage)
   | landlords
 
 type Outcome =
@@ -44,16 +45,13 @@ fn reply_to(state: State, caller: auth.Owner?, get: Get, today: Date) -> Outcome
       :waits(queue_replies.waits_for(state, caller, wishes, from, to, today))
     :pace(wishes) => :pace(queue_replies.pace_for(state, caller, wishes, today))
     :details => :details(applicant_replies.details_or_404(state, try caller))
-    :homes(wishes, offset, limit) =>
-      :homes(applicant_replies.homes_for(state, try caller, wishes, offset, limit))
+    :homes(wishes, page) => :homes(applicant_replies.homes_for(state, try caller, wishes, page))
     :forecast(wishes, ready_on) =>
       :forecast(applicant_replies.forecast_for(state, try caller, wishes, ready_on, today))
-    :options(wishes, ready_on, by, offset, limit) => :options(
-      applicant_replies.options_for(state, try caller, wishes, ready_on, by, offset, limit, today)
-    )
+    :options(asked) => :options(applicant_replies.options_for(state, try caller, asked, today))
     :compromise(wishes) =>
       :compromise(applicant_replies.compromise_for(state, try caller, wishes, today))
-    :rentals(query) => :rentals(landlord_routes.rentals_of(state, (try caller).id, query))
+    :rentals(page) => :rentals(landlord_routes.rentals_of(state, (try caller).id, page))
     :landlords => :landlords(admin_routes.landlords_of(state))
   }
 }
@@ -94,9 +92,9 @@ pub fn hidden_details_change_no_reply(
   prove if get is :waits(_, _, _) { identical(before, after) }
   prove if get is :pace(_) { identical(before, after) }
   prove if get is :details { identical(before, after) }
-  prove if get is :homes(_, _, _) { identical(before, after) }
+  prove if get is :homes(_, _) { identical(before, after) }
   prove if get is :forecast(_, _) { identical(before, after) }
-  prove if get is :options(_, _, _, _, _) { identical(before, after) }
+  prove if get is :options(_) { identical(before, after) }
   prove if get is :compromise(_) { identical(before, after) }
   prove if get is :rentals(_) { identical(before, after) }
   prove if get is :landlords { identical(before, after) }

@@ -1,16 +1,14 @@
-// The routes that describe the queue, which anyone may call. Each only passes its inputs to
-// queue_replies.stet, which the proofs cover, so put any new logic there.
-import error
+// The routes that describe the queue, which anyone may call. Each only has query.stet check its
+// inputs, and passes them to queue_replies.stet, which the proofs cover. Put any new logic there.
 import server/auth
 import server/http { IfSignedIn, Request }
 import server/rate
 import server/verbs { Verbs }
 import ./calendar
-import ./pace
+import ./query { PeriodQuery, refuse_unknown_parameters }
 import ./queue_replies { PaceReply, WaitsReply }
-import ./rental { Day }
 import ./state { database }
-import ./wishes { Wishes, refuse_unknown_parameters }
+import ./wishes { Wishes }
 
 pub fn add_routes(edit router: http.Router<Text>) {
   router.read("GET /waits", show_waits)
@@ -25,8 +23,6 @@ type Searcher = IfSignedIn<Text, Searches>
 
 fn member_of(searcher: Searcher) -> auth.Owner? { searcher.caller.map(caller => caller.owner()) }
 
-data PeriodQuery is http.Query { from: Day? = none, to: Day? = none }
-
 fn show_waits(
   searcher: Searcher,
   request: Request,
@@ -35,9 +31,7 @@ fn show_waits(
 ) -> WaitsReply {
   refuse_unknown_parameters(request, others: ["from", "to"])
   (member, today) = (member_of(searcher), calendar.date_at(Clock.now()))
-  to = period.to else today
-  from = period.from else pace.first_day_of_three_years(to)
-  error.check(from <= to, "from can't be after to")
+  (from, to) = period.days(today)
   database.read(request, state => queue_replies.waits_for(state, member, wishes, from, to, today))
 }
 

@@ -1,6 +1,4 @@
 // What someone wants of a home. A wish that's left out allows anything.
-import error
-import url
 import server/http
 import ./district { District }
 import ./kind { Kind, is_of_kind }
@@ -17,22 +15,10 @@ pub data Wishes {
   where min_rooms is not some(least) or least <= (max_rooms else least),
     "can't have min_rooms above max_rooms"
 
+// A new wish also needs its name in query.stet.
 pub Wishes is http.Query {
   districts as "district"
   kinds as "kind"
-}
-
-const wish_names: [Str] = ["district", "kind", "max_rent", "min_rooms", "max_rooms", "min_area"]
-
-// The library ignores a parameter that nothing reads, so a misspelled wish would get figures for
-// other homes. `others` are the names that the route takes besides the wishes.
-pub fn refuse_unknown_parameters(request: http.Request, others: [Str] = []) {
-  (_, query) = request.target().cut('?')
-  for parameter in url.parse_query(query else "") {
-    if not wish_names.has(parameter.name) and not others.has(parameter.name) {
-      fail error.with_field(error.bad_request("it isn't a parameter of this route"), parameter.name)
-    }
-  }
 }
 
 pub fn Wishes.are_met_by(self, home: Rental) -> Bool {
