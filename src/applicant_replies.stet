@@ -10,8 +10,8 @@ import ./chances { beats_winner }
 import ./compromise { Compromise }
 import ./forecast
 import ./forecast_reply { ForecastReply, describe }
-import ./options { Alternative, Row }
-import ./options_spec { is_in }
+import ./options { Alternative, Prospect, Row }
+import ./options_spec { has_row, is_in }
 import ./pace
 import ./query { OffsetPage }
 import ./rental { Rental }
@@ -144,7 +144,7 @@ pub fn options_for(
         and identical(
           result,
           describe_options(
-            options.ranked_rows(person, homes, asked.ready_on, asked.by, today),
+            options.ranked_prospects(person, homes, asked.ready_on, asked.by, today),
             asked.wishes,
             asked.page,
           ),
@@ -169,7 +169,7 @@ pub fn options_for(
 
   person = details_or_404(state, member)
   homes = state.rentals_for(current_homes(person, asked.wishes.in_any_district(), today)).homes
-  rows = options.ranked_rows(person, homes, asked.ready_on, asked.by, today)
+  prospects = options.ranked_prospects(person, homes, asked.ready_on, asked.by, today)
   spec anywhere = asked.wishes.in_any_district()
   proof permutation_has_same_items(
     homes,
@@ -179,32 +179,33 @@ pub fn options_for(
     state.counted().has(home) and suits(anywhere, home) and is_current(home, person, today)
   }
 
-  prove every row in rows {
-    any home in homes { is_in(row, home) }
+  prove every it in prospects {
+    any home in homes { is_in(it.row, home) }
   }
 
-  describe_options(rows, asked.wishes, asked.page)
+  describe_options(prospects, asked.wishes, asked.page)
 }
 
-// `rows` are those of all districts.
-fn describe_options(rows: [Row], wishes: Wishes, page: OffsetPage) -> OptionsReply {
-  spec named = rows.filter(row => is_wished_district(wishes, row.district))
-  spec unnamed = rows.filter(row => not is_wished_district(wishes, row.district))
+// `prospects` are those of all districts.
+fn describe_options(prospects: [Prospect], wishes: Wishes, page: OffsetPage) -> OptionsReply {
+  spec named = prospects.filter(it => is_wished_district(wishes, it.row.district))
+  spec unnamed = prospects.filter(it => not is_wished_district(wishes, it.row.district))
+  spec shown = named[min(page.offset, named.size)..min(page.offset + page.limit, named.size)]
   claim result.queues == named.size
-  claim identical(
-    result.options,
-    named[min(page.offset, named.size)..min(page.offset + page.limit, named.size)],
-  )
-  claim every row in result.options { rows.has(row) and is_wished_district(wishes, row.district) }
+  claim identical(result.options, shown.map(it => it.row))
+  claim every row in result.options {
+    has_row(prospects, row) and is_wished_district(wishes, row.district)
+  }
+
   claim identical(result.elsewhere, options.elsewhere(named, unnamed))
-  claim every it in result.elsewhere { rows.has(it.row.value) }
+  claim every it in result.elsewhere { has_row(prospects, it.row.value) }
   claim if wishes.districts.is_empty() { result.elsewhere.is_empty() }
 
-  own = rows.filter(row => wishes.allow_district(row.district))
-  others = rows.filter(row => not wishes.allow_district(row.district))
+  own = prospects.filter(it => wishes.allow_district(it.row.district))
+  others = prospects.filter(it => not wishes.allow_district(it.row.district))
   OptionsReply {
     queues: own.size,
-    options: own[min(page.offset, own.size)..].first_items(page.limit),
+    options: own[min(page.offset, own.size)..].first_items(page.limit).map(it => it.row),
     elsewhere: options.elsewhere(own, others),
   }
 }

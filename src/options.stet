@@ -11,7 +11,8 @@ import ./forecast
 import ./forecast_reply { ForecastReply, RemainingWait, describe }
 import ./kind { Kind }
 import ./options_spec {
-  closes_after, ends_sooner, ends_while_open, homes_in, is_in, is_in_order, saves, sums_up,
+  closes_after, ends_sooner, ends_while_open, has_row, homes_in, is_in, is_in_order,
+  is_worked_out_from, saves,
 }
 import ./pace
 import ./pace_spec { last_year }
@@ -45,70 +46,55 @@ pub data Row {
   forecast: ForecastReply,
   last_year: LastYear,
   open_until: Date?,
-  chance: Chance?,               // of a home by the day that they asked about, if they did
-  has_let_lately: Bool = false,  // It only decides `elsewhere`, and isn't shown.
+  chance: Chance?,  // of a home by the day that they asked about, if they did
 }
 
-pub Row is Json {
-  writes_null = true
-  skip has_let_lately
-}
+pub Row is Json { writes_null = true }
 
-// Returns a row for each queue that has any of `homes`, with the most promising first.
-pub fn ranked_rows(
+// All that's worked out about a queue: the row that's shown, and what only `elsewhere` needs.
+pub data Prospect { row: Row, has_let_lately: Bool }
+
+// Returns a prospect for each queue that has any of `homes`, with the most promising first.
+pub fn ranked_prospects(
   person: Applicant,
   homes: [Rental],
   ready_on: Date,
   by: Date?,
   today: Date,
-) -> List<Row> {
+) -> List<Prospect> {
   // Each home is in exactly one row, and each row shows just its own homes.
-  claim every home in homes { result.count(row => is_in(row, home)) == 1 }
-  claim every row in result {
-    own = homes_in(row, homes)
-    own.size > 0
-      and identical(
-        row.forecast,
-        describe(forecast.forecast(person, own, ready_on, today), person, today),
-      )
-      and sums_up(row, own, person, by, today)
+  claim every home in homes { result.count(it => is_in(it.row, home)) == 1 }
+  claim every it in result {
+    is_worked_out_from(it, homes_in(it.row, homes), person, ready_on, by, today)
   }
 
   claim is_in_order(result)
 
   // Nobody is given hope, or has it taken away, by a queue that has no range.
-  claim every row in result {
-    if row.forecast.remaining is none { row.chance is none or row.chance is some(:unknown) }
+  claim every it in result {
+    if it.row.forecast.remaining is none {
+      it.row.chance is none or it.row.chance is some(:unknown)
+    }
   }
 
   // Nobody is shown a date before they can move, or after the queue has closed to them.
-  claim every row in result {
-    row.forecast.has_no_date_before(ready_on) and ends_while_open(row)
+  claim every it in result {
+    it.row.forecast.has_no_date_before(ready_on) and ends_while_open(it.row)
   }
 
-  in_order(row_for_each_queue(person, homes, ready_on, by, today))
+  in_order(prospect_of_each_queue(person, homes, ready_on, by, today))
 }
 
-fn row_for_each_queue(
+fn prospect_of_each_queue(
   person: Applicant,
   homes: [Rental],
   ready_on: Date,
   by: Date?,
   today: Date,
-) -> List<Row> {
-  claim every home in homes { result.count(row => is_in(row, home)) == 1 }
-  claim every row in result {
-    own = homes_in(row, homes)
-    own.size > 0
-      and identical(
-        row.forecast,
-        describe(forecast.forecast(person, own, ready_on, today), person, today),
-      )
-      and sums_up(row, own, person, by, today)
-  }
-
-  claim every row in result {
-    row.forecast.has_no_date_before(ready_on) and ends_while_open(row)
+) -> List<Prospect> {
+  claim every home in homes { result.count(it => is_in(it.row, home)) == 1 }
+  claim every it in result {
+    is_worked_out_from(it, homes_in(it.row, homes), person, ready_on, by, today)
   }
 
   queues = homes.group_by(home => Queue.of(home))
@@ -116,62 +102,60 @@ fn row_for_each_queue(
     identical(group, homes.filter(home => Queue.of(home) == queue))
   }
 
-  rows = queues.map((queue, group) => row_for(queue, group, person, ready_on, by, today))
-  prove every i in 0..rows.size { rows[i].queue() == queues.keys()[i] }
+  all = queues.map((queue, group) => prospect_of(queue, group, person, ready_on, by, today))
+  prove every i in 0..all.size { all[i].queue() == queues.keys()[i] }
   prove every home in homes {
-    any row in rows { is_in(row, home) }
+    any it in all { is_in(it.row, home) }
   }
 
-  prove every i in 0..rows.size {
-    every j in 0..i { rows[i].queue() != rows[j].queue() }
+  prove every i in 0..all.size {
+    every j in 0..i { all[i].queue() != all[j].queue() }
   }
 
-  prove every row in rows {
-    identical(homes_in(row, homes), homes.filter(home => Queue.of(home) == row.queue()))
+  prove every it in all {
+    identical(homes_in(it.row, homes), homes.filter(home => Queue.of(home) == it.queue()))
   }
 
-  prove every row in rows {
-    queues.has(row.queue()) and identical(queues[row.queue()], homes_in(row, homes))
+  prove every it in all {
+    queues.has(it.queue()) and identical(queues[it.queue()], homes_in(it.row, homes))
   }
 
-  prove every row in rows {
-    homes_in(row, homes).size > 0
-      and identical(row, row_for(row.queue(), homes_in(row, homes), person, ready_on, by, today))
+  prove every it in all {
+    homes_in(it.row, homes).size > 0
+      and identical(
+        it,
+        prospect_of(it.queue(), homes_in(it.row, homes), person, ready_on, by, today),
+      )
   }
 
-  rows
+  all
 }
 
-fn in_order(take rows: List<Row>) -> List<Row> {
-  proved require every row in rows {
-    if row.forecast.standing is :ahead { row.forecast.days_behind is not none }
+fn in_order(take prospects: List<Prospect>) -> List<Prospect> {
+  proved require every it in prospects {
+    if it.row.forecast.standing is :ahead { it.row.forecast.days_behind is not none }
   }
 
-  claim is_permutation(result, old rows) and is_in_order(result)
+  claim is_permutation(result, old prospects) and is_in_order(result)
 
-  rows.sort_by(row => (row.rank(), row.district, row.kind.name))
-  rows
+  prospects.sort_by(it => (it.row.rank(), it.row.district, it.row.kind.name))
+  prospects
 }
 
-spec fn Row.queue(self) -> Queue { Queue { district: @district, kind: @kind } }
+spec fn Prospect.queue(self) -> Queue { Queue { district: @row.district, kind: @row.kind } }
 
-fn row_for(
+fn prospect_of(
   queue: Queue,
   homes: [Rental],
   person: Applicant,
   ready_on: Date,
   by: Date?,
   today: Date,
-) -> Row {
+) -> Prospect {
   require not homes.is_empty()
 
-  claim result.district == queue.district and result.kind == queue.kind
-  claim identical(
-    result.forecast,
-    describe(forecast.forecast(person, homes, ready_on, today), person, today),
-  )
-  claim sums_up(result, homes, person, by, today)
-  claim result.forecast.has_no_date_before(ready_on) and ends_while_open(result)
+  claim result.row.district == queue.district and result.row.kind == queue.kind
+  claim is_worked_out_from(result, homes, person, ready_on, by, today)
 
   predicted = forecast.forecast(person, homes, ready_on, today)
   prove if predicted.dates is some(dates) {
@@ -181,15 +165,16 @@ fn row_for(
   }
 
   outlook = describe(predicted, person, today)
-  Row {
+  row = Row {
     district: queue.district,
     kind: queue.kind,
     last_year: LastYear.of(homes, person, today),
     open_until: open_until(person, homes),
     chance: by.map(day => chance_by(day, outlook.remaining)),
-    has_let_lately: pace.has_let_lately(homes, today),
     forecast: outlook,
   }
+
+  Prospect { row, has_let_lately: pace.has_let_lately(homes, today) }
 }
 
 fn chance_by(day: Date, remaining: RemainingWait?) -> Chance {
@@ -224,17 +209,17 @@ pub Alternative is Json { writes_null = true }
 
 const max_alternatives = 3
 
-// Returns the first of `others` whose ranges end before all of those in their `own` rows.
-pub fn elsewhere(own: [Row], others: [Row]) -> List<Alternative> {
-  claim if any row in own { row.forecast.standing is :ahead and row.has_let_lately } {
+// Returns the first of `others` whose ranges end before all of those in their `own` queues.
+pub fn elsewhere(own: [Prospect], others: [Prospect]) -> List<Alternative> {
+  claim if any it in own { it.row.forecast.standing is :ahead and it.has_let_lately } {
     result.is_empty()
   } else {
-    expected = others.filter(row => ends_sooner(row, own))
-    identical(result.map(it => it.row.value), expected[..min(expected.size, 3)])
+    expected = others.filter(it => ends_sooner(it.row, own))
+    identical(result.map(it => it.row.value), expected[..min(expected.size, 3)].map(it => it.row))
   }
 
   claim every it in result {
-    others.has(it.row.value) and saves(it.row.value, it.days_saved, own)
+    has_row(others, it.row.value) and saves(it.row.value, it.days_saved, own)
   }
 
   // Nobody is sent to a queue that has no range, or that wouldn't save them a day.
@@ -243,12 +228,13 @@ pub fn elsewhere(own: [Row], others: [Row]) -> List<Alternative> {
   }
 
   // Leading a queue that lets nothing mustn't hide the ones that do.
-  if own.any(row => row.forecast.standing is :ahead and row.has_let_lately) { return [] }
+  if own.any(it => it.row.forecast.standing is :ahead and it.has_let_lately) { return [] }
 
-  own_end = own.filter_map(row => row.end()).min()
-  sooner = others.filter(row => row.end() is some(end) and (own_end is not some(day) or end < day))
-  sooner.first_items(max_alternatives).map(row => {
-    Alternative { row: Flat(row), days_saved: row.days_sooner_than(own_end) }
+  own_end = own.filter_map(it => it.row.end()).min()
+  sooner =
+    others.filter(it => it.row.end() is some(end) and (own_end is not some(day) or end < day))
+  sooner.first_items(max_alternatives).map(it => {
+    Alternative { row: Flat(it.row), days_saved: it.row.days_sooner_than(own_end) }
   })
 }
 

@@ -1,14 +1,20 @@
 import ./rental { Restrictions }
 import ./samples { building, days_ago, history, located, run, stuck_run, student, today }
 
-fn order_of(homes: [Rental], person: Applicant = student) -> List<Text> {
-  ranked_rows(person, homes, today, none, today).map(row => "{row.district} {row.kind.name}")
+fn prospects_of(homes: [Rental]) -> List<Prospect> {
+  ranked_prospects(student, homes, today, none, today)
+}
+
+fn rows_of(homes: [Rental]) -> List<Row> { prospects_of(homes).map(it => it.row) }
+
+fn order_of(homes: [Rental]) -> List<Text> {
+  rows_of(homes).map(row => "{row.district} {row.kind.name}")
 }
 
 test "ranges go by their ends, and not by their starts or by days_behind" {
   // This one is nearer and starts sooner, but its winners are scattered, so its range is wide.
   scattered = located("alby", history(ago => 3_150 + ago / 2 + ago / 10 % 5 * 120))
-  rows = ranked_rows(student, scattered + run("kista", 3_400), today, none, today)
+  rows = rows_of(scattered + run("kista", 3_400))
   expect rows.map(row => row.district) == ["kista", "alby"]
   expect rows[1].forecast.days_behind is some(days) and days < (rows[0].forecast.days_behind else 0)
   expect rows[1].forecast.remaining is some(range) and range.at_least.days < 612
@@ -45,8 +51,7 @@ test "the last year is 365 days, and a win takes having qualified on the day" {
     Rental { ..home, restrictions: Restrictions { min_age: 23 } },  // She was 22 then.
   ]
 
-  expect ranked_rows(student, homes, today, none, today).map(row => row.last_year)
-    == [LastYear { rentals: 3, could_have_won: 1 }]
+  expect rows_of(homes).map(row => row.last_year) == [LastYear { rentals: 3, could_have_won: 1 }]
 }
 
 test "a queue is open until they're too old for its highest age limit" {
@@ -58,10 +63,8 @@ test "a queue is open until they're too old for its highest age limit" {
 }
 
 fn savings(own: [Rental], others: [Rental]) -> List<(District, Int?)> {
-  elsewhere(
-    ranked_rows(student, own, today, none, today),
-    ranked_rows(student, others, today, none, today),
-  ).map(it => (it.row.value.district, it.days_saved))
+  elsewhere(prospects_of(own), prospects_of(others))
+    .map(it => (it.row.value.district, it.days_saved))
 }
 
 test "another district has to end strictly before the earliest of their own" {
@@ -92,7 +95,7 @@ test "a recent rental counts for its queue even if the forecast leaves it out" {
   // All the homes together give a range that ends after she turns 24, and the lasting ones none.
   homes = samples.up_to_age(23, run("tumba", 3_400) + run("tumba", 3_400) + run("tumba", 3_400))
     + samples.up_to_age(30, gone_quiet())
-  [row] = ranked_rows(student, homes, today, none, today) else panic("they're all youth homes")
+  [row] = rows_of(homes) else panic("they're all youth homes")
   expect row.forecast is ForecastReply { standing: :ahead, rentals_outgrown: 330, .. }
   expect savings(homes, run("kista", 3_400)) == []
 }

@@ -15,35 +15,35 @@ pub proof fn joining_earlier_lowers_no_count(
   require earlier == Applicant { ..later, joined_on: earlier.joined_on }
   require is_permutation(homes, same_homes)
 
-  claim if ranked_rows(later, homes, ready_on, by, today) returns rows
-      and ranked_rows(earlier, same_homes, ready_on, by, today) returns better_rows {
-    every row in rows {
-      any better in better_rows {
-        is_same_queue(row, better)
-          and better.last_year.could_have_won >= row.last_year.could_have_won
+  claim if ranked_prospects(later, homes, ready_on, by, today) returns prospects
+      and ranked_prospects(earlier, same_homes, ready_on, by, today) returns better_prospects {
+    every it in prospects {
+      any better in better_prospects {
+        is_same_queue(it.row, better.row)
+          and better.row.last_year.could_have_won >= it.row.last_year.could_have_won
       }
     }
   }
 
-  if ranked_rows(later, homes, ready_on, by, today) returns rows
-      and ranked_rows(earlier, same_homes, ready_on, by, today) returns better_rows {
+  if ranked_prospects(later, homes, ready_on, by, today) returns prospects
+      and ranked_prospects(earlier, same_homes, ready_on, by, today) returns better_prospects {
     permutation_has_same_items(homes, same_homes)
     prove every home in homes {
-      any better in better_rows { is_in(better, home) }
+      any better in better_prospects { is_in(better.row, home) }
     }
 
-    prove every row in rows {
-      any better in better_rows { is_same_queue(row, better) }
+    prove every it in prospects {
+      any better in better_prospects { is_same_queue(it.row, better.row) }
     }
 
-    prove every row in rows {
-      every better in better_rows {
-        if is_same_queue(row, better) {
-          better.last_year.could_have_won >= row.last_year.could_have_won
+    prove every it in prospects {
+      every better in better_prospects {
+        if is_same_queue(it.row, better.row) {
+          better.row.last_year.could_have_won >= it.row.last_year.could_have_won
         }
       }
     } by {
-      wins_no_fewer(row, better, later, earlier, homes, same_homes, today)
+      wins_no_fewer(it.row, better.row, later, earlier, homes, same_homes, today)
     }
   }
 }

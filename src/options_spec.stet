@@ -2,8 +2,10 @@
 import time { Date }
 import ./applicant { Applicant, has_turned }
 import ./chances { beats_winner }
+import ./forecast
+import ./forecast_reply { describe }
 import ./kind { Kind, is_of_kind }
-import ./options { Row }
+import ./options { Prospect, Row }
 import ./pace_spec { has_recent_rental, last_year }
 import ./rental { Rental }
 
@@ -15,14 +17,36 @@ pub spec fn homes_in(row: Row, homes: [Rental]) -> [Rental] {
   homes.filter(home => is_in(row, home))
 }
 
-// Whether all that a row holds besides its forecast is true of its own homes.
-pub spec fn sums_up(row: Row, homes: [Rental], person: Applicant, by: Date?, today: Date) -> Bool {
-  row.last_year.rentals == last_year(homes, today).size
+// Whether all that a prospect holds is true of its own homes, of which it has some. Its forecast is
+// the one that /me/forecast would make from them.
+pub spec fn is_worked_out_from(
+  prospect: Prospect,
+  homes: [Rental],
+  person: Applicant,
+  ready_on: Date,
+  by: Date?,
+  today: Date,
+) -> Bool {
+  require homes.size <= Size.max_items()
+
+  row = prospect.row
+  homes.size > 0
+    and identical(
+      row.forecast,
+      describe(forecast.forecast(person, homes, ready_on, today), person, today),
+    )
+    and row.forecast.has_no_date_before(ready_on)
+    and ends_while_open(row)
+    and row.last_year.rentals == last_year(homes, today).size
     and row.last_year.could_have_won
       == last_year(homes, today).count(home => beats_winner(person, home))
     and closes_after(row.open_until, person, homes)
     and has_chance_by(row, by)
-    and row.has_let_lately == has_recent_rental(homes, today)
+    and prospect.has_let_lately == has_recent_rental(homes, today)
+}
+
+pub spec fn has_row(prospects: [Prospect], row: Row) -> Bool {
+  any it in prospects { it.row == row }
 }
 
 pub spec fn closes_after(last_day: Date?, person: Applicant, homes: [Rental]) -> Bool {
@@ -53,8 +77,8 @@ pub spec fn has_chance_by(row: Row, by: Date?) -> Bool {
   }
 }
 
-pub spec fn is_in_order(rows: [Row]) -> Bool {
-  every i in 1..rows.size { may_precede(rows[i - 1], rows[i]) }
+pub spec fn is_in_order(prospects: [Prospect]) -> Bool {
+  every i in 1..prospects.size { may_precede(prospects[i - 1].row, prospects[i].row) }
 }
 
 pub spec fn may_precede(first: Row, second: Row) -> Bool {
@@ -78,19 +102,21 @@ spec fn wins_tie(first: Row, second: Row) -> Bool {
 }
 
 // Whether a row has a range, which ends before every range in their `own` rows.
-pub spec fn ends_sooner(row: Row, own: [Row]) -> Bool {
+pub spec fn ends_sooner(row: Row, own: [Prospect]) -> Bool {
   row.forecast.remaining is some(range) and every other in own {
-    if other.forecast.remaining is some(theirs) { range.latest < theirs.latest }
+    if other.row.forecast.remaining is some(theirs) { range.latest < theirs.latest }
   }
 }
 
 // Whether `days` lie between the end of a row's range and the earliest end in their `own` rows.
-pub spec fn saves(row: Row, days: Int?, own: [Row]) -> Bool {
-  saved = days else return every other in own { other.forecast.remaining is none }
+pub spec fn saves(row: Row, days: Int?, own: [Prospect]) -> Bool {
+  saved = days else return every other in own { other.row.forecast.remaining is none }
   range = row.forecast.remaining else return false
   end = range.latest.day_number() + saved
-  (any other in own { other.forecast.remaining?.latest.day_number() == some(end) })
+  (any other in own {
+    other.row.forecast.remaining?.latest.day_number() == some(end)
+  })
     and every other in own {
-      if other.forecast.remaining is some(theirs) { end <= theirs.latest.day_number() }
+      if other.row.forecast.remaining is some(theirs) { end <= theirs.latest.day_number() }
     }
 }
