@@ -70,7 +70,8 @@ pub fn State.rentals_for(self, search: Search) -> Found {
     }
   }
 
-  proof @same_rows_give_same_rentals(search, rows)
+  proof @has_each_match_once(search)
+  proof same_rows_give_same_rentals(rows, @matches(search))
   proof split_ignores_order(found, search, rows.map(it => it.1), @counted())
   found
 }

@@ -7,30 +7,44 @@ spec fn State.has_match(self, search: Search, row: RentalRow) -> Bool {
   @rentals.row(row.0) == some(row.1) and is_covered(search, row.1)
 }
 
-proof fn State.same_rows_give_same_rentals(self, search: Search, rows: [RentalRow]) {
-  require every it: RentalRow {
-    rows.count_of(it) == Int(@has_match(search, it) and @landlords.row(it.0.0) is not none)
+// The approved landlords' rows that a search covers, in the order of the table.
+spec fn State.matches(self, search: Search) -> [RentalRow] {
+  @rentals.entries()
+    .filter(it => @landlords.row(it.0.0) is not none)
+    .filter(it => is_covered(search, it.1))
+}
+
+proof fn State.has_each_match_once(self, search: Search) {
+  claim every it: RentalRow {
+    @matches(search).count_of(it)
+      == Int(@has_match(search, it) and @landlords.row(it.0.0) is not none)
   }
 
-  claim is_permutation(rows.map(it => it.1), @counted().filter(home => is_covered(search, home)))
+  claim every it in @matches(search) {
+    @has_match(search, it) and @landlords.row(it.0.0) is not none
+  }
 
-  spec approved = @rentals.entries().filter(it => @landlords.row(it.0.0) is not none)
-  spec wanted = approved.filter(it => is_covered(search, it.1))
+  claim identical(
+    @matches(search).map(it => it.1),
+    @counted().filter(home => is_covered(search, home)),
+  )
+
   prove every it: RentalRow {
     @rentals.entries().count_of(it) == Int(@rentals.row(it.0) == some(it.1))
   }
 
-  // Both lists have each matching row once, and no other. The proof is slow without these steps.
-  prove every it: RentalRow { rows.count_of(it) == wanted.count_of(it) }
-  prove every it in rows { rows.count_of(it) == wanted.count_of(it) }
-  prove every it in wanted {
-    @has_match(search, it) and @landlords.row(it.0.0) is not none
-  }
+  filter_after_map(@rentals.entries().filter(it => @landlords.row(it.0.0) is not none), search)
+}
 
-  prove every it in wanted { rows.count_of(it) == wanted.count_of(it) }
+proof fn same_rows_give_same_rentals(rows: [RentalRow], wanted: [RentalRow]) {
+  require every it in rows { rows.count_of(it) == wanted.count_of(it) }
+  require every it in wanted { rows.count_of(it) == wanted.count_of(it) }
+
+  claim is_permutation(rows.map(it => it.1), wanted.map(it => it.1))
+
   prove is_permutation(rows, wanted)
+
   permutation_map(rows, wanted, it => it.1)
-  filter_after_map(approved, search)
 }
 
 proof fn filter_after_map(rows: [RentalRow], search: Search) {
