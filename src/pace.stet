@@ -292,7 +292,10 @@ fn latest_days(rentals: [Rental], today: Date) -> List<Date> {
   var days = rentals.map(home => home.rented_on)
   days.retain(day => 0 <= time.days_between(day, today) < three_years)
   prove identical(days, in_three_years.map(home => home.rented_on))
-  days.sorted().last_items(rentals_looked_back_to)
+  days.sort_by_int(day => day.day_number())
+  prove days.is_sorted()
+  prove days == in_three_years.map(home => home.rented_on).sorted()
+  days.last_items(rentals_looked_back_to)
 }
 
 fn is_on_enough_days(rentals: [Rental], today: Date) -> Bool {
