@@ -21,7 +21,6 @@ pub proof fn joining_earlier_takes_no_range_away(
     shows_if_ahead_or_in_time(better, earlier, ready_on, today)
     if worse.dates is not none {
       shows_if_ahead_or_in_time(worse, later, ready_on, today)
-      prove is_ahead_or_in_time(later, worse.kept_homes, ready_on, today)
       joining_earlier_is_still_in_time(later, earlier, worse.kept_homes, ready_on, today)
       prove every age in 0..=above_every_limit {
         identical(open_at_age(earlier, homes, today, age), open_at_age(later, homes, today, age))
@@ -268,8 +267,6 @@ proof fn waits_for_ready_on(
   require line.first_passes(joined, shown, ready_on.day_number())
 
   claim shown == max(date, ready_on)
-
-  stays_past(line, joined)
 }
 
 proof fn joining_earlier_is_still_in_time(

@@ -122,10 +122,7 @@ proof fn search_begins(
     today,
   )
 
-  prove identical(open_today, open_at_age(person, homes, today, 0))
-
   raise_age(person, homes, today, 0, person.age_on(ready_on))
-  prove has_tried_below(first_age(person, ready_on), none, person, homes, ready_on, today)
 }
 
 // Each turn of the loop in `forecast` finds the answer, or leaves fewer homes to try next.
@@ -276,9 +273,6 @@ proof fn shows_if_ahead_or_in_time(
     if outlook.dates is some(dates) {
       spec start = max(today.day_number(), ready_on.day_number())
       prove slow.first_passes(person.joined_on, dates.latest, start)
-      if leads {
-        prove slow.day <= today.day_number() and person.joined_on.day_number() < slow.winning
-      }
     }
   }
 }

@@ -27,7 +27,6 @@ pub proof fn joining_earlier_lowers_no_count(
 
   if ranked_prospects(later, homes, ready_on, by, today) returns prospects
       and ranked_prospects(earlier, same_homes, ready_on, by, today) returns better_prospects {
-    permutation_has_same_items(homes, same_homes)
     prove every home in homes {
       any better in better_prospects { is_in(better.row, home) }
     }

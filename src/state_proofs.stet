@@ -32,8 +32,6 @@ proof fn State.has_each_match_once(self, search: Search) {
   prove every it: RentalRow {
     @rentals.entries().count_of(it) == Int(@rentals.row(it.0) == some(it.1))
   }
-
-  filter_after_map(@rentals.entries().filter(it => @landlords.row(it.0.0) is not none), search)
 }
 
 proof fn same_rows_give_same_rentals(rows: [RentalRow], wanted: [RentalRow]) {
@@ -43,15 +41,6 @@ proof fn same_rows_give_same_rentals(rows: [RentalRow], wanted: [RentalRow]) {
   claim is_permutation(rows.map(it => it.1), wanted.map(it => it.1))
 
   prove is_permutation(rows, wanted)
-
-  permutation_map(rows, wanted, it => it.1)
-}
-
-proof fn filter_after_map(rows: [RentalRow], search: Search) {
-  claim identical(
-    rows.filter(it => is_covered(search, it.1)).map(it => it.1),
-    rows.map(it => it.1).filter(home => is_covered(search, home)),
-  )
 }
 
 // Whether each of the `covered` homes is in the part of `found` where it belongs.
