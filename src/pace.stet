@@ -25,7 +25,7 @@ const min_days_apart = 180  // between their median rentals
 const min_days = 10         // different ones that had a rental, in each of the two periods
 const recent_days = 182     // The latest rental has to be less old than this.
 
-// What it takes, in each, to compare a recent year, half-year or quarter with the one before.
+// A recent year, half-year or quarter is compared with the one before if each has this many.
 const min_rentals_to_compare = 3
 
 // How many of the latest rentals are looked back to, since the last months may have had none.

@@ -11,7 +11,7 @@ import ./district { District }
 import ./pace { Winners }
 import ./pace_spec { is_advancing, uncrowded }
 import ./rental { Rental, Rooms }
-import ./search { Search, is_withheld }
+import ./search { Search, counts_hidden_homes }
 import ./state { State }
 import ./trend_reply { TrendReply }
 import ./waits { Summary, Wait }
@@ -158,46 +158,4 @@ fn describe_pace(homes: [Rental], rentals_restricted: Int, today: Date) -> PaceR
     years: years.sorted_by(it => it.to),
     rentals_restricted,
   }
-}
-
-// Counting the `days` of a search from `from` on is the same as counting the homes that it hid.
-proof fn counts_hidden_homes(
-  homes: [Rental],
-  search: Search,
-  days: [Date],
-  from: Date,
-  to: Date,
-  today: Date,
-) {
-  spec withheld = homes.filter(home => is_withheld(search, home))
-
-  require is_permutation(days, withheld.map(home => home.rented_on))
-  require search.age_day == :on(today), search.to == some(to), (search.from else from) == from
-
-  spec closed = homes.filter(
-    home => suits(search.wishes, home) and not may_apply(search.details, home.restrictions, today)
-  )
-  claim days.count(day => from <= day) == closed.filter(home => from <= home.rented_on <= to).size
-  claim if search.from is not none { days.count(day => from <= day) == days.size }
-
-  prove days.count(day => from <= day) == withheld.count(home => from <= home.rented_on)
-  prove every home in homes {
-    (is_withheld(search, home) and from <= home.rented_on)
-      == (suits(search.wishes, home)
-        and not may_apply(search.details, home.restrictions, today)
-        and from <= home.rented_on <= to)
-  }
-
-  prove withheld.count(home => from <= home.rented_on)
-    == homes.count(home => is_withheld(search, home) and from <= home.rented_on)
-  prove closed.filter(home => from <= home.rented_on <= to).size == homes.count(
-    home => suits(search.wishes, home)
-      and not may_apply(search.details, home.restrictions, today)
-      and from <= home.rented_on <= to
-  )
-  prove if search.from is not none {
-    every home in withheld { from <= home.rented_on }
-  }
-
-  prove days.size == withheld.size
 }

@@ -1,5 +1,7 @@
 // Which rentals a route draws on. Every search says who is asking, so none can forget a
 // restriction.
+part search_proofs
+
 import time { Date }
 import ./applicant { Applicant, may_apply }
 import ./rental { Rental }
