@@ -1,9 +1,9 @@
 # Notes
 
 ## Rules that must always hold
-1. **Joining earlier never hurts.** Had I joined earlier, I'd be shown no fewer homes that I could
-   have won, in all or in any row of /me/options. I'd lose no range either, unless I'd be `ahead` in
-   a set of homes that gives none. That can happen even if I'm `ahead` already.
+1. **Had I joined earlier,** I'd be shown no fewer homes that I could have won, in all or in any row
+   of /me/options. I'd lose no range either, unless I'd be `ahead` in a set of homes that gives
+   none. That can happen even if I'm `ahead` already.
 2. **A wait** is the exact number of calendar days from joining to renting.
 3. **A restricted home** never counts for me, or gives me a row, unless I qualify for it. For a past
    home, that's on the day that it was rented. For a forecast, it's from today until my `ready_on`,
@@ -17,8 +17,8 @@
 5. **A crowded day's rentals** never count toward a trend, standing or range.
 6. **`ready_on`.** I'm never shown a predicted date before it. If I'd still qualify for a range's
    homes on that day, it changes only that range's dates, and one of today is the same as none.
-7. **The rows of /me/options.** Each of my homes is in exactly one, and a row's forecast never differs
-   from /me/forecast for that district and kind, with the same `ready_on`.
+7. **The rows of /me/options.** Each of my homes is in exactly one, and a row's forecast never
+   differs from /me/forecast for that district and kind, with the same `ready_on`.
 8. **A queue with no range** never gives me a chance other than `unknown`, and never appears in
    `elsewhere`.
 9. **Being `ahead`** in a queue empties `elsewhere` only if one of its homes was let under 182 days
@@ -35,8 +35,8 @@
 ### Days and figures
 - A day begins at midnight in Stockholm. Periods are counted back from today, in years of 365 days.
 - A median or a quartile is always a real winner's figure. Of two middle ones, it's the lower.
-- A rental doesn't say how a tie was settled, so someone who joined on the winner's own day isn't told
-  that they could have won.
+- A rental doesn't say how a tie was settled, so someone who joined on the winner's own day isn't
+  told that they could have won.
 - `out_of` in /me/homes counts the homes that met the wishes and that the applicant qualified for.
 - A row's `last_year` takes the homes that the applicant qualifies for today, and its
   `could_have_won` also asks that they did on the day of the rental. So it can be lower than
@@ -50,14 +50,14 @@
 - A maximum is a restriction however high it is, so `max_age` 150 hides a home from a guest.
 
 ### Queries
-- Districts are matched without regard to case, or to spaces of any kind at either end, and are shown
-  in lower case. A no-break space inside a name makes another district. A query that names one twice
-  gets 400.
+- Districts are matched without regard to case, or to spaces of any kind at either end, and are
+  shown in lower case. A no-break space inside a name makes another district. A query that names one
+  twice gets 400.
 - A kind has to be written in lower case.
 - An empty `by`, `from` or `to` is the same as none.
-- A search's 400 names one fault: a bad value if there is one, and otherwise the first parameter that
-  the route doesn't take. But /waits names an unknown parameter before a `from` that's after `to`. A
-  bad `ready_on` is named before a `by` that's too early.
+- A search's 400 names one fault: a bad value if there is one, and otherwise the first parameter
+  that the route doesn't take. But /waits names an unknown parameter before a `from` that's after
+  `to`. A bad `ready_on` is named before a `by` that's too early.
 - A search gives a guest's 401 before any 400, and a 400 before the 404 for having saved no details.
 
 ### Landlords and admins
